@@ -1,0 +1,93 @@
+// In these tests, adjacent entries join if they have the same letter and their keys are close.
+fn is_alike(a: Entry<Int, Char>, b: Entry<Int, Char>) -> Bool {
+  a.value == b.value and b.key - a.key <= 2
+}
+
+// Each letter is an entry whose key is its position, and a dot is a key that's left out. The runs
+// are numbered from the left, starting at 1.
+fn map_of(letters: Str) -> RunMap<Int, Char> {
+  var map = RunMap<Int, Char>.new(is_alike)
+  for key, letter in letters.char_list() {
+    if letter != '.' { _ = map.put(key, letter) }
+  }
+
+  map
+}
+
+fn summary(run: Run<Int>) -> Text { "{run.id} {run.first}-{run.last} x{run.size}" }
+
+fn described(report: Report<Int, Char>) -> Text {
+  lines = report.changes.map(change => match change {
+    :born(run) => "born {summary(run)}"
+    :extended(run) => "extended {summary(run)}"
+    :shrunk(run) => "shrunk {summary(run)}"
+    :split(kept, other) => "split {summary(kept)} and {summary(other)}"
+    :merged(run, gone) => "merged {summary(run)} with {gone}"
+    :ended(id) => "ended {id}"
+  })
+
+  lines.join(", ")
+}
+
+fn putting(letters: Str, key: Int, letter: Char) -> Text {
+  var map = map_of(letters)
+  described(map.put(key, letter))
+}
+
+fn removing(letters: Str, key: Int) -> Text {
+  var map = map_of(letters)
+  described(map.remove(key))
+}
+
+test putting {
+  // New keys
+  "", 0, 'a'       => "born #1 0-0 x1"
+  "a.b", 1, 'c'    => "born #3 1-1 x1"
+  "a.b", 1, 'a'    => "extended #1 0-1 x2"
+  "a.b", 1, 'b'    => "extended #2 1-2 x2"
+  "a.a", 1, 'a'    => "extended #1 0-2 x3"
+  "aa.a", 2, 'b'   => "split #1 0-1 x2 and #2 3-3 x1, born #3 2-2 x1"
+  "a.aa", 1, 'b'   => "split #1 2-3 x2 and #2 0-0 x1, born #3 1-1 x1"
+  "a.a", 1, 'b'    => "split #1 0-0 x1 and #2 2-2 x1, born #3 1-1 x1"
+  "aa..aa", 3, 'a' => "merged #1 0-5 x5 with #2"
+  "a..aa", 1, 'a'  => "merged #2 0-4 x4 with #1"
+
+  // Keys that are already there
+  "aaa", 1, 'a'    => ""
+  "abc", 1, 'd'    => ""
+  "aabb", 1, 'b'   => "shrunk #1 0-0 x1, extended #2 1-3 x3"
+  "abb", 1, 'a'    => "shrunk #2 2-2 x1, extended #1 0-1 x2"
+  "aa", 0, 'b'     => "split #1 0-0 x1 and #2 1-1 x1"
+  "aaa", 0, 'b'    => "split #1 1-2 x2 and #2 0-0 x1"
+  "ab", 0, 'b'     => "merged #1 0-1 x2 with #2"
+  "abb", 0, 'b'    => "merged #2 0-2 x3 with #1"
+  "aaaa", 1, 'b'   => "split #1 2-3 x2 and #2 0-0 x1, born #3 1-1 x1"
+  "abaa", 1, 'a'   => "ended #2, merged #3 0-3 x4 with #1"
+}
+
+test removing {
+  "a", 0     => "ended #1"
+  "a.a", 1   => ""
+  "aa", 0    => "shrunk #1 1-1 x1"
+  "aa", 1    => "shrunk #1 0-0 x1"
+  "aaa", 1   => "shrunk #1 0-2 x2"
+  "aa.a", 1  => "split #1 0-0 x1 and #2 3-3 x1"
+  "aa.aa", 1 => "split #1 3-4 x2 and #2 0-0 x1"
+  "aba", 1   => "ended #2, merged #1 0-2 x2 with #3"
+  "abaa", 1  => "ended #2, merged #3 0-3 x3 with #1"
+}
+
+test "an edit returns the value that it replaced or removed" {
+  var map = map_of("ab")
+  expect map.put(2, 'c').previous is none and map.put(0, 'z').previous == 'a'
+  expect map.remove(1).previous == 'b' and map.remove(1).previous is none
+  expect map.size() == 2 and map.get(0) == 'z' and map.get(1) is none and map.has(2)
+}
+
+test "a run is found around a key that's missing, but not beyond its ends" {
+  map = map_of(".a.a.bbb")
+  run = try map.run_around(1)
+  expect summary(run) == "#1 1-3 x2" and map.run(run.id) == run
+  expect map.run_around(each(2, 3)) == run and map.run_around(each(0, 4, 8)) is none
+  expect map.run_count() == 2 and map.longest_run() == map.run_around(5)
+}
