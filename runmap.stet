@@ -40,12 +40,38 @@ pub fn RunMap.has(self, key: K) -> Bool { @entries.has(key) }
 // The value can only be read, since changing it could change the runs. To change it, use `put`.
 pub fn RunMap.get(self, key: K) -> read V? { @entries.get(key) }
 
+// Returns an iterator over the entries in order of key, which can be narrowed or reversed as a
+// SortedMap's can.
+pub fn RunMap.iter(self) -> sorted.Iter<K, V> { @entries.iter() }
+
+// Returns an iterator over the entries from a run's first key to its last.
+pub fn RunMap.entries_in(self, run: Run<K>) -> sorted.Iter<K, V> {
+  from self
+
+  @entries.iter().at_least(run.first).at_most(run.last)
+}
+
 // Returns the run with this identity, or none if it has ended or been merged into another.
 pub fn RunMap.run(self, id: RunId) -> Run<K>? { @runs.get(id) }
 
 // Returns the run that has this key. For a key that isn't in the map, it returns the run that has
 // entries on both sides of it, if there is one.
 pub fn RunMap.run_around(self, key: K) -> Run<K>? { @runs.around(key) }
+
+// Returns the last run that ends before this key, which needn't be in the map. To step back from a
+// run, pass its `first`.
+pub fn RunMap.run_before(self, key: K) -> Run<K>? { @runs.before(key) }
+
+// Returns the first run that begins after this key, which needn't be in the map. To step forward
+// from a run, pass its `last`.
+pub fn RunMap.run_after(self, key: K) -> Run<K>? { @runs.after(key) }
+
+pub fn RunMap.first_run(self) -> Run<K>? { @runs.first() }
+
+pub fn RunMap.last_run(self) -> Run<K>? { @runs.last() }
+
+// Returns a list of all the runs, in order of key.
+pub fn RunMap.all_runs(self) -> List<Run<K>> { @runs.in_order() }
 
 // Returns the run with the most entries, and the earliest of them if several tie.
 pub fn RunMap.longest_run(self) -> Run<K>? { @runs.longest() }

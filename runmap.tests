@@ -91,3 +91,41 @@ test "a run is found around a key that's missing, but not beyond its ends" {
   expect map.run_around(each(2, 3)) == run and map.run_around(each(0, 4, 8)) is none
   expect map.run_count() == 2 and map.longest_run() == map.run_around(5)
 }
+
+test "stepping visits every run, in either direction" {
+  map = map_of("aab.bc..c")
+  expect map.all_runs().map(summary) == ["#1 0-1 x2", "#2 2-4 x2", "#3 5-5 x1", "#4 8-8 x1"]
+
+  var forward = List<Run<Int>>(), next = map.first_run()
+  while next is some(run) {
+    forward.push(run)
+    next = map.run_after(run.last)
+  }
+
+  var backward = List<Run<Int>>(), previous = map.last_run()
+  while previous is some(run) {
+    backward.push(run)
+    previous = map.run_before(run.first)
+  }
+
+  expect forward == map.all_runs() and backward == forward.reversed()
+}
+
+test "the runs before and after a key leave out the one around it" {
+  map = map_of("aab.bc..c")
+  expect map.run_before(each(2, 3, 4))?.last == 1 and map.run_after(each(2, 3, 4))?.first == 5
+  expect map.run_before(6)?.last == 5 and map.run_after(6)?.first == 8
+}
+
+test "a run's entries can be read in order" {
+  map = map_of("aab.bc")
+  expect map.entries_in(try map.run_around(3)).map((key, _) => key) == [2, 4]
+  expect map.iter().map((_, letter) => "{letter}").join("") == "aabbc"
+}
+
+test "an empty map has no runs" {
+  map = map_of("")
+  expect map.first_run() is none and map.last_run() is none and map.longest_run() is none
+  expect map.run_before(0) is none and map.run_around(0) is none and map.run_after(0) is none
+  expect map.all_runs().is_empty() and map.run_count() == 0
+}

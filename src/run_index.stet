@@ -33,6 +33,24 @@ pub fn RunIndex.around(self, key: K) -> Run<K>? {
   if run.last < key { none } else { run }
 }
 
+// Returns the last run that ends before `key`.
+pub fn RunIndex.before(self, key: K) -> Run<K>? {
+  var earlier = @by_first.iter().less_than(key).descending()
+  run = @by_id[(try earlier.next()).value]
+  if run.last < key { run } else { @by_id[(try earlier.next()).value] }
+}
+
+// Returns the first run that begins after `key`.
+pub fn RunIndex.after(self, key: K) -> Run<K>? {
+  @by_id[(try @by_first.iter().greater_than(key).next()).value]
+}
+
+pub fn RunIndex.first(self) -> Run<K>? { @by_id[(try @by_first.first()).value] }
+
+pub fn RunIndex.last(self) -> Run<K>? { @by_id[(try @by_first.last()).value] }
+
+pub fn RunIndex.in_order(self) -> List<Run<K>> { @by_first.iter().map((_, id) => @by_id[id]) }
+
 // Returns the run with the most entries, and the earliest of them if several tie.
 pub fn RunIndex.longest(self) -> Run<K>? { @by_id[(try @by_rank.first()).value] }
 
