@@ -1,0 +1,231 @@
+// Compares the package with a model that's written from the spec. The model keeps a plain list of
+// entries, and finds its runs by a fresh pass after each edit.
+
+import random
+import runmap { Change, Entry, Run, RunId, RunMap }
+
+// An entry's value has a bit for each earlier key that it's willing to follow, and another for each
+// later key that may follow it. So a test needn't be symmetric or transitive, and a new value can
+// change either of an entry's joins.
+data Ties { follows: u32, leads: u32 }
+
+const key_count = 24
+
+type Slot = Int where 0 <= it < key_count
+type Step = put(Slot, Ties) | remove(Slot)
+
+fn joins(a: Entry<Int, Ties>, b: Entry<Int, Ties>) -> Bool {
+  if a.key >= b.key { panic("the earlier entry comes first") }
+  ((b.value.follows >> a.key) & 1) == 1 and ((a.value.leads >> b.key) & 1) == 1
+}
+
+fn fresh_pass(entries: [Entry<Int, Ties>]) -> List<List<Int>> {
+  var groups = List<List<Int>>()
+  for at, entry in entries {
+    if at == 0 or not joins(entries[at - 1], entry) { groups.push([]) }
+    groups[groups.size - 1].push(entry.key)
+  }
+
+  groups
+}
+
+data Group { id: RunId, keys: List<Int> }
+
+fn Group.run(self) -> Run<Int> {
+  Run { id: @id, first: @keys[0], last: @keys[@keys.size - 1], size: @keys.size }
+}
+
+fn shared_count(a: Group, b: Group) -> Int { a.keys.count(key => b.keys.has(key)) }
+
+// Returns the largest of the groups that share a key with this one, and the earliest if several
+// tie.
+fn largest_part(group: Group, candidates: [Group], size: fn(Group) -> Int) -> Group? {
+  parts = candidates.filter(candidate => shared_count(group, candidate) > 0)
+  parts.first_where(part => parts.all(other => size(other) <= size(part)))
+}
+
+type Trial {
+  map: RunMap<Int, Ties> = RunMap<Int, Ties>.new(joins),
+  entries: List<Entry<Int, Ties>> = [],
+  groups: List<Group> = [],
+  used_ids: Set<RunId> = Set(),
+}
+
+fn Trial.play(edit self, step: Step) {
+  key = match step {
+    :put(key, _) | :remove(key) => Int(key)
+  }
+
+  previous = @entries.first_where(entry => entry.key == key)?.value
+  @entries.retain(entry => entry.key != key)
+  if step is :put(_, value) { @entries.push(Entry { key, value }) }
+  @entries.sort_by(entry => entry.key)
+
+  report = match step {
+    :put(_, value) => @map.put(key, value)
+    :remove(_) => @map.remove(key)
+  }
+
+  expect report.previous == previous and @map.size() == @entries.size
+  expect @map.iter().map((k, v) => Entry { key: k, value: v }) == @entries
+
+  runs = @map.all_runs()
+  keys = fresh_pass(@entries)
+  expect runs.size == keys.size
+  groups = List.filled_by(runs.size, at => Group { id: runs[at].id, keys: keys[at] })
+  expect runs == groups.map(group => group.run())
+
+  check_identities(@groups, groups, key, @used_ids)
+  check_report(@groups, groups, report.changes)
+  @used_ids.extend(runs.map(run => run.id))
+  @groups = groups
+}
+
+// A run inherits an identity if each of the two runs is the other's largest part. Otherwise its
+// identity has never been seen before.
+fn check_identities(before: [Group], after: [Group], key: Int, used_ids: Set<RunId>) {
+  expect Set.of(after.map(group => group.id)).size == after.size
+
+  (was, now) = if changes_sides(before, after, key) {
+    (without(before, key), without(after, key))
+  } else {
+    (copy before, copy after)
+  }
+
+  for group in now {
+    // A merge's parts are what each old run brings to it, and a split's are the runs that it
+    // leaves.
+    inherited = largest_part(group, was, part => shared_count(group, part))
+    if inherited is some(source) and largest_part(source, now, part => part.keys.size) == group {
+      expect group.id == source.id
+    } else {
+      expect not used_ids.has(group.id)
+    }
+  }
+}
+
+// Whether the key left some entries to join others. NOTES.md says that's neither a split nor a
+// merge.
+fn changes_sides(before: [Group], after: [Group], key: Int) -> Bool {
+  was = before.first_where(group => group.keys.has(key)) else return false
+  now = after.first_where(group => group.keys.has(key)) else return false
+  was.keys.size > 1 and now.keys.size > 1 and shared_count(was, now) == 1
+}
+
+fn without(groups: [Group], key: Int) -> List<Group> {
+  groups.map(group => Group { ..group, keys: group.keys.filter(other => other != key) })
+}
+
+// Replaying the report on the old runs has to give the new ones, and each change has to be what it
+// says it is.
+fn check_report(before: [Group], after: [Group], changes: [Change<Int>]) {
+  was = Map.of(before, group => (group.id, group))
+  now = Map.of(after, group => (group.id, group))
+  var mirror = Map.of(before, group => (group.id, group.run())), named = List<RunId>()
+  for change in changes {
+    (changed, gone): (List<Run<Int>>, List<RunId>) = match change {
+      :born(run) => {
+        expect not was.has(run.id) and run.size == 1
+        ([run], [])
+      }
+      :extended(run) => {
+        expect run.size == was[run.id].keys.size + 1
+        expect shared_count(was[run.id], now[run.id]) == run.size - 1
+        ([run], [])
+      }
+      :shrunk(run) => {
+        expect run.size == was[run.id].keys.size - 1
+        expect shared_count(was[run.id], now[run.id]) == run.size
+        ([run], [])
+      }
+      :split(kept, other) => {
+        expect not was.has(other.id)
+        expect [kept, other].all(part => shared_count(was[kept.id], now[part.id]) > 0)
+        ([kept, other], [])
+      }
+      :merged(run, absorbed) => {
+        expect [run.id, absorbed].all(part => shared_count(was[part], now[run.id]) > 0)
+        ([run], [absorbed])
+      }
+      :ended(id) => {
+        expect was[id].keys.size == 1
+        ([], [id])
+      }
+    }
+
+    for run in changed { expect mirror.put(run.id, run) != run }
+    for id in gone { _ = mirror.swap_remove(id) }
+    named += changed.map(run => run.id) + gone
+  }
+
+  expect mirror == Map.of(after, group => (group.id, group.run()))
+  expect changes.size <= 2 and Set.of(named).size == named.size
+}
+
+fn Trial.check_queries(self) {
+  runs = @groups.map(group => group.run())
+  expect @map.run_count() == runs.size
+  expect @map.first_run() == runs.first() and @map.last_run() == runs.last()
+  expect @map.longest_run() == runs.first_where(run => runs.all(other => other.size <= run.size))
+  for id in @used_ids { expect @map.run(id) == runs.first_where(run => run.id == id) }
+  for group in @groups {
+    expect @map.entries_in(group.run()).map((key, _) => key) == group.keys
+  }
+
+  for key in -1..=key_count {
+    expect @map.run_around(key) == runs.first_where(run => run.first <= key <= run.last)
+    expect @map.run_before(key) == runs.last_where(run => run.last < key)
+    expect @map.run_after(key) == runs.first_where(run => run.first > key)
+    expect @map.get(key) == @entries.first_where(entry => entry.key == key)?.value
+  }
+}
+
+test "any edits agree with the model" (steps: List<Step>) {
+  var trial = Trial {}
+  for step in steps {
+    trial.play(step)
+    trial.check_queries()
+  }
+}
+
+// Generated steps make few long runs, so these ties have seven bits in eight set.
+test "many edits of a crowded map agree with the model" (seed: u32) {
+  var rng = random.new(seed), trial = Trial {}
+  for _ in 0..150 {
+    key = rng.below(key_count)
+    ties = Ties { follows: dense_bits(edit rng), leads: dense_bits(edit rng) }
+    trial.play(if rng.below(3) == 0 { :remove(key) } else { :put(key, ties) })
+  }
+
+  trial.check_queries()
+}
+
+fn dense_bits(edit rng: random.Rng) -> u32 {
+  u32(rng.below(1 << key_count) | rng.below(1 << key_count) | rng.below(1 << key_count))
+}
+
+// The edited key has a run of up to three entries on each side, and every way of joining them is
+// tried before and after, so this reaches every kind of edit with every kind of tie.
+test "every small edit agrees with the model" {
+  all: u32 = 0xffff_ffff
+  var values: List<Ties?> = [none]
+  for follows in [0, all] {
+    for leads in [0, all] { values.push(Ties { follows, leads }) }
+  }
+
+  var trial = Trial {}
+  earlier_size = each(0..=3)
+  later_size = each(0..=3)
+  for key in 3 - earlier_size..3 {
+    // The bit for key 4 says whether the two sides join when nothing is between them.
+    leads = if key == 2 { each(all, all - (1 << 4)) } else { all }
+    trial.play(:put(key, Ties { follows: all, leads }))
+  }
+
+  for key in 4..4 + later_size { trial.play(:put(key, Ties { follows: all, leads: all })) }
+  for _ in 0..2 {
+    trial.play(if values[each(0..5)] is some(ties) { :put(3, ties) } else { :remove(3) })
+  }
+
+  trial.check_queries()
+}
