@@ -1,0 +1,61 @@
+// Times the edits on a large map, and checks the runs that they leave. Its argument is the number
+// of entries, which is a million if it's left out.
+
+import random
+import runmap { Entry, RunMap }
+
+type Days = RunMap<Int, ()>
+
+fn is_next_day(a: Entry<Int, ()>, b: Entry<Int, ()>) -> Bool { a.key + 1 == b.key }
+
+fn time_edits(title: Str, edit_count: Int, work: fn()) {
+  start = Clock.monotonic()
+  work()
+  Console.print("{title}: {(Clock.monotonic() - start).micros() * 1000 / edit_count} ns an edit")
+}
+
+fn check_runs(days: Days, run_count: Int, longest_size: Int) {
+  if days.run_count() != run_count or days.longest_run()?.size != longest_size {
+    panic("expected {run_count} runs, of which the longest has {longest_size} entries")
+  }
+}
+
+fn main() -> u8 {
+  size = match Env.args() {
+    [] => some(1_000_000)
+    [number] => number.to_int()
+    else => none
+  }
+
+  if size is some(count) and count >= 2 {
+    time_all(count)
+    return 0
+  }
+
+  Log.line("the argument is the number of entries, which has to be at least 2")
+  2
+}
+
+fn time_all(size: Int) {
+  var days = Days.new(is_next_day), shuffled = List.filled_by(size, day => day), rng = random.new(1)
+  rng.shuffle(edit shuffled)
+
+  time_edits("put in order", size, () => for day in 0..size { _ = days.put(day, ()) })
+  check_runs(days, 1, size)
+
+  time_edits(
+    "split and merge in the middle",
+    200_000,
+    () => for _ in 0..100_000 {
+      _ = days.remove(size / 2)
+      check_runs(days, if size == 2 { 1 } else { 2 }, size / 2)
+      _ = days.put(size / 2, ())
+    },
+  )
+
+  time_edits("remove at random", size, () => for day in shuffled { _ = days.remove(day) })
+  if days.run_count() != 0 { panic("an empty map has a run") }
+
+  time_edits("put at random", size, () => for day in shuffled { _ = days.put(day, ()) })
+  check_runs(days, 1, size)
+}
