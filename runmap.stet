@@ -5,6 +5,7 @@ pub module
 
 import sorted { SortedMap }
 import ./src/changes
+import ./src/join_test { JoinTest }
 import ./src/regroup { Fit, Site }
 import ./src/run_index { RunIndex }
 
@@ -18,7 +19,7 @@ pub type Change<K> = changes.Change<K>
 pub data Report<K, V> { previous: V?, changes: List<Change<K>> }
 
 pub type RunMap<K: Key + Ordered + Copy + Owned, V: Owned> {
-  joins: fn(Entry<K, V>, Entry<K, V>) -> Bool,
+  join_test: JoinTest<K, V>,
   entries: SortedMap<K, V>,
   runs: RunIndex<K>,
 }
@@ -27,7 +28,7 @@ pub type RunMap<K: Key + Ordered + Copy + Owned, V: Owned> {
 // always given the earlier one first. It has to be a named function, or a call of one with `_` for
 // the entries, as in `is_within(_, _, 5m)`.
 pub fn RunMap.new(take joins: fn(Entry<K, V>, Entry<K, V>) -> Bool) -> RunMap<K, V> {
-  RunMap { joins, entries: SortedMap.new(), runs: RunIndex.new() }
+  RunMap { join_test: JoinTest.new(joins), entries: SortedMap.new(), runs: RunIndex.new() }
 }
 
 // Returns the number of entries.
@@ -79,12 +80,14 @@ pub fn RunMap.longest_run(self) -> Run<K>? { @runs.longest() }
 // Adds an entry, or replaces the value of the one that has this key. It tests the entry against
 // each of its neighbors.
 pub fn RunMap.put(edit self, take key: K, take value: V) -> Report<K, V> {
+  claim JoinTest.passes.calls.size <= 2
+
   entry = Entry<K, V> { key, value }
   earlier = @entry_before(entry.key)
   later = @entry_after(entry.key)
   fit = regroup.entry_fit(
-    earlier is some(neighbor) and @joins(neighbor, entry),
-    later is some(neighbor) and @joins(entry, neighbor),
+    earlier is some(neighbor) and @join_test.passes(neighbor, entry),
+    later is some(neighbor) and @join_test.passes(entry, neighbor),
   )
 
   changes = @refit(entry.key, earlier?.key, later?.key, fit)
@@ -93,11 +96,13 @@ pub fn RunMap.put(edit self, take key: K, take value: V) -> Report<K, V> {
 
 // Removes the entry with this key, if there is one. It tests the two entries that become neighbors.
 pub fn RunMap.remove(edit self, key: K) -> Report<K, V> {
+  claim JoinTest.passes.calls.size <= 1
+
   if not @has(key) { return Report { previous: none, changes: [] } }
 
   earlier = @entry_before(key)
   later = @entry_after(key)
-  closes = earlier is some(a) and later is some(b) and @joins(a, b)
+  closes = earlier is some(a) and later is some(b) and @join_test.passes(a, b)
   changes = @refit(key, earlier?.key, later?.key, if closes { :closed_gap } else { :gap })
   Report { previous: @entries.remove(key), changes }
 }

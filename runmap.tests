@@ -129,3 +129,25 @@ test "an empty map has no runs" {
   expect map.run_before(0) is none and map.run_around(0) is none and map.run_after(0) is none
   expect map.all_runs().is_empty() and map.run_count() == 0
 }
+
+fn is_alike_if_allowed(a: Entry<Int, Char>, b: Entry<Int, Char>, allowed: [(Int, Int)]) -> Bool {
+  if not allowed.has((a.key, b.key)) { panic("{a.key} and {b.key} shouldn't have been tested") }
+  is_alike(a, b)
+}
+
+fn allow_only(edit map: RunMap<Int, Char>, pairs: [(Int, Int)]) {
+  map.join_test = JoinTest.new(is_alike_if_allowed(_, _, pairs))
+}
+
+test "an edit only tests the pairs of neighbors that it makes" {
+  var map = map_of(each("aaa.aaa", "aab.bcc", "abc.def"))
+  allow_only(edit map, [(2, 3), (3, 4)])
+  for _ in 0..2 { _ = map.put(3, each('a', 'b')) }
+
+  allow_only(edit map, [(2, 4)])
+  _ = map.remove(3)
+
+  allow_only(edit map, [])
+  for key in [3, 0, 6] { _ = map.remove(key) }
+  expect map.size() == 4 and map.longest_run() is not none
+}

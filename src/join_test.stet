@@ -1,0 +1,14 @@
+// Holds the user's test. The function is private to this module, so that `passes` is the only way
+// to call it, and a claim that counts the calls of `passes` has counted them all.
+
+import sorted { Entry }
+
+pub type JoinTest<K, V> { joins: fn(Entry<K, V>, Entry<K, V>) -> Bool }
+
+pub fn JoinTest.new(take joins: fn(Entry<K, V>, Entry<K, V>) -> Bool) -> JoinTest<K, V> {
+  JoinTest { joins }
+}
+
+pub fn JoinTest.passes(self, earlier: Entry<K, V>, later: Entry<K, V>) -> Bool {
+  @joins(earlier, later)
+}
