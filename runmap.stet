@@ -5,8 +5,9 @@ pub module
 
 import sorted { SortedMap }
 import ./src/changes
+import ./src/fresh_pass
 import ./src/join_test { JoinTest }
-import ./src/regroup { Fit, Site }
+import ./src/refit
 import ./src/run_index { RunIndex }
 
 pub type Entry<K, V> = sorted.Entry<K, V>
@@ -23,6 +24,8 @@ pub type RunMap<K: Key + Ordered + Copy + Owned, V: Owned> {
   entries: SortedMap<K, V>,
   runs: RunIndex<K>,
 }
+  // The runs are those of a fresh pass over the entries.
+  claim @entries.is_valid() and fresh_pass.row_of(@entries, @join_test).has_runs(@runs)
 
 // Returns an empty map. `joins` says whether two adjacent entries belong to the same run, and is
 // always given the earlier one first. It has to be a named function, or a call of one with `_` for
@@ -83,14 +86,7 @@ pub fn RunMap.put(edit self, take key: K, take value: V) -> Report<K, V> {
   claim JoinTest.passes.calls.size <= 2
 
   entry = Entry<K, V> { key, value }
-  earlier = @entry_before(entry.key)
-  later = @entry_after(entry.key)
-  fit = regroup.entry_fit(
-    earlier is some(neighbor) and @join_test.passes(neighbor, entry),
-    later is some(neighbor) and @join_test.passes(entry, neighbor),
-  )
-
-  changes = @refit(entry.key, earlier?.key, later?.key, fit)
+  changes = refit.for_put(edit @runs, @entries, @join_test, entry)
   Report { previous: @entries.put(take entry.key, take entry.value), changes }
 }
 
@@ -100,65 +96,13 @@ pub fn RunMap.remove(edit self, key: K) -> Report<K, V> {
 
   if not @has(key) { return Report { previous: none, changes: [] } }
 
-  earlier = @entry_before(key)
-  later = @entry_after(key)
-  closes = earlier is some(a) and later is some(b) and @join_test.passes(a, b)
-  changes = @refit(key, earlier?.key, later?.key, if closes { :closed_gap } else { :gap })
-  Report { previous: @entries.remove(key), changes }
-}
-
-fn RunMap.entry_before(self, key: K) -> read Entry<K, V>? {
-  from self
-
-  @entries.iter().less_than(key).descending().next()
-}
-
-fn RunMap.entry_after(self, key: K) -> read Entry<K, V>? {
-  from self
-
-  @entries.iter().greater_than(key).next()
-}
-
-// Updates the runs for an edit that's about to be made to the entry at `key`, whose neighbors have
-// the keys `before` and `after`.
-fn RunMap.refit(edit self, key: K, before: K?, after: K?, now: Fit) -> List<Change<K>> {
-  around = @runs.around(key)
-  was = @fit_in(around, key)
-
-  // This comes first because it doesn't need the sizes of the run's parts, which have to be
-  // counted.
-  if around is some(run) and was.unites and now.unites {
-    return regroup.resize(edit @runs, run, was, now)
+  changes = refit.for_removal(edit @runs, @entries, @join_test, key)
+  spec edited = fresh_pass.Row {
+    entries: sorted.without_key(@entries.entries(), key),
+    join_test: @join_test,
   }
 
-  earlier = before.map(last => @part_up_to(last, key))
-  later = after.map(first => @part_from(first, key))
-  regroup.regroup(edit @runs, Site { key, fit: was, earlier, later, own_id: around?.id }, now)
-}
-
-// Returns how a key fits between its neighbors, from the run around it and without the user's test.
-fn RunMap.fit_in(self, around: Run<K>?, key: K) -> Fit {
-  run = around else return :gap
-  if @has(key) { regroup.entry_fit(run.first < key, key < run.last) } else { :closed_gap }
-}
-
-// Returns the run of the entry just before `key`, cut short at that entry.
-fn RunMap.part_up_to(self, last: K, key: K) -> Run<K> {
-  run = @runs.around(last) else panic("every entry is in a run")
-  if run.last == last { return run }
-  size = if run.last == key { run.size - 1 } else { @count_entries(run.first, last) }
-  Run { ..run, last, size }
-}
-
-// Returns the run of the entry just after `key`, cut short at that entry.
-fn RunMap.part_from(self, first: K, key: K) -> Run<K> {
-  run = @runs.around(first) else panic("every entry is in a run")
-  if run.first == first { return run }
-  size = if run.first == key { run.size - 1 } else { @count_entries(first, run.last) }
-  Run { ..run, first, size }
-}
-
-// A SortedMap counts whole blocks of entries at a time, so even a long run is quick to split.
-fn RunMap.count_entries(self, first: K, last: K) -> Size {
-  @entries.iter().at_least(first).at_most(last).count()
+  previous = @entries.remove(key)
+  proof fresh_pass.same_rows_have_same_runs(edited, fresh_pass.row_of(@entries, @join_test), @runs)
+  Report { previous, changes }
 }

@@ -13,22 +13,40 @@ pub type Change<K> =
   | ended(RunId)           // The run lost its only entry.
 
 pub fn start<K: Key + Ordered + Copy + Owned>(edit runs: RunIndex<K>, key: K) -> Change<K> {
+  proved require every _, run in runs.by_id { not run.covers(key) }
+  claim result is :born(run)
+    and run == Run { id: (old runs).next_id(), first: key, last: key, size: 1 }
+  claim runs.next_number == (old runs).next_number + 1
+  claim every id: RunId { runs.get(id) == result.replay(id, (old runs).get(id)) }
+
   :born(runs.start(key, key, 1))
 }
 
 pub fn extend<K: Key + Ordered + Copy + Owned>(edit runs: RunIndex<K>, run: Run<K>) -> Change<K> {
+  proved require runs.can_update(run)
+  claim result == :extended(run) and runs.next_number == (old runs).next_number
+  claim every id: RunId { runs.get(id) == result.replay(id, (old runs).get(id)) }
+
   runs.update(run)
   :extended(run)
 }
 
 pub fn shrink<K: Key + Ordered + Copy + Owned>(edit runs: RunIndex<K>, run: Run<K>) -> Change<K> {
+  proved require runs.can_update(run)
+  claim result == :shrunk(run) and runs.next_number == (old runs).next_number
+  claim every id: RunId { runs.get(id) == result.replay(id, (old runs).get(id)) }
+
   runs.update(run)
   :shrunk(run)
 }
 
-pub fn end<K: Key + Ordered + Copy + Owned>(edit runs: RunIndex<K>, id: RunId) -> Change<K> {
-  runs.remove(id)
-  :ended(id)
+pub fn end<K: Key + Ordered + Copy + Owned>(edit runs: RunIndex<K>, gone: RunId) -> Change<K> {
+  proved require runs.by_id.has(gone)
+  claim result == :ended(gone) and runs.next_number == (old runs).next_number
+  claim every id: RunId { runs.get(id) == result.replay(id, (old runs).get(id)) }
+
+  runs.remove(gone)
+  :ended(gone)
 }
 
 // Replaces a run with two parts of it, which both come with that run's identity.
@@ -37,6 +55,24 @@ pub fn split<K: Key + Ordered + Copy + Owned>(
   earlier: Run<K>,
   later: Run<K>,
 ) -> Change<K> {
+  proved require earlier.first <= earlier.last < later.first <= later.last
+  proved require earlier.id == later.id
+    and runs.get(earlier.id) is some(whole)
+    and whole.first == earlier.first
+    and whole.last == later.last
+  spec id = (old runs).next_id()
+  claim result
+    == if later.size > earlier.size {
+      :split(later, Run { ..earlier, id })
+    } else {
+      :split(earlier, Run { ..later, id })
+    }
+
+  claim runs.next_number == (old runs).next_number + 1
+  claim every each_id: RunId {
+    runs.get(each_id) == result.replay(each_id, (old runs).get(each_id))
+  }
+
   (kept, other) = keeper_first(earlier, later)
   runs.update(kept)
   :split(kept, runs.start(other.first, other.last, other.size))
@@ -49,6 +85,21 @@ pub fn merge<K: Key + Ordered + Copy + Owned>(
   later: Run<K>,
   bridge_size: Size,
 ) -> Change<K> {
+  proved require earlier.id != later.id and earlier.first <= later.last
+  proved require runs.by_id.has(earlier.id) and runs.by_id.has(later.id)
+  proved require every id, run in runs.by_id {
+    id == earlier.id or id == later.id or run.last < earlier.first or later.last < run.first
+  }
+
+  claim result is :merged(whole, gone)
+    and (whole.id, gone)
+      == (if later.size > earlier.size { (later.id, earlier.id) } else { (earlier.id, later.id) })
+    and whole.first == earlier.first
+    and whole.last == later.last
+    and whole.size == earlier.size + bridge_size + later.size
+  claim runs.next_number == (old runs).next_number
+  claim every id: RunId { runs.get(id) == result.replay(id, (old runs).get(id)) }
+
   (kept, other) = keeper_first(earlier, later)
   size = earlier.size + bridge_size + later.size
   whole = Run { id: kept.id, first: earlier.first, last: later.last, size }
@@ -60,4 +111,20 @@ pub fn merge<K: Key + Ordered + Copy + Owned>(
 // Returns the part that keeps the identity, and then the other.
 fn keeper_first<K: Copy>(earlier: Run<K>, later: Run<K>) -> (Run<K>, Run<K>) {
   if earlier.size >= later.size { (earlier, later) } else { (later, earlier) }
+}
+
+// What a reader of this change knows of the run with this identity, if it knew `before` until then.
+pub spec fn Change.replay(self, id: RunId, before: Run<K>?) -> Run<K>? {
+  match self {
+    :born(run) | :extended(run) | :shrunk(run) => if id == run.id { run } else { before }
+    :split(kept, other) => if id == kept.id {
+      kept
+    } else if id == other.id {
+      other
+    } else {
+      before
+    }
+    :merged(run, gone) => if id == run.id { run } else if id == gone { none } else { before }
+    :ended(gone) => if id == gone { none } else { before }
+  }
 }

@@ -15,13 +15,30 @@ pub RunId is Shown {
 pub data Run<K> { id: RunId, first: K, last: K, size: Size }
 
 pub type RunIndex<K: Key + Ordered + Copy + Owned> {
-  by_id: Map<RunId, Run<K>> = Map(),
+  pub readonly by_id: Map<RunId, Run<K>> = Map(),
   by_first: SortedMap<K, RunId> = SortedMap.new(),
   by_rank: SortedMap<(Int, K), RunId> = SortedMap.new(),
-  next_number: Int = 1,
+  pub readonly next_number: Int = 1,
 }
+  claim every id, run in @by_id { run.id == id and id.number < @next_number }
+  claim every _, run in @by_id { run.first <= run.last and @has_room_for(run) }
 
-pub fn RunIndex.new() -> RunIndex<K> { RunIndex {} }
+  // The sorted maps list the same runs.
+  claim @by_first.is_valid() and @by_rank.is_valid()
+  claim every id, run in @by_id {
+    @by_first.get(run.first) == id and @by_rank.get(rank(run)) == id
+  }
+  claim every entry in @by_first.entries() { @by_id.get(entry.value)?.first == entry.key }
+
+  claim every entry in @by_rank.entries() {
+    @by_id.get(entry.value) is some(run) and rank(run) == entry.key
+  }
+
+pub fn RunIndex.new() -> RunIndex<K> {
+  claim result.by_id.is_empty()
+
+  RunIndex {}
+}
 
 pub fn RunIndex.count(self) -> Size { @by_id.size }
 
@@ -29,12 +46,23 @@ pub fn RunIndex.get(self, id: RunId) -> Run<K>? { @by_id.get(id) }
 
 // Returns the run that begins at or before `key`, and ends at or after it.
 pub fn RunIndex.around(self, key: K) -> Run<K>? {
+  claim if result is some(run) { @has(run) and run.covers(key) }
+  claim every _, run in @by_id {
+    if run.covers(key) { result == run }
+  }
+
   run = @by_id[(try @by_first.iter().at_most(key).descending().next()).value]
   if run.last < key { none } else { run }
 }
 
 // Returns the last run that ends before `key`.
 pub fn RunIndex.before(self, key: K) -> Run<K>? {
+  claim if result is some(run) { @has(run) and run.last < key }
+
+  claim every _, run in @by_id {
+    if run.last < key { result is some(found) and run.first <= found.first }
+  }
+
   var earlier = @by_first.iter().less_than(key).descending()
   run = @by_id[(try earlier.next()).value]
   if run.last < key { run } else { @by_id[(try earlier.next()).value] }
@@ -42,6 +70,12 @@ pub fn RunIndex.before(self, key: K) -> Run<K>? {
 
 // Returns the first run that begins after `key`.
 pub fn RunIndex.after(self, key: K) -> Run<K>? {
+  claim if result is some(run) { @has(run) and key < run.first }
+
+  claim every _, run in @by_id {
+    if key < run.first { result is some(found) and found.first <= run.first }
+  }
+
   @by_id[(try @by_first.iter().greater_than(key).next()).value]
 }
 
@@ -52,38 +86,86 @@ pub fn RunIndex.last(self) -> Run<K>? { @by_id[(try @by_first.last()).value] }
 pub fn RunIndex.in_order(self) -> List<Run<K>> { @by_first.iter().map((_, id) => @by_id[id]) }
 
 // Returns the run with the most entries, and the earliest of them if several tie.
-pub fn RunIndex.longest(self) -> Run<K>? { @by_id[(try @by_rank.first()).value] }
+pub fn RunIndex.longest(self) -> Run<K>? {
+  claim if result is some(run) { @has(run) }
+
+  claim every _, run in @by_id {
+    result is some(best)
+      and (best.size > run.size or (best.size == run.size and best.first <= run.first))
+  }
+
+  @by_id[(try @by_rank.first()).value]
+}
 
 // Adds a run with a new identity.
 pub fn RunIndex.start(edit self, first: K, last: K, size: Size) -> Run<K> {
-  run = Run { id: @new_id(), first, last, size }
+  proved require first <= last
+  proved require every _, other in @by_id { other.last < first or last < other.first }
+  claim result == Run { id: (old self).next_id(), first, last, size }
+  claim @next_number == old @next_number + 1
+  claim every id: RunId {
+    @get(id) == if id == result.id { result } else { (old self).get(id) }
+  }
+
+  run = Run { id: @next_id(), first, last, size }
+  @next_number += 1
   @add(run)
   run
 }
 
 // Replaces the run that has the same identity as this one.
 pub fn RunIndex.update(edit self, run: Run<K>) {
+  proved require @can_update(run)
+  claim @next_number == old @next_number
+  claim every id: RunId {
+    @get(id) == if id == run.id { run } else { (old self).get(id) }
+  }
+
   @remove(run.id)
   @add(run)
 }
 
-pub fn RunIndex.remove(edit self, id: RunId) {
-  run = @by_id.swap_remove(id) else panic("only a run that's in the index is removed")
+pub fn RunIndex.remove(edit self, gone: RunId) {
+  proved require @by_id.has(gone)
+  claim @next_number == old @next_number
+  claim every id: RunId {
+    @get(id) == if id == gone { none } else { (old self).get(id) }
+  }
+
+  run = @by_id.swap_remove(gone) else panic("only a run that's in the index is removed")
   _ = @by_first.remove(run.first)
   _ = @by_rank.remove(rank(run))
 }
 
 fn RunIndex.add(edit self, run: Run<K>) {
+  proved require not @by_id.has(run.id) and run.id.number < @next_number
+  proved require run.first <= run.last and @has_room_for(run)
+  claim @next_number == old @next_number
+  claim every id: RunId {
+    @get(id) == if id == run.id { run } else { (old self).get(id) }
+  }
+
   @by_id[run.id] = run
   _ = @by_first.put(run.first, run.id)
   _ = @by_rank.put(rank(run), run.id)
 }
 
-fn RunIndex.new_id(edit self) -> RunId {
-  id = RunId { number: @next_number }
-  @next_number += 1
-  id
-}
+pub fn RunIndex.next_id(self) -> RunId { RunId { number: @next_number } }
 
 // Sorts longer runs first, and earlier ones first among those of a size.
 fn rank<K: Copy>(run: Run<K>) -> (Int, K) { (-run.size, run.first) }
+
+pub spec fn Run.covers<K: Ordered>(self, key: K) -> Bool { @first <= key <= @last }
+
+pub spec fn RunIndex.has(self, run: Run<K>) -> Bool { @by_id.get(run.id) == run }
+
+// Whether the run overlaps none that has a different identity.
+pub spec fn RunIndex.has_room_for(self, run: Run<K>) -> Bool {
+  every id, other in @by_id {
+    id == run.id or other.last < run.first or run.last < other.first
+  }
+}
+
+pub spec fn RunIndex.can_update(self, run: Run<K>) -> Bool {
+  @by_id.has(run.id) and run.first <= run.last and @has_room_for(run)
+}

@@ -1,0 +1,323 @@
+// The lemmas that show that an edit leaves the runs of a fresh pass.
+
+part of refit
+
+spec fn has_sides<K: Key + Ordered + Copy + Owned, V: Owned>(
+  row: Row<K, V>,
+  site: Site<K>,
+) -> Bool {
+  (if site.earlier is some(part) {
+    is_earlier_part(row, site.key, part)
+  } else {
+    row.start(site.key) == 0
+  })
+    and if site.later is some(part) {
+      is_later_part(row, site.key, part)
+    } else {
+      row.stop(site.key) == row.entries.size
+    }
+}
+
+proof fn range_size<K: Key + Ordered + Copy + Owned, V: Owned>(row: Row<K, V>, first: K, last: K) {
+  require row.is_ordered(), 0 <= index_of(row.entries, first) <= index_of(row.entries, last)
+  claim sorted.entries_up_to(sorted.entries_from(row.entries, first), last).size
+    == index_of(row.entries, last) - index_of(row.entries, first) + 1
+
+  fresh_pass.keys_follow_positions(row)
+  fresh_pass.key_divides_row(row, first)
+  start = index_of(row.entries, first)
+  prove row.start(first) == start
+  rest = Row { ..row, entries: row.entries[start..] }
+  prove identical(rest.entries, sorted.entries_from(row.entries, first))
+  prove rest.is_ordered() by { unfold sorted.is_ascending(rest.entries) }
+  fresh_pass.key_divides_row(rest, last)
+  at = index_of(row.entries, last) - start
+  prove rest.entries[at].key == last
+  prove rest.start(last) == at
+  prove rest.stop(last) == at + 1
+}
+
+proof fn run_shows_fit<K: Key + Ordered + Copy + Owned, V: Owned>(
+  row: Row<K, V>,
+  runs: RunIndex<K>,
+  key: K,
+  around: Run<K>?,
+) {
+  require row.is_ordered(), row.has_runs(runs)
+  require if around is some(run) {
+    runs.has(run) and run.covers(key)
+  } else {
+    every _, run in runs.by_id { not run.covers(key) }
+  }
+
+  claim (index_of(row.entries, key) >= 0) == (row.start(key) < row.stop(key))
+  claim fit_in(around, key, row.start(key) < row.stop(key)) == fit_at(row, key)
+
+  fresh_pass.keys_follow_positions(row)
+  fresh_pass.key_divides_row(row, key)
+  at = row.start(key)
+  if around is some(run) {
+    start = index_of(row.entries, run.first)
+    prove row.is_run(run) and start <= at and row.stop(key) <= start + run.size
+  } else {
+    prove at == row.stop(key)
+    if row.is_joined(at) {
+      prove 0 < at < row.entries.size
+      prove every _, run in runs.by_id { not run.covers(row.entries[at].key) } by {
+        prove row.is_run(run)
+      }
+    }
+  }
+}
+
+proof fn fit_is_allowed<K: Key + Ordered + Copy + Owned, V: Owned>(row: Row<K, V>, site: Site<K>) {
+  require has_sides(row, site)
+  claim site.allows(fit_at(row, site.key))
+
+  prove not row.is_joined(0) and not row.is_joined(row.entries.size)
+}
+
+proof fn sides_stay<K: Key + Ordered + Copy + Owned, V: Owned>(
+  row: Row<K, V>,
+  edited: Row<K, V>,
+  site: Site<K>,
+) {
+  require edited.is_edit_of(row, site.key), has_sides(row, site)
+  claim has_sides(edited, site)
+
+  fresh_pass.other_joins_stay(row, edited, site.key)
+}
+
+// The keys at the ends of the site's parts are in order.
+proof fn sides_are_in_order<K: Key + Ordered + Copy + Owned, V: Owned>(
+  row: Row<K, V>,
+  site: Site<K>,
+) {
+  require row.is_ordered(), has_sides(row, site)
+  claim if site.earlier is some(part) { part.first <= part.last < site.key }
+  claim if site.later is some(part) { site.key < part.first <= part.last }
+
+  fresh_pass.keys_follow_positions(row)
+  fresh_pass.key_divides_row(row, site.key)
+}
+
+proof fn near_run_is_a_run<K: Key + Ordered + Copy + Owned, V: Owned>(
+  row: Row<K, V>,
+  site: Site<K>,
+  run: Run<K>,
+) {
+  require row.is_ordered(), has_sides(row, site), site.is_near_run(fit_at(row, site.key), run)
+  claim row.is_run(run)
+
+  fresh_pass.keys_follow_positions(row)
+  fresh_pass.key_divides_row(row, site.key)
+  fit = fit_at(row, site.key)
+  prove if fit.has_entry { row.entries[row.start(site.key)].key == site.key }
+  if site.is_earlier_run(fit, run) and site.earlier is some(part) {
+    prove row.is_stretch(run, row.start(site.key) - part.size)
+  } else if fit is :alone | :with_later and run.first == site.key {
+    prove row.is_stretch(run, row.start(site.key))
+  } else {
+    prove row.is_stretch(run, row.stop(site.key))
+  }
+}
+
+// A run is far from the key if it has neither the key nor a neighbor, and otherwise it's near.
+proof fn run_is_near_or_far<K: Key + Ordered + Copy + Owned, V: Owned>(
+  row: Row<K, V>,
+  site: Site<K>,
+  run: Run<K>,
+) {
+  require row.is_ordered(), has_sides(row, site), row.is_run(run)
+
+  spec start = index_of(row.entries, run.first)
+  spec stop = start + run.size
+  spec fit = fit_at(row, site.key)
+  claim site.is_far_run(run) == (stop < row.start(site.key) or row.stop(site.key) < start)
+  claim if start < row.start(site.key) <= stop { site.is_earlier_run(fit, run) }
+  claim if start <= row.stop(site.key) < stop { site.is_later_run(fit, run) }
+  claim site.is_far_run(run) or site.is_near_run(fit, run)
+
+  fresh_pass.keys_follow_positions(row)
+  fresh_pass.key_divides_row(row, site.key)
+  prove if fit.has_entry { row.entries[row.start(site.key)].key == site.key }
+  if site.earlier is some(part) {
+    prove if start < row.start(site.key) <= stop { start == row.start(site.key) - part.size }
+    prove if stop < row.start(site.key) { stop <= row.start(site.key) - part.size }
+  }
+
+  if site.later is some(part) {
+    prove if start <= row.stop(site.key) < stop { stop == row.stop(site.key) + part.size }
+    prove if row.stop(site.key) < start { row.stop(site.key) + part.size <= start }
+  }
+}
+
+proof fn site_describes_runs<K: Key + Ordered + Copy + Owned, V: Owned>(
+  row: Row<K, V>,
+  runs: RunIndex<K>,
+  site: Site<K>,
+) {
+  require row.is_ordered(),
+    row.has_runs(runs),
+    has_sides(row, site),
+    site.fit == fit_at(row, site.key)
+  require if site.earlier is some(part) { runs.get(part.id) is some(run) and run.covers(part.last) }
+  require if site.later is some(part) { runs.get(part.id) is some(run) and run.covers(part.first) }
+  require if site.fit.has_entry {
+    site.own_id is some(id) and runs.get(id) is some(run) and run.covers(site.key)
+  }
+
+  claim site.describes(runs)
+
+  fit_is_allowed(row, site)
+  sides_are_in_order(row, site)
+  prove every _, run in runs.by_id { site.is_far_run(run) or site.is_near_run(site.fit, run) } by {
+    run_is_near_or_far(row, site, run)
+  }
+}
+
+// Every entry is in a near run, or else is beyond them.
+proof fn regrouping_keeps_runs<K: Key + Ordered + Copy + Owned, V: Owned>(
+  row: Row<K, V>,
+  edited: Row<K, V>,
+  site: Site<K>,
+  was: RunIndex<K>,
+  now: RunIndex<K>,
+) {
+  require edited.is_edit_of(row, site.key),
+    row.has_runs(was),
+    has_sides(row, site),
+    has_sides(edited, site)
+  require site.is_regrouped(was, now, fit_at(edited, site.key))
+  claim edited.has_runs(now)
+
+  prove every _, run in now.by_id { edited.is_run(run) } by {
+    if site.is_near_run(fit_at(edited, site.key), run) {
+      near_run_is_a_run(edited, site, run)
+    } else {
+      run_is_near_or_far(row, site, run)
+      fresh_pass.far_run_stays(row, edited, site.key, run)
+    }
+  }
+
+  prove every at in 0..edited.entries.size { is_covered(now, edited.entries[at].key) } by {
+    entry_is_covered(row, edited, site, was, now, at)
+  }
+}
+
+spec fn is_covered<K: Key + Ordered + Copy + Owned>(runs: RunIndex<K>, key: K) -> Bool {
+  any _, run in runs.by_id { run.covers(key) }
+}
+
+proof fn entry_is_covered<K: Key + Ordered + Copy + Owned, V: Owned>(
+  row: Row<K, V>,
+  edited: Row<K, V>,
+  site: Site<K>,
+  was: RunIndex<K>,
+  now: RunIndex<K>,
+  at: Int,
+) {
+  require edited.is_edit_of(row, site.key), row.has_runs(was), has_sides(row, site)
+  require has_sides(edited, site),
+    site.is_regrouped(was, now, fit_at(edited, site.key)),
+    0 <= at < edited.entries.size
+  claim is_covered(now, edited.entries[at].key)
+
+  key = edited.entries[at].key
+  fresh_pass.key_divides_row(edited, site.key)
+  sides_are_in_order(edited, site)
+  fit_is_allowed(edited, site)
+  if key == site.key {
+    prove fit_at(edited, site.key).has_entry
+  } else {
+    prove is_covered(was, key)
+    prove if key < site.key {
+      site.earlier is some(part) and key <= part.last
+    } else {
+      site.later is some(part) and part.first <= key
+    } by {
+      fresh_pass.keys_follow_positions(edited)
+    }
+
+    prove every _, run in was.by_id {
+      site.is_far_run(run) or site.is_near_run(fit_at(row, site.key), run)
+    } by {
+      run_is_near_or_far(row, site, run)
+    }
+  }
+}
+
+proof fn resizing_keeps_runs<K: Key + Ordered + Copy + Owned, V: Owned>(
+  row: Row<K, V>,
+  edited: Row<K, V>,
+  key: K,
+  run: Run<K>,
+  was: RunIndex<K>,
+  now: RunIndex<K>,
+) {
+  require edited.is_edit_of(row, key), row.has_runs(was), was.has(run), run.first < key < run.last
+  require fit_at(edited, key).unites
+  require now.get(run.id) is some(resized)
+    and resized.first == run.first
+    and resized.last == run.last
+    and resized.size == run.size + edited.entries.size - row.entries.size
+  require every id: RunId { id == run.id or now.get(id) == was.get(id) }
+  claim edited.has_runs(now)
+
+  fresh_pass.key_divides_row(row, key)
+  start = index_of(row.entries, run.first)
+  prove row.is_run(run) and start < row.start(key) and row.stop(key) < start + run.size
+  prove every id, other in now.by_id { edited.is_run(other) } by {
+    if id == run.id {
+      resized_run_is_a_run(row, edited, key, run, other)
+    } else {
+      prove was.has(other)
+        and row.is_run(other)
+        and (other.last < run.first or run.last < other.first)
+      fresh_pass.keys_follow_positions(row)
+      fresh_pass.far_run_stays(row, edited, key, other)
+    }
+  }
+
+  prove every at in 0..edited.entries.size { is_covered(now, edited.entries[at].key) } by {
+    fresh_pass.key_divides_row(edited, key)
+    spec entry_key = edited.entries[at].key
+    prove now.get(run.id) is some(resized) and resized.covers(key)
+    if entry_key != key {
+      prove is_covered(was, entry_key)
+      prove every id, other in was.by_id {
+        now.get(id) is some(kept) and kept.first == other.first and kept.last == other.last
+      }
+    }
+  }
+}
+
+proof fn resized_run_is_a_run<K: Key + Ordered + Copy + Owned, V: Owned>(
+  row: Row<K, V>,
+  edited: Row<K, V>,
+  key: K,
+  run: Run<K>,
+  resized: Run<K>,
+) {
+  require edited.is_edit_of(row, key),
+    row.is_run(run),
+    run.first < key < run.last,
+    fit_at(edited, key).unites
+  require resized.first == run.first, resized.last == run.last
+  require resized.size == run.size + edited.entries.size - row.entries.size
+  claim edited.is_run(resized)
+
+  start = index_of(row.entries, run.first)
+  prove start < row.start(key) and row.stop(key) < start + run.size by {
+    fresh_pass.key_divides_row(row, key)
+  }
+
+  prove edited.start(key) <= edited.stop(key) <= edited.start(key) + 1
+  prove edited.is_joined(edited.start(key)) and edited.is_joined(edited.stop(key))
+  fresh_pass.other_joins_stay(row, edited, key)
+  prove every at in start + 1..start + resized.size { edited.is_joined(at) }
+  prove edited.is_stretch(resized, start)
+  prove index_of(edited.entries, resized.first) == start by {
+    fresh_pass.keys_follow_positions(edited)
+  }
+}

@@ -1,0 +1,257 @@
+// Finds what an edit touches in the entries and the runs, and has the runs regrouped to suit.
+
+part proofs/refit
+
+import sorted { Entry, SortedMap, index_of }
+import ./changes { Change }
+import ./fresh_pass { Row, row_of }
+import ./join_test { JoinTest }
+import ./regroup { Fit, Site }
+import ./run_index { Run, RunId, RunIndex }
+
+// Updates the runs for an entry that's about to be put among the entries.
+pub fn for_put<K: Key + Ordered + Copy + Owned, V: Owned>(
+  edit runs: RunIndex<K>,
+  entries: SortedMap<K, V>,
+  join_test: JoinTest<K, V>,
+  entry: Entry<K, V>,
+) -> List<Change<K>> {
+  spec row = row_of(entries, join_test)
+  spec edited = Row { ..row, entries: sorted.with_entry(row.entries, entry) }
+  proved require entries.is_valid() and row.has_runs(runs)
+  claim edited.has_runs(runs)
+
+  earlier = entry_before(entries, entry.key)
+  later = entry_after(entries, entry.key)
+  fit = regroup.entry_fit(
+    earlier is some(neighbor) and join_test.passes(neighbor, entry),
+    later is some(neighbor) and join_test.passes(entry, neighbor),
+  )
+
+  proof entries.is_ascending_when_valid()
+  proof fresh_pass.put_is_an_edit(row, edited, entry)
+  prove fit == fit_at(edited, entry.key) by {
+    unfold edited.is_joined(edited.start(entry.key))
+    unfold edited.is_joined(edited.stop(entry.key))
+  }
+
+  refit(
+    edit runs,
+    entries,
+    entry.key,
+    earlier?.key,
+    later?.key,
+    fit,
+    proof_only(row),
+    proof_only(edited),
+  )
+}
+
+// Updates the runs for a key that's about to be removed from the entries.
+pub fn for_removal<K: Key + Ordered + Copy + Owned, V: Owned>(
+  edit runs: RunIndex<K>,
+  entries: SortedMap<K, V>,
+  join_test: JoinTest<K, V>,
+  key: K,
+) -> List<Change<K>> {
+  spec row = row_of(entries, join_test)
+  spec edited = Row { ..row, entries: sorted.without_key(row.entries, key) }
+  proved require entries.is_valid() and row.has_runs(runs)
+  claim edited.has_runs(runs)
+
+  earlier = entry_before(entries, key)
+  later = entry_after(entries, key)
+  closes = earlier is some(a) and later is some(b) and join_test.passes(a, b)
+  fit: Fit = if closes { :closed_gap } else { :gap }
+
+  proof entries.is_ascending_when_valid()
+  proof fresh_pass.removal_is_an_edit(row, edited, key)
+  prove fit == fit_at(edited, key) by { unfold edited.is_joined(edited.start(key)) }
+  refit(edit runs, entries, key, earlier?.key, later?.key, fit, proof_only(row), proof_only(edited))
+}
+
+// Updates the runs for an edit that's about to be made to the entry at `key`, whose neighbors have
+// the keys `before` and `after`. `row` and `edited` are the entries before and after that edit.
+fn refit<K: Key + Ordered + Copy + Owned, V: Owned>(
+  edit runs: RunIndex<K>,
+  entries: SortedMap<K, V>,
+  key: K,
+  before: K?,
+  after: K?,
+  now: Fit,
+  row: ProofOnly<Row<K, V>>,
+  edited: ProofOnly<Row<K, V>>,
+) -> List<Change<K>> {
+  proved require is_indexed(row, entries, runs) and edited.is_edit_of(row, key)
+  proved require before == row.entries.get(row.start(key) - 1)?.key
+  proved require after == row.entries.get(row.stop(key))?.key
+  proved require now == fit_at(edited, key)
+  claim edited.has_runs(runs)
+  claim regroup.is_reported(old runs, runs, result)
+
+  around = runs.around(key)
+  was = fit_in(around, key, entries.has(key))
+  proof run_shows_fit(row, runs, key, around)
+  prove was == fit_at(row, key)
+
+  // This comes first because it doesn't need the sizes of the run's parts, which have to be
+  // counted.
+  if around is some(run) and was.unites and now.unites {
+    report = regroup.resize(edit runs, run, was, now)
+    proof resizing_keeps_runs(row, edited, key, run, old runs, runs)
+    return report
+  }
+
+  earlier = if before is some(last) {
+    some(part_up_to(runs, entries, last, key, row))
+  } else {
+    none
+  }
+
+  later = if after is some(first) { some(part_from(runs, entries, first, key, row)) } else { none }
+  site = Site { key, fit: was, earlier, later, own_id: around?.id }
+  proof site_describes_runs(row, runs, site)
+  proof sides_stay(row, edited, site)
+  proof fit_is_allowed(edited, site)
+  report = regroup.regroup(edit runs, site, now)
+  proof regrouping_keeps_runs(row, edited, site, old runs, runs)
+  report
+}
+
+fn entry_before<K: Key + Ordered + Copy + Owned, V: Owned>(
+  entries: SortedMap<K, V>,
+  key: K,
+) -> read Entry<K, V>? {
+  from entries
+  claim if entries.is_valid() {
+    identical(result, entries.entries().get(sorted.count_below(entries.entries(), key) - 1))
+  }
+
+  entries.iter().less_than(key).descending().next()
+}
+
+fn entry_after<K: Key + Ordered + Copy + Owned, V: Owned>(
+  entries: SortedMap<K, V>,
+  key: K,
+) -> read Entry<K, V>? {
+  from entries
+  claim if entries.is_valid() {
+    identical(result, entries.entries().get(sorted.count_up_to(entries.entries(), key)))
+  }
+
+  entries.iter().greater_than(key).next()
+}
+
+// Returns how a key fits between its neighbors, from the run around it and without the user's test.
+fn fit_in<K: Ordered>(around: Run<K>?, key: K, has_entry: Bool) -> Fit {
+  run = around else return :gap
+  if has_entry { regroup.entry_fit(run.first < key, key < run.last) } else { :closed_gap }
+}
+
+// Returns the run of the entry just before `key`, cut short at that entry.
+fn part_up_to<K: Key + Ordered + Copy + Owned, V: Owned>(
+  runs: RunIndex<K>,
+  entries: SortedMap<K, V>,
+  last: K,
+  key: K,
+  row: ProofOnly<Row<K, V>>,
+) -> Run<K> {
+  proved require is_indexed(row, entries, runs) and row.entries.get(row.start(key) - 1)?.key == last
+  claim is_earlier_part(row, key, result) and runs.get(result.id) is some(run) and run.covers(last)
+
+  proof {
+    fresh_pass.key_divides_row(row, key)
+    fresh_pass.keys_follow_positions(row)
+  }
+
+  run = runs.around(last) else panic("every entry is in a run")
+  spec start = index_of(row.entries, run.first)
+  prove row.is_run(run) and start < row.start(key) <= start + run.size
+  if run.last == last { return run }
+  size = if run.last == key { run.size - 1 } else { count_entries(entries, run.first, last, row) }
+  prove size == row.start(key) - start
+  Run { ..run, last, size }
+}
+
+// Returns the run of the entry just after `key`, cut short at that entry.
+fn part_from<K: Key + Ordered + Copy + Owned, V: Owned>(
+  runs: RunIndex<K>,
+  entries: SortedMap<K, V>,
+  first: K,
+  key: K,
+  row: ProofOnly<Row<K, V>>,
+) -> Run<K> {
+  proved require is_indexed(row, entries, runs) and row.entries.get(row.stop(key))?.key == first
+  claim is_later_part(row, key, result) and runs.get(result.id) is some(run) and run.covers(first)
+
+  proof {
+    fresh_pass.key_divides_row(row, key)
+    fresh_pass.keys_follow_positions(row)
+  }
+
+  run = runs.around(first) else panic("every entry is in a run")
+  spec start = index_of(row.entries, run.first)
+  prove row.is_run(run) and start <= row.stop(key) < start + run.size
+  prove index_of(row.entries, run.last) == start + run.size - 1
+  if run.first == first { return run }
+  size = if run.first == key { run.size - 1 } else { count_entries(entries, first, run.last, row) }
+  prove size == start + run.size - row.stop(key)
+  Run { ..run, first, size }
+}
+
+// A SortedMap counts whole blocks of entries at a time, so even a long run is quick to split.
+fn count_entries<K: Key + Ordered + Copy + Owned, V: Owned>(
+  entries: SortedMap<K, V>,
+  first: K,
+  last: K,
+  row: ProofOnly<Row<K, V>>,
+) -> Size {
+  proved require entries.is_valid() and identical(row.entries, entries.entries())
+  proved require 0 <= index_of(row.entries, first) <= index_of(row.entries, last)
+  claim result == index_of(row.entries, last) - index_of(row.entries, first) + 1
+
+  proof entries.is_ascending_when_valid()
+  proof range_size(row, first, last)
+  entries.iter().at_least(first).at_most(last).count()
+}
+
+spec fn is_indexed<K: Key + Ordered + Copy + Owned, V: Owned>(
+  row: Row<K, V>,
+  entries: SortedMap<K, V>,
+  runs: RunIndex<K>,
+) -> Bool {
+  entries.is_valid()
+    and identical(row.entries, entries.entries())
+    and row.is_ordered()
+    and row.has_runs(runs)
+}
+
+// How a fresh pass would find that the key fits between its neighbors.
+spec fn fit_at<K: Key + Ordered + Copy + Owned, V: Owned>(row: Row<K, V>, key: K) -> Fit {
+  if row.start(key) < row.stop(key) {
+    regroup.entry_fit(row.is_joined(row.start(key)), row.is_joined(row.stop(key)))
+  } else if row.is_joined(row.start(key)) {
+    :closed_gap
+  } else {
+    :gap
+  }
+}
+
+// Whether `part` is the longest stretch that stops just before the key.
+spec fn is_earlier_part<K: Key + Ordered + Copy + Owned, V: Owned>(
+  row: Row<K, V>,
+  key: K,
+  part: Run<K>,
+) -> Bool {
+  start = row.start(key) - part.size
+  row.is_stretch(part, start) and not row.is_joined(start)
+}
+
+// Whether `part` is the longest stretch that starts just after the key.
+spec fn is_later_part<K: Key + Ordered + Copy + Owned, V: Owned>(
+  row: Row<K, V>,
+  key: K,
+  part: Run<K>,
+) -> Bool {
+  row.is_stretch(part, row.stop(key)) and not row.is_joined(row.stop(key) + part.size)
+}
