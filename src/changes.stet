@@ -128,3 +128,19 @@ pub spec fn Change.replay(self, id: RunId, before: Run<K>?) -> Run<K>? {
     :ended(gone) => if id == gone { none } else { before }
   }
 }
+
+// Whether replaying the changes on the runs of `before` gives those of `after`.
+pub spec fn is_reported<K: Key + Ordered + Copy + Owned>(
+  before: RunIndex<K>,
+  after: RunIndex<K>,
+  report: [Change<K>],
+) -> Bool {
+  every id: RunId {
+    match report {
+      [] => after.get(id) == before.get(id)
+      [only] => after.get(id) == only.replay(id, before.get(id))
+      [first, second] => after.get(id) == second.replay(id, first.replay(id, before.get(id)))
+      else => false
+    }
+  }
+}

@@ -6,8 +6,9 @@ import sorted { Entry, SortedMap, index_of }
 import ./changes { Change }
 import ./fresh_pass { Row, row_of }
 import ./join_test { JoinTest }
-import ./regroup { Fit, Site }
+import ./regroup
 import ./run_index { Run, RunId, RunIndex }
+import ./site { Fit, Site, entry_fit }
 
 // Updates the runs for an entry that's about to be put among the entries.
 pub fn for_put<K: Key + Ordered + Copy + Owned, V: Owned>(
@@ -23,7 +24,7 @@ pub fn for_put<K: Key + Ordered + Copy + Owned, V: Owned>(
 
   earlier = entry_before(entries, entry.key)
   later = entry_after(entries, entry.key)
-  fit = regroup.entry_fit(
+  fit = entry_fit(
     earlier is some(neighbor) and join_test.passes(neighbor, entry),
     later is some(neighbor) and join_test.passes(entry, neighbor),
   )
@@ -87,7 +88,7 @@ fn refit<K: Key + Ordered + Copy + Owned, V: Owned>(
   proved require after == row.entries.get(row.stop(key))?.key
   proved require now == fit_at(edited, key)
   claim edited.has_runs(runs)
-  claim regroup.is_reported(old runs, runs, result)
+  claim changes.is_reported(old runs, runs, result)
 
   around = runs.around(key)
   was = fit_in(around, key, entries.has(key))
@@ -145,7 +146,7 @@ fn entry_after<K: Key + Ordered + Copy + Owned, V: Owned>(
 // Returns how a key fits between its neighbors, from the run around it and without the user's test.
 fn fit_in<K: Ordered>(around: Run<K>?, key: K, has_entry: Bool) -> Fit {
   run = around else return :gap
-  if has_entry { regroup.entry_fit(run.first < key, key < run.last) } else { :closed_gap }
+  if has_entry { entry_fit(run.first < key, key < run.last) } else { :closed_gap }
 }
 
 // Returns the run of the entry just before `key`, cut short at that entry.
@@ -229,7 +230,7 @@ spec fn is_indexed<K: Key + Ordered + Copy + Owned, V: Owned>(
 // How a fresh pass would find that the key fits between its neighbors.
 spec fn fit_at<K: Key + Ordered + Copy + Owned, V: Owned>(row: Row<K, V>, key: K) -> Fit {
   if row.start(key) < row.stop(key) {
-    regroup.entry_fit(row.is_joined(row.start(key)), row.is_joined(row.stop(key)))
+    entry_fit(row.is_joined(row.start(key)), row.is_joined(row.stop(key)))
   } else if row.is_joined(row.start(key)) {
     :closed_gap
   } else {

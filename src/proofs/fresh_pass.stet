@@ -1,0 +1,142 @@
+// Lemmas about where keys stand in a row, and what an edit leaves alone.
+
+part of fresh_pass
+
+pub proof fn keys_follow_positions<K: Key + Ordered + Copy + Owned, V: Owned>(row: Row<K, V>) {
+  require row.is_ordered()
+  claim every i in 0..row.entries.size {
+    every j in 0..row.entries.size { (i < j) == (row.entries[i].key < row.entries[j].key) }
+  }
+
+  claim every at, entry in row.entries { index_of(row.entries, entry.key) == at }
+
+  unfold is_ascending(row.entries)
+}
+
+pub proof fn key_divides_row<K: Key + Ordered + Copy + Owned, V: Owned>(row: Row<K, V>, key: K) {
+  require row.is_ordered()
+  claim row.start(key) <= row.stop(key) <= row.start(key) + 1
+  claim every at, entry in row.entries {
+    (at < row.start(key)) == (entry.key < key) and (at < row.stop(key)) == (entry.key <= key)
+  }
+
+  count_below_is_a_prefix(row.entries, key)
+  unfold is_ascending(row.entries)
+}
+
+proof fn count_below_is_a_prefix<K: Key + Ordered + Copy + Owned, V: Owned>(
+  entries: [Entry<K, V>],
+  key: K,
+) {
+  claim every at in 0..count_below(entries, key) { entries[at].key < key }
+  claim count_below(entries, key) == entries.size or key <= entries[count_below(entries, key)].key
+
+  if entries.size > 0 { count_below_is_a_prefix(entries[1..], key) }
+}
+
+pub proof fn put_is_an_edit<K: Key + Ordered + Copy + Owned, V: Owned>(
+  was: Row<K, V>,
+  now: Row<K, V>,
+  entry: Entry<K, V>,
+) {
+  require was.is_ordered(),
+    identical(now, Row { ..was, entries: sorted.with_entry(was.entries, entry) })
+  claim now.is_edit_of(was, entry.key)
+  claim now.stop(entry.key) == now.start(entry.key) + 1
+    and identical(now.entries[now.start(entry.key)], entry)
+
+  key_divides_row(was, entry.key)
+  prove identical(
+    now.entries,
+    was.entries[..was.start(entry.key)] + [entry] + was.entries[was.stop(entry.key)..],
+  )
+  prove now.is_ordered() by {
+    keys_follow_positions(was)
+    unfold is_ascending(now.entries)
+  }
+
+  key_divides_row(now, entry.key)
+  prove identical(now.entries[was.start(entry.key)], entry)
+  prove now.start(entry.key) == was.start(entry.key)
+}
+
+pub proof fn removal_is_an_edit<K: Key + Ordered + Copy + Owned, V: Owned>(
+  was: Row<K, V>,
+  now: Row<K, V>,
+  key: K,
+) {
+  require was.is_ordered(),
+    identical(now, Row { ..was, entries: sorted.without_key(was.entries, key) })
+  claim now.is_edit_of(was, key) and now.stop(key) == now.start(key)
+
+  key_divides_row(was, key)
+  prove identical(now.entries, was.entries[..was.start(key)] + was.entries[was.stop(key)..])
+  prove now.is_ordered() by {
+    keys_follow_positions(was)
+    unfold is_ascending(now.entries)
+  }
+
+  key_divides_row(now, key)
+  prove every at, entry in now.entries {
+    if at < was.start(key) { entry.key < key } else { key < entry.key }
+  }
+
+  prove now.start(key) == was.start(key)
+}
+
+// An edit leaves alone every join that isn't next to its key.
+pub proof fn other_joins_stay<K: Key + Ordered + Copy + Owned, V: Owned>(
+  was: Row<K, V>,
+  now: Row<K, V>,
+  key: K,
+) {
+  require now.is_edit_of(was, key)
+
+  spec shift = now.entries.size - was.entries.size
+  claim every at: Int {
+    if at < now.start(key) { now.is_joined(at) == was.is_joined(at) }
+  } by {
+    unfold now.is_joined(at)
+    unfold was.is_joined(at)
+  }
+
+  claim every at: Int {
+    if at > now.stop(key) { now.is_joined(at) == was.is_joined(at - shift) }
+  } by {
+    unfold now.is_joined(at)
+    unfold was.is_joined(at - shift)
+  }
+}
+
+// A run that has neither the key nor one of its neighbors is still a run after an edit.
+pub proof fn far_run_stays<K: Key + Ordered + Copy + Owned, V: Owned>(
+  was: Row<K, V>,
+  now: Row<K, V>,
+  key: K,
+  run: Run<K>,
+) {
+  require now.is_edit_of(was, key), was.is_run(run)
+
+  spec start = index_of(was.entries, run.first)
+
+  require start + run.size < was.start(key) or was.stop(key) < start
+
+  claim now.is_run(run)
+
+  other_joins_stay(was, now, key)
+  keys_follow_positions(now)
+  if start < was.start(key) {
+    prove now.is_stretch(run, start)
+  } else {
+    prove now.is_stretch(run, start + now.entries.size - was.entries.size)
+  }
+}
+
+pub proof fn same_rows_have_same_runs<K: Key + Ordered + Copy + Owned, V: Owned>(
+  a: Row<K, V>,
+  b: Row<K, V>,
+  runs: RunIndex<K>,
+) {
+  require identical(a, b), a.has_runs(runs)
+  claim b.has_runs(runs)
+}
