@@ -4,7 +4,7 @@
 pub module
 
 import sorted { SortedMap }
-import ./src/changes
+import ./src/changes { is_fair, is_reported }
 import ./src/fresh_pass
 import ./src/join_test { JoinTest }
 import ./src/refit
@@ -31,6 +31,8 @@ pub type RunMap<K: Key + Ordered + Copy + Owned, V: Owned> {
 // always given the earlier one first. It has to be a named function, or a call of one with `_` for
 // the entries, as in `is_within(_, _, 5m)`.
 pub fn RunMap.new(take joins: fn(Entry<K, V>, Entry<K, V>) -> Bool) -> RunMap<K, V> {
+  claim result.size() == 0
+
   RunMap { join_test: JoinTest.new(joins), entries: SortedMap.new(), runs: RunIndex.new() }
 }
 
@@ -84,6 +86,14 @@ pub fn RunMap.longest_run(self) -> Run<K>? { @runs.longest() }
 // each of its neighbors.
 pub fn RunMap.put(edit self, take key: K, take value: V) -> Report<K, V> {
   claim JoinTest.passes.calls.size <= 2
+  claim identical(@join_test, old @join_test)
+  claim identical(result.previous, (old self).get(old key))
+  claim identical(
+    @entries.entries(),
+    sorted.with_entry((old @entries).entries(), Entry { key: old key, value: old value }),
+  )
+  claim is_reported(old @runs, @runs, result.changes)
+  claim is_fair(old @runs, @runs, result.changes, none)
 
   entry = Entry<K, V> { key, value }
   changes = refit.for_put(edit @runs, @entries, @join_test, entry)
@@ -93,6 +103,11 @@ pub fn RunMap.put(edit self, take key: K, take value: V) -> Report<K, V> {
 // Removes the entry with this key, if there is one. It tests the two entries that become neighbors.
 pub fn RunMap.remove(edit self, key: K) -> Report<K, V> {
   claim JoinTest.passes.calls.size <= 1
+  claim identical(@join_test, old @join_test)
+  claim identical(result.previous, (old self).get(key))
+  claim identical(@entries.entries(), sorted.without_key((old @entries).entries(), key))
+  claim is_reported(old @runs, @runs, result.changes)
+  claim is_fair(old @runs, @runs, result.changes, key)
 
   if not @has(key) { return Report { previous: none, changes: [] } }
 

@@ -144,3 +144,42 @@ pub spec fn is_reported<K: Key + Ordered + Copy + Owned>(
     }
   }
 }
+
+// Whether an edit kept the rules about identities: one that had gone isn't back, and the right part
+// won each split and merge. `removed` is the key that the edit took out of the map.
+pub spec fn is_fair<K: Key + Ordered + Copy + Owned>(
+  before: RunIndex<K>,
+  after: RunIndex<K>,
+  report: [Change<K>],
+  removed: K?,
+) -> Bool {
+  before.next_number <= after.next_number
+    and (every id, _ in after.by_id { before.by_id.has(id) or id.number >= before.next_number })
+    and every change in report { change.has_right_keeper(before, removed) }
+}
+
+spec fn Change.has_right_keeper<K: Key + Ordered + Copy + Owned>(
+  self,
+  before: RunIndex<K>,
+  removed: K?,
+) -> Bool {
+  match self {
+    :split(kept, other) => before.get(kept.id) is some(whole)
+      and whole.covers(kept.first)
+      and whole.covers(other.first)
+      and not before.by_id.has(other.id)
+      and wins(kept.size - other.size, kept.first < other.first)
+    :merged(whole, gone) => before.get(whole.id) is some(kept)
+      and before.get(gone) is some(other)
+      and wins(size_without(kept, removed) - size_without(other, removed), kept.first < other.first)
+    :born(_) | :extended(_) | :shrunk(_) | :ended(_) => true
+  }
+}
+
+spec fn wins(larger_by: Int, is_earlier: Bool) -> Bool {
+  larger_by > 0 or (larger_by == 0 and is_earlier)
+}
+
+spec fn size_without<K: Ordered>(run: Run<K>, removed: K?) -> Int {
+  if removed is some(key) and run.covers(key) { run.size - 1 } else { run.size }
+}

@@ -3,7 +3,7 @@
 part proofs/refit
 
 import sorted { Entry, SortedMap, index_of }
-import ./changes { Change }
+import ./changes { Change, is_fair, is_reported }
 import ./fresh_pass { Row, row_of }
 import ./join_test { JoinTest }
 import ./regroup
@@ -21,6 +21,7 @@ pub fn for_put<K: Key + Ordered + Copy + Owned, V: Owned>(
   spec edited = Row { ..row, entries: sorted.with_entry(row.entries, entry) }
   proved require entries.is_valid() and row.has_runs(runs)
   claim edited.has_runs(runs)
+  claim is_reported(old runs, runs, result) and is_fair(old runs, runs, result, none)
 
   earlier = entry_before(entries, entry.key)
   later = entry_after(entries, entry.key)
@@ -59,6 +60,7 @@ pub fn for_removal<K: Key + Ordered + Copy + Owned, V: Owned>(
   spec edited = Row { ..row, entries: sorted.without_key(row.entries, key) }
   proved require entries.is_valid() and row.has_runs(runs)
   claim edited.has_runs(runs)
+  claim is_reported(old runs, runs, result) and is_fair(old runs, runs, result, key)
 
   earlier = entry_before(entries, key)
   later = entry_after(entries, key)
@@ -88,7 +90,8 @@ fn refit<K: Key + Ordered + Copy + Owned, V: Owned>(
   proved require after == row.entries.get(row.stop(key))?.key
   proved require now == fit_at(edited, key)
   claim edited.has_runs(runs)
-  claim changes.is_reported(old runs, runs, result)
+  claim is_reported(old runs, runs, result)
+  claim is_fair(old runs, runs, result, if now.has_entry { none } else { key })
 
   around = runs.around(key)
   was = fit_in(around, key, entries.has(key))

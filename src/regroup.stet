@@ -1,7 +1,7 @@
 // Works out what an edit does to the runs, from how its key fitted between its two neighbors before
 // and how it fits now. Insertions, removals and replacements are all handled alike.
 
-import ./changes { Change, is_reported }
+import ./changes { Change, is_fair, is_reported }
 import ./run_index { Run, RunId, RunIndex }
 import ./site { Fit, Site, named_runs_are_near }
 
@@ -13,7 +13,8 @@ pub fn resize<K: Key + Ordered + Copy + Owned>(
   now: Fit,
 ) -> List<Change<K>> {
   proved require runs.has(run) and was.unites and now.unites
-  claim is_reported(old runs, runs, result)
+  claim is_reported(old runs, runs, result) and runs.next_number == (old runs).next_number
+  claim has_no_split_or_merge(result)
   claim runs.get(run.id) is some(resized)
     and resized.first == run.first
     and resized.last == run.last
@@ -36,7 +37,7 @@ pub fn regroup<K: Key + Ordered + Copy + Owned>(
 ) -> List<Change<K>> {
   proved require site.describes(runs) and site.allows(now) and not (site.fit.unites and now.unites)
   claim site.is_regrouped(old runs, runs, now)
-  claim is_reported(old runs, runs, result)
+  claim is_reported(old runs, runs, result) and is_fair(old runs, runs, result, site.removed(now))
 
   if site.fit == now { return [] }
   if site.fit.unites { return separate(edit runs, site, now) }
@@ -57,7 +58,7 @@ fn attach<K: Key + Ordered + Copy + Owned>(
     and site.fit == :alone
     and now is :with_earlier | :with_later
   claim site.is_regrouped(old runs, runs, now)
-  claim is_reported(old runs, runs, [result])
+  claim is_reported(old runs, runs, [result]) and is_fair(old runs, runs, [result], none)
 
   proof named_runs_are_near(site, runs)
   if now == :with_earlier {
@@ -71,7 +72,7 @@ fn attach<K: Key + Ordered + Copy + Owned>(
 fn detach<K: Key + Ordered + Copy + Owned>(edit runs: RunIndex<K>, site: Site<K>) -> Change<K> {
   proved require site.describes(runs) and site.fit is :with_earlier | :with_later
   claim site.is_regrouped(old runs, runs, :alone)
-  claim is_reported(old runs, runs, [result])
+  claim is_reported(old runs, runs, [result]) and is_fair(old runs, runs, [result], none)
 
   proof named_runs_are_near(site, runs)
   if site.fit == :with_earlier {
@@ -92,7 +93,7 @@ fn move<K: Key + Ordered + Copy + Owned>(
     and not site.fit.unites
     and not now.unites
   claim site.is_regrouped(old runs, runs, now)
-  claim is_reported(old runs, runs, result)
+  claim is_reported(old runs, runs, result) and is_fair(old runs, runs, result, site.removed(now))
 
   departure = leave(edit runs, site)
   departure + arrive(edit runs, Site { ..site, fit: :gap }, now)
@@ -106,7 +107,7 @@ fn separate<K: Key + Ordered + Copy + Owned>(
 ) -> List<Change<K>> {
   proved require site.describes(runs) and site.allows(now) and site.fit.unites and not now.unites
   claim site.is_regrouped(old runs, runs, now)
-  claim is_reported(old runs, runs, result)
+  claim is_reported(old runs, runs, result) and is_fair(old runs, runs, result, site.removed(now))
 
   proof named_runs_are_near(site, runs)
   prove site.earlier_part().id == site.later_part().id
@@ -139,7 +140,7 @@ fn unite<K: Key + Ordered + Copy + Owned>(
 ) -> List<Change<K>> {
   proved require site.describes(runs) and site.allows(now) and now.unites and not site.fit.unites
   claim site.is_regrouped(old runs, runs, now)
-  claim is_reported(old runs, runs, result)
+  claim is_reported(old runs, runs, result) and is_fair(old runs, runs, result, site.removed(now))
 
   proof named_runs_are_near(site, runs)
   prove site.earlier_part().id != site.later_part().id
@@ -184,7 +185,8 @@ fn leave<K: Key + Ordered + Copy + Owned>(
 ) -> List<Change<K>> {
   proved require site.describes(runs) and not site.fit.unites
   claim site.is_regrouped(old runs, runs, :gap) and Site { ..site, fit: :gap }.describes(runs)
-  claim result.size <= 1 and is_reported(old runs, runs, result)
+  claim result.size <= 1 and has_no_split_or_merge(result)
+  claim is_reported(old runs, runs, result) and is_fair(old runs, runs, result, none)
 
   proof named_runs_are_near(site, runs)
   match site.fit {
@@ -203,7 +205,8 @@ fn arrive<K: Key + Ordered + Copy + Owned>(
 ) -> List<Change<K>> {
   proved require site.describes(runs) and site.allows(now) and site.fit == :gap and not now.unites
   claim site.is_regrouped(old runs, runs, now)
-  claim result.size <= 1 and is_reported(old runs, runs, result)
+  claim result.size <= 1 and has_no_split_or_merge(result)
+  claim is_reported(old runs, runs, result) and is_fair(old runs, runs, result, none)
 
   proof named_runs_are_near(site, runs)
   match now {
@@ -212,4 +215,8 @@ fn arrive<K: Key + Ordered + Copy + Owned>(
     :with_later => [changes.extend(edit runs, site.later_with_key())]
     :gap | :closed_gap | :with_both => []
   }
+}
+
+pub spec fn has_no_split_or_merge<K>(report: [Change<K>]) -> Bool {
+  every change in report { change is not :split(_, _) | :merged(_, _) }
 }

@@ -54,6 +54,11 @@ pub spec fn Site.allows<K: Ordered>(self, fit: Fit) -> Bool {
     and (@later is not none or not (fit.unites or fit == :with_later))
 }
 
+// The key that's out of the map under this fit.
+pub spec fn Site.removed<K: Copy>(self, fit: Fit) -> K? {
+  if fit.has_entry { none } else { @key }
+}
+
 // Whether `run` has the keys and size that the earlier neighbor's run has under this fit.
 pub spec fn Site.is_earlier_run<K: Ordered>(self, fit: Fit, run: Run<K>) -> Bool {
   part = @earlier else return false
