@@ -62,15 +62,41 @@ pub fn RunMap.run(self, id: RunId) -> Run<K>? { @runs.get(id) }
 
 // Returns the run that has this key. For a key that isn't in the map, it returns the run that has
 // entries on both sides of it, if there is one.
-pub fn RunMap.run_around(self, key: K) -> Run<K>? { @runs.around(key) }
+pub fn RunMap.run_around(self, key: K) -> Run<K>? {
+  claim if result is some(run) {
+    @row().is_run(run) and run.covers(key) and @run(run.id) == run
+  }
+
+  claim every _, run in @runs.by_id {
+    if run.covers(key) { result == run }
+  }
+
+  claim if @has(key) { result is not none }
+
+  @runs.around(key)
+}
 
 // Returns the last run that ends before this key, which needn't be in the map. To step back from a
 // run, pass its `first`.
-pub fn RunMap.run_before(self, key: K) -> Run<K>? { @runs.before(key) }
+pub fn RunMap.run_before(self, key: K) -> Run<K>? {
+  claim if result is some(run) { @run(run.id) == run and run.last < key }
+  claim every _, run in @runs.by_id {
+    if run.last < key { result is some(found) and run.first <= found.first }
+  }
+
+  @runs.before(key)
+}
 
 // Returns the first run that begins after this key, which needn't be in the map. To step forward
 // from a run, pass its `last`.
-pub fn RunMap.run_after(self, key: K) -> Run<K>? { @runs.after(key) }
+pub fn RunMap.run_after(self, key: K) -> Run<K>? {
+  claim if result is some(run) { @run(run.id) == run and key < run.first }
+  claim every _, run in @runs.by_id {
+    if key < run.first { result is some(found) and found.first <= run.first }
+  }
+
+  @runs.after(key)
+}
 
 pub fn RunMap.first_run(self) -> Run<K>? { @runs.first() }
 
@@ -80,7 +106,15 @@ pub fn RunMap.last_run(self) -> Run<K>? { @runs.last() }
 pub fn RunMap.all_runs(self) -> List<Run<K>> { @runs.in_order() }
 
 // Returns the run with the most entries, and the earliest of them if several tie.
-pub fn RunMap.longest_run(self) -> Run<K>? { @runs.longest() }
+pub fn RunMap.longest_run(self) -> Run<K>? {
+  claim if result is some(run) { @run(run.id) == run }
+  claim every _, run in @runs.by_id {
+    result is some(best)
+      and (best.size > run.size or (best.size == run.size and best.first <= run.first))
+  }
+
+  @runs.longest()
+}
 
 // Adds an entry, or replaces the value of the one that has this key. It tests the entry against
 // each of its neighbors.
@@ -121,3 +155,22 @@ pub fn RunMap.remove(edit self, key: K) -> Report<K, V> {
   proof fresh_pass.same_rows_have_same_runs(edited, fresh_pass.row_of(@entries, @join_test), @runs)
   Report { previous, changes }
 }
+
+// Two adjacent entries are in the same run exactly when they pass the test. This says it without
+// the definitions in fresh_pass.stet, so it would catch a mistake in those.
+pub proof fn RunMap.neighbors_share_a_run_if_they_join(self, at: Int) {
+  spec entries = @entries.entries()
+
+  require 0 < at < entries.size
+
+  claim if @join_test.passes(entries[at - 1], entries[at]) returns joins {
+    joins == (@run_around(entries[at - 1].key) == @run_around(entries[at].key))
+  }
+
+  @entries.is_ascending_when_valid()
+  fresh_pass.keys_follow_positions(@row())
+  unfold @row().has_runs(@runs)
+  unfold @row().is_joined(at)
+}
+
+spec fn RunMap.row(self) -> fresh_pass.Row<K, V> { fresh_pass.row_of(@entries, @join_test) }

@@ -151,3 +151,16 @@ test "an edit only tests the pairs of neighbors that it makes" {
   for key in [3, 0, 6] { _ = map.remove(key) }
   expect map.size() == 4 and map.longest_run() is not none
 }
+
+fn has_same_initial(a: Entry<Text, ()>, b: Entry<Text, ()>) -> Bool {
+  a.key.first_bytes(1) == b.key.first_bytes(1)
+}
+
+test "keys can be text" {
+  var words = RunMap<Text, ()>.new(has_same_initial)
+  for word in ["bee", "", "ant", "bat", "asp", "boa"] { _ = words.put(word, ()) }
+  _ = words.remove("bat")
+  runs = words.all_runs().map(run => "{run.first}-{run.last}")
+  expect runs == ["-", "ant-asp", "bee-boa"] and words.run_around("bison")?.size == 2
+  expect words.longest_run()?.first == "ant"
+}
