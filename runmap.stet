@@ -167,9 +167,7 @@ pub proof fn RunMap.neighbors_share_a_run_if_they_join(self, at: Int) {
     joins == (@run_around(entries[at - 1].key) == @run_around(entries[at].key))
   }
 
-  @entries.is_ascending_when_valid()
   fresh_pass.keys_follow_positions(@row())
-  unfold @row().has_runs(@runs)
   unfold @row().is_joined(at)
 }
 

@@ -173,7 +173,6 @@ fn part_up_to<K: Key + Ordered + Copy + Owned, V: Owned>(
   prove row.is_run(run) and start < row.start(key) <= start + run.size
   if run.last == last { return run }
   size = if run.last == key { run.size - 1 } else { count_entries(entries, run.first, last, row) }
-  prove size == row.start(key) - start
   Run { ..run, last, size }
 }
 
@@ -194,12 +193,8 @@ fn part_from<K: Key + Ordered + Copy + Owned, V: Owned>(
   }
 
   run = runs.around(first) else panic("every entry is in a run")
-  spec start = index_of(row.entries, run.first)
-  prove row.is_run(run) and start <= row.stop(key) < start + run.size
-  prove index_of(row.entries, run.last) == start + run.size - 1
   if run.first == first { return run }
   size = if run.first == key { run.size - 1 } else { count_entries(entries, first, run.last, row) }
-  prove size == start + run.size - row.stop(key)
   Run { ..run, first, size }
 }
 

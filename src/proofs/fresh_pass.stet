@@ -9,8 +9,6 @@ pub proof fn keys_follow_positions<K: Key + Ordered + Copy + Owned, V: Owned>(ro
   }
 
   claim every at, entry in row.entries { index_of(row.entries, entry.key) == at }
-
-  unfold is_ascending(row.entries)
 }
 
 pub proof fn key_divides_row<K: Key + Ordered + Copy + Owned, V: Owned>(row: Row<K, V>, key: K) {
@@ -21,7 +19,6 @@ pub proof fn key_divides_row<K: Key + Ordered + Copy + Owned, V: Owned>(row: Row
   }
 
   count_below_is_a_prefix(row.entries, key)
-  unfold is_ascending(row.entries)
 }
 
 proof fn count_below_is_a_prefix<K: Key + Ordered + Copy + Owned, V: Owned>(
@@ -46,18 +43,7 @@ pub proof fn put_is_an_edit<K: Key + Ordered + Copy + Owned, V: Owned>(
     and identical(now.entries[now.start(entry.key)], entry)
 
   key_divides_row(was, entry.key)
-  prove identical(
-    now.entries,
-    was.entries[..was.start(entry.key)] + [entry] + was.entries[was.stop(entry.key)..],
-  )
-  prove now.is_ordered() by {
-    keys_follow_positions(was)
-    unfold is_ascending(now.entries)
-  }
-
   key_divides_row(now, entry.key)
-  prove identical(now.entries[was.start(entry.key)], entry)
-  prove now.start(entry.key) == was.start(entry.key)
 }
 
 pub proof fn removal_is_an_edit<K: Key + Ordered + Copy + Owned, V: Owned>(
@@ -69,19 +55,7 @@ pub proof fn removal_is_an_edit<K: Key + Ordered + Copy + Owned, V: Owned>(
     identical(now, Row { ..was, entries: sorted.without_key(was.entries, key) })
   claim now.is_edit_of(was, key) and now.stop(key) == now.start(key)
 
-  key_divides_row(was, key)
-  prove identical(now.entries, was.entries[..was.start(key)] + was.entries[was.stop(key)..])
-  prove now.is_ordered() by {
-    keys_follow_positions(was)
-    unfold is_ascending(now.entries)
-  }
-
   key_divides_row(now, key)
-  prove every at, entry in now.entries {
-    if at < was.start(key) { entry.key < key } else { key < entry.key }
-  }
-
-  prove now.start(key) == was.start(key)
 }
 
 // An edit leaves alone every join that isn't next to its key.
@@ -95,16 +69,10 @@ pub proof fn other_joins_stay<K: Key + Ordered + Copy + Owned, V: Owned>(
   spec shift = now.entries.size - was.entries.size
   claim every at: Int {
     if at < now.start(key) { now.is_joined(at) == was.is_joined(at) }
-  } by {
-    unfold now.is_joined(at)
-    unfold was.is_joined(at)
   }
 
   claim every at: Int {
     if at > now.stop(key) { now.is_joined(at) == was.is_joined(at - shift) }
-  } by {
-    unfold now.is_joined(at)
-    unfold was.is_joined(at - shift)
   }
 }
 
@@ -125,13 +93,14 @@ pub proof fn far_run_stays<K: Key + Ordered + Copy + Owned, V: Owned>(
 
   other_joins_stay(was, now, key)
   keys_follow_positions(now)
-  if start < was.start(key) {
-    prove now.is_stretch(run, start)
-  } else {
+
+  // A run after the key has moved along by as many entries as the row has grown.
+  if start >= was.start(key) {
     prove now.is_stretch(run, start + now.entries.size - was.entries.size)
   }
 }
 
+// The prover needs this spelled out for a map whose values are `()`.
 pub proof fn same_rows_have_same_runs<K: Key + Ordered + Copy + Owned, V: Owned>(
   a: Row<K, V>,
   b: Row<K, V>,

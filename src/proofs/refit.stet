@@ -2,6 +2,7 @@
 
 part of refit
 
+// Whether the site's parts are the row's longest stretches on either side of its key.
 spec fn has_sides<K: Key + Ordered + Copy + Owned, V: Owned>(
   row: Row<K, V>,
   site: Site<K>,
@@ -23,18 +24,10 @@ proof fn range_size<K: Key + Ordered + Copy + Owned, V: Owned>(row: Row<K, V>, f
   claim sorted.entries_up_to(sorted.entries_from(row.entries, first), last).size
     == index_of(row.entries, last) - index_of(row.entries, first) + 1
 
-  fresh_pass.keys_follow_positions(row)
   fresh_pass.key_divides_row(row, first)
   start = index_of(row.entries, first)
-  prove row.start(first) == start
   rest = Row { ..row, entries: row.entries[start..] }
-  prove identical(rest.entries, sorted.entries_from(row.entries, first))
-  prove rest.is_ordered() by { unfold sorted.is_ascending(rest.entries) }
   fresh_pass.key_divides_row(rest, last)
-  at = index_of(row.entries, last) - start
-  prove rest.entries[at].key == last
-  prove rest.start(last) == at
-  prove rest.stop(last) == at + 1
 }
 
 proof fn run_shows_fit<K: Key + Ordered + Copy + Owned, V: Owned>(
@@ -56,18 +49,7 @@ proof fn run_shows_fit<K: Key + Ordered + Copy + Owned, V: Owned>(
   fresh_pass.keys_follow_positions(row)
   fresh_pass.key_divides_row(row, key)
   at = row.start(key)
-  if around is some(run) {
-    start = index_of(row.entries, run.first)
-    prove row.is_run(run) and start <= at and row.stop(key) <= start + run.size
-  } else {
-    prove at == row.stop(key)
-    if row.is_joined(at) {
-      prove 0 < at < row.entries.size
-      prove every _, run in runs.by_id { not run.covers(row.entries[at].key) } by {
-        prove row.is_run(run)
-      }
-    }
-  }
+  if around is none and row.is_joined(at) { prove 0 < at < row.entries.size }
 }
 
 proof fn fit_is_allowed<K: Key + Ordered + Copy + Owned, V: Owned>(row: Row<K, V>, site: Site<K>) {
@@ -97,7 +79,6 @@ proof fn sides_are_in_order<K: Key + Ordered + Copy + Owned, V: Owned>(
   claim if site.earlier is some(part) { part.first <= part.last < site.key }
   claim if site.later is some(part) { site.key < part.first <= part.last }
 
-  fresh_pass.keys_follow_positions(row)
   fresh_pass.key_divides_row(row, site.key)
 }
 
@@ -110,16 +91,6 @@ proof fn near_run_is_a_run<K: Key + Ordered + Copy + Owned, V: Owned>(
   claim row.is_run(run)
 
   fresh_pass.keys_follow_positions(row)
-  fresh_pass.key_divides_row(row, site.key)
-  fit = fit_at(row, site.key)
-  prove if fit.has_entry { row.entries[row.start(site.key)].key == site.key }
-  if site.is_earlier_run(fit, run) and site.earlier is some(part) {
-    prove row.is_stretch(run, row.start(site.key) - part.size)
-  } else if fit is :alone | :with_later and run.first == site.key {
-    prove row.is_stretch(run, row.start(site.key))
-  } else {
-    prove row.is_stretch(run, row.stop(site.key))
-  }
 }
 
 // A run is far from the key if it has neither the key nor a neighbor, and otherwise it's near.
@@ -139,17 +110,6 @@ proof fn run_is_near_or_far<K: Key + Ordered + Copy + Owned, V: Owned>(
   claim site.is_far_run(run) or site.is_near_run(fit, run)
 
   fresh_pass.keys_follow_positions(row)
-  fresh_pass.key_divides_row(row, site.key)
-  prove if fit.has_entry { row.entries[row.start(site.key)].key == site.key }
-  if site.earlier is some(part) {
-    prove if start < row.start(site.key) <= stop { start == row.start(site.key) - part.size }
-    prove if stop < row.start(site.key) { stop <= row.start(site.key) - part.size }
-  }
-
-  if site.later is some(part) {
-    prove if start <= row.stop(site.key) < stop { stop == row.stop(site.key) + part.size }
-    prove if row.stop(site.key) < start { row.stop(site.key) + part.size <= start }
-  }
 }
 
 proof fn site_describes_runs<K: Key + Ordered + Copy + Owned, V: Owned>(
@@ -169,14 +129,13 @@ proof fn site_describes_runs<K: Key + Ordered + Copy + Owned, V: Owned>(
 
   claim site.describes(runs)
 
-  fit_is_allowed(row, site)
   sides_are_in_order(row, site)
   prove every _, run in runs.by_id { site.is_far_run(run) or site.is_near_run(site.fit, run) } by {
     run_is_near_or_far(row, site, run)
   }
 }
 
-// Every entry is in a near run, or else is beyond them.
+// The near runs are made anew to suit the edited row, and the far ones are as they were.
 proof fn regrouping_keeps_runs<K: Key + Ordered + Copy + Owned, V: Owned>(
   row: Row<K, V>,
   edited: Row<K, V>,
@@ -209,6 +168,7 @@ spec fn is_covered<K: Key + Ordered + Copy + Owned>(runs: RunIndex<K>, key: K) -
   any _, run in runs.by_id { run.covers(key) }
 }
 
+// Every entry is in a near run, or else is still in the far run that it was in.
 proof fn entry_is_covered<K: Key + Ordered + Copy + Owned, V: Owned>(
   row: Row<K, V>,
   edited: Row<K, V>,
@@ -227,9 +187,7 @@ proof fn entry_is_covered<K: Key + Ordered + Copy + Owned, V: Owned>(
   fresh_pass.key_divides_row(edited, site.key)
   sides_are_in_order(edited, site)
   fit_is_allowed(edited, site)
-  if key == site.key {
-    prove fit_at(edited, site.key).has_entry
-  } else {
+  if key != site.key {
     prove is_covered(was, key)
     prove if key < site.key {
       site.earlier is some(part) and key <= part.last
@@ -274,13 +232,11 @@ proof fn resizing_keeps_runs<K: Key + Ordered + Copy + Owned, V: Owned>(
       prove was.has(other)
         and row.is_run(other)
         and (other.last < run.first or run.last < other.first)
-      fresh_pass.keys_follow_positions(row)
       fresh_pass.far_run_stays(row, edited, key, other)
     }
   }
 
   prove every at in 0..edited.entries.size { is_covered(now, edited.entries[at].key) } by {
-    fresh_pass.key_divides_row(edited, key)
     spec entry_key = edited.entries[at].key
     prove now.get(run.id) is some(resized) and resized.covers(key)
     if entry_key != key {
@@ -310,14 +266,5 @@ proof fn resized_run_is_a_run<K: Key + Ordered + Copy + Owned, V: Owned>(
   start = index_of(row.entries, run.first)
   prove start < row.start(key) and row.stop(key) < start + run.size by {
     fresh_pass.key_divides_row(row, key)
-  }
-
-  prove edited.start(key) <= edited.stop(key) <= edited.start(key) + 1
-  prove edited.is_joined(edited.start(key)) and edited.is_joined(edited.stop(key))
-  fresh_pass.other_joins_stay(row, edited, key)
-  prove every at in start + 1..start + resized.size { edited.is_joined(at) }
-  prove edited.is_stretch(resized, start)
-  prove index_of(edited.entries, resized.first) == start by {
-    fresh_pass.keys_follow_positions(edited)
   }
 }
