@@ -1,3 +1,80 @@
 # runmap
+An ordered map that groups neighboring entries into runs, such as chat messages from one sender, streaks of active days or stretches of faulty readings. You give it a test that says whether two adjacent entries join. Each run keeps its identity as entries come and go, and each edit reports what it did to the runs.
 
-An ordered map that groups neighboring entries into runs. SPEC.md describes it.
+Add it to a Stet project with `stet add DIR local/runmap`, where DIR is this folder.
+
+```stet
+import local/runmap { Entry, RunMap }
+
+// A key is a day's number, and its value is the steps that were walked on that day.
+fn is_next_day(a: Entry<Int, Int>, b: Entry<Int, Int>) -> Bool { a.key + 1 == b.key }
+
+fn main() {
+  var days = RunMap<Int, Int>.new(is_next_day)
+  for day in [1, 3, 4, 9] { _ = days.put(day, 8000) }
+
+  // Day 2 bridges two streaks. This prints "#2 took in #1, and has 4 days".
+  for change in days.put(2, 6500).changes {
+    if change is :merged(run, gone) {
+      Console.print("{run.id} took in {gone}, and has {run.size} days")
+    }
+  }
+
+  // This prints "the longest is from day 1 to day 4".
+  if days.longest_run() is some(run) {
+    Console.print("the longest is from day {run.first} to day {run.last}")
+  }
+}
+```
+
+The test is a named function, which can have settings, as in `is_within(_, _, 5m)`. It gets the earlier entry first, and needn't be symmetric or transitive. A key can be anything that has `<` and can be a Map's key. demo/main.stet is a longer example, which keeps a chat's bubbles up to date.
+
+## Calls
+| Call | What it does |
+|-|-|
+| `put(key, value)` | Adds or replaces an entry, and returns a `Report`. |
+| `remove(key)` | Removes an entry if it's there, and returns a `Report`. |
+| `get(key)`, `has(key)`, `size()`, `iter()` | Read the entries. A value can only be changed by `put`, which retests it. |
+| `run_around(key)` | Returns the run that has this key, or that has entries on both sides of it. |
+| `run_before(key)`, `run_after(key)` | Return the nearest run that's wholly before or after a key. To step, pass a run's `first` or `last`. |
+| `first_run()`, `last_run()`, `all_runs()`, `run_count()` | Read the runs in order of key. |
+| `run(id)` | Returns the run with this identity, if it's still alive. |
+| `longest_run()` | Returns the run with the most entries, and the earliest if several tie. |
+| `entries_in(run)` | Returns an iterator over a run's entries. |
+
+A `Run` has an `id`, its `first` and `last` keys and a `size`. It's a snapshot, so keep the `id` to follow a run through later edits.
+
+A `Report` has the `previous` value of the key, and up to two `changes`:
+
+| Change | What happened |
+|-|-|
+| `:born(run)` | The entry is a new run by itself. |
+| `:extended(run)` | The run gained the entry, at either end or in the middle. |
+| `:shrunk(run)` | The run lost the entry, and is still in one piece. |
+| `:split(kept, other)` | A run came apart. `kept` has its identity, and `other` has a new one. |
+| `:merged(run, gone)` | Two runs became one, and the identity `gone` is retired. |
+| `:ended(id)` | The run lost its only entry. |
+
+In a split or a merge the larger part keeps the identity, and the earlier part wins a tie. A new value that joins the same neighbors as the old one changes no run, so its report has no changes.
+
+## Speed
+An edit makes a few searches and updates of sorted maps, and never visits a run's entries. A split also counts its parts, a block of up to 512 entries at a time. With a million entries (test/large_map.stet), a put in order took about 0.3 µs, splitting or merging a run of a million about 4 µs, and an edit at random about 7 µs. With ten million they took 0.3, 30 and 10 µs.
+
+## What's proved
+- After any edit, the runs are those of a fresh pass over the entries. Two adjacent entries are in the same run exactly when they pass your test.
+- `put` calls your test at most twice, and `remove` at most once.
+- `put` and `remove` change just their own entry, and return the value that it had.
+- In each split and merge that's reported, the larger part kept the identity, or the earlier part in a tie.
+- No two runs share an identity, and one that has gone never comes back.
+- Replaying an edit's report on the old runs gives exactly the new ones.
+- `run_around`, `run_before`, `run_after` and `longest_run` return the right run.
+
+The proofs are checked for keys of Int and Text, and cover the calls that return.
+
+## What's only tested
+- Each change is of the right kind, and a report names no run twice and none that didn't change.
+- Your test is only given the pairs of neighbors that the edit makes.
+- The other calls that read the map.
+- No call panics, unless your test does. It's called before anything is changed.
+
+tests/model.tests compares the package with a plain list and a fresh pass, on generated edits and on every small one.
