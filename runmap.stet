@@ -4,11 +4,14 @@
 pub module
 
 import sorted { SortedMap }
-import ./src/changes { is_fair, is_reported }
-import ./src/fresh_pass
-import ./src/join_test { JoinTest }
-import ./src/refit
-import ./src/run_index { RunIndex }
+
+// The functions of these modules are `internal`. If one with a `proved require` were `pub`, every
+// program that imports the package would have to prove the package again, for its own types.
+import ./changes { is_fair, is_reported }
+import ./fresh_pass
+import ./join_test { JoinTest }
+import ./refit
+import ./run_index { RunIndex }
 
 pub type Entry<K, V> = sorted.Entry<K, V>
 pub type Run<K> = run_index.Run<K>
@@ -131,7 +134,14 @@ pub fn RunMap.put(edit self, take key: K, take value: V) -> Report<K, V> {
 
   entry = Entry<K, V> { key, value }
   changes = refit.for_put(edit @runs, @entries, @join_test, entry)
-  Report { previous: @entries.put(take entry.key, take entry.value), changes }
+  spec edited = fresh_pass.Row {
+    entries: sorted.with_entry(@entries.entries(), entry),
+    join_test: @join_test,
+  }
+
+  previous = @entries.put(take entry.key, take entry.value)
+  proof fresh_pass.same_rows_have_same_runs(edited, fresh_pass.row_of(@entries, @join_test), @runs)
+  Report { previous, changes }
 }
 
 // Removes the entry with this key, if there is one. It tests the two entries that become neighbors.

@@ -11,7 +11,7 @@ import ./run_index { Run, RunId, RunIndex }
 import ./site { Fit, Site, entry_fit }
 
 // Updates the runs for an entry that's about to be put among the entries.
-pub fn for_put<K: Key + Ordered + Copy + Owned, V: Owned>(
+internal fn for_put<K: Key + Ordered + Copy + Owned, V: Owned>(
   edit runs: RunIndex<K>,
   entries: SortedMap<K, V>,
   join_test: JoinTest<K, V>,
@@ -50,7 +50,7 @@ pub fn for_put<K: Key + Ordered + Copy + Owned, V: Owned>(
 }
 
 // Updates the runs for a key that's about to be removed from the entries.
-pub fn for_removal<K: Key + Ordered + Copy + Owned, V: Owned>(
+internal fn for_removal<K: Key + Ordered + Copy + Owned, V: Owned>(
   edit runs: RunIndex<K>,
   entries: SortedMap<K, V>,
   join_test: JoinTest<K, V>,

@@ -6,7 +6,7 @@ import ./run_index { Run, RunId, RunIndex }
 import ./site { Fit, Site, named_runs_are_near }
 
 // Handles an edit inside a run that leaves it in one piece.
-pub fn resize<K: Key + Ordered + Copy + Owned>(
+internal fn resize<K: Key + Ordered + Copy + Owned>(
   edit runs: RunIndex<K>,
   run: Run<K>,
   was: Fit,
@@ -30,7 +30,7 @@ pub fn resize<K: Key + Ordered + Copy + Owned>(
 }
 
 // Handles any edit that `resize` doesn't.
-pub fn regroup<K: Key + Ordered + Copy + Owned>(
+internal fn regroup<K: Key + Ordered + Copy + Owned>(
   edit runs: RunIndex<K>,
   site: Site<K>,
   now: Fit,
@@ -217,6 +217,6 @@ fn arrive<K: Key + Ordered + Copy + Owned>(
   }
 }
 
-pub spec fn has_no_split_or_merge<K>(report: [Change<K>]) -> Bool {
+internal spec fn has_no_split_or_merge<K>(report: [Change<K>]) -> Bool {
   every change in report { change is not :split(_, _) | :merged(_, _) }
 }

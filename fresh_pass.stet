@@ -8,12 +8,12 @@ import ./join_test { JoinTest }
 import ./run_index { Run, RunIndex }
 
 // A map's entries in order of key, with its test.
-pub spec data Row<K: Key + Ordered + Copy + Owned, V: Owned> {
+internal spec data Row<K: Key + Ordered + Copy + Owned, V: Owned> {
   entries: List<Entry<K, V>>,
   join_test: JoinTest<K, V>,
 }
 
-pub spec fn row_of<K: Key + Ordered + Copy + Owned, V: Owned>(
+internal spec fn row_of<K: Key + Ordered + Copy + Owned, V: Owned>(
   entries: SortedMap<K, V>,
   join_test: JoinTest<K, V>,
 ) -> Row<K, V> {
@@ -21,7 +21,7 @@ pub spec fn row_of<K: Key + Ordered + Copy + Owned, V: Owned>(
 }
 
 // Whether the entry at this position joins the one before it.
-pub spec fn Row.is_joined(self, at: Int) -> Bool {
+internal spec fn Row.is_joined(self, at: Int) -> Bool {
   opaque
   0 < at < @entries.size
     and @join_test.passes(@entries[at - 1], @entries[at]) returns _
@@ -29,7 +29,7 @@ pub spec fn Row.is_joined(self, at: Int) -> Bool {
 }
 
 // Whether `run` describes the entries from position `start` on, and each of them joins the next.
-pub spec fn Row.is_stretch(self, run: Run<K>, start: Int) -> Bool {
+internal spec fn Row.is_stretch(self, run: Run<K>, start: Int) -> Bool {
   stop = start + run.size
   0 <= start < stop <= @entries.size
     and @entries[start].key == run.first
@@ -38,13 +38,13 @@ pub spec fn Row.is_stretch(self, run: Run<K>, start: Int) -> Bool {
 }
 
 // A run is a stretch that can't be made longer.
-pub spec fn Row.is_run(self, run: Run<K>) -> Bool {
+internal spec fn Row.is_run(self, run: Run<K>) -> Bool {
   start = index_of(@entries, run.first)
   @is_stretch(run, start) and not @is_joined(start) and not @is_joined(start + run.size)
 }
 
 // Whether everything in the index is a run, and no entry is left out.
-pub spec fn Row.has_runs(self, runs: RunIndex<K>) -> Bool {
+internal spec fn Row.has_runs(self, runs: RunIndex<K>) -> Bool {
   opaque
 
   (every _, run in runs.by_id { @is_run(run) }) and every entry in @entries {
@@ -52,16 +52,16 @@ pub spec fn Row.has_runs(self, runs: RunIndex<K>) -> Bool {
   }
 }
 
-pub spec fn Row.is_ordered(self) -> Bool { is_ascending(@entries) }
+internal spec fn Row.is_ordered(self) -> Bool { is_ascending(@entries) }
 
 // The position at which an entry with this key is, or would go.
-pub spec fn Row.start(self, key: K) -> Int { count_below(@entries, key) }
+internal spec fn Row.start(self, key: K) -> Int { count_below(@entries, key) }
 
 // The position of the first entry after this key.
-pub spec fn Row.stop(self, key: K) -> Int { count_up_to(@entries, key) }
+internal spec fn Row.stop(self, key: K) -> Int { count_up_to(@entries, key) }
 
 // Whether the two rows differ only at this key.
-pub spec fn Row.is_edit_of(self, was: Row<K, V>, key: K) -> Bool {
+internal spec fn Row.is_edit_of(self, was: Row<K, V>, key: K) -> Bool {
   shift = @entries.size - was.entries.size
   @is_ordered()
     and was.is_ordered()

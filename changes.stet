@@ -12,7 +12,7 @@ pub type Change<K> =
   | merged(Run<K>, RunId)  // The whole run, and the identity that's gone.
   | ended(RunId)           // The run lost its only entry.
 
-pub fn start<K: Key + Ordered + Copy + Owned>(edit runs: RunIndex<K>, key: K) -> Change<K> {
+internal fn start<K: Key + Ordered + Copy + Owned>(edit runs: RunIndex<K>, key: K) -> Change<K> {
   proved require every _, run in runs.by_id { not run.covers(key) }
   claim result is :born(run)
     and run == Run { id: (old runs).next_id(), first: key, last: key, size: 1 }
@@ -22,7 +22,10 @@ pub fn start<K: Key + Ordered + Copy + Owned>(edit runs: RunIndex<K>, key: K) ->
   :born(runs.start(key, key, 1))
 }
 
-pub fn extend<K: Key + Ordered + Copy + Owned>(edit runs: RunIndex<K>, run: Run<K>) -> Change<K> {
+internal fn extend<K: Key + Ordered + Copy + Owned>(
+  edit runs: RunIndex<K>,
+  run: Run<K>,
+) -> Change<K> {
   proved require runs.can_update(run)
   claim result == :extended(run) and runs.next_number == (old runs).next_number
   claim every id: RunId { runs.get(id) == result.replay(id, (old runs).get(id)) }
@@ -31,7 +34,10 @@ pub fn extend<K: Key + Ordered + Copy + Owned>(edit runs: RunIndex<K>, run: Run<
   :extended(run)
 }
 
-pub fn shrink<K: Key + Ordered + Copy + Owned>(edit runs: RunIndex<K>, run: Run<K>) -> Change<K> {
+internal fn shrink<K: Key + Ordered + Copy + Owned>(
+  edit runs: RunIndex<K>,
+  run: Run<K>,
+) -> Change<K> {
   proved require runs.can_update(run)
   claim result == :shrunk(run) and runs.next_number == (old runs).next_number
   claim every id: RunId { runs.get(id) == result.replay(id, (old runs).get(id)) }
@@ -40,7 +46,7 @@ pub fn shrink<K: Key + Ordered + Copy + Owned>(edit runs: RunIndex<K>, run: Run<
   :shrunk(run)
 }
 
-pub fn end<K: Key + Ordered + Copy + Owned>(edit runs: RunIndex<K>, gone: RunId) -> Change<K> {
+internal fn end<K: Key + Ordered + Copy + Owned>(edit runs: RunIndex<K>, gone: RunId) -> Change<K> {
   proved require runs.by_id.has(gone)
   claim result == :ended(gone) and runs.next_number == (old runs).next_number
   claim every id: RunId { runs.get(id) == result.replay(id, (old runs).get(id)) }
@@ -50,7 +56,7 @@ pub fn end<K: Key + Ordered + Copy + Owned>(edit runs: RunIndex<K>, gone: RunId)
 }
 
 // Replaces a run with two parts of it, which both come with that run's identity.
-pub fn split<K: Key + Ordered + Copy + Owned>(
+internal fn split<K: Key + Ordered + Copy + Owned>(
   edit runs: RunIndex<K>,
   earlier: Run<K>,
   later: Run<K>,
@@ -79,7 +85,7 @@ pub fn split<K: Key + Ordered + Copy + Owned>(
 }
 
 // Replaces two runs with one, which also takes in the `bridge_size` entries between them.
-pub fn merge<K: Key + Ordered + Copy + Owned>(
+internal fn merge<K: Key + Ordered + Copy + Owned>(
   edit runs: RunIndex<K>,
   earlier: Run<K>,
   later: Run<K>,
@@ -114,7 +120,7 @@ fn keeper_first<K: Copy>(earlier: Run<K>, later: Run<K>) -> (Run<K>, Run<K>) {
 }
 
 // What a reader of this change knows of the run with this identity, if it knew `before` until then.
-pub spec fn Change.replay(self, id: RunId, before: Run<K>?) -> Run<K>? {
+internal spec fn Change.replay(self, id: RunId, before: Run<K>?) -> Run<K>? {
   match self {
     :born(run) | :extended(run) | :shrunk(run) => if id == run.id { run } else { before }
     :split(kept, other) => if id == kept.id {
@@ -130,7 +136,7 @@ pub spec fn Change.replay(self, id: RunId, before: Run<K>?) -> Run<K>? {
 }
 
 // Whether replaying the changes on the runs of `before` gives those of `after`.
-pub spec fn is_reported<K: Key + Ordered + Copy + Owned>(
+internal spec fn is_reported<K: Key + Ordered + Copy + Owned>(
   before: RunIndex<K>,
   after: RunIndex<K>,
   report: [Change<K>],
@@ -147,7 +153,7 @@ pub spec fn is_reported<K: Key + Ordered + Copy + Owned>(
 
 // Whether an edit kept the rules about identities: one that had gone isn't back, and the right part
 // won each split and merge. `removed` is the key that the edit took out of the map.
-pub spec fn is_fair<K: Key + Ordered + Copy + Owned>(
+internal spec fn is_fair<K: Key + Ordered + Copy + Owned>(
   before: RunIndex<K>,
   after: RunIndex<K>,
   report: [Change<K>],

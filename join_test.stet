@@ -3,12 +3,12 @@
 
 import sorted { Entry }
 
-pub type JoinTest<K, V> { joins: fn(Entry<K, V>, Entry<K, V>) -> Bool }
+internal type JoinTest<K, V> { joins: fn(Entry<K, V>, Entry<K, V>) -> Bool }
 
-pub fn JoinTest.new(take joins: fn(Entry<K, V>, Entry<K, V>) -> Bool) -> JoinTest<K, V> {
+internal fn JoinTest.new(take joins: fn(Entry<K, V>, Entry<K, V>) -> Bool) -> JoinTest<K, V> {
   JoinTest { joins }
 }
 
-pub fn JoinTest.passes(self, earlier: Entry<K, V>, later: Entry<K, V>) -> Bool {
+internal fn JoinTest.passes(self, earlier: Entry<K, V>, later: Entry<K, V>) -> Bool {
   @joins(earlier, later)
 }

@@ -14,7 +14,7 @@ pub RunId is Shown {
 // `first` to `last` inclusive.
 pub data Run<K> { id: RunId, first: K, last: K, size: Size }
 
-pub type RunIndex<K: Key + Ordered + Copy + Owned> {
+internal type RunIndex<K: Key + Ordered + Copy + Owned> {
   pub readonly by_id: Map<RunId, Run<K>> = Map(),
   by_first: SortedMap<K, RunId> = SortedMap.new(),
   by_rank: SortedMap<(Int, K), RunId> = SortedMap.new(),
@@ -34,18 +34,18 @@ pub type RunIndex<K: Key + Ordered + Copy + Owned> {
     @by_id.get(entry.value) is some(run) and rank(run) == entry.key
   }
 
-pub fn RunIndex.new() -> RunIndex<K> {
+internal fn RunIndex.new() -> RunIndex<K> {
   claim result.by_id.is_empty()
 
   RunIndex {}
 }
 
-pub fn RunIndex.count(self) -> Size { @by_id.size }
+internal fn RunIndex.count(self) -> Size { @by_id.size }
 
-pub fn RunIndex.get(self, id: RunId) -> Run<K>? { @by_id.get(id) }
+internal fn RunIndex.get(self, id: RunId) -> Run<K>? { @by_id.get(id) }
 
 // Returns the run that begins at or before `key`, and ends at or after it.
-pub fn RunIndex.around(self, key: K) -> Run<K>? {
+internal fn RunIndex.around(self, key: K) -> Run<K>? {
   claim if result is some(run) { @has(run) and run.covers(key) }
   claim every _, run in @by_id {
     if run.covers(key) { result == run }
@@ -56,7 +56,7 @@ pub fn RunIndex.around(self, key: K) -> Run<K>? {
 }
 
 // Returns the last run that ends before `key`.
-pub fn RunIndex.before(self, key: K) -> Run<K>? {
+internal fn RunIndex.before(self, key: K) -> Run<K>? {
   claim if result is some(run) { @has(run) and run.last < key }
 
   claim every _, run in @by_id {
@@ -69,7 +69,7 @@ pub fn RunIndex.before(self, key: K) -> Run<K>? {
 }
 
 // Returns the first run that begins after `key`.
-pub fn RunIndex.after(self, key: K) -> Run<K>? {
+internal fn RunIndex.after(self, key: K) -> Run<K>? {
   claim if result is some(run) { @has(run) and key < run.first }
 
   claim every _, run in @by_id {
@@ -79,14 +79,14 @@ pub fn RunIndex.after(self, key: K) -> Run<K>? {
   @by_id[(try @by_first.iter().greater_than(key).next()).value]
 }
 
-pub fn RunIndex.first(self) -> Run<K>? { @by_id[(try @by_first.first()).value] }
+internal fn RunIndex.first(self) -> Run<K>? { @by_id[(try @by_first.first()).value] }
 
-pub fn RunIndex.last(self) -> Run<K>? { @by_id[(try @by_first.last()).value] }
+internal fn RunIndex.last(self) -> Run<K>? { @by_id[(try @by_first.last()).value] }
 
-pub fn RunIndex.in_order(self) -> List<Run<K>> { @by_first.iter().map((_, id) => @by_id[id]) }
+internal fn RunIndex.in_order(self) -> List<Run<K>> { @by_first.iter().map((_, id) => @by_id[id]) }
 
 // Returns the run with the most entries, and the earliest of them if several tie.
-pub fn RunIndex.longest(self) -> Run<K>? {
+internal fn RunIndex.longest(self) -> Run<K>? {
   claim if result is some(run) { @has(run) }
 
   claim every _, run in @by_id {
@@ -98,7 +98,7 @@ pub fn RunIndex.longest(self) -> Run<K>? {
 }
 
 // Adds a run with a new identity.
-pub fn RunIndex.start(edit self, first: K, last: K, size: Size) -> Run<K> {
+internal fn RunIndex.start(edit self, first: K, last: K, size: Size) -> Run<K> {
   proved require first <= last
   proved require every _, other in @by_id { other.last < first or last < other.first }
   claim result == Run { id: (old self).next_id(), first, last, size }
@@ -114,7 +114,7 @@ pub fn RunIndex.start(edit self, first: K, last: K, size: Size) -> Run<K> {
 }
 
 // Replaces the run that has the same identity as this one.
-pub fn RunIndex.update(edit self, run: Run<K>) {
+internal fn RunIndex.update(edit self, run: Run<K>) {
   proved require @can_update(run)
   claim @next_number == old @next_number
   claim every id: RunId {
@@ -125,7 +125,7 @@ pub fn RunIndex.update(edit self, run: Run<K>) {
   @add(run)
 }
 
-pub fn RunIndex.remove(edit self, gone: RunId) {
+internal fn RunIndex.remove(edit self, gone: RunId) {
   proved require @by_id.has(gone)
   claim @next_number == old @next_number
   claim every id: RunId {
@@ -150,22 +150,22 @@ fn RunIndex.add(edit self, run: Run<K>) {
   _ = @by_rank.put(rank(run), run.id)
 }
 
-pub fn RunIndex.next_id(self) -> RunId { RunId { number: @next_number } }
+internal fn RunIndex.next_id(self) -> RunId { RunId { number: @next_number } }
 
 // Sorts longer runs first, and earlier ones first among those of a size.
 fn rank<K: Copy>(run: Run<K>) -> (Int, K) { (-run.size, run.first) }
 
-pub spec fn Run.covers<K: Ordered>(self, key: K) -> Bool { @first <= key <= @last }
+internal spec fn Run.covers<K: Ordered>(self, key: K) -> Bool { @first <= key <= @last }
 
-pub spec fn RunIndex.has(self, run: Run<K>) -> Bool { @by_id.get(run.id) == run }
+internal spec fn RunIndex.has(self, run: Run<K>) -> Bool { @by_id.get(run.id) == run }
 
 // Whether the run overlaps none that has a different identity.
-pub spec fn RunIndex.has_room_for(self, run: Run<K>) -> Bool {
+internal spec fn RunIndex.has_room_for(self, run: Run<K>) -> Bool {
   every id, other in @by_id {
     id == run.id or other.last < run.first or run.last < other.first
   }
 }
 
-pub spec fn RunIndex.can_update(self, run: Run<K>) -> Bool {
+internal spec fn RunIndex.can_update(self, run: Run<K>) -> Bool {
   @by_id.has(run.id) and run.first <= run.last and @has_room_for(run)
 }

@@ -2,7 +2,7 @@
 
 part of fresh_pass
 
-pub proof fn keys_follow_positions<K: Key + Ordered + Copy + Owned, V: Owned>(row: Row<K, V>) {
+internal proof fn keys_follow_positions<K: Key + Ordered + Copy + Owned, V: Owned>(row: Row<K, V>) {
   require row.is_ordered()
   claim every i in 0..row.entries.size {
     every j in 0..row.entries.size { (i < j) == (row.entries[i].key < row.entries[j].key) }
@@ -11,7 +11,10 @@ pub proof fn keys_follow_positions<K: Key + Ordered + Copy + Owned, V: Owned>(ro
   claim every at, entry in row.entries { index_of(row.entries, entry.key) == at }
 }
 
-pub proof fn key_divides_row<K: Key + Ordered + Copy + Owned, V: Owned>(row: Row<K, V>, key: K) {
+internal proof fn key_divides_row<K: Key + Ordered + Copy + Owned, V: Owned>(
+  row: Row<K, V>,
+  key: K,
+) {
   require row.is_ordered()
   claim row.start(key) <= row.stop(key) <= row.start(key) + 1
   claim every at, entry in row.entries {
@@ -31,7 +34,7 @@ proof fn count_below_is_a_prefix<K: Key + Ordered + Copy + Owned, V: Owned>(
   if entries.size > 0 { count_below_is_a_prefix(entries[1..], key) }
 }
 
-pub proof fn put_is_an_edit<K: Key + Ordered + Copy + Owned, V: Owned>(
+internal proof fn put_is_an_edit<K: Key + Ordered + Copy + Owned, V: Owned>(
   was: Row<K, V>,
   now: Row<K, V>,
   entry: Entry<K, V>,
@@ -46,7 +49,7 @@ pub proof fn put_is_an_edit<K: Key + Ordered + Copy + Owned, V: Owned>(
   key_divides_row(now, entry.key)
 }
 
-pub proof fn removal_is_an_edit<K: Key + Ordered + Copy + Owned, V: Owned>(
+internal proof fn removal_is_an_edit<K: Key + Ordered + Copy + Owned, V: Owned>(
   was: Row<K, V>,
   now: Row<K, V>,
   key: K,
@@ -59,7 +62,7 @@ pub proof fn removal_is_an_edit<K: Key + Ordered + Copy + Owned, V: Owned>(
 }
 
 // An edit leaves alone every join that isn't next to its key.
-pub proof fn other_joins_stay<K: Key + Ordered + Copy + Owned, V: Owned>(
+internal proof fn other_joins_stay<K: Key + Ordered + Copy + Owned, V: Owned>(
   was: Row<K, V>,
   now: Row<K, V>,
   key: K,
@@ -77,7 +80,7 @@ pub proof fn other_joins_stay<K: Key + Ordered + Copy + Owned, V: Owned>(
 }
 
 // A run that has neither the key nor one of its neighbors is still a run after an edit.
-pub proof fn far_run_stays<K: Key + Ordered + Copy + Owned, V: Owned>(
+internal proof fn far_run_stays<K: Key + Ordered + Copy + Owned, V: Owned>(
   was: Row<K, V>,
   now: Row<K, V>,
   key: K,
@@ -100,8 +103,8 @@ pub proof fn far_run_stays<K: Key + Ordered + Copy + Owned, V: Owned>(
   }
 }
 
-// The prover needs this spelled out for a map whose values are `()`.
-pub proof fn same_rows_have_same_runs<K: Key + Ordered + Copy + Owned, V: Owned>(
+// The prover needs this spelled out for some types of key and value.
+internal proof fn same_rows_have_same_runs<K: Key + Ordered + Copy + Owned, V: Owned>(
   a: Row<K, V>,
   b: Row<K, V>,
   runs: RunIndex<K>,
