@@ -73,7 +73,7 @@ The proofs are checked for keys of Int and Text, and cover the calls that return
 
 ## What's only tested
 - Each change is of the right kind, and a report names no run twice and none that didn't change.
-- Your test is only given the pairs of neighbors that the edit makes.
+- Your test is only given the pairs of neighbors that the edit makes, with the earlier entry first.
 - The other calls that read the map.
 - No call panics, unless your test does. It's called before anything is changed.
 
