@@ -1,18 +1,22 @@
 // A generic function's claims are proved for the types that it's used with. The rest of the project
-// only has Int keys, so this file has them proved for Text keys too. Users can't import it.
+// only has Int keys, so this file has them proved for other keys too. Users can't import it.
 
-import ./runmap { Entry, Report, Run, RunMap }
+import time { Date }
+import ./runmap { Entry, RunMap }
 
-pub type Words = RunMap<Text, Text>
+pub type Joins<K> = fn(Entry<K, Text>, Entry<K, Text>) -> Bool
 
-pub fn new(take joins: fn(Entry<Text, Text>, Entry<Text, Text>) -> Bool) -> Words {
-  Words.new(joins)
+pub fn with_words(take joins: Joins<Text>, key: Text) { make_every_call(joins, key) }
+
+pub fn with_dates(take joins: Joins<Date>, key: Date) { make_every_call(joins, key) }
+
+pub fn with_messages(take joins: Joins<(Moment, Int)>, key: (Moment, Int)) {
+  make_every_call(joins, key)
 }
 
-pub fn put(edit words: Words, key: Str, value: Str) -> Report<Text, Text> { words.put(key, value) }
-
-pub fn remove(edit words: Words, key: Text) -> Report<Text, Text> { words.remove(key) }
-
-pub fn look_up(words: Words, key: Text) -> List<Run<Text>?> {
-  [words.run_before(key), words.run_around(key), words.run_after(key), words.longest_run()]
+fn make_every_call<K: Key + Ordered + Copy + Owned>(take joins: Joins<K>, key: K) {
+  var map = RunMap<K, Text>.new(joins)
+  _ = map.put(key, "")
+  _ = map.remove(key)
+  _ = [map.run_before(key), map.run_around(key), map.run_after(key), map.longest_run()]
 }

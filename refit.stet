@@ -118,6 +118,7 @@ fn refit<K: Key + Ordered + Copy + Owned, V: Owned>(
   proof sides_stay(row, edited, site)
   proof fit_is_allowed(edited, site)
   report = regroup.regroup(edit runs, site, now)
+  proof far_runs_are_left_alone(site, old runs, runs, now)
   proof regrouping_keeps_runs(row, edited, site, old runs, runs)
   report
 }

@@ -3,7 +3,7 @@
 
 import ./changes { Change, is_fair, is_reported }
 import ./run_index { Run, RunId, RunIndex }
-import ./site { Fit, Site, named_runs_are_near }
+import ./site { Fit, Site }
 
 // Handles an edit inside a run that leaves it in one piece.
 internal fn resize<K: Key + Ordered + Copy + Owned>(
@@ -60,7 +60,6 @@ fn attach<K: Key + Ordered + Copy + Owned>(
   claim site.is_regrouped(old runs, runs, now)
   claim is_reported(old runs, runs, [result]) and is_fair(old runs, runs, [result], none)
 
-  proof named_runs_are_near(site, runs)
   if now == :with_earlier {
     changes.merge(edit runs, site.earlier_part(), site.own_part(), 0)
   } else {
@@ -74,7 +73,6 @@ fn detach<K: Key + Ordered + Copy + Owned>(edit runs: RunIndex<K>, site: Site<K>
   claim site.is_regrouped(old runs, runs, :alone)
   claim is_reported(old runs, runs, [result]) and is_fair(old runs, runs, [result], none)
 
-  proof named_runs_are_near(site, runs)
   if site.fit == :with_earlier {
     changes.split(edit runs, site.earlier_part(), site.own_part())
   } else {
@@ -92,6 +90,9 @@ fn move<K: Key + Ordered + Copy + Owned>(
     and site.allows(now)
     and not site.fit.unites
     and not now.unites
+  proved require site.fit != now
+    and not (site.fit == :alone and now.has_entry)
+    and not (now == :alone and site.fit.has_entry)
   claim site.is_regrouped(old runs, runs, now)
   claim is_reported(old runs, runs, result) and is_fair(old runs, runs, result, site.removed(now))
 
@@ -109,26 +110,9 @@ fn separate<K: Key + Ordered + Copy + Owned>(
   claim site.is_regrouped(old runs, runs, now)
   claim is_reported(old runs, runs, result) and is_fair(old runs, runs, result, site.removed(now))
 
-  proof named_runs_are_near(site, runs)
-  prove site.earlier_part().id == site.later_part().id
   earlier = if now == :with_earlier { site.earlier_with_key() } else { site.earlier_part() }
   later = if now == :with_later { site.later_with_key() } else { site.later_part() }
   split = changes.split(edit runs, earlier, later)
-  prove split is :split(kept, other)
-    and runs.has(kept)
-    and runs.has(other)
-    and ((site.is_earlier_run(now, kept) and site.is_later_run(now, other))
-      or (site.is_earlier_run(now, other) and site.is_later_run(now, kept)))
-  prove every _, run in (old runs).by_id {
-    if site.is_far_run(run) { runs.has(run) }
-  }
-
-  prove every _, run in runs.by_id {
-    (site.is_far_run(run) and (old runs).has(run))
-      or site.is_earlier_run(now, run)
-      or site.is_later_run(now, run)
-  }
-
   if now == :alone { [split, changes.start(edit runs, site.key)] } else { [split] }
 }
 
@@ -142,12 +126,6 @@ fn unite<K: Key + Ordered + Copy + Owned>(
   claim site.is_regrouped(old runs, runs, now)
   claim is_reported(old runs, runs, result) and is_fair(old runs, runs, result, site.removed(now))
 
-  proof named_runs_are_near(site, runs)
-  prove site.earlier_part().id != site.later_part().id
-  prove if site.fit == :alone {
-    site.own_id != site.earlier_part().id and site.own_id != site.later_part().id
-  }
-
   var report = List<Change<K>>()
   if site.fit == :alone { report.push(changes.end(edit runs, site.own_part().id)) }
 
@@ -157,23 +135,7 @@ fn unite<K: Key + Ordered + Copy + Owned>(
   earlier = if stays_earlier { site.earlier_with_key() } else { site.earlier_part() }
   later = if stays_later { site.later_with_key() } else { site.later_part() }
   is_bridge = now.has_entry and not stays_earlier and not stays_later
-  prove every id, run in runs.by_id {
-    id == earlier.id or id == later.id or (site.is_far_run(run) and (old runs).has(run))
-  }
-
   merge = changes.merge(edit runs, earlier, later, Int(is_bridge))
-  prove merge is :merged(whole, _)
-    and runs.has(whole)
-    and site.is_earlier_run(now, whole)
-    and site.is_later_run(now, whole)
-  prove every _, run in (old runs).by_id {
-    if site.is_far_run(run) { runs.has(run) }
-  }
-
-  prove every _, run in runs.by_id {
-    (site.is_far_run(run) and (old runs).has(run)) or site.is_earlier_run(now, run)
-  }
-
   report.push(merge)
   report
 }
@@ -185,10 +147,10 @@ fn leave<K: Key + Ordered + Copy + Owned>(
 ) -> List<Change<K>> {
   proved require site.describes(runs) and not site.fit.unites
   claim site.is_regrouped(old runs, runs, :gap) and Site { ..site, fit: :gap }.describes(runs)
+  claim runs.next_number == (old runs).next_number
   claim result.size <= 1 and has_no_split_or_merge(result)
   claim is_reported(old runs, runs, result) and is_fair(old runs, runs, result, none)
 
-  proof named_runs_are_near(site, runs)
   match site.fit {
     :alone => [changes.end(edit runs, site.own_part().id)]
     :with_earlier => [changes.shrink(edit runs, site.earlier_part())]
@@ -208,7 +170,6 @@ fn arrive<K: Key + Ordered + Copy + Owned>(
   claim result.size <= 1 and has_no_split_or_merge(result)
   claim is_reported(old runs, runs, result) and is_fair(old runs, runs, result, none)
 
-  proof named_runs_are_near(site, runs)
   match now {
     :alone => [changes.start(edit runs, site.key)]
     :with_earlier => [changes.extend(edit runs, site.earlier_with_key())]

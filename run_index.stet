@@ -22,17 +22,7 @@ internal type RunIndex<K: Key + Ordered + Copy + Owned> {
 }
   claim every id, run in @by_id { run.id == id and id.number < @next_number }
   claim every _, run in @by_id { run.first <= run.last and @has_room_for(run) }
-
-  // The sorted maps list the same runs.
-  claim @by_first.is_valid() and @by_rank.is_valid()
-  claim every id, run in @by_id {
-    @by_first.get(run.first) == id and @by_rank.get(rank(run)) == id
-  }
-  claim every entry in @by_first.entries() { @by_id.get(entry.value)?.first == entry.key }
-
-  claim every entry in @by_rank.entries() {
-    @by_id.get(entry.value) is some(run) and rank(run) == entry.key
-  }
+  claim lists_by_first(@by_first, @by_id) and lists_by_rank(@by_rank, @by_id)
 
 internal fn RunIndex.new() -> RunIndex<K> {
   claim result.by_id.is_empty()
@@ -63,9 +53,18 @@ internal fn RunIndex.before(self, key: K) -> Run<K>? {
     if run.last < key { result is some(found) and run.first <= found.first }
   }
 
+  proof unfold lists_by_first(@by_first, @by_id)
   var earlier = @by_first.iter().less_than(key).descending()
   run = @by_id[(try earlier.next()).value]
-  if run.last < key { run } else { @by_id[(try earlier.next()).value] }
+  prove @has(run) and run.first < key
+  prove every _, other in @by_id { key <= other.first or other.first <= run.first }
+  if run.last < key { return run }
+
+  prove every _, other in @by_id { (other.last < key) == (other.first < run.first) }
+  previous = @by_id[(try earlier.next()).value]
+  prove @has(previous) and previous.first < run.first
+  prove every _, other in @by_id { run.first <= other.first or other.first <= previous.first }
+  previous
 }
 
 // Returns the first run that begins after `key`.
@@ -132,9 +131,13 @@ internal fn RunIndex.remove(edit self, gone: RunId) {
     @get(id) == if id == gone { none } else { (old self).get(id) }
   }
 
+  proof unfold lists_by_first(@by_first, @by_id)
+  proof unfold lists_by_rank(@by_rank, @by_id)
   run = @by_id.swap_remove(gone) else panic("only a run that's in the index is removed")
   _ = @by_first.remove(run.first)
   _ = @by_rank.remove(rank(run))
+  prove lists_by_first(@by_first, @by_id) by { unfold lists_by_first(@by_first, @by_id) }
+  prove lists_by_rank(@by_rank, @by_id) by { unfold lists_by_rank(@by_rank, @by_id) }
 }
 
 fn RunIndex.add(edit self, run: Run<K>) {
@@ -168,4 +171,37 @@ internal spec fn RunIndex.has_room_for(self, run: Run<K>) -> Bool {
 
 internal spec fn RunIndex.can_update(self, run: Run<K>) -> Bool {
   @by_id.has(run.id) and run.first <= run.last and @has_room_for(run)
+}
+
+// The sorted maps list the same runs as `by_id`. These are opaque to keep them out of other
+// modules' proofs, which they slow down.
+spec fn lists_by_first<K: Key + Ordered + Copy + Owned>(
+  by_first: SortedMap<K, RunId>,
+  by_id: Map<RunId, Run<K>>,
+) -> Bool {
+  opaque
+  by_first.is_valid()
+    and (every id, run in by_id { by_first.get(run.first) == id })
+    and every entry in by_first.entries() { by_id.get(entry.value)?.first == entry.key }
+}
+
+spec fn lists_by_rank<K: Key + Ordered + Copy + Owned>(
+  by_rank: SortedMap<(Int, K), RunId>,
+  by_id: Map<RunId, Run<K>>,
+) -> Bool {
+  opaque
+  by_rank.is_valid()
+    and (every id, run in by_id { by_rank.get(rank(run)) == id })
+    and every entry in by_rank.entries() {
+      by_id.get(entry.value) is some(run) and rank(run) == entry.key
+    }
+}
+
+internal proof fn RunIndex.only_one_run_covers(self, key: K, a: RunId, b: RunId) {
+  claim if @get(a) is some(one)
+      and @get(b) is some(other)
+      and one.covers(key)
+      and other.covers(key) {
+    a == b
+  }
 }

@@ -96,25 +96,113 @@ internal spec fn Site.is_near_run<K: Ordered>(self, fit: Fit, run: Run<K>) -> Bo
 
 // Whether `run` lies beyond the runs of the key's neighbors.
 internal spec fn Site.is_far_run<K: Ordered>(self, run: Run<K>) -> Bool {
-  (@earlier is some(part) and run.last < part.first)
-    or (@later is some(part) and part.last < run.first)
+  lies_beyond(run, @earlier, @later)
 }
 
-// Whether the site is true of these runs, and names the ones that are near its key.
+// Most proofs needn't look inside this, and comparing keys that have several parts slows them down.
+spec fn lies_beyond<K: Ordered>(run: Run<K>, earlier: Run<K>?, later: Run<K>?) -> Bool {
+  opaque
+  (earlier is some(part) and run.last < part.first)
+    or (later is some(part) and part.last < run.first)
+}
+
+// The identities of the runs near a key: its earlier neighbor's, its own if it's a run by itself,
+// and its later neighbor's.
+internal spec data NearIds { earlier: RunId?, lone: RunId?, later: RunId? }
+
+internal spec fn NearIds.has(self, id: RunId) -> Bool {
+  @earlier == id or @lone == id or @later == id
+}
+
+internal spec fn Site.ids<K: Ordered>(self) -> NearIds {
+  NearIds {
+    earlier: @earlier?.id,
+    lone: if @fit == :alone { @own_id } else { none },
+    later: @later?.id,
+  }
+}
+
+// The identities once the key's fit is `now`, if `new_id` is the next to be given out.
+internal spec fn Site.ids_after<K: Ordered>(self, now: Fit, new_id: RunId) -> NearIds {
+  was = @ids()
+  later_size = @later?.size else 0
+  earlier_lead = (@earlier?.size else 0) - later_size
+  if now == @fit { return was }
+
+  if @fit.unites {
+    lone = if now == :alone { some(RunId { number: new_id.number +% 1 }) } else { none }
+    return if earlier_lead + lean(now) >= 0 {
+      NearIds { ..was, lone, later: new_id }
+    } else {
+      NearIds { ..was, earlier: new_id, lone }
+    }
+  }
+
+  if now.unites {
+    kept = if earlier_lead + (if now.has_entry { lean(@fit) } else { 0 }) >= 0 {
+      was.earlier
+    } else {
+      was.later
+    }
+
+    return NearIds { earlier: kept, lone: none, later: kept }
+  }
+
+  // The entry wins a tie with its later neighbor.
+  if later_size == 1 and @fit == :alone and now == :with_later {
+    return NearIds { ..was, lone: none, later: was.lone }
+  }
+
+  if later_size == 1 and @fit == :with_later and now == :alone {
+    return NearIds { ..was, lone: was.later, later: new_id }
+  }
+
+  NearIds { ..was, lone: if now == :alone { some(new_id) } else { none } }
+}
+
+// What the key's entry adds to the earlier side's lead over the later.
+spec fn lean(fit: Fit) -> Int {
+  if fit == :with_earlier { 1 } else if fit == :with_later { -1 } else { 0 }
+}
+
+// Whether the runs with these identities are the ones that this fit makes near the key.
+internal spec fn Site.has_runs<K: Key + Ordered + Copy + Owned>(
+  self,
+  fit: Fit,
+  ids: NearIds,
+  runs: RunIndex<K>,
+) -> Bool {
+  (if ids.earlier is some(id) {
+    runs.get(id) is some(run) and @is_earlier_run(fit, run)
+  } else {
+    @earlier is none
+  })
+    and (if ids.lone is some(id) {
+      runs.get(id) is some(run) and @is_lone_run(fit, run)
+    } else {
+      fit != :alone
+    })
+    and (if ids.later is some(id) {
+      runs.get(id) is some(run) and @is_later_run(fit, run)
+    } else {
+      @later is none
+    })
+}
+
+internal spec fn Site.is_in_order<K: Ordered>(self) -> Bool {
+  (if @earlier is some(part) { part.first <= part.last < @key and part.size > 0 })
+    and (if @later is some(part) { @key < part.first <= part.last and part.size > 0 })
+}
+
+// Whether the site is true of these runs, and names all those that aren't far from its key.
 internal spec fn Site.describes<K: Key + Ordered + Copy + Owned>(self, runs: RunIndex<K>) -> Bool {
   @allows(@fit)
-    and (if @earlier is some(part) {
-      part.first <= part.last < @key
-        and runs.get(part.id) is some(run)
-        and @is_earlier_run(@fit, run)
-    })
-    and (if @later is some(part) {
-      @key < part.first <= part.last and runs.get(part.id) is some(run) and @is_later_run(@fit, run)
-    })
-    and (if @fit is :alone | :with_earlier | :with_later {
-      @own_id is some(id) and runs.get(id) is some(run) and run.covers(@key)
-    })
-    and every _, run in runs.by_id { @is_far_run(run) or @is_near_run(@fit, run) }
+    and @is_in_order()
+    and @has_runs(@fit, @ids(), runs)
+    and (if @fit == :with_earlier { @own_id == @earlier?.id })
+    and (if @fit == :with_later { @own_id == @later?.id })
+    and (if @fit.unites { @earlier?.id == @later?.id })
+    and every id, run in runs.by_id { @ids().has(id) or @is_far_run(run) }
 }
 
 // Whether `after` has the runs that this fit makes near the key, and only has those of `before`
@@ -125,28 +213,8 @@ internal spec fn Site.is_regrouped<K: Key + Ordered + Copy + Owned>(
   after: RunIndex<K>,
   fit: Fit,
 ) -> Bool {
-  (every _, run in before.by_id {
-    if @is_far_run(run) { after.has(run) }
-  })
-    and (every _, run in after.by_id {
-      (@is_far_run(run) and before.has(run)) or @is_near_run(fit, run)
-    })
-    and (@earlier is none or any _, run in after.by_id { @is_earlier_run(fit, run) })
-    and (@later is none or any _, run in after.by_id { @is_later_run(fit, run) })
-    and (fit != :alone or any _, run in after.by_id { @is_lone_run(fit, run) })
-}
-
-// A run is near the key exactly when the site names it, since runs don't overlap.
-internal proof fn named_runs_are_near<K: Key + Ordered + Copy + Owned>(
-  site: Site<K>,
-  runs: RunIndex<K>,
-) {
-  require site.describes(runs)
-
-  claim every id, run in runs.by_id {
-    site.is_far_run(run)
-      != (site.earlier?.id == id
-        or site.later?.id == id
-        or (site.fit == :alone and site.own_id == id))
+  ids = @ids_after(fit, before.next_id())
+  @has_runs(fit, ids, after) and every id: RunId {
+    ids.has(id) or after.get(id) == if @ids().has(id) { none } else { before.get(id) }
   }
 }

@@ -76,8 +76,7 @@ proof fn sides_are_in_order<K: Key + Ordered + Copy + Owned, V: Owned>(
   site: Site<K>,
 ) {
   require row.is_ordered(), has_sides(row, site)
-  claim if site.earlier is some(part) { part.first <= part.last < site.key }
-  claim if site.later is some(part) { site.key < part.first <= part.last }
+  claim site.is_in_order()
 
   fresh_pass.key_divides_row(row, site.key)
 }
@@ -121,18 +120,87 @@ proof fn site_describes_runs<K: Key + Ordered + Copy + Owned, V: Owned>(
     row.has_runs(runs),
     has_sides(row, site),
     site.fit == fit_at(row, site.key)
-  require if site.earlier is some(part) { runs.get(part.id) is some(run) and run.covers(part.last) }
-  require if site.later is some(part) { runs.get(part.id) is some(run) and run.covers(part.first) }
-  require if site.fit.has_entry {
-    site.own_id is some(id) and runs.get(id) is some(run) and run.covers(site.key)
-  }
-
+  require has_right_ids(runs, site)
   claim site.describes(runs)
 
   sides_are_in_order(row, site)
+  fit_is_allowed(row, site)
   prove every _, run in runs.by_id { site.is_far_run(run) or site.is_near_run(site.fit, run) } by {
     run_is_near_or_far(row, site, run)
   }
+
+  near_runs_are_named(runs, site)
+}
+
+// Whether each of the site's identities is that of the run around the matching key.
+spec fn has_right_ids<K: Key + Ordered + Copy + Owned>(runs: RunIndex<K>, site: Site<K>) -> Bool {
+  (if site.earlier is some(part) { runs.get(part.id) is some(run) and run.covers(part.last) })
+    and (if site.later is some(part) { runs.get(part.id) is some(run) and run.covers(part.first) })
+    and (if site.fit.has_entry {
+      site.own_id is some(id) and runs.get(id) is some(run) and run.covers(site.key)
+    })
+}
+
+// Runs don't overlap, so one that's near the key has to be one that the site names.
+proof fn near_runs_are_named<K: Key + Ordered + Copy + Owned>(runs: RunIndex<K>, site: Site<K>) {
+  require site.allows(site.fit), site.is_in_order(), has_right_ids(runs, site)
+  require every _, run in runs.by_id { site.is_far_run(run) or site.is_near_run(site.fit, run) }
+  claim site.describes(runs)
+
+  prove every id, run in runs.by_id {
+    site.is_earlier_run(site.fit, run) == (site.earlier?.id == id)
+      and site.is_later_run(site.fit, run) == (site.later?.id == id)
+      and is_own_run(site, run) == (site.fit.has_entry and site.own_id == id)
+  } by {
+    near_run_covers_its_key(site, run)
+    if site.earlier is some(part) { runs.only_one_run_covers(part.last, part.id, id) }
+    if site.later is some(part) { runs.only_one_run_covers(part.first, part.id, id) }
+    if site.own_id is some(own_id) { runs.only_one_run_covers(site.key, own_id, id) }
+  }
+}
+
+// Whether the key has an entry, which is in this run.
+spec fn is_own_run<K: Ordered>(site: Site<K>, run: Run<K>) -> Bool {
+  match site.fit {
+    :gap | :closed_gap => false
+    :alone => site.is_lone_run(site.fit, run)
+    :with_earlier | :with_both => site.is_earlier_run(site.fit, run)
+    :with_later => site.is_later_run(site.fit, run)
+  }
+}
+
+proof fn near_run_covers_its_key<K: Key + Ordered + Copy + Owned>(site: Site<K>, run: Run<K>) {
+  require site.allows(site.fit), site.is_in_order()
+  require site.is_far_run(run) or site.is_near_run(site.fit, run)
+  claim site.is_earlier_run(site.fit, run) == (site.earlier is some(part) and run.covers(part.last))
+  claim site.is_later_run(site.fit, run) == (site.later is some(part) and run.covers(part.first))
+  claim is_own_run(site, run) == (site.fit.has_entry and run.covers(site.key))
+}
+
+// Says what `is_regrouped` does, by where the runs lie and not by their identities.
+spec fn has_near_and_far_runs<K: Key + Ordered + Copy + Owned>(
+  site: Site<K>,
+  before: RunIndex<K>,
+  after: RunIndex<K>,
+  fit: Fit,
+) -> Bool {
+  (every _, run in before.by_id { site.is_near_run(site.fit, run) or after.has(run) })
+    and (every _, run in after.by_id {
+      (site.is_far_run(run) and before.has(run)) or site.is_near_run(fit, run)
+    })
+    and (site.earlier is none or any _, run in after.by_id { site.is_earlier_run(fit, run) })
+    and (site.later is none or any _, run in after.by_id { site.is_later_run(fit, run) })
+    and (fit != :alone or any _, run in after.by_id { site.is_lone_run(fit, run) })
+}
+
+proof fn far_runs_are_left_alone<K: Key + Ordered + Copy + Owned>(
+  site: Site<K>,
+  before: RunIndex<K>,
+  after: RunIndex<K>,
+  fit: Fit,
+) {
+  require site.describes(before), site.is_regrouped(before, after, fit)
+  claim has_near_and_far_runs(site, before, after, fit)
 }
 
 // The near runs are made anew to suit the edited row, and the far ones are as they were.
@@ -147,7 +215,7 @@ proof fn regrouping_keeps_runs<K: Key + Ordered + Copy + Owned, V: Owned>(
     row.has_runs(was),
     has_sides(row, site),
     has_sides(edited, site)
-  require site.is_regrouped(was, now, fit_at(edited, site.key))
+  require has_near_and_far_runs(site, was, now, fit_at(edited, site.key))
   claim edited.has_runs(now)
 
   prove every _, run in now.by_id { edited.is_run(run) } by {
@@ -179,7 +247,7 @@ proof fn entry_is_covered<K: Key + Ordered + Copy + Owned, V: Owned>(
 ) {
   require edited.is_edit_of(row, site.key), row.has_runs(was), has_sides(row, site)
   require has_sides(edited, site),
-    site.is_regrouped(was, now, fit_at(edited, site.key)),
+    has_near_and_far_runs(site, was, now, fit_at(edited, site.key)),
     0 <= at < edited.entries.size
   claim is_covered(now, edited.entries[at].key)
 
@@ -195,12 +263,6 @@ proof fn entry_is_covered<K: Key + Ordered + Copy + Owned, V: Owned>(
       site.later is some(part) and part.first <= key
     } by {
       fresh_pass.keys_follow_positions(edited)
-    }
-
-    prove every _, run in was.by_id {
-      site.is_far_run(run) or site.is_near_run(fit_at(row, site.key), run)
-    } by {
-      run_is_near_or_far(row, site, run)
     }
   }
 }
