@@ -5,6 +5,7 @@ part proofs/refit
 import sorted { Entry, SortedMap, index_of }
 import ./changes { Change, is_fair, is_reported }
 import ./fresh_pass { Row, row_of }
+import ./identity { Edit }
 import ./join_test { JoinTest }
 import ./regroup
 import ./run_index { Run, RunId, RunIndex }
@@ -22,6 +23,13 @@ internal fn for_put<K: Key + Ordered + Copy + Owned, V: Owned>(
   proved require entries.is_valid() and row.has_runs(runs)
   claim edited.has_runs(runs)
   claim is_reported(old runs, runs, result) and is_fair(old runs, runs, result, none)
+  claim Edit {
+    key: entry.key,
+    had_entry: entries.has(entry.key),
+    has_entry: true,
+    before: old runs,
+    after: runs,
+  }.hands_on_identities()
 
   earlier = entry_before(entries, entry.key)
   later = entry_after(entries, entry.key)
@@ -61,6 +69,13 @@ internal fn for_removal<K: Key + Ordered + Copy + Owned, V: Owned>(
   proved require entries.is_valid() and row.has_runs(runs)
   claim edited.has_runs(runs)
   claim is_reported(old runs, runs, result) and is_fair(old runs, runs, result, key)
+  claim Edit {
+    key,
+    had_entry: entries.has(key),
+    has_entry: false,
+    before: old runs,
+    after: runs,
+  }.hands_on_identities()
 
   earlier = entry_before(entries, key)
   later = entry_after(entries, key)
@@ -92,6 +107,13 @@ fn refit<K: Key + Ordered + Copy + Owned, V: Owned>(
   claim edited.has_runs(runs)
   claim is_reported(old runs, runs, result)
   claim is_fair(old runs, runs, result, if now.has_entry { none } else { key })
+  claim Edit {
+    key,
+    had_entry: entries.has(key),
+    has_entry: now.has_entry,
+    before: old runs,
+    after: runs,
+  }.hands_on_identities()
 
   around = runs.around(key)
   was = fit_in(around, key, entries.has(key))
@@ -103,6 +125,14 @@ fn refit<K: Key + Ordered + Copy + Owned, V: Owned>(
   if around is some(run) and was.unites and now.unites {
     report = regroup.resize(edit runs, run, was, now)
     proof resizing_keeps_runs(row, edited, key, run, old runs, runs)
+    proof Edit {
+      key,
+      had_entry: was.has_entry,
+      has_entry: now.has_entry,
+      before: old runs,
+      after: runs,
+    }.resizing_is_right(run)
+
     return report
   }
 
@@ -120,6 +150,14 @@ fn refit<K: Key + Ordered + Copy + Owned, V: Owned>(
   report = regroup.regroup(edit runs, site, now)
   proof far_runs_are_left_alone(site, old runs, runs, now)
   proof regrouping_keeps_runs(row, edited, site, old runs, runs)
+  proof Edit {
+    key,
+    had_entry: was.has_entry,
+    has_entry: now.has_entry,
+    before: old runs,
+    after: runs,
+  }.regrouping_is_right(site, now)
+
   report
 }
 

@@ -3,12 +3,15 @@
 
 pub module
 
+part proofs/runmap
+
 import sorted { SortedMap }
 
 // The functions of these modules are `internal`. If one with a `proved require` were `pub`, every
 // program that imports the package would have to prove the package again, for its own types.
 import ./changes { is_fair, is_reported }
 import ./fresh_pass
+import ./identity { Edit, renames_no_run }
 import ./join_test { JoinTest }
 import ./refit
 import ./run_index { RunIndex }
@@ -131,6 +134,11 @@ pub fn RunMap.put(edit self, take key: K, take value: V) -> Report<K, V> {
   )
   claim is_reported(old @runs, @runs, result.changes)
   claim is_fair(old @runs, @runs, result.changes, none)
+  claim edit_between(old self, self, old key).hands_on_identities()
+  claim renames_no_run(old @runs, @runs) by {
+    (old self).runs_begin_at_entries(old key)
+    edit_between(old self, self, old key).same_ends_mean_same_identity()
+  }
 
   entry = Entry<K, V> { key, value }
   changes = refit.for_put(edit @runs, @entries, @join_test, entry)
@@ -152,6 +160,16 @@ pub fn RunMap.remove(edit self, key: K) -> Report<K, V> {
   claim identical(@entries.entries(), sorted.without_key((old @entries).entries(), key))
   claim is_reported(old @runs, @runs, result.changes)
   claim is_fair(old @runs, @runs, result.changes, key)
+  claim edit_between(old self, self, key).hands_on_identities() by {
+    (old self).runs_begin_at_entries(key)
+    if not (old self).has(key) { edit_between(old self, self, key).doing_nothing_is_right() }
+  }
+
+  claim renames_no_run(old @runs, @runs) by {
+    (old self).runs_begin_at_entries(key)
+    @runs_begin_at_entries(key)
+    edit_between(old self, self, key).same_ends_mean_same_identity()
+  }
 
   if not @has(key) { return Report { previous: none, changes: [] } }
 
@@ -182,3 +200,11 @@ pub proof fn RunMap.neighbors_share_a_run_if_they_join(self, at: Int) {
 }
 
 spec fn RunMap.row(self) -> fresh_pass.Row<K, V> { fresh_pass.row_of(@entries, @join_test) }
+
+spec fn edit_between<K: Key + Ordered + Copy + Owned, V: Owned>(
+  was: RunMap<K, V>,
+  now: RunMap<K, V>,
+  key: K,
+) -> Edit<K> {
+  Edit { key, had_entry: was.has(key), has_entry: now.has(key), before: was.runs, after: now.runs }
+}

@@ -215,6 +215,10 @@ internal spec fn Site.is_regrouped<K: Key + Ordered + Copy + Owned>(
 ) -> Bool {
   ids = @ids_after(fit, before.next_id())
   @has_runs(fit, ids, after) and every id: RunId {
-    ids.has(id) or after.get(id) == if @ids().has(id) { none } else { before.get(id) }
+    if ids.has(id) {
+      @ids().has(id) or id.number >= before.next_number
+    } else {
+      after.get(id) == if @ids().has(id) { none } else { before.get(id) }
+    }
   }
 }
