@@ -135,7 +135,25 @@ internal spec fn Change.replay(self, id: RunId, before: Run<K>?) -> Run<K>? {
   }
 }
 
-// Whether replaying the changes on the runs of `before` gives those of `after`.
+internal spec fn Change.is_resizing(self, id: RunId, growth: Int) -> Bool {
+  match self {
+    :extended(run) => run.id == id and growth == 1
+    :shrunk(run) => run.id == id and growth == -1
+    else => false
+  }
+}
+
+spec fn Change.names(self, id: RunId) -> Bool {
+  match self {
+    :born(run) | :extended(run) | :shrunk(run) => id == run.id
+    :split(kept, other) => id == kept.id or id == other.id
+    :merged(run, gone) => id == run.id or id == gone
+    :ended(gone) => id == gone
+  }
+}
+
+// Whether replaying the changes on the runs of `before` gives those of `after`, and no two changes
+// name the same run.
 internal spec fn is_reported<K: Key + Ordered + Copy + Owned>(
   before: RunIndex<K>,
   after: RunIndex<K>,
@@ -146,6 +164,7 @@ internal spec fn is_reported<K: Key + Ordered + Copy + Owned>(
       [] => after.get(id) == before.get(id)
       [only] => after.get(id) == only.replay(id, before.get(id))
       [first, second] => after.get(id) == second.replay(id, first.replay(id, before.get(id)))
+        and not (first.names(id) and second.names(id))
       else => false
     }
   }

@@ -3,8 +3,9 @@
 
 part proofs/identity
 
+import ./changes { Change, is_reported }
 import ./run_index { Run, RunId, RunIndex }
-import ./site { Fit, NearIds, Site }
+import ./site { Fit, NearIds, Site, is_at_an_end }
 
 // `had_entry` and `has_entry` say whether the key was in the map before the edit, and is after it.
 internal spec data Edit<K: Key + Ordered + Copy + Owned> {
@@ -75,4 +76,44 @@ internal spec fn renames_no_run<K: Key + Ordered + Copy + Owned>(
       if was.first == now.first and was.last == now.last { was.id == now.id }
     }
   }
+}
+
+// Whether each change is of the kind that really happened. None is true of a run that's unchanged.
+internal spec fn Edit.is_described_by(self, report: [Change<K>]) -> Bool {
+  opaque
+  every change in report { @made(change) }
+}
+
+spec fn Edit.made(self, change: Change<K>) -> Bool {
+  match change {
+    // An entry that comes off a run's end has split from it, and one that joins an end has merged.
+    :born(run) =>
+      @is_just_the_key(run) and not @before.by_id.has(run.id) and not @is_key_at_an_end(@before)
+    :ended(gone) =>
+      @before.get(gone) is some(was) and @is_just_the_key(was) and not @is_key_at_an_end(@after)
+    :extended(run) => @is_resized(run, 1)
+    :shrunk(run) => @is_resized(run, -1)
+    :split(kept, other) => @before.get(kept.id) is some(whole)
+      and not @before.by_id.has(other.id)
+      and @carries_on(whole, kept)
+      and @carries_on(whole, other)
+    :merged(whole, gone) => @before.get(whole.id) is some(kept)
+      and @before.get(gone) is some(other)
+      and gone != whole.id
+      and @carries_on(kept, whole)
+      and @carries_on(other, whole)
+  }
+}
+
+// Whether the run's size has changed by this much, with no split or merge.
+spec fn Edit.is_resized(self, now: Run<K>, growth: Int) -> Bool {
+  @before.get(now.id) is some(was)
+    and now.size == was.size + growth
+    and (every id, other in @after.by_id { @carries_on(was, other) == (id == now.id) })
+    and every id, other in @before.by_id { @carries_on(other, now) == (id == now.id) }
+}
+
+spec fn Edit.is_key_at_an_end(self, runs: RunIndex<K>) -> Bool {
+  opaque
+  any _, run in runs.by_id { run.first == @key or run.last == @key }
 }

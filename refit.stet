@@ -29,7 +29,7 @@ internal fn for_put<K: Key + Ordered + Copy + Owned, V: Owned>(
     has_entry: true,
     before: old runs,
     after: runs,
-  }.hands_on_identities()
+  }.is_right(result)
 
   earlier = entry_before(entries, entry.key)
   later = entry_after(entries, entry.key)
@@ -75,7 +75,7 @@ internal fn for_removal<K: Key + Ordered + Copy + Owned, V: Owned>(
     has_entry: false,
     before: old runs,
     after: runs,
-  }.hands_on_identities()
+  }.is_right(result)
 
   earlier = entry_before(entries, key)
   later = entry_after(entries, key)
@@ -113,7 +113,7 @@ fn refit<K: Key + Ordered + Copy + Owned, V: Owned>(
     has_entry: now.has_entry,
     before: old runs,
     after: runs,
-  }.hands_on_identities()
+  }.is_right(result)
 
   around = runs.around(key)
   was = fit_in(around, key, entries.has(key))
@@ -131,7 +131,7 @@ fn refit<K: Key + Ordered + Copy + Owned, V: Owned>(
       has_entry: now.has_entry,
       before: old runs,
       after: runs,
-    }.resizing_is_right(run)
+    }.resizing_is_right(run, report)
 
     return report
   }
@@ -156,7 +156,7 @@ fn refit<K: Key + Ordered + Copy + Owned, V: Owned>(
     has_entry: now.has_entry,
     before: old runs,
     after: runs,
-  }.regrouping_is_right(site, now)
+  }.regrouping_is_right(site, now, report)
 
   report
 }

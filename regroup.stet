@@ -14,7 +14,10 @@ internal fn resize<K: Key + Ordered + Copy + Owned>(
 ) -> List<Change<K>> {
   proved require runs.has(run) and was.unites and now.unites
   claim is_reported(old runs, runs, result) and runs.next_number == (old runs).next_number
-  claim has_no_split_or_merge(result)
+  claim every change in result {
+    change.is_resizing(run.id, Int(now.has_entry) - Int(was.has_entry))
+  }
+
   claim runs.get(run.id) is some(resized)
     and resized.first == run.first
     and resized.last == run.last
@@ -38,6 +41,7 @@ internal fn regroup<K: Key + Ordered + Copy + Owned>(
   proved require site.describes(runs) and site.allows(now) and not (site.fit.unites and now.unites)
   claim site.is_regrouped(old runs, runs, now)
   claim is_reported(old runs, runs, result) and is_fair(old runs, runs, result, site.removed(now))
+  claim every change in result { site.calls_for(now, (old runs).next_id(), change) }
 
   if site.fit == now { return [] }
   if site.fit.unites { return separate(edit runs, site, now) }
@@ -59,6 +63,7 @@ fn attach<K: Key + Ordered + Copy + Owned>(
     and now is :with_earlier | :with_later
   claim site.is_regrouped(old runs, runs, now)
   claim is_reported(old runs, runs, [result]) and is_fair(old runs, runs, [result], none)
+  claim site.calls_for(now, (old runs).next_id(), result)
 
   if now == :with_earlier {
     changes.merge(edit runs, site.earlier_part(), site.own_part(), 0)
@@ -72,6 +77,7 @@ fn detach<K: Key + Ordered + Copy + Owned>(edit runs: RunIndex<K>, site: Site<K>
   proved require site.describes(runs) and site.fit is :with_earlier | :with_later
   claim site.is_regrouped(old runs, runs, :alone)
   claim is_reported(old runs, runs, [result]) and is_fair(old runs, runs, [result], none)
+  claim site.calls_for(:alone, (old runs).next_id(), result)
 
   if site.fit == :with_earlier {
     changes.split(edit runs, site.earlier_part(), site.own_part())
@@ -95,6 +101,7 @@ fn move<K: Key + Ordered + Copy + Owned>(
     and not (now == :alone and site.fit.has_entry)
   claim site.is_regrouped(old runs, runs, now)
   claim is_reported(old runs, runs, result) and is_fair(old runs, runs, result, site.removed(now))
+  claim every change in result { site.calls_for(now, (old runs).next_id(), change) }
 
   departure = leave(edit runs, site)
   departure + arrive(edit runs, Site { ..site, fit: :gap }, now)
@@ -109,6 +116,7 @@ fn separate<K: Key + Ordered + Copy + Owned>(
   proved require site.describes(runs) and site.allows(now) and site.fit.unites and not now.unites
   claim site.is_regrouped(old runs, runs, now)
   claim is_reported(old runs, runs, result) and is_fair(old runs, runs, result, site.removed(now))
+  claim every change in result { site.calls_for(now, (old runs).next_id(), change) }
 
   earlier = if now == :with_earlier { site.earlier_with_key() } else { site.earlier_part() }
   later = if now == :with_later { site.later_with_key() } else { site.later_part() }
@@ -125,6 +133,12 @@ fn unite<K: Key + Ordered + Copy + Owned>(
   proved require site.describes(runs) and site.allows(now) and now.unites and not site.fit.unites
   claim site.is_regrouped(old runs, runs, now)
   claim is_reported(old runs, runs, result) and is_fair(old runs, runs, result, site.removed(now))
+  claim every change in result { site.calls_for(now, (old runs).next_id(), change) }
+
+  // The merge needs this, and it's much slower to prove once the runs have begun to change.
+  prove site.earlier?.id != site.later?.id
+    and site.ids().lone != site.earlier?.id
+    and site.ids().lone != site.later?.id
 
   var report = List<Change<K>>()
   if site.fit == :alone { report.push(changes.end(edit runs, site.own_part().id)) }
@@ -150,6 +164,7 @@ fn leave<K: Key + Ordered + Copy + Owned>(
   claim runs.next_number == (old runs).next_number
   claim result.size <= 1 and has_no_split_or_merge(result)
   claim is_reported(old runs, runs, result) and is_fair(old runs, runs, result, none)
+  claim every change in result { site.calls_for(:gap, (old runs).next_id(), change) }
 
   match site.fit {
     :alone => [changes.end(edit runs, site.own_part().id)]
@@ -169,6 +184,7 @@ fn arrive<K: Key + Ordered + Copy + Owned>(
   claim site.is_regrouped(old runs, runs, now)
   claim result.size <= 1 and has_no_split_or_merge(result)
   claim is_reported(old runs, runs, result) and is_fair(old runs, runs, result, none)
+  claim every change in result { site.calls_for(now, (old runs).next_id(), change) }
 
   match now {
     :alone => [changes.start(edit runs, site.key)]
@@ -178,6 +194,6 @@ fn arrive<K: Key + Ordered + Copy + Owned>(
   }
 }
 
-internal spec fn has_no_split_or_merge<K>(report: [Change<K>]) -> Bool {
+spec fn has_no_split_or_merge<K>(report: [Change<K>]) -> Bool {
   every change in report { change is not :split(_, _) | :merged(_, _) }
 }

@@ -135,6 +135,7 @@ pub fn RunMap.put(edit self, take key: K, take value: V) -> Report<K, V> {
   claim is_reported(old @runs, @runs, result.changes)
   claim is_fair(old @runs, @runs, result.changes, none)
   claim edit_between(old self, self, old key).hands_on_identities()
+  claim edit_between(old self, self, old key).is_described_by(result.changes)
   claim renames_no_run(old @runs, @runs) by {
     (old self).runs_begin_at_entries(old key)
     edit_between(old self, self, old key).same_ends_mean_same_identity()
@@ -160,6 +161,7 @@ pub fn RunMap.remove(edit self, key: K) -> Report<K, V> {
   claim identical(@entries.entries(), sorted.without_key((old @entries).entries(), key))
   claim is_reported(old @runs, @runs, result.changes)
   claim is_fair(old @runs, @runs, result.changes, key)
+  claim edit_between(old self, self, key).is_described_by(result.changes)
   claim edit_between(old self, self, key).hands_on_identities() by {
     (old self).runs_begin_at_entries(key)
     if not (old self).has(key) { edit_between(old self, self, key).doing_nothing_is_right() }

@@ -1,5 +1,6 @@
 // Describes the place where an edit is made: its key, and the runs on either side.
 
+import ./changes { Change }
 import ./run_index { Run, RunId, RunIndex }
 
 // How a key fits between the nearest entries on either side of it. If it `unites` them, they're in
@@ -221,4 +222,48 @@ internal spec fn Site.is_regrouped<K: Key + Ordered + Copy + Owned>(
       after.get(id) == if @ids().has(id) { none } else { before.get(id) }
     }
   }
+}
+
+// Whether this change is of a kind that suits the two fits, and is to the right runs.
+internal spec fn Site.calls_for<K: Ordered>(
+  self,
+  now: Fit,
+  new_id: RunId,
+  change: Change<K>,
+) -> Bool {
+  was = @ids()
+  ids = @ids_after(now, new_id)
+  match change {
+    :born(run) => ids.lone == run.id and not is_at_an_end(@fit)
+    :ended(gone) => was.lone == gone and not is_at_an_end(now)
+    :extended(run) => is_side_joined(@fit, now, was, run.id)
+    :shrunk(run) => is_side_joined(now, @fit, was, run.id)
+    :split(kept, other) =>
+      other.id == new_id and comes_apart(@fit, now, was, ids, kept.id, other.id)
+    :merged(whole, gone) => comes_apart(now, @fit, ids, was, whole.id, gone)
+  }
+}
+
+internal spec fn is_at_an_end(fit: Fit) -> Bool { fit.has_entry and not fit.unites }
+
+// Whether going from one fit to the other adds the key to an end of this run, with no merge.
+spec fn is_side_joined(from: Fit, to: Fit, ids: NearIds, id: RunId) -> Bool {
+  (to == :with_earlier and ids.earlier == id and from is :gap | :with_later)
+    or (to == :with_later and ids.later == id and from is :gap | :with_earlier)
+}
+
+// Whether going from one fit to the other splits the run `kept`, and makes the run `other` of it.
+spec fn comes_apart(
+  from: Fit,
+  to: Fit,
+  from_ids: NearIds,
+  to_ids: NearIds,
+  kept: RunId,
+  other: RunId,
+) -> Bool {
+  (from.unites or (to == :alone and from is :with_earlier | :with_later))
+    and (if from == :with_later { from_ids.later } else { from_ids.earlier }) == kept
+    and to_ids.has(other)
+    and not from_ids.has(other)
+    and not (from.unites and to_ids.lone == other)
 }

@@ -1,6 +1,11 @@
-// The lemmas that show that regrouping hands on the right identities.
+// The lemmas that show that regrouping hands on the right identities, and reports the right
+// changes.
 
 part of identity
+
+internal spec fn Edit.is_right(self, report: [Change<K>]) -> Bool {
+  @hands_on_identities() and @is_described_by(report)
+}
 
 // Whether the edit is the one that changes the site's fit to `fit`.
 internal spec fn Edit.is_made_at(self, site: Site<K>, fit: Fit) -> Bool {
@@ -232,11 +237,19 @@ proof fn Edit.ids_say_it_all(self, site: Site<K>, fit: Fit) {
   }
 }
 
-internal proof fn Edit.regrouping_is_right(self, site: Site<K>, fit: Fit) {
-  require @regroups(site, fit)
-  claim @hands_on_identities()
+internal proof fn Edit.regrouping_is_right(self, site: Site<K>, fit: Fit, report: [Change<K>]) {
+  require @regroups(site, fit), is_reported(@before, @after, report)
+  require every change in report { site.calls_for(fit, @before.next_id(), change) }
+  claim @is_right(report)
 
   @ids_say_it_all(site, fit)
+  @fit_shows_an_end(site, site.fit, site.ids(), @before)
+  @fit_shows_an_end(site, fit, site.ids_after(fit, @before.next_id()), @after)
+  @reported_runs_are_current(report)
+  prove every change in report { @made(change) } by {
+    @called_for_change_is_made(site, fit, change)
+  }
+
   prove every _, was in @before.by_id {
     every _, now in @after.by_id { (was.id == now.id) == @is_heir(was, now) }
   } by {
@@ -275,13 +288,19 @@ spec fn Edit.resizes(self, run: Run<K>) -> Bool {
     and @after.get(run.id) is some(resized)
     and resized.first == run.first
     and resized.last == run.last
+    and resized.size == run.size + Int(@has_entry) - Int(@had_entry)
     and every id: RunId { id == run.id or @after.get(id) == @before.get(id) }
 }
 
-internal proof fn Edit.resizing_is_right(self, run: Run<K>) {
-  require @resizes(run)
-  claim @hands_on_identities()
+internal proof fn Edit.resizing_is_right(self, run: Run<K>, report: [Change<K>]) {
+  require @resizes(run), is_reported(@before, @after, report)
+  require every change in report {
+    change.is_resizing(run.id, Int(@has_entry) - Int(@had_entry))
+  }
 
+  claim @is_right(report)
+
+  @reported_runs_are_current(report)
   prove every _, was in @before.by_id {
     every _, now in @after.by_id { @carries_on(was, now) == (was.id == now.id) }
   } by {
@@ -320,4 +339,38 @@ internal proof fn Edit.doing_nothing_is_right(self) {
   } by {
     unfold @carries_on(was, now)
   }
+}
+
+// Whether each run in the change is as it stands after the edit.
+spec fn Edit.is_current(self, change: Change<K>) -> Bool {
+  match change {
+    :born(run) | :extended(run) | :shrunk(run) | :merged(run, _) => @after.has(run)
+    :split(kept, other) => @after.has(kept) and (other.id == kept.id or @after.has(other))
+    :ended(_) => true
+  }
+}
+
+proof fn Edit.reported_runs_are_current(self, report: [Change<K>]) {
+  require is_reported(@before, @after, report)
+  claim every change in report { @is_current(change) }
+}
+
+proof fn Edit.fit_shows_an_end(self, site: Site<K>, fit: Fit, ids: NearIds, runs: RunIndex<K>) {
+  require @key == site.key, site.is_in_order(), site.allows(fit)
+  require site.has_runs(fit, ids, runs), @are_named(site, fit, ids, runs)
+  claim @is_key_at_an_end(runs) == is_at_an_end(fit)
+
+  unfold @is_key_at_an_end(runs)
+  prove every id, run in runs.by_id { ids.has(id) or (run.first != @key and run.last != @key) }
+}
+
+proof fn Edit.called_for_change_is_made(self, site: Site<K>, fit: Fit, change: Change<K>) {
+  spec ids = site.ids_after(fit, @before.next_id())
+
+  require @regroups(site, fit), @goes_by_ids(site.ids(), site.fit, ids, fit)
+  require @is_key_at_an_end(@before) == is_at_an_end(site.fit)
+  require @is_key_at_an_end(@after) == is_at_an_end(fit)
+  require site.calls_for(fit, @before.next_id(), change), @is_current(change)
+
+  claim @made(change) by { cases change }
 }
