@@ -91,12 +91,8 @@ internal fn merge<K: Key + Ordered + Copy + Owned>(
   later: Run<K>,
   bridge_size: Size,
 ) -> Change<K> {
-  proved require earlier.id != later.id and earlier.first <= later.last
+  proved require earlier.id != later.id and runs.has_nothing_between(earlier, later)
   proved require runs.by_id.has(earlier.id) and runs.by_id.has(later.id)
-  proved require every id, run in runs.by_id {
-    id == earlier.id or id == later.id or run.last < earlier.first or later.last < run.first
-  }
-
   claim result is :merged(whole, gone)
     and (whole.id, gone)
       == (if later.size > earlier.size { (later.id, earlier.id) } else { (earlier.id, later.id) })

@@ -19,4 +19,7 @@ fn make_every_call<K: Key + Ordered + Copy + Owned>(take joins: Joins<K>, key: K
   _ = map.put(key, "")
   _ = map.remove(key)
   _ = [map.run_before(key), map.run_around(key), map.run_after(key), map.longest_run()]
+  _ = [map.first_run(), map.last_run()]
+  _ = (map.size(), map.run_count(), map.has(key), map.get(key), map.iter())
+  for run in map.all_runs() { _ = (map.run(run.id), map.entries_in(run)) }
 }

@@ -149,6 +149,11 @@ fn unite<K: Key + Ordered + Copy + Owned>(
   earlier = if stays_earlier { site.earlier_with_key() } else { site.earlier_part() }
   later = if stays_later { site.later_with_key() } else { site.later_part() }
   is_bridge = now.has_entry and not stays_earlier and not stays_later
+  proof {
+    prove every id, run in runs.by_id { id == earlier.id or id == later.id or site.is_far_run(run) }
+    site.sides_have_room(runs, earlier, later)
+  }
+
   merge = changes.merge(edit runs, earlier, later, Int(is_bridge))
   report.push(merge)
   report

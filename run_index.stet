@@ -23,6 +23,7 @@ internal type RunIndex<K: Key + Ordered + Copy + Owned> {
   claim every id, run in @by_id { run.id == id and id.number < @next_number }
   claim every _, run in @by_id { run.first <= run.last and @has_room_for(run) }
   claim lists_by_first(@by_first, @by_id) and lists_by_rank(@by_rank, @by_id)
+  claim @by_first.size == @by_id.size
 
 internal fn RunIndex.new() -> RunIndex<K> {
   claim result.by_id.is_empty()
@@ -78,11 +79,46 @@ internal fn RunIndex.after(self, key: K) -> Run<K>? {
   @by_id[(try @by_first.iter().greater_than(key).next()).value]
 }
 
-internal fn RunIndex.first(self) -> Run<K>? { @by_id[(try @by_first.first()).value] }
+internal fn RunIndex.first(self) -> Run<K>? {
+  claim if result is some(run) { @has(run) }
+  claim every _, run in @by_id { result is some(found) and found.first <= run.first }
 
-internal fn RunIndex.last(self) -> Run<K>? { @by_id[(try @by_first.last()).value] }
+  @by_id[(try @by_first.first()).value]
+}
 
-internal fn RunIndex.in_order(self) -> List<Run<K>> { @by_first.iter().map((_, id) => @by_id[id]) }
+internal fn RunIndex.last(self) -> Run<K>? {
+  claim if result is some(run) { @has(run) }
+  claim every _, run in @by_id { result is some(found) and run.last <= found.last }
+
+  @by_id[(try @by_first.last()).value]
+}
+
+internal fn RunIndex.in_order(self) -> List<Run<K>> {
+  claim result.size == @count()
+  claim every run in result { @has(run) }
+  claim every _, run in @by_id { result.has(run) }
+  claim every at in 1..result.size { result[at - 1].last < result[at].first }
+
+  spec listed = @by_first.entries()
+  proof {
+    unfold lists_by_first(@by_first, @by_id)
+    @by_first.size_counts_entries()
+    @by_first.is_ascending_when_valid()
+  }
+
+  runs = @by_first.iter().map((_, id) => @by_id[id])
+  prove runs.size == listed.size
+  prove every at, run in runs {
+    @get(listed[at].value) == run and run.first == listed[at].key
+  }
+
+  prove every at in 1..runs.size { runs[at - 1].last < runs[at].first } by {
+    prove listed[at - 1].key < listed[at].key
+    @earlier_run_ends_first(runs[at - 1], runs[at])
+  }
+
+  runs
+}
 
 // Returns the run with the most entries, and the earliest of them if several tie.
 internal fn RunIndex.longest(self) -> Run<K>? {
@@ -169,6 +205,14 @@ internal spec fn RunIndex.has_room_for(self, run: Run<K>) -> Bool {
   }
 }
 
+// Whether no other run overlaps the keys from the start of `earlier` to the end of `later`.
+internal spec fn RunIndex.has_nothing_between(self, earlier: Run<K>, later: Run<K>) -> Bool {
+  opaque
+  earlier.first <= later.last and every id, run in @by_id {
+    id == earlier.id or id == later.id or run.last < earlier.first or later.last < run.first
+  }
+}
+
 internal spec fn RunIndex.can_update(self, run: Run<K>) -> Bool {
   @by_id.has(run.id) and run.first <= run.last and @has_room_for(run)
 }
@@ -204,4 +248,9 @@ internal proof fn RunIndex.only_one_run_covers(self, key: K, a: RunId, b: RunId)
       and other.covers(key) {
     a == b
   }
+}
+
+proof fn RunIndex.earlier_run_ends_first(self, a: Run<K>, b: Run<K>) {
+  require @has(a), @has(b), a.first < b.first
+  claim a.last < b.first
 }

@@ -43,28 +43,70 @@ pub fn RunMap.new(take joins: fn(Entry<K, V>, Entry<K, V>) -> Bool) -> RunMap<K,
 }
 
 // Returns the number of entries.
-pub fn RunMap.size(self) -> Size { @entries.size }
+pub fn RunMap.size(self) -> Size {
+  claim result == @row().entries.size by { @entries.size_counts_entries() }
 
-pub fn RunMap.run_count(self) -> Size { @runs.count() }
+  @entries.size
+}
 
-pub fn RunMap.has(self, key: K) -> Bool { @entries.has(key) }
+pub fn RunMap.run_count(self) -> Size {
+  claim if @all_runs() returns runs { result == runs.size }
+
+  @runs.count()
+}
+
+pub fn RunMap.has(self, key: K) -> Bool {
+  claim result == any entry in @row().entries { entry.key == key }
+
+  @entries.has(key)
+}
 
 // The value can only be read, since changing it could change the runs. To change it, use `put`.
-pub fn RunMap.get(self, key: K) -> read V? { @entries.get(key) }
+pub fn RunMap.get(self, key: K) -> read V? {
+  claim identical(result, sorted.lookup(@row().entries, key))
+
+  @entries.get(key)
+}
 
 // Returns an iterator over the entries in order of key, which can be narrowed or reversed as a
 // SortedMap's can.
-pub fn RunMap.iter(self) -> sorted.Iter<K, V> { @entries.iter() }
+pub fn RunMap.iter(self) -> sorted.Iter<K, V> {
+  claim result.is_valid() and identical(result.remaining(), @row().entries)
+
+  @entries.iter()
+}
 
 // Returns an iterator over the entries from a run's first key to its last.
 pub fn RunMap.entries_in(self, run: Run<K>) -> sorted.Iter<K, V> {
   from self
+  spec row = @row()
+  claim result.is_valid()
+  claim if @run(run.id) == run {
+    identical(
+      result.remaining(),
+      row.entries[row.start(run.first)..row.start(run.first) + run.size],
+    )
+  } by {
+    fresh_pass.run_is_a_range(row, run)
+  }
 
+  // A run from before an edit gives the entries that are now between its keys.
+  claim identical(
+    result.remaining(),
+    sorted.entries_up_to(sorted.entries_from(row.entries, run.first), run.last),
+  )
+
+  proof @entries.is_ascending_when_valid()
   @entries.iter().at_least(run.first).at_most(run.last)
 }
 
 // Returns the run with this identity, or none if it has ended or been merged into another.
-pub fn RunMap.run(self, id: RunId) -> Run<K>? { @runs.get(id) }
+pub fn RunMap.run(self, id: RunId) -> Run<K>? {
+  claim result == @runs.by_id.get(id)
+  claim if result is some(run) { run.id == id and @row().is_run(run) }
+
+  @runs.get(id)
+}
 
 // Returns the run that has this key. For a key that isn't in the map, it returns the run that has
 // entries on both sides of it, if there is one.
@@ -104,12 +146,33 @@ pub fn RunMap.run_after(self, key: K) -> Run<K>? {
   @runs.after(key)
 }
 
-pub fn RunMap.first_run(self) -> Run<K>? { @runs.first() }
+pub fn RunMap.first_run(self) -> Run<K>? {
+  claim result?.first == @row().entries.first()?.key
+  claim if result is some(run) { @row().is_run(run) and @run(run.id) == run }
 
-pub fn RunMap.last_run(self) -> Run<K>? { @runs.last() }
+  proof @runs_lie_among_entries()
+  @runs.first()
+}
+
+pub fn RunMap.last_run(self) -> Run<K>? {
+  claim result?.last == @row().entries.last()?.key
+  claim if result is some(run) { @row().is_run(run) and @run(run.id) == run }
+
+  proof @runs_lie_among_entries()
+  @runs.last()
+}
 
 // Returns a list of all the runs, in order of key.
-pub fn RunMap.all_runs(self) -> List<Run<K>> { @runs.in_order() }
+pub fn RunMap.all_runs(self) -> List<Run<K>> {
+  claim every run in result { @row().is_run(run) and @run(run.id) == run }
+  claim result.size == @run_count()
+  claim every at in 1..result.size { result[at - 1].last < result[at].first }
+  claim every entry in @row().entries {
+    any run in result { run.covers(entry.key) }
+  }
+
+  @runs.in_order()
+}
 
 // Returns the run with the most entries, and the earliest of them if several tie.
 pub fn RunMap.longest_run(self) -> Run<K>? {

@@ -267,3 +267,14 @@ spec fn comes_apart(
     and not from_ids.has(other)
     and not (from.unites and to_ids.lone == other)
 }
+
+internal proof fn Site.sides_have_room<K: Key + Ordered + Copy + Owned>(
+  self,
+  runs: RunIndex<K>,
+  earlier: Run<K>,
+  later: Run<K>,
+) {
+  require @is_in_order(), @earlier?.first == earlier.first, @later?.last == later.last
+  require every id, run in runs.by_id { id == earlier.id or id == later.id or @is_far_run(run) }
+  claim runs.has_nothing_between(earlier, later)
+}

@@ -112,3 +112,24 @@ internal proof fn same_rows_have_same_runs<K: Key + Ordered + Copy + Owned, V: O
   require identical(a, b), a.has_runs(runs)
   claim b.has_runs(runs)
 }
+
+internal proof fn run_is_a_range<K: Key + Ordered + Copy + Owned, V: Owned>(
+  row: Row<K, V>,
+  run: Run<K>,
+) {
+  require row.is_ordered(), row.is_run(run)
+
+  spec start = row.start(run.first)
+  claim start + run.size <= row.entries.size
+  claim identical(
+    sorted.entries_up_to(sorted.entries_from(row.entries, run.first), run.last),
+    row.entries[start..start + run.size],
+  )
+
+  key_divides_row(row, run.first)
+  prove start == index_of(row.entries, run.first)
+  rest = Row { ..row, entries: row.entries[start..] }
+  key_divides_row(rest, run.last)
+  prove rest.entries[run.size - 1].key == run.last
+  prove rest.stop(run.last) == run.size
+}
