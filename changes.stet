@@ -93,6 +93,7 @@ internal fn merge<K: Key + Ordered + Copy + Owned>(
 ) -> Change<K> {
   proved require earlier.id != later.id and runs.has_nothing_between(earlier, later)
   proved require runs.by_id.has(earlier.id) and runs.by_id.has(later.id)
+  proved require earlier.size + bridge_size + later.size <= 2 * Size.max_items() + 1
   claim result is :merged(whole, gone)
     and (whole.id, gone)
       == (if later.size > earlier.size { (later.id, earlier.id) } else { (earlier.id, later.id) })

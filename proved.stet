@@ -1,25 +1,43 @@
-// A generic function's claims are proved for the types that it's used with. The rest of the project
-// only has Int keys, so this file has them proved for other keys too. Users can't import it.
+// A generic function's claims are proved for the types that it's used with, so this file makes
+// every call with several types of key. It also proves that no call panics. Users can't import it.
+//
+// The claims about panics are here, and not on RunMap's own methods, so that they ask nothing of a
+// user's test. A `must` line would make every program that imports the package prove it again.
 
+import sorted
 import time { Date }
-import ./runmap { Entry, RunMap }
+import ./run_index
+import ./runmap { Entry, Run, RunMap }
 
 pub type Joins<K> = fn(Entry<K, Text>, Entry<K, Text>) -> Bool
 
-pub fn with_words(take joins: Joins<Text>, key: Text) { make_every_call(joins, key) }
+pub type Call<K> = new(Joins<K>) | put(K, Text) | remove(K) | read(K, Run<K>)
 
-pub fn with_dates(take joins: Joins<Date>, key: Date) { make_every_call(joins, key) }
+pub fn with_numbers(edit map: RunMap<Int, Text>, call: Call<Int>) { make(edit map, call) }
 
-pub fn with_messages(take joins: Joins<(Moment, Int)>, key: (Moment, Int)) {
-  make_every_call(joins, key)
+pub fn with_words(edit map: RunMap<Text, Text>, call: Call<Text>) { make(edit map, call) }
+
+pub fn with_dates(edit map: RunMap<Date, Text>, call: Call<Date>) { make(edit map, call) }
+
+pub fn with_messages(edit map: RunMap<(Moment, Int), Text>, call: Call<(Moment, Int)>) {
+  make(edit map, call)
 }
 
-fn make_every_call<K: Key + Ordered + Copy + Owned>(take joins: Joins<K>, key: K) {
-  var map = RunMap<K, Text>.new(joins)
-  _ = map.put(key, "")
-  _ = map.remove(key)
-  _ = [map.run_before(key), map.run_around(key), map.run_after(key), map.longest_run()]
-  _ = [map.first_run(), map.last_run()]
-  _ = (map.size(), map.run_count(), map.has(key), map.get(key), map.iter())
-  for run in map.all_runs() { _ = (map.run(run.id), map.entries_in(run)) }
+fn make<K: Key + Ordered + Copy + Owned>(edit map: RunMap<K, Text>, call: Call<K>) {
+  // The exceptions need 2^63 identities or 2^48 entries. The user's test is taken to return.
+  claim never panics except [run_index.identities_are_used_up, sorted.SortedMap.count_one_more]
+  claim terminates
+
+  match call {
+    :new(joins) => map = RunMap<K, Text>.new(joins)
+    :put(key, value) => _ = map.put(key, value)
+    :remove(key) => _ = map.remove(key)
+    :read(key, run) => read_all(map, key, run)
+  }
+}
+
+fn read_all<K: Key + Ordered + Copy + Owned>(map: RunMap<K, Text>, key: K, run: Run<K>) {
+  _ = (map.size(), map.has(key), map.get(key), map.iter(), map.entries_in(run))
+  _ = (map.run(run.id), map.run_before(key), map.run_around(key), map.run_after(key))
+  _ = (map.first_run(), map.last_run(), map.longest_run(), map.all_runs(), map.run_count())
 }

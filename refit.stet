@@ -115,6 +115,7 @@ fn refit<K: Key + Ordered + Copy + Owned, V: Owned>(
     after: runs,
   }.is_right(result)
 
+  proof entries.size_counts_entries()
   around = runs.around(key)
   was = fit_in(around, key, entries.has(key))
   proof run_shows_fit(row, runs, key, around)

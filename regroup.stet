@@ -12,7 +12,7 @@ internal fn resize<K: Key + Ordered + Copy + Owned>(
   was: Fit,
   now: Fit,
 ) -> List<Change<K>> {
-  proved require runs.has(run) and was.unites and now.unites
+  proved require runs.has(run) and was.unites and now.unites and run.has_real_size()
   claim is_reported(old runs, runs, result) and runs.next_number == (old runs).next_number
   claim every change in result {
     change.is_resizing(run.id, Int(now.has_entry) - Int(was.has_entry))

@@ -108,6 +108,12 @@ internal fn RunIndex.in_order(self) -> List<Run<K>> {
 
   runs = @by_first.iter().map((_, id) => @by_id[id])
   prove runs.size == listed.size
+  prove every id, _ in @by_id {
+    any at in 0..listed.size { listed[at].value == id }
+  } by {
+    @run_is_listed(id)
+  }
+
   prove every at, run in runs {
     @get(listed[at].value) == run and run.first == listed[at].key
   }
@@ -143,10 +149,12 @@ internal fn RunIndex.start(edit self, first: K, last: K, size: Size) -> Run<K> {
   }
 
   run = Run { id: @next_id(), first, last, size }
-  @next_number += 1
+  @next_number = @next_number.checked_add(1) else identities_are_used_up()
   @add(run)
   run
 }
+
+fn identities_are_used_up() -> never { panic("this map has given out every identity") }
 
 // Replaces the run that has the same identity as this one.
 internal fn RunIndex.update(edit self, run: Run<K>) {
@@ -195,6 +203,9 @@ internal fn RunIndex.next_id(self) -> RunId { RunId { number: @next_number } }
 fn rank<K: Copy>(run: Run<K>) -> (Int, K) { (-run.size, run.first) }
 
 internal spec fn Run.covers<K: Ordered>(self, key: K) -> Bool { @first <= key <= @last }
+
+// Whether a map could have a run of this size.
+internal spec fn Run.has_real_size(self) -> Bool { 1 <= @size <= Size.max_items() }
 
 internal spec fn RunIndex.has(self, run: Run<K>) -> Bool { @by_id.get(run.id) == run }
 
@@ -253,4 +264,14 @@ internal proof fn RunIndex.only_one_run_covers(self, key: K, a: RunId, b: RunId)
 proof fn RunIndex.earlier_run_ends_first(self, a: Run<K>, b: Run<K>) {
   require @has(a), @has(b), a.first < b.first
   claim a.last < b.first
+}
+
+proof fn RunIndex.run_is_listed(self, id: RunId) {
+  require @by_id.has(id)
+
+  spec listed = @by_first.entries()
+  claim any at in 0..listed.size { listed[at].value == id }
+
+  unfold lists_by_first(@by_first, @by_id)
+  prove sorted.lookup(listed, @by_id[id].first) == id
 }

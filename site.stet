@@ -26,23 +26,33 @@ internal table entry_fit(joins_earlier: Bool, joins_later: Bool) -> Fit {
 internal data Site<K> { key: K, fit: Fit, earlier: Run<K>?, later: Run<K>?, own_id: RunId? }
 
 internal fn Site.earlier_part<K: Copy>(self) -> Run<K> {
+  proved require @earlier is not none
+
   @earlier else panic("only an entry that's there can be joined")
 }
 
 internal fn Site.later_part<K: Copy>(self) -> Run<K> {
+  proved require @later is not none
+
   @later else panic("only an entry that's there can be joined")
 }
 
 internal fn Site.own_part<K: Copy>(self) -> Run<K> {
+  proved require @own_id is not none
+
   Run { id: @own_id else panic("every entry is in a run"), first: @key, last: @key, size: 1 }
 }
 
 internal fn Site.earlier_with_key<K: Copy>(self) -> Run<K> {
+  proved require @earlier is some(run) and run.has_real_size()
+
   part = @earlier_part()
   Run { ..part, last: @key, size: part.size + 1 }
 }
 
 internal fn Site.later_with_key<K: Copy>(self) -> Run<K> {
+  proved require @later is some(run) and run.has_real_size()
+
   part = @later_part()
   Run { ..part, first: @key, size: part.size + 1 }
 }
@@ -191,14 +201,20 @@ internal spec fn Site.has_runs<K: Key + Ordered + Copy + Owned>(
 }
 
 internal spec fn Site.is_in_order<K: Ordered>(self) -> Bool {
-  (if @earlier is some(part) { part.first <= part.last < @key and part.size > 0 })
-    and (if @later is some(part) { @key < part.first <= part.last and part.size > 0 })
+  (if @earlier is some(part) { part.first <= part.last < @key })
+    and (if @later is some(part) { @key < part.first <= part.last })
+}
+
+internal spec fn Site.has_real_sizes<K: Ordered>(self) -> Bool {
+  (if @earlier is some(part) { part.has_real_size() })
+    and (if @later is some(part) { part.has_real_size() })
 }
 
 // Whether the site is true of these runs, and names all those that aren't far from its key.
 internal spec fn Site.describes<K: Key + Ordered + Copy + Owned>(self, runs: RunIndex<K>) -> Bool {
   @allows(@fit)
     and @is_in_order()
+    and @has_real_sizes()
     and @has_runs(@fit, @ids(), runs)
     and (if @fit == :with_earlier { @own_id == @earlier?.id })
     and (if @fit == :with_later { @own_id == @later?.id })

@@ -120,7 +120,7 @@ proof fn site_describes_runs<K: Key + Ordered + Copy + Owned, V: Owned>(
     row.has_runs(runs),
     has_sides(row, site),
     site.fit == fit_at(row, site.key)
-  require has_right_ids(runs, site)
+  require has_right_ids(runs, site), row.entries.size <= Size.max_items()
   claim site.describes(runs)
 
   sides_are_in_order(row, site)
@@ -143,7 +143,10 @@ spec fn has_right_ids<K: Key + Ordered + Copy + Owned>(runs: RunIndex<K>, site: 
 
 // Runs don't overlap, so one that's near the key has to be one that the site names.
 proof fn near_runs_are_named<K: Key + Ordered + Copy + Owned>(runs: RunIndex<K>, site: Site<K>) {
-  require site.allows(site.fit), site.is_in_order(), has_right_ids(runs, site)
+  require site.allows(site.fit),
+    site.is_in_order(),
+    site.has_real_sizes(),
+    has_right_ids(runs, site)
   require every _, run in runs.by_id { site.is_far_run(run) or site.is_near_run(site.fit, run) }
   claim site.describes(runs)
 
