@@ -60,6 +60,21 @@ internal spec fn Row.start(self, key: K) -> Int { count_below(@entries, key) }
 // The position of the first entry after this key.
 internal spec fn Row.stop(self, key: K) -> Int { count_up_to(@entries, key) }
 
+internal spec fn Row.entry_before(self, key: K) -> Entry<K, V>? { @entries.get(@start(key) - 1) }
+
+internal spec fn Row.entry_after(self, key: K) -> Entry<K, V>? { @entries.get(@stop(key)) }
+
+// Whether one of the two is `entry`, and the other is its neighbor on that side.
+internal spec fn Row.become_neighbors_by_put(
+  self,
+  entry: Entry<K, V>,
+  earlier: Entry<K, V>,
+  later: Entry<K, V>,
+) -> Bool {
+  (identical(@entry_before(entry.key), some(earlier)) and identical(entry, later))
+    or (identical(entry, earlier) and identical(@entry_after(entry.key), some(later)))
+}
+
 // Whether the two rows differ only at this key.
 internal spec fn Row.is_edit_of(self, was: Row<K, V>, key: K) -> Bool {
   shift = @entries.size - was.entries.size

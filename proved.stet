@@ -40,4 +40,7 @@ fn read_all<K: Key + Ordered + Copy + Owned>(map: RunMap<K, Text>, key: K, run: 
   _ = (map.size(), map.has(key), map.get(key), map.iter(), map.entries_in(run))
   _ = (map.run(run.id), map.run_before(key), map.run_around(key), map.run_after(key))
   _ = (map.first_run(), map.last_run(), map.longest_run(), map.all_runs(), map.run_count())
+
+  // Citing this law has it proved for these types.
+  proof if map.size() > 1 { map.neighbors_share_a_run_if_they_join(1) }
 }

@@ -189,6 +189,11 @@ pub fn RunMap.longest_run(self) -> Run<K>? {
 // each of its neighbors.
 pub fn RunMap.put(edit self, take key: K, take value: V) -> Report<K, V> {
   claim JoinTest.passes.calls.size <= 2
+  claim before JoinTest<K, V>.passes(_, earlier, later) {
+    (old self).row()
+      .become_neighbors_by_put(Entry { key: old key, value: old value }, earlier, later)
+  }
+
   claim identical(@join_test, old @join_test)
   claim identical(result.previous, (old self).get(old key))
   claim identical(
@@ -219,6 +224,12 @@ pub fn RunMap.put(edit self, take key: K, take value: V) -> Report<K, V> {
 // Removes the entry with this key, if there is one. It tests the two entries that become neighbors.
 pub fn RunMap.remove(edit self, key: K) -> Report<K, V> {
   claim JoinTest.passes.calls.size <= 1
+  claim before JoinTest<K, V>.passes(_, earlier, later) {
+    (old self).has(key)
+      and identical((old self).row().entry_before(key), some(earlier))
+      and identical((old self).row().entry_after(key), some(later))
+  }
+
   claim identical(@join_test, old @join_test)
   claim identical(result.previous, (old self).get(key))
   claim identical(@entries.entries(), sorted.without_key((old @entries).entries(), key))
