@@ -6,7 +6,7 @@ import runmap { Change, Entry, Run, RunId, RunMap }
 
 // An entry's value has a bit for each earlier key that it's willing to follow, and another for each
 // later key that may follow it. So a test needn't be symmetric or transitive, and a new value can
-// change either of an entry's joins.
+// change either of an entry's joins. Keys that are 32 apart share a bit.
 data Ties { follows: u32, leads: u32 }
 
 const key_count = 24
@@ -16,7 +16,7 @@ type Step = put(Slot, Ties) | remove(Slot)
 
 fn joins(a: Entry<Int, Ties>, b: Entry<Int, Ties>) -> Bool {
   if a.key >= b.key { panic("the earlier entry comes first") }
-  ((b.value.follows >> a.key) & 1) == 1 and ((a.value.leads >> b.key) & 1) == 1
+  ((b.value.follows >> (a.key % 32)) & 1) == 1 and ((a.value.leads >> (b.key % 32)) & 1) == 1
 }
 
 fn fresh_pass(entries: [Entry<Int, Ties>]) -> List<List<Int>> {
@@ -35,7 +35,9 @@ fn Group.run(self) -> Run<Int> {
   Run { id: @id, first: @keys[0], last: @keys[@keys.size - 1], size: @keys.size }
 }
 
-fn shared_count(a: Group, b: Group) -> Int { a.keys.count(key => b.keys.has(key)) }
+fn shared_count(a: Group, b: Group) -> Int {
+  a.keys.count(key => b.keys.get(b.keys.partition_point(other => other < key)) == key)
+}
 
 // Returns the largest of the groups that share a key with this one, and the earliest if several
 // tie.
@@ -52,20 +54,20 @@ type Trial {
 }
 
 fn Trial.play(edit self, step: Step) {
-  key = match step {
-    :put(key, _) | :remove(key) => Int(key)
+  match step {
+    :put(key, value) => @set(key, value)
+    :remove(key) => @set(key, none)
   }
+}
 
+// Puts the key in both the map and the model, or removes it if `ties` is none.
+fn Trial.set(edit self, key: Int, ties: Ties?) {
   previous = @entries.first_where(entry => entry.key == key)?.value
   @entries.retain(entry => entry.key != key)
-  if step is :put(_, value) { @entries.push(Entry { key, value }) }
+  if ties is some(value) { @entries.push(Entry { key, value }) }
   @entries.sort_by(entry => entry.key)
 
-  report = match step {
-    :put(_, value) => @map.put(key, value)
-    :remove(_) => @map.remove(key)
-  }
-
+  report = if ties is some(value) { @map.put(key, value) } else { @map.remove(key) }
   expect report.previous == previous and @map.size() == @entries.size
   expect @map.iter().map((k, v) => Entry { key: k, value: v }) == @entries
 
@@ -162,7 +164,7 @@ fn check_report(before: [Group], after: [Group], changes: [Change<Int>]) {
   expect changes.size <= 2 and Set.of(named).size == named.size
 }
 
-fn Trial.check_queries(self) {
+fn Trial.check_queries(self, low_key: Int = -1, high_key: Int = key_count) {
   runs = @groups.map(group => group.run())
   expect @map.run_count() == runs.size
   expect @map.first_run() == runs.first() and @map.last_run() == runs.last()
@@ -172,7 +174,7 @@ fn Trial.check_queries(self) {
     expect @map.entries_in(group.run()).map((key, _) => key) == group.keys
   }
 
-  for key in -1..=key_count {
+  for key in low_key..=high_key {
     expect @map.run_around(key) == runs.first_where(run => run.first <= key <= run.last)
     expect @map.run_before(key) == runs.last_where(run => run.last < key)
     expect @map.run_after(key) == runs.first_where(run => run.first > key)
@@ -228,4 +230,48 @@ test "every small edit agrees with the model" {
   }
 
   trial.check_queries()
+}
+
+// A SortedMap keeps its entries in blocks of up to 512, so this many need at least four.
+const long_size = 1601
+
+const joins_both = Ties { follows: 0xffff_ffff, leads: 0xffff_ffff }
+
+// Starts with the keys in one run. The order in which they're put decides where the blocks end.
+fn Trial.of_one_run(keys: [Int]) -> Trial {
+  var map = RunMap<Int, Ties>.new(joins)
+  for key in keys { _ = map.put(key, joins_both) }
+  id = RunId { number: 1 }
+  entries = keys.sorted().map(key => Entry { key, value: joins_both })
+  Trial { map, entries, groups: [Group { id, keys: keys.sorted() }], used_ids: Set.of([id]) }
+}
+
+test "a run of several blocks splits and merges at their edges, and around a tie" {
+  var trial = Trial.of_one_run(List.filled_by(long_size, key => key))
+  key = each(1, 256, 512, long_size / 2, 1024, 1536, long_size - 2) + each(-1, 0, 1)
+  cuts: List<Ties?> = [
+    none,
+    Ties { follows: 0, leads: 0 },
+    Ties { ..joins_both, follows: 0 },
+    Ties { ..joins_both, leads: 0 },
+  ]
+  for ties in [cuts[each(0..4)], some(joins_both)] {
+    trial.set(key, ties)
+    trial.check_queries(key - 1, key + 1)
+  }
+}
+
+test "many edits of runs that span blocks agree with the model" (seed: u32) {
+  set_time_limit(120s)
+  var rng = random.new(seed), keys = List.filled_by(2 * long_size, key => key)
+  rng.shuffle(edit keys)
+  var trial = Trial.of_one_run(keys[..long_size])
+
+  // Editing only a few keys, of which half are in the map, keeps the runs long and has them merge.
+  for _ in 0..20 {
+    key = keys[long_size - 2 + rng.below(4)]
+    ties = Ties { follows: u32(rng.below(1 << 32)), leads: u32(rng.below(1 << 32)) }
+    trial.set(key, if rng.below(4) == 0 { none } else { ties })
+    trial.check_queries(key - 1, key + 1)
+  }
 }
