@@ -50,7 +50,8 @@ pub fn RunMap.size(self) -> Size {
 }
 
 pub fn RunMap.run_count(self) -> Size {
-  claim if @all_runs() returns runs { result == runs.size }
+  // `all_runs` claims to return this many. Calling it from here can break an importer's proofs.
+  claim result == @runs.by_id.size
 
   @runs.count()
 }

@@ -42,7 +42,11 @@ fn best_streak(days: [Date], skipped: Date, goal: Int) -> Int? {
   if best.size >= goal { best.size } else { none }
 }
 
-fn has_same_sender<K>(a: Entry<K, Text>, b: Entry<K, Text>) -> Bool { a.value == b.value }
+// The package's claims mustn't make a user prove that their test never panics.
+fn has_same_sender<K>(a: Entry<K, Text>, b: Entry<K, Text>) -> Bool {
+  if a.value.is_empty() { panic("every message has a sender") }
+  a.value == b.value
+}
 
 // Has Bo interrupt Ann and then delete his message. Returns the number of runs before and after.
 fn run_counts<K: Key + Ordered + Copy + Owned>(keys: [K; 3]) -> List<Int> {
