@@ -2,7 +2,7 @@
 // every call with several types of key. It also proves that no call panics. Users can't import it.
 //
 // The claims about panics are here, and not on RunMap's own methods, so that they ask nothing of a
-// user's test. A `must` line would make every program that imports the package prove it again.
+// user's test. A `must` line about panics would do too, but it can make an importer's release fail.
 
 import sorted
 import time { Date }

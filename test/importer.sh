@@ -1,7 +1,7 @@
 #!/bin/sh
 # Adds the package to a new program, as a user would, and checks that the program passes its own
-# proofs and gives the right answers. Once a program has a claim, Stet proves the claims on this
-# package's types again for that program's keys, so a proof that passes here could fail there.
+# proofs, can be released, and gives the right answers. Once a program has a claim, Stet proves the
+# claims on this package's types again for its keys, so a proof that passes here could fail there.
 #
 # The program has streaks of dates, and a chat. The argument, if there is one, is an expression for
 # an array of three ascending keys, to use for the chat in place of times and numbers.
@@ -76,4 +76,5 @@ END
 
 expect_line 'added to deps' stet add "$package" local/runmap
 expect_line '^prove: passed' stet prove
-expect_line '^4 days, and \[3, 1\] runs$' stet run src/main.stet
+expect_line '^release: passed' stet release
+expect_line '^4 days, and \[3, 1\] runs$' out/main
