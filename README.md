@@ -62,19 +62,31 @@ An edit makes a few searches and updates of sorted maps, and never visits a run'
 
 ## What's proved
 - After any edit, the runs are those of a fresh pass over the entries. Two adjacent entries are in the same run exactly when they pass your test.
-- `put` calls your test at most twice, and `remove` at most once.
+- `put` calls your test at most twice, and `remove` at most once. They only test the pairs that the edit makes neighbors.
 - `put` and `remove` change just their own entry, and return the value that it had.
-- In each split and merge that's reported, the larger part kept the identity, or the earlier part in a tie.
+- In every split and merge, the larger part keeps the identity, or the earlier part in a tie. Any other run that lives on keeps its own, and the rest get new ones. This is proved of the runs themselves, whatever the report says (identity.stet).
 - No two runs share an identity, and one that has gone never comes back.
-- Replaying an edit's report on the old runs gives exactly the new ones.
-- `run_around`, `run_before`, `run_after` and `longest_run` return the right run.
+- Replaying an edit's report on the old runs gives exactly the new ones. Each change is of the right kind, and a report names no run twice and none that didn't change.
+- `all_runs` lists the runs of a fresh pass in order, `run_count` is their number, and `first_run` and `last_run` are those at the ends. `entries_in` gives exactly a current run's entries, in order.
+- `run`, `run_around`, `run_before`, `run_after` and `longest_run` return the right run, and `get`, `has`, `size` and `iter` agree with the entries.
+- If your test returns, every call ends, and none panics unless a map has given out 2^63 identities or holds 2^48 entries.
 
-The proofs are checked for keys of Int and Text, and cover the calls that return.
+## Where the proofs stop
+- They're checked for any test, with keys of `Int`, `Text`, `Date` and `(Moment, Int)` and values of `Text` (proved.stet). They rely on the claims of Stet's own maps.
+- They don't cover running out of memory, or stepping through an iterator that `iter` or `entries_in` has returned.
+- `stet add` prints that the package has 8 calls of `panic` and 15 unproved guards, because it counts them without using the claims. Two of those are the limits above. The others stay as checks at run time, though they're proved never to fail.
 
 ## What's only tested
-- Each change is of the right kind, and a report names no run twice and none that didn't change.
-- Your test is only given the pairs of neighbors that the edit makes, with the earlier entry first.
-- The other calls that read the map.
-- No call panics, unless your test does. It's called before anything is changed.
+- That join_test.stet hands each pair to your function in the right order, and returns its answer. The code and the claims both go through it.
+- Keys and values of other types.
 
-tests/model.tests compares the package with a plain list and a fresh pass, on generated edits and on every small one.
+| Test | What it checks |
+|-|-|
+| tests/model.tests | The package against a plain list and a fresh pass, on generated edits, on every small one, and on runs of about 1,600 entries, which span several blocks |
+| tests/keys.tests | Streaks of dates and chats keyed by time and number, and generated edits with those keys |
+| test/large_reports.stet | Every report and identity, as a million entries are put and removed |
+| test/importer.sh | That a program with dates and tuples for keys can add the package, pass its own proofs and be released |
+| slow/other_importers.sh | The same for `u32`, a record and `(Date, Int)`. Run it by hand after changing a claim or a proof |
+
+## If your program has claims
+Stet then proves part of this package again for your types, even if your claims don't mention it. That takes about a minute the first time. It could reach the prover's limit on a type of key that isn't named above.
