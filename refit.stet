@@ -209,8 +209,6 @@ fn part_up_to<K: Key + Ordered + Copy + Owned, V: Owned>(
   }
 
   run = runs.around(last) else panic("every entry is in a run")
-  spec start = index_of(row.entries, run.first)
-  prove row.is_run(run) and start < row.start(key) <= start + run.size
   if run.last == last { return run }
   size = if run.last == key { run.size - 1 } else { count_entries(entries, run.first, last, row) }
   Run { ..run, last, size }
@@ -249,7 +247,6 @@ fn count_entries<K: Key + Ordered + Copy + Owned, V: Owned>(
   proved require 0 <= index_of(row.entries, first) <= index_of(row.entries, last)
   claim result == index_of(row.entries, last) - index_of(row.entries, first) + 1
 
-  proof entries.is_ascending_when_valid()
   proof range_size(row, first, last)
   entries.iter().at_least(first).at_most(last).count()
 }

@@ -118,11 +118,7 @@ internal fn RunIndex.in_order(self) -> List<Run<K>> {
     @get(listed[at].value) == run and run.first == listed[at].key
   }
 
-  prove every at in 1..runs.size { runs[at - 1].last < runs[at].first } by {
-    prove listed[at - 1].key < listed[at].key
-    @earlier_run_ends_first(runs[at - 1], runs[at])
-  }
-
+  proof @listed_runs_are_in_order(runs)
   runs
 }
 
@@ -271,7 +267,16 @@ proof fn RunIndex.run_is_listed(self, id: RunId) {
 
   spec listed = @by_first.entries()
   claim any at in 0..listed.size { listed[at].value == id }
+}
 
-  unfold lists_by_first(@by_first, @by_id)
-  prove sorted.lookup(listed, @by_id[id].first) == id
+proof fn RunIndex.listed_runs_are_in_order(self, runs: [Run<K>]) {
+  spec listed = @by_first.entries()
+
+  require sorted.is_ascending(listed), runs.size == listed.size
+  require every at, run in runs { @has(run) and run.first == listed[at].key }
+
+  claim every at in 1..runs.size { runs[at - 1].last < runs[at].first } by {
+    prove listed[at - 1].key < listed[at].key
+    @earlier_run_ends_first(runs[at - 1], runs[at])
+  }
 }

@@ -44,7 +44,7 @@ pub fn RunMap.new(take joins: fn(Entry<K, V>, Entry<K, V>) -> Bool) -> RunMap<K,
 
 // Returns the number of entries.
 pub fn RunMap.size(self) -> Size {
-  claim result == @row().entries.size by { @entries.size_counts_entries() }
+  claim result == @row().entries.size
 
   @entries.size
 }
@@ -97,7 +97,6 @@ pub fn RunMap.entries_in(self, run: Run<K>) -> sorted.Iter<K, V> {
     sorted.entries_up_to(sorted.entries_from(row.entries, run.first), run.last),
   )
 
-  proof @entries.is_ascending_when_valid()
   @entries.iter().at_least(run.first).at_most(run.last)
 }
 

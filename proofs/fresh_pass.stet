@@ -127,9 +127,6 @@ internal proof fn run_is_a_range<K: Key + Ordered + Copy + Owned, V: Owned>(
   )
 
   key_divides_row(row, run.first)
-  prove start == index_of(row.entries, run.first)
   rest = Row { ..row, entries: row.entries[start..] }
   key_divides_row(rest, run.last)
-  prove rest.entries[run.size - 1].key == run.last
-  prove rest.stop(run.last) == run.size
 }

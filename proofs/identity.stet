@@ -94,19 +94,6 @@ spec fn are_in_order<K: Key + Ordered + Copy + Owned>(ids: NearIds, runs: RunInd
   }
 }
 
-proof fn near_runs_are_in_order<K: Key + Ordered + Copy + Owned>(
-  site: Site<K>,
-  fit: Fit,
-  ids: NearIds,
-  a: Run<K>,
-  b: Run<K>,
-) {
-  require site.is_in_order(), is_named(site, fit, ids, a), is_named(site, fit, ids, b), a.id != b.id
-  claim is_earlier(a, b) == (ids.earlier == a.id or ids.later == b.id)
-
-  unfold is_earlier(a, b)
-}
-
 proof fn Edit.named_runs_are_in_order(
   self,
   site: Site<K>,
@@ -116,16 +103,6 @@ proof fn Edit.named_runs_are_in_order(
 ) {
   require site.is_in_order(), @are_named(site, fit, ids, runs)
   claim are_in_order(ids, runs)
-
-  prove every _, a in runs.by_id {
-    every _, b in runs.by_id {
-      if a.id != b.id and ids.has(a.id) and ids.has(b.id) {
-        is_earlier(a, b) == (ids.earlier == a.id or ids.later == b.id)
-      }
-    }
-  } by {
-    near_runs_are_in_order(site, fit, ids, a, b)
-  }
 }
 
 proof fn Edit.near_runs_share_members(
@@ -141,16 +118,11 @@ proof fn Edit.near_runs_share_members(
     is_named(site, fit, ids, now)
   claim @carries_on(was, now)
     == members(site.ids(), site.fit, was.id).overlap(members(ids, fit, now.id))
-
-  unfold @carries_on(was, now)
 }
 
 proof fn Edit.far_run_shares_nothing(self, site: Site<K>, fit: Fit, near: Run<K>, far: Run<K>) {
   require site.is_in_order(), site.is_near_run(fit, near), site.is_far_run(far)
   claim not @carries_on(near, far) and not @carries_on(far, near)
-
-  unfold @carries_on(near, far)
-  unfold @carries_on(far, near)
 }
 
 proof fn Edit.far_runs_stay_apart(self, site: Site<K>, was: Run<K>, now: Run<K>) {
@@ -160,8 +132,6 @@ proof fn Edit.far_runs_stay_apart(self, site: Site<K>, was: Run<K>, now: Run<K>)
     @before.has(was),
     @before.has(now)
   claim @carries_on(was, now) == (was.id == now.id)
-
-  unfold @carries_on(was, now)
 }
 
 proof fn Edit.only_own_run_loses_the_key(self, site: Site<K>, fit: Fit, was: Run<K>) {
@@ -174,8 +144,6 @@ proof fn Edit.only_own_run_loses_the_key(self, site: Site<K>, fit: Fit, was: Run
 
   claim @size_left(was)
     == was.size - Int(members(site.ids(), site.fit, was.id).own and not fit.has_entry)
-
-  unfold @size_left(was)
 }
 
 proof fn near_ids_are_distinct<K: Key + Ordered + Copy + Owned>(
@@ -228,6 +196,7 @@ proof fn Edit.ids_say_it_all(self, site: Site<K>, fit: Fit) {
     if site.ids().has(was.id) and ids.has(now.id) {
       @near_runs_share_members(site, fit, ids, was, now)
     } else if site.ids().has(was.id) {
+      // A near run and a far one share nothing, whichever of them is the old one.
       @far_run_shares_nothing(site, site.fit, was, now)
     } else if ids.has(now.id) {
       @far_run_shares_nothing(site, fit, now, was)
@@ -243,8 +212,10 @@ internal proof fn Edit.regrouping_is_right(self, site: Site<K>, fit: Fit, report
   claim @is_right(report)
 
   @ids_say_it_all(site, fit)
-  @fit_shows_an_end(site, site.fit, site.ids(), @before)
+
+  // A birth needs this of the old runs, and an ending of the new ones.
   @fit_shows_an_end(site, fit, site.ids_after(fit, @before.next_id()), @after)
+  @fit_shows_an_end(site, site.fit, site.ids(), @before)
   @reported_runs_are_current(report)
   prove every change in report { @made(change) } by {
     @called_for_change_is_made(site, fit, change)
@@ -300,11 +271,8 @@ internal proof fn Edit.resizing_is_right(self, run: Run<K>, report: [Change<K>])
 
   claim @is_right(report)
 
-  @reported_runs_are_current(report)
   prove every _, was in @before.by_id {
     every _, now in @after.by_id { @carries_on(was, now) == (was.id == now.id) }
-  } by {
-    unfold @carries_on(was, now)
   }
 }
 
@@ -333,12 +301,6 @@ internal proof fn Edit.same_ends_mean_same_identity(self) {
 internal proof fn Edit.doing_nothing_is_right(self) {
   require identical(@before, @after), every _, run in @before.by_id { run.first != @key }
   claim @hands_on_identities()
-
-  prove every _, was in @before.by_id {
-    every _, now in @after.by_id { @carries_on(was, now) == (was.id == now.id) }
-  } by {
-    unfold @carries_on(was, now)
-  }
 }
 
 // Whether each run in the change is as it stands after the edit.
@@ -359,9 +321,6 @@ proof fn Edit.fit_shows_an_end(self, site: Site<K>, fit: Fit, ids: NearIds, runs
   require @key == site.key, site.is_in_order(), site.allows(fit)
   require site.has_runs(fit, ids, runs), @are_named(site, fit, ids, runs)
   claim @is_key_at_an_end(runs) == is_at_an_end(fit)
-
-  unfold @is_key_at_an_end(runs)
-  prove every id, run in runs.by_id { ids.has(id) or (run.first != @key and run.last != @key) }
 }
 
 proof fn Edit.called_for_change_is_made(self, site: Site<K>, fit: Fit, change: Change<K>) {

@@ -48,15 +48,11 @@ proof fn run_shows_fit<K: Key + Ordered + Copy + Owned, V: Owned>(
 
   fresh_pass.keys_follow_positions(row)
   fresh_pass.key_divides_row(row, key)
-  at = row.start(key)
-  if around is none and row.is_joined(at) { prove 0 < at < row.entries.size }
 }
 
 proof fn fit_is_allowed<K: Key + Ordered + Copy + Owned, V: Owned>(row: Row<K, V>, site: Site<K>) {
   require has_sides(row, site)
   claim site.allows(fit_at(row, site.key))
-
-  prove not row.is_joined(0) and not row.is_joined(row.entries.size)
 }
 
 proof fn sides_stay<K: Key + Ordered + Copy + Owned, V: Owned>(
@@ -66,8 +62,6 @@ proof fn sides_stay<K: Key + Ordered + Copy + Owned, V: Owned>(
 ) {
   require edited.is_edit_of(row, site.key), has_sides(row, site)
   claim has_sides(edited, site)
-
-  fresh_pass.other_joins_stay(row, edited, site.key)
 }
 
 // The keys at the ends of the site's parts are in order.
@@ -107,8 +101,6 @@ proof fn run_is_near_or_far<K: Key + Ordered + Copy + Owned, V: Owned>(
   claim if start < row.start(site.key) <= stop { site.is_earlier_run(fit, run) }
   claim if start <= row.stop(site.key) < stop { site.is_later_run(fit, run) }
   claim site.is_far_run(run) or site.is_near_run(fit, run)
-
-  fresh_pass.keys_follow_positions(row)
 }
 
 proof fn site_describes_runs<K: Key + Ordered + Copy + Owned, V: Owned>(
@@ -124,7 +116,6 @@ proof fn site_describes_runs<K: Key + Ordered + Copy + Owned, V: Owned>(
   claim site.describes(runs)
 
   sides_are_in_order(row, site)
-  fit_is_allowed(row, site)
   prove every _, run in runs.by_id { site.is_far_run(run) or site.is_near_run(site.fit, run) } by {
     run_is_near_or_far(row, site, run)
   }
@@ -155,6 +146,7 @@ proof fn near_runs_are_named<K: Key + Ordered + Copy + Owned>(runs: RunIndex<K>,
       and site.is_later_run(site.fit, run) == (site.later?.id == id)
       and is_own_run(site, run) == (site.fit.has_entry and site.own_id == id)
   } by {
+    // A near run covers the key or a neighbor, and so does the one that the site names for it.
     near_run_covers_its_key(site, run)
     if site.earlier is some(part) { runs.only_one_run_covers(part.last, part.id, id) }
     if site.later is some(part) { runs.only_one_run_covers(part.first, part.id, id) }
@@ -256,8 +248,6 @@ proof fn entry_is_covered<K: Key + Ordered + Copy + Owned, V: Owned>(
 
   key = edited.entries[at].key
   fresh_pass.key_divides_row(edited, site.key)
-  sides_are_in_order(edited, site)
-  fit_is_allowed(edited, site)
   if key != site.key {
     prove is_covered(was, key)
     prove if key < site.key {
@@ -303,7 +293,6 @@ proof fn resizing_keeps_runs<K: Key + Ordered + Copy + Owned, V: Owned>(
 
   prove every at in 0..edited.entries.size { is_covered(now, edited.entries[at].key) } by {
     spec entry_key = edited.entries[at].key
-    prove now.get(run.id) is some(resized) and resized.covers(key)
     if entry_key != key {
       prove is_covered(was, entry_key)
       prove every id, other in was.by_id {

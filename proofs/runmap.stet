@@ -12,6 +12,5 @@ proof fn RunMap.runs_lie_among_entries(self) {
     entries.size > 0 and entries[0].key <= run.first and run.last <= entries[entries.size - 1].key
   }
 
-  @entries.is_ascending_when_valid()
   fresh_pass.keys_follow_positions(@row())
 }
