@@ -71,6 +71,9 @@ fn main() {
   streak = best_streak(first.through(last), skipped, 3) else 0
   keys = $keys
   Console.print("{streak} days, and {run_counts(keys)} runs")
+
+  sections: [List<Int>; 3] = [[1], [1, 1], [2]]
+  Console.print("{run_counts(sections)} runs of sections")
 }
 END
 
@@ -78,3 +81,4 @@ expect_line 'added to deps' stet add "$package" local/runmap
 expect_line '^prove: passed' stet prove
 expect_line '^release: passed' stet release
 expect_line '^4 days, and \[3, 1\] runs$' out/main
+expect_line '^\[3, 1\] runs of sections$' out/main
