@@ -1,8 +1,50 @@
 #!/bin/sh
-# Tries importers whose keys are of types that the package's own proofs don't have. Run it from the
-# top of the project after changing a proof.
+# Tries importers whose claims rely on this package's. Stet then proves ours again for their types,
+# so a proof that passes here could fail there. Run it from the top of the project after changing a
+# claim or a proof.
 set -eu
 
-test/importer.sh '[u32(0), u32(1), u32(0xffff_ffff)]'
-test/importer.sh '[Seat { row: "A", number: 1 }, Seat { row: "A", number: 2 }, Seat { row: "B", number: 1 }]'
-test/importer.sh '[(first, 2), (last, 1), (last, 2)]'
+package=$PWD
+program=$(mktemp -d)
+trap 'rm -rf "$program"' EXIT
+cd "$program"
+
+mkdir src
+cp "$package/package.stet" .
+stet add "$package" local/runmap
+
+# Each line has a type of key, and a key of that type.
+while IFS='|' read -r type key; do
+  cat > src/main.stet <<END
+import time
+import local/runmap { Entry, RunMap }
+
+pub type Day = time.Date
+pub data Seat { row: Text, number: Int }
+Seat is Ordered
+
+type Place = $type
+
+fn is_alike(a: Entry<Place, Int>, b: Entry<Place, Int>) -> Bool { a.value == b.value }
+
+fn record(edit readings: RunMap<Place, Int>, place: Place, reading: Int) {
+  claim readings.get(place) == reading and readings.run_around(place) is not none
+
+  _ = readings.put(place, reading)
+}
+
+fn main() {
+  var readings = RunMap<Place, Int>.new(is_alike)
+  record(edit readings, $key, 7)
+}
+END
+
+  echo "Keys of $type"
+  stet release < /dev/null
+done <<'END'
+Day|Day { year: 2028, month: 2, day: 29 }
+(Moment, Int)|(Moment.epoch(), 1)
+u32|1
+Seat|Seat { row: "A", number: 1 }
+(Day, Int)|(Day { year: 2028, month: 2, day: 29 }, 1)
+END

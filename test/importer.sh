@@ -1,13 +1,12 @@
 #!/bin/sh
 # Adds the package to a new program, as a user would, and checks that the program passes its own
-# proofs, can be released, and gives the right answers. Once a program has a claim, Stet proves the
-# claims on this package's types again for its keys, so a proof that passes here could fail there.
+# proofs, can be released, and gives the right answers. It has streaks of dates, and a chat for each
+# shape of key.
 #
-# The program has streaks of dates, and a chat. The argument, if there is one, is an expression for
-# an array of three ascending keys, to use for the chat in place of times and numbers.
+# The program's claims don't rely on this package's, so it must have none of ours to prove. A proof
+# that passes for our keys could fail for its keys, and then it couldn't be released.
 set -eu
 
-keys=${1:-'[(Moment.epoch(), 1), (Moment.epoch(), 2), (Moment.epoch() + 1s, 0)]'}
 package=$PWD
 program=$(mktemp -d)
 trap 'rm -rf "$program"' EXIT
@@ -69,16 +68,28 @@ fn main() {
   skipped = Date.of(2028, 2, 27) else panic("that's a date")
   last = Date.of(2028, 3, 2) else panic("that's a date")
   streak = best_streak(first.through(last), skipped, 3) else 0
-  keys = $keys
-  Console.print("{streak} days, and {run_counts(keys)} runs")
+  Console.print("{streak} days")
 
   sections: [List<Int>; 3] = [[1], [1, 1], [2]]
-  Console.print("{run_counts(sections)} runs of sections")
+  paths: [List<Text>; 3] = [["a"], ["a", "b"], ["b"]]
+  versions = [[1, 0, 9], [1, 1, 0], [2, 0, 0]]
+  seats = [Seat { row: "A", number: 1 }, Seat { row: "A", number: 2 }, Seat { row: "B", number: 1 }]
+  counts = [
+    run_counts([(Moment.epoch(), 1), (Moment.epoch(), 2), (Moment.epoch() + 1s, 0)]),
+    run_counts([u32(0), u32(1), u32(0xffff_ffff)]),
+    run_counts([(first, 2), (last, 1), (last, 2)]),
+    run_counts([(0, sections[2]), (1, sections[0]), (1, sections[1])]),
+    run_counts(sections),
+    run_counts(paths),
+    run_counts(versions),
+    run_counts(seats),
+  ]
+  Console.print("{counts.count(runs => runs == [3, 1])} of {counts.size} chats are right")
 }
 END
 
 expect_line 'added to deps' stet add "$package" local/runmap
-expect_line '^prove: passed' stet prove
+expect_line '^Proved +2 claims' stet prove
 expect_line '^release: passed' stet release
-expect_line '^4 days, and \[3, 1\] runs$' out/main
-expect_line '^\[3, 1\] runs of sections$' out/main
+expect_line '^4 days$' out/main
+expect_line '^8 of 8 chats are right$' out/main
