@@ -1,7 +1,7 @@
 // The things that can happen to a run. Each function makes one change to the index, and returns the
 // report of it. This is where it's decided who keeps an identity.
 
-import ./run_index { Run, RunId, RunIndex }
+import ./run_index { Run, RunId, RunIndex, run_size }
 
 // Each Run is as it stands after the edit, and no run is in more than one of an edit's changes.
 pub type Change<K> =
@@ -104,7 +104,7 @@ internal fn merge<K: Key + Ordered + Copy + Owned>(
   claim every id: RunId { runs.get(id) == result.replay(id, (old runs).get(id)) }
 
   (kept, other) = keeper_first(earlier, later)
-  size = earlier.size + bridge_size + later.size
+  size = run_size(earlier.size + bridge_size + later.size)
   whole = Run { id: kept.id, first: earlier.first, last: later.last, size }
   runs.remove(other.id)
   runs.update(whole)

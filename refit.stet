@@ -8,7 +8,7 @@ import ./fresh_pass { Row, row_of }
 import ./identity { Edit }
 import ./join_test { JoinTest }
 import ./regroup
-import ./run_index { Run, RunId, RunIndex }
+import ./run_index { Run, RunId, RunIndex, has_bug, run_size }
 import ./site { Fit, Site, entry_fit }
 
 // Updates the runs for an entry that's about to be put among the entries.
@@ -208,9 +208,14 @@ fn part_up_to<K: Key + Ordered + Copy + Owned, V: Owned>(
     fresh_pass.keys_follow_positions(row)
   }
 
-  run = runs.around(last) else panic("every entry is in a run")
+  run = runs.around(last) else has_bug("every entry is in a run")
   if run.last == last { return run }
-  size = if run.last == key { run.size - 1 } else { count_entries(entries, run.first, last, row) }
+  size = if run.last == key {
+    run_size(run.size - 1)
+  } else {
+    count_entries(entries, run.first, last, row)
+  }
+
   Run { ..run, last, size }
 }
 
@@ -230,9 +235,14 @@ fn part_from<K: Key + Ordered + Copy + Owned, V: Owned>(
     fresh_pass.keys_follow_positions(row)
   }
 
-  run = runs.around(first) else panic("every entry is in a run")
+  run = runs.around(first) else has_bug("every entry is in a run")
   if run.first == first { return run }
-  size = if run.first == key { run.size - 1 } else { count_entries(entries, first, run.last, row) }
+  size = if run.first == key {
+    run_size(run.size - 1)
+  } else {
+    count_entries(entries, first, run.last, row)
+  }
+
   Run { ..run, first, size }
 }
 

@@ -2,7 +2,7 @@
 // and how it fits now. Insertions, removals and replacements are all handled alike.
 
 import ./changes { Change, is_fair, is_reported }
-import ./run_index { Run, RunId, RunIndex }
+import ./run_index { Run, RunId, RunIndex, run_size }
 import ./site { Fit, Site }
 
 // Handles an edit inside a run that leaves it in one piece.
@@ -26,10 +26,10 @@ internal fn resize<K: Key + Ordered + Copy + Owned>(
 
   if was == now { return [] }
   if now.has_entry {
-    return [changes.extend(edit runs, Run { ..run, size: run.size + 1 })]
+    return [changes.extend(edit runs, Run { ..run, size: run_size(run.size + 1) })]
   }
 
-  [changes.shrink(edit runs, Run { ..run, size: run.size - 1 })]
+  [changes.shrink(edit runs, Run { ..run, size: run_size(run.size - 1) })]
 }
 
 // Handles any edit that `resize` doesn't.

@@ -42,7 +42,7 @@ internal fn RunIndex.around(self, key: K) -> Run<K>? {
     if run.covers(key) { result == run }
   }
 
-  run = @by_id[(try @by_first.iter().at_most(key).descending().next()).value]
+  run = @listed((try @by_first.iter().at_most(key).descending().next()).value)
   if run.last < key { none } else { run }
 }
 
@@ -56,13 +56,13 @@ internal fn RunIndex.before(self, key: K) -> Run<K>? {
 
   proof unfold lists_by_first(@by_first, @by_id)
   var earlier = @by_first.iter().less_than(key).descending()
-  run = @by_id[(try earlier.next()).value]
+  run = @listed((try earlier.next()).value)
   prove @has(run) and run.first < key
   prove every _, other in @by_id { key <= other.first or other.first <= run.first }
   if run.last < key { return run }
 
   prove every _, other in @by_id { (other.last < key) == (other.first < run.first) }
-  previous = @by_id[(try earlier.next()).value]
+  previous = @listed((try earlier.next()).value)
   prove @has(previous) and previous.first < run.first
   prove every _, other in @by_id { run.first <= other.first or other.first <= previous.first }
   previous
@@ -76,21 +76,21 @@ internal fn RunIndex.after(self, key: K) -> Run<K>? {
     if key < run.first { result is some(found) and found.first <= run.first }
   }
 
-  @by_id[(try @by_first.iter().greater_than(key).next()).value]
+  @listed((try @by_first.iter().greater_than(key).next()).value)
 }
 
 internal fn RunIndex.first(self) -> Run<K>? {
   claim if result is some(run) { @has(run) }
   claim every _, run in @by_id { result is some(found) and found.first <= run.first }
 
-  @by_id[(try @by_first.first()).value]
+  @listed((try @by_first.first()).value)
 }
 
 internal fn RunIndex.last(self) -> Run<K>? {
   claim if result is some(run) { @has(run) }
   claim every _, run in @by_id { result is some(found) and run.last <= found.last }
 
-  @by_id[(try @by_first.last()).value]
+  @listed((try @by_first.last()).value)
 }
 
 internal fn RunIndex.in_order(self) -> List<Run<K>> {
@@ -106,7 +106,7 @@ internal fn RunIndex.in_order(self) -> List<Run<K>> {
     @by_first.is_ascending_when_valid()
   }
 
-  runs = @by_first.iter().map((_, id) => @by_id[id])
+  runs = @by_first.iter().map((_, id) => @listed(id))
   prove runs.size == listed.size
   prove every id, _ in @by_id {
     any at in 0..listed.size { listed[at].value == id }
@@ -131,7 +131,7 @@ internal fn RunIndex.longest(self) -> Run<K>? {
       and (best.size > run.size or (best.size == run.size and best.first <= run.first))
   }
 
-  @by_id[(try @by_rank.first()).value]
+  @listed((try @by_rank.first()).value)
 }
 
 // Adds a run with a new identity.
@@ -173,7 +173,7 @@ internal fn RunIndex.remove(edit self, gone: RunId) {
 
   proof unfold lists_by_first(@by_first, @by_id)
   proof unfold lists_by_rank(@by_rank, @by_id)
-  run = @by_id.swap_remove(gone) else panic("only a run that's in the index is removed")
+  run = @by_id.swap_remove(gone) else has_bug("only a run that's in the index is removed")
   _ = @by_first.remove(run.first)
   _ = @by_rank.remove(rank(run))
   prove lists_by_first(@by_first, @by_id) by { unfold lists_by_first(@by_first, @by_id) }
@@ -194,6 +194,19 @@ fn RunIndex.add(edit self, run: Run<K>) {
 }
 
 internal fn RunIndex.next_id(self) -> RunId { RunId { number: @next_number } }
+
+// Returns the run that one of the sorted maps lists under this identity.
+fn RunIndex.listed(self, id: RunId) -> Run<K> {
+  @by_id.get(id) else has_bug("only a run that's in the index is listed")
+}
+
+// Converts a size that was worked out from those of other runs.
+internal fn run_size(size: Int) -> Size {
+  Size.of(size) else has_bug("a run has no more entries than its map")
+}
+
+// Every check that only a bug could fail ends here, so that a claim can say when none does.
+internal fn has_bug(assumption: Str) -> never { panic("runmap assumed that {assumption}") }
 
 // Sorts longer runs first, and earlier ones first among those of a size.
 fn rank<K: Copy>(run: Run<K>) -> (Int, K) { (-run.size, run.first) }

@@ -1,7 +1,7 @@
 // Describes the place where an edit is made: its key, and the runs on either side.
 
 import ./changes { Change }
-import ./run_index { Run, RunId, RunIndex }
+import ./run_index { Run, RunId, RunIndex, has_bug, run_size }
 
 // How a key fits between the nearest entries on either side of it. If it `unites` them, they're in
 // the same run.
@@ -28,33 +28,33 @@ internal data Site<K> { key: K, fit: Fit, earlier: Run<K>?, later: Run<K>?, own_
 internal fn Site.earlier_part<K: Copy>(self) -> Run<K> {
   proved require @earlier is not none
 
-  @earlier else panic("only an entry that's there can be joined")
+  @earlier else has_bug("only an entry that's there can be joined")
 }
 
 internal fn Site.later_part<K: Copy>(self) -> Run<K> {
   proved require @later is not none
 
-  @later else panic("only an entry that's there can be joined")
+  @later else has_bug("only an entry that's there can be joined")
 }
 
 internal fn Site.own_part<K: Copy>(self) -> Run<K> {
   proved require @own_id is not none
 
-  Run { id: @own_id else panic("every entry is in a run"), first: @key, last: @key, size: 1 }
+  Run { id: @own_id else has_bug("every entry is in a run"), first: @key, last: @key, size: 1 }
 }
 
 internal fn Site.earlier_with_key<K: Copy>(self) -> Run<K> {
   proved require @earlier is some(run) and run.has_real_size()
 
   part = @earlier_part()
-  Run { ..part, last: @key, size: part.size + 1 }
+  Run { ..part, last: @key, size: run_size(part.size + 1) }
 }
 
 internal fn Site.later_with_key<K: Copy>(self) -> Run<K> {
   proved require @later is some(run) and run.has_real_size()
 
   part = @later_part()
-  Run { ..part, first: @key, size: part.size + 1 }
+  Run { ..part, first: @key, size: run_size(part.size + 1) }
 }
 
 // The rest is only for proofs.
