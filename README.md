@@ -74,7 +74,7 @@ An edit makes a few searches and updates of sorted maps, and never visits a run'
 ## Where the proofs stop
 - They're checked for any test, with keys of `Int`, `Text`, `Date` and `(Moment, Int)` and values of `Text` (proved.stet). They rely on the claims of Stet's own maps.
 - They don't cover running out of memory, or stepping through an iterator that `iter` or `entries_in` has returned.
-- `stet add` prints that the package has 8 calls of `panic` and 15 unproved guards, because it counts them without using the claims. Two of those are the limits above. The others stay as checks at run time, though they're proved never to fail.
+- `stet add` prints that the package has 3 calls of `panic`. Two are the limits above, and the third is proved never to be reached.
 
 ## What's only tested
 - That join_test.stet hands each pair to your function in the right order, and returns its answer. The code and the claims both go through it.
@@ -85,8 +85,10 @@ An edit makes a few searches and updates of sorted maps, and never visits a run'
 | tests/model.tests | The package against a plain list and a fresh pass, on generated edits, on every small one, and on runs of about 1,600 entries, which span several blocks |
 | tests/keys.tests | Streaks of dates and chats keyed by time and number, and generated edits with those keys |
 | test/large_reports.stet | Every report and identity, as a million entries are put and removed |
-| test/importer.sh | That a program with dates and tuples for keys can add the package, pass its own proofs and be released |
-| slow/other_importers.sh | The same for `u32`, a record and `(Date, Int)`. Run it by hand after changing a claim or a proof |
+| test/importer.sh | That a program with claims of its own has none of this package's to prove, and can be released, with keys that are dates, numbers, tuples, records, lists and arrays |
+| slow/other_importers.sh | That a program can rely on `put`'s claims, with five types of key. Run it by hand after changing a claim or a proof |
 
-## If your program has claims
-Stet then proves part of this package again for your types, even if your claims don't mention it. That takes about a minute the first time. It could reach the prover's limit on a type of key that isn't named above.
+## If your claims rely on these
+Most of the package's claims begin with `if map.is_valid()`. That's proved of a new map, and after every edit of a valid one. So a function of yours that's given a map has to ask for it, as in `claim if (old map).is_valid() { map.get(key) == value }`.
+
+Stet then proves the package again for your types, which takes about a minute the first time. That fails if your keys hold a list or an array, such as `List<Int>`. A program whose claims don't rely on the package's has nothing more to prove, whatever its keys are.

@@ -1,7 +1,7 @@
 // The things that can happen to a run. Each function makes one change to the index, and returns the
 // report of it. This is where it's decided who keeps an identity.
 
-import ./run_index { Run, RunId, RunIndex, run_size }
+import ./run_index { Run, RunId, RunIndex, has_bug, run_size }
 
 // Each Run is as it stands after the edit, and no run is in more than one of an edit's changes.
 pub type Change<K> =
@@ -13,11 +13,14 @@ pub type Change<K> =
   | ended(RunId)           // The run lost its only entry.
 
 internal fn start<K: Key + Ordered + Copy + Owned>(edit runs: RunIndex<K>, key: K) -> Change<K> {
-  proved require every _, run in runs.by_id { not run.covers(key) }
-  claim result is :born(run)
-    and run == Run { id: (old runs).next_id(), first: key, last: key, size: 1 }
-  claim runs.next_number == (old runs).next_number + 1
-  claim every id: RunId { runs.get(id) == result.replay(id, (old runs).get(id)) }
+  spec is_ready = (old runs).is_valid() and every _, run in (old runs).by_id { not run.covers(key) }
+  claim if is_ready {
+    runs.is_valid()
+      and result is :born(run)
+      and run == Run { id: (old runs).next_id(), first: key, last: key, size: 1 }
+      and runs.next_number == (old runs).next_number + 1
+      and every id: RunId { runs.get(id) == result.replay(id, (old runs).get(id)) }
+  }
 
   :born(runs.start(key, key, 1))
 }
@@ -26,9 +29,14 @@ internal fn extend<K: Key + Ordered + Copy + Owned>(
   edit runs: RunIndex<K>,
   run: Run<K>,
 ) -> Change<K> {
-  proved require runs.can_update(run)
-  claim result == :extended(run) and runs.next_number == (old runs).next_number
-  claim every id: RunId { runs.get(id) == result.replay(id, (old runs).get(id)) }
+  spec is_ready = (old runs).is_valid() and (old runs).can_update(run)
+  claim if is_ready { has_bug never called }
+  claim if is_ready {
+    runs.is_valid()
+      and result == :extended(run)
+      and runs.next_number == (old runs).next_number
+      and every id: RunId { runs.get(id) == result.replay(id, (old runs).get(id)) }
+  }
 
   runs.update(run)
   :extended(run)
@@ -38,18 +46,28 @@ internal fn shrink<K: Key + Ordered + Copy + Owned>(
   edit runs: RunIndex<K>,
   run: Run<K>,
 ) -> Change<K> {
-  proved require runs.can_update(run)
-  claim result == :shrunk(run) and runs.next_number == (old runs).next_number
-  claim every id: RunId { runs.get(id) == result.replay(id, (old runs).get(id)) }
+  spec is_ready = (old runs).is_valid() and (old runs).can_update(run)
+  claim if is_ready { has_bug never called }
+  claim if is_ready {
+    runs.is_valid()
+      and result == :shrunk(run)
+      and runs.next_number == (old runs).next_number
+      and every id: RunId { runs.get(id) == result.replay(id, (old runs).get(id)) }
+  }
 
   runs.update(run)
   :shrunk(run)
 }
 
 internal fn end<K: Key + Ordered + Copy + Owned>(edit runs: RunIndex<K>, gone: RunId) -> Change<K> {
-  proved require runs.by_id.has(gone)
-  claim result == :ended(gone) and runs.next_number == (old runs).next_number
-  claim every id: RunId { runs.get(id) == result.replay(id, (old runs).get(id)) }
+  spec is_ready = (old runs).is_valid() and (old runs).by_id.has(gone)
+  claim if is_ready { has_bug never called }
+  claim if is_ready {
+    runs.is_valid()
+      and result == :ended(gone)
+      and runs.next_number == (old runs).next_number
+      and every id: RunId { runs.get(id) == result.replay(id, (old runs).get(id)) }
+  }
 
   runs.remove(gone)
   :ended(gone)
@@ -61,22 +79,26 @@ internal fn split<K: Key + Ordered + Copy + Owned>(
   earlier: Run<K>,
   later: Run<K>,
 ) -> Change<K> {
-  proved require earlier.first <= earlier.last < later.first <= later.last
-  proved require earlier.id == later.id
-    and runs.get(earlier.id) is some(whole)
+  spec id = (old runs).next_id()
+  spec is_ready = (old runs).is_valid()
+    and earlier.first <= earlier.last < later.first <= later.last
+    and earlier.id == later.id
+    and (old runs).get(earlier.id) is some(whole)
     and whole.first == earlier.first
     and whole.last == later.last
-  spec id = (old runs).next_id()
-  claim result
-    == if later.size > earlier.size {
-      :split(later, Run { ..earlier, id })
-    } else {
-      :split(earlier, Run { ..later, id })
-    }
-
-  claim runs.next_number == (old runs).next_number + 1
-  claim every each_id: RunId {
-    runs.get(each_id) == result.replay(each_id, (old runs).get(each_id))
+  claim if is_ready { has_bug never called }
+  claim if is_ready {
+    runs.is_valid()
+      and (result
+        == if later.size > earlier.size {
+          :split(later, Run { ..earlier, id })
+        } else {
+          :split(earlier, Run { ..later, id })
+        })
+      and runs.next_number == (old runs).next_number + 1
+      and every each_id: RunId {
+        runs.get(each_id) == result.replay(each_id, (old runs).get(each_id))
+      }
   }
 
   (kept, other) = keeper_first(earlier, later)
@@ -91,17 +113,24 @@ internal fn merge<K: Key + Ordered + Copy + Owned>(
   later: Run<K>,
   bridge_size: Size,
 ) -> Change<K> {
-  proved require earlier.id != later.id and runs.has_nothing_between(earlier, later)
-  proved require runs.by_id.has(earlier.id) and runs.by_id.has(later.id)
-  proved require earlier.size + bridge_size + later.size <= 2 * Size.max_items() + 1
-  claim result is :merged(whole, gone)
-    and (whole.id, gone)
-      == (if later.size > earlier.size { (later.id, earlier.id) } else { (earlier.id, later.id) })
-    and whole.first == earlier.first
-    and whole.last == later.last
-    and whole.size == earlier.size + bridge_size + later.size
-  claim runs.next_number == (old runs).next_number
-  claim every id: RunId { runs.get(id) == result.replay(id, (old runs).get(id)) }
+  spec is_ready = (old runs).is_valid()
+    and earlier.id != later.id
+    and (old runs).has_nothing_between(earlier, later)
+    and (old runs).by_id.has(earlier.id)
+    and (old runs).by_id.has(later.id)
+    and earlier.size + bridge_size + later.size <= 2 * Size.max_items() + 1
+  claim if is_ready { has_bug never called }
+  claim if is_ready {
+    runs.is_valid()
+      and result is :merged(whole, gone)
+      and (whole.id, gone)
+        == (if later.size > earlier.size { (later.id, earlier.id) } else { (earlier.id, later.id) })
+      and whole.first == earlier.first
+      and whole.last == later.last
+      and whole.size == earlier.size + bridge_size + later.size
+      and runs.next_number == (old runs).next_number
+      and every id: RunId { runs.get(id) == result.replay(id, (old runs).get(id)) }
+  }
 
   (kept, other) = keeper_first(earlier, later)
   size = run_size(earlier.size + bridge_size + later.size)

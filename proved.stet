@@ -13,20 +13,43 @@ pub type Joins<K> = fn(Entry<K, Text>, Entry<K, Text>) -> Bool
 
 pub type Call<K> = new(Joins<K>) | put(K, Text) | remove(K) | read(K, Run<K>)
 
-pub fn with_numbers(edit map: RunMap<Int, Text>, call: Call<Int>) { make(edit map, call) }
+pub fn with_numbers(edit map: RunMap<Int, Text>, call: Call<Int>) {
+  proved require map.is_valid()
 
-pub fn with_words(edit map: RunMap<Text, Text>, call: Call<Text>) { make(edit map, call) }
+  make(edit map, call)
+}
 
-pub fn with_dates(edit map: RunMap<Date, Text>, call: Call<Date>) { make(edit map, call) }
+pub fn with_words(edit map: RunMap<Text, Text>, call: Call<Text>) {
+  proved require map.is_valid()
+
+  make(edit map, call)
+}
+
+pub fn with_dates(edit map: RunMap<Date, Text>, call: Call<Date>) {
+  proved require map.is_valid()
+
+  make(edit map, call)
+}
 
 pub fn with_messages(edit map: RunMap<(Moment, Int), Text>, call: Call<(Moment, Int)>) {
+  proved require map.is_valid()
+
   make(edit map, call)
 }
 
 fn make<K: Key + Ordered + Copy + Owned>(edit map: RunMap<K, Text>, call: Call<K>) {
-  // The exceptions need 2^63 identities or 2^48 entries. The user's test is taken to return.
-  claim never panics except [run_index.identities_are_used_up, sorted.SortedMap.count_one_more]
+  proved require map.is_valid()
+
+  // The first two exceptions need 2^63 identities or 2^48 entries, and the next claim rules out the
+  // third. The user's test is taken to return.
+  claim never panics except [
+    run_index.identities_are_used_up,
+    sorted.SortedMap.count_one_more,
+    run_index.has_bug,
+  ]
+  claim run_index.has_bug never called
   claim terminates
+  claim map.is_valid()
 
   match call {
     :new(joins) => map = RunMap<K, Text>.new(joins)
@@ -42,5 +65,5 @@ fn read_all<K: Key + Ordered + Copy + Owned>(map: RunMap<K, Text>, key: K, run: 
   _ = (map.first_run(), map.last_run(), map.longest_run(), map.all_runs(), map.run_count())
 
   // Citing this law has it proved for these types.
-  proof if map.size() > 1 { map.neighbors_share_a_run_if_they_join(1) }
+  proof if map.is_valid() and map.size() > 1 { map.neighbors_share_a_run_if_they_join(1) }
 }

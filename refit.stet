@@ -20,16 +20,21 @@ internal fn for_put<K: Key + Ordered + Copy + Owned, V: Owned>(
 ) -> List<Change<K>> {
   spec row = row_of(entries, join_test)
   spec edited = Row { ..row, entries: sorted.with_entry(row.entries, entry) }
-  proved require entries.is_valid() and row.has_runs(runs)
-  claim edited.has_runs(runs)
-  claim is_reported(old runs, runs, result) and is_fair(old runs, runs, result, none)
-  claim Edit {
-    key: entry.key,
-    had_entry: entries.has(entry.key),
-    has_entry: true,
-    before: old runs,
-    after: runs,
-  }.is_right(result)
+  spec is_ready = entries.is_valid() and (old runs).is_valid() and row.has_runs(old runs)
+  claim if is_ready { has_bug never called }
+  claim if is_ready {
+    runs.is_valid()
+      and edited.has_runs(runs)
+      and is_reported(old runs, runs, result)
+      and is_fair(old runs, runs, result, none)
+      and Edit {
+        key: entry.key,
+        had_entry: entries.has(entry.key),
+        has_entry: true,
+        before: old runs,
+        after: runs,
+      }.is_right(result)
+  }
 
   earlier = entry_before(entries, entry.key)
   later = entry_after(entries, entry.key)
@@ -38,11 +43,13 @@ internal fn for_put<K: Key + Ordered + Copy + Owned, V: Owned>(
     later is some(neighbor) and join_test.passes(entry, neighbor),
   )
 
-  proof entries.is_ascending_when_valid()
-  proof fresh_pass.put_is_an_edit(row, edited, entry)
-  prove fit == fit_at(edited, entry.key) by {
-    unfold edited.is_joined(edited.start(entry.key))
-    unfold edited.is_joined(edited.stop(entry.key))
+  proof if is_ready {
+    entries.is_ascending_when_valid()
+    fresh_pass.put_is_an_edit(row, edited, entry)
+    prove fit == fit_at(edited, entry.key) by {
+      unfold edited.is_joined(edited.start(entry.key))
+      unfold edited.is_joined(edited.stop(entry.key))
+    }
   }
 
   refit(
@@ -66,25 +73,33 @@ internal fn for_removal<K: Key + Ordered + Copy + Owned, V: Owned>(
 ) -> List<Change<K>> {
   spec row = row_of(entries, join_test)
   spec edited = Row { ..row, entries: sorted.without_key(row.entries, key) }
-  proved require entries.is_valid() and row.has_runs(runs)
-  claim edited.has_runs(runs)
-  claim is_reported(old runs, runs, result) and is_fair(old runs, runs, result, key)
-  claim Edit {
-    key,
-    had_entry: entries.has(key),
-    has_entry: false,
-    before: old runs,
-    after: runs,
-  }.is_right(result)
+  spec is_ready = entries.is_valid() and (old runs).is_valid() and row.has_runs(old runs)
+  claim if is_ready { has_bug never called }
+  claim if is_ready {
+    runs.is_valid()
+      and edited.has_runs(runs)
+      and is_reported(old runs, runs, result)
+      and is_fair(old runs, runs, result, key)
+      and Edit {
+        key,
+        had_entry: entries.has(key),
+        has_entry: false,
+        before: old runs,
+        after: runs,
+      }.is_right(result)
+  }
 
   earlier = entry_before(entries, key)
   later = entry_after(entries, key)
   closes = earlier is some(a) and later is some(b) and join_test.passes(a, b)
   fit: Fit = if closes { :closed_gap } else { :gap }
 
-  proof entries.is_ascending_when_valid()
-  proof fresh_pass.removal_is_an_edit(row, edited, key)
-  prove fit == fit_at(edited, key) by { unfold edited.is_joined(edited.start(key)) }
+  proof if is_ready {
+    entries.is_ascending_when_valid()
+    fresh_pass.removal_is_an_edit(row, edited, key)
+    prove fit == fit_at(edited, key) by { unfold edited.is_joined(edited.start(key)) }
+  }
+
   refit(edit runs, entries, key, earlier?.key, later?.key, fit, proof_only(row), proof_only(edited))
 }
 
@@ -100,39 +115,48 @@ fn refit<K: Key + Ordered + Copy + Owned, V: Owned>(
   row: ProofOnly<Row<K, V>>,
   edited: ProofOnly<Row<K, V>>,
 ) -> List<Change<K>> {
-  proved require is_indexed(row, entries, runs) and edited.is_edit_of(row, key)
-  proved require before == row.entries.get(row.start(key) - 1)?.key
-  proved require after == row.entries.get(row.stop(key))?.key
-  proved require now == fit_at(edited, key)
-  claim edited.has_runs(runs)
-  claim is_reported(old runs, runs, result)
-  claim is_fair(old runs, runs, result, if now.has_entry { none } else { key })
-  claim Edit {
-    key,
-    had_entry: entries.has(key),
-    has_entry: now.has_entry,
-    before: old runs,
-    after: runs,
-  }.is_right(result)
+  spec is_ready = is_indexed(row, entries, old runs)
+    and edited.is_edit_of(row, key)
+    and before == row.entries.get(row.start(key) - 1)?.key
+    and after == row.entries.get(row.stop(key))?.key
+    and now == fit_at(edited, key)
+  claim if is_ready { has_bug never called }
+  claim if is_ready {
+    runs.is_valid()
+      and edited.has_runs(runs)
+      and is_reported(old runs, runs, result)
+      and is_fair(old runs, runs, result, if now.has_entry { none } else { key })
+      and Edit {
+        key,
+        had_entry: entries.has(key),
+        has_entry: now.has_entry,
+        before: old runs,
+        after: runs,
+      }.is_right(result)
+  }
 
-  proof entries.size_counts_entries()
+  proof if is_ready { entries.size_counts_entries() }
   around = runs.around(key)
   was = fit_in(around, key, entries.has(key))
-  proof run_shows_fit(row, runs, key, around)
-  prove was == fit_at(row, key)
+  proof if is_ready {
+    run_shows_fit(row, runs, key, around)
+    prove was == fit_at(row, key)
+  }
 
   // This comes first because it doesn't need the sizes of the run's parts, which have to be
   // counted.
   if around is some(run) and was.unites and now.unites {
     report = regroup.resize(edit runs, run, was, now)
-    proof resizing_keeps_runs(row, edited, key, run, old runs, runs)
-    proof Edit {
-      key,
-      had_entry: was.has_entry,
-      has_entry: now.has_entry,
-      before: old runs,
-      after: runs,
-    }.resizing_is_right(run, report)
+    proof if is_ready {
+      resizing_keeps_runs(row, edited, key, run, old runs, runs)
+      Edit {
+        key,
+        had_entry: was.has_entry,
+        has_entry: now.has_entry,
+        before: old runs,
+        after: runs,
+      }.resizing_is_right(run, report)
+    }
 
     return report
   }
@@ -145,19 +169,24 @@ fn refit<K: Key + Ordered + Copy + Owned, V: Owned>(
 
   later = if after is some(first) { some(part_from(runs, entries, first, key, row)) } else { none }
   site = Site { key, fit: was, earlier, later, own_id: around?.id }
-  proof site_describes_runs(row, runs, site)
-  proof sides_stay(row, edited, site)
-  proof fit_is_allowed(edited, site)
+  proof if is_ready {
+    site_describes_runs(row, runs, site)
+    sides_stay(row, edited, site)
+    fit_is_allowed(edited, site)
+  }
+
   report = regroup.regroup(edit runs, site, now)
-  proof far_runs_are_left_alone(site, old runs, runs, now)
-  proof regrouping_keeps_runs(row, edited, site, old runs, runs)
-  proof Edit {
-    key,
-    had_entry: was.has_entry,
-    has_entry: now.has_entry,
-    before: old runs,
-    after: runs,
-  }.regrouping_is_right(site, now, report)
+  proof if is_ready {
+    far_runs_are_left_alone(site, old runs, runs, now)
+    regrouping_keeps_runs(row, edited, site, old runs, runs)
+    Edit {
+      key,
+      had_entry: was.has_entry,
+      has_entry: now.has_entry,
+      before: old runs,
+      after: runs,
+    }.regrouping_is_right(site, now, report)
+  }
 
   report
 }
@@ -200,10 +229,14 @@ fn part_up_to<K: Key + Ordered + Copy + Owned, V: Owned>(
   key: K,
   row: ProofOnly<Row<K, V>>,
 ) -> Run<K> {
-  proved require is_indexed(row, entries, runs) and row.entries.get(row.start(key) - 1)?.key == last
-  claim is_earlier_part(row, key, result) and runs.get(result.id) is some(run) and run.covers(last)
+  spec is_ready =
+    is_indexed(row, entries, runs) and row.entries.get(row.start(key) - 1)?.key == last
+  claim if is_ready { has_bug never called }
+  claim if is_ready {
+    is_earlier_part(row, key, result) and runs.get(result.id) is some(run) and run.covers(last)
+  }
 
-  proof {
+  proof if is_ready {
     fresh_pass.key_divides_row(row, key)
     fresh_pass.keys_follow_positions(row)
   }
@@ -227,10 +260,13 @@ fn part_from<K: Key + Ordered + Copy + Owned, V: Owned>(
   key: K,
   row: ProofOnly<Row<K, V>>,
 ) -> Run<K> {
-  proved require is_indexed(row, entries, runs) and row.entries.get(row.stop(key))?.key == first
-  claim is_later_part(row, key, result) and runs.get(result.id) is some(run) and run.covers(first)
+  spec is_ready = is_indexed(row, entries, runs) and row.entries.get(row.stop(key))?.key == first
+  claim if is_ready { has_bug never called }
+  claim if is_ready {
+    is_later_part(row, key, result) and runs.get(result.id) is some(run) and run.covers(first)
+  }
 
-  proof {
+  proof if is_ready {
     fresh_pass.key_divides_row(row, key)
     fresh_pass.keys_follow_positions(row)
   }
@@ -253,11 +289,14 @@ fn count_entries<K: Key + Ordered + Copy + Owned, V: Owned>(
   last: K,
   row: ProofOnly<Row<K, V>>,
 ) -> Size {
-  proved require entries.is_valid() and identical(row.entries, entries.entries())
-  proved require 0 <= index_of(row.entries, first) <= index_of(row.entries, last)
-  claim result == index_of(row.entries, last) - index_of(row.entries, first) + 1
+  spec is_ready = entries.is_valid()
+    and identical(row.entries, entries.entries())
+    and 0 <= index_of(row.entries, first) <= index_of(row.entries, last)
+  claim if is_ready {
+    result == index_of(row.entries, last) - index_of(row.entries, first) + 1
+  }
 
-  proof range_size(row, first, last)
+  proof if is_ready { range_size(row, first, last) }
   entries.iter().at_least(first).at_most(last).count()
 }
 
@@ -269,6 +308,7 @@ spec fn is_indexed<K: Key + Ordered + Copy + Owned, V: Owned>(
   entries.is_valid()
     and identical(row.entries, entries.entries())
     and row.is_ordered()
+    and runs.is_valid()
     and row.has_runs(runs)
 }
 

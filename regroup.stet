@@ -2,7 +2,7 @@
 // and how it fits now. Insertions, removals and replacements are all handled alike.
 
 import ./changes { Change, is_fair, is_reported }
-import ./run_index { Run, RunId, RunIndex, run_size }
+import ./run_index { Run, RunId, RunIndex, has_bug, run_size }
 import ./site { Fit, Site }
 
 // Handles an edit inside a run that leaves it in one piece.
@@ -12,17 +12,33 @@ internal fn resize<K: Key + Ordered + Copy + Owned>(
   was: Fit,
   now: Fit,
 ) -> List<Change<K>> {
-  proved require runs.has(run) and was.unites and now.unites and run.has_real_size()
-  claim is_reported(old runs, runs, result) and runs.next_number == (old runs).next_number
-  claim every change in result {
-    change.is_resizing(run.id, Int(now.has_entry) - Int(was.has_entry))
+  spec is_ready = (old runs).is_valid()
+    and (old runs).has(run)
+    and was.unites
+    and now.unites
+    and run.has_real_size()
+  claim if is_ready { has_bug never called }
+  claim if is_ready { runs.is_valid() }
+  claim if is_ready {
+    is_reported(old runs, runs, result) and runs.next_number == (old runs).next_number
   }
 
-  claim runs.get(run.id) is some(resized)
-    and resized.first == run.first
-    and resized.last == run.last
-    and resized.size == run.size - Int(was.has_entry) + Int(now.has_entry)
-  claim every id: RunId { id == run.id or runs.get(id) == (old runs).get(id) }
+  claim if is_ready {
+    every change in result {
+      change.is_resizing(run.id, Int(now.has_entry) - Int(was.has_entry))
+    }
+  }
+
+  claim if is_ready {
+    runs.get(run.id) is some(resized)
+      and resized.first == run.first
+      and resized.last == run.last
+      and resized.size == run.size - Int(was.has_entry) + Int(now.has_entry)
+  }
+
+  claim if is_ready {
+    every id: RunId { id == run.id or runs.get(id) == (old runs).get(id) }
+  }
 
   if was == now { return [] }
   if now.has_entry {
@@ -38,10 +54,17 @@ internal fn regroup<K: Key + Ordered + Copy + Owned>(
   site: Site<K>,
   now: Fit,
 ) -> List<Change<K>> {
-  proved require site.describes(runs) and site.allows(now) and not (site.fit.unites and now.unites)
-  claim site.is_regrouped(old runs, runs, now)
-  claim is_reported(old runs, runs, result) and is_fair(old runs, runs, result, site.removed(now))
-  claim every change in result { site.calls_for(now, (old runs).next_id(), change) }
+  spec is_ready =
+    site.describes(old runs) and site.allows(now) and not (site.fit.unites and now.unites)
+  claim if is_ready { has_bug never called }
+  claim if is_ready { site.is_regrouped(old runs, runs, now) }
+  claim if is_ready {
+    is_reported(old runs, runs, result) and is_fair(old runs, runs, result, site.removed(now))
+  }
+
+  claim if is_ready {
+    every change in result { site.calls_for(now, (old runs).next_id(), change) }
+  }
 
   if site.fit == now { return [] }
   if site.fit.unites { return separate(edit runs, site, now) }
@@ -57,13 +80,17 @@ fn attach<K: Key + Ordered + Copy + Owned>(
   site: Site<K>,
   now: Fit,
 ) -> Change<K> {
-  proved require site.describes(runs)
+  spec is_ready = site.describes(old runs)
     and site.allows(now)
     and site.fit == :alone
     and now is :with_earlier | :with_later
-  claim site.is_regrouped(old runs, runs, now)
-  claim is_reported(old runs, runs, [result]) and is_fair(old runs, runs, [result], none)
-  claim site.calls_for(now, (old runs).next_id(), result)
+  claim if is_ready { has_bug never called }
+  claim if is_ready { site.is_regrouped(old runs, runs, now) }
+  claim if is_ready {
+    is_reported(old runs, runs, [result]) and is_fair(old runs, runs, [result], none)
+  }
+
+  claim if is_ready { site.calls_for(now, (old runs).next_id(), result) }
 
   if now == :with_earlier {
     changes.merge(edit runs, site.earlier_part(), site.own_part(), 0)
@@ -74,10 +101,14 @@ fn attach<K: Key + Ordered + Copy + Owned>(
 
 // Splits an entry off the run that it began or ended.
 fn detach<K: Key + Ordered + Copy + Owned>(edit runs: RunIndex<K>, site: Site<K>) -> Change<K> {
-  proved require site.describes(runs) and site.fit is :with_earlier | :with_later
-  claim site.is_regrouped(old runs, runs, :alone)
-  claim is_reported(old runs, runs, [result]) and is_fair(old runs, runs, [result], none)
-  claim site.calls_for(:alone, (old runs).next_id(), result)
+  spec is_ready = site.describes(old runs) and site.fit is :with_earlier | :with_later
+  claim if is_ready { has_bug never called }
+  claim if is_ready { site.is_regrouped(old runs, runs, :alone) }
+  claim if is_ready {
+    is_reported(old runs, runs, [result]) and is_fair(old runs, runs, [result], none)
+  }
+
+  claim if is_ready { site.calls_for(:alone, (old runs).next_id(), result) }
 
   if site.fit == :with_earlier {
     changes.split(edit runs, site.earlier_part(), site.own_part())
@@ -92,16 +123,22 @@ fn move<K: Key + Ordered + Copy + Owned>(
   site: Site<K>,
   now: Fit,
 ) -> List<Change<K>> {
-  proved require site.describes(runs)
+  spec is_ready = site.describes(old runs)
     and site.allows(now)
     and not site.fit.unites
     and not now.unites
-  proved require site.fit != now
+    and site.fit != now
     and not (site.fit == :alone and now.has_entry)
     and not (now == :alone and site.fit.has_entry)
-  claim site.is_regrouped(old runs, runs, now)
-  claim is_reported(old runs, runs, result) and is_fair(old runs, runs, result, site.removed(now))
-  claim every change in result { site.calls_for(now, (old runs).next_id(), change) }
+  claim if is_ready { has_bug never called }
+  claim if is_ready { site.is_regrouped(old runs, runs, now) }
+  claim if is_ready {
+    is_reported(old runs, runs, result) and is_fair(old runs, runs, result, site.removed(now))
+  }
+
+  claim if is_ready {
+    every change in result { site.calls_for(now, (old runs).next_id(), change) }
+  }
 
   departure = leave(edit runs, site)
   departure + arrive(edit runs, Site { ..site, fit: :gap }, now)
@@ -113,10 +150,17 @@ fn separate<K: Key + Ordered + Copy + Owned>(
   site: Site<K>,
   now: Fit,
 ) -> List<Change<K>> {
-  proved require site.describes(runs) and site.allows(now) and site.fit.unites and not now.unites
-  claim site.is_regrouped(old runs, runs, now)
-  claim is_reported(old runs, runs, result) and is_fair(old runs, runs, result, site.removed(now))
-  claim every change in result { site.calls_for(now, (old runs).next_id(), change) }
+  spec is_ready =
+    site.describes(old runs) and site.allows(now) and site.fit.unites and not now.unites
+  claim if is_ready { has_bug never called }
+  claim if is_ready { site.is_regrouped(old runs, runs, now) }
+  claim if is_ready {
+    is_reported(old runs, runs, result) and is_fair(old runs, runs, result, site.removed(now))
+  }
+
+  claim if is_ready {
+    every change in result { site.calls_for(now, (old runs).next_id(), change) }
+  }
 
   earlier = if now == :with_earlier { site.earlier_with_key() } else { site.earlier_part() }
   later = if now == :with_later { site.later_with_key() } else { site.later_part() }
@@ -130,15 +174,24 @@ fn unite<K: Key + Ordered + Copy + Owned>(
   site: Site<K>,
   now: Fit,
 ) -> List<Change<K>> {
-  proved require site.describes(runs) and site.allows(now) and now.unites and not site.fit.unites
-  claim site.is_regrouped(old runs, runs, now)
-  claim is_reported(old runs, runs, result) and is_fair(old runs, runs, result, site.removed(now))
-  claim every change in result { site.calls_for(now, (old runs).next_id(), change) }
+  spec is_ready =
+    site.describes(old runs) and site.allows(now) and now.unites and not site.fit.unites
+  claim if is_ready { has_bug never called }
+  claim if is_ready { site.is_regrouped(old runs, runs, now) }
+  claim if is_ready {
+    is_reported(old runs, runs, result) and is_fair(old runs, runs, result, site.removed(now))
+  }
+
+  claim if is_ready {
+    every change in result { site.calls_for(now, (old runs).next_id(), change) }
+  }
 
   // The merge needs this, and it's much slower to prove once the runs have begun to change.
-  prove site.earlier?.id != site.later?.id
-    and site.ids().lone != site.earlier?.id
-    and site.ids().lone != site.later?.id
+  proof if is_ready {
+    prove site.earlier?.id != site.later?.id
+      and site.ids().lone != site.earlier?.id
+      and site.ids().lone != site.later?.id
+  }
 
   var report = List<Change<K>>()
   if site.fit == :alone { report.push(changes.end(edit runs, site.own_part().id)) }
@@ -149,7 +202,7 @@ fn unite<K: Key + Ordered + Copy + Owned>(
   earlier = if stays_earlier { site.earlier_with_key() } else { site.earlier_part() }
   later = if stays_later { site.later_with_key() } else { site.later_part() }
   is_bridge = now.has_entry and not stays_earlier and not stays_later
-  proof {
+  proof if is_ready {
     prove every id, run in runs.by_id { id == earlier.id or id == later.id or site.is_far_run(run) }
     site.sides_have_room(runs, earlier, later)
   }
@@ -164,12 +217,21 @@ fn leave<K: Key + Ordered + Copy + Owned>(
   edit runs: RunIndex<K>,
   site: Site<K>,
 ) -> List<Change<K>> {
-  proved require site.describes(runs) and not site.fit.unites
-  claim site.is_regrouped(old runs, runs, :gap) and Site { ..site, fit: :gap }.describes(runs)
-  claim runs.next_number == (old runs).next_number
-  claim result.size <= 1 and has_no_split_or_merge(result)
-  claim is_reported(old runs, runs, result) and is_fair(old runs, runs, result, none)
-  claim every change in result { site.calls_for(:gap, (old runs).next_id(), change) }
+  spec is_ready = site.describes(old runs) and not site.fit.unites
+  claim if is_ready { has_bug never called }
+  claim if is_ready {
+    site.is_regrouped(old runs, runs, :gap) and Site { ..site, fit: :gap }.describes(runs)
+  }
+
+  claim if is_ready { runs.next_number == (old runs).next_number }
+  claim if is_ready { result.size <= 1 and has_no_split_or_merge(result) }
+  claim if is_ready {
+    is_reported(old runs, runs, result) and is_fair(old runs, runs, result, none)
+  }
+
+  claim if is_ready {
+    every change in result { site.calls_for(:gap, (old runs).next_id(), change) }
+  }
 
   match site.fit {
     :alone => [changes.end(edit runs, site.own_part().id)]
@@ -185,11 +247,18 @@ fn arrive<K: Key + Ordered + Copy + Owned>(
   site: Site<K>,
   now: Fit,
 ) -> List<Change<K>> {
-  proved require site.describes(runs) and site.allows(now) and site.fit == :gap and not now.unites
-  claim site.is_regrouped(old runs, runs, now)
-  claim result.size <= 1 and has_no_split_or_merge(result)
-  claim is_reported(old runs, runs, result) and is_fair(old runs, runs, result, none)
-  claim every change in result { site.calls_for(now, (old runs).next_id(), change) }
+  spec is_ready =
+    site.describes(old runs) and site.allows(now) and site.fit == :gap and not now.unites
+  claim if is_ready { has_bug never called }
+  claim if is_ready { site.is_regrouped(old runs, runs, now) }
+  claim if is_ready { result.size <= 1 and has_no_split_or_merge(result) }
+  claim if is_ready {
+    is_reported(old runs, runs, result) and is_fair(old runs, runs, result, none)
+  }
+
+  claim if is_ready {
+    every change in result { site.calls_for(now, (old runs).next_id(), change) }
+  }
 
   match now {
     :alone => [changes.start(edit runs, site.key)]

@@ -20,13 +20,18 @@ internal type RunIndex<K: Key + Ordered + Copy + Owned> {
   by_rank: SortedMap<(Int, K), RunId> = SortedMap.new(),
   pub readonly next_number: Int = 1,
 }
-  claim every id, run in @by_id { run.id == id and id.number < @next_number }
-  claim every _, run in @by_id { run.first <= run.last and @has_room_for(run) }
-  claim lists_by_first(@by_first, @by_id) and lists_by_rank(@by_rank, @by_id)
-  claim @by_first.size == @by_id.size
+
+// Whether no two runs overlap or share an identity, and the three maps agree.
+internal spec fn RunIndex.is_valid(self) -> Bool {
+  (every id, run in @by_id { run.id == id and id.number < @next_number })
+    and (every _, run in @by_id { run.first <= run.last and @has_room_for(run) })
+    and lists_by_first(@by_first, @by_id)
+    and lists_by_rank(@by_rank, @by_id)
+    and @by_first.size == @by_id.size
+}
 
 internal fn RunIndex.new() -> RunIndex<K> {
-  claim result.by_id.is_empty()
+  claim result.is_valid() and result.by_id.is_empty()
 
   RunIndex {}
 }
@@ -37,9 +42,12 @@ internal fn RunIndex.get(self, id: RunId) -> Run<K>? { @by_id.get(id) }
 
 // Returns the run that begins at or before `key`, and ends at or after it.
 internal fn RunIndex.around(self, key: K) -> Run<K>? {
-  claim if result is some(run) { @has(run) and run.covers(key) }
-  claim every _, run in @by_id {
-    if run.covers(key) { result == run }
+  claim if @is_valid() { has_bug never called }
+  claim if @is_valid() and result is some(run) { @has(run) and run.covers(key) }
+  claim if @is_valid() {
+    every _, run in @by_id {
+      if run.covers(key) { result == run }
+    }
   }
 
   run = @listed((try @by_first.iter().at_most(key).descending().next()).value)
@@ -48,87 +56,117 @@ internal fn RunIndex.around(self, key: K) -> Run<K>? {
 
 // Returns the last run that ends before `key`.
 internal fn RunIndex.before(self, key: K) -> Run<K>? {
-  claim if result is some(run) { @has(run) and run.last < key }
+  claim if @is_valid() { has_bug never called }
+  claim if @is_valid() and result is some(run) { @has(run) and run.last < key }
 
-  claim every _, run in @by_id {
-    if run.last < key { result is some(found) and run.first <= found.first }
+  claim if @is_valid() {
+    every _, run in @by_id {
+      if run.last < key { result is some(found) and run.first <= found.first }
+    }
   }
 
-  proof unfold lists_by_first(@by_first, @by_id)
+  proof if @is_valid() { unfold lists_by_first(@by_first, @by_id) }
   var earlier = @by_first.iter().less_than(key).descending()
   run = @listed((try earlier.next()).value)
-  prove @has(run) and run.first < key
-  prove every _, other in @by_id { key <= other.first or other.first <= run.first }
+  proof if @is_valid() {
+    prove @has(run) and run.first < key
+    prove every _, other in @by_id { key <= other.first or other.first <= run.first }
+  }
+
   if run.last < key { return run }
 
-  prove every _, other in @by_id { (other.last < key) == (other.first < run.first) }
+  proof if @is_valid() {
+    prove every _, other in @by_id { (other.last < key) == (other.first < run.first) }
+  }
+
   previous = @listed((try earlier.next()).value)
-  prove @has(previous) and previous.first < run.first
-  prove every _, other in @by_id { run.first <= other.first or other.first <= previous.first }
+  proof if @is_valid() {
+    prove @has(previous) and previous.first < run.first
+    prove every _, other in @by_id { run.first <= other.first or other.first <= previous.first }
+  }
+
   previous
 }
 
 // Returns the first run that begins after `key`.
 internal fn RunIndex.after(self, key: K) -> Run<K>? {
-  claim if result is some(run) { @has(run) and key < run.first }
+  claim if @is_valid() { has_bug never called }
+  claim if @is_valid() and result is some(run) { @has(run) and key < run.first }
 
-  claim every _, run in @by_id {
-    if key < run.first { result is some(found) and found.first <= run.first }
+  claim if @is_valid() {
+    every _, run in @by_id {
+      if key < run.first { result is some(found) and found.first <= run.first }
+    }
   }
 
   @listed((try @by_first.iter().greater_than(key).next()).value)
 }
 
 internal fn RunIndex.first(self) -> Run<K>? {
-  claim if result is some(run) { @has(run) }
-  claim every _, run in @by_id { result is some(found) and found.first <= run.first }
+  claim if @is_valid() { has_bug never called }
+  claim if @is_valid() and result is some(run) { @has(run) }
+  claim if @is_valid() {
+    every _, run in @by_id { result is some(found) and found.first <= run.first }
+  }
 
   @listed((try @by_first.first()).value)
 }
 
 internal fn RunIndex.last(self) -> Run<K>? {
-  claim if result is some(run) { @has(run) }
-  claim every _, run in @by_id { result is some(found) and run.last <= found.last }
+  claim if @is_valid() { has_bug never called }
+  claim if @is_valid() and result is some(run) { @has(run) }
+  claim if @is_valid() {
+    every _, run in @by_id { result is some(found) and run.last <= found.last }
+  }
 
   @listed((try @by_first.last()).value)
 }
 
 internal fn RunIndex.in_order(self) -> List<Run<K>> {
-  claim result.size == @count()
-  claim every run in result { @has(run) }
-  claim every _, run in @by_id { result.has(run) }
-  claim every at in 1..result.size { result[at - 1].last < result[at].first }
+  claim if @is_valid() { has_bug never called }
+  claim if @is_valid() {
+    result.size == @count()
+      and (every run in result { @has(run) })
+      and (every _, run in @by_id { result.has(run) })
+      and every at in 1..result.size { result[at - 1].last < result[at].first }
+  }
 
   spec listed = @by_first.entries()
-  proof {
+  proof if @is_valid() {
     unfold lists_by_first(@by_first, @by_id)
     @by_first.size_counts_entries()
     @by_first.is_ascending_when_valid()
   }
 
   runs = @by_first.iter().map((_, id) => @listed(id))
-  prove runs.size == listed.size
-  prove every id, _ in @by_id {
-    any at in 0..listed.size { listed[at].value == id }
-  } by {
-    @run_is_listed(id)
+  proof if @is_valid() {
+    prove runs.size == listed.size
+    prove every id, _ in @by_id {
+      any at in 0..listed.size { listed[at].value == id }
+    } by {
+      @run_is_listed(id)
+    }
+
+    prove every at, run in runs {
+      @get(listed[at].value) == run and run.first == listed[at].key
+    }
+
+    @listed_runs_are_in_order(runs)
   }
 
-  prove every at, run in runs {
-    @get(listed[at].value) == run and run.first == listed[at].key
-  }
-
-  proof @listed_runs_are_in_order(runs)
   runs
 }
 
 // Returns the run with the most entries, and the earliest of them if several tie.
 internal fn RunIndex.longest(self) -> Run<K>? {
-  claim if result is some(run) { @has(run) }
+  claim if @is_valid() { has_bug never called }
+  claim if @is_valid() and result is some(run) { @has(run) }
 
-  claim every _, run in @by_id {
-    result is some(best)
-      and (best.size > run.size or (best.size == run.size and best.first <= run.first))
+  claim if @is_valid() {
+    every _, run in @by_id {
+      result is some(best)
+        and (best.size > run.size or (best.size == run.size and best.first <= run.first))
+    }
   }
 
   @listed((try @by_rank.first()).value)
@@ -136,12 +174,16 @@ internal fn RunIndex.longest(self) -> Run<K>? {
 
 // Adds a run with a new identity.
 internal fn RunIndex.start(edit self, first: K, last: K, size: Size) -> Run<K> {
-  proved require first <= last
-  proved require every _, other in @by_id { other.last < first or last < other.first }
-  claim result == Run { id: (old self).next_id(), first, last, size }
-  claim @next_number == old @next_number + 1
-  claim every id: RunId {
-    @get(id) == if id == result.id { result } else { (old self).get(id) }
+  spec is_ready = (old self).is_valid()
+    and first <= last
+    and every _, other in old @by_id { other.last < first or last < other.first }
+  claim if is_ready {
+    @is_valid()
+      and result == Run { id: (old self).next_id(), first, last, size }
+      and @next_number == old @next_number + 1
+      and every id: RunId {
+        @get(id) == if id == result.id { result } else { (old self).get(id) }
+      }
   }
 
   run = Run { id: @next_id(), first, last, size }
@@ -154,10 +196,12 @@ fn identities_are_used_up() -> never { panic("this map has given out every ident
 
 // Replaces the run that has the same identity as this one.
 internal fn RunIndex.update(edit self, run: Run<K>) {
-  proved require @can_update(run)
-  claim @next_number == old @next_number
-  claim every id: RunId {
-    @get(id) == if id == run.id { run } else { (old self).get(id) }
+  spec is_ready = (old self).is_valid() and (old self).can_update(run)
+  claim if is_ready { has_bug never called }
+  claim if is_ready {
+    @is_valid() and @next_number == old @next_number and every id: RunId {
+      @get(id) == if id == run.id { run } else { (old self).get(id) }
+    }
   }
 
   @remove(run.id)
@@ -165,27 +209,38 @@ internal fn RunIndex.update(edit self, run: Run<K>) {
 }
 
 internal fn RunIndex.remove(edit self, gone: RunId) {
-  proved require @by_id.has(gone)
-  claim @next_number == old @next_number
-  claim every id: RunId {
-    @get(id) == if id == gone { none } else { (old self).get(id) }
+  spec is_ready = (old self).is_valid() and (old @by_id).has(gone)
+  claim if is_ready { has_bug never called }
+  claim if is_ready {
+    @is_valid() and @next_number == old @next_number and every id: RunId {
+      @get(id) == if id == gone { none } else { (old self).get(id) }
+    }
   }
 
-  proof unfold lists_by_first(@by_first, @by_id)
-  proof unfold lists_by_rank(@by_rank, @by_id)
+  proof if is_ready {
+    unfold lists_by_first(@by_first, @by_id)
+    unfold lists_by_rank(@by_rank, @by_id)
+  }
+
   run = @by_id.swap_remove(gone) else has_bug("only a run that's in the index is removed")
   _ = @by_first.remove(run.first)
   _ = @by_rank.remove(rank(run))
-  prove lists_by_first(@by_first, @by_id) by { unfold lists_by_first(@by_first, @by_id) }
-  prove lists_by_rank(@by_rank, @by_id) by { unfold lists_by_rank(@by_rank, @by_id) }
+  proof if is_ready {
+    prove lists_by_first(@by_first, @by_id) by { unfold lists_by_first(@by_first, @by_id) }
+    prove lists_by_rank(@by_rank, @by_id) by { unfold lists_by_rank(@by_rank, @by_id) }
+  }
 }
 
 fn RunIndex.add(edit self, run: Run<K>) {
-  proved require not @by_id.has(run.id) and run.id.number < @next_number
-  proved require run.first <= run.last and @has_room_for(run)
-  claim @next_number == old @next_number
-  claim every id: RunId {
-    @get(id) == if id == run.id { run } else { (old self).get(id) }
+  spec is_ready = (old self).is_valid()
+    and not (old @by_id).has(run.id)
+    and run.id.number < old @next_number
+    and run.first <= run.last
+    and (old self).has_room_for(run)
+  claim if is_ready {
+    @is_valid() and @next_number == old @next_number and every id: RunId {
+      @get(id) == if id == run.id { run } else { (old self).get(id) }
+    }
   }
 
   @by_id[run.id] = run
@@ -262,6 +317,7 @@ spec fn lists_by_rank<K: Key + Ordered + Copy + Owned>(
 }
 
 internal proof fn RunIndex.only_one_run_covers(self, key: K, a: RunId, b: RunId) {
+  require @is_valid()
   claim if @get(a) is some(one)
       and @get(b) is some(other)
       and one.covers(key)
@@ -271,12 +327,12 @@ internal proof fn RunIndex.only_one_run_covers(self, key: K, a: RunId, b: RunId)
 }
 
 proof fn RunIndex.earlier_run_ends_first(self, a: Run<K>, b: Run<K>) {
-  require @has(a), @has(b), a.first < b.first
+  require @is_valid(), @has(a), @has(b), a.first < b.first
   claim a.last < b.first
 }
 
 proof fn RunIndex.run_is_listed(self, id: RunId) {
-  require @by_id.has(id)
+  require @is_valid(), @by_id.has(id)
 
   spec listed = @by_first.entries()
   claim any at in 0..listed.size { listed[at].value == id }
@@ -285,7 +341,7 @@ proof fn RunIndex.run_is_listed(self, id: RunId) {
 proof fn RunIndex.listed_runs_are_in_order(self, runs: [Run<K>]) {
   spec listed = @by_first.entries()
 
-  require sorted.is_ascending(listed), runs.size == listed.size
+  require @is_valid(), sorted.is_ascending(listed), runs.size == listed.size
   require every at, run in runs { @has(run) and run.first == listed[at].key }
 
   claim every at in 1..runs.size { runs[at - 1].last < runs[at].first } by {

@@ -1,5 +1,9 @@
 // An ordered map that groups neighboring entries into runs, by a test that you give it. Each run
 // keeps its identity as entries come and go, and each edit reports what it did to the runs.
+//
+// No code that an importer reaches has a `proved require` or a claim about every value of a type,
+// since any program with a claim would have to prove those again for its own keys. So claims say
+// `if @is_valid()`, and a helper that needs more of its caller calls that condition `is_ready`.
 
 pub module
 
@@ -7,8 +11,6 @@ part proofs/runmap
 
 import sorted { SortedMap }
 
-// The functions of these modules are `internal`. If one with a `proved require` were `pub`, every
-// program that imports the package would have to prove the package again, for its own types.
 import ./changes { is_fair, is_reported }
 import ./fresh_pass
 import ./identity { Edit, renames_no_run }
@@ -30,21 +32,28 @@ pub type RunMap<K: Key + Ordered + Copy + Owned, V: Owned> {
   entries: SortedMap<K, V>,
   runs: RunIndex<K>,
 }
-  // The runs are those of a fresh pass over the entries.
-  claim @entries.is_valid() and fresh_pass.row_of(@entries, @join_test).has_runs(@runs)
+  claim every pub method {
+    if (old self).is_valid() { @is_valid() }
+  }
+
+// Whether the runs are those of a fresh pass over the entries. That's true of a new map, and every
+// edit keeps it true, so the claims below that ask for it hold of every map.
+pub spec fn RunMap.is_valid(self) -> Bool {
+  @entries.is_valid() and @runs.is_valid() and @row().has_runs(@runs)
+}
 
 // Returns an empty map. `joins` says whether two adjacent entries belong to the same run, and is
 // always given the earlier one first. It has to be a named function, or a call of one with `_` for
 // the entries, as in `is_within(_, _, 5m)`.
 pub fn RunMap.new(take joins: fn(Entry<K, V>, Entry<K, V>) -> Bool) -> RunMap<K, V> {
-  claim result.size() == 0
+  claim result.is_valid() and result.size() == 0
 
   RunMap { join_test: JoinTest.new(joins), entries: SortedMap.new(), runs: RunIndex.new() }
 }
 
 // Returns the number of entries.
 pub fn RunMap.size(self) -> Size {
-  claim result == @row().entries.size
+  claim if @is_valid() { result == @row().entries.size }
 
   @entries.size
 }
@@ -57,14 +66,16 @@ pub fn RunMap.run_count(self) -> Size {
 }
 
 pub fn RunMap.has(self, key: K) -> Bool {
-  claim result == any entry in @row().entries { entry.key == key }
+  claim if @is_valid() {
+    result == any entry in @row().entries { entry.key == key }
+  }
 
   @entries.has(key)
 }
 
 // The value can only be read, since changing it could change the runs. To change it, use `put`.
 pub fn RunMap.get(self, key: K) -> read V? {
-  claim identical(result, sorted.lookup(@row().entries, key))
+  claim if @is_valid() { identical(result, sorted.lookup(@row().entries, key)) }
 
   @entries.get(key)
 }
@@ -72,7 +83,9 @@ pub fn RunMap.get(self, key: K) -> read V? {
 // Returns an iterator over the entries in order of key, which can be narrowed or reversed as a
 // SortedMap's can.
 pub fn RunMap.iter(self) -> sorted.Iter<K, V> {
-  claim result.is_valid() and identical(result.remaining(), @row().entries)
+  claim if @is_valid() {
+    result.is_valid() and identical(result.remaining(), @row().entries)
+  }
 
   @entries.iter()
 }
@@ -81,8 +94,8 @@ pub fn RunMap.iter(self) -> sorted.Iter<K, V> {
 pub fn RunMap.entries_in(self, run: Run<K>) -> sorted.Iter<K, V> {
   from self
   spec row = @row()
-  claim result.is_valid()
-  claim if @run(run.id) == run {
+  claim if @is_valid() { result.is_valid() }
+  claim if @is_valid() and @run(run.id) == run {
     identical(
       result.remaining(),
       row.entries[row.start(run.first)..row.start(run.first) + run.size],
@@ -92,10 +105,12 @@ pub fn RunMap.entries_in(self, run: Run<K>) -> sorted.Iter<K, V> {
   }
 
   // A run from before an edit gives the entries that are now between its keys.
-  claim identical(
-    result.remaining(),
-    sorted.entries_up_to(sorted.entries_from(row.entries, run.first), run.last),
-  )
+  claim if @is_valid() {
+    identical(
+      result.remaining(),
+      sorted.entries_up_to(sorted.entries_from(row.entries, run.first), run.last),
+    )
+  }
 
   @entries.iter().at_least(run.first).at_most(run.last)
 }
@@ -103,7 +118,7 @@ pub fn RunMap.entries_in(self, run: Run<K>) -> sorted.Iter<K, V> {
 // Returns the run with this identity, or none if it has ended or been merged into another.
 pub fn RunMap.run(self, id: RunId) -> Run<K>? {
   claim result == @runs.by_id.get(id)
-  claim if result is some(run) { run.id == id and @row().is_run(run) }
+  claim if @is_valid() and result is some(run) { run.id == id and @row().is_run(run) }
 
   @runs.get(id)
 }
@@ -111,15 +126,17 @@ pub fn RunMap.run(self, id: RunId) -> Run<K>? {
 // Returns the run that has this key. For a key that isn't in the map, it returns the run that has
 // entries on both sides of it, if there is one.
 pub fn RunMap.run_around(self, key: K) -> Run<K>? {
-  claim if result is some(run) {
+  claim if @is_valid() and result is some(run) {
     @row().is_run(run) and run.covers(key) and @run(run.id) == run
   }
 
-  claim every _, run in @runs.by_id {
-    if run.covers(key) { result == run }
+  claim if @is_valid() {
+    every _, run in @runs.by_id {
+      if run.covers(key) { result == run }
+    }
   }
 
-  claim if @has(key) { result is not none }
+  claim if @is_valid() and @has(key) { result is not none }
 
   @runs.around(key)
 }
@@ -127,9 +144,11 @@ pub fn RunMap.run_around(self, key: K) -> Run<K>? {
 // Returns the last run that ends before this key, which needn't be in the map. To step back from a
 // run, pass its `first`.
 pub fn RunMap.run_before(self, key: K) -> Run<K>? {
-  claim if result is some(run) { @run(run.id) == run and run.last < key }
-  claim every _, run in @runs.by_id {
-    if run.last < key { result is some(found) and run.first <= found.first }
+  claim if @is_valid() and result is some(run) { @run(run.id) == run and run.last < key }
+  claim if @is_valid() {
+    every _, run in @runs.by_id {
+      if run.last < key { result is some(found) and run.first <= found.first }
+    }
   }
 
   @runs.before(key)
@@ -138,37 +157,47 @@ pub fn RunMap.run_before(self, key: K) -> Run<K>? {
 // Returns the first run that begins after this key, which needn't be in the map. To step forward
 // from a run, pass its `last`.
 pub fn RunMap.run_after(self, key: K) -> Run<K>? {
-  claim if result is some(run) { @run(run.id) == run and key < run.first }
-  claim every _, run in @runs.by_id {
-    if key < run.first { result is some(found) and found.first <= run.first }
+  claim if @is_valid() and result is some(run) { @run(run.id) == run and key < run.first }
+  claim if @is_valid() {
+    every _, run in @runs.by_id {
+      if key < run.first { result is some(found) and found.first <= run.first }
+    }
   }
 
   @runs.after(key)
 }
 
 pub fn RunMap.first_run(self) -> Run<K>? {
-  claim result?.first == @row().entries.first()?.key
-  claim if result is some(run) { @row().is_run(run) and @run(run.id) == run }
+  claim if @is_valid() { result?.first == @row().entries.first()?.key }
+  claim if @is_valid() and result is some(run) { @row().is_run(run) and @run(run.id) == run }
 
-  proof @runs_lie_among_entries()
+  proof if @is_valid() { @runs_lie_among_entries() }
   @runs.first()
 }
 
 pub fn RunMap.last_run(self) -> Run<K>? {
-  claim result?.last == @row().entries.last()?.key
-  claim if result is some(run) { @row().is_run(run) and @run(run.id) == run }
+  claim if @is_valid() { result?.last == @row().entries.last()?.key }
+  claim if @is_valid() and result is some(run) { @row().is_run(run) and @run(run.id) == run }
 
-  proof @runs_lie_among_entries()
+  proof if @is_valid() { @runs_lie_among_entries() }
   @runs.last()
 }
 
 // Returns a list of all the runs, in order of key.
 pub fn RunMap.all_runs(self) -> List<Run<K>> {
-  claim every run in result { @row().is_run(run) and @run(run.id) == run }
-  claim result.size == @run_count()
-  claim every at in 1..result.size { result[at - 1].last < result[at].first }
-  claim every entry in @row().entries {
-    any run in result { run.covers(entry.key) }
+  claim if @is_valid() {
+    every run in result { @row().is_run(run) and @run(run.id) == run }
+  }
+
+  claim if @is_valid() { result.size == @run_count() }
+  claim if @is_valid() {
+    every at in 1..result.size { result[at - 1].last < result[at].first }
+  }
+
+  claim if @is_valid() {
+    every entry in @row().entries {
+      any run in result { run.covers(entry.key) }
+    }
   }
 
   @runs.in_order()
@@ -176,10 +205,12 @@ pub fn RunMap.all_runs(self) -> List<Run<K>> {
 
 // Returns the run with the most entries, and the earliest of them if several tie.
 pub fn RunMap.longest_run(self) -> Run<K>? {
-  claim if result is some(run) { @run(run.id) == run }
-  claim every _, run in @runs.by_id {
-    result is some(best)
-      and (best.size > run.size or (best.size == run.size and best.first <= run.first))
+  claim if @is_valid() and result is some(run) { @run(run.id) == run }
+  claim if @is_valid() {
+    every _, run in @runs.by_id {
+      result is some(best)
+        and (best.size > run.size or (best.size == run.size and best.first <= run.first))
+    }
   }
 
   @runs.longest()
@@ -190,21 +221,29 @@ pub fn RunMap.longest_run(self) -> Run<K>? {
 pub fn RunMap.put(edit self, take key: K, take value: V) -> Report<K, V> {
   claim JoinTest.passes.calls.size <= 2
   claim before JoinTest<K, V>.passes(_, earlier, later) {
-    (old self).row()
-      .become_neighbors_by_put(Entry { key: old key, value: old value }, earlier, later)
+    if (old self).is_valid() {
+      (old self).row()
+        .become_neighbors_by_put(Entry { key: old key, value: old value }, earlier, later)
+    }
   }
 
   claim identical(@join_test, old @join_test)
-  claim identical(result.previous, (old self).get(old key))
-  claim identical(
-    @entries.entries(),
-    sorted.with_entry((old @entries).entries(), Entry { key: old key, value: old value }),
-  )
-  claim is_reported(old @runs, @runs, result.changes)
-  claim is_fair(old @runs, @runs, result.changes, none)
-  claim edit_between(old self, self, old key).hands_on_identities()
-  claim edit_between(old self, self, old key).is_described_by(result.changes)
-  claim renames_no_run(old @runs, @runs) by {
+  claim if (old self).is_valid() { identical(result.previous, (old self).get(old key)) }
+  claim if (old self).is_valid() {
+    identical(
+      @entries.entries(),
+      sorted.with_entry((old @entries).entries(), Entry { key: old key, value: old value }),
+    )
+  }
+
+  claim if (old self).is_valid() { is_reported(old @runs, @runs, result.changes) }
+  claim if (old self).is_valid() { is_fair(old @runs, @runs, result.changes, none) }
+  claim if (old self).is_valid() { edit_between(old self, self, old key).hands_on_identities() }
+  claim if (old self).is_valid() {
+    edit_between(old self, self, old key).is_described_by(result.changes)
+  }
+
+  claim if (old self).is_valid() { renames_no_run(old @runs, @runs) } by {
     (old self).runs_begin_at_entries(old key)
     edit_between(old self, self, old key).same_ends_mean_same_identity()
   }
@@ -217,7 +256,10 @@ pub fn RunMap.put(edit self, take key: K, take value: V) -> Report<K, V> {
   }
 
   previous = @entries.put(take entry.key, take entry.value)
-  proof fresh_pass.same_rows_have_same_runs(edited, fresh_pass.row_of(@entries, @join_test), @runs)
+  proof if (old self).is_valid() {
+    fresh_pass.same_rows_have_same_runs(edited, fresh_pass.row_of(@entries, @join_test), @runs)
+  }
+
   Report { previous, changes }
 }
 
@@ -225,23 +267,31 @@ pub fn RunMap.put(edit self, take key: K, take value: V) -> Report<K, V> {
 pub fn RunMap.remove(edit self, key: K) -> Report<K, V> {
   claim JoinTest.passes.calls.size <= 1
   claim before JoinTest<K, V>.passes(_, earlier, later) {
-    (old self).has(key)
-      and identical((old self).row().entry_before(key), some(earlier))
-      and identical((old self).row().entry_after(key), some(later))
+    if (old self).is_valid() {
+      (old self).has(key)
+        and identical((old self).row().entry_before(key), some(earlier))
+        and identical((old self).row().entry_after(key), some(later))
+    }
   }
 
   claim identical(@join_test, old @join_test)
-  claim identical(result.previous, (old self).get(key))
-  claim identical(@entries.entries(), sorted.without_key((old @entries).entries(), key))
-  claim is_reported(old @runs, @runs, result.changes)
-  claim is_fair(old @runs, @runs, result.changes, key)
-  claim edit_between(old self, self, key).is_described_by(result.changes)
-  claim edit_between(old self, self, key).hands_on_identities() by {
+  claim if (old self).is_valid() { identical(result.previous, (old self).get(key)) }
+  claim if (old self).is_valid() {
+    identical(@entries.entries(), sorted.without_key((old @entries).entries(), key))
+  }
+
+  claim if (old self).is_valid() { is_reported(old @runs, @runs, result.changes) }
+  claim if (old self).is_valid() { is_fair(old @runs, @runs, result.changes, key) }
+  claim if (old self).is_valid() {
+    edit_between(old self, self, key).is_described_by(result.changes)
+  }
+
+  claim if (old self).is_valid() { edit_between(old self, self, key).hands_on_identities() } by {
     (old self).runs_begin_at_entries(key)
     if not (old self).has(key) { edit_between(old self, self, key).doing_nothing_is_right() }
   }
 
-  claim renames_no_run(old @runs, @runs) by {
+  claim if (old self).is_valid() { renames_no_run(old @runs, @runs) } by {
     (old self).runs_begin_at_entries(key)
     @runs_begin_at_entries(key)
     edit_between(old self, self, key).same_ends_mean_same_identity()
@@ -256,7 +306,10 @@ pub fn RunMap.remove(edit self, key: K) -> Report<K, V> {
   }
 
   previous = @entries.remove(key)
-  proof fresh_pass.same_rows_have_same_runs(edited, fresh_pass.row_of(@entries, @join_test), @runs)
+  proof if (old self).is_valid() {
+    fresh_pass.same_rows_have_same_runs(edited, fresh_pass.row_of(@entries, @join_test), @runs)
+  }
+
   Report { previous, changes }
 }
 
@@ -265,10 +318,12 @@ pub fn RunMap.remove(edit self, key: K) -> Report<K, V> {
 pub proof fn RunMap.neighbors_share_a_run_if_they_join(self, at: Int) {
   spec entries = @entries.entries()
 
-  require 0 < at < entries.size
+  require @is_valid(), 0 < at < entries.size
 
-  claim if @join_test.passes(entries[at - 1], entries[at]) returns joins {
-    joins == (@run_around(entries[at - 1].key) == @run_around(entries[at].key))
+  claim if @join_test.passes(entries[at - 1], entries[at]) returns joins
+      and @run_around(entries[at - 1].key) returns earlier
+      and @run_around(entries[at].key) returns later {
+    joins == (earlier == later)
   }
 
   fresh_pass.keys_follow_positions(@row())

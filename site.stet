@@ -26,33 +26,23 @@ internal table entry_fit(joins_earlier: Bool, joins_later: Bool) -> Fit {
 internal data Site<K> { key: K, fit: Fit, earlier: Run<K>?, later: Run<K>?, own_id: RunId? }
 
 internal fn Site.earlier_part<K: Copy>(self) -> Run<K> {
-  proved require @earlier is not none
-
   @earlier else has_bug("only an entry that's there can be joined")
 }
 
 internal fn Site.later_part<K: Copy>(self) -> Run<K> {
-  proved require @later is not none
-
   @later else has_bug("only an entry that's there can be joined")
 }
 
 internal fn Site.own_part<K: Copy>(self) -> Run<K> {
-  proved require @own_id is not none
-
   Run { id: @own_id else has_bug("every entry is in a run"), first: @key, last: @key, size: 1 }
 }
 
 internal fn Site.earlier_with_key<K: Copy>(self) -> Run<K> {
-  proved require @earlier is some(run) and run.has_real_size()
-
   part = @earlier_part()
   Run { ..part, last: @key, size: run_size(part.size + 1) }
 }
 
 internal fn Site.later_with_key<K: Copy>(self) -> Run<K> {
-  proved require @later is some(run) and run.has_real_size()
-
   part = @later_part()
   Run { ..part, first: @key, size: run_size(part.size + 1) }
 }
@@ -212,7 +202,8 @@ internal spec fn Site.has_real_sizes<K: Ordered>(self) -> Bool {
 
 // Whether the site is true of these runs, and names all those that aren't far from its key.
 internal spec fn Site.describes<K: Key + Ordered + Copy + Owned>(self, runs: RunIndex<K>) -> Bool {
-  @allows(@fit)
+  runs.is_valid()
+    and @allows(@fit)
     and @is_in_order()
     and @has_real_sizes()
     and @has_runs(@fit, @ids(), runs)
@@ -231,7 +222,7 @@ internal spec fn Site.is_regrouped<K: Key + Ordered + Copy + Owned>(
   fit: Fit,
 ) -> Bool {
   ids = @ids_after(fit, before.next_id())
-  @has_runs(fit, ids, after) and every id: RunId {
+  after.is_valid() and @has_runs(fit, ids, after) and every id: RunId {
     if ids.has(id) {
       @ids().has(id) or id.number >= before.next_number
     } else {

@@ -101,7 +101,7 @@ proof fn Edit.named_runs_are_in_order(
   ids: NearIds,
   runs: RunIndex<K>,
 ) {
-  require site.is_in_order(), @are_named(site, fit, ids, runs)
+  require runs.is_valid(), site.is_in_order(), @are_named(site, fit, ids, runs)
   claim are_in_order(ids, runs)
 }
 
@@ -127,6 +127,7 @@ proof fn Edit.far_run_shares_nothing(self, site: Site<K>, fit: Fit, near: Run<K>
 
 proof fn Edit.far_runs_stay_apart(self, site: Site<K>, was: Run<K>, now: Run<K>) {
   require @key == site.key,
+    @before.is_valid(),
     site.is_in_order(),
     site.is_far_run(was),
     @before.has(was),
@@ -152,7 +153,7 @@ proof fn near_ids_are_distinct<K: Key + Ordered + Copy + Owned>(
   ids: NearIds,
   runs: RunIndex<K>,
 ) {
-  require site.is_in_order(), site.allows(fit), site.has_runs(fit, ids, runs)
+  require runs.is_valid(), site.is_in_order(), site.allows(fit), site.has_runs(fit, ids, runs)
   require if fit.unites { ids.earlier == ids.later }
   claim every id, run in runs.by_id {
     if ids.has(id) { is_named(site, fit, ids, run) }
@@ -254,7 +255,9 @@ proof fn Edit.heir_has_the_identity(self, site: Site<K>, fit: Fit, was: Run<K>, 
 }
 
 spec fn Edit.resizes(self, run: Run<K>) -> Bool {
-  @before.has(run)
+  @before.is_valid()
+    and @after.is_valid()
+    and @before.has(run)
     and run.first < @key < run.last
     and @after.get(run.id) is some(resized)
     and resized.first == run.first
@@ -277,7 +280,7 @@ internal proof fn Edit.resizing_is_right(self, run: Run<K>, report: [Change<K>])
 }
 
 internal proof fn Edit.same_ends_mean_same_identity(self) {
-  require @hands_on_identities()
+  require @before.is_valid(), @after.is_valid(), @hands_on_identities()
   require @had_entry or every _, was in @before.by_id { was.first != @key }
   require @has_entry or every _, now in @after.by_id { now.first != @key }
   claim renames_no_run(@before, @after)
@@ -299,6 +302,7 @@ internal proof fn Edit.same_ends_mean_same_identity(self) {
 }
 
 internal proof fn Edit.doing_nothing_is_right(self) {
+  require @before.is_valid()
   require identical(@before, @after), every _, run in @before.by_id { run.first != @key }
   claim @hands_on_identities()
 }
@@ -313,12 +317,12 @@ spec fn Edit.is_current(self, change: Change<K>) -> Bool {
 }
 
 proof fn Edit.reported_runs_are_current(self, report: [Change<K>]) {
-  require is_reported(@before, @after, report)
+  require @after.is_valid(), is_reported(@before, @after, report)
   claim every change in report { @is_current(change) }
 }
 
 proof fn Edit.fit_shows_an_end(self, site: Site<K>, fit: Fit, ids: NearIds, runs: RunIndex<K>) {
-  require @key == site.key, site.is_in_order(), site.allows(fit)
+  require runs.is_valid(), @key == site.key, site.is_in_order(), site.allows(fit)
   require site.has_runs(fit, ids, runs), @are_named(site, fit, ids, runs)
   claim @is_key_at_an_end(runs) == is_at_an_end(fit)
 }

@@ -36,7 +36,7 @@ proof fn run_shows_fit<K: Key + Ordered + Copy + Owned, V: Owned>(
   key: K,
   around: Run<K>?,
 ) {
-  require row.is_ordered(), row.has_runs(runs)
+  require row.is_ordered(), runs.is_valid(), row.has_runs(runs)
   require if around is some(run) {
     runs.has(run) and run.covers(key)
   } else {
@@ -112,7 +112,7 @@ proof fn site_describes_runs<K: Key + Ordered + Copy + Owned, V: Owned>(
     row.has_runs(runs),
     has_sides(row, site),
     site.fit == fit_at(row, site.key)
-  require has_right_ids(runs, site), row.entries.size <= Size.max_items()
+  require runs.is_valid(), has_right_ids(runs, site), row.entries.size <= Size.max_items()
   claim site.describes(runs)
 
   sides_are_in_order(row, site)
@@ -134,7 +134,8 @@ spec fn has_right_ids<K: Key + Ordered + Copy + Owned>(runs: RunIndex<K>, site: 
 
 // Runs don't overlap, so one that's near the key has to be one that the site names.
 proof fn near_runs_are_named<K: Key + Ordered + Copy + Owned>(runs: RunIndex<K>, site: Site<K>) {
-  require site.allows(site.fit),
+  require runs.is_valid(),
+    site.allows(site.fit),
     site.is_in_order(),
     site.has_real_sizes(),
     has_right_ids(runs, site)
@@ -210,6 +211,7 @@ proof fn regrouping_keeps_runs<K: Key + Ordered + Copy + Owned, V: Owned>(
     row.has_runs(was),
     has_sides(row, site),
     has_sides(edited, site)
+  require was.is_valid(), now.is_valid()
   require has_near_and_far_runs(site, was, now, fit_at(edited, site.key))
   claim edited.has_runs(now)
 
@@ -241,6 +243,7 @@ proof fn entry_is_covered<K: Key + Ordered + Copy + Owned, V: Owned>(
   at: Int,
 ) {
   require edited.is_edit_of(row, site.key), row.has_runs(was), has_sides(row, site)
+  require was.is_valid(), now.is_valid()
   require has_sides(edited, site),
     has_near_and_far_runs(site, was, now, fit_at(edited, site.key)),
     0 <= at < edited.entries.size
@@ -269,7 +272,7 @@ proof fn resizing_keeps_runs<K: Key + Ordered + Copy + Owned, V: Owned>(
   now: RunIndex<K>,
 ) {
   require edited.is_edit_of(row, key), row.has_runs(was), was.has(run), run.first < key < run.last
-  require fit_at(edited, key).unites
+  require was.is_valid(), now.is_valid(), fit_at(edited, key).unites
   require now.get(run.id) is some(resized)
     and resized.first == run.first
     and resized.last == run.last

@@ -28,7 +28,9 @@ type Place = $type
 fn is_alike(a: Entry<Place, Int>, b: Entry<Place, Int>) -> Bool { a.value == b.value }
 
 fn record(edit readings: RunMap<Place, Int>, place: Place, reading: Int) {
-  claim readings.get(place) == reading and readings.run_around(place) is not none
+  claim if (old readings).is_valid() {
+    readings.get(place) == reading and readings.run_around(place) is not none
+  }
 
   _ = readings.put(place, reading)
 }
