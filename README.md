@@ -62,7 +62,7 @@ An edit makes a few searches and updates of sorted maps, and never visits a run'
 
 ## What's proved
 - After any edit, the runs are those of a fresh pass over the entries. Two adjacent entries are in the same run exactly when they pass your test.
-- `put` calls your test at most twice, and `remove` at most once. They only test the pairs that the edit makes neighbors.
+- `put` calls your test at most twice, and `remove` at most once. They only test the pairs that the edit makes neighbors, and give the earlier entry first.
 - `put` and `remove` change just their own entry, and return the value that it had.
 - In every split and merge, the larger part keeps the identity, or the earlier part in a tie. Any other run that lives on keeps its own, and the rest get new ones. This is proved of the runs themselves, whatever the report says (identity.stet).
 - No two runs share an identity, and one that has gone never comes back.
@@ -77,7 +77,7 @@ An edit makes a few searches and updates of sorted maps, and never visits a run'
 - `stet add` prints that the package has 3 calls of `panic`. Two are the limits above, and the third is proved never to be reached.
 
 ## What's only tested
-- That join_test.stet hands each pair to your function in the right order, and returns its answer. The code and the claims both go through it.
+- That `JoinTest.passes`, the one line that calls your function, calls it just once. It's the calls of `passes` that are counted in the proofs.
 - Keys and values of other types.
 
 | Test | What it checks |
@@ -85,6 +85,7 @@ An edit makes a few searches and updates of sorted maps, and never visits a run'
 | tests/model.tests | The package against a plain list and a fresh pass, on generated edits, on every small one, and on runs of about 1,600 entries, which span several blocks |
 | tests/keys.tests | Streaks of dates and chats keyed by time and number, and generated edits with those keys |
 | test/large_reports.stet | Every report and identity, as a million entries are put and removed |
+| test/calls.sh | Each call that the user's function gets, through a few edits and reads |
 | test/importer.sh | That a program with claims of its own has none of this package's to prove, and can be released, with keys that are dates, numbers, tuples, records, lists and arrays |
 | slow/other_importers.sh | That a program can rely on `put`'s claims, with five types of key. Run it by hand after changing a claim or a proof |
 

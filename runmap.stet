@@ -47,6 +47,7 @@ pub spec fn RunMap.is_valid(self) -> Bool {
 // the entries, as in `is_within(_, _, 5m)`.
 pub fn RunMap.new(take joins: fn(Entry<K, V>, Entry<K, V>) -> Bool) -> RunMap<K, V> {
   claim result.is_valid() and result.size() == 0
+  claim identical(result.join_test.function(), old joins)
 
   RunMap { join_test: JoinTest.new(joins), entries: SortedMap.new(), runs: RunIndex.new() }
 }
