@@ -24,3 +24,12 @@ test "a late message splits a bubble, and deleting it mends the bubble" {
     The longest bubble is #1
     """
 }
+
+fn texts_in(chat: Chat) -> List<Text> { chat.iter().map((_, message) => message.text) }
+
+test "two messages in the same minute are both kept" with Console = FakeStdout.new() {
+  var chat = Chat.new(shares_bubble(_, _, 5))
+  receive(edit chat, 0, "Ann", "Lunch?")
+  receive(edit chat, 0, "Bo", "Busy")
+  expect texts_in(chat) == ["Lunch?", "Busy"]
+}
