@@ -33,3 +33,21 @@ test "two messages in the same minute are both kept" with Console = FakeStdout.n
   receive(edit chat, 0, "Bo", "Busy")
   expect texts_in(chat) == ["Lunch?", "Busy"]
 }
+
+type Minute = Int where 0 <= it < 12
+
+test "every message is shown, in order of minute and then of arrival" (
+  arrivals: List<(Minute, Bool)>,
+) with Console = FakeStdout.new() {
+  var chat = Chat.new(shares_bubble(_, _, 5)), sent = List<(Int, Text)>()
+  for number, (minute, is_from_ann) in arrivals {
+    text = "message {number}."
+    receive(edit chat, minute, if is_from_ann { "Ann" } else { "Bo" }, text)
+    sent.push((minute, text))
+
+    // Once as it arrives, and again in the bubble that's drawn for it.
+    expect Console.out.utf8_lossy().count(text) == 2
+  }
+
+  expect texts_in(chat) == sent.sorted_by(message => message.0).map(message => message.1)
+}
