@@ -27,7 +27,7 @@ fn main() {
 }
 ```
 
-The test is a named function, which can have settings, as in `is_within(_, _, 5m)`. It gets the earlier entry first, and needn't be symmetric or transitive. A key can be anything that has `<` and can be a Map's key. demo/main.stet is a longer example, which keeps a chat's bubbles up to date.
+The test is a named function, which can have settings, as in `is_within(_, _, 5m)`. It gets the earlier entry first, and needn't be symmetric or transitive. A key can be anything that has `<` and can be a Map's key. Putting a key again replaces its entry, so if two events can share a time, add a number to the key. demo/main.stet is a longer example, which keeps a chat's bubbles up to date.
 
 ## Calls
 | Call | What it does |

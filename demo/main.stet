@@ -5,19 +5,22 @@ import runmap { Change, Entry, Run, RunMap }
 
 data Message { sender: Text, text: Text }
 
-// A message's key is the minute at which it was sent.
-type Chat = RunMap<Int, Message>
+// `put` replaces the entry that has the same key, so messages that share a minute are numbered.
+data Place { minute: Int, number: Int }
+Place is Ordered
 
-fn shares_bubble(a: Entry<Int, Message>, b: Entry<Int, Message>, max_minutes: Int) -> Bool {
-  a.value.sender == b.value.sender and b.key - a.key <= max_minutes
+type Chat = RunMap<Place, Message>
+
+fn shares_bubble(a: Entry<Place, Message>, b: Entry<Place, Message>, max_minutes: Int) -> Bool {
+  a.value.sender == b.value.sender and b.key.minute - a.key.minute <= max_minutes
 }
 
-fn bubble(chat: Chat, run: Run<Int>) -> Text {
+fn bubble(chat: Chat, run: Run<Place>) -> Text {
   texts = chat.entries_in(run).map((_, message) => message.text)
   "{run.id} [{texts.join(" / ")}]"
 }
 
-fn print_changes(chat: Chat, changes: [Change<Int>]) {
+fn print_changes(chat: Chat, changes: [Change<Place>]) {
   for change in changes {
     Console.print(match change {
       :born(run) => "  new bubble {bubble(chat, run)}"
@@ -29,15 +32,23 @@ fn print_changes(chat: Chat, changes: [Change<Int>]) {
   }
 }
 
+// Returns the place after those of the messages that were sent in this minute.
+fn next_place(chat: Chat, minute: Int) -> Place {
+  first = Place { minute, number: 0 }
+  last = Place { minute, number: Int.max_value() }
+  latest = chat.iter().at_least(first).at_most(last).descending().next() else return first
+  Place { minute, number: latest.key.number + 1 }
+}
+
 fn receive(edit chat: Chat, minute: Int, sender: Str, text: Str) {
   Console.print("{sender} at minute {minute}: {text}")
-  report = chat.put(minute, Message { sender, text })
+  report = chat.put(next_place(chat, minute), Message { sender, text })
   print_changes(chat, report.changes)
 }
 
-fn delete(edit chat: Chat, minute: Int) {
-  Console.print("The message at minute {minute} is deleted")
-  report = chat.remove(minute)
+fn delete(edit chat: Chat, place: Place) {
+  Console.print("The message at minute {place.minute} is deleted")
+  report = chat.remove(place)
   print_changes(chat, report.changes)
 }
 
@@ -50,7 +61,7 @@ fn main() {
 
   // This one was delayed, and lands in the middle of Ann's bubble.
   receive(edit chat, 1, "Bo", "Busy")
-  delete(edit chat, 1)
+  delete(edit chat, Place { minute: 1, number: 0 })
 
   Console.print("The chat is now:")
   for run in chat.all_runs() { Console.print("  {bubble(chat, run)}") }
