@@ -43,14 +43,7 @@ internal fn for_put<K: Key + Ordered + Copy + Owned, V: Owned>(
     later is some(neighbor) and join_test.passes(entry, neighbor),
   )
 
-  proof if is_ready {
-    entries.is_ascending_when_valid()
-    fresh_pass.put_is_an_edit(row, edited, entry)
-    prove fit == fit_at(edited, entry.key) by {
-      unfold edited.is_joined(edited.start(entry.key))
-      unfold edited.is_joined(edited.stop(entry.key))
-    }
-  }
+  proof if is_ready { fresh_pass.put_is_an_edit(row, edited, entry) }
 
   refit(
     edit runs,
@@ -94,11 +87,7 @@ internal fn for_removal<K: Key + Ordered + Copy + Owned, V: Owned>(
   closes = earlier is some(a) and later is some(b) and join_test.passes(a, b)
   fit: Fit = if closes { :closed_gap } else { :gap }
 
-  proof if is_ready {
-    entries.is_ascending_when_valid()
-    fresh_pass.removal_is_an_edit(row, edited, key)
-    prove fit == fit_at(edited, key) by { unfold edited.is_joined(edited.start(key)) }
-  }
+  proof if is_ready { fresh_pass.removal_is_an_edit(row, edited, key) }
 
   refit(edit runs, entries, key, earlier?.key, later?.key, fit, proof_only(row), proof_only(edited))
 }

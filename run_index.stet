@@ -326,11 +326,6 @@ internal proof fn RunIndex.only_one_run_covers(self, key: K, a: RunId, b: RunId)
   }
 }
 
-proof fn RunIndex.earlier_run_ends_first(self, a: Run<K>, b: Run<K>) {
-  require @is_valid(), @has(a), @has(b), a.first < b.first
-  claim a.last < b.first
-}
-
 proof fn RunIndex.run_is_listed(self, id: RunId) {
   require @is_valid(), @by_id.has(id)
 
@@ -346,6 +341,5 @@ proof fn RunIndex.listed_runs_are_in_order(self, runs: [Run<K>]) {
 
   claim every at in 1..runs.size { runs[at - 1].last < runs[at].first } by {
     prove listed[at - 1].key < listed[at].key
-    @earlier_run_ends_first(runs[at - 1], runs[at])
   }
 }

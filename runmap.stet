@@ -258,6 +258,7 @@ pub fn RunMap.put(edit self, take key: K, take value: V) -> Report<K, V> {
 
   previous = @entries.put(take entry.key, take entry.value)
   proof if (old self).is_valid() {
+    // Our own types pass without this, but an importer's may not.
     fresh_pass.same_rows_have_same_runs(edited, fresh_pass.row_of(@entries, @join_test), @runs)
   }
 
@@ -288,12 +289,10 @@ pub fn RunMap.remove(edit self, key: K) -> Report<K, V> {
   }
 
   claim if (old self).is_valid() { edit_between(old self, self, key).hands_on_identities() } by {
-    (old self).runs_begin_at_entries(key)
     if not (old self).has(key) { edit_between(old self, self, key).doing_nothing_is_right() }
   }
 
   claim if (old self).is_valid() { renames_no_run(old @runs, @runs) } by {
-    (old self).runs_begin_at_entries(key)
     @runs_begin_at_entries(key)
     edit_between(old self, self, key).same_ends_mean_same_identity()
   }
@@ -308,6 +307,7 @@ pub fn RunMap.remove(edit self, key: K) -> Report<K, V> {
 
   previous = @entries.remove(key)
   proof if (old self).is_valid() {
+    // Our own types pass without this, but an importer's may not.
     fresh_pass.same_rows_have_same_runs(edited, fresh_pass.row_of(@entries, @join_test), @runs)
   }
 

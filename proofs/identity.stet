@@ -135,18 +135,6 @@ proof fn Edit.far_runs_stay_apart(self, site: Site<K>, was: Run<K>, now: Run<K>)
   claim @carries_on(was, now) == (was.id == now.id)
 }
 
-proof fn Edit.only_own_run_loses_the_key(self, site: Site<K>, fit: Fit, was: Run<K>) {
-  require @is_made_at(site, fit)
-  require if site.ids().has(was.id) {
-    is_named(site, site.fit, site.ids(), was)
-  } else {
-    site.is_far_run(was)
-  }
-
-  claim @size_left(was)
-    == was.size - Int(members(site.ids(), site.fit, was.id).own and not fit.has_entry)
-}
-
 proof fn near_ids_are_distinct<K: Key + Ordered + Copy + Owned>(
   site: Site<K>,
   fit: Fit,
@@ -178,11 +166,6 @@ proof fn Edit.ids_say_it_all(self, site: Site<K>, fit: Fit) {
   near_ids_are_distinct(site, fit, ids, @after)
   @named_runs_are_in_order(site, site.fit, site.ids(), @before)
   @named_runs_are_in_order(site, fit, ids, @after)
-  prove every id, was in @before.by_id {
-    @size_left(was) == was.size - Int(members(site.ids(), site.fit, id).own and not fit.has_entry)
-  } by {
-    @only_own_run_loses_the_key(site, fit, was)
-  }
 
   prove every _, was in @before.by_id {
     every _, now in @after.by_id {
@@ -284,21 +267,6 @@ internal proof fn Edit.same_ends_mean_same_identity(self) {
   require @had_entry or every _, was in @before.by_id { was.first != @key }
   require @has_entry or every _, now in @after.by_id { now.first != @key }
   claim renames_no_run(@before, @after)
-
-  prove every _, was in @before.by_id {
-    every _, now in @after.by_id {
-      if was.first == now.first and was.last == now.last { @is_heir(was, now) }
-    }
-  } by {
-    prove @carries_on(was, now) by { unfold @carries_on(was, now) }
-    prove every id, rival in @after.by_id { id == now.id or not @carries_on(was, rival) } by {
-      unfold @carries_on(was, rival)
-    }
-
-    prove every id, rival in @before.by_id { id == was.id or not @carries_on(rival, now) } by {
-      unfold @carries_on(rival, now)
-    }
-  }
 }
 
 internal proof fn Edit.doing_nothing_is_right(self) {

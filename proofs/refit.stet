@@ -149,8 +149,14 @@ proof fn near_runs_are_named<K: Key + Ordered + Copy + Owned>(runs: RunIndex<K>,
   } by {
     // A near run covers the key or a neighbor, and so does the one that the site names for it.
     near_run_covers_its_key(site, run)
+
+    // So they're the same run.
     if site.earlier is some(part) { runs.only_one_run_covers(part.last, part.id, id) }
+
+    // Likewise on the later side.
     if site.later is some(part) { runs.only_one_run_covers(part.first, part.id, id) }
+
+    // And at the key itself.
     if site.own_id is some(own_id) { runs.only_one_run_covers(site.key, own_id, id) }
   }
 }
