@@ -42,7 +42,7 @@ The test is a named function, which can have settings, as in `is_within(_, _, 5m
 | `longest_run()` | Returns the run with the most entries, and the earliest if several tie. |
 | `entries_in(run)` | Returns an iterator over a run's entries. |
 
-A `Run` has an `id`, its `first` and `last` keys and a `size`. It's a snapshot, so keep the `id` to follow a run through later edits.
+A `Run` has an `id`, its `first` and `last` keys and a `size`. It's a snapshot, so keep the `id` to follow a run through later edits. An `id` only means something to the map that gave it out, since other maps and copies use the same numbers.
 
 A `Report` has the `previous` value of the key, and up to two `changes`:
 
@@ -53,7 +53,7 @@ A `Report` has the `previous` value of the key, and up to two `changes`:
 | `:shrunk(run)` | The run lost the entry, and is still in one piece. |
 | `:split(kept, other)` | A run came apart. `kept` has its identity, and `other` has a new one. |
 | `:merged(run, gone)` | Two runs became one, and the identity `gone` is retired. |
-| `:ended(id)` | The run lost its only entry. |
+| `:ended(id)` | The run lost its only entry, which was removed or now bridges the runs on either side. |
 
 In a split or a merge the larger part keeps the identity, and the earlier part wins a tie. A new value that joins the same neighbors as the old one changes no run, so its report has no changes.
 
@@ -92,4 +92,4 @@ An edit makes a few searches and updates of sorted maps, and never visits a run'
 ## If your claims rely on these
 Most of the package's claims begin with `if map.is_valid()`. That's proved of a new map, and after every edit of a valid one. So a function of yours that's given a map has to ask for it, as in `claim if (old map).is_valid() { map.get(key) == value }`.
 
-Stet then proves the package again for your types, which takes about a minute the first time. That fails if your keys hold a list or an array, such as `List<Int>`. A program whose claims don't rely on the package's has nothing more to prove, whatever its keys are.
+Stet then proves the package again for your types, which takes about a minute the first time. That fails for `List<Int>` keys, and may for others that hold a list or an array, or that slow/other_importers.sh doesn't try. A program whose claims don't rely on the package's has nothing more to prove, whatever its keys are.
