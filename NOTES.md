@@ -1,17 +1,28 @@
 # Notes
 
 ## Open questions about the spec
-- **What is reported when a run loses an entry and lives on?** The spec's five kinds of change have no word for it. It's reported as a sixth kind, `shrunk`, since a copy of the runs that's kept from the reports would otherwise go stale.
-- **Does the edited entry count toward "the larger part"?** The parts of a split are measured as they are after the edit, so a new entry counts for the part that it joins. In a merge, an entry that was in one of the two runs counts for that run, unless it was just removed. Any other entry that bridges them counts for neither.
-- **What does putting a key that's already there do?** It's one edit, and not a removal followed by an insertion, so a value that joins the same neighbors as before changes no run. If the entry leaves the run on one side for the run on the other, the first has shrunk and the second is extended, and both keep their identities. If it comes off a run's end to stand alone, that's a split, and if it stood alone and joins one neighbor, that's a merge. If it leaves the middle of a run to stand alone, the run splits and the entry's own is born. If it stood alone and joins both neighbors, its run ends and theirs merge.
-- **What is "the run around" a key that isn't in the map?** The run that has entries on both sides of it, if there is one.
+None.
 
 ## Rules that must always hold
 1. The runs are the ones that a fresh pass over the entries would find.
 2. An edit calls my test at most twice, and only on the neighbors that it affects.
-3. In a split or a merge, the larger part keeps the identity, and the earlier part wins a tie.
+3. In a split or a merge, the part with more entries keeps the identity, whatever they weigh, and the earlier part wins a tie.
 4. No two runs share an identity, and one that has gone never comes back.
 5. An edit reports every run that it changed, and no other.
 6. I get back the entries that I put in, in order of key.
 7. No run is longer than the one that I'm told is the longest.
 8. If my program's claims don't rely on the package's, I have nothing of the package's to prove.
+9. Every total that I'm given is exactly the sum of those entries' weights, after any edits.
+10. No run that a ranking leaves out, or puts later, is heavier than one that it gives earlier.
+11. A put weighs only its own entry, once, and no other call weighs anything.
+
+## Other rules
+- A run that loses an entry and lives on is reported as `shrunk`.
+- The parts of a split are measured as they are after the edit, so a new entry counts for the part that it joins. In a merge, an entry that was in one of the two runs counts for that run, unless it was just removed. Any other entry that bridges them counts for neither.
+- Putting a key that's already there is one edit, and not a removal followed by an insertion.
+  - If the new value joins the same neighbors as the old one, its run is `reweighed` if the weight is different, and otherwise nothing changes. No other edit reports `reweighed`.
+  - If the entry leaves the run on one side for the run on the other, the first has shrunk and the second is extended, and both keep their identities.
+  - If it comes off a run's end to stand alone, that's a split, and if it stood alone and joins one neighbor, that's a merge.
+  - If it leaves the middle of a run to stand alone, the run splits and the entry's own is born. If it stood alone and joins both neighbors, its run ends and theirs merge.
+- The run around a key that isn't in the map is the one that has entries on both sides of it, if there is one.
+- Asking for a negative number of the heaviest runs gives none, as asking for 0 does.
