@@ -42,7 +42,7 @@ The test is a named function, which can have settings, as in `is_within(_, _, 5m
 | `longest_run()` | Returns the run with the most entries, and the earliest if several tie. |
 | `entries_in(run)` | Returns an iterator over a run's entries. |
 
-A `Run` has an `id`, its `first` and `last` keys and a `size`. It's a snapshot, so keep the `id` to follow a run through later edits. An `id` only means something to the map that gave it out, since other maps and copies use the same numbers.
+A `Run` has an `id`, its `first` and `last` keys and a `size`. It's a snapshot, so keep the `id` to follow a run through later edits. If a run is out of date, `entries_in` gives the entries that now lie between its keys, whatever runs they're in. An `id` only means something to the map that gave it out, since other maps and copies use the same numbers.
 
 A `Report` has the `previous` value of the key, and up to two `changes`:
 

@@ -91,7 +91,8 @@ pub fn RunMap.iter(self) -> sorted.Iter<K, V> {
   @entries.iter()
 }
 
-// Returns an iterator over the entries from a run's first key to its last.
+// Returns an iterator over the entries from a run's first key to its last. If the run is out of
+// date, those are the entries that now lie between its keys, whatever runs they're in.
 pub fn RunMap.entries_in(self, run: Run<K>) -> sorted.Iter<K, V> {
   from self
   spec row = @row()

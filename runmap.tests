@@ -123,6 +123,15 @@ test "a run's entries can be read in order" {
   expect map.iter().map((_, letter) => "{letter}").join("") == "aabbc"
 }
 
+test "an out-of-date run gives the entries that now lie between its keys" {
+  var map = map_of("aa.aa")
+  run = try map.first_run()
+  _ = map.remove(0)
+  _ = map.put(2, 'b')
+  _ = map.put(5, 'a')
+  expect map.entries_in(run).map((key, _) => key) == [1, 2, 3, 4]
+}
+
 test "an empty map has no runs" {
   map = map_of("")
   expect map.first_run() is none and map.last_run() is none and map.longest_run() is none
