@@ -1,7 +1,7 @@
 // The things that can happen to a run. Each function makes one change to the index, and returns the
 // report of it. This is where it's decided who keeps an identity.
 
-import ./run_index { Run, RunId, RunIndex, has_bug, run_size }
+import ./run_index { Run, RunId, RunIndex, has_bug, plus, run_size }
 
 // Each Run is as it stands after the edit, and no run is in more than one of an edit's changes.
 pub type Change<K> =
@@ -11,18 +11,23 @@ pub type Change<K> =
   | split(Run<K>, Run<K>)  // The part that kept the identity, and the part that has a new one.
   | merged(Run<K>, RunId)  // The whole run, and the identity that's gone.
   | ended(RunId)           // The run lost its only entry.
+  | reweighed(Run<K>)      // An entry's new value has another weight, and joins the same neighbors.
 
-internal fn start<K: Key + Ordered + Copy + Owned>(edit runs: RunIndex<K>, key: K) -> Change<K> {
+internal fn start<K: Key + Ordered + Copy + Owned>(
+  edit runs: RunIndex<K>,
+  key: K,
+  weight: Int,
+) -> Change<K> {
   spec is_ready = (old runs).is_valid() and every _, run in (old runs).by_id { not run.covers(key) }
   claim if is_ready {
     runs.is_valid()
       and result is :born(run)
-      and run == Run { id: (old runs).next_id(), first: key, last: key, size: 1 }
+      and run == Run { id: (old runs).next_id(), first: key, last: key, size: 1, total: weight }
       and runs.next_number == (old runs).next_number + 1
       and every id: RunId { runs.get(id) == result.replay(id, (old runs).get(id)) }
   }
 
-  :born(runs.start(key, key, 1))
+  :born(runs.start(key, key, 1, weight))
 }
 
 internal fn extend<K: Key + Ordered + Copy + Owned>(
@@ -57,6 +62,23 @@ internal fn shrink<K: Key + Ordered + Copy + Owned>(
 
   runs.update(run)
   :shrunk(run)
+}
+
+internal fn reweigh<K: Key + Ordered + Copy + Owned>(
+  edit runs: RunIndex<K>,
+  run: Run<K>,
+) -> Change<K> {
+  spec is_ready = (old runs).is_valid() and (old runs).can_update(run)
+  claim if is_ready { has_bug never called }
+  claim if is_ready {
+    runs.is_valid()
+      and result == :reweighed(run)
+      and runs.next_number == (old runs).next_number
+      and every id: RunId { runs.get(id) == result.replay(id, (old runs).get(id)) }
+  }
+
+  runs.update(run)
+  :reweighed(run)
 }
 
 internal fn end<K: Key + Ordered + Copy + Owned>(edit runs: RunIndex<K>, gone: RunId) -> Change<K> {
@@ -103,15 +125,17 @@ internal fn split<K: Key + Ordered + Copy + Owned>(
 
   (kept, other) = keeper_first(earlier, later)
   runs.update(kept)
-  :split(kept, runs.start(other.first, other.last, other.size))
+  :split(kept, runs.start(other.first, other.last, other.size, other.total))
 }
 
 // Replaces two runs with one, which also takes in the `bridge_size` entries between them.
+// Those weigh `bridge_weight`.
 internal fn merge<K: Key + Ordered + Copy + Owned>(
   edit runs: RunIndex<K>,
   earlier: Run<K>,
   later: Run<K>,
   bridge_size: Size,
+  bridge_weight: Int,
 ) -> Change<K> {
   spec is_ready = (old runs).is_valid()
     and earlier.id != later.id
@@ -134,7 +158,8 @@ internal fn merge<K: Key + Ordered + Copy + Owned>(
 
   (kept, other) = keeper_first(earlier, later)
   size = run_size(earlier.size + bridge_size + later.size)
-  whole = Run { id: kept.id, first: earlier.first, last: later.last, size }
+  total = plus(plus(earlier.total, bridge_weight), later.total)
+  whole = Run { id: kept.id, first: earlier.first, last: later.last, size, total }
   runs.remove(other.id)
   runs.update(whole)
   :merged(whole, other.id)
@@ -148,7 +173,11 @@ fn keeper_first<K: Copy>(earlier: Run<K>, later: Run<K>) -> (Run<K>, Run<K>) {
 // What a reader of this change knows of the run with this identity, if it knew `before` until then.
 internal spec fn Change.replay(self, id: RunId, before: Run<K>?) -> Run<K>? {
   match self {
-    :born(run) | :extended(run) | :shrunk(run) => if id == run.id { run } else { before }
+    :born(run) | :extended(run) | :shrunk(run) | :reweighed(run) => if id == run.id {
+      run
+    } else {
+      before
+    }
     :split(kept, other) => if id == kept.id {
       kept
     } else if id == other.id {
@@ -165,13 +194,14 @@ internal spec fn Change.is_resizing(self, id: RunId, growth: Int) -> Bool {
   match self {
     :extended(run) => run.id == id and growth == 1
     :shrunk(run) => run.id == id and growth == -1
+    :reweighed(run) => run.id == id and growth == 0
     else => false
   }
 }
 
 spec fn Change.names(self, id: RunId) -> Bool {
   match self {
-    :born(run) | :extended(run) | :shrunk(run) => id == run.id
+    :born(run) | :extended(run) | :shrunk(run) | :reweighed(run) => id == run.id
     :split(kept, other) => id == kept.id or id == other.id
     :merged(run, gone) => id == run.id or id == gone
     :ended(gone) => id == gone
@@ -223,7 +253,7 @@ spec fn Change.has_right_keeper<K: Key + Ordered + Copy + Owned>(
     :merged(whole, gone) => before.get(whole.id) is some(kept)
       and before.get(gone) is some(other)
       and wins(size_without(kept, removed) - size_without(other, removed), kept.first < other.first)
-    :born(_) | :extended(_) | :shrunk(_) | :ended(_) => true
+    :born(_) | :extended(_) | :shrunk(_) | :ended(_) | :reweighed(_) => true
   }
 }
 

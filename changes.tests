@@ -1,9 +1,15 @@
 test "the larger part of a split keeps the identity, and the earlier part wins a tie" {
   (earlier_size, keeps_earlier) = each((1, false), (2, true), (3, true))
   var runs = RunIndex<Int>.new()
-  whole = runs.start(1, 4, 4)
-  earlier = Run { ..whole, last: earlier_size, size: earlier_size }
-  later = Run { ..whole, first: earlier_size + 1, size: 4 - earlier_size }
+  whole = runs.start(1, 4, 4, 100)
+  earlier = Run { ..whole, last: earlier_size, size: earlier_size, total: each(1, 99) }
+  later = Run {
+    ..whole,
+    first: earlier_size + 1,
+    size: 4 - earlier_size,
+    total: 100 - earlier.total,
+  }
+
   (kept, other) = if keeps_earlier { (earlier, later) } else { (later, earlier) }
   renamed = Run { ..other, id: RunId { number: 2 } }
 
@@ -15,21 +21,24 @@ test "the larger part of a split keeps the identity, and the earlier part wins a
 test "the larger run in a merge keeps its identity, and the earlier run wins a tie" {
   (earlier_size, keeps_earlier) = each((1, false), (2, true), (3, true))
   var runs = RunIndex<Int>.new()
-  later = runs.start(5, 6, 2)
-  earlier = runs.start(4 - earlier_size, 3, earlier_size)
+  later = runs.start(5, 6, 2, 50)
+  earlier = runs.start(4 - earlier_size, 3, earlier_size, each(1, 99))
   (kept, gone) = if keeps_earlier { (earlier.id, later.id) } else { (later.id, earlier.id) }
-  whole = Run { id: kept, first: earlier.first, last: 6, size: earlier_size + 3 }
+  total = earlier.total + 57
+  whole = Run { id: kept, first: earlier.first, last: 6, size: earlier_size + 3, total }
 
-  expect merge(edit runs, earlier, later, 1) == :merged(whole, gone)
+  expect merge(edit runs, earlier, later, 1, 7) == :merged(whole, gone)
   expect runs.count() == 1 and runs.around(each(3..=6)) == whole and runs.get(gone) is none
 }
 
 test "a run keeps one identity from its birth to its end" {
   var runs = RunIndex<Int>.new()
-  one = Run { id: RunId { number: 1 }, first: 7, last: 7, size: 1 }
-  two = Run { ..one, first: 6, size: 2 }
-  expect start(edit runs, 7) == :born(one) and runs.get(one.id) == one
+  one = Run { id: RunId { number: 1 }, first: 7, last: 7, size: 1, total: 5 }
+  two = Run { ..one, first: 6, size: 2, total: 9 }
+  lighter = Run { ..two, total: 8 }
+  expect start(edit runs, 7, 5) == :born(one) and runs.get(one.id) == one
   expect extend(edit runs, two) == :extended(two) and runs.get(one.id) == two
+  expect reweigh(edit runs, lighter) == :reweighed(lighter) and runs.get(one.id) == lighter
   expect shrink(edit runs, one) == :shrunk(one) and runs.get(one.id) == one
   expect end(edit runs, one.id) == :ended(one.id) and runs.count() == 0
 }

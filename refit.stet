@@ -8,15 +8,18 @@ import ./fresh_pass { Row, row_of }
 import ./identity { Edit }
 import ./join_test { JoinTest }
 import ./regroup
-import ./run_index { Run, RunId, RunIndex, has_bug, run_size }
+import ./run_index { Run, RunId, RunIndex, has_bug, plus, run_size }
 import ./site { Fit, Site, entry_fit }
+import ./weights { Weights }
 
 // Updates the runs for an entry that's about to be put among the entries.
 internal fn for_put<K: Key + Ordered + Copy + Owned, V: Owned>(
   edit runs: RunIndex<K>,
   entries: SortedMap<K, V>,
+  weights: Weights<K>?,
   join_test: JoinTest<K, V>,
   entry: Entry<K, V>,
+  weight: Int,
 ) -> List<Change<K>> {
   spec row = row_of(entries, join_test)
   spec edited = Row { ..row, entries: sorted.with_entry(row.entries, entry) }
@@ -48,10 +51,12 @@ internal fn for_put<K: Key + Ordered + Copy + Owned, V: Owned>(
   refit(
     edit runs,
     entries,
+    weights,
     entry.key,
     earlier?.key,
     later?.key,
     fit,
+    weight,
     proof_only(row),
     proof_only(edited),
   )
@@ -61,6 +66,7 @@ internal fn for_put<K: Key + Ordered + Copy + Owned, V: Owned>(
 internal fn for_removal<K: Key + Ordered + Copy + Owned, V: Owned>(
   edit runs: RunIndex<K>,
   entries: SortedMap<K, V>,
+  weights: Weights<K>?,
   join_test: JoinTest<K, V>,
   key: K,
 ) -> List<Change<K>> {
@@ -89,7 +95,18 @@ internal fn for_removal<K: Key + Ordered + Copy + Owned, V: Owned>(
 
   proof if is_ready { fresh_pass.removal_is_an_edit(row, edited, key) }
 
-  refit(edit runs, entries, key, earlier?.key, later?.key, fit, proof_only(row), proof_only(edited))
+  refit(
+    edit runs,
+    entries,
+    weights,
+    key,
+    earlier?.key,
+    later?.key,
+    fit,
+    0,
+    proof_only(row),
+    proof_only(edited),
+  )
 }
 
 // Updates the runs for an edit that's about to be made to the entry at `key`, whose neighbors have
@@ -97,10 +114,12 @@ internal fn for_removal<K: Key + Ordered + Copy + Owned, V: Owned>(
 fn refit<K: Key + Ordered + Copy + Owned, V: Owned>(
   edit runs: RunIndex<K>,
   entries: SortedMap<K, V>,
+  weights: Weights<K>?,
   key: K,
   before: K?,
   after: K?,
   now: Fit,
+  weight: Int,
   row: ProofOnly<Row<K, V>>,
   edited: ProofOnly<Row<K, V>>,
 ) -> List<Change<K>> {
@@ -132,10 +151,12 @@ fn refit<K: Key + Ordered + Copy + Owned, V: Owned>(
     prove was == fit_at(row, key)
   }
 
+  old_weight = if was.has_entry { weight_at(weights, key) } else { 0 }
+
   // This comes first because it doesn't need the sizes of the run's parts, which have to be
   // counted.
   if around is some(run) and was.unites and now.unites {
-    report = regroup.resize(edit runs, run, was, now)
+    report = regroup.resize(edit runs, run, was, now, i128(weight) - old_weight)
     proof if is_ready {
       resizing_keeps_runs(row, edited, key, run, old runs, runs)
       Edit {
@@ -151,13 +172,18 @@ fn refit<K: Key + Ordered + Copy + Owned, V: Owned>(
   }
 
   earlier = if before is some(last) {
-    some(part_up_to(runs, entries, last, key, row))
+    some(part_up_to(runs, entries, weights, last, key, row))
   } else {
     none
   }
 
-  later = if after is some(first) { some(part_from(runs, entries, first, key, row)) } else { none }
-  site = Site { key, fit: was, earlier, later, own_id: around?.id }
+  later = if after is some(first) {
+    some(part_from(runs, entries, weights, first, key, row))
+  } else {
+    none
+  }
+
+  site = Site { key, fit: was, earlier, later, own_id: around?.id, old_weight, weight }
   proof if is_ready {
     site_describes_runs(row, runs, site)
     sides_stay(row, edited, site)
@@ -214,6 +240,7 @@ fn fit_in<K: Ordered>(around: Run<K>?, key: K, has_entry: Bool) -> Fit {
 fn part_up_to<K: Key + Ordered + Copy + Owned, V: Owned>(
   runs: RunIndex<K>,
   entries: SortedMap<K, V>,
+  weights: Weights<K>?,
   last: K,
   key: K,
   row: ProofOnly<Row<K, V>>,
@@ -232,19 +259,20 @@ fn part_up_to<K: Key + Ordered + Copy + Owned, V: Owned>(
 
   run = runs.around(last) else has_bug("every entry is in a run")
   if run.last == last { return run }
-  size = if run.last == key {
-    run_size(run.size - 1)
-  } else {
-    count_entries(entries, run.first, last, row)
+  if run.last == key {
+    total = plus(run.total, -i128(weight_at(weights, key)))
+    return Run { ..run, last, size: run_size(run.size - 1), total }
   }
 
-  Run { ..run, last, size }
+  size = count_entries(entries, run.first, last, row)
+  Run { ..run, last, size, total: weights?.total_between(run.first, last) else size }
 }
 
 // Returns the run of the entry just after `key`, cut short at that entry.
 fn part_from<K: Key + Ordered + Copy + Owned, V: Owned>(
   runs: RunIndex<K>,
   entries: SortedMap<K, V>,
+  weights: Weights<K>?,
   first: K,
   key: K,
   row: ProofOnly<Row<K, V>>,
@@ -262,13 +290,18 @@ fn part_from<K: Key + Ordered + Copy + Owned, V: Owned>(
 
   run = runs.around(first) else has_bug("every entry is in a run")
   if run.first == first { return run }
-  size = if run.first == key {
-    run_size(run.size - 1)
-  } else {
-    count_entries(entries, first, run.last, row)
+  if run.first == key {
+    total = plus(run.total, -i128(weight_at(weights, key)))
+    return Run { ..run, first, size: run_size(run.size - 1), total }
   }
 
-  Run { ..run, first, size }
+  size = count_entries(entries, first, run.last, row)
+  Run { ..run, first, size, total: weights?.total_between(first, run.last) else size }
+}
+
+// Returns the weight of an entry that's in the map.
+fn weight_at<K: Key + Ordered + Copy + Owned>(weights: Weights<K>?, key: K) -> Int {
+  weights?.at(key) else 1
 }
 
 // A SortedMap counts whole blocks of entries at a time, so even a long run is quick to split.

@@ -2,15 +2,16 @@
 // and how it fits now. Insertions, removals and replacements are all handled alike.
 
 import ./changes { Change, is_fair, is_reported }
-import ./run_index { Run, RunId, RunIndex, has_bug, run_size }
+import ./run_index { Run, RunId, RunIndex, has_bug, plus, run_size }
 import ./site { Fit, Site }
 
-// Handles an edit inside a run that leaves it in one piece.
+// Handles an edit inside a run that leaves it in one piece, and adds `gain` to its total.
 internal fn resize<K: Key + Ordered + Copy + Owned>(
   edit runs: RunIndex<K>,
   run: Run<K>,
   was: Fit,
   now: Fit,
+  gain: i128,
 ) -> List<Change<K>> {
   spec is_ready = (old runs).is_valid()
     and (old runs).has(run)
@@ -40,12 +41,14 @@ internal fn resize<K: Key + Ordered + Copy + Owned>(
     every id: RunId { id == run.id or runs.get(id) == (old runs).get(id) }
   }
 
-  if was == now { return [] }
+  if was == now and gain == 0 { return [] }
+  total = plus(run.total, gain)
+  if was == now { return [changes.reweigh(edit runs, Run { ..run, total })] }
   if now.has_entry {
-    return [changes.extend(edit runs, Run { ..run, size: run_size(run.size + 1) })]
+    return [changes.extend(edit runs, Run { ..run, size: run_size(run.size + 1), total })]
   }
 
-  [changes.shrink(edit runs, Run { ..run, size: run_size(run.size - 1) })]
+  [changes.shrink(edit runs, Run { ..run, size: run_size(run.size - 1), total })]
 }
 
 // Handles any edit that `resize` doesn't.
@@ -66,12 +69,23 @@ internal fn regroup<K: Key + Ordered + Copy + Owned>(
     every change in result { site.calls_for(now, (old runs).next_id(), change) }
   }
 
-  if site.fit == now { return [] }
+  if site.fit == now { return stay(edit runs, site) }
   if site.fit.unites { return separate(edit runs, site, now) }
   if now.unites { return unite(edit runs, site, now) }
   if site.fit == :alone and now.has_entry { return [attach(edit runs, site, now)] }
   if now == :alone and site.fit.has_entry { return [detach(edit runs, site)] }
   move(edit runs, site, now)
+}
+
+// Handles an edit that changes none of the key's joins.
+fn stay<K: Key + Ordered + Copy + Owned>(edit runs: RunIndex<K>, site: Site<K>) -> List<Change<K>> {
+  if site.weight == site.old_weight { return [] }
+  match site.fit {
+    :alone => [changes.reweigh(edit runs, site.own_part())]
+    :with_earlier => [changes.reweigh(edit runs, site.earlier_with_key())]
+    :with_later => [changes.reweigh(edit runs, site.later_with_key())]
+    :gap | :closed_gap | :with_both => []
+  }
 }
 
 // Merges an entry that was a run by itself with one neighbor's run.
@@ -93,9 +107,9 @@ fn attach<K: Key + Ordered + Copy + Owned>(
   claim if is_ready { site.calls_for(now, (old runs).next_id(), result) }
 
   if now == :with_earlier {
-    changes.merge(edit runs, site.earlier_part(), site.own_part(), 0)
+    changes.merge(edit runs, site.earlier_part(), site.own_part(), 0, 0)
   } else {
-    changes.merge(edit runs, site.own_part(), site.later_part(), 0)
+    changes.merge(edit runs, site.own_part(), site.later_part(), 0, 0)
   }
 }
 
@@ -165,7 +179,7 @@ fn separate<K: Key + Ordered + Copy + Owned>(
   earlier = if now == :with_earlier { site.earlier_with_key() } else { site.earlier_part() }
   later = if now == :with_later { site.later_with_key() } else { site.later_part() }
   split = changes.split(edit runs, earlier, later)
-  if now == :alone { [split, changes.start(edit runs, site.key)] } else { [split] }
+  if now == :alone { [split, changes.start(edit runs, site.key, site.weight)] } else { [split] }
 }
 
 // Merges the runs on either side of the key.
@@ -207,7 +221,8 @@ fn unite<K: Key + Ordered + Copy + Owned>(
     site.sides_have_room(runs, earlier, later)
   }
 
-  merge = changes.merge(edit runs, earlier, later, Int(is_bridge))
+  bridge_weight = if is_bridge { site.weight } else { 0 }
+  merge = changes.merge(edit runs, earlier, later, Int(is_bridge), bridge_weight)
   report.push(merge)
   report
 }
@@ -261,7 +276,7 @@ fn arrive<K: Key + Ordered + Copy + Owned>(
   }
 
   match now {
-    :alone => [changes.start(edit runs, site.key)]
+    :alone => [changes.start(edit runs, site.key, site.weight)]
     :with_earlier => [changes.extend(edit runs, site.earlier_with_key())]
     :with_later => [changes.extend(edit runs, site.later_with_key())]
     :gap | :closed_gap | :with_both => []

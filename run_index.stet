@@ -11,8 +11,8 @@ pub RunId is Shown {
 }
 
 // A run as it was when it was looked up or reported. It has `size` entries, whose keys go from
-// `first` to `last` inclusive.
-pub data Run<K> { id: RunId, first: K, last: K, size: Size }
+// `first` to `last` inclusive, and whose weights add up to `total`.
+pub data Run<K> { id: RunId, first: K, last: K, size: Size, total: i128 }
 
 internal type RunIndex<K: Key + Ordered + Copy + Owned> {
   pub readonly by_id: Map<RunId, Run<K>> = Map(),
@@ -173,20 +173,20 @@ internal fn RunIndex.longest(self) -> Run<K>? {
 }
 
 // Adds a run with a new identity.
-internal fn RunIndex.start(edit self, first: K, last: K, size: Size) -> Run<K> {
+internal fn RunIndex.start(edit self, first: K, last: K, size: Size, total: i128) -> Run<K> {
   spec is_ready = (old self).is_valid()
     and first <= last
     and every _, other in old @by_id { other.last < first or last < other.first }
   claim if is_ready {
     @is_valid()
-      and result == Run { id: (old self).next_id(), first, last, size }
+      and result == Run { id: (old self).next_id(), first, last, size, total }
       and @next_number == old @next_number + 1
       and every id: RunId {
         @get(id) == if id == result.id { result } else { (old self).get(id) }
       }
   }
 
-  run = Run { id: @next_id(), first, last, size }
+  run = Run { id: @next_id(), first, last, size, total }
   @next_number = @next_number.checked_add(1) else identities_are_used_up()
   @add(run)
   run
@@ -258,6 +258,11 @@ fn RunIndex.listed(self, id: RunId) -> Run<K> {
 // Converts a size that was worked out from those of other runs.
 internal fn run_size(size: Int) -> Size {
   Size.of(size) else has_bug("a run has no more entries than its map")
+}
+
+// A map has at most 2^48 weights of 64 bits, so any sum of them fits with room to spare.
+internal fn plus(total: i128, amount: i128) -> i128 {
+  total.checked_add(amount) else has_bug("a sum of a map's weights fits in 128 bits")
 }
 
 // Every check that only a bug could fail ends here, so that a claim can say when none does.

@@ -1,6 +1,6 @@
 test "a run is found by its identity, and by any key from its first to its last" {
   var index = RunIndex<Int>.new()
-  run = index.start(10, 20, 3)
+  run = index.start(10, 20, 3, 3)
   expect index.get(run.id) == run and index.count() == 1
   expect index.around(each(10, 15, 20)) == run
   expect index.around(each(9, 21)) is none
@@ -8,7 +8,7 @@ test "a run is found by its identity, and by any key from its first to its last"
 
 test "a run that has moved isn't found where it was" {
   var index = RunIndex<Int>.new()
-  moved = Run { ..index.start(10, 20, 3), first: 15, size: 2 }
+  moved = Run { ..index.start(10, 20, 3, 3), first: 15, size: 2, total: 2 }
   index.update(moved)
   expect index.around(10) is none and index.around(15) == moved and index.longest() == moved
 }
@@ -16,9 +16,9 @@ test "a run that has moved isn't found where it was" {
 test "the longest run has the most entries, and is the earliest of those that tie" {
   var index = RunIndex<Int>.new()
   expect index.longest() is none
-  wide = index.start(0, 90, 2)
-  later = index.start(200, 202, 3)
-  earlier = index.start(100, 102, 3)
+  wide = index.start(0, 90, 2, 2)
+  later = index.start(200, 202, 3, 3)
+  earlier = index.start(100, 102, 3, 3)
   for run in [earlier, later, wide] {
     expect index.longest() == run
     index.remove(run.id)
@@ -29,7 +29,7 @@ test "the longest run has the most entries, and is the earliest of those that ti
 
 test "a removed run's identity isn't used again" {
   var index = RunIndex<Int>.new()
-  gone = index.start(1, 1, 1).id
+  gone = index.start(1, 1, 1, 1).id
   index.remove(gone)
-  expect index.start(1, 1, 1).id != gone and index.get(gone) is none
+  expect index.start(1, 1, 1, 1).id != gone and index.get(gone) is none
 }

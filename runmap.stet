@@ -17,6 +17,8 @@ import ./identity { Edit, renames_no_run }
 import ./join_test { JoinTest }
 import ./refit
 import ./run_index { RunIndex }
+import ./scale { Scale }
+import ./weights { Weights }
 
 pub type Entry<K, V> = sorted.Entry<K, V>
 pub type Run<K> = run_index.Run<K>
@@ -29,7 +31,9 @@ pub data Report<K, V> { previous: V?, changes: List<Change<K>> }
 
 pub type RunMap<K: Key + Ordered + Copy + Owned, V: Owned> {
   join_test: JoinTest<K, V>,
+  scale: Scale<K, V>,
   entries: SortedMap<K, V>,
+  weights: Weights<K>?,  // This is none if the map has no weights, so that each entry weighs 1.
   runs: RunIndex<K>,
 }
   claim every pub method {
@@ -45,11 +49,24 @@ pub spec fn RunMap.is_valid(self) -> Bool {
 // Returns an empty map. `joins` says whether two adjacent entries belong to the same run, and is
 // always given the earlier one first. It has to be a named function, or a call of one with `_` for
 // the entries, as in `is_within(_, _, 5m)`.
-pub fn RunMap.new(take joins: fn(Entry<K, V>, Entry<K, V>) -> Bool) -> RunMap<K, V> {
+//
+// `weight_of` is given in the same way, and is called once for each entry that's put. Without it,
+// every entry weighs 1.
+pub fn RunMap.new(
+  take joins: fn(Entry<K, V>, Entry<K, V>) -> Bool,
+  take weight_of: (fn(Entry<K, V>) -> Int)? = none,
+) -> RunMap<K, V> {
   claim result.is_valid() and result.size() == 0
   claim identical(result.join_test.function(), old joins)
 
-  RunMap { join_test: JoinTest.new(joins), entries: SortedMap.new(), runs: RunIndex.new() }
+  weights = if weight_of is none { none } else { some(Weights<K>.new()) }
+  RunMap {
+    join_test: JoinTest.new(joins),
+    scale: Scale.new(weight_of),
+    entries: SortedMap.new(),
+    weights,
+    runs: RunIndex.new(),
+  }
 }
 
 // Returns the number of entries.
@@ -218,8 +235,8 @@ pub fn RunMap.longest_run(self) -> Run<K>? {
   @runs.longest()
 }
 
-// Adds an entry, or replaces the value of the one that has this key. It tests the entry against
-// each of its neighbors.
+// Adds an entry, or replaces the value of the one that has this key. It weighs the entry, and tests
+// it against each of its neighbors.
 pub fn RunMap.put(edit self, take key: K, take value: V) -> Report<K, V> {
   claim JoinTest.passes.calls.size <= 2
   claim before JoinTest<K, V>.passes(_, earlier, later) {
@@ -251,7 +268,9 @@ pub fn RunMap.put(edit self, take key: K, take value: V) -> Report<K, V> {
   }
 
   entry = Entry<K, V> { key, value }
-  changes = refit.for_put(edit @runs, @entries, @join_test, entry)
+  weight = @scale.weigh(entry)
+  changes = refit.for_put(edit @runs, @entries, @weights, @join_test, entry, weight)
+  if edit @weights is some(weights) { weights.put(entry.key, weight) }
   spec edited = fresh_pass.Row {
     entries: sorted.with_entry(@entries.entries(), entry),
     join_test: @join_test,
@@ -300,7 +319,8 @@ pub fn RunMap.remove(edit self, key: K) -> Report<K, V> {
 
   if not @has(key) { return Report { previous: none, changes: [] } }
 
-  changes = refit.for_removal(edit @runs, @entries, @join_test, key)
+  changes = refit.for_removal(edit @runs, @entries, @weights, @join_test, key)
+  if edit @weights is some(weights) { weights.remove(key) }
   spec edited = fresh_pass.Row {
     entries: sorted.without_key(@entries.entries(), key),
     join_test: @join_test,

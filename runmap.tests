@@ -24,6 +24,7 @@ fn described(report: Report<Int, Char>) -> Text {
     :split(kept, other) => "split {summary(kept)} and {summary(other)}"
     :merged(run, gone) => "merged {summary(run)} with {gone}"
     :ended(id) => "ended {id}"
+    :reweighed(run) => "reweighed {summary(run)}"
   })
 
   lines.join(", ")

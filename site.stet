@@ -1,7 +1,7 @@
 // Describes the place where an edit is made: its key, and the runs on either side.
 
 import ./changes { Change }
-import ./run_index { Run, RunId, RunIndex, has_bug, run_size }
+import ./run_index { Run, RunId, RunIndex, has_bug, plus, run_size }
 
 // How a key fits between the nearest entries on either side of it. If it `unites` them, they're in
 // the same run.
@@ -23,7 +23,16 @@ internal table entry_fit(joins_earlier: Bool, joins_later: Bool) -> Fit {
 
 // The runs at a key before it's edited. `earlier` and `later` are the runs of its neighbors, cut
 // short so that they stop at those neighbors. If the key is inside a run, they're its two parts.
-internal data Site<K> { key: K, fit: Fit, earlier: Run<K>?, later: Run<K>?, own_id: RunId? }
+// The key weighs `old_weight` before the edit and `weight` after it, or 0 while it has no entry.
+internal data Site<K> {
+  key: K,
+  fit: Fit,
+  earlier: Run<K>?,
+  later: Run<K>?,
+  own_id: RunId?,
+  old_weight: Int,
+  weight: Int,
+}
 
 internal fn Site.earlier_part<K: Copy>(self) -> Run<K> {
   @earlier else has_bug("only an entry that's there can be joined")
@@ -34,17 +43,18 @@ internal fn Site.later_part<K: Copy>(self) -> Run<K> {
 }
 
 internal fn Site.own_part<K: Copy>(self) -> Run<K> {
-  Run { id: @own_id else has_bug("every entry is in a run"), first: @key, last: @key, size: 1 }
+  id = @own_id else has_bug("every entry is in a run")
+  Run { id, first: @key, last: @key, size: 1, total: @weight }
 }
 
 internal fn Site.earlier_with_key<K: Copy>(self) -> Run<K> {
   part = @earlier_part()
-  Run { ..part, last: @key, size: run_size(part.size + 1) }
+  Run { ..part, last: @key, size: run_size(part.size + 1), total: plus(part.total, @weight) }
 }
 
 internal fn Site.later_with_key<K: Copy>(self) -> Run<K> {
   part = @later_part()
-  Run { ..part, first: @key, size: run_size(part.size + 1) }
+  Run { ..part, first: @key, size: run_size(part.size + 1), total: plus(part.total, @weight) }
 }
 
 // The rest is only for proofs.
@@ -248,6 +258,7 @@ internal spec fn Site.calls_for<K: Ordered>(
     :split(kept, other) =>
       other.id == new_id and comes_apart(@fit, now, was, ids, kept.id, other.id)
     :merged(whole, gone) => comes_apart(now, @fit, ids, was, whole.id, gone)
+    :reweighed(run) => now == @fit and now.has_entry and @own_id == run.id
   }
 }
 

@@ -4,7 +4,7 @@
 // that it may hold, which needn't have a weight. The keys after the last block have no kept total.
 
 import sorted { Entry, Iter, SortedMap }
-import ./run_index { has_bug }
+import ./run_index { has_bug, plus }
 
 // An edit that leaves a block outside these sizes joins it to the next, or cuts it in half. They
 // only affect speed.
@@ -102,9 +102,4 @@ fn sum_of<K: Key + Ordered + Copy + Owned>(weights: Iter<K, Int>) -> i128 {
   var total: i128 = 0
   for entry in weights { total = plus(total, entry.value) }
   total
-}
-
-// A map has at most 2^48 weights of 64 bits, so any sum of them fits with room to spare.
-internal fn plus(total: i128, amount: i128) -> i128 {
-  total.checked_add(amount) else has_bug("a sum of a map's weights fits in 128 bits")
 }

@@ -24,7 +24,7 @@ fn print_changes(chat: Chat, changes: [Change<Place>]) {
   for change in changes {
     Console.print(match change {
       :born(run) => "  new bubble {bubble(chat, run)}"
-      :extended(run) | :shrunk(run) => "  redraw {bubble(chat, run)}"
+      :extended(run) | :shrunk(run) | :reweighed(run) => "  redraw {bubble(chat, run)}"
       :split(kept, other) => "  redraw {bubble(chat, kept)}, and split off {bubble(chat, other)}"
       :merged(run, gone) => "  redraw {bubble(chat, run)}, which takes in {gone}"
       :ended(id) => "  erase {id}"

@@ -278,7 +278,8 @@ internal proof fn Edit.doing_nothing_is_right(self) {
 // Whether each run in the change is as it stands after the edit.
 spec fn Edit.is_current(self, change: Change<K>) -> Bool {
   match change {
-    :born(run) | :extended(run) | :shrunk(run) | :merged(run, _) => @after.has(run)
+    :born(run) | :extended(run) | :shrunk(run) | :merged(run, _) | :reweighed(run) =>
+      @after.has(run)
     :split(kept, other) => @after.has(kept) and (other.id == kept.id or @after.has(other))
     :ended(_) => true
   }

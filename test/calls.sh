@@ -1,6 +1,6 @@
 #!/bin/sh
-# Lists the calls that the user's function gets. A claim can only count those of JoinTest.passes,
-# and a stored function can't keep a count, so this one traces each call.
+# Lists the calls that the user's functions get. A claim can only count those of JoinTest.passes and
+# Scale.weigh, and a stored function can't keep a count, so these trace each call.
 set -eu
 
 mkdir -p tmp
@@ -13,18 +13,30 @@ fn is_alike(a: Entry<Int, Char>, b: Entry<Int, Char>) -> Bool {
   a.value == b.value
 }
 
-fn main() {
-  var map = RunMap<Int, Char>.new(is_alike)
+fn weight_of(entry: Entry<Int, Char>) -> Int {
+  weighed = [entry.key]
+  trace(weighed)
+  Int(entry.value)
+}
+
+fn edit_and_read(take map: RunMap<Int, Char>) {
   for key in [1, 3, 2] { _ = map.put(key, 'a') }
   _ = map.put(2, 'b')
   for key in [2, 2, 3] { _ = map.remove(key) }
   _ = (map.all_runs(), map.longest_run(), map.run_around(1))
 }
+
+fn main() {
+  edit_and_read(RunMap<Int, Char>.new(is_alike))
+  edit_and_read(RunMap<Int, Char>.new(is_alike, weight_of))
+}
 END
 
 output=$(stet run tmp/calls.stet 2>&1)
-calls=$(printf '%s\n' "$output" | grep -o '\[[0-9], [0-9]\]' | tr -d '\n')
-expected='[1, 3][1, 2][2, 3][1, 2][2, 3][1, 3]'
+calls=$(printf '%s\n' "$output" | grep -o '\[[0-9][0-9, ]*\]' | tr -d '\n')
+without_weights='[1, 3][1, 2][2, 3][1, 2][2, 3][1, 3]'
+with_weights='[1][3][1, 3][2][1, 2][2, 3][2][1, 2][2, 3][1, 3]'
+expected=$without_weights$with_weights
 if [ "$calls" != "$expected" ]; then
   printf '%s\n' "The calls should be $expected, but the program printed:" "$output" >&2
   exit 1

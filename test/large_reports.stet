@@ -19,7 +19,7 @@ fn Calendar.run_with(self, day: Int) -> Run<Int>? {
   var first = day, last = day
   while @has(first - 1) { first -= 1 }
   while @has(last + 1) { last += 1 }
-  Run { id, first, last, size: last - first + 1 }
+  Run { id, first, last, size: last - first + 1, total: last - first + 1 }
 }
 
 fn Calendar.new_id(edit self) -> RunId {
@@ -29,7 +29,7 @@ fn Calendar.new_id(edit self) -> RunId {
 
 fn Calendar.mark(edit self, id: RunId, first: Int, last: Int) -> Run<Int> {
   for day in first..=last { @ids[day] = id }
-  Run { id, first, last, size: last - first + 1 }
+  Run { id, first, last, size: last - first + 1, total: last - first + 1 }
 }
 
 fn Calendar.add(edit self, day: Int) -> Change<Int> {

@@ -20,12 +20,13 @@ test "a streak carries on into a new year, and is broken by a missed leap day" {
   expect days.run_around(leap_day) is none
   expect days.run_before(leap_day) == winter and days.run_after(leap_day) == spring
 
-  whole = Run { ..winter, last: spring.last, size: 72 }
+  whole = Run { ..winter, last: spring.last, size: 72, total: 72 }
   expect days.put(leap_day, ()).changes == [:merged(whole, spring.id)]
 
   report = days.remove(date("2028-01-01"))
   december = try days.first_run()
-  expect report.changes == [:split(Run { ..whole, first: date("2028-01-02"), size: 69 }, december)]
+  rest = Run { ..whole, first: date("2028-01-02"), size: 69, total: 69 }
+  expect report.changes == [:split(rest, december)]
   expect days.entries_in(december).map((day, _) => "{day}") == ["2027-12-30", "2027-12-31"]
   expect december.id != winter.id and december.id != spring.id
 }
@@ -58,8 +59,10 @@ test "messages are in order of time, and then of number" {
 
 fn is_close<K>(a: Entry<K, Int>, b: Entry<K, Int>) -> Bool { -1 <= b.value - a.value <= 2 }
 
+fn value_of<K>(entry: Entry<K, Int>) -> Int { entry.value }
+
 fn run_with_keys<K: Copy + Owned>(run: Run<Int>, keys: [K]) -> Run<K> {
-  Run { id: run.id, first: keys[run.first], last: keys[run.last], size: run.size }
+  Run { id: run.id, first: keys[run.first], last: keys[run.last], size: run.size, total: run.total }
 }
 
 fn change_with_keys<K: Copy + Owned>(change: Change<Int>, keys: [K]) -> Change<K> {
@@ -70,6 +73,7 @@ fn change_with_keys<K: Copy + Owned>(change: Change<Int>, keys: [K]) -> Change<K
     :split(kept, other) => :split(run_with_keys(kept, keys), run_with_keys(other, keys))
     :merged(run, gone) => :merged(run_with_keys(run, keys), gone)
     :ended(id) => :ended(id)
+    :reweighed(run) => :reweighed(run_with_keys(run, keys))
   }
 }
 
@@ -81,6 +85,11 @@ fn look_up<K: Key + Ordered + Copy + Owned>(map: RunMap<K, Int>, key: K) -> List
 // to act like one whose keys are their positions, and model.tests checks that kind.
 fn check_against_positions<K: Key + Ordered + Copy + Owned>(keys: [K], seed: u32) {
   var map = RunMap<K, Int>.new(is_close), by_position = RunMap<Int, Int>.new(is_close)
+  if each(false, true) {
+    map = RunMap<K, Int>.new(is_close, value_of)
+    by_position = RunMap<Int, Int>.new(is_close, value_of)
+  }
+
   var rng = random.new(seed)
   for _ in 0..100 {
     at = rng.below(keys.size)

@@ -7,7 +7,7 @@ import runmap { Change, Entry, Run, RunId, RunMap }
 // An entry's value has a bit for each earlier key that it's willing to follow, and another for each
 // later key that may follow it. So a test needn't be symmetric or transitive, and a new value can
 // change either of an entry's joins. Keys that are 32 apart share a bit.
-data Ties { follows: u32, leads: u32 }
+data Ties { follows: u32, leads: u32, weight: Int = 0 }
 
 const key_count = 24
 
@@ -19,6 +19,8 @@ fn joins(a: Entry<Int, Ties>, b: Entry<Int, Ties>) -> Bool {
   ((b.value.follows >> (a.key % 32)) & 1) == 1 and ((a.value.leads >> (b.key % 32)) & 1) == 1
 }
 
+fn weight_of(entry: Entry<Int, Ties>) -> Int { entry.value.weight }
+
 fn fresh_pass(entries: [Entry<Int, Ties>]) -> List<List<Int>> {
   var groups = List<List<Int>>()
   for at, entry in entries {
@@ -29,10 +31,10 @@ fn fresh_pass(entries: [Entry<Int, Ties>]) -> List<List<Int>> {
   groups
 }
 
-data Group { id: RunId, keys: List<Int> }
+data Group { id: RunId, keys: List<Int>, total: i128 }
 
 fn Group.run(self) -> Run<Int> {
-  Run { id: @id, first: @keys[0], last: @keys[@keys.size - 1], size: @keys.size }
+  Run { id: @id, first: @keys[0], last: @keys[@keys.size - 1], size: @keys.size, total: @total }
 }
 
 fn shared_count(a: Group, b: Group) -> Int {
@@ -47,10 +49,36 @@ fn largest_part(group: Group, candidates: [Group], size: fn(Group) -> Int) -> Gr
 }
 
 type Trial {
-  map: RunMap<Int, Ties> = RunMap<Int, Ties>.new(joins),
+  has_weights: Bool,
+  map: RunMap<Int, Ties>,
   entries: List<Entry<Int, Ties>> = [],
   groups: List<Group> = [],
   used_ids: Set<RunId> = Set(),
+}
+
+fn Trial.new(has_weights: Bool) -> Trial {
+  map = if has_weights {
+    RunMap<Int, Ties>.new(joins, weight_of)
+  } else {
+    RunMap<Int, Ties>.new(joins)
+  }
+
+  Trial { has_weights, map }
+}
+
+fn Trial.total(self, first: Int, last: Int) -> i128 {
+  var total: i128 = 0
+  for entry in @entries {
+    if first <= entry.key <= last {
+      total += if @has_weights { entry.value.weight } else { 1 }
+    }
+  }
+
+  total
+}
+
+fn Trial.group(self, id: RunId, keys: [Int]) -> Group {
+  Group { id, keys, total: @total(keys[0], keys[keys.size - 1]) }
 }
 
 fn Trial.play(edit self, step: Step) {
@@ -74,11 +102,22 @@ fn Trial.set(edit self, key: Int, ties: Ties?) {
   runs = @map.all_runs()
   keys = fresh_pass(@entries)
   expect runs.size == keys.size
-  groups = List.filled_by(runs.size, at => Group { id: runs[at].id, keys: keys[at] })
+  groups = List.filled_by(runs.size, at => @group(runs[at].id, keys[at]))
   expect runs == groups.map(group => group.run())
 
   check_identities(@groups, groups, key, @used_ids)
   check_report(@groups, groups, report.changes)
+
+  // A run is reweighed exactly when the edit changes a total and nothing else.
+  reweighed = if keys == @groups.map(group => group.keys) {
+    groups.filter(group => not @groups.has(group))
+  } else {
+    []
+  }
+
+  expect report.changes.filter(change => change is :reweighed(_))
+    == reweighed.map(group => Change<Int>.reweighed(group.run()))
+
   @used_ids.extend(runs.map(run => run.id))
   @groups = groups
 }
@@ -153,6 +192,10 @@ fn check_report(before: [Group], after: [Group], changes: [Change<Int>]) {
         expect was[id].keys.size == 1
         ([], [id])
       }
+      :reweighed(run) => {
+        expect was[run.id].keys == now[run.id].keys and changes.size == 1
+        ([run], [])
+      }
     }
 
     for run in changed { expect mirror.put(run.id, run) != run }
@@ -183,7 +226,7 @@ fn Trial.check_queries(self, low_key: Int = -1, high_key: Int = key_count) {
 }
 
 test "any edits agree with the model" (steps: List<Step>) {
-  var trial = Trial {}
+  var trial = Trial.new(each(false, true))
   for step in steps {
     trial.play(step)
     trial.check_queries()
@@ -192,10 +235,15 @@ test "any edits agree with the model" (steps: List<Step>) {
 
 // Generated steps make few long runs, so these ties have seven bits in eight set.
 test "many edits of a crowded map agree with the model" (seed: u32) {
-  var rng = random.new(seed), trial = Trial {}
+  var rng = random.new(seed), trial = Trial.new(each(false, true))
   for _ in 0..150 {
     key = rng.below(key_count)
-    ties = Ties { follows: dense_bits(edit rng), leads: dense_bits(edit rng) }
+    ties = Ties {
+      follows: dense_bits(edit rng),
+      leads: dense_bits(edit rng),
+      weight: rng.below(5) - 2,
+    }
+
     trial.play(if rng.below(3) == 0 { :remove(key) } else { :put(key, ties) })
   }
 
@@ -215,18 +263,21 @@ test "every small edit agrees with the model" {
     for leads in [0, all] { values.push(Ties { follows, leads }) }
   }
 
-  var trial = Trial {}
+  var trial = Trial.new(each(false, true))
   earlier_size = each(0..=3)
   later_size = each(0..=3)
   for key in 3 - earlier_size..3 {
     // The bit for key 4 says whether the two sides join when nothing is between them.
     leads = if key == 2 { each(all, all - (1 << 4)) } else { all }
-    trial.play(:put(key, Ties { follows: all, leads }))
+    trial.play(:put(key, Ties { follows: all, leads, weight: 1 << key }))
   }
 
-  for key in 4..4 + later_size { trial.play(:put(key, Ties { follows: all, leads: all })) }
-  for _ in 0..2 {
-    trial.play(if values[each(0..5)] is some(ties) { :put(3, ties) } else { :remove(3) })
+  for key in 4..4 + later_size {
+    trial.play(:put(key, Ties { follows: all, leads: all, weight: 1 << key }))
+  }
+
+  for weight in [1000, each(1000, -3000)] {
+    trial.set(3, values[each(0..5)].map(ties => Ties { ..ties, weight }))
   }
 
   trial.check_queries()
@@ -235,15 +286,19 @@ test "every small edit agrees with the model" {
 // A SortedMap keeps its entries in blocks of up to 512, so this many need at least four.
 const long_size = 1601
 
-const joins_both = Ties { follows: 0xffff_ffff, leads: 0xffff_ffff }
+const joins_both = Ties { follows: 0xffff_ffff, leads: 0xffff_ffff, weight: Int.max_value() }
 
 // Starts with the keys in one run. The order in which they're put decides where the blocks end.
 fn Trial.of_one_run(keys: [Int]) -> Trial {
-  var map = RunMap<Int, Ties>.new(joins)
-  for key in keys { _ = map.put(key, joins_both) }
+  var trial = Trial.new(each(false, true))
+  trial.entries =
+    keys.map(key => Entry { key, value: Ties { ..joins_both, weight: Int.max_value() - key } })
+  for entry in trial.entries { _ = trial.map.put(entry.key, entry.value) }
+  trial.entries.sort_by(entry => entry.key)
   id = RunId { number: 1 }
-  entries = keys.sorted().map(key => Entry { key, value: joins_both })
-  Trial { map, entries, groups: [Group { id, keys: keys.sorted() }], used_ids: Set.of([id]) }
+  trial.groups = [trial.group(id, keys.sorted())]
+  trial.used_ids.add(id)
+  trial
 }
 
 test "a run of several blocks splits and merges at their edges, and around a tie" {
@@ -270,7 +325,12 @@ test "many edits of runs that span blocks agree with the model" (seed: u32) {
   // Editing only a few keys, of which half are in the map, keeps the runs long and has them merge.
   for _ in 0..20 {
     key = keys[long_size - 2 + rng.below(4)]
-    ties = Ties { follows: u32(rng.below(1 << 32)), leads: u32(rng.below(1 << 32)) }
+    ties = Ties {
+      follows: u32(rng.below(1 << 32)),
+      leads: u32(rng.below(1 << 32)),
+      weight: rng.below(3) - 1,
+    }
+
     trial.set(key, if rng.below(4) == 0 { none } else { ties })
     trial.check_queries(key - 1, key + 1)
   }
