@@ -134,6 +134,13 @@ pub fn RunMap.entries_in(self, run: Run<K>) -> sorted.Iter<K, V> {
   @entries.iter().at_least(run.first).at_most(run.last)
 }
 
+// Returns the sum of the weights of the entries from one key to another, including both. Neither
+// has to be in the map. It's 0 if `first` is after `last`.
+pub fn RunMap.total_between(self, first: K, last: K) -> i128 {
+  if @weights is some(weights) { return weights.total_between(first, last) }
+  @entries.iter().at_least(first).at_most(last).count()
+}
+
 // Returns the run with this identity, or none if it has ended or been merged into another.
 pub fn RunMap.run(self, id: RunId) -> Run<K>? {
   claim result == @runs.by_id.get(id)

@@ -23,7 +23,7 @@ fn edit_and_read(take map: RunMap<Int, Char>) {
   for key in [1, 3, 2] { _ = map.put(key, 'a') }
   _ = map.put(2, 'b')
   for key in [2, 2, 3] { _ = map.remove(key) }
-  _ = (map.all_runs(), map.longest_run(), map.run_around(1))
+  _ = (map.all_runs(), map.longest_run(), map.run_around(1), map.total_between(0, 9))
 }
 
 fn main() {

@@ -105,6 +105,8 @@ fn check_against_positions<K: Key + Ordered + Copy + Owned>(keys: [K], seed: u32
     expect map.all_runs() == by_position.all_runs().map(run => run_with_keys(run, keys))
     expect look_up(map, keys[at])
       == look_up(by_position, at).map(found => found.map(run => run_with_keys(run, keys)))
+    other = rng.below(keys.size)
+    expect map.total_between(keys[at], keys[other]) == by_position.total_between(at, other)
   }
 }
 

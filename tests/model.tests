@@ -222,6 +222,10 @@ fn Trial.check_queries(self, low_key: Int = -1, high_key: Int = key_count) {
     expect @map.run_before(key) == runs.last_where(run => run.last < key)
     expect @map.run_after(key) == runs.first_where(run => run.first > key)
     expect @map.get(key) == @entries.first_where(entry => entry.key == key)?.value
+    for other in [low_key, key, high_key, 7 * key % key_count] {
+      expect @map.total_between(key, other) == @total(key, other)
+      expect @map.total_between(other, key) == @total(other, key)
+    }
   }
 }
 
