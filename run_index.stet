@@ -1,5 +1,5 @@
-// Keeps a set of runs, and finds them by identity, by key and by size. It knows nothing of the
-// entries in them.
+// Keeps a set of runs, and finds them by identity, by key, by size and by total. It knows nothing
+// of the entries in them.
 
 import sorted { SortedMap }
 
@@ -18,6 +18,9 @@ internal type RunIndex<K: Key + Ordered + Copy + Owned> {
   pub readonly by_id: Map<RunId, Run<K>> = Map(),
   by_first: SortedMap<K, RunId> = SortedMap.new(),
   by_rank: SortedMap<(Int, K), RunId> = SortedMap.new(),
+
+  // This is none if every run's total is its size, since `by_rank` then has the same order.
+  by_weight: SortedMap<(i128, K), RunId>?,
   pub readonly next_number: Int = 1,
 }
 
@@ -30,10 +33,10 @@ internal spec fn RunIndex.is_valid(self) -> Bool {
     and @by_first.size == @by_id.size
 }
 
-internal fn RunIndex.new() -> RunIndex<K> {
+internal fn RunIndex.new(has_weights: Bool = false) -> RunIndex<K> {
   claim result.is_valid() and result.by_id.is_empty()
 
-  RunIndex {}
+  RunIndex { by_weight: if has_weights { SortedMap<(i128, K), RunId>.new() } else { none } }
 }
 
 internal fn RunIndex.count(self) -> Size { @by_id.size }
@@ -172,6 +175,29 @@ internal fn RunIndex.longest(self) -> Run<K>? {
   @listed((try @by_rank.first()).value)
 }
 
+// Returns up to `count` runs, with the greatest totals first, and the earlier first in a tie.
+internal fn RunIndex.heaviest(self, count: Int) -> List<Run<K>> {
+  if @by_weight is some(by_weight) {
+    @first_in(by_weight, count)
+  } else {
+    @first_in(@by_rank, count)
+  }
+}
+
+fn RunIndex.first_in<K: Key + Ordered + Copy + Owned, R: Key + Ordered + Copy + Owned>(
+  self,
+  order: SortedMap<R, RunId>,
+  count: Int,
+) -> List<Run<K>> {
+  var runs = List<Run<K>>()
+  for entry in order.iter() {
+    if runs.size >= count { break }
+    runs.push(@listed(entry.value))
+  }
+
+  runs
+}
+
 // Adds a run with a new identity.
 internal fn RunIndex.start(edit self, first: K, last: K, size: Size, total: i128) -> Run<K> {
   spec is_ready = (old self).is_valid()
@@ -225,6 +251,7 @@ internal fn RunIndex.remove(edit self, gone: RunId) {
   run = @by_id.swap_remove(gone) else has_bug("only a run that's in the index is removed")
   _ = @by_first.remove(run.first)
   _ = @by_rank.remove(rank(run))
+  if edit @by_weight is some(by_weight) { _ = by_weight.remove(weight_rank(run)) }
   proof if is_ready {
     prove lists_by_first(@by_first, @by_id) by { unfold lists_by_first(@by_first, @by_id) }
     prove lists_by_rank(@by_rank, @by_id) by { unfold lists_by_rank(@by_rank, @by_id) }
@@ -246,6 +273,7 @@ fn RunIndex.add(edit self, run: Run<K>) {
   @by_id[run.id] = run
   _ = @by_first.put(run.first, run.id)
   _ = @by_rank.put(rank(run), run.id)
+  if edit @by_weight is some(by_weight) { _ = by_weight.put(weight_rank(run), run.id) }
 }
 
 internal fn RunIndex.next_id(self) -> RunId { RunId { number: @next_number } }
@@ -270,6 +298,10 @@ internal fn has_bug(assumption: Str) -> never { panic("runmap assumed that {assu
 
 // Sorts longer runs first, and earlier ones first among those of a size.
 fn rank<K: Copy>(run: Run<K>) -> (Int, K) { (-run.size, run.first) }
+
+// Sorts heavier runs first, and earlier ones first among those of a total. Unlike `-total`, this
+// can't overflow.
+fn weight_rank<K: Copy>(run: Run<K>) -> (i128, K) { (-1 - run.total, run.first) }
 
 internal spec fn Run.covers<K: Ordered>(self, key: K) -> Bool { @first <= key <= @last }
 

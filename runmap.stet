@@ -59,13 +59,13 @@ pub fn RunMap.new(
   claim result.is_valid() and result.size() == 0
   claim identical(result.join_test.function(), old joins)
 
-  weights = if weight_of is none { none } else { some(Weights<K>.new()) }
+  has_weights = weight_of is not none
   RunMap {
     join_test: JoinTest.new(joins),
     scale: Scale.new(weight_of),
     entries: SortedMap.new(),
-    weights,
-    runs: RunIndex.new(),
+    weights: if has_weights { Weights<K>.new() } else { none },
+    runs: RunIndex.new(has_weights),
   }
 }
 
@@ -241,6 +241,13 @@ pub fn RunMap.longest_run(self) -> Run<K>? {
 
   @runs.longest()
 }
+
+// Returns the run with the greatest total, and the earliest of them if several tie.
+pub fn RunMap.heaviest_run(self) -> Run<K>? { @heaviest_runs(1).first() }
+
+// Returns the `count` runs with the greatest totals, or all the runs if there are fewer. The
+// heaviest comes first, and the earlier run wins a tie.
+pub fn RunMap.heaviest_runs(self, count: Int) -> List<Run<K>> { @runs.heaviest(count) }
 
 // Adds an entry, or replaces the value of the one that has this key. It weighs the entry, and tests
 // it against each of its neighbors.

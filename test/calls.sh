@@ -24,6 +24,7 @@ fn edit_and_read(take map: RunMap<Int, Char>) {
   _ = map.put(2, 'b')
   for key in [2, 2, 3] { _ = map.remove(key) }
   _ = (map.all_runs(), map.longest_run(), map.run_around(1), map.total_between(0, 9))
+  _ = (map.heaviest_run(), map.heaviest_runs(9))
 }
 
 fn main() {

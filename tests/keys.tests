@@ -78,7 +78,13 @@ fn change_with_keys<K: Copy + Owned>(change: Change<Int>, keys: [K]) -> Change<K
 }
 
 fn look_up<K: Key + Ordered + Copy + Owned>(map: RunMap<K, Int>, key: K) -> List<Run<K>?> {
-  [map.run_before(key), map.run_around(key), map.run_after(key), map.longest_run()]
+  [
+    map.run_before(key),
+    map.run_around(key),
+    map.run_after(key),
+    map.longest_run(),
+    map.heaviest_run(),
+  ]
 }
 
 // Only the order of keys should matter. So a map with these keys, which are in ascending order, has

@@ -212,6 +212,14 @@ fn Trial.check_queries(self, low_key: Int = -1, high_key: Int = key_count) {
   expect @map.run_count() == runs.size
   expect @map.first_run() == runs.first() and @map.last_run() == runs.last()
   expect @map.longest_run() == runs.first_where(run => runs.all(other => other.size <= run.size))
+
+  // The sort is stable, so the earlier run wins a tie.
+  ranking = runs.sorted_by(run => -run.total)
+  expect @map.heaviest_run() == ranking.first()
+  for count in 0..=runs.size + 1 {
+    expect @map.heaviest_runs(count) == ranking.first_items(count)
+  }
+
   for id in @used_ids { expect @map.run(id) == runs.first_where(run => run.id == id) }
   for group in @groups {
     expect @map.entries_in(group.run()).map((key, _) => key) == group.keys
