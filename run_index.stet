@@ -305,6 +305,9 @@ fn weight_rank<K: Copy>(run: Run<K>) -> (i128, K) { (-1 - run.total, run.first) 
 
 internal spec fn Run.covers<K: Ordered>(self, key: K) -> Bool { @first <= key <= @last }
 
+// Whether this is small enough to be a total, so that a few of them can be added up.
+internal spec fn is_total(amount: Int) -> Bool { -(1 << 112) <= amount <= 1 << 112 }
+
 // Whether a map could have a run of this size.
 internal spec fn Run.has_real_size(self) -> Bool { 1 <= @size <= Size.max_items() }
 

@@ -3,8 +3,11 @@
 // The keys are divided into blocks, whose totals are kept. A block is listed under the greatest key
 // that it may hold, which needn't have a weight. The keys after the last block have no kept total.
 
-import sorted { Entry, Iter, SortedMap }
-import ./run_index { has_bug, plus }
+part proofs/weights
+
+import sorted { Entry, Iter, SortedMap, count_below, count_up_to }
+import ./ledger { Ledger, weight_of_all }
+import ./run_index { has_bug, is_total, plus }
 
 // An edit that leaves a block outside these sizes joins it to the next, or cuts it in half. They
 // only affect speed.
@@ -16,36 +19,109 @@ internal type Weights<K: Key + Ordered + Copy + Owned> {
   blocks: SortedMap<K, i128> = SortedMap.new(),
 }
 
-internal fn Weights.new() -> Weights<K> { Weights {} }
+internal spec fn Weights.ledger(self) -> Ledger<K> { Ledger { entries: @by_key.entries() } }
+
+// Whether each block has the right total.
+internal spec fn Weights.is_valid(self) -> Bool {
+  opaque
+  @by_key.is_valid() and @blocks.is_valid() and has_right_totals(@blocks.entries(), @ledger())
+}
+
+internal fn Weights.new() -> Weights<K> {
+  claim result.is_valid() and result.ledger().entries.is_empty()
+
+  Weights {}
+}
 
 // Returns 0 for a key that has no weight.
-internal fn Weights.at(self, key: K) -> Int { @by_key.get(key) else 0 }
+internal fn Weights.at(self, key: K) -> Int {
+  claim if @is_valid() { result == @ledger().between(key, key) }
+
+  proof if @is_valid() { @ledger().holds_the_weight(key) }
+  @by_key.get(key) else 0
+}
 
 // Returns the sum of the weights from one key to another, including both.
 internal fn Weights.total_between(self, first: K, last: K) -> i128 {
-  weights = @by_key.iter().at_least(first).at_most(last)
+  claim if @is_valid() { has_bug never called }
+  claim if @is_valid() {
+    result == if first <= last { @ledger().between(first, last) } else { 0 }
+  }
+
+  spec listed = @blocks.entries()
+  spec stop = count_up_to(listed, last)
+  proof if @is_valid() {
+    @parts_are_valid()
+    @ledger().sums_are_small()
+    ledger.key_divides(listed, first)
+    ledger.key_divides(listed, last)
+    ledger.range_is_a_slice(listed, count_below(listed, first), last)
+  }
+
   var blocks = @blocks.iter().at_least(first).at_most(last)
 
   // The first of these blocks may begin before the range, so its total is of no use.
-  start = blocks.next() else return sum_of(weights)
-  var total = sum_of(weights.at_most(start.key)), end = start
+  start = blocks.next() else return @sum_from(first, last)
+  var total = @sum_from(first, start.key), end = start
   for block in copy blocks {
+    invariant if @is_valid() {
+      _rest.entries().size < stop
+        and identical(_rest.entries(), listed[stop - _rest.entries().size..stop])
+        and end.key == listed[stop - _rest.entries().size - 1].key
+        and total == @ledger().between(first, end.key)
+    }
+
     total = plus(total, block.value)
     end = block
   }
 
-  plus(total, sum_of(weights.greater_than(end.key)))
+  plus(total, @sum_after(end.key, last))
 }
 
 internal fn Weights.put(edit self, key: K, weight: Int) {
+  claim if (old self).is_valid() { has_bug never called }
+  claim if (old self).is_valid() {
+    @is_valid()
+      and identical(@ledger().entries, sorted.with_entry((old self).ledger().entries, Entry {
+        key,
+        value: weight,
+      }))
+  }
+
+  proof if @is_valid() {
+    @parts_are_valid()
+    @ledger().holds_the_weight(key)
+  }
+
   previous = @by_key.put(key, weight) else 0
   add_to_block(edit @blocks, key, i128(weight) - previous)
+  proof if (old self).is_valid() {
+    @ledger().put_is_an_edit((old self).ledger(), key, weight)
+    @edit_keeps_totals(old self, key, weight)
+  }
+
   @halve_if_large(key)
 }
 
 internal fn Weights.remove(edit self, key: K) {
-  previous = @by_key.remove(key) else return
+  claim if (old self).is_valid() { has_bug never called }
+  claim if (old self).is_valid() {
+    @is_valid()
+      and identical(@ledger().entries, sorted.without_key((old self).ledger().entries, key))
+  }
+
+  proof if @is_valid() {
+    @parts_are_valid()
+    @ledger().holds_the_weight(key)
+  }
+
+  previous = @by_key.remove(key) else 0
   add_to_block(edit @blocks, key, -i128(previous))
+  proof if (old self).is_valid() {
+    @ledger().removal_is_an_edit((old self).ledger(), key)
+    @edit_keeps_totals(old self, key, 0)
+  }
+
   if @block_around(key).count() < min_block_size {
     @join_to_next(key)
     @halve_if_large(key)
@@ -55,16 +131,17 @@ internal fn Weights.remove(edit self, key: K) {
 // Returns the weights of the block that this key falls in, or else those after the last block.
 fn Weights.block_around(self, key: K) -> Iter<K, Int> {
   from self
+  claim if @by_key.is_valid() { result.is_valid() }
 
-  var weights = @by_key.iter()
-  if @blocks.iter().less_than(key).descending().next() is some(earlier) {
-    weights = weights.greater_than(earlier.key)
-  }
-
-  if block_end(@blocks, key) is some(end) { weights.at_most(end) } else { weights }
+  weights = @weights_after(block_before(@blocks, key)?.key)
+  if block_at(@blocks, key) is some(block) { weights.at_most(block.key) } else { weights }
 }
 
 fn Weights.halve_if_large(edit self, key: K) {
+  claim if (old self).is_valid() { has_bug never called }
+  claim if (old self).is_valid() { @is_valid() }
+  claim identical(@by_key, old @by_key)
+
   var block = @block_around(key)
   size = block.count()
   if size <= max_block_size { return }
@@ -73,20 +150,65 @@ fn Weights.halve_if_large(edit self, key: K) {
 }
 
 fn Weights.end_block_at(edit self, key: K) {
-  total = sum_of(@block_around(key).at_most(key))
+  claim if (old self).is_valid() { has_bug never called }
+  claim if (old self).is_valid() { @is_valid() }
+  claim identical(@by_key, old @by_key)
+
+  proof if @is_valid() {
+    @parts_are_valid()
+    @ledger().sums_are_small()
+    ledger.key_divides(@blocks.entries(), key)
+  }
+
+  total = @sum_after(block_before(@blocks, key)?.key, key)
   add_to_block(edit @blocks, key, -total)
+  spec lightened = @blocks.entries()
   _ = @blocks.put(key, total)
+  proof if (old self).is_valid() {
+    cutting_keeps_totals(@ledger(), (old @blocks).entries(), lightened, Entry { key, value: total })
+  }
 }
 
 fn Weights.join_to_next(edit self, key: K) {
-  end = block_end(@blocks, key) else return
-  total = @blocks.remove(end) else has_bug("a block that was just found is there")
-  add_to_block(edit @blocks, key, total)
+  claim if (old self).is_valid() { has_bug never called }
+  claim if (old self).is_valid() { @is_valid() }
+  claim identical(@by_key, old @by_key)
+
+  proof if @is_valid() { @parts_are_valid() }
+  block = copy (block_at(@blocks, key) else return)
+  _ = @blocks.remove(block.key)
+  spec at = count_below((old @blocks).entries(), key)
+  spec others = @blocks.entries()
+  proof if (old self).is_valid() { removal_leaves_others((old @blocks).entries(), at) }
+  add_to_block(edit @blocks, block.key, block.value)
+  proof if (old self).is_valid() {
+    joining_keeps_totals(@ledger(), (old @blocks).entries(), others, @blocks.entries(), at)
+  }
 }
 
-// Returns the key under which the block around `key` is listed.
-fn block_end<K: Key + Ordered + Copy + Owned>(blocks: SortedMap<K, i128>, key: K) -> K? {
-  blocks.iter().at_least(key).next()?.key
+// Returns the block that this key falls in, unless it's after the last one.
+fn block_at<K: Key + Ordered + Copy + Owned>(
+  blocks: SortedMap<K, i128>,
+  key: K,
+) -> read Entry<K, i128>? {
+  from blocks
+  claim if blocks.is_valid() {
+    identical(result, blocks.entries().get(count_below(blocks.entries(), key)))
+  }
+
+  blocks.iter().at_least(key).next()
+}
+
+fn block_before<K: Key + Ordered + Copy + Owned>(
+  blocks: SortedMap<K, i128>,
+  key: K,
+) -> read Entry<K, i128>? {
+  from blocks
+  claim if blocks.is_valid() {
+    identical(result, blocks.entries().get(count_below(blocks.entries(), key) - 1))
+  }
+
+  blocks.iter().less_than(key).descending().next()
 }
 
 fn add_to_block<K: Key + Ordered + Copy + Owned>(
@@ -94,12 +216,86 @@ fn add_to_block<K: Key + Ordered + Copy + Owned>(
   key: K,
   amount: i128,
 ) {
-  block = blocks.iter().at_least(key).next() else return
+  spec listed = (old blocks).entries()
+  claim if (old blocks).is_valid() and are_small(listed) and is_total(amount) {
+    has_bug never called
+  }
+
+  claim if (old blocks).is_valid() {
+    blocks.is_valid() and is_added(listed, blocks.entries(), count_below(listed, key), amount)
+  }
+
+  block = block_at(blocks, key) else return
+  proof if blocks.is_valid() {
+    blocks.is_ascending_when_valid()
+    ledger.key_divides(listed, block.key)
+  }
+
   _ = blocks.put(block.key, plus(block.value, amount))
 }
 
+fn Weights.weights_after(self, key: K?) -> Iter<K, Int> {
+  from self
+  spec all = @by_key.entries()
+  claim if @by_key.is_valid() {
+    result.is_valid()
+      and not result.is_reversed()
+      and identical(
+        result.entries(),
+        all[if key is some(after) { count_up_to(all, after) } else { 0 }..],
+      )
+  }
+
+  if key is some(after) { @by_key.iter().greater_than(after) } else { @by_key.iter() }
+}
+
+// These two visit each weight, so they're only used within a block.
+fn Weights.sum_from(self, first: K, last: K) -> i128 {
+  claim if @is_valid() { has_bug never called }
+  claim if @is_valid() {
+    result == if first <= last { @ledger().between(first, last) } else { 0 }
+  }
+
+  proof if @is_valid() {
+    @parts_are_valid()
+    @ledger().adds_up_from(first, last)
+  }
+
+  sum_of(@by_key.iter().at_least(first).at_most(last))
+}
+
+fn Weights.sum_after(self, key: K?, last: K) -> i128 {
+  claim if @is_valid() { has_bug never called }
+  claim if @is_valid() and key is none { result == @ledger().up_to(last) }
+  claim if @is_valid() and key is some(after) and after <= last {
+    result == @ledger().up_to(last) - @ledger().up_to(after)
+  }
+
+  proof if @is_valid() {
+    @parts_are_valid()
+    @ledger().adds_up_after(key, last)
+  }
+
+  sum_of(@weights_after(key).at_most(last))
+}
+
 fn sum_of<K: Key + Ordered + Copy + Owned>(weights: Iter<K, Int>) -> i128 {
+  spec is_ready =
+    weights.is_valid() and not weights.is_reversed() and weights.entries().size <= Size.max_items()
+  claim if is_ready { has_bug never called }
+  claim if is_ready { result == weight_of_all(weights.entries()) }
+
   var total: i128 = 0
-  for entry in weights { total = plus(total, entry.value) }
+  for entry in weights {
+    invariant if is_ready {
+      total + weight_of_all(_rest.entries()) == weight_of_all(weights.entries())
+        and -(weights.entries().size - _rest.entries().size) * (1 << 63)
+          <= total
+          <= (weights.entries().size - _rest.entries().size) * (1 << 63)
+    }
+
+    total = plus(total, entry.value)
+  }
+
   total
 }

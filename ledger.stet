@@ -1,0 +1,37 @@
+// Says what the weights of a range of keys add up to. It's only for proofs, and isn't compiled.
+
+part proofs/ledger
+
+import sorted { Entry, count_below, count_up_to, is_ascending }
+import ./fresh_pass
+
+// Each key with its weight, in order of key.
+internal spec data Ledger<K: Key + Ordered + Copy + Owned> { entries: List<Entry<K, Int>> }
+
+internal spec fn Ledger.is_valid(self) -> Bool {
+  is_ascending(@entries) and @entries.size <= Size.max_items()
+}
+
+internal spec fn Ledger.below(self, key: K) -> Int {
+  opaque
+  @entries.sum(entry => if entry.key < key { entry.value } else { 0 })
+}
+
+internal spec fn Ledger.up_to(self, key: K) -> Int {
+  opaque
+  @entries.sum(entry => if entry.key <= key { entry.value } else { 0 })
+}
+
+// The total from one key to another that isn't before it.
+internal spec fn Ledger.between(self, first: K, last: K) -> Int { @up_to(last) - @below(first) }
+
+// Whether this is `was` with the key's weight set, which a removal sets to 0.
+internal spec fn Ledger.is_edit_of(self, was: Ledger<K>, key: K, weight: Int) -> Bool {
+  gain = weight - was.between(key, key)
+  (every other: K { @up_to(other) == was.up_to(other) + if key <= other { gain } else { 0 } })
+    and every other: K { @below(other) == was.below(other) + if key < other { gain } else { 0 } }
+}
+
+internal spec fn weight_of_all<K: Key + Ordered + Copy + Owned>(entries: [Entry<K, Int>]) -> Int {
+  entries.sum(entry => entry.value)
+}

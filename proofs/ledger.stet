@@ -1,0 +1,117 @@
+// Lemmas about sums of weights.
+
+part of ledger
+
+internal proof fn key_divides<K: Key + Ordered + Copy + Owned, V: Owned>(
+  entries: [Entry<K, V>],
+  key: K,
+) {
+  require is_ascending(entries)
+  claim count_below(entries, key) <= count_up_to(entries, key) <= count_below(entries, key) + 1
+  claim every at, entry in entries {
+    (at < count_below(entries, key)) == (entry.key < key)
+      and (at < count_up_to(entries, key)) == (entry.key <= key)
+  }
+
+  fresh_pass.count_below_is_a_prefix(entries, key)
+}
+
+// Narrowing an iterator at both ends leaves a slice of its entries.
+internal proof fn range_is_a_slice<K: Key + Ordered + Copy + Owned, V: Owned>(
+  entries: [Entry<K, V>],
+  start: Int,
+  last: K,
+) {
+  require is_ascending(entries), 0 <= start <= entries.size
+  claim identical(
+    sorted.entries_up_to(entries[start..], last),
+    entries[start..max(start, count_up_to(entries, last))],
+  )
+
+  key_divides(entries, last)
+  key_divides(entries[start..], last)
+}
+
+internal proof fn Ledger.goes_by_position(self, key: K) {
+  require is_ascending(@entries)
+  claim @below(key) == weight_of_all(@entries[..count_below(@entries, key)])
+  claim @up_to(key) == weight_of_all(@entries[..count_up_to(@entries, key)])
+
+  key_divides(@entries, key)
+}
+
+internal proof fn Ledger.holds_the_weight(self, key: K) {
+  require is_ascending(@entries)
+  claim @between(key, key) == (sorted.lookup(@entries, key) else 0)
+
+  @goes_by_position(key)
+}
+
+internal proof fn weights_are_small<K: Key + Ordered + Copy + Owned>(entries: [Entry<K, Int>]) {
+  require entries.size <= Size.max_items()
+  claim -(1 << 111) <= weight_of_all(entries) <= 1 << 111
+
+  sum_bounds(entries, entry => entry.value, -(1 << 63), 1 << 63)
+}
+
+internal proof fn Ledger.sums_are_small(self) {
+  require @is_valid()
+  claim every key: K { -(1 << 111) <= @below(key) <= 1 << 111 } by {
+    @goes_by_position(key)
+    weights_are_small(@entries[..count_below(@entries, key)])
+  }
+
+  claim every key: K { -(1 << 111) <= @up_to(key) <= 1 << 111 } by {
+    @goes_by_position(key)
+    weights_are_small(@entries[..count_up_to(@entries, key)])
+  }
+}
+
+internal proof fn Ledger.put_is_an_edit(self, was: Ledger<K>, key: K, weight: Int) {
+  require is_ascending(was.entries), Int.min_value() <= weight <= Int.max_value()
+  require identical(@entries, sorted.with_entry(was.entries, Entry { key, value: weight }))
+  claim @is_edit_of(was, key, weight)
+
+  was.holds_the_weight(key)
+}
+
+internal proof fn Ledger.removal_is_an_edit(self, was: Ledger<K>, key: K) {
+  require is_ascending(was.entries), identical(@entries, sorted.without_key(was.entries, key))
+  claim @is_edit_of(was, key, 0)
+
+  was.holds_the_weight(key)
+}
+
+internal proof fn Ledger.adds_up_from(self, first: K, last: K) {
+  require is_ascending(@entries)
+
+  spec range = sorted.entries_up_to(sorted.entries_from(@entries, first), last)
+  claim range.size <= @entries.size
+  claim weight_of_all(range) == if first <= last { @between(first, last) } else { 0 }
+
+  range_is_a_slice(@entries, count_below(@entries, first), last)
+  @goes_by_position(first)
+  @goes_by_position(last)
+  key_divides(@entries, first)
+  key_divides(@entries, last)
+  prove if first <= last { count_below(@entries, first) <= count_up_to(@entries, last) } else { count_up_to(@entries, last) <= count_below(@entries, first) }
+}
+
+internal proof fn Ledger.adds_up_after(self, key: K?, last: K) {
+  require is_ascending(@entries)
+
+  spec start = if key is some(after) { count_up_to(@entries, after) } else { 0 }
+  spec range = sorted.entries_up_to(@entries[start..], last)
+  claim range.size <= @entries.size
+  claim if key is none { weight_of_all(range) == @up_to(last) }
+  claim if key is some(after) and after <= last { weight_of_all(range) == @up_to(last) - @up_to(after) }
+
+  range_is_a_slice(@entries, start, last)
+  @goes_by_position(last)
+  if key is some(after) and after <= last {
+    @goes_by_position(after)
+    key_divides(@entries, after)
+    key_divides(@entries, last)
+    prove start <= count_up_to(@entries, last)
+  }
+}
