@@ -1,7 +1,7 @@
 // The things that can happen to a run. Each function makes one change to the index, and returns the
 // report of it. This is where it's decided who keeps an identity.
 
-import ./run_index { Run, RunId, RunIndex, has_bug, plus, run_size }
+import ./run_index { Run, RunId, RunIndex, has_bug, is_total, plus, run_size }
 
 // Each Run is as it stands after the edit, and no run is in more than one of an edit's changes.
 pub type Change<K> =
@@ -143,7 +143,10 @@ internal fn merge<K: Key + Ordered + Copy + Owned>(
     and (old runs).by_id.has(earlier.id)
     and (old runs).by_id.has(later.id)
     and earlier.size + bridge_size + later.size <= 2 * Size.max_items() + 1
-  claim if is_ready { has_bug never called }
+  claim if is_ready and is_total(earlier.total / 2) and is_total(later.total / 2) {
+    has_bug never called
+  }
+
   claim if is_ready {
     runs.is_valid()
       and result is :merged(whole, gone)
@@ -152,6 +155,7 @@ internal fn merge<K: Key + Ordered + Copy + Owned>(
       and whole.first == earlier.first
       and whole.last == later.last
       and whole.size == earlier.size + bridge_size + later.size
+      and whole.total == earlier.total + bridge_weight + later.total
       and runs.next_number == (old runs).next_number
       and every id: RunId { runs.get(id) == result.replay(id, (old runs).get(id)) }
   }
@@ -222,6 +226,21 @@ internal spec fn is_reported<K: Key + Ordered + Copy + Owned>(
       [first, second] => after.get(id) == second.replay(id, first.replay(id, before.get(id)))
         and not (first.names(id) and second.names(id))
       else => false
+    }
+  }
+}
+
+// Whether a run is only reported as reweighed when its total is all that the edit changed.
+internal spec fn reweighs_rightly<K: Key + Ordered + Copy + Owned>(
+  before: RunIndex<K>,
+  report: [Change<K>],
+) -> Bool {
+  every change in report {
+    if change is :reweighed(run) {
+      report.size == 1
+        and before.get(run.id) is some(was)
+        and was.total != run.total
+        and was == Run { ..run, total: was.total }
     }
   }
 }

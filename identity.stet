@@ -93,7 +93,8 @@ spec fn Edit.made(self, change: Change<K>) -> Bool {
       @before.get(gone) is some(was) and @is_just_the_key(was) and not @is_key_at_an_end(@after)
     :extended(run) => @is_resized(run, 1)
     :shrunk(run) => @is_resized(run, -1)
-    :reweighed(run) => @is_resized(run, 0)
+    // `reweighs_rightly` says the rest.
+    :reweighed(_) => @had_entry == @has_entry
     :split(kept, other) => @before.get(kept.id) is some(whole)
       and not @before.by_id.has(other.id)
       and @carries_on(whole, kept)

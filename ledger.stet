@@ -4,6 +4,7 @@ part proofs/ledger
 
 import sorted { Entry, count_below, count_up_to, is_ascending }
 import ./fresh_pass
+import ./run_index { RunIndex }
 
 // Each key with its weight, in order of key.
 internal spec data Ledger<K: Key + Ordered + Copy + Owned> { entries: List<Entry<K, Int>> }
@@ -28,8 +29,41 @@ internal spec fn Ledger.between(self, first: K, last: K) -> Int { @up_to(last) -
 // Whether this is `was` with the key's weight set, which a removal sets to 0.
 internal spec fn Ledger.is_edit_of(self, was: Ledger<K>, key: K, weight: Int) -> Bool {
   gain = weight - was.between(key, key)
-  (every other: K { @up_to(other) == was.up_to(other) + if key <= other { gain } else { 0 } })
-    and every other: K { @below(other) == was.below(other) + if key < other { gain } else { 0 } }
+  (every other: K {
+    @up_to(other) == was.up_to(other) + if key <= other { gain } else { 0 }
+  })
+    and every other: K {
+      @below(other) == was.below(other) + if key < other { gain } else { 0 }
+    }
+}
+
+// Whether this has a weight for each of these entries, and no other.
+internal spec fn Ledger.has_keys_of<K: Key + Ordered + Copy + Owned, V: Owned>(
+  self,
+  entries: [Entry<K, V>],
+) -> Bool {
+  opaque
+  @entries.size == entries.size
+    and every at, entry in entries { identical(@entries[at].key, entry.key) }
+}
+
+internal spec fn Ledger.has_only_ones(self) -> Bool {
+  opaque
+  every entry in @entries { entry.value == 1 }
+}
+
+internal spec fn Ledger.has_totals(self, runs: RunIndex<K>) -> Bool {
+  opaque
+  every _, run in runs.by_id { run.total == @between(run.first, run.last) }
+}
+
+// Whether the runs' totals will be right once the key has this weight.
+internal spec fn Ledger.has_totals_after(self, key: K, weight: Int, runs: RunIndex<K>) -> Bool {
+  opaque
+  gain = weight - @between(key, key)
+  every _, run in runs.by_id {
+    run.total == @between(run.first, run.last) + if run.covers(key) { gain } else { 0 }
+  }
 }
 
 internal spec fn weight_of_all<K: Key + Ordered + Copy + Owned>(entries: [Entry<K, Int>]) -> Int {

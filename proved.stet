@@ -2,16 +2,20 @@
 // every call with several types of key. It also proves that no call panics. Users can't import it.
 //
 // The claims about panics are here, and not on RunMap's own methods, so that they ask nothing of a
-// user's test. A `must` line about panics would do too, but it can make an importer's release fail.
+// user's functions. A `must` line about panics would do too, but it can make an importer's release
+// fail.
 
 import sorted
 import time { Date }
 import ./run_index
 import ./runmap { Entry, Run, RunMap }
+import ./scale { Scale }
 
 pub type Joins<K> = fn(Entry<K, Text>, Entry<K, Text>) -> Bool
 
-pub type Call<K> = new(Joins<K>) | put(K, Text) | remove(K) | read(K, Run<K>)
+pub type WeightOf<K> = fn(Entry<K, Text>) -> Int
+
+pub type Call<K> = new(Joins<K>, WeightOf<K>?) | put(K, Text) | remove(K) | read(K, Run<K>, Int)
 
 pub fn with_numbers(edit map: RunMap<Int, Text>, call: Call<Int>) {
   proved require map.is_valid()
@@ -41,7 +45,7 @@ fn make<K: Key + Ordered + Copy + Owned>(edit map: RunMap<K, Text>, call: Call<K
   proved require map.is_valid()
 
   // The first two exceptions need 2^63 identities or 2^48 entries, and the next claim rules out the
-  // third. The user's test is taken to return.
+  // third. The user's functions are taken to return.
   claim never panics except [
     run_index.identities_are_used_up,
     sorted.SortedMap.count_one_more,
@@ -49,21 +53,29 @@ fn make<K: Key + Ordered + Copy + Owned>(edit map: RunMap<K, Text>, call: Call<K
   ]
   claim run_index.has_bug never called
   claim terminates
+  claim if call is not :put(_, _) { Scale.weigh never called }
   claim map.is_valid()
 
   match call {
-    :new(joins) => map = RunMap<K, Text>.new(joins)
+    :new(joins, weight_of) => map = RunMap<K, Text>.new(joins, weight_of)
     :put(key, value) => _ = map.put(key, value)
     :remove(key) => _ = map.remove(key)
-    :read(key, run) => read_all(map, key, run)
+    :read(key, run, count) => read_all(map, key, run, count)
   }
 }
 
-fn read_all<K: Key + Ordered + Copy + Owned>(map: RunMap<K, Text>, key: K, run: Run<K>) {
+fn read_all<K: Key + Ordered + Copy + Owned>(
+  map: RunMap<K, Text>,
+  key: K,
+  run: Run<K>,
+  count: Int,
+) {
   _ = (map.size(), map.has(key), map.get(key), map.iter(), map.entries_in(run))
   _ = (map.run(run.id), map.run_before(key), map.run_around(key), map.run_after(key))
   _ = (map.first_run(), map.last_run(), map.longest_run(), map.all_runs(), map.run_count())
+  _ = (map.total_between(key, run.last), map.heaviest_run(), map.heaviest_runs(count))
 
-  // Citing this law has it proved for these types.
+  // Citing these laws has them proved for these types.
   proof if map.is_valid() and map.size() > 1 { map.neighbors_share_a_run_if_they_join(1) }
+  proof if map.is_valid() { map.run_has_its_total(run.id) }
 }

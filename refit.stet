@@ -1,15 +1,17 @@
 // Finds what an edit touches in the entries and the runs, and has the runs regrouped to suit.
 
-part proofs/refit
+part proofs/refit, proofs/totals
 
 import sorted { Entry, SortedMap, index_of }
-import ./changes { Change, is_fair, is_reported }
+import ./changes { Change, is_fair, is_reported, reweighs_rightly }
 import ./fresh_pass { Row, row_of }
 import ./identity { Edit }
 import ./join_test { JoinTest }
+import ./ledger as ledgers { Ledger }
 import ./regroup
-import ./run_index { Run, RunId, RunIndex, has_bug, plus, run_size }
-import ./site { Fit, Site, entry_fit }
+import ./run_index { Run, RunId, RunIndex, has_bug, is_total, minus, run_size }
+import ./scale { Scale }
+import ./site { Fit, NearIds, Site, entry_fit }
 import ./weights { Weights }
 
 // Updates the runs for an entry that's about to be put among the entries.
@@ -20,11 +22,18 @@ internal fn for_put<K: Key + Ordered + Copy + Owned, V: Owned>(
   join_test: JoinTest<K, V>,
   entry: Entry<K, V>,
   weight: Int,
+  scale: ProofOnly<Scale<K, V>>,
 ) -> List<Change<K>> {
   spec row = row_of(entries, join_test)
   spec edited = Row { ..row, entries: sorted.with_entry(row.entries, entry) }
   spec is_ready = entries.is_valid() and (old runs).is_valid() and row.has_runs(old runs)
-  claim if is_ready { has_bug never called }
+  spec ledger = scale.ledger(row.entries)
+  spec adds_up = is_ready and is_weighed(ledger, row.entries, weights, old runs)
+  claim if adds_up { has_bug never called }
+  claim if adds_up {
+    ledger.has_totals_after(entry.key, weight, runs) and reweighs_rightly(old runs, result)
+  }
+
   claim if is_ready {
     runs.is_valid()
       and edited.has_runs(runs)
@@ -59,6 +68,7 @@ internal fn for_put<K: Key + Ordered + Copy + Owned, V: Owned>(
     weight,
     proof_only(row),
     proof_only(edited),
+    scale,
   )
 }
 
@@ -69,11 +79,18 @@ internal fn for_removal<K: Key + Ordered + Copy + Owned, V: Owned>(
   weights: Weights<K>?,
   join_test: JoinTest<K, V>,
   key: K,
+  scale: ProofOnly<Scale<K, V>>,
 ) -> List<Change<K>> {
   spec row = row_of(entries, join_test)
   spec edited = Row { ..row, entries: sorted.without_key(row.entries, key) }
   spec is_ready = entries.is_valid() and (old runs).is_valid() and row.has_runs(old runs)
-  claim if is_ready { has_bug never called }
+  spec ledger = scale.ledger(row.entries)
+  spec adds_up = is_ready and is_weighed(ledger, row.entries, weights, old runs)
+  claim if adds_up { has_bug never called }
+  claim if adds_up {
+    ledger.has_totals_after(key, 0, runs) and reweighs_rightly(old runs, result)
+  }
+
   claim if is_ready {
     runs.is_valid()
       and edited.has_runs(runs)
@@ -106,6 +123,7 @@ internal fn for_removal<K: Key + Ordered + Copy + Owned, V: Owned>(
     0,
     proof_only(row),
     proof_only(edited),
+    scale,
   )
 }
 
@@ -122,13 +140,22 @@ fn refit<K: Key + Ordered + Copy + Owned, V: Owned>(
   weight: Int,
   row: ProofOnly<Row<K, V>>,
   edited: ProofOnly<Row<K, V>>,
+  scale: ProofOnly<Scale<K, V>>,
 ) -> List<Change<K>> {
   spec is_ready = is_indexed(row, entries, old runs)
     and edited.is_edit_of(row, key)
     and before == row.entries.get(row.start(key) - 1)?.key
     and after == row.entries.get(row.stop(key))?.key
     and now == fit_at(edited, key)
-  claim if is_ready { has_bug never called }
+  spec ledger = scale.ledger(row.entries)
+  spec adds_up = is_ready
+    and is_weighed(ledger, row.entries, weights, old runs)
+    and (now.has_entry or weight == 0)
+  claim if adds_up { has_bug never called }
+  claim if adds_up {
+    ledger.has_totals_after(key, weight, runs) and reweighs_rightly(old runs, result)
+  }
+
   claim if is_ready {
     runs.is_valid()
       and edited.has_runs(runs)
@@ -152,10 +179,15 @@ fn refit<K: Key + Ordered + Copy + Owned, V: Owned>(
   }
 
   old_weight = if was.has_entry { weight_at(weights, key) } else { 0 }
+  proof if adds_up {
+    key_has_its_weight(ledger, row.entries, weights, runs, key)
+    prove old_weight == ledger.between(key, key)
+  }
 
   // This comes first because it doesn't need the sizes of the run's parts, which have to be
   // counted.
   if around is some(run) and was.unites and now.unites {
+    proof if adds_up { run_has_its_total(ledger, row.entries, weights, runs, run) }
     report = regroup.resize(edit runs, run, was, now, i128(weight) - old_weight)
     proof if is_ready {
       resizing_keeps_runs(row, edited, key, run, old runs, runs)
@@ -168,17 +200,21 @@ fn refit<K: Key + Ordered + Copy + Owned, V: Owned>(
       }.resizing_is_right(run, report)
     }
 
+    proof if adds_up {
+      resizing_keeps_totals(ledger, key, weight, run, old runs, runs)
+    }
+
     return report
   }
 
   earlier = if before is some(last) {
-    some(part_up_to(runs, entries, weights, last, key, row))
+    some(part_up_to(runs, entries, weights, last, key, row, scale))
   } else {
     none
   }
 
   later = if after is some(first) {
-    some(part_from(runs, entries, weights, first, key, row))
+    some(part_from(runs, entries, weights, first, key, row, scale))
   } else {
     none
   }
@@ -190,7 +226,10 @@ fn refit<K: Key + Ordered + Copy + Owned, V: Owned>(
     fit_is_allowed(edited, site)
   }
 
+  proof if adds_up { site_adds_up(ledger, site, runs) }
+
   report = regroup.regroup(edit runs, site, now)
+  proof if adds_up { regrouping_keeps_totals(ledger, site, now, old runs, runs) }
   proof if is_ready {
     far_runs_are_left_alone(site, old runs, runs, now)
     regrouping_keeps_runs(row, edited, site, old runs, runs)
@@ -244,10 +283,19 @@ fn part_up_to<K: Key + Ordered + Copy + Owned, V: Owned>(
   last: K,
   key: K,
   row: ProofOnly<Row<K, V>>,
+  scale: ProofOnly<Scale<K, V>>,
 ) -> Run<K> {
   spec is_ready =
     is_indexed(row, entries, runs) and row.entries.get(row.start(key) - 1)?.key == last
-  claim if is_ready { has_bug never called }
+  spec ledger = scale.ledger(row.entries)
+  spec adds_up = is_ready and is_weighed(ledger, row.entries, weights, runs)
+  claim if adds_up { has_bug never called }
+  claim if adds_up {
+    result.last == last
+      and result.total == ledger.between(result.first, last)
+      and ledger.up_to(last) == ledger.below(key)
+  }
+
   claim if is_ready {
     is_earlier_part(row, key, result) and runs.get(result.id) is some(run) and run.covers(last)
   }
@@ -258,13 +306,21 @@ fn part_up_to<K: Key + Ordered + Copy + Owned, V: Owned>(
   }
 
   run = runs.around(last) else has_bug("every entry is in a run")
+  proof if adds_up {
+    run_has_its_total(ledger, row.entries, weights, runs, run)
+    key_has_its_weight(ledger, row.entries, weights, runs, key)
+    nothing_weighs_between(ledger, row.entries, last, key)
+    prove row.is_run(run)
+  }
+
   if run.last == last { return run }
   if run.last == key {
-    total = plus(run.total, -i128(weight_at(weights, key)))
+    total = minus(run.total, weight_at(weights, key))
     return Run { ..run, last, size: run_size(run.size - 1), total }
   }
 
   size = count_entries(entries, run.first, last, row)
+  proof if adds_up and weights is none { count_is_the_total(ledger, row.entries, run.first, last) }
   Run { ..run, last, size, total: weights?.total_between(run.first, last) else size }
 }
 
@@ -276,9 +332,18 @@ fn part_from<K: Key + Ordered + Copy + Owned, V: Owned>(
   first: K,
   key: K,
   row: ProofOnly<Row<K, V>>,
+  scale: ProofOnly<Scale<K, V>>,
 ) -> Run<K> {
   spec is_ready = is_indexed(row, entries, runs) and row.entries.get(row.stop(key))?.key == first
-  claim if is_ready { has_bug never called }
+  spec ledger = scale.ledger(row.entries)
+  spec adds_up = is_ready and is_weighed(ledger, row.entries, weights, runs)
+  claim if adds_up { has_bug never called }
+  claim if adds_up {
+    result.first == first
+      and result.total == ledger.between(first, result.last)
+      and ledger.below(first) == ledger.up_to(key)
+  }
+
   claim if is_ready {
     is_later_part(row, key, result) and runs.get(result.id) is some(run) and run.covers(first)
   }
@@ -289,18 +354,29 @@ fn part_from<K: Key + Ordered + Copy + Owned, V: Owned>(
   }
 
   run = runs.around(first) else has_bug("every entry is in a run")
+  proof if adds_up {
+    run_has_its_total(ledger, row.entries, weights, runs, run)
+    key_has_its_weight(ledger, row.entries, weights, runs, key)
+    nothing_weighs_between(ledger, row.entries, key, first)
+    prove row.is_run(run)
+  }
+
   if run.first == first { return run }
   if run.first == key {
-    total = plus(run.total, -i128(weight_at(weights, key)))
+    total = minus(run.total, weight_at(weights, key))
     return Run { ..run, first, size: run_size(run.size - 1), total }
   }
 
   size = count_entries(entries, first, run.last, row)
+  proof if adds_up and weights is none { count_is_the_total(ledger, row.entries, first, run.last) }
   Run { ..run, first, size, total: weights?.total_between(first, run.last) else size }
 }
 
 // Returns the weight of an entry that's in the map.
 fn weight_at<K: Key + Ordered + Copy + Owned>(weights: Weights<K>?, key: K) -> Int {
+  claim if weights is some(kept) and kept.is_valid() { result == kept.ledger().between(key, key) }
+  claim if weights is none { result == 1 }
+
   weights?.at(key) else 1
 }
 
@@ -332,6 +408,24 @@ spec fn is_indexed<K: Key + Ordered + Copy + Owned, V: Owned>(
     and row.is_ordered()
     and runs.is_valid()
     and row.has_runs(runs)
+}
+
+// Whether the ledger has the weights of these entries, and the kept weights and totals agree with
+// it.
+internal spec fn is_weighed<K: Key + Ordered + Copy + Owned, V: Owned>(
+  ledger: Ledger<K>,
+  entries: [Entry<K, V>],
+  weights: Weights<K>?,
+  runs: RunIndex<K>,
+) -> Bool {
+  ledger.is_valid()
+    and ledger.has_keys_of(entries)
+    and ledger.has_totals(runs)
+    and if weights is some(kept) {
+      kept.is_valid() and identical(kept.ledger(), ledger)
+    } else {
+      ledger.has_only_ones()
+    }
 }
 
 // How a fresh pass would find that the key fits between its neighbors.

@@ -1,8 +1,8 @@
 // Works out what an edit does to the runs, from how its key fitted between its two neighbors before
 // and how it fits now. Insertions, removals and replacements are all handled alike.
 
-import ./changes { Change, is_fair, is_reported }
-import ./run_index { Run, RunId, RunIndex, has_bug, plus, run_size }
+import ./changes { Change, is_fair, is_reported, reweighs_rightly }
+import ./run_index { Run, RunId, RunIndex, has_bug, is_total, plus, run_size }
 import ./site { Fit, Site }
 
 // Handles an edit inside a run that leaves it in one piece, and adds `gain` to its total.
@@ -18,8 +18,9 @@ internal fn resize<K: Key + Ordered + Copy + Owned>(
     and was.unites
     and now.unites
     and run.has_real_size()
-  claim if is_ready { has_bug never called }
+  claim if is_ready and is_total(run.total) and is_total(gain) { has_bug never called }
   claim if is_ready { runs.is_valid() }
+  claim if is_ready { reweighs_rightly(old runs, result) }
   claim if is_ready {
     is_reported(old runs, runs, result) and runs.next_number == (old runs).next_number
   }
@@ -35,6 +36,7 @@ internal fn resize<K: Key + Ordered + Copy + Owned>(
       and resized.first == run.first
       and resized.last == run.last
       and resized.size == run.size - Int(was.has_entry) + Int(now.has_entry)
+      and resized.total == run.total + gain
   }
 
   claim if is_ready {
@@ -59,7 +61,8 @@ internal fn regroup<K: Key + Ordered + Copy + Owned>(
 ) -> List<Change<K>> {
   spec is_ready =
     site.describes(old runs) and site.allows(now) and not (site.fit.unites and now.unites)
-  claim if is_ready { has_bug never called }
+  claim if is_ready and site.adds_up(old runs) { has_bug never called }
+  claim if is_ready and site.adds_up(old runs) { site.is_retotaled(old runs, runs, now) }
   claim if is_ready { site.is_regrouped(old runs, runs, now) }
   claim if is_ready {
     is_reported(old runs, runs, result) and is_fair(old runs, runs, result, site.removed(now))
@@ -68,6 +71,8 @@ internal fn regroup<K: Key + Ordered + Copy + Owned>(
   claim if is_ready {
     every change in result { site.calls_for(now, (old runs).next_id(), change) }
   }
+
+  claim if is_ready and site.adds_up(old runs) { reweighs_rightly(old runs, result) }
 
   if site.fit == now { return stay(edit runs, site) }
   if site.fit.unites { return separate(edit runs, site, now) }
@@ -79,6 +84,19 @@ internal fn regroup<K: Key + Ordered + Copy + Owned>(
 
 // Handles an edit that changes none of the key's joins.
 fn stay<K: Key + Ordered + Copy + Owned>(edit runs: RunIndex<K>, site: Site<K>) -> List<Change<K>> {
+  spec is_ready = site.describes(old runs) and not site.fit.unites
+  claim if is_ready and site.adds_up(old runs) { has_bug never called }
+  claim if is_ready and site.adds_up(old runs) { site.is_retotaled(old runs, runs, site.fit) }
+  claim if is_ready { site.is_regrouped(old runs, runs, site.fit) }
+  claim if is_ready and site.adds_up(old runs) { reweighs_rightly(old runs, result) }
+  claim if is_ready {
+    is_reported(old runs, runs, result) and is_fair(old runs, runs, result, site.removed(site.fit))
+  }
+
+  claim if is_ready {
+    every change in result { site.calls_for(site.fit, (old runs).next_id(), change) }
+  }
+
   if site.weight == site.old_weight { return [] }
   match site.fit {
     :alone => [changes.reweigh(edit runs, site.own_part())]
@@ -98,7 +116,8 @@ fn attach<K: Key + Ordered + Copy + Owned>(
     and site.allows(now)
     and site.fit == :alone
     and now is :with_earlier | :with_later
-  claim if is_ready { has_bug never called }
+  claim if is_ready and site.adds_up(old runs) { has_bug never called }
+  claim if is_ready and site.adds_up(old runs) { site.is_retotaled(old runs, runs, now) }
   claim if is_ready { site.is_regrouped(old runs, runs, now) }
   claim if is_ready {
     is_reported(old runs, runs, [result]) and is_fair(old runs, runs, [result], none)
@@ -116,7 +135,8 @@ fn attach<K: Key + Ordered + Copy + Owned>(
 // Splits an entry off the run that it began or ended.
 fn detach<K: Key + Ordered + Copy + Owned>(edit runs: RunIndex<K>, site: Site<K>) -> Change<K> {
   spec is_ready = site.describes(old runs) and site.fit is :with_earlier | :with_later
-  claim if is_ready { has_bug never called }
+  claim if is_ready and site.adds_up(old runs) { has_bug never called }
+  claim if is_ready and site.adds_up(old runs) { site.is_retotaled(old runs, runs, :alone) }
   claim if is_ready { site.is_regrouped(old runs, runs, :alone) }
   claim if is_ready {
     is_reported(old runs, runs, [result]) and is_fair(old runs, runs, [result], none)
@@ -144,7 +164,8 @@ fn move<K: Key + Ordered + Copy + Owned>(
     and site.fit != now
     and not (site.fit == :alone and now.has_entry)
     and not (now == :alone and site.fit.has_entry)
-  claim if is_ready { has_bug never called }
+  claim if is_ready and site.adds_up(old runs) { has_bug never called }
+  claim if is_ready and site.adds_up(old runs) { site.is_retotaled(old runs, runs, now) }
   claim if is_ready { site.is_regrouped(old runs, runs, now) }
   claim if is_ready {
     is_reported(old runs, runs, result) and is_fair(old runs, runs, result, site.removed(now))
@@ -166,7 +187,8 @@ fn separate<K: Key + Ordered + Copy + Owned>(
 ) -> List<Change<K>> {
   spec is_ready =
     site.describes(old runs) and site.allows(now) and site.fit.unites and not now.unites
-  claim if is_ready { has_bug never called }
+  claim if is_ready and site.adds_up(old runs) { has_bug never called }
+  claim if is_ready and site.adds_up(old runs) { site.is_retotaled(old runs, runs, now) }
   claim if is_ready { site.is_regrouped(old runs, runs, now) }
   claim if is_ready {
     is_reported(old runs, runs, result) and is_fair(old runs, runs, result, site.removed(now))
@@ -190,7 +212,8 @@ fn unite<K: Key + Ordered + Copy + Owned>(
 ) -> List<Change<K>> {
   spec is_ready =
     site.describes(old runs) and site.allows(now) and now.unites and not site.fit.unites
-  claim if is_ready { has_bug never called }
+  claim if is_ready and site.adds_up(old runs) { has_bug never called }
+  claim if is_ready and site.adds_up(old runs) { site.is_retotaled(old runs, runs, now) }
   claim if is_ready { site.is_regrouped(old runs, runs, now) }
   claim if is_ready {
     is_reported(old runs, runs, result) and is_fair(old runs, runs, result, site.removed(now))
@@ -234,6 +257,7 @@ fn leave<K: Key + Ordered + Copy + Owned>(
 ) -> List<Change<K>> {
   spec is_ready = site.describes(old runs) and not site.fit.unites
   claim if is_ready { has_bug never called }
+  claim if is_ready and site.adds_up(old runs) { Site { ..site, fit: :gap }.adds_up(runs) }
   claim if is_ready {
     site.is_regrouped(old runs, runs, :gap) and Site { ..site, fit: :gap }.describes(runs)
   }
@@ -264,7 +288,8 @@ fn arrive<K: Key + Ordered + Copy + Owned>(
 ) -> List<Change<K>> {
   spec is_ready =
     site.describes(old runs) and site.allows(now) and site.fit == :gap and not now.unites
-  claim if is_ready { has_bug never called }
+  claim if is_ready and site.adds_up(old runs) { has_bug never called }
+  claim if is_ready and site.adds_up(old runs) { site.is_retotaled(old runs, runs, now) }
   claim if is_ready { site.is_regrouped(old runs, runs, now) }
   claim if is_ready { result.size <= 1 and has_no_split_or_merge(result) }
   claim if is_ready {

@@ -19,24 +19,26 @@ internal type RunIndex<K: Key + Ordered + Copy + Owned> {
   by_first: SortedMap<K, RunId> = SortedMap.new(),
   by_rank: SortedMap<(Int, K), RunId> = SortedMap.new(),
 
-  // This is none if every run's total is its size, since `by_rank` then has the same order.
-  by_weight: SortedMap<(i128, K), RunId>?,
+  // Without weights a run's total is its size, so `by_rank` serves and `by_weight` is left empty.
+  pub readonly has_weights: Bool,
+  by_weight: SortedMap<(i128, K), RunId> = SortedMap.new(),
   pub readonly next_number: Int = 1,
 }
 
-// Whether no two runs overlap or share an identity, and the three maps agree.
+// Whether no two runs overlap or share an identity, and the maps agree.
 internal spec fn RunIndex.is_valid(self) -> Bool {
   (every id, run in @by_id { run.id == id and id.number < @next_number })
     and (every _, run in @by_id { run.first <= run.last and @has_room_for(run) })
     and lists_by_first(@by_first, @by_id)
     and lists_by_rank(@by_rank, @by_id)
+    and (if @has_weights { lists_by_weight(@by_weight, @by_id) })
     and @by_first.size == @by_id.size
 }
 
 internal fn RunIndex.new(has_weights: Bool = false) -> RunIndex<K> {
-  claim result.is_valid() and result.by_id.is_empty()
+  claim result.is_valid() and result.by_id.is_empty() and result.has_weights == has_weights
 
-  RunIndex { by_weight: if has_weights { SortedMap<(i128, K), RunId>.new() } else { none } }
+  RunIndex { has_weights }
 }
 
 internal fn RunIndex.count(self) -> Size { @by_id.size }
@@ -177,11 +179,14 @@ internal fn RunIndex.longest(self) -> Run<K>? {
 
 // Returns up to `count` runs, with the greatest totals first, and the earlier first in a tie.
 internal fn RunIndex.heaviest(self, count: Int) -> List<Run<K>> {
-  if @by_weight is some(by_weight) {
-    @first_in(by_weight, count)
-  } else {
-    @first_in(@by_rank, count)
+  claim if @is_valid() { has_bug never called }
+  claim if @is_valid() { @is_ranking(result, count) }
+
+  proof if @is_valid() {
+    if @has_weights { @weights_give_the_ranking() } else { @sizes_give_the_ranking() }
   }
+
+  if @has_weights { @first_in(@by_weight, count) } else { @first_in(@by_rank, count) }
 }
 
 fn RunIndex.first_in<K: Key + Ordered + Copy + Owned, R: Key + Ordered + Copy + Owned>(
@@ -189,8 +194,19 @@ fn RunIndex.first_in<K: Key + Ordered + Copy + Owned, R: Key + Ordered + Copy + 
   order: SortedMap<R, RunId>,
   count: Int,
 ) -> List<Run<K>> {
+  spec listed = order.entries()
+  spec is_ready = @is_valid() and order.is_valid() and @is_ranked_by(listed)
+  claim if is_ready { has_bug never called }
+  claim if is_ready { @is_ranking(result, count) }
+
   var runs = List<Run<K>>()
   for entry in order.iter() {
+    invariant if is_ready {
+      runs.size <= min(max(count, 0), listed.size)
+        and identical(_rest.entries(), listed[runs.size..])
+        and every at, run in runs { @get(listed[at].value) == run }
+    }
+
     if runs.size >= count { break }
     runs.push(@listed(entry.value))
   }
@@ -251,10 +267,11 @@ internal fn RunIndex.remove(edit self, gone: RunId) {
   run = @by_id.swap_remove(gone) else has_bug("only a run that's in the index is removed")
   _ = @by_first.remove(run.first)
   _ = @by_rank.remove(rank(run))
-  if edit @by_weight is some(by_weight) { _ = by_weight.remove(weight_rank(run)) }
+  if @has_weights { _ = @by_weight.remove(weight_rank(run)) }
   proof if is_ready {
     prove lists_by_first(@by_first, @by_id) by { unfold lists_by_first(@by_first, @by_id) }
     prove lists_by_rank(@by_rank, @by_id) by { unfold lists_by_rank(@by_rank, @by_id) }
+    if @has_weights { @removal_keeps_weights_listed(old self, run) }
   }
 }
 
@@ -273,7 +290,7 @@ fn RunIndex.add(edit self, run: Run<K>) {
   @by_id[run.id] = run
   _ = @by_first.put(run.first, run.id)
   _ = @by_rank.put(rank(run), run.id)
-  if edit @by_weight is some(by_weight) { _ = by_weight.put(weight_rank(run), run.id) }
+  if @has_weights { _ = @by_weight.put(weight_rank(run), run.id) }
 }
 
 internal fn RunIndex.next_id(self) -> RunId { RunId { number: @next_number } }
@@ -291,6 +308,10 @@ internal fn run_size(size: Int) -> Size {
 // A map has at most 2^48 weights of 64 bits, so any sum of them fits with room to spare.
 internal fn plus(total: i128, amount: i128) -> i128 {
   total.checked_add(amount) else has_bug("a sum of a map's weights fits in 128 bits")
+}
+
+internal fn minus(total: i128, amount: i128) -> i128 {
+  total.checked_sub(amount) else has_bug("a sum of a map's weights fits in 128 bits")
 }
 
 // Every check that only a bug could fail ends here, so that a claim can say when none does.
@@ -350,10 +371,109 @@ spec fn lists_by_rank<K: Key + Ordered + Copy + Owned>(
 ) -> Bool {
   opaque
   by_rank.is_valid()
+    and by_rank.size == by_id.size
     and (every id, run in by_id { by_rank.get(rank(run)) == id })
     and every entry in by_rank.entries() {
       by_id.get(entry.value) is some(run) and rank(run) == entry.key
     }
+}
+
+spec fn lists_by_weight<K: Key + Ordered + Copy + Owned>(
+  by_weight: SortedMap<(i128, K), RunId>,
+  by_id: Map<RunId, Run<K>>,
+) -> Bool {
+  opaque
+  by_weight.is_valid()
+    and by_weight.size == by_id.size
+    and (every id, run in by_id { by_weight.get(weight_rank(run)) == id })
+    and every entry in by_weight.entries() {
+      by_id.get(entry.value) is some(run) and weight_rank(run) == entry.key
+    }
+}
+
+// Whether `a` comes before `b` among the heaviest runs.
+internal spec fn RunIndex.ranks_above(self, a: Run<K>, b: Run<K>) -> Bool {
+  opaque
+  lead = if @has_weights { a.total - b.total } else { a.size - b.size }
+  lead > 0 or (lead == 0 and a.first < b.first)
+}
+
+// Whether these are the `count` heaviest runs, in order.
+internal spec fn RunIndex.is_ranking(self, runs: [Run<K>], count: Int) -> Bool {
+  runs.size == min(max(count, 0), @by_id.size)
+    and (every run in runs { @has(run) })
+    and (every later in 0..runs.size {
+      every at in 0..later { @ranks_above(runs[at], runs[later]) }
+    })
+    and every _, other in @by_id {
+      runs.has(other) or every run in runs { @ranks_above(run, other) }
+    }
+}
+
+// Whether these entries have each run's identity once, with the heaviest first.
+spec fn RunIndex.is_ranked_by<K: Key + Ordered + Copy + Owned, R: Key + Ordered + Copy + Owned>(
+  self,
+  listed: [sorted.Entry<R, RunId>],
+) -> Bool {
+  listed.size == @by_id.size
+    and (every entry in listed { @by_id.has(entry.value) })
+    and (every id, _ in @by_id {
+      any entry in listed { entry.value == id }
+    })
+    and every later in 0..listed.size {
+      every at in 0..later {
+        @ranks_above(@by_id[listed[at].value], @by_id[listed[later].value])
+      }
+    }
+}
+
+proof fn RunIndex.removal_keeps_weights_listed(self, was: RunIndex<K>, gone: Run<K>) {
+  spec listed = was.by_weight.entries()
+
+  require lists_by_weight(was.by_weight, was.by_id),
+    was.has(gone),
+    @by_id.size == was.by_id.size - 1
+  require every id: RunId {
+    @get(id) == if id == gone.id { none } else { was.get(id) }
+  }
+
+  require if was.by_weight.is_valid() {
+    @by_weight.is_valid()
+      and sorted.lost_only(@by_weight.entries(), listed, weight_rank(gone))
+      and @by_weight.size == was.by_weight.size - Int(was.by_weight.has(weight_rank(gone)))
+  }
+
+  claim lists_by_weight(@by_weight, @by_id)
+
+  unfold lists_by_weight(was.by_weight, was.by_id)
+  prove was.by_weight.get(weight_rank(gone)) == gone.id
+  prove @by_weight.size == @by_id.size
+  prove every id, run in @by_id { @by_weight.get(weight_rank(run)) == id } by {
+    prove was.by_weight.get(weight_rank(run)) == id
+    prove weight_rank(run) != weight_rank(gone)
+  }
+
+  prove every entry in @by_weight.entries() {
+    entry.value != gone.id and was.get(entry.value) is some(run) and weight_rank(run) == entry.key
+  }
+}
+
+proof fn RunIndex.weights_give_the_ranking(self) {
+  require @has_weights, lists_by_weight(@by_weight, @by_id)
+  claim @by_weight.is_valid() and @is_ranked_by(@by_weight.entries())
+
+  unfold lists_by_weight(@by_weight, @by_id)
+  @by_weight.size_counts_entries()
+  @by_weight.is_ascending_when_valid()
+}
+
+proof fn RunIndex.sizes_give_the_ranking(self) {
+  require not @has_weights, lists_by_rank(@by_rank, @by_id)
+  claim @by_rank.is_valid() and @is_ranked_by(@by_rank.entries())
+
+  unfold lists_by_rank(@by_rank, @by_id)
+  @by_rank.size_counts_entries()
+  @by_rank.is_ascending_when_valid()
 }
 
 internal proof fn RunIndex.only_one_run_covers(self, key: K, a: RunId, b: RunId) {

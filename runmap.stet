@@ -11,12 +11,13 @@ part proofs/runmap
 
 import sorted { SortedMap }
 
-import ./changes { is_fair, is_reported }
+import ./changes { is_fair, is_reported, reweighs_rightly }
 import ./fresh_pass
 import ./identity { Edit, renames_no_run }
 import ./join_test { JoinTest }
+import ./ledger { Ledger }
 import ./refit
-import ./run_index { RunIndex }
+import ./run_index { RunIndex, has_bug }
 import ./scale { Scale }
 import ./weights { Weights }
 
@@ -40,10 +41,10 @@ pub type RunMap<K: Key + Ordered + Copy + Owned, V: Owned> {
     if (old self).is_valid() { @is_valid() }
   }
 
-// Whether the runs are those of a fresh pass over the entries. That's true of a new map, and every
-// edit keeps it true, so the claims below that ask for it hold of every map.
+// Whether the runs and their totals are those of a fresh pass over the entries. That's true of a
+// new map, and every edit keeps it true, so the claims below that ask for it hold of every map.
 pub spec fn RunMap.is_valid(self) -> Bool {
-  @entries.is_valid() and @runs.is_valid() and @row().has_runs(@runs)
+  @entries.is_valid() and @runs.is_valid() and @row().has_runs(@runs) and @is_weighed()
 }
 
 // Returns an empty map. `joins` says whether two adjacent entries belong to the same run, and is
@@ -58,6 +59,7 @@ pub fn RunMap.new(
 ) -> RunMap<K, V> {
   claim result.is_valid() and result.size() == 0
   claim identical(result.join_test.function(), old joins)
+  claim identical(result.scale.function(), old weight_of)
 
   has_weights = weight_of is not none
   RunMap {
@@ -137,7 +139,12 @@ pub fn RunMap.entries_in(self, run: Run<K>) -> sorted.Iter<K, V> {
 // Returns the sum of the weights of the entries from one key to another, including both. Neither
 // has to be in the map. It's 0 if `first` is after `last`.
 pub fn RunMap.total_between(self, first: K, last: K) -> i128 {
+  claim if @is_valid() { has_bug never called }
+  claim if @is_valid() { result == @sum_of_weights(first, last) }
+
+  proof if @is_valid() { @ledger_has_the_sum(first, last) }
   if @weights is some(weights) { return weights.total_between(first, last) }
+  proof if @is_valid() { @count_is_the_sum(first, last) }
   @entries.iter().at_least(first).at_most(last).count()
 }
 
@@ -243,15 +250,50 @@ pub fn RunMap.longest_run(self) -> Run<K>? {
 }
 
 // Returns the run with the greatest total, and the earliest of them if several tie.
-pub fn RunMap.heaviest_run(self) -> Run<K>? { @heaviest_runs(1).first() }
+pub fn RunMap.heaviest_run(self) -> Run<K>? {
+  claim if @is_valid() and result is some(run) { @run(run.id) == run }
+  claim if @is_valid() {
+    every _, run in @runs.by_id {
+      result is some(best) and (best == run or is_ranked_above(best, run))
+    }
+  }
+
+  @heaviest_runs(1).first()
+}
 
 // Returns the `count` runs with the greatest totals, or all the runs if there are fewer. The
 // heaviest comes first, and the earlier run wins a tie.
-pub fn RunMap.heaviest_runs(self, count: Int) -> List<Run<K>> { @runs.heaviest(count) }
+pub fn RunMap.heaviest_runs(self, count: Int) -> List<Run<K>> {
+  claim if @is_valid() { result.size == min(max(count, 0), @run_count()) }
+  claim if @is_valid() {
+    every run in result { @run(run.id) == run }
+  }
+
+  claim if @is_valid() {
+    every later in 0..result.size {
+      every at in 0..later { is_ranked_above(result[at], result[later]) }
+    }
+  }
+
+  // No run that's left out should have come earlier.
+  claim if @is_valid() {
+    every _, other in @runs.by_id {
+      result.has(other) or every run in result { is_ranked_above(run, other) }
+    }
+  }
+
+  proof if @is_valid() { @index_ranks_by_total() }
+  @runs.heaviest(count)
+}
 
 // Adds an entry, or replaces the value of the one that has this key. It weighs the entry, and tests
 // it against each of its neighbors.
 pub fn RunMap.put(edit self, take key: K, take value: V) -> Report<K, V> {
+  claim Scale.weigh.calls.size == 1
+  claim before Scale<K, V>.weigh(_, weighed) {
+    identical(weighed, Entry { key: old key, value: old value })
+  }
+
   claim JoinTest.passes.calls.size <= 2
   claim before JoinTest<K, V>.passes(_, earlier, later) {
     if (old self).is_valid() {
@@ -260,7 +302,7 @@ pub fn RunMap.put(edit self, take key: K, take value: V) -> Report<K, V> {
     }
   }
 
-  claim identical(@join_test, old @join_test)
+  claim identical(@join_test, old @join_test) and identical(@scale, old @scale)
   claim if (old self).is_valid() { identical(result.previous, (old self).get(old key)) }
   claim if (old self).is_valid() {
     identical(
@@ -271,6 +313,7 @@ pub fn RunMap.put(edit self, take key: K, take value: V) -> Report<K, V> {
 
   claim if (old self).is_valid() { is_reported(old @runs, @runs, result.changes) }
   claim if (old self).is_valid() { is_fair(old @runs, @runs, result.changes, none) }
+  claim if (old self).is_valid() { reweighs_rightly(old @runs, result.changes) }
   claim if (old self).is_valid() { edit_between(old self, self, old key).hands_on_identities() }
   claim if (old self).is_valid() {
     edit_between(old self, self, old key).is_described_by(result.changes)
@@ -283,24 +326,28 @@ pub fn RunMap.put(edit self, take key: K, take value: V) -> Report<K, V> {
 
   entry = Entry<K, V> { key, value }
   weight = @scale.weigh(entry)
-  changes = refit.for_put(edit @runs, @entries, @weights, @join_test, entry, weight)
+  changes =
+    refit.for_put(edit @runs, @entries, @weights, @join_test, entry, weight, proof_only(@scale))
   if edit @weights is some(weights) { weights.put(entry.key, weight) }
   spec edited = fresh_pass.Row {
     entries: sorted.with_entry(@entries.entries(), entry),
     join_test: @join_test,
   }
 
+  proof if (old self).is_valid() { put_keeps_weights(old self, entry, weight, @weights, @runs) }
   previous = @entries.put(take entry.key, take entry.value)
   proof if (old self).is_valid() {
     // Our own types pass without this, but an importer's may not.
     fresh_pass.same_rows_have_same_runs(edited, fresh_pass.row_of(@entries, @join_test), @runs)
   }
 
+  proof if (old self).is_valid() { @ledger_suits_entries() }
   Report { previous, changes }
 }
 
 // Removes the entry with this key, if there is one. It tests the two entries that become neighbors.
 pub fn RunMap.remove(edit self, key: K) -> Report<K, V> {
+  claim Scale.weigh never called
   claim JoinTest.passes.calls.size <= 1
   claim before JoinTest<K, V>.passes(_, earlier, later) {
     if (old self).is_valid() {
@@ -310,7 +357,7 @@ pub fn RunMap.remove(edit self, key: K) -> Report<K, V> {
     }
   }
 
-  claim identical(@join_test, old @join_test)
+  claim identical(@join_test, old @join_test) and identical(@scale, old @scale)
   claim if (old self).is_valid() { identical(result.previous, (old self).get(key)) }
   claim if (old self).is_valid() {
     identical(@entries.entries(), sorted.without_key((old @entries).entries(), key))
@@ -318,6 +365,7 @@ pub fn RunMap.remove(edit self, key: K) -> Report<K, V> {
 
   claim if (old self).is_valid() { is_reported(old @runs, @runs, result.changes) }
   claim if (old self).is_valid() { is_fair(old @runs, @runs, result.changes, key) }
+  claim if (old self).is_valid() { reweighs_rightly(old @runs, result.changes) }
   claim if (old self).is_valid() {
     edit_between(old self, self, key).is_described_by(result.changes)
   }
@@ -333,19 +381,21 @@ pub fn RunMap.remove(edit self, key: K) -> Report<K, V> {
 
   if not @has(key) { return Report { previous: none, changes: [] } }
 
-  changes = refit.for_removal(edit @runs, @entries, @weights, @join_test, key)
+  changes = refit.for_removal(edit @runs, @entries, @weights, @join_test, key, proof_only(@scale))
   if edit @weights is some(weights) { weights.remove(key) }
   spec edited = fresh_pass.Row {
     entries: sorted.without_key(@entries.entries(), key),
     join_test: @join_test,
   }
 
+  proof if (old self).is_valid() { removal_keeps_weights(old self, key, @weights, @runs) }
   previous = @entries.remove(key)
   proof if (old self).is_valid() {
     // Our own types pass without this, but an importer's may not.
     fresh_pass.same_rows_have_same_runs(edited, fresh_pass.row_of(@entries, @join_test), @runs)
   }
 
+  proof if (old self).is_valid() { @ledger_suits_entries() }
   Report { previous, changes }
 }
 
@@ -364,6 +414,34 @@ pub proof fn RunMap.neighbors_share_a_run_if_they_join(self, at: Int) {
 
   fresh_pass.keys_follow_positions(@row())
   unfold @row().is_joined(at)
+}
+
+// Each run that's in the map has the total of its entries. Every lookup and report is claimed to
+// give such runs.
+pub proof fn RunMap.run_has_its_total(self, id: RunId) {
+  require @is_valid()
+
+  claim if @run(id) is some(run) { run.total == @sum_of_weights(run.first, run.last) }
+
+  unfold @ledger().has_totals(@runs)
+  if @run(id) is some(run) { @ledger_has_the_sum(run.first, run.last) }
+}
+
+// What the user's function says that the entries from one key to another weigh.
+spec fn RunMap.sum_of_weights(self, first: K, last: K) -> Int {
+  @entries.entries().sum(entry => if first <= entry.key <= last { @scale.weight(entry) } else { 0 })
+}
+
+spec fn is_ranked_above<K: Ordered>(a: Run<K>, b: Run<K>) -> Bool {
+  a.total > b.total or (a.total == b.total and a.first < b.first)
+}
+
+spec fn RunMap.ledger(self) -> Ledger<K> { @scale.ledger(@entries.entries()) }
+
+spec fn RunMap.is_weighed(self) -> Bool {
+  refit.is_weighed(@ledger(), @entries.entries(), @weights, @runs)
+    and (@weights is not none) == @runs.has_weights
+    and (@scale.function() is not none) == @runs.has_weights
 }
 
 spec fn RunMap.row(self) -> fresh_pass.Row<K, V> { fresh_pass.row_of(@entries, @join_test) }

@@ -1,7 +1,7 @@
 // Describes the place where an edit is made: its key, and the runs on either side.
 
 import ./changes { Change }
-import ./run_index { Run, RunId, RunIndex, has_bug, plus, run_size }
+import ./run_index { Run, RunId, RunIndex, has_bug, is_total, plus, run_size }
 
 // How a key fits between the nearest entries on either side of it. If it `unites` them, they're in
 // the same run.
@@ -239,6 +239,51 @@ internal spec fn Site.is_regrouped<K: Key + Ordered + Copy + Owned>(
       after.get(id) == if @ids().has(id) { none } else { before.get(id) }
     }
   }
+}
+
+// Whether the runs with these identities have the totals of their parts, if the key has this fit
+// and this weight.
+internal spec fn Site.has_totals<K: Key + Ordered + Copy + Owned>(
+  self,
+  fit: Fit,
+  weight: Int,
+  ids: NearIds,
+  runs: RunIndex<K>,
+) -> Bool {
+  earlier = @earlier?.total else 0
+  later = @later?.total else 0
+  whole = earlier + (if fit.has_entry { weight } else { 0 }) + later
+  has_total(runs, ids.lone, weight)
+    and if fit.unites {
+      has_total(runs, ids.earlier, whole) and has_total(runs, ids.later, whole)
+    } else {
+      has_total(runs, ids.earlier, earlier + if fit == :with_earlier { weight } else { 0 })
+        and has_total(runs, ids.later, later + if fit == :with_later { weight } else { 0 })
+    }
+}
+
+spec fn has_total<K: Key + Ordered + Copy + Owned>(
+  runs: RunIndex<K>,
+  id: RunId?,
+  total: Int,
+) -> Bool {
+  if id is some(near) { runs.get(near) is some(run) and run.total == total }
+}
+
+// Whether the site's totals are true of these runs, before the edit.
+internal spec fn Site.adds_up<K: Key + Ordered + Copy + Owned>(self, runs: RunIndex<K>) -> Bool {
+  is_total(@earlier?.total else 0)
+    and is_total(@later?.total else 0)
+    and @has_totals(@fit, @old_weight, @ids(), runs)
+}
+
+internal spec fn Site.is_retotaled<K: Key + Ordered + Copy + Owned>(
+  self,
+  before: RunIndex<K>,
+  after: RunIndex<K>,
+  fit: Fit,
+) -> Bool {
+  @has_totals(fit, @weight, @ids_after(fit, before.next_id()), after)
 }
 
 // Whether this change is of a kind that suits the two fits, and is to the right runs.

@@ -7,7 +7,7 @@ part proofs/weights
 
 import sorted { Entry, Iter, SortedMap, count_below, count_up_to }
 import ./ledger { Ledger, weight_of_all }
-import ./run_index { has_bug, is_total, plus }
+import ./run_index { has_bug, is_total, minus, plus }
 
 // An edit that leaves a block outside these sizes joins it to the next, or cuts it in half. They
 // only affect speed.
@@ -161,7 +161,7 @@ fn Weights.end_block_at(edit self, key: K) {
   }
 
   total = @sum_after(block_before(@blocks, key)?.key, key)
-  add_to_block(edit @blocks, key, -total)
+  add_to_block(edit @blocks, key, minus(0, total))
   spec lightened = @blocks.entries()
   _ = @blocks.put(key, total)
   proof if (old self).is_valid() {

@@ -92,9 +92,23 @@ internal proof fn Ledger.adds_up_from(self, first: K, last: K) {
   range_is_a_slice(@entries, count_below(@entries, first), last)
   @goes_by_position(first)
   @goes_by_position(last)
-  key_divides(@entries, first)
-  key_divides(@entries, last)
-  prove if first <= last { count_below(@entries, first) <= count_up_to(@entries, last) } else { count_up_to(@entries, last) <= count_below(@entries, first) }
+  positions_follow_keys(@entries, first, last)
+}
+
+internal proof fn positions_follow_keys<K: Key + Ordered + Copy + Owned, V: Owned>(
+  entries: [Entry<K, V>],
+  first: K,
+  last: K,
+) {
+  require is_ascending(entries)
+  claim if first <= last {
+    count_below(entries, first) <= count_up_to(entries, last)
+  } else {
+    count_up_to(entries, last) <= count_below(entries, first)
+  }
+
+  key_divides(entries, first)
+  key_divides(entries, last)
 }
 
 internal proof fn Ledger.adds_up_after(self, key: K?, last: K) {
@@ -104,7 +118,9 @@ internal proof fn Ledger.adds_up_after(self, key: K?, last: K) {
   spec range = sorted.entries_up_to(@entries[start..], last)
   claim range.size <= @entries.size
   claim if key is none { weight_of_all(range) == @up_to(last) }
-  claim if key is some(after) and after <= last { weight_of_all(range) == @up_to(last) - @up_to(after) }
+  claim if key is some(after) and after <= last {
+    weight_of_all(range) == @up_to(last) - @up_to(after)
+  }
 
   range_is_a_slice(@entries, start, last)
   @goes_by_position(last)
@@ -114,4 +130,79 @@ internal proof fn Ledger.adds_up_after(self, key: K?, last: K) {
     key_divides(@entries, last)
     prove start <= count_up_to(@entries, last)
   }
+}
+
+internal proof fn Ledger.has_same_positions<K: Key + Ordered + Copy + Owned, V: Owned>(
+  self,
+  entries: [Entry<K, V>],
+  key: K,
+) {
+  require is_ascending(entries), @has_keys_of(entries)
+  claim is_ascending(@entries) and @entries.size == entries.size
+  claim count_below(@entries, key) == count_below(entries, key)
+  claim count_up_to(@entries, key) == count_up_to(entries, key)
+
+  unfold @has_keys_of(entries)
+  prove is_ascending(@entries)
+  key_divides(entries, key)
+  key_divides(@entries, key)
+}
+
+// In a map without weights, a total is a count.
+internal proof fn Ledger.counts_entries<K: Key + Ordered + Copy + Owned, V: Owned>(
+  self,
+  entries: [Entry<K, V>],
+  key: K,
+) {
+  require is_ascending(entries), @has_keys_of(entries), @has_only_ones()
+  claim @below(key) == count_below(entries, key) and @up_to(key) == count_up_to(entries, key)
+
+  @has_same_positions(entries, key)
+  @goes_by_position(key)
+  unfold @has_only_ones()
+  sum_bounds(@entries[..count_below(entries, key)], entry => entry.value, 1, 1)
+  sum_bounds(@entries[..count_up_to(entries, key)], entry => entry.value, 1, 1)
+}
+
+internal proof fn Ledger.weight_before<K: Key + Ordered + Copy + Owned, V: Owned>(
+  self,
+  entries: [Entry<K, V>],
+  key: K,
+) {
+  require is_ascending(entries), @has_keys_of(entries)
+  claim @below(key) == @weight_of_first(count_below(entries, key))
+  claim @up_to(key) == @weight_of_first(count_up_to(entries, key))
+
+  @has_same_positions(entries, key)
+  @goes_by_position(key)
+}
+
+internal spec fn Ledger.weight_of_first(self, count: Int) -> Int {
+  opaque
+  if 0 <= count <= @entries.size { weight_of_all(@entries[..count]) } else { 0 }
+}
+
+internal proof fn position_of_entry<K: Key + Ordered + Copy + Owned, V: Owned>(
+  entries: [Entry<K, V>],
+  at: Int,
+  key: K,
+) {
+  require is_ascending(entries), entries.get(at)?.key == key
+  claim count_below(entries, key) == at and count_up_to(entries, key) == at + 1
+
+  key_divides(entries, key)
+}
+
+internal proof fn Ledger.edit_keeps_totals(
+  self,
+  was: Ledger<K>,
+  key: K,
+  weight: Int,
+  runs: RunIndex<K>,
+) {
+  require @is_edit_of(was, key, weight), was.has_totals_after(key, weight, runs), runs.is_valid()
+  claim @has_totals(runs)
+
+  unfold was.has_totals_after(key, weight, runs)
+  prove every _, run in runs.by_id { run.total == @between(run.first, run.last) }
 }

@@ -17,3 +17,114 @@ proof fn RunMap.runs_lie_among_entries(self) {
 
   fresh_pass.keys_follow_positions(@row())
 }
+
+proof fn RunMap.ledger_has_the_sum(self, first: K, last: K) {
+  claim @sum_of_weights(first, last)
+    == if first <= last { @ledger().between(first, last) } else { 0 }
+
+  @scale.ledger_adds_up(@entries.entries(), first, last)
+}
+
+proof fn RunMap.count_is_the_sum(self, first: K, last: K) {
+  spec entries = @entries.entries()
+
+  require @is_valid(), @weights is none
+
+  claim sorted.entries_up_to(sorted.entries_from(entries, first), last).size
+    == if first <= last { @ledger().between(first, last) } else { 0 }
+
+  @ledger().counts_entries(entries, first)
+  @ledger().counts_entries(entries, last)
+  ledger.range_is_a_slice(entries, sorted.count_below(entries, first), last)
+  ledger.positions_follow_keys(entries, first, last)
+}
+
+// Without weights the index ranks by size, which is then the total.
+proof fn RunMap.index_ranks_by_total(self) {
+  require @is_valid()
+  claim every _, a in @runs.by_id {
+    every _, b in @runs.by_id { @runs.ranks_above(a, b) == is_ranked_above(a, b) }
+  }
+
+  if @weights is none {
+    unfold @ledger().has_totals(@runs)
+    prove every _, run in @runs.by_id { run.total == run.size } by {
+      prove @row().is_run(run)
+      fresh_pass.keys_follow_positions(@row())
+      refit.count_is_the_total(@ledger(), @entries.entries(), run.first, run.last)
+    }
+  }
+}
+
+proof fn put_keeps_weights<K: Key + Ordered + Copy + Owned, V: Owned>(
+  was: RunMap<K, V>,
+  entry: Entry<K, V>,
+  weight: Int,
+  weights: Weights<K>?,
+  runs: RunIndex<K>,
+) {
+  spec entries = sorted.with_entry(was.entries.entries(), entry)
+  spec edited = was.scale.ledger(entries)
+
+  require was.entries.is_valid(),
+    was.is_weighed(),
+    runs.is_valid(),
+    weight == was.scale.weight(entry)
+  require was.ledger().has_totals_after(entry.key, weight, runs)
+  require (weights is none) == (was.weights is none)
+  require if weights is some(kept) {
+    kept.is_valid()
+      and identical(kept.ledger().entries, sorted.with_entry(was.ledger().entries, Entry {
+        key: entry.key,
+        value: weight,
+      }))
+  }
+
+  claim are_weights_kept(edited, weights) and edited.has_totals(runs)
+
+  was.scale.ledger_follows_put(was.entries.entries(), entry)
+  edited.put_is_an_edit(was.ledger(), entry.key, weight)
+  edited.edit_keeps_totals(was.ledger(), entry.key, weight, runs)
+}
+
+proof fn removal_keeps_weights<K: Key + Ordered + Copy + Owned, V: Owned>(
+  was: RunMap<K, V>,
+  key: K,
+  weights: Weights<K>?,
+  runs: RunIndex<K>,
+) {
+  spec entries = sorted.without_key(was.entries.entries(), key)
+  spec edited = was.scale.ledger(entries)
+
+  require was.entries.is_valid(), was.is_weighed(), runs.is_valid()
+  require was.ledger().has_totals_after(key, 0, runs)
+  require (weights is none) == (was.weights is none)
+  require if weights is some(kept) {
+    kept.is_valid()
+      and identical(kept.ledger().entries, sorted.without_key(was.ledger().entries, key))
+  }
+
+  claim are_weights_kept(edited, weights) and edited.has_totals(runs)
+
+  was.scale.ledger_follows_removal(was.entries.entries(), key)
+  edited.removal_is_an_edit(was.ledger(), key)
+  edited.edit_keeps_totals(was.ledger(), key, 0, runs)
+}
+
+spec fn are_weights_kept<K: Key + Ordered + Copy + Owned>(
+  now: Ledger<K>,
+  weights: Weights<K>?,
+) -> Bool {
+  if weights is some(kept) { kept.is_valid() and identical(kept.ledger(), now) }
+}
+
+// What holds of the ledger of any entries.
+proof fn RunMap.ledger_suits_entries(self) {
+  require @entries.is_valid()
+  claim @ledger().is_valid() and @ledger().has_keys_of(@entries.entries())
+  claim if @scale.function() is none { @ledger().has_only_ones() }
+
+  @entries.size_counts_entries()
+  @entries.is_ascending_when_valid()
+  @scale.ledger_has_keys(@entries.entries())
+}
