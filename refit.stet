@@ -1,4 +1,7 @@
 // Finds what an edit touches in the entries and the runs, and has the runs regrouped to suit.
+//
+// `scale` is only passed for the claims. If `put` and `remove` wrapped it in a ProofOnly, every
+// importer that has a claim would have to prove them again.
 
 part proofs/refit, proofs/totals
 
@@ -22,7 +25,7 @@ internal fn for_put<K: Key + Ordered + Copy + Owned, V: Owned>(
   join_test: JoinTest<K, V>,
   entry: Entry<K, V>,
   weight: Int,
-  scale: ProofOnly<Scale<K, V>>,
+  scale: Scale<K, V>,
 ) -> List<Change<K>> {
   spec row = row_of(entries, join_test)
   spec edited = Row { ..row, entries: sorted.with_entry(row.entries, entry) }
@@ -79,7 +82,7 @@ internal fn for_removal<K: Key + Ordered + Copy + Owned, V: Owned>(
   weights: Weights<K>?,
   join_test: JoinTest<K, V>,
   key: K,
-  scale: ProofOnly<Scale<K, V>>,
+  scale: Scale<K, V>,
 ) -> List<Change<K>> {
   spec row = row_of(entries, join_test)
   spec edited = Row { ..row, entries: sorted.without_key(row.entries, key) }
@@ -140,7 +143,7 @@ fn refit<K: Key + Ordered + Copy + Owned, V: Owned>(
   weight: Int,
   row: ProofOnly<Row<K, V>>,
   edited: ProofOnly<Row<K, V>>,
-  scale: ProofOnly<Scale<K, V>>,
+  scale: Scale<K, V>,
 ) -> List<Change<K>> {
   spec is_ready = is_indexed(row, entries, old runs)
     and edited.is_edit_of(row, key)
@@ -283,7 +286,7 @@ fn part_up_to<K: Key + Ordered + Copy + Owned, V: Owned>(
   last: K,
   key: K,
   row: ProofOnly<Row<K, V>>,
-  scale: ProofOnly<Scale<K, V>>,
+  scale: Scale<K, V>,
 ) -> Run<K> {
   spec is_ready =
     is_indexed(row, entries, runs) and row.entries.get(row.start(key) - 1)?.key == last
@@ -332,7 +335,7 @@ fn part_from<K: Key + Ordered + Copy + Owned, V: Owned>(
   first: K,
   key: K,
   row: ProofOnly<Row<K, V>>,
-  scale: ProofOnly<Scale<K, V>>,
+  scale: Scale<K, V>,
 ) -> Run<K> {
   spec is_ready = is_indexed(row, entries, runs) and row.entries.get(row.stop(key))?.key == first
   spec ledger = scale.ledger(row.entries)

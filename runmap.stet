@@ -326,8 +326,7 @@ pub fn RunMap.put(edit self, take key: K, take value: V) -> Report<K, V> {
 
   entry = Entry<K, V> { key, value }
   weight = @scale.weigh(entry)
-  changes =
-    refit.for_put(edit @runs, @entries, @weights, @join_test, entry, weight, proof_only(@scale))
+  changes = refit.for_put(edit @runs, @entries, @weights, @join_test, entry, weight, @scale)
   if edit @weights is some(weights) { weights.put(entry.key, weight) }
   spec edited = fresh_pass.Row {
     entries: sorted.with_entry(@entries.entries(), entry),
@@ -381,7 +380,7 @@ pub fn RunMap.remove(edit self, key: K) -> Report<K, V> {
 
   if not @has(key) { return Report { previous: none, changes: [] } }
 
-  changes = refit.for_removal(edit @runs, @entries, @weights, @join_test, key, proof_only(@scale))
+  changes = refit.for_removal(edit @runs, @entries, @weights, @join_test, key, @scale)
   if edit @weights is some(weights) { weights.remove(key) }
   spec edited = fresh_pass.Row {
     entries: sorted.without_key(@entries.entries(), key),

@@ -27,16 +27,20 @@ type Place = $type
 
 fn is_alike(a: Entry<Place, Int>, b: Entry<Place, Int>) -> Bool { a.value == b.value }
 
+fn value_of(entry: Entry<Place, Int>) -> Int { entry.value }
+
 fn record(edit readings: RunMap<Place, Int>, place: Place, reading: Int) {
   claim if (old readings).is_valid() {
     readings.get(place) == reading and readings.run_around(place) is not none
   }
 
+  claim if (old readings).is_valid() { readings.heaviest_run() is not none }
+
   _ = readings.put(place, reading)
 }
 
 fn main() {
-  var readings = RunMap<Place, Int>.new(is_alike)
+  var readings = RunMap<Place, Int>.new(is_alike, value_of)
   record(edit readings, $key, 7)
 }
 END

@@ -1,7 +1,7 @@
 #!/bin/sh
 # Adds the package to a new program, as a user would, and checks that the program passes its own
 # proofs, can be released, and gives the right answers. It has streaks of dates, and a chat for each
-# shape of key.
+# shape of key, whose messages have weights.
 #
 # The program's claims don't rely on this package's, so it must have none of ours to prove. A proof
 # that passes for our keys could fail for its keys, and then it couldn't be released.
@@ -47,16 +47,26 @@ fn has_same_sender<K>(a: Entry<K, Text>, b: Entry<K, Text>) -> Bool {
   a.value == b.value
 }
 
+// Nor that their function for weights never does.
+fn letter_count<K>(message: Entry<K, Text>) -> Int {
+  if message.value.is_empty() { panic("every message has a sender") }
+  message.value.size
+}
+
 // Has Bo interrupt Ann and then delete his message. Returns the number of runs before and after.
 fn run_counts<K: Key + Ordered + Copy + Owned>(keys: [K; 3]) -> List<Int> {
   claim result.size == 2
 
-  var chat = RunMap<K, Text>.new(has_same_sender)
+  var chat = RunMap<K, Text>.new(has_same_sender, letter_count)
   _ = chat.put(keys[0], "Ann")
   _ = chat.put(keys[2], "Ann")
   _ = chat.put(keys[1], "Bo")
   interrupted = chat.all_runs().size
   _ = chat.remove(keys[1])
+  if chat.heaviest_run()?.total != 6 or chat.total_between(keys[1], keys[2]) != 3 {
+    panic("a total is wrong")
+  }
+
   [interrupted, chat.run_count()]
 }
 
