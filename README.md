@@ -1,5 +1,5 @@
 # runmap
-An ordered map that groups neighboring entries into runs, such as chat messages from one sender, streaks of active days or stretches of faulty readings. You give it a test that says whether two adjacent entries join. Each run keeps its identity as entries come and go, and each edit reports what it did to the runs.
+An ordered map that groups neighboring entries into runs, such as chat messages from one sender, streaks of active days or stretches of faulty readings. You give it a test that says whether two adjacent entries join. Each run keeps its identity as entries come and go, and each edit reports what it did to the runs. If you give entries weights, it keeps each run's total, and ranks the runs by those.
 
 Add it to a Stet project with `stet add DIR local/runmap`, where DIR is this folder.
 
@@ -9,8 +9,10 @@ import local/runmap { Entry, RunMap }
 // A key is a day's number, and its value is the steps that were walked on that day.
 fn is_next_day(a: Entry<Int, Int>, b: Entry<Int, Int>) -> Bool { a.key + 1 == b.key }
 
+fn steps_on(day: Entry<Int, Int>) -> Int { day.value }
+
 fn main() {
-  var days = RunMap<Int, Int>.new(is_next_day)
+  var days = RunMap<Int, Int>.new(is_next_day, steps_on)
   for day in [1, 3, 4, 9] { _ = days.put(day, 8000) }
 
   // Day 2 bridges two streaks. This prints "#2 took in #1, and has 4 days".
@@ -24,10 +26,15 @@ fn main() {
   if days.longest_run() is some(run) {
     Console.print("the longest is from day {run.first} to day {run.last}")
   }
+
+  // This prints "the best streak has 30500 steps".
+  if days.heaviest_run() is some(run) { Console.print("the best streak has {run.total} steps") }
 }
 ```
 
 The test is a named function, which can have settings, as in `is_within(_, _, 5m)`. It gets the earlier entry first, and needn't be symmetric or transitive. A key can be anything that has `<` and can be a Map's key. Putting a key again replaces its entry, so if two events can share a time, add a number to the key. demo/main.stet is a longer example, which keeps a chat's bubbles up to date.
+
+The second function is optional, and can have settings too. It returns an entry's weight, which is any `Int`, including 0 and negative ones. `put` calls it once for its own entry, and the map remembers the answer. Without it, every entry weighs 1. Totals are `i128`s, so they're always exact.
 
 ## Calls
 | Call | What it does |
@@ -40,9 +47,12 @@ The test is a named function, which can have settings, as in `is_within(_, _, 5m
 | `first_run()`, `last_run()`, `all_runs()`, `run_count()` | Read the runs in order of key. |
 | `run(id)` | Returns the run with this identity, if it's still alive. |
 | `longest_run()` | Returns the run with the most entries, and the earliest if several tie. |
+| `heaviest_run()` | Returns the run with the greatest total, and the earliest if several tie. |
+| `heaviest_runs(count)` | Returns that many runs, or all if there are fewer. The heaviest comes first, and the earlier run wins a tie. |
+| `total_between(first, last)` | Returns the total of the entries from one key to another, including both, whatever runs they're in. Neither key has to be in the map. It's 0 if `first` is after `last`. |
 | `entries_in(run)` | Returns an iterator over a run's entries. |
 
-A `Run` has an `id`, its `first` and `last` keys and a `size`. It's a snapshot, so keep the `id` to follow a run through later edits. If a run is out of date, `entries_in` gives the entries that now lie between its keys, whatever runs they're in. An `id` only means something to the map that gave it out, since other maps and copies use the same numbers.
+A `Run` has an `id`, its `first` and `last` keys, a `size` and the `total` of its entries' weights. It's a snapshot, so keep the `id` to follow a run through later edits. If a run is out of date, `entries_in` gives the entries that now lie between its keys, whatever runs they're in. An `id` only means something to the map that gave it out, since other maps and copies use the same numbers.
 
 A `Report` has the `previous` value of the key, and up to two `changes`:
 
@@ -54,11 +64,14 @@ A `Report` has the `previous` value of the key, and up to two `changes`:
 | `:split(kept, other)` | A run came apart. `kept` has its identity, and `other` has a new one. |
 | `:merged(run, gone)` | Two runs became one, and the identity `gone` is retired. |
 | `:ended(id)` | The run lost its only entry, which was removed or now bridges the runs on either side. |
+| `:reweighed(run)` | The entry's new value joins the same neighbors as the old one, but has another weight. It's the edit's only change. |
 
-In a split or a merge the larger part keeps the identity, and the earlier part wins a tie. A new value that joins the same neighbors as the old one changes no run, so its report has no changes.
+In a split or a merge the part with more entries keeps the identity, whatever they weigh, and the earlier part wins a tie. If a new value joins the same neighbors as the old one and has the same weight, its report has no changes.
 
 ## Speed
-An edit makes a few searches and updates of sorted maps, and never visits a run's entries. A split also counts its parts, a block of up to 512 entries at a time. With a million entries (test/large_map.stet), a put in order took about 0.3 µs, splitting or merging a run of a million about 4 µs, and an edit at random about 7 µs. With ten million they took 0.3, 30 and 10 µs.
+An edit makes a few searches and updates of sorted maps, and never visits all of a run's entries. A split also counts its parts, a block of up to 512 entries at a time. With a million entries (test/large_map.stet), a put in order took about 0.3 µs, splitting or merging a run of a million about 4 µs, and an edit at random about 7 µs. With ten million they took 0.3, 30 and 10 µs.
+
+A map with weights also keeps a copy of each key with its weight, the total of each block of up to 1,024 entries, and an index of the runs by total. A split or a `total_between` adds up the blocks in its range and the entries at its ends, so its time grows slowly with the range. With a million entries (test/large_totals.stet), a put in order took about 0.4 µs, an edit at random 7 to 15 µs, and a total between two keys about 5 µs. Splitting a run of a million, asking for the heaviest, merging it and asking for a total took about 20 µs in all. The 10 heaviest of a million runs took 0.2 µs.
 
 ## What's proved
 - After any edit, the runs are those of a fresh pass over the entries. Two adjacent entries are in the same run exactly when they pass your test.
@@ -69,27 +82,36 @@ An edit makes a few searches and updates of sorted maps, and never visits a run'
 - Replaying an edit's report on the old runs gives exactly the new ones. Each change is of the right kind, and a report names no run twice and none that didn't change.
 - `all_runs` lists the runs of a fresh pass in order, `run_count` is their number, and `first_run` and `last_run` are those at the ends. `entries_in` gives exactly a current run's entries, in order.
 - `run`, `run_around`, `run_before`, `run_after` and `longest_run` return the right run, and `get`, `has`, `size` and `iter` agree with the entries.
-- If your test returns, every call ends, and none panics unless a map has given out 2^63 identities or holds 2^48 entries.
+- Every run that's looked up or reported has the exact sum of its entries' weights as its total, and `total_between` gives the exact sum for its range. Without weights, those are counts.
+- `heaviest_runs` gives the right number of runs, in order of total and then of key, and leaves out none that should have come earlier. `heaviest_run` gives the first of that order.
+- `put` weighs its own entry once, and no other call weighs anything.
+- A run is only reported as `reweighed` when its total is all that changed, and then that's the only change.
+- If your functions return, every call ends, and none panics unless a map has given out 2^63 identities or holds 2^48 entries.
 
 ## Where the proofs stop
-- They're checked for any test, with keys of `Int`, `Text`, `Date` and `(Moment, Int)` and values of `Text` (proved.stet). They rely on the claims of Stet's own maps.
+- They're checked for any test and any weights or none, with keys of `Int`, `Text`, `Date` and `(Moment, Int)` and values of `Text` (proved.stet). They rely on the claims of Stet's own maps.
 - They don't cover running out of memory, or stepping through an iterator that `iter` or `entries_in` has returned.
 - `stet add` prints that the package has 3 calls of `panic`. Two are the limits above, and the third is proved never to be reached.
 
 ## What's only tested
-- That `JoinTest.passes`, the one line that calls your function, calls it just once. It's the calls of `passes` that are counted in the proofs.
+- That `JoinTest.passes` and `Scale.weigh`, the only lines that call your functions, each make just one call. It's the calls of those two that are counted in the proofs.
+- That a map without weights gives the same runs, identities and changes as it did before there were weights.
+- Speed, and that the blocks of weights stay near their size.
 - Keys and values of other types.
 
 | Test | What it checks |
 |-|-|
-| tests/model.tests | The package against a plain list and a fresh pass, on generated edits, on every small one, and on runs of about 1,600 entries, which span several blocks |
+| tests/model.tests | The package against a plain list and a fresh pass, with weights and without, on generated edits, on every small one, and on runs of about 1,600 entries, which span several blocks |
+| tests/totals.tests | Examples of totals, rankings and `reweighed`, with weights up to the ends of `Int` |
+| weights.tests | Totals against a plain list, as the blocks of 6,000 weights are cut and joined |
 | tests/keys.tests | Streaks of dates and chats keyed by time and number, and generated edits with those keys |
 | test/large_reports.stet | Every report and identity, as a million entries are put and removed |
-| test/calls.sh | Each call that the user's function gets, through a few edits and reads |
+| test/large_totals.stet | Totals and rankings at a million entries and a million runs, and that 10,000 rounds of splitting, ranking, merging and totaling take under 2 seconds |
+| test/calls.sh | Each call that the user's functions get, through a few edits and reads |
 | test/importer.sh | That a program with claims of its own has none of this package's to prove, and can be released, with keys that are dates, numbers, tuples, records, lists and arrays |
-| slow/other_importers.sh | That a program can rely on `put`'s claims, with five types of key. Run it by hand after changing a claim or a proof |
+| slow/other_importers.sh | That a program can rely on the claims of `put` and `heaviest_run`, with five types of key. Run it by hand after changing a claim or a proof |
 
 ## If your claims rely on these
 Most of the package's claims begin with `if map.is_valid()`. That's proved of a new map, and after every edit of a valid one. So a function of yours that's given a map has to ask for it, as in `claim if (old map).is_valid() { map.get(key) == value }`.
 
-Stet then proves the package again for your types, which takes about a minute the first time. That fails for `List<Int>` keys, and may for others that hold a list or an array, or that slow/other_importers.sh doesn't try. A program whose claims don't rely on the package's has nothing more to prove, whatever its keys are.
+Stet then proves the package again for your types, which takes up to about three minutes the first time. That fails for `List<Int>` keys, and may for others that hold a list or an array, or that slow/other_importers.sh doesn't try. A program whose claims don't rely on the package's has nothing more to prove, whatever its keys are.
