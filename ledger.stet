@@ -3,7 +3,6 @@
 part proofs/ledger
 
 import sorted { Entry, count_below, count_up_to, is_ascending }
-import ./fresh_pass
 import ./run_index { RunIndex }
 
 // Each key with its weight, in order of key.

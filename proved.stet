@@ -75,7 +75,9 @@ fn read_all<K: Key + Ordered + Copy + Owned>(
   _ = (map.first_run(), map.last_run(), map.longest_run(), map.all_runs(), map.run_count())
   _ = (map.total_between(key, run.last), map.heaviest_run(), map.heaviest_runs(count))
 
-  // Citing these laws has them proved for these types.
+  // Citing this law has it proved for these types.
   proof if map.is_valid() and map.size() > 1 { map.neighbors_share_a_run_if_they_join(1) }
+
+  // And likewise this one.
   proof if map.is_valid() { map.run_has_its_total(run.id) }
 }

@@ -14,7 +14,7 @@ import ./ledger as ledgers { Ledger }
 import ./regroup
 import ./run_index { Run, RunId, RunIndex, has_bug, is_total, minus, run_size }
 import ./scale { Scale }
-import ./site { Fit, NearIds, Site, entry_fit }
+import ./site { Fit, Site, entry_fit }
 import ./weights { Weights }
 
 // Updates the runs for an entry that's about to be put among the entries.
@@ -311,7 +311,6 @@ fn part_up_to<K: Key + Ordered + Copy + Owned, V: Owned>(
   run = runs.around(last) else has_bug("every entry is in a run")
   proof if adds_up {
     run_has_its_total(ledger, row.entries, weights, runs, run)
-    key_has_its_weight(ledger, row.entries, weights, runs, key)
     nothing_weighs_between(ledger, row.entries, last, key)
     prove row.is_run(run)
   }

@@ -445,17 +445,8 @@ proof fn RunIndex.removal_keeps_weights_listed(self, was: RunIndex<K>, gone: Run
 
   claim lists_by_weight(@by_weight, @by_id)
 
-  unfold lists_by_weight(was.by_weight, was.by_id)
   prove was.by_weight.get(weight_rank(gone)) == gone.id
-  prove @by_weight.size == @by_id.size
-  prove every id, run in @by_id { @by_weight.get(weight_rank(run)) == id } by {
-    prove was.by_weight.get(weight_rank(run)) == id
-    prove weight_rank(run) != weight_rank(gone)
-  }
-
-  prove every entry in @by_weight.entries() {
-    entry.value != gone.id and was.get(entry.value) is some(run) and weight_rank(run) == entry.key
-  }
+  prove every id, run in @by_id { @by_weight.get(weight_rank(run)) == id }
 }
 
 proof fn RunIndex.weights_give_the_ranking(self) {

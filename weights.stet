@@ -37,7 +37,6 @@ internal fn Weights.new() -> Weights<K> {
 internal fn Weights.at(self, key: K) -> Int {
   claim if @is_valid() { result == @ledger().between(key, key) }
 
-  proof if @is_valid() { @ledger().holds_the_weight(key) }
   @by_key.get(key) else 0
 }
 
@@ -155,7 +154,6 @@ fn Weights.end_block_at(edit self, key: K) {
   claim identical(@by_key, old @by_key)
 
   proof if @is_valid() {
-    @parts_are_valid()
     @ledger().sums_are_small()
     ledger.key_divides(@blocks.entries(), key)
   }
@@ -226,10 +224,7 @@ fn add_to_block<K: Key + Ordered + Copy + Owned>(
   }
 
   block = block_at(blocks, key) else return
-  proof if blocks.is_valid() {
-    blocks.is_ascending_when_valid()
-    ledger.key_divides(listed, block.key)
-  }
+  proof if blocks.is_valid() { ledger.key_divides(listed, block.key) }
 
   _ = blocks.put(block.key, plus(block.value, amount))
 }
@@ -256,10 +251,7 @@ fn Weights.sum_from(self, first: K, last: K) -> i128 {
     result == if first <= last { @ledger().between(first, last) } else { 0 }
   }
 
-  proof if @is_valid() {
-    @parts_are_valid()
-    @ledger().adds_up_from(first, last)
-  }
+  proof if @is_valid() { @ledger().adds_up_from(first, last) }
 
   sum_of(@by_key.iter().at_least(first).at_most(last))
 }
@@ -271,10 +263,7 @@ fn Weights.sum_after(self, key: K?, last: K) -> i128 {
     result == @ledger().up_to(last) - @ledger().up_to(after)
   }
 
-  proof if @is_valid() {
-    @parts_are_valid()
-    @ledger().adds_up_after(key, last)
-  }
+  proof if @is_valid() { @ledger().adds_up_after(key, last) }
 
   sum_of(@weights_after(key).at_most(last))
 }

@@ -24,7 +24,7 @@ internal proof fn key_divides_row<K: Key + Ordered + Copy + Owned, V: Owned>(
   count_below_is_a_prefix(row.entries, key)
 }
 
-internal proof fn count_below_is_a_prefix<K: Key + Ordered + Copy + Owned, V: Owned>(
+proof fn count_below_is_a_prefix<K: Key + Ordered + Copy + Owned, V: Owned>(
   entries: [Entry<K, V>],
   key: K,
 ) {

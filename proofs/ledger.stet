@@ -12,8 +12,6 @@ internal proof fn key_divides<K: Key + Ordered + Copy + Owned, V: Owned>(
     (at < count_below(entries, key)) == (entry.key < key)
       and (at < count_up_to(entries, key)) == (entry.key <= key)
   }
-
-  fresh_pass.count_below_is_a_prefix(entries, key)
 }
 
 // Narrowing an iterator at both ends leaves a slice of its entries.
@@ -29,7 +27,6 @@ internal proof fn range_is_a_slice<K: Key + Ordered + Copy + Owned, V: Owned>(
   )
 
   key_divides(entries, last)
-  key_divides(entries[start..], last)
 }
 
 internal proof fn Ledger.goes_by_position(self, key: K) {
@@ -62,7 +59,6 @@ internal proof fn Ledger.sums_are_small(self) {
   }
 
   claim every key: K { -(1 << 111) <= @up_to(key) <= 1 << 111 } by {
-    @goes_by_position(key)
     weights_are_small(@entries[..count_up_to(@entries, key)])
   }
 }
@@ -106,9 +102,6 @@ internal proof fn positions_follow_keys<K: Key + Ordered + Copy + Owned, V: Owne
   } else {
     count_up_to(entries, last) <= count_below(entries, first)
   }
-
-  key_divides(entries, first)
-  key_divides(entries, last)
 }
 
 internal proof fn Ledger.adds_up_after(self, key: K?, last: K) {
@@ -128,7 +121,6 @@ internal proof fn Ledger.adds_up_after(self, key: K?, last: K) {
     @goes_by_position(after)
     key_divides(@entries, after)
     key_divides(@entries, last)
-    prove start <= count_up_to(@entries, last)
   }
 }
 
@@ -142,8 +134,6 @@ internal proof fn Ledger.has_same_positions<K: Key + Ordered + Copy + Owned, V: 
   claim count_below(@entries, key) == count_below(entries, key)
   claim count_up_to(@entries, key) == count_up_to(entries, key)
 
-  unfold @has_keys_of(entries)
-  prove is_ascending(@entries)
   key_divides(entries, key)
   key_divides(@entries, key)
 }
@@ -159,9 +149,6 @@ internal proof fn Ledger.counts_entries<K: Key + Ordered + Copy + Owned, V: Owne
 
   @has_same_positions(entries, key)
   @goes_by_position(key)
-  unfold @has_only_ones()
-  sum_bounds(@entries[..count_below(entries, key)], entry => entry.value, 1, 1)
-  sum_bounds(@entries[..count_up_to(entries, key)], entry => entry.value, 1, 1)
 }
 
 internal proof fn Ledger.weight_before<K: Key + Ordered + Copy + Owned, V: Owned>(
@@ -189,20 +176,4 @@ internal proof fn position_of_entry<K: Key + Ordered + Copy + Owned, V: Owned>(
 ) {
   require is_ascending(entries), entries.get(at)?.key == key
   claim count_below(entries, key) == at and count_up_to(entries, key) == at + 1
-
-  key_divides(entries, key)
-}
-
-internal proof fn Ledger.edit_keeps_totals(
-  self,
-  was: Ledger<K>,
-  key: K,
-  weight: Int,
-  runs: RunIndex<K>,
-) {
-  require @is_edit_of(was, key, weight), was.has_totals_after(key, weight, runs), runs.is_valid()
-  claim @has_totals(runs)
-
-  unfold was.has_totals_after(key, weight, runs)
-  prove every _, run in runs.by_id { run.total == @between(run.first, run.last) }
 }

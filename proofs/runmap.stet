@@ -21,8 +21,6 @@ proof fn RunMap.runs_lie_among_entries(self) {
 proof fn RunMap.ledger_has_the_sum(self, first: K, last: K) {
   claim @sum_of_weights(first, last)
     == if first <= last { @ledger().between(first, last) } else { 0 }
-
-  @scale.ledger_adds_up(@entries.entries(), first, last)
 }
 
 proof fn RunMap.count_is_the_sum(self, first: K, last: K) {
@@ -34,7 +32,6 @@ proof fn RunMap.count_is_the_sum(self, first: K, last: K) {
     == if first <= last { @ledger().between(first, last) } else { 0 }
 
   @ledger().counts_entries(entries, first)
-  @ledger().counts_entries(entries, last)
   ledger.range_is_a_slice(entries, sorted.count_below(entries, first), last)
   ledger.positions_follow_keys(entries, first, last)
 }
@@ -47,10 +44,7 @@ proof fn RunMap.index_ranks_by_total(self) {
   }
 
   if @weights is none {
-    unfold @ledger().has_totals(@runs)
     prove every _, run in @runs.by_id { run.total == run.size } by {
-      prove @row().is_run(run)
-      fresh_pass.keys_follow_positions(@row())
       refit.count_is_the_total(@ledger(), @entries.entries(), run.first, run.last)
     }
   }
@@ -84,7 +78,6 @@ proof fn put_keeps_weights<K: Key + Ordered + Copy + Owned, V: Owned>(
 
   was.scale.ledger_follows_put(was.entries.entries(), entry)
   edited.put_is_an_edit(was.ledger(), entry.key, weight)
-  edited.edit_keeps_totals(was.ledger(), entry.key, weight, runs)
 }
 
 proof fn removal_keeps_weights<K: Key + Ordered + Copy + Owned, V: Owned>(
@@ -108,7 +101,6 @@ proof fn removal_keeps_weights<K: Key + Ordered + Copy + Owned, V: Owned>(
 
   was.scale.ledger_follows_removal(was.entries.entries(), key)
   edited.removal_is_an_edit(was.ledger(), key)
-  edited.edit_keeps_totals(was.ledger(), key, 0, runs)
 }
 
 spec fn are_weights_kept<K: Key + Ordered + Copy + Owned>(
@@ -123,8 +115,4 @@ proof fn RunMap.ledger_suits_entries(self) {
   require @entries.is_valid()
   claim @ledger().is_valid() and @ledger().has_keys_of(@entries.entries())
   claim if @scale.function() is none { @ledger().has_only_ones() }
-
-  @entries.size_counts_entries()
-  @entries.is_ascending_when_valid()
-  @scale.ledger_has_keys(@entries.entries())
 }

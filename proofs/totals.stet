@@ -14,10 +14,6 @@ proof fn key_has_its_weight<K: Key + Ordered + Copy + Owned, V: Owned>(
   claim if index_of(entries, key) >= 0 and weights is none { ledger.between(key, key) == 1 }
 
   ledgers.key_divides(entries, key)
-  prove sorted.count_up_to(entries, key) - sorted.count_below(entries, key)
-    == Int(index_of(entries, key) >= 0)
-  ledger.weight_before(entries, key)
-  if weights is none { ledger.counts_entries(entries, key) }
 }
 
 proof fn run_has_its_total<K: Key + Ordered + Copy + Owned, V: Owned>(
@@ -31,7 +27,6 @@ proof fn run_has_its_total<K: Key + Ordered + Copy + Owned, V: Owned>(
   claim run.total == ledger.between(run.first, run.last) and is_total(run.total)
 
   ledger.sums_are_small()
-  unfold ledger.has_totals(runs)
 }
 
 // One of the two keys is the other's nearest entry.
@@ -89,9 +84,6 @@ proof fn resizing_keeps_totals<K: Key + Ordered + Copy + Owned>(
     and resized.total == run.total + weight - ledger.between(key, key)
   require every id: RunId { id == run.id or now.get(id) == was.get(id) }
   claim ledger.has_totals_after(key, weight, now)
-
-  unfold ledger.has_totals(was)
-  prove every id, other in now.by_id { id == run.id or (was.has(other) and not other.covers(key)) }
 }
 
 // Whether the site's parts have the right totals, and only its key's weight lies between them.
@@ -111,43 +103,6 @@ spec fn has_weighed_sides<K: Key + Ordered + Copy + Owned>(
     }
 }
 
-// The near runs have the totals of their parts exactly when those are right for the key's weight.
-proof fn near_totals_are_right<K: Key + Ordered + Copy + Owned>(
-  ledger: Ledger<K>,
-  site: Site<K>,
-  fit: Fit,
-  weight: Int,
-  ids: NearIds,
-  runs: RunIndex<K>,
-) {
-  require has_weighed_sides(ledger, site),
-    site.is_in_order(),
-    site.allows(fit),
-    site.has_runs(fit, ids, runs)
-  require fit.has_entry or weight == 0, fit == :alone or ids.lone is none
-
-  claim site.has_totals(fit, weight, ids, runs)
-      == (is_right_after(ledger, site, weight, runs, ids.earlier)
-        and is_right_after(ledger, site, weight, runs, ids.lone)
-        and is_right_after(ledger, site, weight, runs, ids.later)) by {
-    cases fit
-  }
-}
-
-spec fn is_right_after<K: Key + Ordered + Copy + Owned>(
-  ledger: Ledger<K>,
-  site: Site<K>,
-  weight: Int,
-  runs: RunIndex<K>,
-  id: RunId?,
-) -> Bool {
-  if id is some(near) and runs.get(near) is some(run) {
-    run.total
-      == ledger.between(run.first, run.last)
-        + if run.covers(site.key) { weight - site.old_weight } else { 0 }
-  }
-}
-
 proof fn site_adds_up<K: Key + Ordered + Copy + Owned>(
   ledger: Ledger<K>,
   site: Site<K>,
@@ -160,8 +115,6 @@ proof fn site_adds_up<K: Key + Ordered + Copy + Owned>(
   claim site.adds_up(runs)
 
   ledger.sums_are_small()
-  unfold ledger.has_totals(runs)
-  near_totals_are_right(ledger, site, site.fit, site.old_weight, site.ids(), runs)
 }
 
 proof fn regrouping_keeps_totals<K: Key + Ordered + Copy + Owned>(
@@ -181,9 +134,6 @@ proof fn regrouping_keeps_totals<K: Key + Ordered + Copy + Owned>(
   claim ledger.has_totals_after(site.key, site.weight, now)
 
   spec ids = site.ids_after(fit, was.next_id())
-  near_totals_are_right(ledger, site, fit, site.weight, ids, now)
-  unfold ledger.has_totals(was)
   prove every id, run in now.by_id { ids.has(id) or (was.has(run) and site.is_far_run(run)) }
   prove every id, run in now.by_id { ids.has(id) or not run.covers(site.key) }
-  prove every id, _ in now.by_id { is_right_after(ledger, site, site.weight, now, id) }
 }

@@ -29,22 +29,12 @@ spec fn is_added<K: Key + Ordered + Copy + Owned>(
   }
 }
 
-internal proof fn Weights.ledger_is_valid(self) {
-  require @is_valid()
-  claim @ledger().is_valid()
-
-  @by_key.is_ascending_when_valid()
-  @by_key.size_counts_entries()
-}
-
 proof fn Weights.parts_are_valid(self) {
   require @is_valid()
   claim @by_key.is_valid() and @blocks.is_valid() and @ledger().is_valid()
   claim sorted.is_ascending(@blocks.entries()) and has_right_totals(@blocks.entries(), @ledger())
   claim are_small(@blocks.entries())
 
-  @ledger_is_valid()
-  @blocks.is_ascending_when_valid()
   @ledger().sums_are_small()
 }
 
@@ -64,9 +54,7 @@ proof fn Weights.edit_keeps_totals(self, was: Weights<K>, key: K, weight: Int) {
 
   claim @is_valid()
 
-  was.parts_are_valid()
   ledger.key_divides(listed, key)
-  prove has_right_totals(@blocks.entries(), @ledger())
 }
 
 proof fn cutting_keeps_totals<K: Key + Ordered + Copy + Owned>(
@@ -85,9 +73,6 @@ proof fn cutting_keeps_totals<K: Key + Ordered + Copy + Owned>(
 
   claim has_right_totals(sorted.with_entry(lightened, block), weights)
 
-  prove sorted.is_ascending(lightened)
-  ledger.key_divides(was, block.key)
-  ledger.key_divides(lightened, block.key)
   prove count_below(lightened, block.key) == at
   prove identical(
     sorted.with_entry(lightened, block),
@@ -103,8 +88,6 @@ proof fn removal_leaves_others<K: Key + Ordered + Copy + Owned>(blocks: [Entry<K
 
   ledger.key_divides(blocks, blocks[at].key)
   prove identical(others, blocks.without(at))
-  prove sorted.is_ascending(others)
-  ledger.key_divides(others, blocks[at].key)
 }
 
 proof fn joining_keeps_totals<K: Key + Ordered + Copy + Owned>(
