@@ -90,6 +90,7 @@ A map with weights also keeps a copy of each key with its weight, the total of e
 
 ## Where the proofs stop
 - They're checked for any test and any weights or none, with keys of `Int`, `Text`, `Date` and `(Moment, Int)` and values of `Text` (proved.stet). They rely on the claims of Stet's own maps.
+- They take your function for weights to return for each entry that's in the map, as it did when that entry was put.
 - They don't cover running out of memory, or stepping through an iterator that `iter` or `entries_in` has returned.
 - `stet add` prints that the package has 3 calls of `panic`. Two are the limits above, and the third is proved never to be reached.
 
@@ -114,4 +115,4 @@ A map with weights also keeps a copy of each key with its weight, the total of e
 ## If your claims rely on these
 Most of the package's claims begin with `if map.is_valid()`. That's proved of a new map, and after every edit of a valid one. So a function of yours that's given a map has to ask for it, as in `claim if (old map).is_valid() { map.get(key) == value }`.
 
-Stet then proves the package again for your types, which takes up to about three minutes the first time. That fails for `List<Int>` keys, and may for others that hold a list or an array, or that slow/other_importers.sh doesn't try. A program whose claims don't rely on the package's has nothing more to prove, whatever its keys are.
+Stet then proves the package again for your types, which takes about three minutes the first time. That fails for `List<Int>` keys, and may for others that hold a list or an array, or that slow/other_importers.sh doesn't try. A program whose claims don't rely on the package's has nothing more to prove, whatever its keys are.

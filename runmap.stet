@@ -437,7 +437,9 @@ spec fn is_ranked_above<K: Ordered>(a: Run<K>, b: Run<K>) -> Bool {
 
 spec fn RunMap.ledger(self) -> Ledger<K> { @scale.ledger(@entries.entries()) }
 
+// This is opaque to keep it out of importers' proofs, which it slows down.
 spec fn RunMap.is_weighed(self) -> Bool {
+  opaque
   refit.is_weighed(@ledger(), @entries.entries(), @weights, @runs)
     and (@weights is not none) == @runs.has_weights
     and (@scale.function() is not none) == @runs.has_weights

@@ -59,6 +59,8 @@ internal proof fn Ledger.sums_are_small(self) {
   }
 
   claim every key: K { -(1 << 111) <= @up_to(key) <= 1 << 111 } by {
+    // Our own types pass without this, but an importer's may not.
+    @goes_by_position(key)
     weights_are_small(@entries[..count_up_to(@entries, key)])
   }
 }

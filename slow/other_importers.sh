@@ -34,7 +34,11 @@ fn record(edit readings: RunMap<Place, Int>, place: Place, reading: Int) {
     readings.get(place) == reading and readings.run_around(place) is not none
   }
 
-  claim if (old readings).is_valid() { readings.heaviest_run() is not none }
+  claim if (old readings).is_valid()
+      and readings.heaviest_run() returns heaviest
+      and readings.run_around(place) returns some(own) {
+    heaviest is some(best) and best.total >= own.total
+  }
 
   _ = readings.put(place, reading)
 }
