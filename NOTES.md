@@ -1,7 +1,10 @@
 # Notes
 
 ## Open questions about the spec
-None.
+1. Should removing a range report splits and merges? The ticket only lists `ended` and `shrunk`, and says that a run which loses nothing needs no mention. But the entries on either side of the range become neighbors, so rule 1 can force a split or a merge, and rule 5 says to report it. For now those rules win:
+   - Removing 3 to 4 from the run 1–7 of consecutive keys reports a `split` into 5–7 and 1–2, and not `shrunk`.
+   - Removing all of Bo's messages from between two runs of Ann's reports that Bo's run has `ended` and that Ann's have `merged`, even if they lost nothing. A run that merges isn't also reported as `shrunk`.
+2. Where does such a merge come in "order of key", since it spans the runs that ended? For now it comes after them, as it does when a single key is removed.
 
 ## Rules that must always hold
 1. The runs are the ones that a fresh pass over the entries would find.
@@ -15,14 +18,20 @@ None.
 9. Every total that I'm given is exactly the sum of those entries' weights, after any edits.
 10. No run that a ranking leaves out, or puts later, is heavier than one that it gives earlier.
 11. A put weighs only its own entry, once, and no other call weighs anything.
+12. After I remove a range, no entry lies between its two keys, and every other entry is as it was.
+13. The number that I'm given for a range is exactly the number of entries that went.
 
 ## Other rules
-- A run that loses an entry and lives on is reported as `shrunk`.
+- A run that loses entries and lives on, with no split or merge, is reported as `shrunk`.
 - The parts of a split are measured as they are after the edit, so a new entry counts for the part that it joins. In a merge, an entry that was in one of the two runs counts for that run, unless it was just removed. Any other entry that bridges them counts for neither.
 - Putting a key that's already there is one edit, and not a removal followed by an insertion.
   - If the new value joins the same neighbors as the old one, its run is `reweighed` if the weight is different, and otherwise nothing changes. No other edit reports `reweighed`.
   - If the entry leaves the run on one side for the run on the other, the first has shrunk and the second is extended, and both keep their identities.
   - If it comes off a run's end to stand alone, that's a split, and if it stood alone and joins one neighbor, that's a merge.
   - If it leaves the middle of a run to stand alone, the run splits and the entry's own is born. If it stood alone and joins both neighbors, its run ends and theirs merge.
+- Removing a range is one edit, with no steps along the way.
+  - It includes both keys, which needn't be in the map, and is empty if the first is after the second. If it has no entries, nothing is changed, tested or reported.
+  - Its changes come in order of key. A run that loses all of its entries has `ended`, and one that has `shrunk` keeps its identity.
+  - It's no slower than removing the same entries one by one, and a short range is quick however large the map is.
 - The run around a key that isn't in the map is the one that has entries on both sides of it, if there is one.
 - Asking for a negative number of the heaviest runs gives none, as asking for 0 does.
