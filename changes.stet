@@ -7,10 +7,10 @@ import ./run_index { Run, RunId, RunIndex, has_bug, is_total, plus, run_size }
 pub type Change<K> =
   | born(Run<K>)           // An entry joined neither of its neighbors, and is a run by itself.
   | extended(Run<K>)       // The run gained an entry, at either end or in the middle.
-  | shrunk(Run<K>)         // The run lost an entry, and is still in one piece.
+  | shrunk(Run<K>)         // The run lost entries, and is still in one piece.
   | split(Run<K>, Run<K>)  // The part that kept the identity, and the part that has a new one.
   | merged(Run<K>, RunId)  // The whole run, and the identity that's gone.
-  | ended(RunId)           // The run lost its only entry.
+  | ended(RunId)           // The run lost all of its entries.
   | reweighed(Run<K>)      // An entry's new value has another weight, and joins the same neighbors.
 
 internal fn start<K: Key + Ordered + Copy + Owned>(

@@ -3,10 +3,11 @@
 // `scale` is only passed for the claims. If `put` and `remove` wrapped it in a ProofOnly, every
 // importer that has a claim would have to prove them again.
 
-part proofs/refit, proofs/totals
+part refit_range, proofs/refit, proofs/totals
 
 import sorted { Entry, SortedMap, index_of }
 import ./changes { Change, is_fair, is_reported, reweighs_rightly }
+import ./cut as cuts { Cut }
 import ./fresh_pass { Row, row_of }
 import ./identity { Edit }
 import ./join_test { JoinTest }

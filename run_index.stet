@@ -107,6 +107,12 @@ internal fn RunIndex.after(self, key: K) -> Run<K>? {
   @listed((try @by_first.iter().greater_than(key).next()).value)
 }
 
+// Returns the first run that lies wholly between two keys, including both.
+internal fn RunIndex.first_within(self, first: K, last: K) -> Run<K>? {
+  run = @listed((try @by_first.iter().at_least(first).next()).value)
+  if run.last <= last { run } else { none }
+}
+
 internal fn RunIndex.first(self) -> Run<K>? {
   claim if @is_valid() { has_bug never called }
   claim if @is_valid() and result is some(run) { @has(run) }

@@ -33,3 +33,12 @@ test "a removed run's identity isn't used again" {
   index.remove(gone)
   expect index.start(1, 1, 1, 1).id != gone and index.get(gone) is none
 }
+
+test "a run is only within two keys if both of its ends are" {
+  var index = RunIndex<Int>.new()
+  earlier = index.start(10, 20, 2, 2)
+  later = index.start(30, 40, 2, 2)
+  expect index.first_within(each(0, 10), each(20, 40)) == earlier
+  expect index.first_within(11, 40) == later
+  expect index.first_within(11, 39) is none and index.first_within(40, 10) is none
+}

@@ -26,9 +26,13 @@ pub type Run<K> = run_index.Run<K>
 pub type RunId = run_index.RunId
 pub type Change<K> = changes.Change<K>
 
-// What an edit did. `previous` is the value that it replaced or removed. There are at most two
-// changes.
+// What `put` or `remove` did. `previous` is the value that it replaced or removed. There are at
+// most two changes.
 pub data Report<K, V> { previous: V?, changes: List<Change<K>> }
+
+// What `remove_between` did. `count` is the number of entries that went, and the changes are in
+// order of key.
+pub data RangeReport<K> { count: Size, changes: List<Change<K>> }
 
 pub type RunMap<K: Key + Ordered + Copy + Owned, V: Owned> {
   join_test: JoinTest<K, V>,
@@ -396,6 +400,24 @@ pub fn RunMap.remove(edit self, key: K) -> Report<K, V> {
 
   proof if (old self).is_valid() { @ledger_suits_entries() }
   Report { previous, changes }
+}
+
+// Removes the entries from one key to another, including both, in one edit. Neither has to be in
+// the map, and nothing is removed if `first` is after `last`. It tests the two entries that become
+// neighbors, so a run may split or two may merge, as they may when one key is removed.
+pub fn RunMap.remove_between(edit self, first: K, last: K) -> RangeReport<K> {
+  keys = @entries.iter().at_least(first).at_most(last).map((key, _) => key)
+  if keys.is_empty() { return RangeReport { count: 0, changes: [] } }
+
+  changes = refit.for_range_removal(edit @runs, @entries, @weights, @join_test, first, last)
+
+  // SortedMap.remove_range visits every block of the map, however short the range is.
+  for key in keys {
+    if edit @weights is some(weights) { weights.remove(key) }
+    _ = @entries.remove(key)
+  }
+
+  RangeReport { count: keys.size, changes }
 }
 
 // Two adjacent entries are in the same run exactly when they pass the test. This says it without

@@ -16,8 +16,8 @@ fn map_of(letters: Str) -> RunMap<Int, Char> {
 
 fn summary(run: Run<Int>) -> Text { "{run.id} {run.first}-{run.last} x{run.size}" }
 
-fn described(report: Report<Int, Char>) -> Text {
-  lines = report.changes.map(change => match change {
+fn described(report: [Change<Int>]) -> Text {
+  lines = report.map(change => match change {
     :born(run) => "born {summary(run)}"
     :extended(run) => "extended {summary(run)}"
     :shrunk(run) => "shrunk {summary(run)}"
@@ -32,12 +32,17 @@ fn described(report: Report<Int, Char>) -> Text {
 
 fn putting(letters: Str, key: Int, letter: Char) -> Text {
   var map = map_of(letters)
-  described(map.put(key, letter))
+  described(map.put(key, letter).changes)
 }
 
 fn removing(letters: Str, key: Int) -> Text {
   var map = map_of(letters)
-  described(map.remove(key))
+  described(map.remove(key).changes)
+}
+
+fn removing_between(letters: Str, first: Int, last: Int) -> Text {
+  var map = map_of(letters)
+  described(map.remove_between(first, last).changes)
 }
 
 test putting {
@@ -76,6 +81,28 @@ test removing {
   "aa.aa", 1 => "split #1 3-4 x2 and #2 0-0 x1"
   "aba", 1   => "ended #2, merged #1 0-2 x2 with #3"
   "abaa", 1  => "ended #2, merged #3 0-3 x3 with #1"
+}
+
+// The entries on either side of the range become neighbors, so runs can split and merge.
+test removing_between {
+  "a.a", 1, 1      => ""
+  "aaaa", 1, 1     => "shrunk #1 0-3 x3"
+  "aaaaa", 1, 2    => "split #1 3-4 x2 and #2 0-0 x1"
+  "aaaaaa", 2, 3   => "split #1 0-1 x2 and #2 4-5 x2"
+  "abca", 1, 2     => "ended #2, ended #3"
+  "aba", 1, 1      => "ended #2, merged #1 0-2 x2 with #3"
+  "abaa", 1, 1     => "ended #2, merged #3 0-3 x3 with #1"
+  "aabbcc", 1, 4   => "shrunk #1 0-0 x1, ended #2, shrunk #3 5-5 x1"
+  "aabbcc", 2, 100 => "ended #2, ended #3"
+}
+
+fn has_same_letter(a: Entry<Int, Char>, b: Entry<Int, Char>) -> Bool { a.value == b.value }
+
+test "runs that a range merges are compared by the entries that they have left" {
+  var map = RunMap<Int, Char>.new(has_same_letter)
+  for key, letter in "aaaabcaaa".char_list() { _ = map.put(key, letter) }
+  (first, merge) = each((1, "#4 0-8 x3 with #1"), (2, "#1 0-8 x4 with #4"))
+  expect described(map.remove_between(first, 6).changes) == "ended #2, ended #3, merged {merge}"
 }
 
 test "an edit returns the value that it replaced or removed" {
@@ -160,6 +187,16 @@ test "an edit only tests the pairs of neighbors that it makes" {
   allow_only(edit map, [])
   for key in [3, 0, 6] { _ = map.remove(key) }
   expect map.size() == 4 and map.longest_run() is not none
+}
+
+test "removing a range only tests the entries on either side, and only if some entry went" {
+  var map = map_of(each("aaaaaaa", "aabcdaa", "abcdefg"))
+  allow_only(edit map, [(1, 5)])
+  _ = map.remove_between(2, 4)
+
+  allow_only(edit map, [])
+  for (first, last) in [(2, 4), (5, 1), (0, 0), (6, 9)] { _ = map.remove_between(first, last) }
+  expect map.size() == 2
 }
 
 fn has_same_initial(a: Entry<Text, ()>, b: Entry<Text, ()>) -> Bool {

@@ -1,0 +1,69 @@
+// Examples of removing a range. Unless a test says otherwise, two entries join when their keys are
+// consecutive, and an entry's weight is its value.
+
+import runmap { Entry, RangeReport, Run, RunMap }
+
+type Numbers = RunMap<Int, Int>
+
+fn is_next(a: Entry<Int, Int>, b: Entry<Int, Int>) -> Bool { a.key + 1 == b.key }
+
+fn value_of(entry: Entry<Int, Int>) -> Int { entry.value }
+
+// Its runs are 1-2, 4-4 and 6-8.
+fn three_runs() -> Numbers {
+  var map = Numbers.new(is_next, value_of)
+  for (key, value) in [(1, 5), (2, 7), (4, 20), (6, 1), (7, 1), (8, 1)] { _ = map.put(key, value) }
+  map
+}
+
+test "runs that lose every entry end, and one that loses some shrinks" {
+  var map = three_runs()
+  runs = map.all_runs()
+  rest = Run { id: runs[2].id, first: 7, last: 8, size: 2, total: 2 }
+  report = map.remove_between(0, 6)
+  expect report.count == 4
+  expect report.changes == [:ended(runs[0].id), :ended(runs[1].id), :shrunk(rest)]
+  expect map.heaviest_run() == rest
+}
+
+test "a range can shrink a run at each of its ends" {
+  var map = three_runs()
+  runs = map.all_runs()
+  earlier = Run { id: runs[0].id, first: 1, last: 1, size: 1, total: 5 }
+  later = Run { id: runs[2].id, first: 8, last: 8, size: 1, total: 1 }
+  report = map.remove_between(2, 7)
+  expect report.count == 4
+  expect report.changes == [:shrunk(earlier), :ended(runs[1].id), :shrunk(later)]
+  expect map.total_between(0, 100) == 6
+}
+
+test "an empty range changes nothing" {
+  nothing = RangeReport<Int> { count: 0, changes: [] }
+  var map = three_runs()
+  for (first, last) in [(5, 5), (9, 100), (7, 2)] {
+    expect map.remove_between(first, last) == nothing
+  }
+
+  expect map.size() == 6 and map.all_runs() == three_runs().all_runs()
+
+  var empty = Numbers.new(is_next, value_of)
+  expect empty.remove_between(0, 100) == nothing
+}
+
+test "the widest range empties the map" {
+  var map = three_runs()
+  runs = map.all_runs()
+  report = map.remove_between(Int.min_value(), Int.max_value())
+  expect report.count == 6
+  expect report.changes == [:ended(runs[0].id), :ended(runs[1].id), :ended(runs[2].id)]
+  expect map.size() == 0 and map.longest_run() is none and map.heaviest_run() is none
+}
+
+test "in a map without weights, a shrunk run's total is its size" {
+  var map = Numbers.new(is_next)
+  for key in [1, 2, 3, 4, 5, 10, 11, 12] { _ = map.put(key, 7 * key) }
+  runs = map.all_runs()
+  rest = Run { id: runs[0].id, first: 1, last: 2, size: 2, total: 2 }
+  expect map.remove_between(3, 9) == RangeReport { count: 3, changes: [:shrunk(rest)] }
+  expect map.longest_run().map(run => (run.first, run.last)) == (10, 12)
+}
