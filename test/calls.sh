@@ -23,6 +23,8 @@ fn edit_and_read(take map: RunMap<Int, Char>) {
   for key in [1, 3, 2] { _ = map.put(key, 'a') }
   _ = map.put(2, 'b')
   for key in [2, 2, 3] { _ = map.remove(key) }
+  for key in [2, 3, 4] { _ = map.put(key, 'a') }
+  for _ in 0..2 { _ = map.remove_between(2, 3) }
   _ = (map.all_runs(), map.longest_run(), map.run_around(1), map.total_between(0, 9))
   _ = (map.heaviest_run(), map.heaviest_runs(9))
 }
@@ -35,8 +37,8 @@ END
 
 output=$(stet run tmp/calls.stet 2>&1)
 calls=$(printf '%s\n' "$output" | grep -o '\[[0-9][0-9, ]*\]' | tr -d '\n')
-without_weights='[1, 3][1, 2][2, 3][1, 2][2, 3][1, 3]'
-with_weights='[1][3][1, 3][2][1, 2][2, 3][2][1, 2][2, 3][1, 3]'
+without_weights='[1, 3][1, 2][2, 3][1, 2][2, 3][1, 3][1, 2][2, 3][3, 4][1, 4]'
+with_weights='[1][3][1, 3][2][1, 2][2, 3][2][1, 2][2, 3][1, 3][2][1, 2][3][2, 3][4][3, 4][1, 4]'
 expected=$without_weights$with_weights
 if [ "$calls" != "$expected" ]; then
   printf '%s\n' "The calls should be $expected, but the program printed:" "$output" >&2

@@ -113,6 +113,12 @@ fn check_against_positions<K: Key + Ordered + Copy + Owned>(keys: [K], seed: u32
       == look_up(by_position, at).map(found => found.map(run => run_with_keys(run, keys)))
     other = rng.below(keys.size)
     expect map.total_between(keys[at], keys[other]) == by_position.total_between(at, other)
+    if rng.below(10) == 0 {
+      range = map.remove_between(keys[at], keys[other])
+      by_number = by_position.remove_between(at, other)
+      expect range.count == by_number.count
+      expect range.changes == by_number.changes.map(change => change_with_keys(change, keys))
+    }
   }
 }
 

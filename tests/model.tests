@@ -12,7 +12,7 @@ data Ties { follows: u32, leads: u32, weight: Int = 0 }
 const key_count = 24
 
 type Slot = Int where 0 <= it < key_count
-type Step = put(Slot, Ties) | remove(Slot)
+type Step = put(Slot, Ties) | remove(Slot) | remove_between(Slot, Slot)
 
 fn joins(a: Entry<Int, Ties>, b: Entry<Int, Ties>) -> Bool {
   if a.key >= b.key { panic("the earlier entry comes first") }
@@ -85,6 +85,7 @@ fn Trial.play(edit self, step: Step) {
   match step {
     :put(key, value) => @set(key, value)
     :remove(key) => @set(key, none)
+    :remove_between(first, last) => @remove_between(first, last)
   }
 }
 
@@ -96,20 +97,19 @@ fn Trial.set(edit self, key: Int, ties: Ties?) {
   @entries.sort_by(entry => entry.key)
 
   report = if ties is some(value) { @map.put(key, value) } else { @map.remove(key) }
-  expect report.previous == previous and @map.size() == @entries.size
-  expect @map.iter().map((k, v) => Entry { key: k, value: v }) == @entries
+  expect report.previous == previous and report.changes.size <= 2
 
-  runs = @map.all_runs()
-  keys = fresh_pass(@entries)
-  expect runs.size == keys.size
-  groups = List.filled_by(runs.size, at => @group(runs[at].id, keys[at]))
-  expect runs == groups.map(group => group.run())
+  groups = @checked_groups()
+  if changes_sides(@groups, groups, key) {
+    check_identities(without(@groups, key), without(groups, key), @used_ids)
+  } else {
+    check_identities(@groups, groups, @used_ids)
+  }
 
-  check_identities(@groups, groups, key, @used_ids)
-  check_report(@groups, groups, report.changes)
+  check_report(@groups, groups, report.changes, keys => Int(keys.has(key)))
 
   // A run is reweighed exactly when the edit changes a total and nothing else.
-  reweighed = if keys == @groups.map(group => group.keys) {
+  reweighed = if groups.map(group => group.keys) == @groups.map(group => group.keys) {
     groups.filter(group => not @groups.has(group))
   } else {
     []
@@ -118,20 +118,53 @@ fn Trial.set(edit self, key: Int, ties: Ties?) {
   expect report.changes.filter(change => change is :reweighed(_))
     == reweighed.map(group => Change<Int>.reweighed(group.run()))
 
-  @used_ids.extend(runs.map(run => run.id))
+  @used_ids.extend(groups.map(group => group.id))
   @groups = groups
+}
+
+fn Trial.remove_between(edit self, first: Int, last: Int) {
+  count = @entries.count(entry => first <= entry.key <= last)
+  @entries.retain(entry => not (first <= entry.key <= last))
+  report = @map.remove_between(first, last)
+  expect report.count == count
+
+  groups = @checked_groups()
+  check_identities(@groups, groups, @used_ids)
+  check_report(@groups, groups, report.changes, keys => keys.count(key => first <= key <= last))
+
+  // A change's place in the order is where the last of the old runs that it names began.
+  starts = Map.of(@groups, group => (group.id, group.keys[0]))
+  places = report.changes.map(change => match change {
+    :ended(id) => starts[id]
+    :shrunk(run) | :split(run, _) => starts[run.id]
+    :merged(run, gone) => max(starts[run.id], starts[gone])
+    :born(_) | :extended(_) | :reweighed(_) => panic("removing a range can't cause {change}")
+  })
+
+  expect places.is_sorted()
+
+  @used_ids.extend(groups.map(group => group.id))
+  @groups = groups
+}
+
+// Checks the map's entries and runs against the model's, and returns those with the map's
+// identities.
+fn Trial.checked_groups(self) -> List<Group> {
+  expect @map.size() == @entries.size
+  expect @map.iter().map((k, v) => Entry { key: k, value: v }) == @entries
+
+  runs = @map.all_runs()
+  keys = fresh_pass(@entries)
+  expect runs.size == keys.size
+  groups = List.filled_by(runs.size, at => @group(runs[at].id, keys[at]))
+  expect runs == groups.map(group => group.run())
+  groups
 }
 
 // A run inherits an identity if each of the two runs is the other's largest part. Otherwise its
 // identity has never been seen before.
-fn check_identities(before: [Group], after: [Group], key: Int, used_ids: Set<RunId>) {
-  expect Set.of(after.map(group => group.id)).size == after.size
-
-  (was, now) = if changes_sides(before, after, key) {
-    (without(before, key), without(after, key))
-  } else {
-    (copy before, copy after)
-  }
+fn check_identities(was: [Group], now: [Group], used_ids: Set<RunId>) {
+  expect Set.of(now.map(group => group.id)).size == now.size
 
   for group in now {
     // A merge's parts are what each old run brings to it, and a split's are the runs that it
@@ -158,8 +191,13 @@ fn without(groups: [Group], key: Int) -> List<Group> {
 }
 
 // Replaying the report on the old runs has to give the new ones, and each change has to be what it
-// says it is.
-fn check_report(before: [Group], after: [Group], changes: [Change<Int>]) {
+// says it is. `edited_count` says how many of some keys the edit was made to.
+fn check_report(
+  before: [Group],
+  after: [Group],
+  changes: [Change<Int>],
+  edited_count: fn([Int]) -> Int,
+) {
   was = Map.of(before, group => (group.id, group))
   now = Map.of(after, group => (group.id, group))
   var mirror = Map.of(before, group => (group.id, group.run())), named = List<RunId>()
@@ -175,7 +213,7 @@ fn check_report(before: [Group], after: [Group], changes: [Change<Int>]) {
         ([run], [])
       }
       :shrunk(run) => {
-        expect run.size == was[run.id].keys.size - 1
+        expect run.size == was[run.id].keys.size - edited_count(was[run.id].keys)
         expect shared_count(was[run.id], now[run.id]) == run.size
         ([run], [])
       }
@@ -189,7 +227,7 @@ fn check_report(before: [Group], after: [Group], changes: [Change<Int>]) {
         ([run], [absorbed])
       }
       :ended(id) => {
-        expect was[id].keys.size == 1
+        expect was[id].keys.size == edited_count(was[id].keys)
         ([], [id])
       }
       :reweighed(run) => {
@@ -204,7 +242,7 @@ fn check_report(before: [Group], after: [Group], changes: [Change<Int>]) {
   }
 
   expect mirror == Map.of(after, group => (group.id, group.run()))
-  expect changes.size <= 2 and Set.of(named).size == named.size
+  expect Set.of(named).size == named.size
 }
 
 fn Trial.check_queries(self, low_key: Int = -1, high_key: Int = key_count) {
@@ -250,16 +288,25 @@ test "many edits of a crowded map agree with the model" (seed: u32) {
   var rng = random.new(seed), trial = Trial.new(each(false, true))
   for _ in 0..150 {
     key = rng.below(key_count)
-    ties = Ties {
-      follows: dense_bits(edit rng),
-      leads: dense_bits(edit rng),
-      weight: rng.below(5) - 2,
-    }
-
+    ties = dense_ties(edit rng)
     trial.play(if rng.below(3) == 0 { :remove(key) } else { :put(key, ties) })
   }
 
   trial.check_queries()
+}
+
+test "ranges of a crowded map agree with the model" (seed: u32) {
+  var rng = random.new(seed), trial = Trial.new(each(false, true))
+  for _ in 0..6 {
+    for _ in 0..key_count { trial.set(rng.below(key_count), dense_ties(edit rng)) }
+    first = rng.below(key_count)
+    trial.remove_between(first, first + rng.below(10) - 1)
+    trial.check_queries()
+  }
+}
+
+fn dense_ties(edit rng: random.Rng) -> Ties {
+  Ties { follows: dense_bits(edit rng), leads: dense_bits(edit rng), weight: rng.below(5) - 2 }
 }
 
 fn dense_bits(edit rng: random.Rng) -> u32 {
@@ -293,6 +340,24 @@ test "every small edit agrees with the model" {
   }
 
   trial.check_queries()
+}
+
+// The entries have odd keys, so a range may begin or end between two. Every way of dividing them
+// into runs is tried, and the two that become neighbors may join or not.
+test "every range of a small map agrees with the model" {
+  all: u32 = 0xffff_ffff
+  var trial = Trial.new(each(false, true))
+  closes = each(false, true)
+  for key in 1..10 by 2 {
+    previous: u32 = 1 << max(key - 2, 0)
+    follows = (if closes { all - previous } else { 0 })
+      + if key > 1 and each(false, true) { previous } else { 0 }
+    trial.set(key, Ties { follows, leads: all, weight: 1 << key })
+  }
+
+  first = each(0..=10)
+  trial.remove_between(first, each(first - 1..=10))
+  trial.check_queries(0, 10)
 }
 
 // A SortedMap keeps its entries in blocks of up to 512, so this many need at least four.
@@ -346,4 +411,17 @@ test "many edits of runs that span blocks agree with the model" (seed: u32) {
     trial.set(key, if rng.below(4) == 0 { none } else { ties })
     trial.check_queries(key - 1, key + 1)
   }
+}
+
+test "a range of a run of several blocks agrees with the model" {
+  var trial = Trial.of_one_run(List.filled_by(long_size, key => key))
+  (first, last) = each((0, 511), (2, 1024), (512, 513), (300, 1300), (513, long_size))
+
+  // Once this entry follows only its own neighbor, a range inside the run splits it.
+  if each(false, true) {
+    trial.set(last + 1, Ties { ..joins_both, follows: 1 << (last % 32) })
+  }
+
+  trial.remove_between(first, last)
+  trial.check_queries(first - 1, first)
 }
