@@ -203,7 +203,7 @@ internal spec fn Change.is_resizing(self, id: RunId, growth: Int) -> Bool {
   }
 }
 
-spec fn Change.names(self, id: RunId) -> Bool {
+internal spec fn Change.names(self, id: RunId) -> Bool {
   match self {
     :born(run) | :extended(run) | :shrunk(run) | :reweighed(run) => id == run.id
     :split(kept, other) => id == kept.id or id == other.id
@@ -276,7 +276,7 @@ spec fn Change.has_right_keeper<K: Key + Ordered + Copy + Owned>(
   }
 }
 
-spec fn wins(larger_by: Int, is_earlier: Bool) -> Bool {
+internal spec fn wins(larger_by: Int, is_earlier: Bool) -> Bool {
   larger_by > 0 or (larger_by == 0 and is_earlier)
 }
 

@@ -1,7 +1,8 @@
 // Works out what removing a range of keys does to the runs.
 
 import ./changes { Change }
-import ./run_index { Run, RunIndex }
+import ./removal { Removal, are_in_order, is_named }
+import ./run_index { Run, RunId, RunIndex, has_bug, is_total }
 
 // A range whose entries are about to be removed. `earlier` and `later` are the runs of the entries
 // on either side of it, cut short so that they stop at those entries. If the range is inside a run,
@@ -13,38 +14,252 @@ internal fn regroup<K: Key + Ordered + Copy + Owned>(
   edit runs: RunIndex<K>,
   cut: Cut<K>,
 ) -> List<Change<K>> {
-  var report = List<Change<K>>()
-  if cut.earlier is some(earlier) and cut.later is some(later) {
-    if earlier.id == later.id { return [changes.split(edit runs, earlier, later)] }
-    if cut.closes {
-      end_runs(edit runs, cut, edit report)
-      report.push(changes.merge(edit runs, earlier, later, 0, 0))
-      return report
-    }
+  spec is_ready = cut.describes(old runs)
+  claim if is_ready and cut.has_real_totals() { has_bug never called }
+  claim if is_ready { cut.is_regrouped(old runs, runs) }
+  claim if is_ready { cut.removal(old runs, runs).is_told_by(result) }
+  claim if is_ready {
+    every change in result { cut.has_right_keeper(change) }
   }
 
-  trim(edit runs, cut.earlier, edit report)
-  end_runs(edit runs, cut, edit report)
-  trim(edit runs, cut.later, edit report)
-  report
+  if cut.earlier is some(earlier) and cut.later is some(later) {
+    if earlier.id == later.id { return [changes.split(edit runs, earlier, later)] }
+    if cut.closes { return unite(edit runs, cut, earlier, later) }
+  }
+
+  keep_apart(edit runs, cut)
+}
+
+// Merges the runs on either side of the range.
+fn unite<K: Key + Ordered + Copy + Owned>(
+  edit runs: RunIndex<K>,
+  cut: Cut<K>,
+  earlier: Run<K>,
+  later: Run<K>,
+) -> List<Change<K>> {
+  spec is_ready =
+    cut.describes(old runs) and cut.closes and cut.earlier == earlier and cut.later == later
+  claim if is_ready and cut.has_real_totals() { has_bug never called }
+  claim if is_ready { cut.is_regrouped(old runs, runs) }
+  claim if is_ready { cut.removal(old runs, runs).is_told_by(result) }
+  claim if is_ready {
+    every change in result { cut.has_right_keeper(change) }
+  }
+
+  ended = end_runs(edit runs, cut.first, cut.last)
+  proof if is_ready { prove runs.has_nothing_between(earlier, later) }
+  ended + [changes.merge(edit runs, earlier, later, 0, 0)]
+}
+
+// Handles a range between two runs that stay apart, or at an end of the map.
+fn keep_apart<K: Key + Ordered + Copy + Owned>(
+  edit runs: RunIndex<K>,
+  cut: Cut<K>,
+) -> List<Change<K>> {
+  spec is_ready = cut.describes(old runs) and not cut.closes and not cut.is_inside_a_run()
+  claim if is_ready { has_bug never called }
+  claim if is_ready { cut.is_regrouped(old runs, runs) }
+  claim if is_ready { cut.removal(old runs, runs).is_told_by(result) }
+  claim if is_ready {
+    every change in result { cut.has_right_keeper(change) }
+  }
+
+  leading = trim(edit runs, cut.earlier)
+  spec trimmed = runs
+  ended = end_runs(edit runs, cut.first, cut.last)
+  proof if is_ready {
+    prove every change in ended {
+      change is :ended(gone)
+        and (old runs).get(gone) is some(was)
+        and trimmed.has(was)
+        and was.is_within(cut.first, cut.last)
+        and runs.get(gone) is none
+    }
+
+    prove are_in_order(old runs, ended)
+  }
+
+  trailing = trim(edit runs, cut.later)
+  proof if is_ready {
+    removal.joined_reports_are_in_order(old runs, leading, ended)
+    removal.joined_reports_are_in_order(old runs, leading + ended, trailing)
+    prove every id, _ in runs.by_id { (old runs).by_id.has(id) }
+  }
+
+  leading + ended + trailing
 }
 
 // Shrinks a run to this part of it, unless that's all of it.
-fn trim<K: Key + Ordered + Copy + Owned>(
-  edit runs: RunIndex<K>,
-  part: Run<K>?,
-  edit report: List<Change<K>>,
-) {
-  if part is some(run) and runs.get(run.id) != run { report.push(changes.shrink(edit runs, run)) }
+fn trim<K: Key + Ordered + Copy + Owned>(edit runs: RunIndex<K>, part: Run<K>?) -> List<Change<K>> {
+  spec is_ready = (old runs).is_valid() and if part is some(run) { (old runs).can_update(run) }
+  claim if is_ready { has_bug never called }
+  claim if is_ready {
+    runs.is_valid() and runs.next_number == (old runs).next_number and every id: RunId {
+      runs.get(id) == if part?.id == id { part } else { (old runs).get(id) }
+    }
+  }
+
+  claim if is_ready {
+    if part is some(run) and not (old runs).has(run) {
+      result == [:shrunk(run)]
+    } else {
+      result.is_empty()
+    }
+  }
+
+  if part is some(run) and runs.get(run.id) != run { [changes.shrink(edit runs, run)] } else { [] }
 }
 
-// Ends the runs that lie wholly in the range.
+// Ends the runs that lie wholly between two keys.
 fn end_runs<K: Key + Ordered + Copy + Owned>(
   edit runs: RunIndex<K>,
-  cut: Cut<K>,
-  edit report: List<Change<K>>,
-) {
-  while runs.first_within(cut.first, cut.last) is some(run) {
+  first: K,
+  last: K,
+) -> List<Change<K>> {
+  spec is_ready = (old runs).is_valid()
+  claim if is_ready { has_bug never called }
+  claim if is_ready { has_ended(old runs, runs, first, last, result) }
+  claim if is_ready {
+    every _, run in runs.by_id { not run.is_within(first, last) }
+  }
+
+  var report = List<Change<K>>()
+  while runs.first_within(first, last) is some(run) {
+    decreases runs.by_id.size
+    invariant if is_ready { has_ended(old runs, runs, first, last, report) }
+    invariant if is_ready {
+      every change in report {
+        every _, left in runs.by_id {
+          if left.is_within(first, last) {
+            change is :ended(gone) and (old runs).get(gone) is some(was) and was.last < left.first
+          }
+        }
+      }
+    }
+
     report.push(changes.end(edit runs, run.id))
+  }
+
+  report
+}
+
+// The rest is only for proofs.
+
+// Whether some of the runs between the keys have ended as the report says, and nothing else
+// changed.
+spec fn has_ended<K: Key + Ordered + Copy + Owned>(
+  before: RunIndex<K>,
+  after: RunIndex<K>,
+  first: K,
+  last: K,
+  report: [Change<K>],
+) -> Bool {
+  after.is_valid()
+    and after.next_number == before.next_number
+    and (every change in report {
+      change is :ended(gone)
+        and before.get(gone) is some(was)
+        and was.is_within(first, last)
+        and after.get(gone) is none
+    })
+    and (every id: RunId {
+      after.get(id) == before.get(id)
+        or (after.get(id) is none
+          and before.get(id) is some(was)
+          and was.is_within(first, last)
+          and is_named(report, id))
+    })
+    and are_in_order(before, report)
+}
+
+internal spec fn Cut.removal<K: Key + Ordered + Copy + Owned>(
+  self,
+  before: RunIndex<K>,
+  after: RunIndex<K>,
+) -> Removal<K> {
+  Removal { first: @first, last: @last, before, after }
+}
+
+internal spec fn Cut.is_inside_a_run<K: Ordered>(self) -> Bool {
+  @earlier is some(earlier) and @later?.id == earlier.id
+}
+
+internal spec fn Cut.has_real_totals<K: Ordered>(self) -> Bool {
+  is_total(@earlier?.total else 0) and is_total(@later?.total else 0)
+}
+
+// Whether `run` lies beyond the runs of the range's neighbors.
+internal spec fn Cut.is_far_run<K: Ordered>(self, run: Run<K>) -> Bool {
+  (@earlier is some(part) and run.last < part.first)
+    or (@later is some(part) and part.last < run.first)
+}
+
+// Whether the cut is true of these runs, and is one that `regroup` handles.
+internal spec fn Cut.describes<K: Key + Ordered + Copy + Owned>(self, runs: RunIndex<K>) -> Bool {
+  runs.is_valid()
+    and @first <= @last
+    and (if @closes {
+      @earlier is not none and @later is not none and not @is_inside_a_run()
+    })
+    and (if @earlier is some(part) {
+      part.first <= part.last < @first
+        and part.has_real_size()
+        and runs.get(part.id) is some(run)
+        and run.first == part.first
+        and (run == part or (@first <= run.last and part.size < run.size))
+        and (run.last <= @last or @is_inside_a_run())
+    })
+    and (if @later is some(part) {
+      @last < part.first <= part.last
+        and part.has_real_size()
+        and runs.get(part.id) is some(run)
+        and run.last == part.last
+        and (run == part or (run.first <= @last and part.size < run.size))
+        and (@first <= run.first or @is_inside_a_run())
+    })
+    and every id, run in runs.by_id {
+      @earlier?.id == id or @later?.id == id or run.is_within(@first, @last) or @is_far_run(run)
+    }
+}
+
+// Whether `run` is what this part of the cut becomes, whatever its identity is.
+internal spec fn Cut.becomes<K: Ordered>(self, part: Run<K>?, run: Run<K>) -> Bool {
+  if not @closes {
+    return part is some(side) and run == Run { ..side, id: run.id }
+  }
+
+  @earlier is some(earlier)
+    and @later is some(later)
+    and run.first == earlier.first
+    and run.last == later.last
+    and run.size == earlier.size + later.size
+    and run.total == earlier.total + later.total
+}
+
+// Whether `after` has the far runs of `before`, what the cut's parts become, and no other run.
+internal spec fn Cut.is_regrouped<K: Key + Ordered + Copy + Owned>(
+  self,
+  before: RunIndex<K>,
+  after: RunIndex<K>,
+) -> Bool {
+  after.is_valid()
+    and (every _, run in before.by_id {
+      if @is_far_run(run) { after.has(run) }
+    })
+    and (every _, run in after.by_id {
+      (@is_far_run(run) and before.has(run)) or @becomes(@earlier, run) or @becomes(@later, run)
+    })
+    and (@earlier is none or any _, run in after.by_id { @becomes(@earlier, run) })
+    and (@later is none or any _, run in after.by_id { @becomes(@later, run) })
+}
+
+// Whether, if this is a merge, it's of the cut's parts and the right one won.
+internal spec fn Cut.has_right_keeper<K: Ordered>(self, change: Change<K>) -> Bool {
+  if change is :merged(whole, gone) {
+    @closes
+      and @earlier is some(earlier)
+      and @later is some(later)
+      and (whole.id, gone)
+        == if later.size > earlier.size { (later.id, earlier.id) } else { (earlier.id, later.id) }
   }
 }

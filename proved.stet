@@ -15,7 +15,12 @@ pub type Joins<K> = fn(Entry<K, Text>, Entry<K, Text>) -> Bool
 
 pub type WeightOf<K> = fn(Entry<K, Text>) -> Int
 
-pub type Call<K> = new(Joins<K>, WeightOf<K>?) | put(K, Text) | remove(K) | read(K, Run<K>, Int)
+pub type Call<K> =
+  | new(Joins<K>, WeightOf<K>?)
+  | put(K, Text)
+  | remove(K)
+  | remove_between(K, K)
+  | read(K, Run<K>, Int)
 
 pub fn with_numbers(edit map: RunMap<Int, Text>, call: Call<Int>) {
   proved require map.is_valid()
@@ -60,6 +65,7 @@ fn make<K: Key + Ordered + Copy + Owned>(edit map: RunMap<K, Text>, call: Call<K
     :new(joins, weight_of) => map = RunMap<K, Text>.new(joins, weight_of)
     :put(key, value) => _ = map.put(key, value)
     :remove(key) => _ = map.remove(key)
+    :remove_between(first, last) => _ = map.remove_between(first, last)
     :read(key, run, count) => read_all(map, key, run, count)
   }
 }

@@ -109,6 +109,14 @@ internal fn RunIndex.after(self, key: K) -> Run<K>? {
 
 // Returns the first run that lies wholly between two keys, including both.
 internal fn RunIndex.first_within(self, first: K, last: K) -> Run<K>? {
+  claim if @is_valid() { has_bug never called }
+  claim if @is_valid() and result is some(run) { @has(run) and run.is_within(first, last) }
+  claim if @is_valid() {
+    every _, run in @by_id {
+      if run.is_within(first, last) { result is some(found) and found.first <= run.first }
+    }
+  }
+
   run = @listed((try @by_first.iter().at_least(first).next()).value)
   if run.last <= last { run } else { none }
 }
@@ -331,6 +339,10 @@ fn rank<K: Copy>(run: Run<K>) -> (Int, K) { (-run.size, run.first) }
 fn weight_rank<K: Copy>(run: Run<K>) -> (i128, K) { (-1 - run.total, run.first) }
 
 internal spec fn Run.covers<K: Ordered>(self, key: K) -> Bool { @first <= key <= @last }
+
+internal spec fn Run.is_within<K: Ordered>(self, first: K, last: K) -> Bool {
+  first <= @first and @last <= last
+}
 
 // Whether this is small enough to be a total, so that a few of them can be added up.
 internal spec fn is_total(amount: Int) -> Bool { -(1 << 112) <= amount <= 1 << 112 }
