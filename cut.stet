@@ -202,24 +202,42 @@ internal spec fn Cut.describes<K: Key + Ordered + Copy + Owned>(self, runs: RunI
       @earlier is not none and @later is not none and not @is_inside_a_run()
     })
     and (if @earlier is some(part) {
-      part.first <= part.last < @first
-        and part.has_real_size()
-        and runs.get(part.id) is some(run)
-        and run.first == part.first
-        and (run == part or (@first <= run.last and part.size < run.size))
-        and (run.last <= @last or @is_inside_a_run())
+      part.has_real_size()
+        and is_head(runs, part, @first)
+        and (runs.by_id[part.id].last <= @last or @is_inside_a_run())
     })
     and (if @later is some(part) {
-      @last < part.first <= part.last
-        and part.has_real_size()
-        and runs.get(part.id) is some(run)
-        and run.last == part.last
-        and (run == part or (run.first <= @last and part.size < run.size))
-        and (@first <= run.first or @is_inside_a_run())
+      part.has_real_size()
+        and is_tail(runs, part, @last)
+        and (@first <= runs.by_id[part.id].first or @is_inside_a_run())
     })
     and every id, run in runs.by_id {
       @earlier?.id == id or @later?.id == id or run.is_within(@first, @last) or @is_far_run(run)
     }
+}
+
+// Whether `part` is one of these runs, or its beginning if that run reaches the key.
+internal spec fn is_head<K: Key + Ordered + Copy + Owned>(
+  runs: RunIndex<K>,
+  part: Run<K>,
+  key: K,
+) -> Bool {
+  part.first <= part.last < key
+    and runs.get(part.id) is some(run)
+    and run.first == part.first
+    and (run == part or (key <= run.last and part.size < run.size))
+}
+
+// Whether `part` is one of these runs, or its end if that run reaches back to the key.
+internal spec fn is_tail<K: Key + Ordered + Copy + Owned>(
+  runs: RunIndex<K>,
+  part: Run<K>,
+  key: K,
+) -> Bool {
+  key < part.first <= part.last
+    and runs.get(part.id) is some(run)
+    and run.last == part.last
+    and (run == part or (run.first <= key and part.size < run.size))
 }
 
 // Whether `run` is what this part of the cut becomes, whatever its identity is.

@@ -5,6 +5,7 @@ part proofs/fresh_pass
 
 import sorted { Entry, SortedMap, count_below, count_up_to, index_of, is_ascending }
 import ./join_test { JoinTest }
+import ./removal { without_between }
 import ./run_index { Run, RunIndex }
 
 // A map's entries in order of key, with its test.
@@ -85,4 +86,19 @@ internal spec fn Row.is_edit_of(self, was: Row<K, V>, key: K) -> Bool {
     and @stop(key) == was.stop(key) + shift
     and (every at in 0..@start(key) { identical(@entries[at], was.entries[at]) })
     and every at in @stop(key)..@entries.size { identical(@entries[at], was.entries[at - shift]) }
+}
+
+// Whether this is `was` without its entries from one key to another, of which it had some.
+internal spec fn Row.is_cut_of(self, was: Row<K, V>, first: K, last: K) -> Bool {
+  start = was.start(first)
+  lost = was.stop(last) - start
+  @is_ordered()
+    and was.is_ordered()
+    and identical(@join_test, was.join_test)
+    and lost > 0
+    and @entries.size == was.entries.size - lost
+    and @start(first) == start
+    and @stop(last) == start
+    and (every at in 0..start { identical(@entries[at], was.entries[at]) })
+    and every at in start..@entries.size { identical(@entries[at], was.entries[at + lost]) }
 }

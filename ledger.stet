@@ -3,6 +3,7 @@
 part proofs/ledger
 
 import sorted { Entry, count_below, count_up_to, is_ascending }
+import ./removal { without_between }
 import ./run_index { RunIndex }
 
 // Each key with its weight, in order of key.
@@ -34,6 +35,16 @@ internal spec fn Ledger.is_edit_of(self, was: Ledger<K>, key: K, weight: Int) ->
     and every other: K {
       @below(other) == was.below(other) + if key < other { gain } else { 0 }
     }
+}
+
+// Whether this is `was` without the weights from one key to another.
+internal spec fn Ledger.is_cut_of(self, was: Ledger<K>, first: K, last: K) -> Bool {
+  every key: K {
+    lost = if last < key { was.between(first, last) } else { 0 }
+    if key < first or last < key {
+      @up_to(key) == was.up_to(key) - lost and @below(key) == was.below(key) - lost
+    }
+  }
 }
 
 // Whether this has a weight for each of these entries, and no other.

@@ -3,7 +3,7 @@
 // `scale` is only passed for the claims. If `put` and `remove` wrapped it in a ProofOnly, every
 // importer that has a claim would have to prove them again.
 
-part refit_range, proofs/refit, proofs/totals
+part refit_range, proofs/refit, proofs/refit_range, proofs/totals
 
 import sorted { Entry, SortedMap, index_of }
 import ./changes { Change, is_fair, is_reported, reweighs_rightly }
@@ -13,6 +13,7 @@ import ./identity { Edit }
 import ./join_test { JoinTest }
 import ./ledger as ledgers { Ledger }
 import ./regroup
+import ./removal { Removal, merges_fairly, without_between }
 import ./run_index { Run, RunId, RunIndex, has_bug, is_total, minus, run_size }
 import ./scale { Scale }
 import ./site { Fit, Site, entry_fit }

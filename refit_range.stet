@@ -13,17 +13,88 @@ internal fn for_range_removal<K: Key + Ordered + Copy + Owned, V: Owned>(
   join_test: JoinTest<K, V>,
   first: K,
   last: K,
+  scale: Scale<K, V>,
 ) -> List<Change<K>> {
+  spec row = row_of(entries, join_test)
+  spec edited = Row { ..row, entries: without_between(row.entries, first, last) }
+  spec ledger = scale.ledger(row.entries)
+  spec is_ready = is_indexed(row, entries, old runs)
+    and is_weighed(ledger, row.entries, weights, old runs)
+    and first <= last
+    and row.start(first) < row.stop(last)
+  claim if is_ready { has_bug never called }
+  claim if is_ready { runs.is_valid() and edited.has_runs(runs) }
+  claim if is_ready { scale.ledger(edited.entries).has_totals(runs) }
+  claim if is_ready {
+    Removal { first, last, before: old runs, after: runs }.is_told_by(result)
+  }
+
+  claim if is_ready { merges_fairly(old runs, edited.entries, result) }
+
+  proof if is_ready {
+    entries.size_counts_entries()
+    fresh_pass.range_removal_is_a_cut(row, edited, first, last)
+    scale.ledger_follows_range_removal(row.entries, first, last)
+  }
+
   before = entry_before(entries, first)
   after = entry_after(entries, last)
   closes = before is some(a) and after is some(b) and join_test.passes(a, b)
+  proof if is_ready { prove closes == edited.is_joined(row.start(first)) }
+
   if closes and runs.around(first) is some(run) and run.first < first and last < run.last {
-    return [changes.shrink(edit runs, without(run, entries, weights, first, last))]
+    proof if is_ready {
+      run_has_its_total(ledger, row.entries, weights, runs, run)
+      run_holds_the_range(row, runs, run, first, last)
+    }
+
+    rest = without(run, entries, weights, first, last, scale)
+    change = changes.shrink(edit runs, rest)
+    proof if is_ready {
+      shrinking_keeps_runs(row, edited, first, last, run, rest, old runs, runs)
+      shrinking_keeps_totals(
+        ledger,
+        scale.ledger(edited.entries),
+        first,
+        last,
+        run,
+        rest,
+        old runs,
+        runs,
+      )
+      Removal { first, last, before: old runs, after: runs }.shrinking_is_told(run, rest)
+    }
+
+    return [change]
   }
 
-  earlier = before.map(entry => part_before(runs, entries, weights, entry.key, first))
-  later = after.map(entry => part_after(runs, entries, weights, entry.key, last))
-  cuts.regroup(edit runs, Cut { first, last, earlier, later, closes })
+  earlier = if before is some(entry) {
+    some(part_before(runs, entries, weights, entry.key, first, proof_only(row), scale))
+  } else {
+    none
+  }
+
+  later = if after is some(entry) {
+    some(part_after(runs, entries, weights, entry.key, last, proof_only(row), scale))
+  } else {
+    none
+  }
+
+  cut = Cut { first, last, earlier, later, closes }
+  proof if is_ready {
+    cut_describes_runs(row, runs, cut)
+    ledger.sums_are_small()
+    prove cut.has_real_totals()
+  }
+
+  report = cuts.regroup(edit runs, cut)
+  proof if is_ready {
+    cutting_keeps_runs(row, edited, cut, old runs, runs)
+    cutting_keeps_totals(ledger, scale.ledger(edited.entries), cut, old runs, runs)
+    cut_merges_fairly(row, edited, cut, old runs, report)
+  }
+
+  report
 }
 
 // Returns the run of the entry just before the range, cut short at that entry.
@@ -33,10 +104,38 @@ fn part_before<K: Key + Ordered + Copy + Owned, V: Owned>(
   weights: Weights<K>?,
   neighbor: K,
   first: K,
+  row: ProofOnly<Row<K, V>>,
+  scale: Scale<K, V>,
 ) -> Run<K> {
+  spec ledger = scale.ledger(row.entries)
+  spec is_ready = is_indexed(row, entries, runs)
+    and is_weighed(ledger, row.entries, weights, runs)
+    and row.entries.get(row.start(first) - 1)?.key == neighbor
+  claim if is_ready { has_bug never called }
+  claim if is_ready {
+    is_earlier_part(row, first, result) and cuts.is_head(runs, result, first)
+  }
+
+  claim if is_ready {
+    result.total == ledger.below(first) - ledger.below(result.first)
+  }
+
+  claim if is_ready { ledger.up_to(result.last) == ledger.below(first) }
+
+  proof if is_ready {
+    fresh_pass.key_divides_row(row, first)
+    fresh_pass.keys_follow_positions(row)
+  }
+
   run = runs.around(neighbor) else has_bug("every entry is in a run")
+  proof if is_ready {
+    run_has_its_total(ledger, row.entries, weights, runs, run)
+    nothing_weighs_between(ledger, row.entries, neighbor, first)
+    fresh_pass.run_has_its_positions(row, run)
+  }
+
   if run.last == neighbor { return run }
-  Run { ..without(run, entries, weights, first, run.last), last: neighbor }
+  Run { ..without(run, entries, weights, first, run.last, scale), last: neighbor }
 }
 
 // Returns the run of the entry just after the range, cut short at that entry.
@@ -46,10 +145,38 @@ fn part_after<K: Key + Ordered + Copy + Owned, V: Owned>(
   weights: Weights<K>?,
   neighbor: K,
   last: K,
+  row: ProofOnly<Row<K, V>>,
+  scale: Scale<K, V>,
 ) -> Run<K> {
+  spec ledger = scale.ledger(row.entries)
+  spec is_ready = is_indexed(row, entries, runs)
+    and is_weighed(ledger, row.entries, weights, runs)
+    and row.entries.get(row.stop(last))?.key == neighbor
+  claim if is_ready { has_bug never called }
+  claim if is_ready {
+    is_later_part(row, last, result) and cuts.is_tail(runs, result, last)
+  }
+
+  claim if is_ready {
+    result.total == ledger.up_to(result.last) - ledger.up_to(last)
+  }
+
+  claim if is_ready { ledger.below(result.first) == ledger.up_to(last) }
+
+  proof if is_ready {
+    fresh_pass.key_divides_row(row, last)
+    fresh_pass.keys_follow_positions(row)
+  }
+
   run = runs.around(neighbor) else has_bug("every entry is in a run")
+  proof if is_ready {
+    run_has_its_total(ledger, row.entries, weights, runs, run)
+    nothing_weighs_between(ledger, row.entries, last, neighbor)
+    fresh_pass.run_has_its_positions(row, run)
+  }
+
   if run.first == neighbor { return run }
-  Run { ..without(run, entries, weights, run.first, last), first: neighbor }
+  Run { ..without(run, entries, weights, run.first, last, scale), first: neighbor }
 }
 
 // Takes the entries from one key to another off a run's size and total.
@@ -59,7 +186,41 @@ fn without<K: Key + Ordered + Copy + Owned, V: Owned>(
   weights: Weights<K>?,
   first: K,
   last: K,
+  scale: Scale<K, V>,
 ) -> Run<K> {
+  spec all = entries.entries()
+  spec ledger = scale.ledger(all)
+  spec lost = sorted.count_up_to(all, last) - sorted.count_below(all, first)
+  spec is_ready = entries.is_valid()
+    and ledger.is_valid()
+    and ledger.has_keys_of(all)
+    and (if weights is some(kept) {
+      kept.is_valid() and identical(kept.ledger(), ledger)
+    } else {
+      ledger.has_only_ones()
+    })
+    and first <= last
+    and lost <= run.size
+    and is_total(run.total)
+  claim if is_ready { has_bug never called }
+  claim result.id == run.id
+    and identical(result.first, run.first)
+    and identical(result.last, run.last)
+  claim if is_ready {
+    result.size == run.size - lost and result.total == run.total - ledger.between(first, last)
+  }
+
+  proof if is_ready {
+    entries.is_ascending_when_valid()
+    ledgers.range_is_a_slice(all, sorted.count_below(all, first), last)
+    ledgers.positions_follow_keys(all, first, last)
+    ledger.sums_are_small()
+    if weights is none {
+      ledger.counts_entries(all, first)
+      ledger.counts_entries(all, last)
+    }
+  }
+
   count = entries.iter().at_least(first).at_most(last).count()
   weight = weights?.total_between(first, last) else count
   Run { ..run, size: run_size(run.size - count), total: minus(run.total, weight) }

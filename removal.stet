@@ -1,8 +1,27 @@
-// Says what the report of removing a range has to mean. It goes only by the runs before and after
-// the edit. It's for proofs, and isn't compiled.
+// Says what removing a range leaves, and what its report has to mean. It goes only by the entries
+// and the runs before and after the edit. It's for proofs, and isn't compiled.
 
+import sorted { Entry, count_below, count_up_to }
+import ./ledger
 import ./changes { Change, wins }
 import ./run_index { Run, RunId, RunIndex }
+
+internal spec fn without_between<K: Key + Ordered + Copy + Owned, V: Owned>(
+  entries: [Entry<K, V>],
+  first: K,
+  last: K,
+) -> List<Entry<K, V>> {
+  start = count_below(entries, first)
+  entries[..start] + entries[max(start, count_up_to(entries, last))..]
+}
+
+internal spec fn count_between<K: Key + Ordered + Copy + Owned, V: Owned>(
+  entries: [Entry<K, V>],
+  first: K,
+  last: K,
+) -> Int {
+  entries.count(entry => first <= entry.key <= last)
+}
 
 internal spec data Removal<K: Key + Ordered + Copy + Owned> {
   first: K,
@@ -46,6 +65,25 @@ internal spec fn Removal.made(self, change: Change<K>) -> Bool {
       and other.is_within(whole.first, whole.last)
       and not other.is_within(@first, @last)
     :born(_) | :extended(_) | :reweighed(_) => false
+  }
+}
+
+// Whether, in a merge, the run that has more of the entries that are `left` kept its identity.
+internal spec fn merges_fairly<K: Key + Ordered + Copy + Owned, V: Owned>(
+  before: RunIndex<K>,
+  left: [Entry<K, V>],
+  report: [Change<K>],
+) -> Bool {
+  opaque
+  every change in report {
+    if change is :merged(whole, gone) {
+      before.get(whole.id) is some(kept)
+        and before.get(gone) is some(other)
+        and wins(
+          count_between(left, kept.first, kept.last) - count_between(left, other.first, other.last),
+          kept.first < other.first,
+        )
+    }
   }
 }
 
@@ -94,4 +132,35 @@ internal proof fn joined_reports_are_in_order<K: Key + Ordered + Copy + Owned>(
   }
 
   claim are_in_order(before, earlier + later)
+}
+
+internal proof fn Removal.shrinking_is_told(self, run: Run<K>, rest: Run<K>) {
+  require @before.has(run),
+    rest.id == run.id,
+    rest.is_within(run.first, run.last),
+    rest.size < run.size
+  require @after.next_number == @before.next_number
+  require every id: RunId {
+    @after.get(id) == if id == run.id { rest } else { @before.get(id) }
+  }
+
+  claim @is_told_by([:shrunk(rest)])
+}
+
+internal proof fn count_goes_by_position<K: Key + Ordered + Copy + Owned, V: Owned>(
+  entries: [Entry<K, V>],
+  first: K,
+  last: K,
+) {
+  require sorted.is_ascending(entries)
+  claim count_between(entries, first, last)
+    == max(count_up_to(entries, last) - count_below(entries, first), 0)
+
+  ledger.key_divides(entries, first)
+  ledger.key_divides(entries, last)
+  spec start = count_below(entries, first)
+  spec stop = max(count_up_to(entries, last), start)
+  prove count_between(entries[..start], first, last) == 0
+  prove count_between(entries[start..stop], first, last) == stop - start
+  prove count_between(entries[stop..], first, last) == 0
 }

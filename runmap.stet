@@ -409,7 +409,7 @@ pub fn RunMap.remove_between(edit self, first: K, last: K) -> RangeReport<K> {
   keys = @entries.iter().at_least(first).at_most(last).map((key, _) => key)
   if keys.is_empty() { return RangeReport { count: 0, changes: [] } }
 
-  changes = refit.for_range_removal(edit @runs, @entries, @weights, @join_test, first, last)
+  changes = refit.for_range_removal(edit @runs, @entries, @weights, @join_test, first, last, @scale)
 
   // SortedMap.remove_range visits every block of the map, however short the range is.
   for key in keys {

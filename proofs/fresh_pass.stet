@@ -130,3 +130,73 @@ internal proof fn run_is_a_range<K: Key + Ordered + Copy + Owned, V: Owned>(
   rest = Row { ..row, entries: row.entries[start..] }
   key_divides_row(rest, run.last)
 }
+
+internal proof fn run_has_its_positions<K: Key + Ordered + Copy + Owned, V: Owned>(
+  row: Row<K, V>,
+  run: Run<K>,
+) {
+  require row.is_ordered(), row.is_run(run)
+
+  spec start = index_of(row.entries, run.first)
+  claim row.start(run.first) == start and row.stop(run.last) == start + run.size
+
+  key_divides_row(row, run.first)
+  key_divides_row(row, run.last)
+}
+
+internal proof fn range_removal_is_a_cut<K: Key + Ordered + Copy + Owned, V: Owned>(
+  was: Row<K, V>,
+  now: Row<K, V>,
+  first: K,
+  last: K,
+) {
+  require was.is_ordered(), was.start(first) < was.stop(last)
+  require identical(now, Row { ..was, entries: without_between(was.entries, first, last) })
+  claim now.is_cut_of(was, first, last)
+
+  key_divides_row(was, first)
+  key_divides_row(was, last)
+  key_divides_row(now, first)
+  key_divides_row(now, last)
+}
+
+internal proof fn joins_outside_a_cut_stay<K: Key + Ordered + Copy + Owned, V: Owned>(
+  was: Row<K, V>,
+  now: Row<K, V>,
+  first: K,
+  last: K,
+) {
+  require now.is_cut_of(was, first, last)
+
+  spec lost = was.entries.size - now.entries.size
+  claim every at: Int {
+    if at < was.start(first) { now.is_joined(at) == was.is_joined(at) }
+  }
+
+  claim every at in was.start(first) + 1..=now.entries.size {
+    now.is_joined(at) == was.is_joined(at + lost)
+  }
+}
+
+// A run that has no entry of the range, and neither of its neighbors, is still a run.
+internal proof fn run_far_from_a_cut_stays<K: Key + Ordered + Copy + Owned, V: Owned>(
+  was: Row<K, V>,
+  now: Row<K, V>,
+  first: K,
+  last: K,
+  run: Run<K>,
+) {
+  require now.is_cut_of(was, first, last), was.is_run(run)
+
+  spec start = index_of(was.entries, run.first)
+
+  require start + run.size < was.start(first) or was.stop(last) < start
+
+  claim now.is_run(run)
+
+  joins_outside_a_cut_stay(was, now, first, last)
+  keys_follow_positions(now)
+  if start >= was.start(first) {
+    prove now.is_stretch(run, start + now.entries.size - was.entries.size)
+  }
+}

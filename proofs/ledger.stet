@@ -179,3 +179,40 @@ internal proof fn position_of_entry<K: Key + Ordered + Copy + Owned, V: Owned>(
   require is_ascending(entries), entries.get(at)?.key == key
   claim count_below(entries, key) == at and count_up_to(entries, key) == at + 1
 }
+
+internal proof fn Ledger.range_removal_is_a_cut(self, was: Ledger<K>, first: K, last: K) {
+  require is_ascending(was.entries), first <= last
+  require identical(@entries, without_between(was.entries, first, last))
+  claim @is_cut_of(was, first, last)
+
+  spec start = count_below(was.entries, first)
+  spec stop = count_up_to(was.entries, last)
+  positions_follow_keys(was.entries, first, last)
+  key_divides(was.entries, first)
+  key_divides(was.entries, last)
+  was.goes_by_position(first)
+  was.goes_by_position(last)
+  spec lost = Ledger { entries: was.entries[start..stop] }
+  prove was.between(first, last) == weight_of_all(lost.entries)
+  prove every key: K {
+    was.below(key) == @below(key) + lost.below(key)
+      and was.up_to(key) == @up_to(key) + lost.up_to(key)
+  }
+
+  prove every key: K {
+    (if key < first { lost.below(key) == 0 and lost.up_to(key) == 0 })
+      and if last < key {
+        lost.below(key) == weight_of_all(lost.entries)
+          and lost.up_to(key) == weight_of_all(lost.entries)
+      }
+  } by {
+    lost.lies_to_one_side(key)
+  }
+}
+
+proof fn Ledger.lies_to_one_side(self, key: K) {
+  claim if every entry in @entries { key < entry.key } { @below(key) == 0 and @up_to(key) == 0 }
+  claim if every entry in @entries { entry.key < key } {
+    @below(key) == weight_of_all(@entries) and @up_to(key) == weight_of_all(@entries)
+  }
+}

@@ -32,3 +32,19 @@ internal proof fn Scale.ledger_follows_removal<K: Key + Ordered + Copy + Owned, 
 
   @ledger(entries).has_same_positions(entries, key)
 }
+
+internal proof fn Scale.ledger_follows_range_removal<K: Key + Ordered + Copy + Owned, V: Owned>(
+  self,
+  entries: [Entry<K, V>],
+  first: K,
+  last: K,
+) {
+  require sorted.is_ascending(entries), first <= last
+
+  spec edited = @ledger(without_between(entries, first, last))
+  claim edited.is_cut_of(@ledger(entries), first, last)
+
+  @ledger(entries).has_same_positions(entries, first)
+  @ledger(entries).has_same_positions(entries, last)
+  edited.range_removal_is_a_cut(@ledger(entries), first, last)
+}
