@@ -1,6 +1,8 @@
 // Says what removing a range leaves, and what its report has to mean. It goes only by the entries
 // and the runs before and after the edit. It's for proofs, and isn't compiled.
 
+part proofs/removal
+
 import sorted { Entry, count_below, count_up_to }
 import ./ledger
 import ./changes { Change, wins }
@@ -119,48 +121,4 @@ internal spec fn comes_before<K: Key + Ordered + Copy + Owned>(
     :shrunk(run) | :merged(run, _) => was.last < run.last
     else => false
   }
-}
-
-internal proof fn joined_reports_are_in_order<K: Key + Ordered + Copy + Owned>(
-  before: RunIndex<K>,
-  earlier: [Change<K>],
-  later: [Change<K>],
-) {
-  require are_in_order(before, earlier), are_in_order(before, later)
-  require every a in earlier {
-    every b in later { comes_before(before, a, b) }
-  }
-
-  claim are_in_order(before, earlier + later)
-}
-
-internal proof fn Removal.shrinking_is_told(self, run: Run<K>, rest: Run<K>) {
-  require @before.has(run),
-    rest.id == run.id,
-    rest.is_within(run.first, run.last),
-    rest.size < run.size
-  require @after.next_number == @before.next_number
-  require every id: RunId {
-    @after.get(id) == if id == run.id { rest } else { @before.get(id) }
-  }
-
-  claim @is_told_by([:shrunk(rest)])
-}
-
-internal proof fn count_goes_by_position<K: Key + Ordered + Copy + Owned, V: Owned>(
-  entries: [Entry<K, V>],
-  first: K,
-  last: K,
-) {
-  require sorted.is_ascending(entries)
-  claim count_between(entries, first, last)
-    == max(count_up_to(entries, last) - count_below(entries, first), 0)
-
-  ledger.key_divides(entries, first)
-  ledger.key_divides(entries, last)
-  spec start = count_below(entries, first)
-  spec stop = max(count_up_to(entries, last), start)
-  prove count_between(entries[..start], first, last) == 0
-  prove count_between(entries[start..stop], first, last) == stop - start
-  prove count_between(entries[stop..], first, last) == 0
 }

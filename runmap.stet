@@ -17,6 +17,7 @@ import ./identity { Edit, renames_no_run }
 import ./join_test { JoinTest }
 import ./ledger { Ledger }
 import ./refit
+import ./removal { Removal, count_between, merges_fairly, without_between }
 import ./run_index { RunIndex, has_bug }
 import ./scale { Scale }
 import ./weights { Weights }
@@ -406,18 +407,134 @@ pub fn RunMap.remove(edit self, key: K) -> Report<K, V> {
 // the map, and nothing is removed if `first` is after `last`. It tests the two entries that become
 // neighbors, so a run may split or two may merge, as they may when one key is removed.
 pub fn RunMap.remove_between(edit self, first: K, last: K) -> RangeReport<K> {
-  keys = @entries.iter().at_least(first).at_most(last).map((key, _) => key)
+  claim if (old self).is_valid() { has_bug never called }
+  claim Scale.weigh never called
+  claim JoinTest.passes.calls.size <= 1
+  claim before JoinTest<K, V>.passes(_, earlier, later) {
+    if (old self).is_valid() {
+      count_between((old @entries).entries(), first, last) > 0
+        and identical((old self).row().entry_before(first), some(earlier))
+        and identical((old self).row().entry_after(last), some(later))
+    }
+  }
+
+  claim identical(@join_test, old @join_test) and identical(@scale, old @scale)
+  claim if (old self).is_valid() {
+    identical(@entries.entries(), without_between((old @entries).entries(), first, last))
+  }
+
+  // This says the same by key, so it would catch a mistake in `without_between`.
+  claim if (old self).is_valid() {
+    every key: K {
+      identical(@get(key), if first <= key <= last { none } else { (old self).get(key) })
+    }
+  } by {
+    removal.other_keys_stay((old @entries).entries(), first, last)
+  }
+
+  claim if (old self).is_valid() {
+    result.count == count_between((old @entries).entries(), first, last)
+      and result.count == (old self).size() - @size()
+  }
+
+  claim if result.count == 0 { identical(self, old self) and result.changes.is_empty() }
+  claim if (old self).is_valid() {
+    Removal { first, last, before: old @runs, after: @runs }.is_told_by(result.changes)
+  }
+
+  claim if (old self).is_valid() { merges_fairly(old @runs, @entries.entries(), result.changes) }
+
+  keys = keys_between(@entries, first, last)
+  proof if @is_valid() {
+    @entries.is_ascending_when_valid()
+    ledger.positions_follow_keys(@entries.entries(), first, last)
+    removal.count_goes_by_position(@entries.entries(), first, last)
+  }
+
   if keys.is_empty() { return RangeReport { count: 0, changes: [] } }
 
   changes = refit.for_range_removal(edit @runs, @entries, @weights, @join_test, first, last, @scale)
+  spec edited = fresh_pass.Row {
+    entries: without_between(@entries.entries(), first, last),
+    join_test: @join_test,
+  }
 
-  // SortedMap.remove_range visits every block of the map, however short the range is.
-  for key in keys {
-    if edit @weights is some(weights) { weights.remove(key) }
-    _ = @entries.remove(key)
+  proof if (old self).is_valid() {
+    ledger.position_of_entry(@entries.entries(), @row().start(first), keys[0])
+    prove are_weights_kept(@ledger(), @weights)
+  }
+
+  remove_keys(edit @entries, edit @weights, keys, @scale)
+  proof if (old self).is_valid() {
+    prove identical(@entries.entries(), edited.entries)
+    fresh_pass.same_rows_have_same_runs(edited, fresh_pass.row_of(@entries, @join_test), @runs)
+    @ledger_suits_entries()
   }
 
   RangeReport { count: keys.size, changes }
+}
+
+fn keys_between<K: Key + Ordered + Copy + Owned, V: Owned>(
+  entries: SortedMap<K, V>,
+  first: K,
+  last: K,
+) -> List<K> {
+  spec all = entries.entries()
+  spec start = sorted.count_below(all, first)
+  claim if entries.is_valid() {
+    result.size == max(sorted.count_up_to(all, last) - start, 0)
+      and are_keys_from(all, start, result)
+  }
+
+  range = entries.iter().at_least(first).at_most(last)
+  proof if entries.is_valid() {
+    entries.is_ascending_when_valid()
+    ledger.range_is_a_slice(all, start, last)
+    prove range.is_valid() and not range.is_reversed()
+    prove identical(range.remaining(), all[start..max(start, sorted.count_up_to(all, last))])
+  }
+
+  range.map((key, _) => key)
+}
+
+// Removes adjacent entries and their weights. It doesn't use SortedMap.remove_range, which visits
+// every block of the map however short the range is. `scale` is only passed for the claims.
+fn remove_keys<K: Key + Ordered + Copy + Owned, V: Owned>(
+  edit entries: SortedMap<K, V>,
+  edit weights: Weights<K>?,
+  keys: [K],
+  scale: Scale<K, V>,
+) {
+  spec all = (old entries).entries()
+  spec start = if keys.first() is some(key) { sorted.count_below(all, key) } else { 0 }
+  spec is_ready = (old entries).is_valid()
+    and are_keys_from(all, start, keys)
+    and are_weights_kept(scale.ledger(all), old weights)
+  claim if is_ready { has_bug never called }
+  claim (weights is none) == (old weights is none)
+  claim if is_ready {
+    entries.is_valid()
+      and identical(entries.entries(), all[..start] + all[start + keys.size..])
+      and are_weights_kept(scale.ledger(entries.entries()), weights)
+  }
+
+  for at, key in keys {
+    invariant (weights is none) == (old weights is none)
+    invariant if is_ready {
+      entries.is_valid()
+        and identical(entries.entries(), all[..start] + all[start + at..])
+        and are_weights_kept(scale.ledger(entries.entries()), weights)
+    }
+
+    proof if is_ready {
+      entries.is_ascending_when_valid()
+      ledger.position_of_entry(entries.entries(), start, key)
+      scale.ledger_follows_removal(entries.entries(), key)
+    }
+
+    if edit weights is some(kept) { kept.remove(key) }
+    _ = entries.remove(key)
+  }
 }
 
 // Two adjacent entries are in the same run exactly when they pass the test. This says it without

@@ -110,6 +110,16 @@ spec fn are_weights_kept<K: Key + Ordered + Copy + Owned>(
   if weights is some(kept) { kept.is_valid() and identical(kept.ledger(), now) }
 }
 
+// Whether these are the keys of the entries from position `start` on.
+spec fn are_keys_from<K: Key + Ordered + Copy + Owned, V: Owned>(
+  entries: [Entry<K, V>],
+  start: Int,
+  keys: [K],
+) -> Bool {
+  0 <= start <= entries.size - keys.size
+    and every at, key in keys { entries[start + at].key == key }
+}
+
 // What holds of the ledger of any entries.
 proof fn RunMap.ledger_suits_entries(self) {
   require @entries.is_valid()
