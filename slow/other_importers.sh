@@ -43,9 +43,17 @@ fn record(edit readings: RunMap<Place, Int>, place: Place, reading: Int) {
   _ = readings.put(place, reading)
 }
 
+fn forget(edit readings: RunMap<Place, Int>, first: Place, last: Place) -> Int {
+  claim if (old readings).is_valid() and first <= last { readings.get(last) is none }
+  claim if (old readings).is_valid() { result == (old readings).size() - readings.size() }
+
+  readings.remove_between(first, last).count
+}
+
 fn main() {
   var readings = RunMap<Place, Int>.new(is_alike, value_of)
   record(edit readings, $key, 7)
+  _ = forget(edit readings, $key, $key)
 }
 END
 

@@ -67,7 +67,12 @@ fn run_counts<K: Key + Ordered + Copy + Owned>(keys: [K; 3]) -> List<Int> {
     panic("a total is wrong")
   }
 
-  [interrupted, chat.run_count()]
+  mended = chat.run_count()
+  if chat.remove_between(keys[1], keys[2]).count != 1 or chat.first_run()?.last != keys[0] {
+    panic("the wrong range was removed")
+  }
+
+  [interrupted, mended]
 }
 
 pub data Seat { row: Text, number: Int }
