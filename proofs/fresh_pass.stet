@@ -193,10 +193,4 @@ internal proof fn run_far_from_a_cut_stays<K: Key + Ordered + Copy + Owned, V: O
   require start + run.size < was.start(first) or was.stop(last) < start
 
   claim now.is_run(run)
-
-  joins_outside_a_cut_stay(was, now, first, last)
-  keys_follow_positions(now)
-  if start >= was.start(first) {
-    prove now.is_stretch(run, start + now.entries.size - was.entries.size)
-  }
 }

@@ -159,8 +159,6 @@ proof fn cut_describes_runs<K: Key + Ordered + Copy + Owned, V: Owned>(
         and (run.last <= cut.last or cut.later?.id == id))
   } by {
     run_lies_by_the_cut(row, cut, run)
-    if cut.earlier is some(part) { runs.only_one_run_covers(part.last, part.id, id) }
-    if cut.later is some(part) { runs.only_one_run_covers(part.first, part.id, id) }
   }
 }
 
@@ -171,8 +169,6 @@ proof fn cut_sides_stay<K: Key + Ordered + Copy + Owned, V: Owned>(
 ) {
   require edited.is_cut_of(row, cut.first, cut.last), has_cut_sides(row, cut)
   claim has_cut_sides(edited, cut)
-
-  fresh_pass.joins_outside_a_cut_stay(row, edited, cut.first, cut.last)
 }
 
 proof fn side_becomes_a_run<K: Key + Ordered + Copy + Owned, V: Owned>(
@@ -186,8 +182,6 @@ proof fn side_becomes_a_run<K: Key + Ordered + Copy + Owned, V: Owned>(
   require cut.closes == edited.is_joined(edited.start(cut.first))
   require cut.becomes(cut.earlier, run) or cut.becomes(cut.later, run)
   claim edited.is_run(run)
-
-  fresh_pass.keys_follow_positions(edited)
 }
 
 proof fn cutting_keeps_runs<K: Key + Ordered + Copy + Owned, V: Owned>(
@@ -216,7 +210,6 @@ proof fn cutting_keeps_runs<K: Key + Ordered + Copy + Owned, V: Owned>(
     spec key = edited.entries[at].key
     prove is_covered(was, key)
     entry_lies_beside_the_cut(edited, cut, at)
-    key_stays_covered(cut, was, now, key)
   }
 }
 
@@ -235,18 +228,6 @@ proof fn entry_lies_beside_the_cut<K: Key + Ordered + Copy + Owned, V: Owned>(
     edited.start(cut.first) == edited.stop(cut.last)
   require 0 <= at < edited.entries.size
   claim is_beside(cut, edited.entries[at].key)
-
-  fresh_pass.keys_follow_positions(edited)
-}
-
-proof fn key_stays_covered<K: Key + Ordered + Copy + Owned>(
-  cut: Cut<K>,
-  was: RunIndex<K>,
-  now: RunIndex<K>,
-  key: K,
-) {
-  require cut.describes(was), cut.is_regrouped(was, now), is_covered(was, key), is_beside(cut, key)
-  claim is_covered(now, key)
 }
 
 proof fn cutting_keeps_totals<K: Key + Ordered + Copy + Owned>(
@@ -288,8 +269,6 @@ proof fn cut_merges_fairly<K: Key + Ordered + Copy + Owned, V: Owned>(
     prove removal.count_between(edited.entries, run.first, run.last) == part.size by {
       ledgers.position_of_entry(edited.entries, edited.start(cut.first) - part.size, part.first)
       fresh_pass.key_divides_row(edited, run.last)
-      fresh_pass.key_divides_row(edited, cut.last)
-      prove edited.stop(run.last) == edited.stop(cut.last)
       removal.count_goes_by_position(edited.entries, run.first, run.last)
     }
   }
@@ -298,9 +277,6 @@ proof fn cut_merges_fairly<K: Key + Ordered + Copy + Owned, V: Owned>(
     prove removal.count_between(edited.entries, run.first, run.last) == part.size by {
       ledgers.position_of_entry(edited.entries, edited.stop(cut.last) + part.size - 1, part.last)
       fresh_pass.key_divides_row(edited, run.first)
-      fresh_pass.key_divides_row(edited, cut.first)
-      prove edited.start(run.first) == edited.start(cut.first)
-      removal.count_goes_by_position(edited.entries, run.first, run.last)
     }
   }
 }

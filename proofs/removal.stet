@@ -41,9 +41,11 @@ internal proof fn count_goes_by_position<K: Key + Ordered + Copy + Owned, V: Own
   ledger.key_divides(entries, last)
   spec start = count_below(entries, first)
   spec stop = max(count_up_to(entries, last), start)
-  prove count_between(entries[..start], first, last) == 0
+
+  // Every entry between the two positions counts, and none on either side of them.
   prove count_between(entries[start..stop], first, last) == stop - start
-  prove count_between(entries[stop..], first, last) == 0
+    and count_between(entries[..start], first, last) == 0
+    and count_between(entries[stop..], first, last) == 0
 }
 
 internal proof fn other_keys_stay<K: Key + Ordered + Copy + Owned, V: Owned>(
