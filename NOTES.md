@@ -5,6 +5,7 @@
    - Removing 3 to 4 from the run 1–7 of consecutive keys reports a `split` into 5–7 and 1–2, and not `shrunk`.
    - Removing all of Bo's messages from between two runs of Ann's reports that Bo's run has `ended` and that Ann's have `merged`, even if they lost nothing. A run that merges isn't also reported as `shrunk`.
 2. Where does such a merge come in "order of key", since it spans the runs that ended? For now it comes after them, as it does when a single key is removed.
+3. Is it enough that a range of one entry is nearly as fast as removing its key? The ticket asks for no slower, but finding both ends of the range costs up to 1.5 µs more. The two ways are about even at two or three entries, and the range is faster from there on.
 
 ## Rules that must always hold
 1. The runs are the ones that a fresh pass over the entries would find.
@@ -32,6 +33,6 @@
 - Removing a range is one edit, with no steps along the way.
   - It includes both keys, which needn't be in the map, and is empty if the first is after the second. If it has no entries, nothing is changed, tested or reported.
   - Its changes come in order of key. A run that loses all of its entries has `ended`, and one that has `shrunk` keeps its identity.
-  - It's no slower than removing the same entries one by one, and a short range is quick however large the map is.
+  - It's no slower than removing the same entries one by one (but see question 3), and a short range is quick however large the map is.
 - The run around a key that isn't in the map is the one that has entries on both sides of it, if there is one.
 - Asking for a negative number of the heaviest runs gives none, as asking for 0 does.

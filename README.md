@@ -41,6 +41,7 @@ The second function is optional, and can have settings too. It returns an entry'
 |-|-|
 | `put(key, value)` | Adds or replaces an entry, and returns a `Report`. |
 | `remove(key)` | Removes an entry if it's there, and returns a `Report`. |
+| `remove_between(first, last)` | Removes the entries from one key to another, including both, and returns a `RangeReport`. Neither key has to be in the map. Nothing is removed if `first` is after `last`. |
 | `get(key)`, `has(key)`, `size()`, `iter()` | Read the entries. A value can only be changed by `put`, which retests it. |
 | `run_around(key)` | Returns the run that has this key, or that has entries on both sides of it. |
 | `run_before(key)`, `run_after(key)` | Return the nearest run that's wholly before or after a key. To step, pass a run's `first` or `last`. |
@@ -60,26 +61,34 @@ A `Report` has the `previous` value of the key, and up to two `changes`:
 |-|-|
 | `:born(run)` | The entry is a new run by itself. |
 | `:extended(run)` | The run gained the entry, at either end or in the middle. |
-| `:shrunk(run)` | The run lost the entry, and is still in one piece. |
+| `:shrunk(run)` | The run lost one or more entries, and is still in one piece. |
 | `:split(kept, other)` | A run came apart. `kept` has its identity, and `other` has a new one. |
 | `:merged(run, gone)` | Two runs became one, and the identity `gone` is retired. |
-| `:ended(id)` | The run lost its only entry, which was removed or now bridges the runs on either side. |
+| `:ended(id)` | All of the run's entries were removed, or its only one now bridges the runs on either side. |
 | `:reweighed(run)` | The entry's new value joins the same neighbors as the old one, but has another weight. It's the edit's only change. |
 
 In a split or a merge the part with more entries keeps the identity, whatever they weigh, and the earlier part wins a tie. If a new value joins the same neighbors as the old one and has the same weight, its report has no changes.
+
+A `RangeReport` has the `count` of entries that went, and any number of `changes`, in order of key. A run that loses every entry has `ended`, and one that loses only some has usually `shrunk`. But the entries on either side of the range become neighbors, and are tested as they are when a single key is removed:
+
+- If they were in one run and don't join, that run has `split`.
+- If they were in two runs and do join, those have `merged`, even if they lost nothing. They're compared by the entries that they have left, and the merge comes after the runs that ended between them.
 
 ## Speed
 An edit makes a few searches and updates of sorted maps, and never visits all of a run's entries. A split also counts its parts, a block of up to 512 entries at a time. With a million entries (test/large_map.stet), a put in order took about 0.3 µs, splitting or merging a run of a million about 4 µs, and an edit at random about 7 µs. With ten million they took 0.3, 30 and 10 µs.
 
 A map with weights also keeps a copy of each key with its weight, the total of each block of up to 1,024 entries, and an index of the runs by total. A split or a `total_between` adds up the blocks in its range and the entries at its ends, so its time grows slowly with the range. With a million entries (test/large_totals.stet), a put in order took about 0.4 µs, an edit at random 7 to 15 µs, and a total between two keys about 5 µs. Splitting a run of a million, asking for the heaviest, merging it and asking for a total took about 20 µs in all. The 10 heaviest of a million runs took 0.2 µs.
 
+`remove_between` takes time for each entry that it removes, and holds a copy of their keys meanwhile. With two million entries (test/large_ranges.stet), removing the oldest million took about 0.2 s, against 0.5 s one by one, and a range of 8 keys took 1 to 3 µs. With fifty million that range took 2 to 6 µs. A range that splits a run also counts its parts, as any split does. A range of one entry takes up to 1.5 µs longer than `remove`, which is up to 40%, and the two ways are about even at two or three entries.
+
 ## What's proved
 - After any edit, the runs are those of a fresh pass over the entries. Two adjacent entries are in the same run exactly when they pass your test.
-- `put` calls your test at most twice, and `remove` at most once. They only test the pairs that the edit makes neighbors, and give the earlier entry first.
+- `put` calls your test at most twice, and `remove` and `remove_between` at most once. They only test the pairs that the edit makes neighbors, and give the earlier entry first.
 - `put` and `remove` change just their own entry, and return the value that it had.
-- In every split and merge, the larger part keeps the identity, or the earlier part in a tie. Any other run that lives on keeps its own, and the rest get new ones. This is proved of the runs themselves, whatever the report says (identity.stet).
+- After `remove_between`, no entry lies between its keys, and every other entry is as it was. Its count is exactly the number of entries that went, and if that's 0, nothing has changed or is reported.
+- In every split and merge, the larger part keeps the identity, or the earlier part in a tie. Any other run that lives on keeps its own, and the rest get new ones. For `put` and `remove`, this is proved of the runs themselves, whatever the report says (identity.stet). For a range, it follows from what's proved of the report (removal.stet).
 - No two runs share an identity, and one that has gone never comes back.
-- Replaying an edit's report on the old runs gives exactly the new ones. Each change is of the right kind, and a report names no run twice and none that didn't change.
+- Replaying an edit's report on the old runs gives exactly the new ones. Each change is of the right kind, and a report names no run twice and none that didn't change. A range's changes are in order of key.
 - `all_runs` lists the runs of a fresh pass in order, `run_count` is their number, and `first_run` and `last_run` are those at the ends. `entries_in` gives exactly a current run's entries, in order.
 - `run`, `run_around`, `run_before`, `run_after` and `longest_run` return the right run, and `get`, `has`, `size` and `iter` agree with the entries.
 - Every run that's looked up or reported has the exact sum of its entries' weights as its total, and `total_between` gives the exact sum for its range. Without weights, those are counts.
@@ -102,15 +111,17 @@ A map with weights also keeps a copy of each key with its weight, the total of e
 
 | Test | What it checks |
 |-|-|
-| tests/model.tests | The package against a plain list and a fresh pass, with weights and without, on generated edits, on every small one, and on runs of about 1,600 entries, which span several blocks |
+| tests/model.tests | The package against a plain list and a fresh pass, with weights and without, on generated edits, on every small one, on every range of a small map, and on runs of about 1,600 entries, which span several blocks |
 | tests/totals.tests | Examples of totals, rankings and `reweighed`, with weights up to the ends of `Int` |
+| tests/ranges.tests | Examples of removing a range. Those that split or merge runs are in runmap.tests |
 | weights.tests | Totals against a plain list, as the blocks of 6,000 weights are cut and joined |
 | tests/keys.tests | Streaks of dates and chats keyed by time and number, and generated edits with those keys |
 | test/large_reports.stet | Every report and identity, as a million entries are put and removed |
 | test/large_totals.stet | Totals and rankings at a million entries and a million runs, and that 10,000 rounds of splitting, ranking, merging and totaling take under 2 seconds |
+| test/large_ranges.stet | The report of removing a million entries from two million, and that this and ranges of 8 keys are no slower than removing them one by one |
 | test/calls.sh | Each call that the user's functions get, through a few edits and reads |
 | test/importer.sh | That a program with claims of its own has none of this package's to prove, and can be released, with keys that are dates, numbers, tuples, records, lists and arrays |
-| slow/other_importers.sh | That a program can rely on the claims of `put` and `heaviest_run`, with five types of key. Run it by hand after changing a claim or a proof |
+| slow/other_importers.sh | That a program can rely on the claims of `put`, `remove_between` and `heaviest_run`, with five types of key. Run it by hand after changing a claim or a proof |
 
 ## If your claims rely on these
 Most of the package's claims begin with `if map.is_valid()`. That's proved of a new map, and after every edit of a valid one. So a function of yours that's given a map has to ask for it, as in `claim if (old map).is_valid() { map.get(key) == value }`.
