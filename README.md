@@ -82,32 +82,33 @@ A map with weights also keeps a copy of each key with its weight, the total of e
 `remove_between` takes time for each entry that it removes, and holds a copy of their keys meanwhile. With two million entries (test/large_ranges.stet), removing the oldest million took about 0.2 s, against 0.5 s one by one, and a range of 8 keys took 1 to 3 µs. With fifty million that range took 2 to 6 µs. A range that splits a run also counts its parts, as any split does. A range of one entry takes up to 1.5 µs longer than `remove`, which is up to 40%, and the two ways are about even at two or three entries.
 
 ## What's proved
+These rules are proved for any test, and for any weights or none. The proofs use values of `Text`, and keys of `Int`, `Text`, `Date` and `(Moment, Int)`. Other types run the same code, but are only tested.
+
 - After any edit, the runs are those of a fresh pass over the entries. Two adjacent entries are in the same run exactly when they pass your test.
-- `put` calls your test at most twice, and `remove` and `remove_between` at most once. They only test the pairs that the edit makes neighbors, and give the earlier entry first.
-- `put` and `remove` change just their own entry, and return the value that it had.
-- After `remove_between`, no entry lies between its keys, and every other entry is as it was. Its count is exactly the number of entries that went, and if that's 0, nothing has changed or is reported.
-- In every split and merge, the larger part keeps the identity, or the earlier part in a tie. Any other run that lives on keeps its own, and the rest get new ones. For `put` and `remove`, this is proved of the runs themselves, whatever the report says (identity.stet). For a range, it follows from what's proved of the report (removal.stet).
-- No two runs share an identity, and one that has gone never comes back.
-- Replaying an edit's report on the old runs gives exactly the new ones. Each change is of the right kind, and a report names no run twice and none that didn't change. A range's changes are in order of key.
-- `all_runs` lists the runs of a fresh pass in order, `run_count` is their number, and `first_run` and `last_run` are those at the ends. `entries_in` gives exactly a current run's entries, in order.
-- `run`, `run_around`, `run_before`, `run_after` and `longest_run` return the right run, and `get`, `has`, `size` and `iter` agree with the entries.
-- Every run that's looked up or reported has the exact sum of its entries' weights as its total, and `total_between` gives the exact sum for its range. Without weights, those are counts.
-- `heaviest_runs` gives the right number of runs, in order of total and then of key, and leaves out none that should have come earlier. `heaviest_run` gives the first of that order.
+- `put` calls your test at most twice, on its entry and the neighbor on each side. `remove` and `remove_between` call it at most once, on the two entries that become neighbors. The earlier entry always comes first.
 - `put` weighs its own entry once, and no other call weighs anything.
+- `put` and `remove` change just their own entry, and return the value that it had.
+- After `remove_between`, no entry lies between its keys, and every other entry is as it was. Its count is exactly the number of entries that went. If that's 0, it changes and reports nothing.
+- In every split and merge, the part with more entries keeps the identity, and the earlier part wins a tie. Any other run that lives on keeps its own.
+- No two runs in a map share an identity, and one that has gone never comes back.
+- A report names every run that the edit changed, once, and no other. Each change is of the right kind, so applying them to the old runs gives exactly the new ones. A range's changes are in order of key.
 - A run is only reported as `reweighed` when its total is all that changed, and then that's the only change.
-- If your functions return, every call ends, and none panics unless a map has given out 2^63 identities or holds 2^48 entries.
+- `get`, `has`, `size` and `iter` agree with the entries. `entries_in` gives exactly a current run's entries, in order.
+- `all_runs` lists every run in order, and `run_count` is their number. `run`, `run_around`, `run_before`, `run_after`, `first_run`, `last_run` and `longest_run` each return the right run.
+- Every total, of a run or from `total_between`, is the exact sum of those entries' weights. Without weights, it's their number.
+- `heaviest_runs` gives the right number of runs, with the heaviest first and the earlier first in a tie. It leaves out none that should have come earlier. `heaviest_run` gives the first of that order.
+- Every call ends, and none panics unless a map has given out 2^63 identities or holds 2^48 entries.
 
 ## Where the proofs stop
-- They're checked for any test and any weights or none, with keys of `Int`, `Text`, `Date` and `(Moment, Int)` and values of `Text` (proved.stet). They rely on the claims of Stet's own maps.
-- They take your function for weights to return for each entry that's in the map, as it did when that entry was put.
-- They don't cover running out of memory, or stepping through an iterator that `iter` or `entries_in` has returned.
-- `stet add` prints that the package has 3 calls of `panic`. Two are the limits above, and the third is proved never to be reached.
+- They assume that your test and your function for weights always return an answer, and don't panic or loop forever.
+- They rely on the claims of Stet's own maps, and don't cover running out of memory.
+- For `iter` and `entries_in`, they show that the iterator holds the right entries. Stepping through it is only tested.
+- `stet add` prints that the package has 3 calls of `panic` and a loop that may not terminate. Two of those panics are the limits above. The third is proved never to be reached, and the loop is proved to end.
 
 ## What's only tested
-- That `JoinTest.passes` and `Scale.weigh`, the only lines that call your functions, each make just one call. It's the calls of those two that are counted in the proofs.
+- A small part of how often your functions are called. Each is called from a one-line helper (`JoinTest.passes` or `Scale.weigh`), and the proofs count the calls of that helper. That it calls your function just once is only tested.
 - That a map without weights gives the same runs, identities and changes as it did before there were weights.
-- Speed, and that the blocks of weights stay near their size.
-- Keys and values of other types.
+- Speed, and the sizes of the blocks of weights, which only affect speed.
 
 | Test | What it checks |
 |-|-|
