@@ -59,3 +59,17 @@ with_and_without_weights '[Int; 3]' Span '[1, 2, 3]' "$span"
 with_and_without_weights Int Span 1 "$span"
 with_and_without_weights 'List<Text>' Span '["a", "b"]' "$span"
 with_and_without_weights Span Int "$span" 1
+
+# Every public method is called here, and the loop below checks that none has been left out.
+every_call='_ = (map.size(), map.has(key), map.get(key), map.iter().count(), map.all_runs())
+  _ = (map.run_before(key), map.run_around(key), map.run_after(key), map.last_run())
+  _ = (map.total_between(key, key), map.longest_run(), map.heaviest_run(), map.heaviest_runs(2))
+  if map.first_run() is some(run) { _ = (map.run(run.id), map.entries_in(run).count()) }'
+
+release Span Span "$span" "$span" 'is_alike, two' "$every_call"
+release '(Int, Span)' 'List<Span>' "(1, $span)" "[$span]" 'is_alike, two' "$every_call"
+release 'List<Span>' '(Text, Span?)' "[$span]" "(\"a\", $span)" is_alike "$every_call"
+
+for method in $(sed -n 's/^pub fn RunMap\.\([a-z_]*\).*/\1/p' "$package/runmap.stet"); do
+  grep -Fq ".$method(" src/main.stet || { echo "This test should call $method too." >&2; exit 1; }
+done
