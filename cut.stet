@@ -65,13 +65,11 @@ fn keep_apart<K: Key + Ordered + Copy + Owned>(
   }
 
   leading = trim(edit runs, cut.earlier)
-  spec trimmed = runs
   ended = end_runs(edit runs, cut.first, cut.last)
   proof if is_ready {
     prove every change in ended {
       change is :ended(gone)
         and (old runs).get(gone) is some(was)
-        and trimmed.has(was)
         and was.is_within(cut.first, cut.last)
         and runs.get(gone) is none
     }

@@ -1,7 +1,7 @@
 // Finds what an edit touches in the entries and the runs, and has the runs regrouped to suit.
 //
-// `scale` is only passed for the claims. If `put` and `remove` wrapped it in a ProofOnly, every
-// importer that has a claim would have to prove them again.
+// `scale` is only passed for the claims, as `join_test` is to the helpers. The top of runmap.stet
+// says why they aren't proof-only values.
 
 part refit_range, proofs/refit, proofs/refit_range, proofs/totals
 
@@ -66,13 +66,13 @@ internal fn for_put<K: Key + Ordered + Copy + Owned, V: Owned>(
     edit runs,
     entries,
     weights,
+    join_test,
     entry.key,
+    entry,
     earlier?.key,
     later?.key,
     fit,
     weight,
-    proof_only(row),
-    proof_only(edited),
     scale,
   )
 }
@@ -117,36 +117,34 @@ internal fn for_removal<K: Key + Ordered + Copy + Owned, V: Owned>(
 
   proof if is_ready { fresh_pass.removal_is_an_edit(row, edited, key) }
 
-  refit(
-    edit runs,
-    entries,
-    weights,
-    key,
-    earlier?.key,
-    later?.key,
-    fit,
-    0,
-    proof_only(row),
-    proof_only(edited),
-    scale,
-  )
+  refit(edit runs, entries, weights, join_test, key, none, earlier?.key, later?.key, fit, 0, scale)
 }
 
 // Updates the runs for an edit that's about to be made to the entry at `key`, whose neighbors have
-// the keys `before` and `after`. `row` and `edited` are the entries before and after that edit.
+// the keys `before` and `after`. `entry` is the one that's put there, or none for a removal.
 fn refit<K: Key + Ordered + Copy + Owned, V: Owned>(
   edit runs: RunIndex<K>,
   entries: SortedMap<K, V>,
   weights: Weights<K>?,
+  join_test: JoinTest<K, V>,
   key: K,
+  entry: read Entry<K, V>?,
   before: K?,
   after: K?,
   now: Fit,
   weight: Int,
-  row: ProofOnly<Row<K, V>>,
-  edited: ProofOnly<Row<K, V>>,
   scale: Scale<K, V>,
 ) -> List<Change<K>> {
+  spec row = row_of(entries, join_test)
+  spec edited = Row {
+    ..row,
+    entries: if entry is some(put) {
+      sorted.with_entry(row.entries, put)
+    } else {
+      sorted.without_key(row.entries, key)
+    },
+  }
+
   spec is_ready = is_indexed(row, entries, old runs)
     and edited.is_edit_of(row, key)
     and before == row.entries.get(row.start(key) - 1)?.key
@@ -213,13 +211,13 @@ fn refit<K: Key + Ordered + Copy + Owned, V: Owned>(
   }
 
   earlier = if before is some(last) {
-    some(part_up_to(runs, entries, weights, last, key, row, scale))
+    some(part_up_to(runs, entries, weights, last, key, join_test, scale))
   } else {
     none
   }
 
   later = if after is some(first) {
-    some(part_from(runs, entries, weights, first, key, row, scale))
+    some(part_from(runs, entries, weights, first, key, join_test, scale))
   } else {
     none
   }
@@ -287,9 +285,10 @@ fn part_up_to<K: Key + Ordered + Copy + Owned, V: Owned>(
   weights: Weights<K>?,
   last: K,
   key: K,
-  row: ProofOnly<Row<K, V>>,
+  join_test: JoinTest<K, V>,
   scale: Scale<K, V>,
 ) -> Run<K> {
+  spec row = row_of(entries, join_test)
   spec is_ready =
     is_indexed(row, entries, runs) and row.entries.get(row.start(key) - 1)?.key == last
   spec ledger = scale.ledger(row.entries)
@@ -323,7 +322,7 @@ fn part_up_to<K: Key + Ordered + Copy + Owned, V: Owned>(
     return Run { ..run, last, size: run_size(run.size - 1), total }
   }
 
-  size = count_entries(entries, run.first, last, row)
+  size = count_entries(entries, run.first, last, join_test)
   proof if adds_up and weights is none { count_is_the_total(ledger, row.entries, run.first, last) }
   Run { ..run, last, size, total: weights?.total_between(run.first, last) else size }
 }
@@ -335,9 +334,10 @@ fn part_from<K: Key + Ordered + Copy + Owned, V: Owned>(
   weights: Weights<K>?,
   first: K,
   key: K,
-  row: ProofOnly<Row<K, V>>,
+  join_test: JoinTest<K, V>,
   scale: Scale<K, V>,
 ) -> Run<K> {
+  spec row = row_of(entries, join_test)
   spec is_ready = is_indexed(row, entries, runs) and row.entries.get(row.stop(key))?.key == first
   spec ledger = scale.ledger(row.entries)
   spec adds_up = is_ready and is_weighed(ledger, row.entries, weights, runs)
@@ -371,7 +371,7 @@ fn part_from<K: Key + Ordered + Copy + Owned, V: Owned>(
     return Run { ..run, first, size: run_size(run.size - 1), total }
   }
 
-  size = count_entries(entries, first, run.last, row)
+  size = count_entries(entries, first, run.last, join_test)
   proof if adds_up and weights is none { count_is_the_total(ledger, row.entries, first, run.last) }
   Run { ..run, first, size, total: weights?.total_between(first, run.last) else size }
 }
@@ -389,11 +389,11 @@ fn count_entries<K: Key + Ordered + Copy + Owned, V: Owned>(
   entries: SortedMap<K, V>,
   first: K,
   last: K,
-  row: ProofOnly<Row<K, V>>,
+  join_test: JoinTest<K, V>,
 ) -> Size {
-  spec is_ready = entries.is_valid()
-    and identical(row.entries, entries.entries())
-    and 0 <= index_of(row.entries, first) <= index_of(row.entries, last)
+  spec row = row_of(entries, join_test)
+  spec is_ready =
+    entries.is_valid() and 0 <= index_of(row.entries, first) <= index_of(row.entries, last)
   claim if is_ready {
     result == index_of(row.entries, last) - index_of(row.entries, first) + 1
   }

@@ -69,13 +69,13 @@ internal fn for_range_removal<K: Key + Ordered + Copy + Owned, V: Owned>(
   }
 
   earlier = if before is some(entry) {
-    some(part_before(runs, entries, weights, entry.key, first, proof_only(row), scale))
+    some(part_before(runs, entries, weights, entry.key, first, join_test, scale))
   } else {
     none
   }
 
   later = if after is some(entry) {
-    some(part_after(runs, entries, weights, entry.key, last, proof_only(row), scale))
+    some(part_after(runs, entries, weights, entry.key, last, join_test, scale))
   } else {
     none
   }
@@ -104,9 +104,10 @@ fn part_before<K: Key + Ordered + Copy + Owned, V: Owned>(
   weights: Weights<K>?,
   neighbor: K,
   first: K,
-  row: ProofOnly<Row<K, V>>,
+  join_test: JoinTest<K, V>,
   scale: Scale<K, V>,
 ) -> Run<K> {
+  spec row = row_of(entries, join_test)
   spec ledger = scale.ledger(row.entries)
   spec is_ready = is_indexed(row, entries, runs)
     and is_weighed(ledger, row.entries, weights, runs)
@@ -145,9 +146,10 @@ fn part_after<K: Key + Ordered + Copy + Owned, V: Owned>(
   weights: Weights<K>?,
   neighbor: K,
   last: K,
-  row: ProofOnly<Row<K, V>>,
+  join_test: JoinTest<K, V>,
   scale: Scale<K, V>,
 ) -> Run<K> {
+  spec row = row_of(entries, join_test)
   spec ledger = scale.ledger(row.entries)
   spec is_ready = is_indexed(row, entries, runs)
     and is_weighed(ledger, row.entries, weights, runs)

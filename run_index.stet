@@ -142,6 +142,7 @@ internal fn RunIndex.last(self) -> Run<K>? {
 }
 
 internal fn RunIndex.in_order(self) -> List<Run<K>> {
+  spec listed = @by_first.entries()
   claim if @is_valid() { has_bug never called }
   claim if @is_valid() {
     result.size == @count()
@@ -150,7 +151,6 @@ internal fn RunIndex.in_order(self) -> List<Run<K>> {
       and every at in 1..result.size { result[at - 1].last < result[at].first }
   }
 
-  spec listed = @by_first.entries()
   proof if @is_valid() {
     unfold lists_by_first(@by_first, @by_id)
     @by_first.size_counts_entries()

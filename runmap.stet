@@ -4,6 +4,10 @@
 // No code that an importer reaches has a `proved require` or a claim about every value of a type,
 // since any program with a claim would have to prove those again for its own keys. So claims say
 // `if @is_valid()`, and a helper that needs more of its caller calls that condition `is_ready`.
+//
+// Nor does that code keep keys or values in a ProofOnly, or in a `spec` value below its claims. If
+// their type has a claim, an importer would have to prove that function, and all that it calls. So
+// a helper is passed the real values that its claims need, and names them above those claims.
 
 pub module
 
@@ -333,16 +337,21 @@ pub fn RunMap.put(edit self, take key: K, take value: V) -> Report<K, V> {
   weight = @scale.weigh(entry)
   changes = refit.for_put(edit @runs, @entries, @weights, @join_test, entry, weight, @scale)
   if edit @weights is some(weights) { weights.put(entry.key, weight) }
-  spec edited = fresh_pass.Row {
-    entries: sorted.with_entry(@entries.entries(), entry),
-    join_test: @join_test,
-  }
-
   proof if (old self).is_valid() { put_keeps_weights(old self, entry, weight, @weights, @runs) }
   previous = @entries.put(take entry.key, take entry.value)
   proof if (old self).is_valid() {
     // Our own types pass without this, but an importer's may not.
-    fresh_pass.same_rows_have_same_runs(edited, fresh_pass.row_of(@entries, @join_test), @runs)
+    fresh_pass.same_rows_have_same_runs(
+      fresh_pass.Row {
+        entries: sorted.with_entry((old @entries).entries(), Entry {
+          key: old key,
+          value: old value,
+        }),
+        join_test: @join_test,
+      },
+      fresh_pass.row_of(@entries, @join_test),
+      @runs,
+    )
   }
 
   proof if (old self).is_valid() { @ledger_suits_entries() }
@@ -387,16 +396,18 @@ pub fn RunMap.remove(edit self, key: K) -> Report<K, V> {
 
   changes = refit.for_removal(edit @runs, @entries, @weights, @join_test, key, @scale)
   if edit @weights is some(weights) { weights.remove(key) }
-  spec edited = fresh_pass.Row {
-    entries: sorted.without_key(@entries.entries(), key),
-    join_test: @join_test,
-  }
-
   proof if (old self).is_valid() { removal_keeps_weights(old self, key, @weights, @runs) }
   previous = @entries.remove(key)
   proof if (old self).is_valid() {
     // Our own types pass without this, but an importer's may not.
-    fresh_pass.same_rows_have_same_runs(edited, fresh_pass.row_of(@entries, @join_test), @runs)
+    fresh_pass.same_rows_have_same_runs(
+      fresh_pass.Row {
+        entries: sorted.without_key((old @entries).entries(), key),
+        join_test: @join_test,
+      },
+      fresh_pass.row_of(@entries, @join_test),
+      @runs,
+    )
   }
 
   proof if (old self).is_valid() { @ledger_suits_entries() }
@@ -454,11 +465,6 @@ pub fn RunMap.remove_between(edit self, first: K, last: K) -> RangeReport<K> {
   if keys.is_empty() { return RangeReport { count: 0, changes: [] } }
 
   changes = refit.for_range_removal(edit @runs, @entries, @weights, @join_test, first, last, @scale)
-  spec edited = fresh_pass.Row {
-    entries: without_between(@entries.entries(), first, last),
-    join_test: @join_test,
-  }
-
   proof if (old self).is_valid() {
     ledger.position_of_entry(@entries.entries(), @row().start(first), keys[0])
     prove are_weights_kept(@ledger(), @weights)
@@ -466,8 +472,15 @@ pub fn RunMap.remove_between(edit self, first: K, last: K) -> RangeReport<K> {
 
   remove_keys(edit @entries, edit @weights, keys, @scale)
   proof if (old self).is_valid() {
-    prove identical(@entries.entries(), edited.entries)
-    fresh_pass.same_rows_have_same_runs(edited, fresh_pass.row_of(@entries, @join_test), @runs)
+    prove identical(@entries.entries(), without_between((old @entries).entries(), first, last))
+    fresh_pass.same_rows_have_same_runs(
+      fresh_pass.Row {
+        entries: without_between((old @entries).entries(), first, last),
+        join_test: @join_test,
+      },
+      fresh_pass.row_of(@entries, @join_test),
+      @runs,
+    )
     @ledger_suits_entries()
   }
 

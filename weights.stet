@@ -42,12 +42,12 @@ internal fn Weights.at(self, key: K) -> Int {
 
 // Returns the sum of the weights from one key to another, including both.
 internal fn Weights.total_between(self, first: K, last: K) -> i128 {
+  spec listed = @blocks.entries()
   claim if @is_valid() { has_bug never called }
   claim if @is_valid() {
     result == if first <= last { @ledger().between(first, last) } else { 0 }
   }
 
-  spec listed = @blocks.entries()
   spec stop = count_up_to(listed, last)
   proof if @is_valid() {
     @parts_are_valid()
@@ -160,11 +160,14 @@ fn Weights.end_block_at(edit self, key: K) {
 
   total = @sum_after(block_before(@blocks, key)?.key, key)
   add_to_block(edit @blocks, key, minus(0, total))
-  spec lightened = @blocks.entries()
-  _ = @blocks.put(key, total)
   proof if (old self).is_valid() {
-    cutting_keeps_totals(@ledger(), (old @blocks).entries(), lightened, Entry { key, value: total })
+    cutting_keeps_totals(@ledger(), (old @blocks).entries(), @blocks.entries(), Entry {
+      key,
+      value: total,
+    })
   }
+
+  _ = @blocks.put(key, total)
 }
 
 fn Weights.join_to_next(edit self, key: K) {
@@ -176,11 +179,16 @@ fn Weights.join_to_next(edit self, key: K) {
   block = copy (block_at(@blocks, key) else return)
   _ = @blocks.remove(block.key)
   spec at = count_below((old @blocks).entries(), key)
-  spec others = @blocks.entries()
   proof if (old self).is_valid() { removal_leaves_others((old @blocks).entries(), at) }
   add_to_block(edit @blocks, block.key, block.value)
   proof if (old self).is_valid() {
-    joining_keeps_totals(@ledger(), (old @blocks).entries(), others, @blocks.entries(), at)
+    joining_keeps_totals(
+      @ledger(),
+      (old @blocks).entries(),
+      sorted.without_key((old @blocks).entries(), block.key),
+      @blocks.entries(),
+      at,
+    )
   }
 }
 
