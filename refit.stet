@@ -3,7 +3,7 @@
 // `scale` is only passed for the claims, as `join_test` is to the helpers. The top of runmap.stet
 // says why they aren't proof-only values.
 
-part refit_range, proofs/refit, proofs/refit_range, proofs/totals
+part refit_measure, refit_range, proofs/refit, proofs/refit_range, proofs/totals
 
 import sorted { Entry, SortedMap, index_of }
 import ./changes { Change, is_fair, is_reported, reweighs_rightly }
@@ -15,6 +15,7 @@ import ./ledger as ledgers { Ledger }
 import ./regroup
 import ./removal { Removal, merges_fairly, without_between }
 import ./run_index { Run, RunId, RunIndex, has_bug, is_total, minus, run_size }
+import ./sample { Sample, keys_per_pick }
 import ./scale { Scale }
 import ./site { Fit, Site, entry_fit }
 import ./weights { Weights }
@@ -24,6 +25,7 @@ internal fn for_put<K: Key + Ordered + Copy + Owned, V: Owned>(
   edit runs: RunIndex<K>,
   entries: SortedMap<K, V>,
   weights: Weights<K>?,
+  sample: Sample<K>,
   join_test: JoinTest<K, V>,
   entry: Entry<K, V>,
   weight: Int,
@@ -66,6 +68,7 @@ internal fn for_put<K: Key + Ordered + Copy + Owned, V: Owned>(
     edit runs,
     entries,
     weights,
+    sample,
     join_test,
     entry.key,
     entry,
@@ -82,6 +85,7 @@ internal fn for_removal<K: Key + Ordered + Copy + Owned, V: Owned>(
   edit runs: RunIndex<K>,
   entries: SortedMap<K, V>,
   weights: Weights<K>?,
+  sample: Sample<K>,
   join_test: JoinTest<K, V>,
   key: K,
   scale: Scale<K, V>,
@@ -117,7 +121,20 @@ internal fn for_removal<K: Key + Ordered + Copy + Owned, V: Owned>(
 
   proof if is_ready { fresh_pass.removal_is_an_edit(row, edited, key) }
 
-  refit(edit runs, entries, weights, join_test, key, none, earlier?.key, later?.key, fit, 0, scale)
+  refit(
+    edit runs,
+    entries,
+    weights,
+    sample,
+    join_test,
+    key,
+    none,
+    earlier?.key,
+    later?.key,
+    fit,
+    0,
+    scale,
+  )
 }
 
 // Updates the runs for an edit that's about to be made to the entry at `key`, whose neighbors have
@@ -126,6 +143,7 @@ fn refit<K: Key + Ordered + Copy + Owned, V: Owned>(
   edit runs: RunIndex<K>,
   entries: SortedMap<K, V>,
   weights: Weights<K>?,
+  sample: Sample<K>,
   join_test: JoinTest<K, V>,
   key: K,
   entry: read Entry<K, V>?,
@@ -211,13 +229,13 @@ fn refit<K: Key + Ordered + Copy + Owned, V: Owned>(
   }
 
   earlier = if before is some(last) {
-    some(part_up_to(runs, entries, weights, last, key, join_test, scale))
+    some(part_up_to(runs, entries, weights, sample, last, key, join_test, scale))
   } else {
     none
   }
 
   later = if after is some(first) {
-    some(part_from(runs, entries, weights, first, key, join_test, scale))
+    some(part_from(runs, entries, weights, sample, first, key, join_test, scale))
   } else {
     none
   }
@@ -283,6 +301,7 @@ fn part_up_to<K: Key + Ordered + Copy + Owned, V: Owned>(
   runs: RunIndex<K>,
   entries: SortedMap<K, V>,
   weights: Weights<K>?,
+  sample: Sample<K>,
   last: K,
   key: K,
   join_test: JoinTest<K, V>,
@@ -322,9 +341,12 @@ fn part_up_to<K: Key + Ordered + Copy + Owned, V: Owned>(
     return Run { ..run, last, size: run_size(run.size - 1), total }
   }
 
-  size = count_entries(entries, run.first, last, join_test)
-  proof if adds_up and weights is none { count_is_the_total(ledger, row.entries, run.first, last) }
-  Run { ..run, last, size, total: weights?.total_between(run.first, last) else size }
+  proof if is_ready {
+    fresh_pass.run_has_its_positions(row, run)
+    ledgers.position_of_entry(row.entries, row.start(key) - 1, last)
+  }
+
+  part_of(run, entries, weights, sample, run.first, last, key, run.last, scale)
 }
 
 // Returns the run of the entry just after `key`, cut short at that entry.
@@ -332,6 +354,7 @@ fn part_from<K: Key + Ordered + Copy + Owned, V: Owned>(
   runs: RunIndex<K>,
   entries: SortedMap<K, V>,
   weights: Weights<K>?,
+  sample: Sample<K>,
   first: K,
   key: K,
   join_test: JoinTest<K, V>,
@@ -371,9 +394,12 @@ fn part_from<K: Key + Ordered + Copy + Owned, V: Owned>(
     return Run { ..run, first, size: run_size(run.size - 1), total }
   }
 
-  size = count_entries(entries, first, run.last, join_test)
-  proof if adds_up and weights is none { count_is_the_total(ledger, row.entries, first, run.last) }
-  Run { ..run, first, size, total: weights?.total_between(first, run.last) else size }
+  proof if is_ready {
+    fresh_pass.run_has_its_positions(row, run)
+    ledgers.position_of_entry(row.entries, row.stop(key), first)
+  }
+
+  part_of(run, entries, weights, sample, first, run.last, run.first, key, scale)
 }
 
 // Returns the weight of an entry that's in the map.
@@ -382,24 +408,6 @@ fn weight_at<K: Key + Ordered + Copy + Owned>(weights: Weights<K>?, key: K) -> I
   claim if weights is none { result == 1 }
 
   weights?.at(key) else 1
-}
-
-// A SortedMap counts whole blocks of entries at a time, so even a long run is quick to split.
-fn count_entries<K: Key + Ordered + Copy + Owned, V: Owned>(
-  entries: SortedMap<K, V>,
-  first: K,
-  last: K,
-  join_test: JoinTest<K, V>,
-) -> Size {
-  spec row = row_of(entries, join_test)
-  spec is_ready =
-    entries.is_valid() and 0 <= index_of(row.entries, first) <= index_of(row.entries, last)
-  claim if is_ready {
-    result == index_of(row.entries, last) - index_of(row.entries, first) + 1
-  }
-
-  proof if is_ready { range_size(row, first, last) }
-  entries.iter().at_least(first).at_most(last).count()
 }
 
 spec fn is_indexed<K: Key + Ordered + Copy + Owned, V: Owned>(

@@ -1,7 +1,4 @@
 // Finds what removing a range of keys touches in the entries and the runs.
-//
-// Measuring part of a run takes longer the larger that part is. So unless the run splits, only the
-// entries that it loses are measured.
 
 part of refit
 
@@ -10,6 +7,7 @@ internal fn for_range_removal<K: Key + Ordered + Copy + Owned, V: Owned>(
   edit runs: RunIndex<K>,
   entries: SortedMap<K, V>,
   weights: Weights<K>?,
+  sample: Sample<K>,
   join_test: JoinTest<K, V>,
   first: K,
   last: K,
@@ -69,13 +67,13 @@ internal fn for_range_removal<K: Key + Ordered + Copy + Owned, V: Owned>(
   }
 
   earlier = if before is some(entry) {
-    some(part_before(runs, entries, weights, entry.key, first, join_test, scale))
+    some(part_before(runs, entries, weights, sample, entry.key, first, join_test, scale))
   } else {
     none
   }
 
   later = if after is some(entry) {
-    some(part_after(runs, entries, weights, entry.key, last, join_test, scale))
+    some(part_after(runs, entries, weights, sample, entry.key, last, join_test, scale))
   } else {
     none
   }
@@ -102,6 +100,7 @@ fn part_before<K: Key + Ordered + Copy + Owned, V: Owned>(
   runs: RunIndex<K>,
   entries: SortedMap<K, V>,
   weights: Weights<K>?,
+  sample: Sample<K>,
   neighbor: K,
   first: K,
   join_test: JoinTest<K, V>,
@@ -136,7 +135,11 @@ fn part_before<K: Key + Ordered + Copy + Owned, V: Owned>(
   }
 
   if run.last == neighbor { return run }
-  Run { ..without(run, entries, weights, first, run.last, scale), last: neighbor }
+  proof if is_ready {
+    ledgers.position_of_entry(row.entries, row.start(first) - 1, neighbor)
+  }
+
+  part_of(run, entries, weights, sample, run.first, neighbor, first, run.last, scale)
 }
 
 // Returns the run of the entry just after the range, cut short at that entry.
@@ -144,6 +147,7 @@ fn part_after<K: Key + Ordered + Copy + Owned, V: Owned>(
   runs: RunIndex<K>,
   entries: SortedMap<K, V>,
   weights: Weights<K>?,
+  sample: Sample<K>,
   neighbor: K,
   last: K,
   join_test: JoinTest<K, V>,
@@ -178,52 +182,9 @@ fn part_after<K: Key + Ordered + Copy + Owned, V: Owned>(
   }
 
   if run.first == neighbor { return run }
-  Run { ..without(run, entries, weights, run.first, last, scale), first: neighbor }
-}
-
-// Takes the entries from one key to another off a run's size and total.
-fn without<K: Key + Ordered + Copy + Owned, V: Owned>(
-  run: Run<K>,
-  entries: SortedMap<K, V>,
-  weights: Weights<K>?,
-  first: K,
-  last: K,
-  scale: Scale<K, V>,
-) -> Run<K> {
-  spec all = entries.entries()
-  spec ledger = scale.ledger(all)
-  spec lost = sorted.count_up_to(all, last) - sorted.count_below(all, first)
-  spec is_ready = entries.is_valid()
-    and ledger.is_valid()
-    and ledger.has_keys_of(all)
-    and (if weights is some(kept) {
-      kept.is_valid() and identical(kept.ledger(), ledger)
-    } else {
-      ledger.has_only_ones()
-    })
-    and first <= last
-    and lost <= run.size
-    and is_total(run.total)
-  claim if is_ready { has_bug never called }
-  claim result.id == run.id
-    and identical(result.first, run.first)
-    and identical(result.last, run.last)
-  claim if is_ready {
-    result.size == run.size - lost and result.total == run.total - ledger.between(first, last)
-  }
-
   proof if is_ready {
-    entries.is_ascending_when_valid()
-    ledgers.range_is_a_slice(all, sorted.count_below(all, first), last)
-    ledgers.positions_follow_keys(all, first, last)
-    ledger.sums_are_small()
-    if weights is none {
-      ledger.counts_entries(all, first)
-      ledger.counts_entries(all, last)
-    }
+    ledgers.position_of_entry(row.entries, row.stop(last), neighbor)
   }
 
-  count = entries.iter().at_least(first).at_most(last).count()
-  weight = weights?.total_between(first, last) else count
-  Run { ..run, size: run_size(run.size - count), total: minus(run.total, weight) }
+  part_of(run, entries, weights, sample, neighbor, run.last, run.first, last, scale)
 }

@@ -23,6 +23,7 @@ import ./ledger { Ledger }
 import ./refit
 import ./removal { Removal, count_between, merges_fairly, without_between }
 import ./run_index { RunIndex, has_bug }
+import ./sample { Sample }
 import ./scale { Scale }
 import ./weights { Weights }
 
@@ -44,6 +45,7 @@ pub type RunMap<K: Key + Ordered + Copy + Owned, V: Owned> {
   scale: Scale<K, V>,
   entries: SortedMap<K, V>,
   weights: Weights<K>?,  // This is none if the map has no weights, so that each entry weighs 1.
+  sample: Sample<K>,
   runs: RunIndex<K>,
 }
   claim every pub method {
@@ -76,6 +78,7 @@ pub fn RunMap.new(
     scale: Scale.new(weight_of),
     entries: SortedMap.new(),
     weights: if has_weights { Weights<K>.new() } else { none },
+    sample: Sample.new(),
     runs: RunIndex.new(has_weights),
   }
 }
@@ -335,7 +338,9 @@ pub fn RunMap.put(edit self, take key: K, take value: V) -> Report<K, V> {
 
   entry = Entry<K, V> { key, value }
   weight = @scale.weigh(entry)
-  changes = refit.for_put(edit @runs, @entries, @weights, @join_test, entry, weight, @scale)
+  changes =
+    refit.for_put(edit @runs, @entries, @weights, @sample, @join_test, entry, weight, @scale)
+  @sample.offer(entry.key, @entries)
   if edit @weights is some(weights) { weights.put(entry.key, weight) }
   proof if (old self).is_valid() { put_keeps_weights(old self, entry, weight, @weights, @runs) }
   previous = @entries.put(take entry.key, take entry.value)
@@ -394,7 +399,8 @@ pub fn RunMap.remove(edit self, key: K) -> Report<K, V> {
 
   if not @has(key) { return Report { previous: none, changes: [] } }
 
-  changes = refit.for_removal(edit @runs, @entries, @weights, @join_test, key, @scale)
+  changes = refit.for_removal(edit @runs, @entries, @weights, @sample, @join_test, key, @scale)
+  @sample.remove(key)
   if edit @weights is some(weights) { weights.remove(key) }
   proof if (old self).is_valid() { removal_keeps_weights(old self, key, @weights, @runs) }
   previous = @entries.remove(key)
@@ -464,12 +470,22 @@ pub fn RunMap.remove_between(edit self, first: K, last: K) -> RangeReport<K> {
 
   if keys.is_empty() { return RangeReport { count: 0, changes: [] } }
 
-  changes = refit.for_range_removal(edit @runs, @entries, @weights, @join_test, first, last, @scale)
+  changes = refit.for_range_removal(
+    edit @runs,
+    @entries,
+    @weights,
+    @sample,
+    @join_test,
+    first,
+    last,
+    @scale,
+  )
   proof if (old self).is_valid() {
     ledger.position_of_entry(@entries.entries(), @row().start(first), keys[0])
     prove are_weights_kept(@ledger(), @weights)
   }
 
+  @sample.remove_all(keys)
   remove_keys(edit @entries, edit @weights, keys, @scale)
   proof if (old self).is_valid() {
     prove identical(@entries.entries(), without_between((old @entries).entries(), first, last))

@@ -19,17 +19,6 @@ spec fn has_sides<K: Key + Ordered + Copy + Owned, V: Owned>(
     }
 }
 
-proof fn range_size<K: Key + Ordered + Copy + Owned, V: Owned>(row: Row<K, V>, first: K, last: K) {
-  require row.is_ordered(), 0 <= index_of(row.entries, first) <= index_of(row.entries, last)
-  claim sorted.entries_up_to(sorted.entries_from(row.entries, first), last).size
-    == index_of(row.entries, last) - index_of(row.entries, first) + 1
-
-  fresh_pass.key_divides_row(row, first)
-  start = index_of(row.entries, first)
-  rest = Row { ..row, entries: row.entries[start..] }
-  fresh_pass.key_divides_row(rest, last)
-}
-
 proof fn run_shows_fit<K: Key + Ordered + Copy + Owned, V: Owned>(
   row: Row<K, V>,
   runs: RunIndex<K>,

@@ -1,0 +1,132 @@
+// Finds the size and total of part of a run.
+//
+// Measuring a range takes time for each block of its entries. A run's own size and total are known,
+// so it's enough to measure either the part or the rest, whichever is shorter.
+
+part of refit
+
+// Returns the part of a run from `first` to `last`. Its other entries are those from `rest_first`
+// to `rest_last`.
+fn part_of<K: Key + Ordered + Copy + Owned, V: Owned>(
+  run: Run<K>,
+  entries: SortedMap<K, V>,
+  weights: Weights<K>?,
+  sample: Sample<K>,
+  first: K,
+  last: K,
+  rest_first: K,
+  rest_last: K,
+  scale: Scale<K, V>,
+) -> Run<K> {
+  spec all = entries.entries()
+  spec ledger = scale.ledger(all)
+  spec is_ready = entries.is_valid()
+    and first <= last
+    and rest_first <= rest_last
+    and run.size == size_between(all, first, last) + size_between(all, rest_first, rest_last)
+  spec adds_up = is_ready
+    and has_weights(ledger, all, weights)
+    and is_total(run.total)
+    and run.total == ledger.between(first, last) + ledger.between(rest_first, rest_last)
+  claim if adds_up { has_bug never called }
+  claim result.id == run.id and identical(result.first, first) and identical(result.last, last)
+  claim if is_ready { result.size == size_between(all, first, last) }
+  claim if adds_up { result.total == ledger.between(first, last) }
+
+  if run.size > keys_per_pick
+      and sample.count_between(first, last) < sample.count_between(rest_first, rest_last) {
+    (size, total) = measure(entries, weights, first, last, scale)
+    return Run { id: run.id, first, last, size, total }
+  }
+
+  proof if is_ready {
+    entries.is_ascending_when_valid()
+    ledgers.positions_follow_keys(all, first, last)
+  }
+
+  Run { ..without(run, entries, weights, rest_first, rest_last, scale), first, last }
+}
+
+// Takes the entries from one key to another off a run's size and total.
+fn without<K: Key + Ordered + Copy + Owned, V: Owned>(
+  run: Run<K>,
+  entries: SortedMap<K, V>,
+  weights: Weights<K>?,
+  first: K,
+  last: K,
+  scale: Scale<K, V>,
+) -> Run<K> {
+  spec all = entries.entries()
+  spec ledger = scale.ledger(all)
+  spec lost = size_between(all, first, last)
+  spec is_ready = entries.is_valid() and first <= last and lost <= run.size
+  spec adds_up = is_ready and has_weights(ledger, all, weights) and is_total(run.total)
+  claim if adds_up { has_bug never called }
+  claim result.id == run.id
+    and identical(result.first, run.first)
+    and identical(result.last, run.last)
+  claim if is_ready { result.size == run.size - lost }
+  claim if adds_up { result.total == run.total - ledger.between(first, last) }
+
+  (size, total) = measure(entries, weights, first, last, scale)
+  Run { ..run, size: run_size(run.size - size), total: minus(run.total, total) }
+}
+
+// Returns the number of entries from one key to another, and their total.
+fn measure<K: Key + Ordered + Copy + Owned, V: Owned>(
+  entries: SortedMap<K, V>,
+  weights: Weights<K>?,
+  first: K,
+  last: K,
+  scale: Scale<K, V>,
+) -> (Size, i128) {
+  spec all = entries.entries()
+  spec ledger = scale.ledger(all)
+  spec is_ready = entries.is_valid() and first <= last
+  spec adds_up = is_ready and has_weights(ledger, all, weights)
+  claim if adds_up { has_bug never called }
+  claim if is_ready { result.0 == size_between(all, first, last) }
+  claim if adds_up {
+    result.1 == ledger.between(first, last) and is_total(result.1)
+  }
+
+  proof if is_ready {
+    entries.is_ascending_when_valid()
+    ledgers.range_is_a_slice(all, sorted.count_below(all, first), last)
+    ledgers.positions_follow_keys(all, first, last)
+  }
+
+  proof if adds_up {
+    ledger.sums_are_small()
+    if weights is none {
+      ledger.counts_entries(all, first)
+      ledger.counts_entries(all, last)
+    }
+  }
+
+  size = entries.iter().at_least(first).at_most(last).count()
+  (size, weights?.total_between(first, last) else size)
+}
+
+spec fn size_between<K: Key + Ordered + Copy + Owned, V: Owned>(
+  entries: [Entry<K, V>],
+  first: K,
+  last: K,
+) -> Int {
+  sorted.count_up_to(entries, last) - sorted.count_below(entries, first)
+}
+
+// Whether the ledger has the weights of these entries, and the kept weights agree with it.
+spec fn has_weights<K: Key + Ordered + Copy + Owned, V: Owned>(
+  ledger: Ledger<K>,
+  entries: [Entry<K, V>],
+  weights: Weights<K>?,
+) -> Bool {
+  ledger.is_valid()
+    and ledger.has_keys_of(entries)
+    and if weights is some(kept) {
+      kept.is_valid() and identical(kept.ledger(), ledger)
+    } else {
+      ledger.has_only_ones()
+    }
+}
