@@ -25,6 +25,24 @@ internal spec fn count_between<K: Key + Ordered + Copy + Owned, V: Owned>(
   entries.count(entry => first <= entry.key <= last)
 }
 
+// Whether these are the keys of the entries from position `start` on.
+internal spec fn are_keys_from<K: Key + Ordered + Copy + Owned, V: Owned>(
+  entries: [Entry<K, V>],
+  start: Int,
+  keys: [K],
+) -> Bool {
+  0 <= start <= entries.size - keys.size
+    and every at, key in keys { entries[start + at].key == key }
+}
+
+// The position of the first of these keys.
+internal spec fn start_of<K: Key + Ordered + Copy + Owned, V: Owned>(
+  entries: [Entry<K, V>],
+  keys: [K],
+) -> Int {
+  if keys.first() is some(key) { count_below(entries, key) } else { 0 }
+}
+
 internal spec data Removal<K: Key + Ordered + Copy + Owned> {
   first: K,
   last: K,

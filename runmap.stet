@@ -21,7 +21,7 @@ import ./identity { Edit, renames_no_run }
 import ./join_test { JoinTest }
 import ./ledger { Ledger }
 import ./refit
-import ./removal { Removal, count_between, merges_fairly, without_between }
+import ./removal { Removal, are_keys_from, count_between, merges_fairly, start_of, without_between }
 import ./run_index { RunIndex, has_bug }
 import ./sample { Sample }
 import ./scale { Scale }
@@ -47,6 +47,8 @@ pub type RunMap<K: Key + Ordered + Copy + Owned, V: Owned> {
   weights: Weights<K>?,  // This is none if the map has no weights, so that each entry weighs 1.
   sample: Sample<K>,
   runs: RunIndex<K>,
+  // Whether a range has been removed from the start. It only affects speed.
+  was_trimmed: Bool = false,
 }
   claim every pub method {
     if (old self).is_valid() { @is_valid() }
@@ -483,10 +485,14 @@ pub fn RunMap.remove_between(edit self, first: K, last: K) -> RangeReport<K> {
   proof if (old self).is_valid() {
     ledger.position_of_entry(@entries.entries(), @row().start(first), keys[0])
     prove are_weights_kept(@ledger(), @weights)
+    @ledger_loses_the_same_keys(keys)
   }
 
   @sample.remove_all(keys)
-  remove_keys(edit @entries, edit @weights, keys, @scale)
+  if edit @weights is some(weights) { weights.remove_all(keys) }
+  is_trim = @entries.first()?.key == keys[0]
+  remove_entries(edit @entries, keys, is_trim and @was_trimmed)
+  if is_trim { @was_trimmed = true }
   proof if (old self).is_valid() {
     prove identical(@entries.entries(), without_between((old @entries).entries(), first, last))
     fresh_pass.same_rows_have_same_runs(
@@ -526,43 +532,70 @@ fn keys_between<K: Key + Ordered + Copy + Owned, V: Owned>(
   range.map((key, _) => key)
 }
 
-// Removes adjacent entries and their weights. It doesn't use SortedMap.remove_range, which visits
-// every block of the map however short the range is. `scale` is only passed for the claims.
-fn remove_keys<K: Key + Ordered + Copy + Owned, V: Owned>(
+// SortedMap.remove_range drops whole blocks, but sweeps through all of the map's to do it. That
+// pays for a range with this many keys, and one more for every so many entries in the map.
+const min_swept_keys = 8
+const entries_per_swept_key = 2048
+
+// A SortedMap that keeps losing its first entry cuts its first block small, so a map that's trimmed
+// again and again is quickest from first to last. That's only so for ranges of up to this many
+// keys.
+const max_upward_keys = 600
+
+// Removes adjacent entries, moving as few of the others as it can, since values may be large.
+fn remove_entries<K: Key + Ordered + Copy + Owned, V: Owned>(
   edit entries: SortedMap<K, V>,
-  edit weights: Weights<K>?,
   keys: [K],
-  scale: Scale<K, V>,
+  is_repeated_trim: Bool,
 ) {
   spec all = (old entries).entries()
-  spec start = if keys.first() is some(key) { sorted.count_below(all, key) } else { 0 }
-  spec is_ready = (old entries).is_valid()
-    and are_keys_from(all, start, keys)
-    and are_weights_kept(scale.ledger(all), old weights)
-  claim if is_ready { has_bug never called }
-  claim (weights is none) == (old weights is none)
+  spec start = start_of(all, keys)
+  spec is_ready = (old entries).is_valid() and are_keys_from(all, start, keys)
   claim if is_ready {
-    entries.is_valid()
-      and identical(entries.entries(), all[..start] + all[start + keys.size..])
-      and are_weights_kept(scale.ledger(entries.entries()), weights)
+    entries.is_valid() and identical(entries.entries(), all[..start] + all[start + keys.size..])
   }
 
-  for at, key in keys {
-    invariant (weights is none) == (old weights is none)
-    invariant if is_ready {
-      entries.is_valid()
-        and identical(entries.entries(), all[..start] + all[start + at..])
-        and are_weights_kept(scale.ledger(entries.entries()), weights)
-    }
+  [first, ..] = keys else return
+  proof if is_ready { entries.is_ascending_when_valid() }
 
+  if keys.size >= min_swept_keys + entries.size / entries_per_swept_key {
+    last = keys[keys.size - 1]
+    proof if is_ready { ledger.position_of_entry(all, start + keys.size - 1, last) }
+    entries.remove_range(first, last)
     proof if is_ready {
       entries.is_ascending_when_valid()
-      ledger.position_of_entry(entries.entries(), start, key)
-      scale.ledger_follows_removal(entries.entries(), key)
+      ledger.position_of_entry(entries.entries(), start, last)
     }
 
-    if edit weights is some(kept) { kept.remove(key) }
-    _ = entries.remove(key)
+    _ = entries.remove(last)
+  } else if is_repeated_trim and keys.size <= max_upward_keys {
+    for at, key in keys {
+      invariant if is_ready {
+        entries.is_valid() and identical(entries.entries(), all[..start] + all[start + at..])
+      }
+
+      proof if is_ready {
+        entries.is_ascending_when_valid()
+        ledger.position_of_entry(entries.entries(), start, key)
+      }
+
+      _ = entries.remove(key)
+    }
+  } else {
+    // Each removal moves the later entries of its block, so those go first.
+    for at, key in reverse keys {
+      invariant if is_ready {
+        entries.is_valid()
+          and identical(entries.entries(), all[..start + at] + all[start + keys.size..])
+      }
+
+      proof if is_ready {
+        entries.is_ascending_when_valid()
+        ledger.position_of_entry(entries.entries(), start + at, key)
+      }
+
+      _ = entries.remove(key)
+    }
   }
 }
 

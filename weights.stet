@@ -7,6 +7,7 @@ part proofs/weights
 
 import sorted { Entry, Iter, SortedMap, count_below, count_up_to }
 import ./ledger { Ledger, weight_of_all }
+import ./removal { are_keys_from, start_of }
 import ./run_index { has_bug, is_total, minus, plus }
 
 // An edit that leaves a block outside these sizes joins it to the next, or cuts it in half. They
@@ -124,6 +125,30 @@ internal fn Weights.remove(edit self, key: K) {
   if @block_around(key).count() < min_block_size {
     @join_to_next(key)
     @halve_if_large(key)
+  }
+}
+
+// Removes the weights of adjacent keys.
+internal fn Weights.remove_all(edit self, keys: [K]) {
+  spec all = (old self).ledger().entries
+  spec start = start_of(all, keys)
+  spec is_ready = (old self).is_valid() and are_keys_from(all, start, keys)
+  claim if is_ready { has_bug never called }
+  claim if is_ready {
+    @is_valid() and identical(@ledger().entries, all[..start] + all[start + keys.size..])
+  }
+
+  for at, key in keys {
+    invariant if is_ready {
+      @is_valid() and identical(@ledger().entries, all[..start] + all[start + at..])
+    }
+
+    proof if is_ready {
+      @parts_are_valid()
+      ledger.position_of_entry(@ledger().entries, start, key)
+    }
+
+    @remove(key)
   }
 }
 

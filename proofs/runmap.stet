@@ -110,14 +110,20 @@ spec fn are_weights_kept<K: Key + Ordered + Copy + Owned>(
   if weights is some(kept) { kept.is_valid() and identical(kept.ledger(), now) }
 }
 
-// Whether these are the keys of the entries from position `start` on.
-spec fn are_keys_from<K: Key + Ordered + Copy + Owned, V: Owned>(
-  entries: [Entry<K, V>],
-  start: Int,
-  keys: [K],
-) -> Bool {
-  0 <= start <= entries.size - keys.size
-    and every at, key in keys { entries[start + at].key == key }
+proof fn RunMap.ledger_loses_the_same_keys(self, keys: [K]) {
+  spec all = @entries.entries()
+  spec weighed = @ledger().entries
+  spec start = start_of(all, keys)
+
+  require sorted.is_ascending(all), keys.size > 0, are_keys_from(all, start, keys)
+
+  claim start_of(weighed, keys) == start and are_keys_from(weighed, start, keys)
+  claim identical(
+    @scale.ledger(all[..start] + all[start + keys.size..]).entries,
+    weighed[..start] + weighed[start + keys.size..],
+  )
+
+  @ledger().has_same_positions(all, keys[0])
 }
 
 // What holds of the ledger of any entries.
