@@ -331,6 +331,7 @@ fn part_up_to<K: Key + Ordered + Copy + Owned, V: Owned>(
   run = runs.around(last) else has_bug("every entry is in a run")
   proof if adds_up {
     run_has_its_total(ledger, row.entries, weights, runs, run)
+    key_has_its_weight(ledger, row.entries, weights, runs, key)
     nothing_weighs_between(ledger, row.entries, last, key)
     prove row.is_run(run)
   }
