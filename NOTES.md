@@ -1,11 +1,7 @@
 # Notes
 
 ## Open questions about the spec
-1. Should removing a range report splits and merges? The ticket only lists `ended` and `shrunk`, and says that a run which loses nothing needs no mention. But the entries on either side of the range become neighbors, so rule 1 can force a split or a merge, and rule 5 says to report it. For now those rules win:
-   - Removing 3 to 4 from the run 1–7 of consecutive keys reports a `split` into 5–7 and 1–2, and not `shrunk`.
-   - Removing all of Bo's messages from between two runs of Ann's reports that Bo's run has `ended` and that Ann's have `merged`, even if they lost nothing. A run that merges isn't also reported as `shrunk`.
-2. Where does such a merge come in "order of key", since it spans the runs that ended? For now it comes after them, as it does when a single key is removed.
-3. Is it enough that a range of one entry is nearly as fast as removing its key? The ticket asks for no slower, but finding both ends of the range costs up to 1.5 µs more. The two ways are about even at two or three entries, and the range is faster from there on.
+1. Is it enough for rule 15 that a short range of large values ties with the better of the two loops? Both move the same entries, and with values of a kilobyte or more that's nearly all of the time. Where the start of such a map is trimmed again and again, the ranges keep up in total, but a single one can lose.
 
 ## Rules that must always hold
 1. The runs are the ones that a fresh pass over the entries would find.
@@ -15,12 +11,14 @@
 5. An edit reports every run that it changed, and no other.
 6. I get back the entries that I put in, in order of key.
 7. No run is longer than the one that I'm told is the longest.
-8. If my program's claims don't rely on the package's, I have nothing of the package's to prove.
+8. If my program's claims don't rely on the package's, I have nothing of the package's to prove, even if they're claims about my own keys or values.
 9. Every total that I'm given is exactly the sum of those entries' weights, after any edits.
 10. No run that a ranking leaves out, or puts later, is heavier than one that it gives earlier.
 11. A put weighs only its own entry, once, and no other call weighs anything.
 12. After I remove a range, no entry lies between its two keys, and every other entry is as it was.
 13. The number that I'm given for a range is exactly the number of entries that went.
+14. Cutting a short part from a run is quick, however long the rest of it is.
+15. Removing a range of more than three entries is no slower than removing them one by one, in either direction.
 
 ## Other rules
 - A run that loses entries and lives on, with no split or merge, is reported as `shrunk`.
@@ -33,6 +31,7 @@
 - Removing a range is one edit, with no steps along the way.
   - It includes both keys, which needn't be in the map, and is empty if the first is after the second. If it has no entries, nothing is changed, tested or reported.
   - Its changes come in order of key. A run that loses all of its entries has `ended`, and one that has `shrunk` keeps its identity.
-  - It's no slower than removing the same entries one by one (but see question 3), and a short range is quick however large the map is.
+  - It reports splits and merges. A merge comes after the runs that ended inside it, and a run that merges isn't also reported as `shrunk`.
+  - A short range is quick however large the map is. One of up to three entries may take a little longer than removing its keys.
 - The run around a key that isn't in the map is the one that has entries on both sides of it, if there is one.
 - Asking for a negative number of the heaviest runs gives none, as asking for 0 does.

@@ -55,6 +55,8 @@ The second function is optional, and can have settings too. It returns an entry'
 
 A `Run` has an `id`, its `first` and `last` keys, a `size` and the `total` of its entries' weights. It's a snapshot, so keep the `id` to follow a run through later edits. If a run is out of date, `entries_in` gives the entries that now lie between its keys, whatever runs they're in. An `id` only means something to the map that gave it out, since other maps and copies use the same numbers.
 
+**Take care if you keep copies for undo.** A copy keeps the identities that there were when it was made. One that either map gives out later may find an unrelated run in the other. So when you go back to a copy, forget the identities that you got since you made it.
+
 A `Report` has the `previous` value of the key, and up to two `changes`:
 
 | Change | What happened |
@@ -75,11 +77,11 @@ A `RangeReport` has the `count` of entries that went, and any number of `changes
 - If they were in two runs and do join, those have `merged`, even if they lost nothing. They're compared by the entries that they have left, and the merge comes after the runs that ended between them.
 
 ## Speed
-An edit makes a few searches and updates of sorted maps, and never visits all of a run's entries. A split also counts its parts, a block of up to 512 entries at a time. With a million entries (test/large_map.stet), a put in order took about 0.3 µs, splitting or merging a run of a million about 4 µs, and an edit at random about 7 µs. With ten million they took 0.3, 30 and 10 µs.
+An edit makes a few searches and updates of sorted maps, and never visits all of a run's entries. A split also counts its smaller part, a block of up to 512 entries at a time. To guess which part that is, the map keeps a random sample of about one key in 512. With a million entries (test/large_map.stet), a put in order took about 0.1 µs, splitting a run of a million in the middle and merging it again about 4 µs, and an edit at random about 3 µs. Removing every tenth key from a run of ten million (test/large_splits.stet) took about 1.3 s, or 2.2 s with weights.
 
 A map with weights also keeps a copy of each key with its weight, the total of each block of up to 1,024 entries, and an index of the runs by total. A split or a `total_between` adds up the blocks in its range and the entries at its ends, so its time grows slowly with the range. With a million entries (test/large_totals.stet), a put in order took about 0.4 µs, an edit at random 7 to 15 µs, and a total between two keys about 5 µs. Splitting a run of a million, asking for the heaviest, merging it and asking for a total took about 20 µs in all. The 10 heaviest of a million runs took 0.2 µs.
 
-`remove_between` takes time for each entry that it removes, and holds a copy of their keys meanwhile. With two million entries (test/large_ranges.stet), removing the oldest million took about 0.2 s, against 0.5 s one by one, and a range of 8 keys took 1 to 3 µs. With fifty million that range took 2 to 6 µs. A range that splits a run also counts its parts, as any split does. A range of one entry takes up to 1.5 µs longer than `remove`, which is up to 40%, and the two ways are about even at two or three entries.
+`remove_between` takes time for each entry that it removes, and holds a copy of their keys meanwhile. With two million entries (test/large_ranges.stet), removing the oldest million took about 0.2 s, against 0.5 s one by one, and a range of 8 keys took 1 to 3 µs. With 128 floats in each value (test/large_values.stet), removing 98,000 entries took 2.4 ms, against 44 ms from last to first. A short range of such large values is only about as fast as the better of the two loops, since it moves the same entries. A range that splits a run also counts its smaller part, as any split does. A range of up to three entries may take a little longer than removing its keys.
 
 ## What's proved
 These rules are proved for any test, and for any weights or none. The proofs use values of `Text`, and keys of `Int`, `Text`, `Date` and `(Moment, Int)`. Other types run the same code, but are only tested.
@@ -108,7 +110,7 @@ These rules are proved for any test, and for any weights or none. The proofs use
 ## What's only tested
 - A small part of how often your functions are called. Each is called from a one-line helper (`JoinTest.passes` or `Scale.weigh`), and the proofs count the calls of that helper. That it calls your function just once is only tested.
 - That a map without weights gives the same runs, identities and changes as it did before there were weights.
-- Speed, and the sizes of the blocks of weights, which only affect speed.
+- Speed, and what only affects speed: the sizes of the blocks of weights, and the sample of keys.
 
 | Test | What it checks |
 |-|-|
@@ -120,6 +122,10 @@ These rules are proved for any test, and for any weights or none. The proofs use
 | test/large_reports.stet | Every report and identity, as a million entries are put and removed |
 | test/large_totals.stet | Totals and rankings at a million entries and a million runs, and that 10,000 rounds of splitting, ranking, merging and totaling take under 2 seconds |
 | test/large_ranges.stet | The report of removing a million entries from two million, and that this and ranges of 8 keys are no slower than removing them one by one |
+| test/large_splits.stet | That breaking up a run of ten million takes under 5 seconds, and leaves the right runs |
+| test/short_cuts.stet | That cutting a part from either end of a run, by any edit, takes not much longer in a run that's 80 times as long |
+| test/large_values.stet, test/range_races.stet | Ranges against one by one in both directions, with values of up to 512 floats. The races allow a tenth for noise |
+| test/claimed_types.sh | That a program whose keys or values have a claim has none of this package's to prove, whichever calls it makes |
 | test/calls.sh | Each call that the user's functions get, through a few edits and reads |
 | test/importer.sh | That a program with claims of its own has none of this package's to prove, and can be released, with keys that are dates, numbers, tuples, records, lists and arrays |
 | slow/other_importers.sh | That a program can rely on the claims of `put`, `remove_between` and `heaviest_run`, with five types of key. Run it by hand after changing a claim or a proof |
@@ -127,4 +133,4 @@ These rules are proved for any test, and for any weights or none. The proofs use
 ## If your claims rely on these
 Most of the package's claims begin with `if map.is_valid()`. That's proved of a new map, and after every edit of a valid one. So a function of yours that's given a map has to ask for it, as in `claim if (old map).is_valid() { map.get(key) == value }`.
 
-Stet then proves the package again for your types, which takes about three minutes the first time. That fails for `List<Int>` keys, and may for others that hold a list or an array, or that slow/other_importers.sh doesn't try. A program whose claims don't rely on the package's has nothing more to prove, whatever its keys are.
+Stet then proves the package again for your types, which takes about three minutes the first time. That fails for `List<Int>` keys, and may for others that hold a list or an array, or that slow/other_importers.sh doesn't try. A program whose claims don't rely on the package's has nothing more to prove, whatever its keys and values are, even if their types have claims.
