@@ -77,7 +77,7 @@ A `RangeReport` has the `count` of entries that went, and any number of `changes
 - If they were in two runs and do join, those have `merged`, even if they lost nothing. They're compared by the entries that they have left, and the merge comes after the runs that ended between them.
 
 ## Speed
-An edit makes a few searches and updates of sorted maps, and never visits all of a run's entries. A split also counts its smaller part, a block of up to 512 entries at a time. To guess which part that is, the map keeps a random sample of about one key in 512. With a million entries (test/large_map.stet), a put in order took about 0.1 µs, splitting a run of a million in the middle and merging it again about 4 µs, and an edit at random about 3 µs. Removing every tenth key from a run of ten million (test/large_splits.stet) took about 1.3 s, or 2.2 s with weights.
+An edit makes a few searches and updates of sorted maps, and never visits all of a run's entries. A split also counts its smaller part, a block of up to 512 entries at a time. To guess which part that is, the map keeps a random sample of about one key in 512. With a million entries (test/large_map.stet), a put in order took about 0.1 µs, splitting a run of a million in the middle and merging it again about 4 µs, and an edit at random about 3 µs. Removing every tenth key from a run of ten million (slow/large_splits.stet) took about 1.3 s, or 2.2 s with weights.
 
 A map with weights also keeps a copy of each key with its weight, the total of each block of up to 1,024 entries, and an index of the runs by total. A split or a `total_between` adds up the blocks in its range and the entries at its ends, so its time grows slowly with the range. With a million entries (test/large_totals.stet), a put in order took about 0.4 µs, an edit at random 7 to 15 µs, and a total between two keys about 5 µs. Splitting a run of a million, asking for the heaviest, merging it and asking for a total took about 20 µs in all. The 10 heaviest of a million runs took 0.2 µs.
 
@@ -122,7 +122,7 @@ These rules are proved for any test, and for any weights or none. The proofs use
 | test/large_reports.stet | Every report and identity, as a million entries are put and removed |
 | test/large_totals.stet | Totals and rankings at a million entries and a million runs, and that 10,000 rounds of splitting, ranking, merging and totaling take under 2 seconds |
 | test/large_ranges.stet | The report of removing a million entries from two million, and that this and ranges of 8 keys are no slower than removing them one by one |
-| test/large_splits.stet | That breaking up a run of ten million takes under 5 seconds, and leaves the right runs |
+| slow/large_splits.stet | That breaking up a run of ten million takes under 5 seconds, and leaves the right runs. Build it and run it by hand on an idle machine |
 | test/short_cuts.stet | That cutting a part from either end of a run, by any edit, takes not much longer in a run that's 80 times as long |
 | test/large_values.stet, test/range_races.stet | Ranges against one by one in both directions, with values of up to 512 floats. The races allow a tenth for noise |
 | test/claimed_types.sh | That a program whose keys or values have a claim has none of this package's to prove, whichever calls it makes |

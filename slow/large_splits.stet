@@ -1,4 +1,5 @@
-// Times the breaking up of one long run, and checks the runs that are left.
+// Times the breaking up of one long run, and checks the runs that are left. Its limits are in
+// seconds, so build it and run it by hand, with nothing else running.
 
 import runmap { Entry, RunMap }
 
