@@ -1,68 +1,64 @@
 #!/bin/sh
-# Tries importers whose claims rely on this package's. Stet then proves ours again for their types,
-# so a proof that passes here could fail there. Run it from the top of the project after changing a
-# claim or a proof.
+# Releases importers whose claims rely on this package's. Stet then proves ours again for their
+# types, so a proof that passes here could fail there. Run it from the top of the project after
+# changing any code, claim or proof.
 set -eu
 
-package=$PWD
-program=$(mktemp -d)
-trap 'rm -rf "$program"' EXIT
-cd "$program"
+. slow/common.sh
 
-mkdir src
-cp "$package/package.stet" .
-stet add "$package" local/runmap
+# Takes the types of key and value, a key and a value.
+removes_a_range() {
+  release "Removing a range from a map of $1 to $2" <<END
+$(preamble "$1" "$2")
 
-# Each line has a type of key, and a key of that type.
-while IFS='|' read -r type key; do
-  cat > src/main.stet <<END
-import time
-import local/runmap { Entry, RunMap }
-
-pub type Day = time.Date
-pub data Seat { row: Text, number: Int }
-Seat is Ordered
-
-type Place = $type
-
-fn is_alike(a: Entry<Place, Int>, b: Entry<Place, Int>) -> Bool { a.value == b.value }
-
-fn value_of(entry: Entry<Place, Int>) -> Int { entry.value }
-
-fn record(edit readings: RunMap<Place, Int>, place: Place, reading: Int) {
-  claim if (old readings).is_valid() {
-    readings.get(place) == reading and readings.run_around(place) is not none
-  }
-
-  claim if (old readings).is_valid()
-      and readings.heaviest_run() returns heaviest
-      and readings.run_around(place) returns some(own) {
-    heaviest is some(best) and best.total >= own.total
-  }
-
-  _ = readings.put(place, reading)
-}
-
-fn forget(edit readings: RunMap<Place, Int>, first: Place, last: Place) -> Int {
-  claim if (old readings).is_valid() and first <= last { readings.get(last) is none }
-  claim if (old readings).is_valid() { result == (old readings).size() - readings.size() }
-
-  readings.remove_between(first, last).count
-}
+$forget
 
 fn main() {
-  var readings = RunMap<Place, Int>.new(is_alike, value_of)
-  record(edit readings, $key, 7)
-  _ = forget(edit readings, $key, $key)
+  var readings = RunMap<Place, Reading>.new(is_alike)
+  _ = readings.put($3, $4)
+  count = forget(edit readings, $3, $3)
+  Console.print("{count}")
 }
 END
+}
 
-  echo "Keys of $type"
-  stet release < /dev/null
-done <<'END'
-Day|Day { year: 2028, month: 2, day: 29 }
-(Moment, Int)|(Moment.epoch(), 1)
-u32|1
-Seat|Seat { row: "A", number: 1 }
-(Day, Int)|(Day { year: 2028, month: 2, day: 29 }, 1)
+# Takes a type of key, and a key.
+puts_with_weights() {
+  release "Putting a weight in a map of $1 to Int" <<END
+$(preamble "$1" Int)
+
+fn value_of(entry: Entry<Place, Reading>) -> Int { entry.value }
+
+$record
+
+$forget
+
+fn main() {
+  var readings = RunMap<Place, Reading>.new(is_alike, value_of)
+  record(edit readings, $2, 7)
+  count = forget(edit readings, $2, $2)
+  Console.print("{count}")
+}
 END
+}
+
+day='Day { year: 2028, month: 2, day: 29 }'
+seat='Seat { row: "A", number: 1 }'
+
+removes_a_range Day Int "$day" 7
+removes_a_range Day Text "$day" '"a"'
+removes_a_range Day '()' "$day" '()'
+removes_a_range Seat Int "$seat" 7
+removes_a_range Int Int 1 7
+removes_a_range u32 Int 1 7
+removes_a_range Text Int '"a"' 7
+removes_a_range '(Moment, Int)' Int '(Moment.epoch(), 1)' 7
+removes_a_range '(Day, Int)' Int "($day, 1)" 7
+
+puts_with_weights Day "$day"
+puts_with_weights Seat "$seat"
+puts_with_weights u32 1
+puts_with_weights '(Moment, Int)' '(Moment.epoch(), 1)'
+puts_with_weights '(Day, Int)' "($day, 1)"
+
+finish
