@@ -11,42 +11,67 @@ import ./run_index
 import ./runmap { Entry, Run, RunMap }
 import ./scale { Scale }
 
-pub type Joins<K> = fn(Entry<K, Text>, Entry<K, Text>) -> Bool
+pub data Seat { row: Text, number: Int }
 
-pub type WeightOf<K> = fn(Entry<K, Text>) -> Int
+Seat is Ordered
 
-pub type Call<K> =
-  | new(Joins<K>, WeightOf<K>?)
-  | put(K, Text)
+pub type Joins<K, V> = fn(Entry<K, V>, Entry<K, V>) -> Bool
+
+pub type WeightOf<K, V> = fn(Entry<K, V>) -> Int
+
+pub type Call<K, V> =
+  | new(Joins<K, V>, WeightOf<K, V>?)
+  | put(K, V)
   | remove(K)
   | remove_between(K, K)
   | read(K, Run<K>, Int)
 
-pub fn with_numbers(edit map: RunMap<Int, Text>, call: Call<Int>) {
+pub fn with_numbers(edit map: RunMap<Int, Text>, call: Call<Int, Text>) {
   proved require map.is_valid()
 
   make(edit map, call)
 }
 
-pub fn with_words(edit map: RunMap<Text, Text>, call: Call<Text>) {
+pub fn with_words(edit map: RunMap<Text, Text>, call: Call<Text, Text>) {
   proved require map.is_valid()
 
   make(edit map, call)
 }
 
-pub fn with_dates(edit map: RunMap<Date, Text>, call: Call<Date>) {
+pub fn with_dates(edit map: RunMap<Date, Text>, call: Call<Date, Text>) {
   proved require map.is_valid()
 
   make(edit map, call)
 }
 
-pub fn with_messages(edit map: RunMap<(Moment, Int), Text>, call: Call<(Moment, Int)>) {
+pub fn with_messages(edit map: RunMap<(Moment, Int), Text>, call: Call<(Moment, Int), Text>) {
   proved require map.is_valid()
 
   make(edit map, call)
 }
 
-fn make<K: Key + Ordered + Copy + Owned>(edit map: RunMap<K, Text>, call: Call<K>) {
+pub fn with_readings(edit map: RunMap<Date, Int>, call: Call<Date, Int>) {
+  proved require map.is_valid()
+
+  make(edit map, call)
+}
+
+pub fn with_seats(edit map: RunMap<Seat, Int>, call: Call<Seat, Int>) {
+  proved require map.is_valid()
+
+  make(edit map, call)
+}
+
+pub fn with_shifts(edit map: RunMap<(Date, Int), Int>, call: Call<(Date, Int), Int>) {
+  proved require map.is_valid()
+
+  make(edit map, call)
+}
+
+fn make<K: Key + Ordered + Copy + Owned, V: Copy + Owned>(
+  edit map: RunMap<K, V>,
+  call: Call<K, V>,
+) {
   proved require map.is_valid()
 
   // The first two exceptions need 2^63 identities or 2^48 entries, and the next claim rules out the
@@ -62,7 +87,7 @@ fn make<K: Key + Ordered + Copy + Owned>(edit map: RunMap<K, Text>, call: Call<K
   claim map.is_valid()
 
   match call {
-    :new(joins, weight_of) => map = RunMap<K, Text>.new(joins, weight_of)
+    :new(joins, weight_of) => map = RunMap<K, V>.new(joins, weight_of)
     :put(key, value) => _ = map.put(key, value)
     :remove(key) => _ = map.remove(key)
     :remove_between(first, last) => _ = map.remove_between(first, last)
@@ -70,8 +95,8 @@ fn make<K: Key + Ordered + Copy + Owned>(edit map: RunMap<K, Text>, call: Call<K
   }
 }
 
-fn read_all<K: Key + Ordered + Copy + Owned>(
-  map: RunMap<K, Text>,
+fn read_all<K: Key + Ordered + Copy + Owned, V: Copy + Owned>(
+  map: RunMap<K, V>,
   key: K,
   run: Run<K>,
   count: Int,
