@@ -560,11 +560,14 @@ fn remove_entries<K: Key + Ordered + Copy + Owned, V: Owned>(
 
   if keys.size >= min_swept_keys + entries.size / entries_per_swept_key {
     last = keys[keys.size - 1]
-    proof if is_ready { ledger.position_of_entry(all, start + keys.size - 1, last) }
+    proof if is_ready {
+      removal.sweep_leaves_a_gap(all, start, start + keys.size - 1, first, last)
+    }
+
     entries.remove_range(first, last)
     proof if is_ready {
       entries.is_ascending_when_valid()
-      ledger.position_of_entry(entries.entries(), start, last)
+      removal.gap_grows_upward(all, entries.entries(), start, start + keys.size - 1, last)
     }
 
     _ = entries.remove(last)
@@ -576,7 +579,7 @@ fn remove_entries<K: Key + Ordered + Copy + Owned, V: Owned>(
 
       proof if is_ready {
         entries.is_ascending_when_valid()
-        ledger.position_of_entry(entries.entries(), start, key)
+        removal.gap_grows_upward(all, entries.entries(), start, start + at, key)
       }
 
       _ = entries.remove(key)
@@ -591,7 +594,7 @@ fn remove_entries<K: Key + Ordered + Copy + Owned, V: Owned>(
 
       proof if is_ready {
         entries.is_ascending_when_valid()
-        ledger.position_of_entry(entries.entries(), start + at, key)
+        removal.gap_grows_downward(all, entries.entries(), start + at + 1, start + keys.size, key)
       }
 
       _ = entries.remove(key)

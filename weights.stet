@@ -145,7 +145,7 @@ internal fn Weights.remove_all(edit self, keys: [K]) {
 
     proof if is_ready {
       @parts_are_valid()
-      ledger.position_of_entry(@ledger().entries, start, key)
+      removal.gap_grows_upward(all, @ledger().entries, start, start + at, key)
     }
 
     @remove(key)
