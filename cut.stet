@@ -1,7 +1,9 @@
 // Works out what removing a range of keys does to the runs.
 
+part proofs/cut
+
 import ./changes { Change }
-import ./removal { Removal, are_in_order, is_named }
+import ./removal { Removal, are_in_order, comes_before, is_named }
 import ./run_index { Run, RunId, RunIndex, has_bug, is_total }
 
 // A range whose entries are about to be removed. `earlier` and `later` are the runs of the entries
@@ -23,7 +25,16 @@ internal fn regroup<K: Key + Ordered + Copy + Owned>(
   }
 
   if cut.earlier is some(earlier) and cut.later is some(later) {
-    if earlier.id == later.id { return [changes.split(edit runs, earlier, later)] }
+    if earlier.id == later.id {
+      proof if is_ready { prove earlier.last < later.first }
+      split = changes.split(edit runs, earlier, later)
+      proof if is_ready {
+        cut.splitting_is_right(old runs, runs, earlier, later, split)
+      }
+
+      return [split]
+    }
+
     if cut.closes { return unite(edit runs, cut, earlier, later) }
   }
 
@@ -47,8 +58,20 @@ fn unite<K: Key + Ordered + Copy + Owned>(
   }
 
   ended = end_runs(edit runs, cut.first, cut.last)
-  proof if is_ready { prove runs.has_nothing_between(earlier, later) }
-  ended + [changes.merge(edit runs, earlier, later, 0, 0)]
+  proof if is_ready {
+    cut.sides_are_parts(old runs)
+    cut.sides_have_room(old runs, runs, earlier, later)
+    prove earlier.id != later.id and runs.by_id.has(earlier.id) and runs.by_id.has(later.id)
+  }
+
+  merge = changes.merge(edit runs, earlier, later, 0, 0)
+  proof if is_ready {
+    prove merge is :merged(whole, _) and runs.has(whole) and cut.becomes(cut.earlier, whole)
+    cut.sides_regroup_runs(old runs, runs)
+    cut.merging_is_told(old runs, runs, ended, merge)
+  }
+
+  ended + [merge]
 }
 
 // Handles a range between two runs that stay apart, or at an end of the map.
@@ -64,24 +87,18 @@ fn keep_apart<K: Key + Ordered + Copy + Owned>(
     every change in result { cut.has_right_keeper(change) }
   }
 
-  leading = trim(edit runs, cut.earlier)
   ended = end_runs(edit runs, cut.first, cut.last)
   proof if is_ready {
-    prove every change in ended {
-      change is :ended(gone)
-        and (old runs).get(gone) is some(was)
-        and was.is_within(cut.first, cut.last)
-        and runs.get(gone) is none
-    }
-
-    prove are_in_order(old runs, ended)
+    cut.sides_are_parts(old runs)
+    if cut.earlier is some(part) { part_has_room(runs, part) }
   }
 
+  leading = trim(edit runs, cut.earlier)
+  proof if is_ready and cut.later is some(part) { part_has_room(runs, part) }
   trailing = trim(edit runs, cut.later)
   proof if is_ready {
-    removal.joined_reports_are_in_order(old runs, leading, ended)
-    removal.joined_reports_are_in_order(old runs, leading + ended, trailing)
-    prove every id, _ in runs.by_id { (old runs).by_id.has(id) }
+    cut.trimming_is_told(old runs, runs, leading, ended, trailing)
+    cut.sides_regroup_runs(old runs, runs)
   }
 
   leading + ended + trailing
@@ -97,13 +114,7 @@ fn trim<K: Key + Ordered + Copy + Owned>(edit runs: RunIndex<K>, part: Run<K>?) 
     }
   }
 
-  claim if is_ready {
-    if part is some(run) and not (old runs).has(run) {
-      result == [:shrunk(run)]
-    } else {
-      result.is_empty()
-    }
-  }
+  claim if is_ready { tells_of_trim(old runs, part, result) }
 
   if part is some(run) and runs.get(run.id) != run { [changes.shrink(edit runs, run)] } else { [] }
 }
@@ -116,9 +127,11 @@ fn end_runs<K: Key + Ordered + Copy + Owned>(
 ) -> List<Change<K>> {
   spec is_ready = (old runs).is_valid()
   claim if is_ready { has_bug never called }
-  claim if is_ready { has_ended(old runs, runs, first, last, result) }
+  claim if is_ready { ends_inner_runs(old runs, first, last, result) }
   claim if is_ready {
-    every _, run in runs.by_id { not run.is_within(first, last) }
+    runs.is_valid()
+      and runs.next_number == (old runs).next_number
+      and every id: RunId { runs.get(id) == outer_run(old runs, id, first, last) }
   }
 
   var report = List<Change<K>>()
@@ -127,21 +140,56 @@ fn end_runs<K: Key + Ordered + Copy + Owned>(
     invariant if is_ready { has_ended(old runs, runs, first, last, report) }
     invariant if is_ready {
       every change in report {
-        every _, left in runs.by_id {
-          if left.is_within(first, last) {
-            change is :ended(gone) and (old runs).get(gone) is some(was) and was.last < left.first
-          }
+        every id, _ in runs.by_id {
+          if is_inner(old runs, id, first, last) { comes_before(old runs, change, :ended(id)) }
         }
       }
     }
 
-    report.push(changes.end(edit runs, run.id))
+    proof if is_ready {
+      first_inner_run_comes_first(old runs, runs, first, last, run)
+    }
+
+    ending = changes.end(edit runs, run.id)
+    proof if is_ready {
+      removal.joined_reports_are_in_order(old runs, report, [ending])
+      removal.joined_reports_name_all(report, [ending])
+    }
+
+    report.push(ending)
+  }
+
+  proof if is_ready {
+    prove every id, _ in runs.by_id { not is_inner(old runs, id, first, last) } by {
+      unfold is_inner(old runs, id, first, last)
+    }
   }
 
   report
 }
 
 // The rest is only for proofs.
+
+// Whether the run with this identity lies wholly between two keys.
+spec fn is_inner<K: Key + Ordered + Copy + Owned>(
+  runs: RunIndex<K>,
+  id: RunId,
+  first: K,
+  last: K,
+) -> Bool {
+  opaque
+  runs.get(id) is some(run) and run.is_within(first, last)
+}
+
+// The run with this identity, unless it's an inner one.
+spec fn outer_run<K: Key + Ordered + Copy + Owned>(
+  runs: RunIndex<K>,
+  id: RunId,
+  first: K,
+  last: K,
+) -> Run<K>? {
+  if is_inner(runs, id, first, last) { none } else { runs.get(id) }
+}
 
 // Whether some of the runs between the keys have ended as the report says, and nothing else
 // changed.
@@ -155,19 +203,40 @@ spec fn has_ended<K: Key + Ordered + Copy + Owned>(
   after.is_valid()
     and after.next_number == before.next_number
     and (every change in report {
-      change is :ended(gone)
-        and before.get(gone) is some(was)
-        and was.is_within(first, last)
-        and after.get(gone) is none
+      change is :ended(gone) and is_inner(before, gone, first, last)
     })
     and (every id: RunId {
       after.get(id) == before.get(id)
-        or (after.get(id) is none
-          and before.get(id) is some(was)
-          and was.is_within(first, last)
-          and is_named(report, id))
+        or (after.get(id) is none and is_inner(before, id, first, last) and is_named(report, id))
     })
     and are_in_order(before, report)
+}
+
+// Whether the report ends each of the runs between the keys, in order, and has nothing else.
+spec fn ends_inner_runs<K: Key + Ordered + Copy + Owned>(
+  runs: RunIndex<K>,
+  first: K,
+  last: K,
+  report: [Change<K>],
+) -> Bool {
+  opaque
+  (every change in report { change is :ended(gone) and is_inner(runs, gone, first, last) })
+    and (every id: RunId {
+      if is_inner(runs, id, first, last) { is_named(report, id) }
+    })
+    and are_in_order(runs, report)
+}
+
+spec fn tells_of_trim<K: Key + Ordered + Copy + Owned>(
+  before: RunIndex<K>,
+  part: Run<K>?,
+  report: [Change<K>],
+) -> Bool {
+  if part is some(run) and not before.has(run) {
+    report == [:shrunk(run)]
+  } else {
+    report.is_empty()
+  }
 }
 
 internal spec fn Cut.removal<K: Key + Ordered + Copy + Owned>(
@@ -188,6 +257,7 @@ internal spec fn Cut.has_real_totals<K: Ordered>(self) -> Bool {
 
 // Whether `run` lies beyond the runs of the range's neighbors.
 internal spec fn Cut.is_far_run<K: Ordered>(self, run: Run<K>) -> Bool {
+  opaque
   (@earlier is some(part) and run.last < part.first)
     or (@later is some(part) and part.last < run.first)
 }

@@ -62,6 +62,7 @@ internal spec fn Removal.is_told_by(self, report: [Change<K>]) -> Bool {
 
 // Whether this change really happened. None is true of a run that's unchanged.
 internal spec fn Removal.made(self, change: Change<K>) -> Bool {
+  opaque
   match change {
     :ended(gone) =>
       @before.get(gone) is some(was) and was.is_within(@first, @last) and @after.get(gone) is none
@@ -116,6 +117,7 @@ internal spec fn are_in_order<K: Key + Ordered + Copy + Owned>(
   before: RunIndex<K>,
   report: [Change<K>],
 ) -> Bool {
+  opaque
   every later in 0..report.size {
     every at in 0..later { comes_before(before, report[at], report[later]) }
   }
@@ -127,6 +129,7 @@ internal spec fn comes_before<K: Key + Ordered + Copy + Owned>(
   a: Change<K>,
   b: Change<K>,
 ) -> Bool {
+  opaque
   id = match a {
     :ended(gone) => gone
     :shrunk(run) => run.id

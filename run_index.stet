@@ -485,6 +485,11 @@ proof fn RunIndex.sizes_give_the_ranking(self) {
   @by_rank.is_ascending_when_valid()
 }
 
+internal proof fn RunIndex.runs_lie_apart(self, a: Run<K>, b: Run<K>) {
+  require @is_valid(), @has(a), @has(b)
+  claim if a.id != b.id and a.first <= b.first { a.last < b.first }
+}
+
 internal proof fn RunIndex.only_one_run_covers(self, key: K, a: RunId, b: RunId) {
   require @is_valid()
   claim if @get(a) is some(one)

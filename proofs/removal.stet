@@ -15,6 +15,15 @@ internal proof fn joined_reports_are_in_order<K: Key + Ordered + Copy + Owned>(
   claim are_in_order(before, earlier + later)
 }
 
+internal proof fn joined_reports_name_all<K: Key + Ordered + Copy + Owned>(
+  earlier: [Change<K>],
+  later: [Change<K>],
+) {
+  claim every id: RunId {
+    if is_named(earlier, id) or is_named(later, id) { is_named(earlier + later, id) }
+  }
+}
+
 internal proof fn Removal.shrinking_is_told(self, run: Run<K>, rest: Run<K>) {
   require @before.has(run),
     rest.id == run.id,
