@@ -90,11 +90,11 @@ fn keep_apart<K: Key + Ordered + Copy + Owned>(
   ended = end_runs(edit runs, cut.first, cut.last)
   proof if is_ready {
     cut.sides_are_parts(old runs)
-    if cut.earlier is some(part) { part_has_room(runs, part) }
+    if cut.earlier is some(part) { runs.part_has_room(part) }
   }
 
   leading = trim(edit runs, cut.earlier)
-  proof if is_ready and cut.later is some(part) { part_has_room(runs, part) }
+  proof if is_ready and cut.later is some(part) { runs.part_has_room(part) }
   trailing = trim(edit runs, cut.later)
   proof if is_ready {
     cut.trimming_is_told(old runs, runs, leading, ended, trailing)

@@ -39,6 +39,7 @@ internal spec fn Ledger.is_edit_of(self, was: Ledger<K>, key: K, weight: Int) ->
 
 // Whether this is `was` without the weights from one key to another.
 internal spec fn Ledger.is_cut_of(self, was: Ledger<K>, first: K, last: K) -> Bool {
+  opaque
   every key: K {
     lost = if last < key { was.between(first, last) } else { 0 }
     if key < first or last < key {

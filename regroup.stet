@@ -125,6 +125,12 @@ fn attach<K: Key + Ordered + Copy + Owned>(
 
   claim if is_ready { site.calls_for(now, (old runs).next_id(), result) }
 
+  proof if is_ready {
+    site.ids_differ(runs)
+    site.ends_are_in_order()
+    site.own_run_has_room(runs)
+  }
+
   if now == :with_earlier {
     changes.merge(edit runs, site.earlier_part(), site.own_part(), 0, 0)
   } else {
@@ -143,6 +149,11 @@ fn detach<K: Key + Ordered + Copy + Owned>(edit runs: RunIndex<K>, site: Site<K>
   }
 
   claim if is_ready { site.calls_for(:alone, (old runs).next_id(), result) }
+
+  proof if is_ready {
+    site.ids_differ(runs)
+    site.ends_are_in_order()
+  }
 
   if site.fit == :with_earlier {
     changes.split(edit runs, site.earlier_part(), site.own_part())
@@ -198,9 +209,22 @@ fn separate<K: Key + Ordered + Copy + Owned>(
     every change in result { site.calls_for(now, (old runs).next_id(), change) }
   }
 
+  proof if is_ready {
+    site.ids_differ(runs)
+    site.ends_are_in_order()
+    site.far_runs_miss_the_key(runs)
+  }
+
   earlier = if now == :with_earlier { site.earlier_with_key() } else { site.earlier_part() }
   later = if now == :with_later { site.later_with_key() } else { site.later_part() }
   split = changes.split(edit runs, earlier, later)
+  proof if is_ready {
+    prove runs.is_valid()
+    prove if now == :alone {
+      every _, run in runs.by_id { not run.covers(site.key) }
+    }
+  }
+
   if now == :alone { [split, changes.start(edit runs, site.key, site.weight)] } else { [split] }
 }
 
@@ -225,9 +249,8 @@ fn unite<K: Key + Ordered + Copy + Owned>(
 
   // The merge needs this, and it's much slower to prove once the runs have begun to change.
   proof if is_ready {
-    prove site.earlier?.id != site.later?.id
-      and site.ids().lone != site.earlier?.id
-      and site.ids().lone != site.later?.id
+    site.ids_differ(runs)
+    site.ends_are_in_order()
   }
 
   var report = List<Change<K>>()
@@ -272,6 +295,11 @@ fn leave<K: Key + Ordered + Copy + Owned>(
     every change in result { site.calls_for(:gap, (old runs).next_id(), change) }
   }
 
+  proof if is_ready {
+    site.ids_differ(runs)
+    site.parts_have_room(runs)
+  }
+
   match site.fit {
     :alone => [changes.end(edit runs, site.own_part().id)]
     :with_earlier => [changes.shrink(edit runs, site.earlier_part())]
@@ -298,6 +326,11 @@ fn arrive<K: Key + Ordered + Copy + Owned>(
 
   claim if is_ready {
     every change in result { site.calls_for(now, (old runs).next_id(), change) }
+  }
+
+  proof if is_ready {
+    site.ids_differ(runs)
+    site.gap_has_room(runs)
   }
 
   match now {

@@ -1,7 +1,8 @@
 // Keeps a set of runs, and finds them by identity, by key, by size and by total. It knows nothing
 // of the entries in them.
 
-import sorted { SortedMap }
+import sorted { SortedMap, count_below, count_up_to }
+import ./ledger
 
 // Names a run for as long as it lives. A map never gives out the same one twice.
 pub data RunId { number: Int }
@@ -28,11 +29,10 @@ internal type RunIndex<K: Key + Ordered + Copy + Owned> {
 // Whether no two runs overlap or share an identity, and the maps agree.
 internal spec fn RunIndex.is_valid(self) -> Bool {
   (every id, run in @by_id { run.id == id and id.number < @next_number })
-    and (every _, run in @by_id { run.first <= run.last and @has_room_for(run) })
-    and lists_by_first(@by_first, @by_id)
-    and lists_by_rank(@by_rank, @by_id)
-    and (if @has_weights { lists_by_weight(@by_weight, @by_id) })
-    and @by_first.size == @by_id.size
+    and are_apart(@by_id)
+    and lists_by(@by_first, @by_id, first_key)
+    and lists_by(@by_rank, @by_id, rank)
+    and (if @has_weights { lists_by(@by_weight, @by_id, weight_rank) })
 }
 
 internal fn RunIndex.new(has_weights: Bool = false) -> RunIndex<K> {
@@ -55,12 +55,19 @@ internal fn RunIndex.around(self, key: K) -> Run<K>? {
     }
   }
 
-  run = @listed((try @by_first.iter().at_most(key).descending().next()).value)
+  entry = @by_first.iter().at_most(key).descending().next()
+  proof if @is_valid() {
+    @search_finds_run(key, count_up_to(@by_first.entries(), key) - 1, entry?.value)
+  }
+
+  run = @listed((try entry).value)
   if run.last < key { none } else { run }
 }
 
 // Returns the last run that ends before `key`.
 internal fn RunIndex.before(self, key: K) -> Run<K>? {
+  spec listed = @by_first.entries()
+  spec stop = count_below(listed, key)
   claim if @is_valid() { has_bug never called }
   claim if @is_valid() and result is some(run) { @has(run) and run.last < key }
 
@@ -70,27 +77,27 @@ internal fn RunIndex.before(self, key: K) -> Run<K>? {
     }
   }
 
-  proof if @is_valid() { unfold lists_by_first(@by_first, @by_id) }
   var earlier = @by_first.iter().less_than(key).descending()
-  run = @listed((try earlier.next()).value)
   proof if @is_valid() {
-    prove @has(run) and run.first < key
-    prove every _, other in @by_id { key <= other.first or other.first <= run.first }
+    prove earlier.is_valid()
+      and earlier.is_reversed()
+      and identical(earlier.entries(), listed[..stop])
   }
 
+  nearest = earlier.next()
+  proof if @is_valid() {
+    prove earlier.is_valid()
+      and earlier.is_reversed()
+      and identical(earlier.entries(), listed[..max(stop - 1, 0)])
+    @search_finds_run(key, stop - 1, nearest?.value)
+  }
+
+  run = @listed((try nearest).value)
   if run.last < key { return run }
 
-  proof if @is_valid() {
-    prove every _, other in @by_id { (other.last < key) == (other.first < run.first) }
-  }
-
-  previous = @listed((try earlier.next()).value)
-  proof if @is_valid() {
-    prove @has(previous) and previous.first < run.first
-    prove every _, other in @by_id { run.first <= other.first or other.first <= previous.first }
-  }
-
-  previous
+  previous = earlier.next()
+  proof if @is_valid() { @search_finds_run(key, stop - 2, previous?.value) }
+  @listed((try previous).value)
 }
 
 // Returns the first run that begins after `key`.
@@ -104,7 +111,12 @@ internal fn RunIndex.after(self, key: K) -> Run<K>? {
     }
   }
 
-  @listed((try @by_first.iter().greater_than(key).next()).value)
+  entry = @by_first.iter().greater_than(key).next()
+  proof if @is_valid() {
+    @search_finds_run(key, count_up_to(@by_first.entries(), key), entry?.value)
+  }
+
+  @listed((try entry).value)
 }
 
 // Returns the first run that lies wholly between two keys, including both.
@@ -117,7 +129,12 @@ internal fn RunIndex.first_within(self, first: K, last: K) -> Run<K>? {
     }
   }
 
-  run = @listed((try @by_first.iter().at_least(first).next()).value)
+  entry = @by_first.iter().at_least(first).next()
+  proof if @is_valid() {
+    @search_finds_run(first, count_below(@by_first.entries(), first), entry?.value)
+  }
+
+  run = @listed((try entry).value)
   if run.last <= last { run } else { none }
 }
 
@@ -152,7 +169,7 @@ internal fn RunIndex.in_order(self) -> List<Run<K>> {
   }
 
   proof if @is_valid() {
-    unfold lists_by_first(@by_first, @by_id)
+    unfold lists_by(@by_first, @by_id, first_key)
     @by_first.size_counts_entries()
     @by_first.is_ascending_when_valid()
   }
@@ -273,19 +290,17 @@ internal fn RunIndex.remove(edit self, gone: RunId) {
     }
   }
 
-  proof if is_ready {
-    unfold lists_by_first(@by_first, @by_id)
-    unfold lists_by_rank(@by_rank, @by_id)
-  }
-
   run = @by_id.swap_remove(gone) else has_bug("only a run that's in the index is removed")
   _ = @by_first.remove(run.first)
   _ = @by_rank.remove(rank(run))
   if @has_weights { _ = @by_weight.remove(weight_rank(run)) }
   proof if is_ready {
-    prove lists_by_first(@by_first, @by_id) by { unfold lists_by_first(@by_first, @by_id) }
-    prove lists_by_rank(@by_rank, @by_id) by { unfold lists_by_rank(@by_rank, @by_id) }
-    if @has_weights { @removal_keeps_weights_listed(old self, run) }
+    @removal_keeps_runs_apart(old self)
+    @removal_is_listed(old self, @by_first, old @by_first, run, first_key)
+    @removal_is_listed(old self, @by_rank, old @by_rank, run, rank)
+    if @has_weights {
+      @removal_is_listed(old self, @by_weight, old @by_weight, run, weight_rank)
+    }
   }
 }
 
@@ -293,8 +308,7 @@ fn RunIndex.add(edit self, run: Run<K>) {
   spec is_ready = (old self).is_valid()
     and not (old @by_id).has(run.id)
     and run.id.number < old @next_number
-    and run.first <= run.last
-    and (old self).has_room_for(run)
+    and has_room(old @by_id, run.id, run.first, run.last)
   claim if is_ready {
     @is_valid() and @next_number == old @next_number and every id: RunId {
       @get(id) == if id == run.id { run } else { (old self).get(id) }
@@ -305,6 +319,14 @@ fn RunIndex.add(edit self, run: Run<K>) {
   _ = @by_first.put(run.first, run.id)
   _ = @by_rank.put(rank(run), run.id)
   if @has_weights { _ = @by_weight.put(weight_rank(run), run.id) }
+  proof if is_ready {
+    @addition_keeps_runs_apart(old self, run)
+    @addition_is_listed(old self, @by_first, old @by_first, run, first_key)
+    @addition_is_listed(old self, @by_rank, old @by_rank, run, rank)
+    if @has_weights {
+      @addition_is_listed(old self, @by_weight, old @by_weight, run, weight_rank)
+    }
+  }
 }
 
 internal fn RunIndex.next_id(self) -> RunId { RunId { number: @next_number } }
@@ -352,11 +374,9 @@ internal spec fn Run.has_real_size(self) -> Bool { 1 <= @size <= Size.max_items(
 
 internal spec fn RunIndex.has(self, run: Run<K>) -> Bool { @by_id.get(run.id) == run }
 
-// Whether the run overlaps none that has a different identity.
-internal spec fn RunIndex.has_room_for(self, run: Run<K>) -> Bool {
-  every id, other in @by_id {
-    id == run.id or other.last < run.first or run.last < other.first
-  }
+// Whether `part` lies within the run that has its identity.
+internal spec fn RunIndex.has_part(self, part: Run<K>) -> Bool {
+  @get(part.id) is some(run) and part.first <= part.last and part.is_within(run.first, run.last)
 }
 
 // Whether no other run overlaps the keys from the start of `earlier` to the end of `later`.
@@ -368,46 +388,44 @@ internal spec fn RunIndex.has_nothing_between(self, earlier: Run<K>, later: Run<
 }
 
 internal spec fn RunIndex.can_update(self, run: Run<K>) -> Bool {
-  @by_id.has(run.id) and run.first <= run.last and @has_room_for(run)
+  @by_id.has(run.id) and has_room(@by_id, run.id, run.first, run.last)
 }
 
-// The sorted maps list the same runs as `by_id`. These are opaque to keep them out of other
-// modules' proofs, which they slow down.
-spec fn lists_by_first<K: Key + Ordered + Copy + Owned>(
-  by_first: SortedMap<K, RunId>,
-  by_id: Map<RunId, Run<K>>,
-) -> Bool {
+// Whether each run's ends are in order, and no two runs overlap.
+spec fn are_apart<K: Key + Ordered + Copy + Owned>(by_id: Map<RunId, Run<K>>) -> Bool {
   opaque
-  by_first.is_valid()
-    and (every id, run in by_id { by_first.get(run.first) == id })
-    and every entry in by_first.entries() { by_id.get(entry.value)?.first == entry.key }
+  every _, run in by_id { has_room(by_id, run.id, run.first, run.last) }
 }
 
-spec fn lists_by_rank<K: Key + Ordered + Copy + Owned>(
-  by_rank: SortedMap<(Int, K), RunId>,
+// Whether a run with these ends would overlap none that has a different identity.
+spec fn has_room<K: Key + Ordered + Copy + Owned>(
   by_id: Map<RunId, Run<K>>,
+  own_id: RunId,
+  first: K,
+  last: K,
 ) -> Bool {
   opaque
-  by_rank.is_valid()
-    and by_rank.size == by_id.size
-    and (every id, run in by_id { by_rank.get(rank(run)) == id })
-    and every entry in by_rank.entries() {
-      by_id.get(entry.value) is some(run) and rank(run) == entry.key
+  first <= last
+    and every id, other in by_id { id == own_id or other.last < first or last < other.first }
+}
+
+// Whether a sorted map lists the same runs as `by_id`, each under its `key_of`. This is opaque to
+// keep it out of other modules' proofs, which it slows down.
+spec fn lists_by<K: Key + Ordered + Copy + Owned, R: Key + Ordered + Copy + Owned>(
+  order: SortedMap<R, RunId>,
+  by_id: Map<RunId, Run<K>>,
+  key_of: fn(Run<K>) -> R,
+) -> Bool {
+  opaque
+  order.is_valid()
+    and order.size == by_id.size
+    and (every id, run in by_id { order.get(key_of(run)) == id })
+    and every entry in order.entries() {
+      by_id.get(entry.value) is some(run) and key_of(run) == entry.key
     }
 }
 
-spec fn lists_by_weight<K: Key + Ordered + Copy + Owned>(
-  by_weight: SortedMap<(i128, K), RunId>,
-  by_id: Map<RunId, Run<K>>,
-) -> Bool {
-  opaque
-  by_weight.is_valid()
-    and by_weight.size == by_id.size
-    and (every id, run in by_id { by_weight.get(weight_rank(run)) == id })
-    and every entry in by_weight.entries() {
-      by_id.get(entry.value) is some(run) and weight_rank(run) == entry.key
-    }
-}
+spec fn first_key<K: Copy>(run: Run<K>) -> K { run.first }
 
 // Whether `a` comes before `b` among the heaviest runs.
 internal spec fn RunIndex.ranks_above(self, a: Run<K>, b: Run<K>) -> Bool {
@@ -445,49 +463,202 @@ spec fn RunIndex.is_ranked_by<K: Key + Ordered + Copy + Owned, R: Key + Ordered 
     }
 }
 
-proof fn RunIndex.removal_keeps_weights_listed(self, was: RunIndex<K>, gone: Run<K>) {
-  spec listed = was.by_weight.entries()
+proof fn RunIndex.addition_keeps_runs_apart(self, was: RunIndex<K>, added: Run<K>) {
+  require was.is_valid(), not was.by_id.has(added.id)
+  require has_room(was.by_id, added.id, added.first, added.last)
+  require every id: RunId {
+    @get(id) == if id == added.id { added } else { was.get(id) }
+  }
 
-  require lists_by_weight(was.by_weight, was.by_id),
-    was.has(gone),
-    @by_id.size == was.by_id.size - 1
+  claim are_apart(@by_id)
+  claim every _, run in was.by_id { run.first != added.first }
+}
+
+proof fn RunIndex.removal_keeps_runs_apart(self, was: RunIndex<K>) {
+  require are_apart(was.by_id), every id, run in @by_id { was.get(id) == run }
+  claim are_apart(@by_id)
+}
+
+proof fn RunIndex.addition_is_listed<K: Key + Ordered + Copy + Owned, R: Key + Ordered + Copy + Owned>(
+  self,
+  was: RunIndex<K>,
+  order: SortedMap<R, RunId>,
+  old_order: SortedMap<R, RunId>,
+  added: Run<K>,
+  key_of: fn(Run<K>) -> R,
+) {
+  spec entry = sorted.Entry { key: key_of(added), value: added.id }
+
+  require lists_by(old_order, was.by_id, key_of), @by_id.size == was.by_id.size + 1
+  require every id, run in was.by_id { id != added.id and key_of(run) != entry.key }
+  require every id: RunId {
+    @get(id) == if id == added.id { added } else { was.get(id) }
+  }
+
+  require if old_order.is_valid() {
+    order.is_valid()
+      and sorted.gained_only(order.entries(), old_order.entries(), entry)
+      and order.size == old_order.size + Int(not old_order.has(entry.key))
+  }
+
+  claim lists_by(order, @by_id, key_of)
+
+  unfold lists_by(old_order, was.by_id, key_of)
+  prove not old_order.has(entry.key)
+  prove every id, run in @by_id { order.get(key_of(run)) == id }
+}
+
+proof fn RunIndex.removal_is_listed<K: Key + Ordered + Copy + Owned, R: Key + Ordered + Copy + Owned>(
+  self,
+  was: RunIndex<K>,
+  order: SortedMap<R, RunId>,
+  old_order: SortedMap<R, RunId>,
+  gone: Run<K>,
+  key_of: fn(Run<K>) -> R,
+) {
+  require lists_by(old_order, was.by_id, key_of), was.has(gone), @by_id.size == was.by_id.size - 1
   require every id: RunId {
     @get(id) == if id == gone.id { none } else { was.get(id) }
   }
 
-  require if was.by_weight.is_valid() {
-    @by_weight.is_valid()
-      and sorted.lost_only(@by_weight.entries(), listed, weight_rank(gone))
-      and @by_weight.size == was.by_weight.size - Int(was.by_weight.has(weight_rank(gone)))
+  require if old_order.is_valid() {
+    order.is_valid()
+      and sorted.lost_only(order.entries(), old_order.entries(), key_of(gone))
+      and order.size == old_order.size - Int(old_order.has(key_of(gone)))
   }
 
-  claim lists_by_weight(@by_weight, @by_id)
+  claim lists_by(order, @by_id, key_of)
 
-  prove was.by_weight.get(weight_rank(gone)) == gone.id
-  prove every id, run in @by_id { @by_weight.get(weight_rank(run)) == id }
+  unfold lists_by(old_order, was.by_id, key_of)
+  prove old_order.get(key_of(gone)) == gone.id
+  prove every id, run in @by_id { order.get(key_of(run)) == id }
+}
+
+// The run at this position in `by_first`, if there is one.
+spec fn RunIndex.run_at(self, at: Int) -> Run<K>? {
+  if @by_first.entries().get(at) is some(entry) { @get(entry.value) } else { none }
+}
+
+spec fn RunIndex.position_of(self, run: Run<K>) -> Int {
+  opaque
+  sorted.index_of(@by_first.entries(), run.first)
+}
+
+// A search by key only has to show which position it found, and this compares the keys for it.
+proof fn RunIndex.search_finds_run(self, key: K, at: Int, found: RunId?) {
+  spec listed = @by_first.entries()
+
+  require @is_valid(), found == listed.get(at)?.value
+
+  claim every id, run in @by_id {
+    position = @position_of(run)
+    0 <= position < listed.size
+      and (position == at) == (found == id)
+      and (position < count_below(listed, key)) == (run.first < key)
+      and (position < count_up_to(listed, key)) == (run.first <= key)
+  }
+
+  claim if found is some(id) {
+    @get(id) is some(run) and @has(run) and every _, other in @by_id {
+      (if @position_of(other) < at { other.first < run.first and other.last < run.first })
+        and if at < @position_of(other) { run.first < other.first and run.last < other.last }
+    }
+  }
+
+  @key_divides_runs(key)
+  @position_divides_runs(at)
+}
+
+proof fn RunIndex.key_divides_runs(self, key: K) {
+  spec listed = @by_first.entries()
+
+  require @is_valid()
+
+  claim @by_first.is_valid()
+  claim every id, run in @by_id {
+    at = @position_of(run)
+    0 <= at < listed.size
+      and listed[at].value == id
+      and (at < count_below(listed, key)) == (run.first < key)
+      and (at < count_up_to(listed, key)) == (run.first <= key)
+  } by {
+    unfold @position_of(run)
+    prove listed.get(@position_of(run)) is some(entry)
+      and entry.key == run.first
+      and entry.value == id
+  }
+
+  unfold lists_by(@by_first, @by_id, first_key)
+  @by_first.is_ascending_when_valid()
+  ledger.key_divides(listed, key)
+}
+
+proof fn RunIndex.position_divides_runs(self, at: Int) {
+  spec listed = @by_first.entries()
+
+  require @is_valid()
+
+  claim if 0 <= at < listed.size {
+    @run_at(at) is some(run) and @has(run) and @position_of(run) == at
+  }
+
+  claim if @run_at(at) is some(run) {
+    every _, other in @by_id {
+      (if @position_of(other) < at { other.first <= other.last < run.first })
+        and if at < @position_of(other) { run.last < other.first <= other.last }
+    }
+  }
+
+  unfold lists_by(@by_first, @by_id, first_key)
+  @by_first.is_ascending_when_valid()
+  if @run_at(at) is some(run) {
+    prove @has(run) and listed[at].key == run.first
+    ledger.position_of_entry(listed, at, run.first)
+    @key_divides_runs(run.first)
+    prove every _, other in @by_id {
+      (if other.first < run.first { other.last < run.first })
+        and if run.first < other.first { run.last < other.first }
+    } by {
+      @runs_lie_apart(other, run)
+      @runs_lie_apart(run, other)
+    }
+  }
 }
 
 proof fn RunIndex.weights_give_the_ranking(self) {
-  require @has_weights, lists_by_weight(@by_weight, @by_id)
+  require @has_weights, lists_by(@by_weight, @by_id, weight_rank)
   claim @by_weight.is_valid() and @is_ranked_by(@by_weight.entries())
 
-  unfold lists_by_weight(@by_weight, @by_id)
+  unfold lists_by(@by_weight, @by_id, weight_rank)
   @by_weight.size_counts_entries()
   @by_weight.is_ascending_when_valid()
 }
 
 proof fn RunIndex.sizes_give_the_ranking(self) {
-  require not @has_weights, lists_by_rank(@by_rank, @by_id)
+  require not @has_weights, lists_by(@by_rank, @by_id, rank)
   claim @by_rank.is_valid() and @is_ranked_by(@by_rank.entries())
 
-  unfold lists_by_rank(@by_rank, @by_id)
+  unfold lists_by(@by_rank, @by_id, rank)
   @by_rank.size_counts_entries()
   @by_rank.is_ascending_when_valid()
 }
 
+internal proof fn RunIndex.part_has_room(self, part: Run<K>) {
+  require @is_valid(), @has_part(part)
+  claim @can_update(part)
+
+  if @get(part.id) is some(whole) {
+    prove has_room(@by_id, part.id, whole.first, whole.last)
+      and part.is_within(whole.first, whole.last)
+  }
+}
+
 internal proof fn RunIndex.runs_lie_apart(self, a: Run<K>, b: Run<K>) {
   require @is_valid(), @has(a), @has(b)
-  claim if a.id != b.id and a.first <= b.first { a.last < b.first }
+  claim a.first <= a.last and b.first <= b.last
+  claim if a.id != b.id {
+    if a.first <= b.first { a.last < b.first } else { b.last < a.first }
+  }
 }
 
 internal proof fn RunIndex.only_one_run_covers(self, key: K, a: RunId, b: RunId) {

@@ -1,5 +1,7 @@
 // Describes the place where an edit is made: its key, and the runs on either side.
 
+part proofs/site
+
 import ./changes { Change }
 import ./run_index { Run, RunId, RunIndex, has_bug, is_total, plus, run_size }
 
@@ -329,15 +331,4 @@ spec fn comes_apart(
     and to_ids.has(other)
     and not from_ids.has(other)
     and not (from.unites and to_ids.lone == other)
-}
-
-internal proof fn Site.sides_have_room<K: Key + Ordered + Copy + Owned>(
-  self,
-  runs: RunIndex<K>,
-  earlier: Run<K>,
-  later: Run<K>,
-) {
-  require @is_in_order(), @earlier?.first == earlier.first, @later?.last == later.last
-  require every id, run in runs.by_id { id == earlier.id or id == later.id or @is_far_run(run) }
-  claim runs.has_nothing_between(earlier, later)
 }

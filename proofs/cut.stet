@@ -30,28 +30,14 @@ proof fn first_inner_run_comes_first<K: Key + Ordered + Copy + Owned>(
   }
 }
 
-// Part of a run still has room if the others have only shrunk or ended.
-proof fn part_has_room<K: Key + Ordered + Copy + Owned>(runs: RunIndex<K>, part: Run<K>) {
-  require runs.is_valid(), is_part(runs.get(part.id), part)
-  claim runs.can_update(part)
-
-  if runs.get(part.id) is some(whole) {
-    prove runs.has_room_for(whole) and part.is_within(whole.first, whole.last)
-  }
-}
-
-spec fn is_part<K: Ordered>(whole: Run<K>?, part: Run<K>) -> Bool {
-  whole is some(run) and part.first <= part.last and part.is_within(run.first, run.last)
-}
-
 proof fn Cut.sides_are_parts<K: Key + Ordered + Copy + Owned>(self, runs: RunIndex<K>) {
   require @describes(runs)
   claim if @earlier is some(part) {
-    is_part(runs.get(part.id), part) and not is_inner(runs, part.id, @first, @last)
+    runs.has_part(part) and not is_inner(runs, part.id, @first, @last)
   }
 
   claim if @later is some(part) {
-    is_part(runs.get(part.id), part) and not is_inner(runs, part.id, @first, @last)
+    runs.has_part(part) and not is_inner(runs, part.id, @first, @last)
   }
 }
 
@@ -74,11 +60,9 @@ proof fn Cut.only_the_split_run_is_near<K: Key + Ordered + Copy + Owned>(
 ) {
   require @describes(runs), @earlier?.id == split_id, @later?.id == split_id
   claim every id, run in runs.by_id { @is_far_run(run) == (id != split_id) } by {
-    prove run.first <= run.last
+    runs.runs_lie_apart(runs.by_id[split_id], run)
     unfold @is_far_run(run)
   }
-
-  prove runs.has_room_for(runs.by_id[split_id])
 }
 
 proof fn Cut.inner_run_is_between<K: Key + Ordered + Copy + Owned>(

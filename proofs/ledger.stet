@@ -210,6 +210,29 @@ internal proof fn Ledger.range_removal_is_a_cut(self, was: Ledger<K>, first: K, 
   }
 }
 
+// What a cut does to the total from `low` to `high`, if neither of those is inside it.
+internal proof fn Ledger.cut_changes_total(
+  self,
+  was: Ledger<K>,
+  first: K,
+  last: K,
+  low: K,
+  high: K,
+) {
+  require @is_cut_of(was, first, last), first <= last
+  claim if low <= high and (high < first or last < low) {
+    @between(low, high) == was.between(low, high)
+  }
+
+  claim if low < first and last < high {
+    @between(low, high) == was.between(low, high) - was.between(first, last)
+  }
+
+  unfold @is_cut_of(was, first, last)
+  prove if low < first { @below(low) == was.below(low) }
+  prove if high < first { @up_to(high) == was.up_to(high) }
+}
+
 proof fn Ledger.lies_to_one_side(self, key: K) {
   claim if every entry in @entries { key < entry.key } { @below(key) == 0 and @up_to(key) == 0 }
   claim if every entry in @entries { entry.key < key } {

@@ -59,6 +59,7 @@ proof fn shrinking_keeps_runs<K: Key + Ordered + Copy + Owned, V: Owned>(
 
   prove every id, other in now.by_id { edited.is_run(other) } by {
     if id != run.id {
+      was.runs_lie_apart(run, other)
       prove was.has(other)
         and row.is_run(other)
         and (other.last < run.first or run.last < other.first)
@@ -89,6 +90,16 @@ proof fn shrinking_keeps_totals<K: Key + Ordered + Copy + Owned>(
   require is_replaced(run, rest, was, now), run.first < first <= last < run.last
   require rest.total == run.total - ledger.between(first, last)
   claim edited.has_totals(now)
+
+  unfold ledger.has_totals(was)
+  prove every id, other in now.by_id { other.total == edited.between(other.first, other.last) } by {
+    if id != run.id {
+      was.runs_lie_apart(run, other)
+      prove other.first <= other.last and (other.last < first or last < other.first)
+    }
+
+    edited.cut_changes_total(ledger, first, last, other.first, other.last)
+  }
 }
 
 // Whether the cut's parts are the row's longest stretches on either side of its range.
@@ -250,6 +261,15 @@ proof fn cutting_keeps_totals<K: Key + Ordered + Copy + Owned>(
   }
 
   claim edited.has_totals(now)
+
+  unfold ledger.has_totals(was)
+  prove every _, run in now.by_id { run.total == edited.between(run.first, run.last) } by {
+    if cut.is_far_run(run) and was.has(run) {
+      prove run.first <= run.last and (run.last < cut.first or cut.last < run.first)
+    }
+
+    edited.cut_changes_total(ledger, cut.first, cut.last, run.first, run.last)
+  }
 }
 
 // The cut's parts are what their runs have left.
