@@ -101,22 +101,11 @@ internal fn split<K: Key + Ordered + Copy + Owned>(
   earlier: Run<K>,
   later: Run<K>,
 ) -> Change<K> {
-  spec id = (old runs).next_id()
-  spec is_ready = (old runs).is_valid()
-    and earlier.first <= earlier.last < later.first <= later.last
-    and earlier.id == later.id
-    and (old runs).get(earlier.id) is some(whole)
-    and whole.first == earlier.first
-    and whole.last == later.last
+  spec is_ready = (old runs).is_valid() and (old runs).can_split(earlier, later)
   claim if is_ready { has_bug never called }
   claim if is_ready {
     runs.is_valid()
-      and (result
-        == if later.size > earlier.size {
-          :split(later, Run { ..earlier, id })
-        } else {
-          :split(earlier, Run { ..later, id })
-        })
+      and result == split_of(earlier, later, (old runs).next_id())
       and runs.next_number == (old runs).next_number + 1
       and every each_id: RunId {
         runs.get(each_id) == result.replay(each_id, (old runs).get(each_id))
@@ -124,6 +113,12 @@ internal fn split<K: Key + Ordered + Copy + Owned>(
   }
 
   (kept, other) = keeper_first(earlier, later)
+  proof if is_ready {
+    unfold runs.can_split(earlier, later)
+    runs.part_has_room(earlier)
+    runs.part_has_room(later)
+  }
+
   runs.update(kept)
   :split(kept, runs.start(other.first, other.last, other.size, other.total))
 }
@@ -165,6 +160,10 @@ internal fn merge<K: Key + Ordered + Copy + Owned>(
   total = plus(plus(earlier.total, bridge_weight), later.total)
   whole = Run { id: kept.id, first: earlier.first, last: later.last, size, total }
   runs.remove(other.id)
+  proof if is_ready {
+    prove runs.can_update(whole) by { unfold (old runs).has_nothing_between(earlier, later) }
+  }
+
   runs.update(whole)
   :merged(whole, other.id)
 }
@@ -172,6 +171,15 @@ internal fn merge<K: Key + Ordered + Copy + Owned>(
 // Returns the part that keeps the identity, and then the other.
 fn keeper_first<K: Copy>(earlier: Run<K>, later: Run<K>) -> (Run<K>, Run<K>) {
   if earlier.size >= later.size { (earlier, later) } else { (later, earlier) }
+}
+
+// The report of a split into these parts, if `id` is the next identity to be given out.
+internal spec fn split_of<K: Copy>(earlier: Run<K>, later: Run<K>, id: RunId) -> Change<K> {
+  if later.size > earlier.size {
+    :split(later, Run { ..earlier, id })
+  } else {
+    :split(earlier, Run { ..later, id })
+  }
 }
 
 // What a reader of this change knows of the run with this identity, if it knew `before` until then.

@@ -26,7 +26,7 @@ internal fn regroup<K: Key + Ordered + Copy + Owned>(
 
   if cut.earlier is some(earlier) and cut.later is some(later) {
     if earlier.id == later.id {
-      proof if is_ready { prove earlier.last < later.first }
+      proof if is_ready { prove runs.can_split(earlier, later) }
       split = changes.split(edit runs, earlier, later)
       proof if is_ready {
         cut.splitting_is_right(old runs, runs, earlier, later, split)
@@ -66,6 +66,7 @@ fn unite<K: Key + Ordered + Copy + Owned>(
 
   merge = changes.merge(edit runs, earlier, later, 0, 0)
   proof if is_ready {
+    prove cut.has_right_keeper(merge) and runs.next_number == (old runs).next_number
     prove merge is :merged(whole, _) and runs.has(whole) and cut.becomes(cut.earlier, whole)
     cut.sides_regroup_runs(old runs, runs)
     cut.merging_is_told(old runs, runs, ended, merge)

@@ -47,6 +47,7 @@ internal fn for_range_removal<K: Key + Ordered + Copy + Owned, V: Owned>(
     }
 
     rest = without(run, entries, weights, first, last, scale)
+    proof if is_ready { runs.part_has_room(rest) }
     change = changes.shrink(edit runs, rest)
     proof if is_ready {
       shrinking_keeps_runs(row, edited, first, last, run, rest, old runs, runs)
@@ -80,6 +81,10 @@ internal fn for_range_removal<K: Key + Ordered + Copy + Owned, V: Owned>(
 
   cut = Cut { first, last, earlier, later, closes }
   proof if is_ready {
+    if cut.is_inside_a_run() and cut.earlier is some(head) and cut.later is some(tail) {
+      cuts.run_spans_the_range(runs, head, tail, first, last)
+    }
+
     cut_describes_runs(row, runs, cut)
     ledger.sums_are_small()
     prove cut.has_real_totals()

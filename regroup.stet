@@ -212,20 +212,19 @@ fn separate<K: Key + Ordered + Copy + Owned>(
   proof if is_ready {
     site.ids_differ(runs)
     site.ends_are_in_order()
-    site.far_runs_miss_the_key(runs)
   }
 
   earlier = if now == :with_earlier { site.earlier_with_key() } else { site.earlier_part() }
   later = if now == :with_later { site.later_with_key() } else { site.later_part() }
-  split = changes.split(edit runs, earlier, later)
   proof if is_ready {
-    prove runs.is_valid()
-    prove if now == :alone {
-      every _, run in runs.by_id { not run.covers(site.key) }
-    }
+    prove runs.can_split(earlier, later) by { cases now }
   }
 
-  if now == :alone { [split, changes.start(edit runs, site.key, site.weight)] } else { [split] }
+  split = changes.split(edit runs, earlier, later)
+  if now != :alone { return [split] }
+
+  proof if is_ready { site.split_frees_the_key(old runs, runs, split) }
+  [split, changes.start(edit runs, site.key, site.weight)]
 }
 
 // Merges the runs on either side of the key.

@@ -391,6 +391,16 @@ internal spec fn RunIndex.can_update(self, run: Run<K>) -> Bool {
   @by_id.has(run.id) and has_room(@by_id, run.id, run.first, run.last)
 }
 
+// Whether these are the beginning and the end of one run.
+internal spec fn RunIndex.can_split(self, earlier: Run<K>, later: Run<K>) -> Bool {
+  opaque
+  earlier.first <= earlier.last < later.first <= later.last
+    and earlier.id == later.id
+    and @get(earlier.id) is some(whole)
+    and whole.first == earlier.first
+    and whole.last == later.last
+}
+
 // Whether each run's ends are in order, and no two runs overlap.
 spec fn are_apart<K: Key + Ordered + Copy + Owned>(by_id: Map<RunId, Run<K>>) -> Bool {
   opaque

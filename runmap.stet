@@ -529,7 +529,13 @@ fn keys_between<K: Key + Ordered + Copy + Owned, V: Owned>(
     prove identical(range.remaining(), all[start..max(start, sorted.count_up_to(all, last))])
   }
 
-  range.map((key, _) => key)
+  keys = range.map((key, _) => key)
+  proof if entries.is_valid() {
+    prove keys.size == range.remaining().size
+    prove every at, key in keys { identical(key, range.remaining()[at].key) }
+  }
+
+  keys
 }
 
 // SortedMap.remove_range drops whole blocks, but sweeps through all of the map's to do it. That

@@ -49,25 +49,36 @@ internal fn Weights.total_between(self, first: K, last: K) -> i128 {
     result == if first <= last { @ledger().between(first, last) } else { 0 }
   }
 
+  spec begin = count_below(listed, first)
   spec stop = count_up_to(listed, last)
   proof if @is_valid() {
     @parts_are_valid()
     @ledger().sums_are_small()
-    ledger.key_divides(listed, first)
-    ledger.key_divides(listed, last)
-    ledger.range_is_a_slice(listed, count_below(listed, first), last)
+    ledger.range_is_a_slice(listed, begin, last)
   }
 
   var blocks = @blocks.iter().at_least(first).at_most(last)
+  proof if @is_valid() {
+    prove blocks.is_valid() and not blocks.is_reversed()
+    prove identical(blocks.entries(), listed[begin..max(begin, stop)])
+  }
 
   // The first of these blocks may begin before the range, so its total is of no use.
   start = blocks.next() else return @sum_from(first, last)
+  proof if @is_valid() {
+    prove begin < stop and identical(start, listed[begin])
+    prove identical(blocks.entries(), listed[begin + 1..stop])
+    prove first <= start.key by { ledger.key_divides(listed, first) }
+    prove listed[stop - 1].key <= last by { ledger.key_divides(listed, last) }
+    prove first <= last by { ledger.positions_follow_keys(listed, first, last) }
+  }
+
   var total = @sum_from(first, start.key), end = start
   for block in copy blocks {
     invariant if @is_valid() {
       _rest.entries().size < stop
         and identical(_rest.entries(), listed[stop - _rest.entries().size..stop])
-        and end.key == listed[stop - _rest.entries().size - 1].key
+        and identical(end, listed[stop - _rest.entries().size - 1])
         and total == @ledger().between(first, end.key)
     }
 
@@ -257,9 +268,18 @@ fn add_to_block<K: Key + Ordered + Copy + Owned>(
   }
 
   block = block_at(blocks, key) else return
-  proof if blocks.is_valid() { ledger.key_divides(listed, block.key) }
+  total = plus(block.value, amount)
+  proof if blocks.is_valid() {
+    blocks.is_ascending_when_valid()
+    put_adds_to_block(
+      listed,
+      count_below(listed, key),
+      Entry { key: block.key, value: total },
+      amount,
+    )
+  }
 
-  _ = blocks.put(block.key, plus(block.value, amount))
+  _ = blocks.put(block.key, total)
 }
 
 fn Weights.weights_after(self, key: K?) -> Iter<K, Int> {

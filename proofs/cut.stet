@@ -30,6 +30,20 @@ proof fn first_inner_run_comes_first<K: Key + Ordered + Copy + Owned>(
   }
 }
 
+internal proof fn run_spans_the_range<K: Key + Ordered + Copy + Owned>(
+  runs: RunIndex<K>,
+  head: Run<K>,
+  tail: Run<K>,
+  first: K,
+  last: K,
+) {
+  require is_head(runs, head, first), is_tail(runs, tail, last), head.id == tail.id, first <= last
+  claim runs.get(head.id) is some(run)
+    and run.covers(first)
+    and run.first < first
+    and last < run.last
+}
+
 proof fn Cut.sides_are_parts<K: Key + Ordered + Copy + Owned>(self, runs: RunIndex<K>) {
   require @describes(runs)
   claim if @earlier is some(part) {
@@ -145,13 +159,7 @@ proof fn Cut.splitting_is_right<K: Key + Ordered + Copy + Owned>(
 
   require @describes(before), @earlier == earlier, @later == later, earlier.id == later.id
   require after.is_valid(), after.next_number == before.next_number + 1
-  require split
-    == if later.size > earlier.size {
-      :split(later, Run { ..earlier, id: new_id })
-    } else {
-      :split(earlier, Run { ..later, id: new_id })
-    }
-
+  require split == changes.split_of(earlier, later, new_id)
   require every id: RunId { after.get(id) == split.replay(id, before.get(id)) }
 
   claim @is_regrouped(before, after) and told.is_told_by([split])

@@ -70,14 +70,51 @@ internal proof fn Ledger.put_is_an_edit(self, was: Ledger<K>, key: K, weight: In
   require identical(@entries, sorted.with_entry(was.entries, Entry { key, value: weight }))
   claim @is_edit_of(was, key, weight)
 
-  was.holds_the_weight(key)
+  @replacing_is_an_edit(was, key, Ledger { entries: [Entry { key, value: weight }] })
 }
 
 internal proof fn Ledger.removal_is_an_edit(self, was: Ledger<K>, key: K) {
   require is_ascending(was.entries), identical(@entries, sorted.without_key(was.entries, key))
   claim @is_edit_of(was, key, 0)
 
-  was.holds_the_weight(key)
+  @replacing_is_an_edit(was, key, Ledger { entries: [] })
+}
+
+// `own` has the key's new weight, if it has one.
+proof fn Ledger.replacing_is_an_edit(self, was: Ledger<K>, key: K, own: Ledger<K>) {
+  spec start = count_below(was.entries, key)
+  spec stop = count_up_to(was.entries, key)
+  spec earlier = Ledger { entries: was.entries[..start] }
+  spec later = Ledger { entries: was.entries[stop..] }
+
+  require is_ascending(was.entries), every entry in own.entries { entry.key == key }
+  require identical(@entries, earlier.entries + own.entries + later.entries)
+
+  claim @is_edit_of(was, key, weight_of_all(own.entries))
+
+  spec lost = Ledger { entries: was.entries[start..stop] }
+  prove was.between(key, key) == weight_of_all(lost.entries) by { was.goes_by_position(key) }
+  was.parts_add_up(earlier, lost, later)
+  @parts_add_up(earlier, own, later)
+  lost.weighs_at_one_key(key)
+  own.weighs_at_one_key(key)
+}
+
+proof fn Ledger.parts_add_up(self, a: Ledger<K>, b: Ledger<K>, c: Ledger<K>) {
+  require identical(@entries, a.entries + b.entries + c.entries)
+  claim every key: K { @below(key) == a.below(key) + b.below(key) + c.below(key) }
+  claim every key: K { @up_to(key) == a.up_to(key) + b.up_to(key) + c.up_to(key) }
+}
+
+proof fn Ledger.weighs_at_one_key(self, key: K) {
+  require every entry in @entries { entry.key == key }
+  claim every other: K {
+    @below(other) == if key < other { weight_of_all(@entries) } else { 0 }
+  }
+
+  claim every other: K {
+    @up_to(other) == if key <= other { weight_of_all(@entries) } else { 0 }
+  }
 }
 
 internal proof fn Ledger.adds_up_from(self, first: K, last: K) {

@@ -28,16 +28,24 @@ internal proof fn Site.ids_differ<K: Key + Ordered + Copy + Owned>(self, runs: R
   @ends_are_in_order()
 }
 
-internal proof fn Site.far_runs_miss_the_key<K: Key + Ordered + Copy + Owned>(
+internal proof fn Site.split_frees_the_key<K: Key + Ordered + Copy + Owned>(
   self,
-  runs: RunIndex<K>,
+  before: RunIndex<K>,
+  after: RunIndex<K>,
+  split: Change<K>,
 ) {
-  require @describes(runs)
-  claim every id, run in runs.by_id { @ids().has(id) or not run.covers(@key) } by {
-    unfold lies_beyond(run, @earlier, @later)
-  }
+  require @describes(before), @fit.unites
+  require @earlier is some(earlier)
+    and @later is some(later)
+    and split == changes.split_of(earlier, later, before.next_id())
+  require every id: RunId { after.get(id) == split.replay(id, before.get(id)) }
+  claim every _, run in after.by_id { not run.covers(@key) }
 
   @ends_are_in_order()
+  prove split is :split(kept, other) and not kept.covers(@key) and not other.covers(@key)
+  prove every id, run in before.by_id { @earlier?.id == id or not run.covers(@key) } by {
+    unfold lies_beyond(run, @earlier, @later)
+  }
 }
 
 internal proof fn Site.parts_have_room<K: Key + Ordered + Copy + Owned>(self, runs: RunIndex<K>) {

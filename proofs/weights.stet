@@ -57,6 +57,20 @@ proof fn Weights.edit_keeps_totals(self, was: Weights<K>, key: K, weight: Int) {
   ledger.key_divides(listed, key)
 }
 
+proof fn put_adds_to_block<K: Key + Ordered + Copy + Owned>(
+  blocks: [Entry<K, i128>],
+  at: Int,
+  block: Entry<K, i128>,
+  amount: Int,
+) {
+  require sorted.is_ascending(blocks), 0 <= at < blocks.size
+  require identical(block.key, blocks[at].key), block.value == blocks[at].value + amount
+  claim is_added(blocks, sorted.with_entry(blocks, block), at, amount)
+
+  ledger.position_of_entry(blocks, at, block.key)
+  prove identical(sorted.with_entry(blocks, block), blocks[..at] + [block] + blocks[at + 1..])
+}
+
 proof fn cutting_keeps_totals<K: Key + Ordered + Copy + Owned>(
   weights: Ledger<K>,
   was: [Entry<K, i128>],
