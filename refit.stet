@@ -2,6 +2,9 @@
 //
 // `scale` is only passed for the claims, as `join_test` is to the helpers. The top of runmap.stet
 // says why they aren't proof-only values.
+//
+// Each function that calls the user's test has claims about those calls. Without them, the proof of
+// its caller has to go through its whole body again.
 
 part refit_measure, refit_range, proofs/refit, proofs/refit_range, proofs/totals
 
@@ -53,6 +56,11 @@ internal fn for_put<K: Key + Ordered + Copy + Owned, V: Owned>(
         before: old runs,
         after: runs,
       }.is_right(result)
+  }
+
+  claim JoinTest.passes.calls.size <= 2
+  claim before JoinTest<K, V>.passes(_, one, other) {
+    if entries.is_valid() { row.become_neighbors_by_put(entry, one, other) }
   }
 
   earlier = entry_before(entries, entry.key)
@@ -112,6 +120,13 @@ internal fn for_removal<K: Key + Ordered + Copy + Owned, V: Owned>(
         before: old runs,
         after: runs,
       }.is_right(result)
+  }
+
+  claim JoinTest.passes.calls.size <= 1
+  claim before JoinTest<K, V>.passes(_, one, other) {
+    if entries.is_valid() {
+      identical(row.entry_before(key), some(one)) and identical(row.entry_after(key), some(other))
+    }
   }
 
   earlier = entry_before(entries, key)
@@ -209,6 +224,10 @@ fn refit<K: Key + Ordered + Copy + Owned, V: Owned>(
   // counted.
   if around is some(run) and was.unites and now.unites {
     proof if adds_up { run_has_its_total(ledger, row.entries, weights, runs, run) }
+    proof if is_ready {
+      prove runs.has(run) and row.is_run(run) and run.has_real_size()
+    }
+
     report = regroup.resize(edit runs, run, was, now, i128(weight) - old_weight)
     proof if is_ready {
       resizing_keeps_runs(row, edited, key, run, old runs, runs)
@@ -287,7 +306,16 @@ fn entry_after<K: Key + Ordered + Copy + Owned, V: Owned>(
     identical(result, entries.entries().get(sorted.count_up_to(entries.entries(), key)))
   }
 
-  entries.iter().greater_than(key).next()
+  var later = entries.iter().greater_than(key)
+  proof if entries.is_valid() {
+    prove later.is_valid() and not later.is_reversed()
+    prove identical(
+      later.entries(),
+      entries.entries()[sorted.count_up_to(entries.entries(), key)..],
+    )
+  }
+
+  later.next()
 }
 
 // Returns how a key fits between its neighbors, from the run around it and without the user's test.

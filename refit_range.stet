@@ -21,6 +21,14 @@ internal fn for_range_removal<K: Key + Ordered + Copy + Owned, V: Owned>(
     and first <= last
     and row.start(first) < row.stop(last)
   claim if is_ready { has_bug never called }
+  claim JoinTest.passes.calls.size <= 1
+  claim before JoinTest<K, V>.passes(_, one, other) {
+    if entries.is_valid() {
+      identical(row.entry_before(first), some(one))
+        and identical(row.entry_after(last), some(other))
+    }
+  }
+
   claim if is_ready { runs.is_valid() and edited.has_runs(runs) }
   claim if is_ready { scale.ledger(edited.entries).has_totals(runs) }
   claim if is_ready {

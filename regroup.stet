@@ -246,7 +246,7 @@ fn unite<K: Key + Ordered + Copy + Owned>(
     every change in result { site.calls_for(now, (old runs).next_id(), change) }
   }
 
-  // The merge needs this, and it's much slower to prove once the runs have begun to change.
+  // The merge needs these, and they're much slower to prove once the runs have begun to change.
   proof if is_ready {
     site.ids_differ(runs)
     site.ends_are_in_order()

@@ -155,7 +155,12 @@ internal fn RunIndex.last(self) -> Run<K>? {
     every _, run in @by_id { result is some(found) and run.last <= found.last }
   }
 
-  @listed((try @by_first.last()).value)
+  entry = @by_first.last()
+  proof if @is_valid() and entry is some(found) {
+    @search_finds_run(found.key, @by_first.entries().size - 1, found.value)
+  }
+
+  @listed((try entry).value)
 }
 
 internal fn RunIndex.in_order(self) -> List<Run<K>> {

@@ -8,6 +8,11 @@
 // Nor does that code keep keys or values in a ProofOnly, or in a `spec` value below its claims. If
 // their type has a claim, an importer would have to prove that function, and all that it calls. So
 // a helper is passed the real values that its claims need, and names them above those claims.
+//
+// An importer who relies on these claims proves them again for its own types, without our saved
+// proofs. A search that's long here may fail there, so keep each one short, and compare keys in
+// small lemmas. Many steps are there for that alone, so run the scripts in slow/ before you keep
+// what `--prune` does.
 
 pub module
 
@@ -526,13 +531,27 @@ fn keys_between<K: Key + Ordered + Copy + Owned, V: Owned>(
     entries.is_ascending_when_valid()
     ledger.range_is_a_slice(all, start, last)
     prove range.is_valid() and not range.is_reversed()
-    prove identical(range.remaining(), all[start..max(start, sorted.count_up_to(all, last))])
+    prove identical(range.entries(), all[start..max(start, sorted.count_up_to(all, last))])
   }
 
-  keys = range.map((key, _) => key)
-  proof if entries.is_valid() {
-    prove keys.size == range.remaining().size
-    prove every at, key in keys { identical(key, range.remaining()[at].key) }
+  keys_in(range)
+}
+
+// This doesn't use `map`, whose invariant takes the prover a long search to find.
+fn keys_in<K: Key + Ordered + Copy + Owned, V: Owned>(range: sorted.Iter<K, V>) -> List<K> {
+  spec listed = range.entries()
+  spec is_ready = range.is_valid() and not range.is_reversed()
+  claim if is_ready {
+    result.size == listed.size and are_keys_from(listed, 0, result)
+  }
+
+  var keys = List<K>()
+  for entry in range {
+    invariant if is_ready {
+      are_keys_from(listed, 0, keys) and identical(_rest.entries(), listed[keys.size..])
+    }
+
+    keys.push(entry.key)
   }
 
   keys
