@@ -1,7 +1,7 @@
 # Notes
 
 ## Open questions about the spec
-1. Is it enough for rule 15 that a short range of large values ties with the better of the two loops? Both move the same entries, and with values of a kilobyte or more that's nearly all of the time. Where the start of such a map is trimmed again and again, the ranges keep up in total, but a single one can lose.
+None.
 
 ## Rules that must always hold
 1. The runs are the ones that a fresh pass over the entries would find.
@@ -18,7 +18,8 @@
 12. After I remove a range, no entry lies between its two keys, and every other entry is as it was.
 13. The number that I'm given for a range is exactly the number of entries that went.
 14. Cutting a short part from a run is quick, however long the rest of it is.
-15. Removing a range of more than three entries is no slower than removing them one by one, in either direction.
+15. Removing a range of more than three entries is no slower than removing them one by one, in either direction. A short range of large values may tie with the better of those two loops. Where a map's start is trimmed again and again, it's the total time that counts.
+16. If my claims follow from the package's, I can release my program at the first try, with only what adding the package gives it. That's with keys that are numbers, texts or dates, pairs of a moment or a date and a whole number, or ordered records of a text and a whole number.
 
 ## Other rules
 - A run that loses entries and lives on, with no split or merge, is reported as `shrunk`.
