@@ -330,6 +330,16 @@ pub fn RunMap.put(edit self, take key: K, take value: V) -> Report<K, V> {
     )
   }
 
+  // This follows from the last claim, but would take an importer a long search.
+  claim if (old self).is_valid() {
+    @has(old key) and identical(@get(old key), some(old value))
+  } by {
+    put_entry_is_found((old @entries).entries(), @entries.entries(), Entry {
+      key: old key,
+      value: old value,
+    })
+  }
+
   claim if (old self).is_valid() { is_reported(old @runs, @runs, result.changes) }
   claim if (old self).is_valid() { is_fair(old @runs, @runs, result.changes, none) }
   claim if (old self).is_valid() { reweighs_rightly(old @runs, result.changes) }
@@ -388,6 +398,8 @@ pub fn RunMap.remove(edit self, key: K) -> Report<K, V> {
     identical(@entries.entries(), sorted.without_key((old @entries).entries(), key))
   }
 
+  // This follows from the last claim, but would take an importer a long search.
+  claim if (old self).is_valid() { not @has(key) and @get(key) is none }
   claim if (old self).is_valid() { is_reported(old @runs, @runs, result.changes) }
   claim if (old self).is_valid() { is_fair(old @runs, @runs, result.changes, key) }
   claim if (old self).is_valid() { reweighs_rightly(old @runs, result.changes) }

@@ -50,6 +50,19 @@ proof fn RunMap.index_ranks_by_total(self) {
   }
 }
 
+proof fn put_entry_is_found<K: Key + Ordered + Copy + Owned, V: Owned>(
+  was: [Entry<K, V>],
+  now: [Entry<K, V>],
+  entry: Entry<K, V>,
+) {
+  require sorted.is_ascending(now), identical(now, sorted.with_entry(was, entry))
+  claim identical(sorted.lookup(now, entry.key), some(entry.value))
+
+  spec at = sorted.count_below(was, entry.key)
+  prove at < now.size and identical(now[at], entry)
+  ledger.position_of_entry(now, at, entry.key)
+}
+
 proof fn put_keeps_weights<K: Key + Ordered + Copy + Owned, V: Owned>(
   was: RunMap<K, V>,
   entry: Entry<K, V>,
