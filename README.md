@@ -84,7 +84,7 @@ A map with weights also keeps a copy of each key with its weight, the total of e
 `remove_between` takes time for each entry that it removes, and holds a copy of their keys meanwhile. With two million entries (test/large_ranges.stet), removing the oldest million took about 0.2 s, against 0.5 s one by one, and a range of 8 keys took 1 to 3 µs. With 128 floats in each value (test/large_values.stet), removing 98,000 entries took 2.4 ms, against 44 ms from last to first. A short range of such large values is only about as fast as the better of the two loops, since it moves the same entries. A range that splits a run also counts its smaller part, as any split does. A range of up to three entries may take a little longer than removing its keys.
 
 ## What's proved
-These rules are proved for any test, and for any weights or none. The proofs use values of `Text`, and keys of `Int`, `Text`, `Date` and `(Moment, Int)`. Other types run the same code, but are only tested.
+These rules are proved for any test, and for any weights or none. The proofs use values of `Text` with keys of `Int`, `Text`, `Date` and `(Moment, Int)`, and values of `Int` with keys of `Date`, `(Date, Int)` and a record of a `Text` and an `Int`. Other types run the same code, but are only tested.
 
 - After any edit, the runs are those of a fresh pass over the entries. Two adjacent entries are in the same run exactly when they pass your test.
 - `put` calls your test at most twice, on its entry and the neighbor on each side. `remove` and `remove_between` call it at most once, on the two entries that become neighbors. The earlier entry always comes first.
@@ -128,9 +128,10 @@ These rules are proved for any test, and for any weights or none. The proofs use
 | test/claimed_types.sh | That a program whose keys or values have a claim has none of this package's to prove, whichever calls it makes |
 | test/calls.sh | Each call that the user's functions get, through a few edits and reads |
 | test/importer.sh | That a program with claims of its own has none of this package's to prove, and can be released, with keys that are dates, numbers, tuples, records, lists and arrays |
-| slow/other_importers.sh | That a program can rely on the claims of `put`, `remove_between` and `heaviest_run`, with five types of key. Run it by hand after changing a claim or a proof |
+| slow/other_importers.sh | That 14 new programs that rely on the claims of `remove_between`, or of `put` and `heaviest_run` too, are each released at the first try. Run it by hand after changing any code, claim or proof |
+| slow/every_claim.sh | The same for programs that rely on a claim of every method, with ten pairs of types of key and value. Run it by hand too |
 
 ## If your claims rely on these
 Most of the package's claims begin with `if map.is_valid()`. That's proved of a new map, and after every edit of a valid one. So a function of yours that's given a map has to ask for it, as in `claim if (old map).is_valid() { map.get(key) == value }`.
 
-Stet then proves the package again for your types, which takes about three minutes the first time. That fails for `List<Int>` keys, and may for others that hold a list or an array, or that slow/other_importers.sh doesn't try. A program whose claims don't rely on the package's has nothing more to prove, whatever its keys and values are, even if their types have claims.
+Stet then proves the package again for your types, which takes about a minute the first time. It needs nothing but `stet add` if your keys are numbers, texts or dates, pairs of a `Moment` or a `Date` and an `Int`, or ordered records of a `Text` and an `Int`. The two scripts above try each of those kinds. It fails for `List<Int>` keys, and may for others that hold a list or an array, or that aren't of those kinds. A program whose claims don't rely on the package's has nothing more to prove, whatever its keys and values are, even if their types have claims.
