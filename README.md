@@ -134,4 +134,4 @@ These rules are proved for any test, and for any weights or none. The proofs use
 ## If your claims rely on these
 Most of the package's claims begin with `if map.is_valid()`. That's proved of a new map, and after every edit of a valid one. So a function of yours that's given a map has to ask for it, as in `claim if (old map).is_valid() { map.get(key) == value }`.
 
-Stet then proves the package again for your types, which takes about a minute the first time. It needs nothing but `stet add` if your keys are numbers, texts or dates, pairs of a `Moment` or a `Date` and an `Int`, or ordered records of a `Text` and an `Int`. The two scripts above try each of those kinds. It fails for `List<Int>` keys, and may for others that hold a list or an array, or that aren't of those kinds. A program whose claims don't rely on the package's has nothing more to prove, whatever its keys and values are, even if their types have claims.
+Stet then proves the package again for your types, which takes a minute or two the first time. It needs nothing but `stet add` if your keys are numbers, texts or dates, pairs of a `Moment` or a `Date` and an `Int`, or ordered records of a `Text` and an `Int`. The two scripts above try each of those kinds. It fails for `List<Int>` keys, and may for others that hold a list or an array, or that aren't of those kinds. A program whose claims don't rely on the package's has nothing more to prove, whatever its keys and values are, even if their types have claims.
