@@ -2,14 +2,9 @@
 // seconds, so build it and run it by hand, with nothing else running.
 
 import runmap { Entry, RunMap }
-
-type Numbers = RunMap<Int, Int>
+import /tests/numbers { Numbers, is_next, value_of }
 
 const size = 10_000_000
-
-fn is_next(a: Entry<Int, Int>, b: Entry<Int, Int>) -> Bool { a.key + 1 == b.key }
-
-fn value_of(entry: Entry<Int, Int>) -> Int { entry.value }
 
 fn main() {
   split_in_the_middle()

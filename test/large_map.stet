@@ -3,10 +3,9 @@
 
 import random
 import runmap { Entry, RunMap }
+import /tests/numbers { is_next }
 
 type Days = RunMap<Int, ()>
-
-fn is_next_day(a: Entry<Int, ()>, b: Entry<Int, ()>) -> Bool { a.key + 1 == b.key }
 
 fn time_edits(title: Str, edit_count: Int, work: fn()) {
   start = Clock.monotonic()
@@ -37,7 +36,7 @@ fn main() -> u8 {
 }
 
 fn time_all(size: Int) {
-  var days = Days.new(is_next_day), shuffled = List.filled_by(size, day => day), rng = random.new(1)
+  var days = Days.new(is_next), shuffled = List.filled_by(size, day => day), rng = random.new(1)
   rng.shuffle(edit shuffled)
 
   time_edits("put in order", size, () => for day in 0..size { _ = days.put(day, ()) })

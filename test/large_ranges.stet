@@ -2,14 +2,9 @@
 // of entries in the long run, which is two million if it's left out.
 
 import runmap { Change, Entry, Run, RunMap }
-
-type Numbers = RunMap<Int, Int>
-
-fn is_next(a: Entry<Int, Int>, b: Entry<Int, Int>) -> Bool { a.key + 1 == b.key }
+import /tests/numbers { Numbers, is_next, value_of }
 
 fn is_near(a: Entry<Int, Int>, b: Entry<Int, Int>) -> Bool { b.key - a.key <= 10 }
-
-fn value_of(entry: Entry<Int, Int>) -> Int { entry.value }
 
 fn main() -> u8 {
   size = match Env.args() {

@@ -3,11 +3,10 @@
 
 import random
 import runmap { Change, Entry, Run, RunId, RunMap }
+import /tests/numbers { is_next }
 
 // This is odd so that removing the middle day is a tie.
 const day_count = 1_000_001
-
-fn is_next_day(a: Entry<Int, ()>, b: Entry<Int, ()>) -> Bool { a.key + 1 == b.key }
 
 type Calendar { ids: List<RunId?>, last_number: Int = 0 }
 
@@ -91,7 +90,7 @@ fn check_runs(map: RunMap<Int, ()>, calendar: Calendar) {
 }
 
 fn main() {
-  var map = RunMap<Int, ()>.new(is_next_day)
+  var map = RunMap<Int, ()>.new(is_next)
   var calendar = Calendar { ids: List.filled(day_count, none) }
   var days = List.filled_by(day_count, day => day), rng = random.new(1)
 

@@ -3,12 +3,7 @@
 
 import random
 import runmap { Entry, RunMap }
-
-type Numbers = RunMap<Int, Int>
-
-fn is_next(a: Entry<Int, Int>, b: Entry<Int, Int>) -> Bool { a.key + 1 == b.key }
-
-fn value_of(entry: Entry<Int, Int>) -> Int { entry.value }
+import /tests/numbers { Numbers, is_next, value_of }
 
 fn timed(title: Str, count: Int, work: fn()) -> Duration {
   start = Clock.monotonic()

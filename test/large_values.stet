@@ -1,10 +1,9 @@
 // Times the removal of a long range from a map whose values are large, and checks its report.
 
 import runmap { Change, Entry, RunMap }
+import /tests/numbers { is_next }
 
 type Floats = [F64; 128]
-
-fn is_next(a: Entry<Int, Floats>, b: Entry<Int, Floats>) -> Bool { a.key + 1 == b.key }
 
 fn main() {
   var map = RunMap<Int, Floats>.new(is_next)

@@ -2,12 +2,11 @@
 // several sizes, with weights and without, and short and long ranges all over the map.
 
 import runmap { Entry, RunMap }
+import /tests/numbers { is_next }
 
 type Place = start | middle | end
 
 type Way = at_once | upward | downward
-
-fn is_next<V>(a: Entry<Int, V>, b: Entry<Int, V>) -> Bool { a.key + 1 == b.key }
 
 fn key_of<V>(entry: Entry<Int, V>) -> Int { entry.key }
 

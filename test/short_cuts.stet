@@ -2,8 +2,7 @@
 // tries each edit that can split a run, at both ends, with parts of many sizes.
 
 import runmap { Change, Entry, RunMap }
-
-type Numbers = RunMap<Int, Int>
+import /tests/numbers { Numbers, value_of }
 
 type Edit = insertion | replacement | removal | range
 
@@ -11,8 +10,6 @@ type Edit = insertion | replacement | removal | range
 fn joins(a: Entry<Int, Int>, b: Entry<Int, Int>) -> Bool {
   b.key - a.key <= 2 and a.value == b.value
 }
-
-fn value_of(entry: Entry<Int, Int>) -> Int { entry.value }
 
 fn main() {
   compare(Numbers.new(joins))

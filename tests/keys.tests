@@ -3,6 +3,7 @@
 import random
 import runmap { Change, Entry, Run, RunMap }
 import time { Date }
+import ./numbers { value_of }
 
 fn date(text: Str) -> Date { Date.parse(text) else panic("{text} isn't a date") }
 
@@ -58,8 +59,6 @@ test "messages are in order of time, and then of number" {
 }
 
 fn is_close<K>(a: Entry<K, Int>, b: Entry<K, Int>) -> Bool { -1 <= b.value - a.value <= 2 }
-
-fn value_of<K>(entry: Entry<K, Int>) -> Int { entry.value }
 
 fn run_with_keys<K: Copy + Owned>(run: Run<Int>, keys: [K]) -> Run<K> {
   Run { id: run.id, first: keys[run.first], last: keys[run.last], size: run.size, total: run.total }

@@ -1,20 +1,9 @@
 // Examples of removing a range. Unless a test says otherwise, two entries join when their keys are
 // consecutive, and an entry's weight is its value.
 
-import runmap { Entry, RangeReport, Run, RunMap }
-
-type Numbers = RunMap<Int, Int>
-
-fn is_next(a: Entry<Int, Int>, b: Entry<Int, Int>) -> Bool { a.key + 1 == b.key }
-
-fn value_of(entry: Entry<Int, Int>) -> Int { entry.value }
-
-// Its runs are 1-2, 4-4 and 6-8.
-fn three_runs() -> Numbers {
-  var map = Numbers.new(is_next, value_of)
-  for (key, value) in [(1, 5), (2, 7), (4, 20), (6, 1), (7, 1), (8, 1)] { _ = map.put(key, value) }
-  map
-}
+import runmap { RangeReport, Run }
+import ./numbers { Numbers, is_next, value_of }
+import ./weighted { three_runs }
 
 test "runs that lose every entry end, and one that loses some shrinks" {
   var map = three_runs()

@@ -1,25 +1,13 @@
 // Examples of weights, totals and rankings. Unless a test says otherwise, two entries join when
 // their keys are consecutive, and an entry's weight is its value.
 
-import runmap { Entry, Run, RunMap }
-
-type Numbers = RunMap<Int, Int>
-
-fn is_next(a: Entry<Int, Int>, b: Entry<Int, Int>) -> Bool { a.key + 1 == b.key }
-
-fn value_of(entry: Entry<Int, Int>) -> Int { entry.value }
-
-fn map_of(pairs: [(Int, Int)]) -> Numbers {
-  var map = Numbers.new(is_next, value_of)
-  for (key, value) in pairs { _ = map.put(key, value) }
-  map
-}
+import runmap { Entry, Run }
+import ./numbers { Numbers, is_next }
+import ./weighted { map_of, three_runs }
 
 fn summary(run: Run<Int>) -> Text { "{run.first}-{run.last}: {run.total}" }
 
 fn ranking(map: Numbers, count: Int) -> List<Text> { map.heaviest_runs(count).map(summary) }
-
-fn three_runs() -> Numbers { map_of([(1, 5), (2, 7), (4, 20), (6, 1), (7, 1), (8, 1)]) }
 
 test "runs have totals, and are ranked by them" {
   map = three_runs()
