@@ -4,14 +4,9 @@
 import random
 import runmap { Entry, RunMap }
 import /tests/numbers { is_next }
+import ./helpers/timing { size_argument, timed }
 
 type Days = RunMap<Int, ()>
-
-fn time_edits(title: Str, edit_count: Int, work: fn()) {
-  start = Clock.monotonic()
-  work()
-  Console.print("{title}: {(Clock.monotonic() - start).micros() * 1000 / edit_count} ns an edit")
-}
 
 fn check_runs(days: Days, run_count: Int, longest_size: Int) {
   if days.run_count() != run_count or days.longest_run()?.size != longest_size {
@@ -20,29 +15,18 @@ fn check_runs(days: Days, run_count: Int, longest_size: Int) {
 }
 
 fn main() -> u8 {
-  size = match Env.args() {
-    [] => some(1_000_000)
-    [number] => number.to_int()
-    else => none
-  }
-
-  if size is some(count) and count >= 2 {
-    time_all(count)
-    return 0
-  }
-
-  Log.line("the argument is the number of entries, which has to be at least 2")
-  2
+  time_all(size_argument(usual: 1_000_000, least: 2) else return 2)
+  0
 }
 
 fn time_all(size: Int) {
   var days = Days.new(is_next), shuffled = List.filled_by(size, day => day), rng = random.new(1)
   rng.shuffle(edit shuffled)
 
-  time_edits("put in order", size, () => for day in 0..size { _ = days.put(day, ()) })
+  _ = timed("put in order", size, () => for day in 0..size { _ = days.put(day, ()) })
   check_runs(days, 1, size)
 
-  time_edits(
+  _ = timed(
     "split and merge in the middle",
     200_000,
     () => for _ in 0..100_000 {
@@ -52,9 +36,9 @@ fn time_all(size: Int) {
     },
   )
 
-  time_edits("remove at random", size, () => for day in shuffled { _ = days.remove(day) })
+  _ = timed("remove at random", size, () => for day in shuffled { _ = days.remove(day) })
   if days.run_count() != 0 { panic("an empty map has a run") }
 
-  time_edits("put at random", size, () => for day in shuffled { _ = days.put(day, ()) })
+  _ = timed("put at random", size, () => for day in shuffled { _ = days.put(day, ()) })
   check_runs(days, 1, size)
 }

@@ -3,25 +3,16 @@
 
 import runmap { Change, Entry, Run, RunMap }
 import /tests/numbers { Numbers, is_next, value_of }
+import ./helpers/timing { size_argument }
 
 fn is_near(a: Entry<Int, Int>, b: Entry<Int, Int>) -> Bool { b.key - a.key <= 10 }
 
 fn main() -> u8 {
-  size = match Env.args() {
-    [] => some(2_000_000)
-    [number] => number.to_int()
-    else => none
-  }
-
-  if size is some(count) and count >= 1_000_000 {
-    drop_the_oldest_million()
-    nibble_a_long_run(Numbers.new(is_near), count)
-    nibble_a_long_run(Numbers.new(is_near, value_of), count)
-    return 0
-  }
-
-  Log.line("the argument is the number of entries, which has to be at least a million")
-  2
+  size = size_argument(usual: 2_000_000, least: 1_000_000) else return 2
+  drop_the_oldest_million()
+  nibble_a_long_run(Numbers.new(is_near), size)
+  nibble_a_long_run(Numbers.new(is_near, value_of), size)
+  0
 }
 
 fn drop_the_oldest_million() {

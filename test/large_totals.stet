@@ -4,31 +4,14 @@
 import random
 import runmap { Entry, RunMap }
 import /tests/numbers { Numbers, is_next, value_of }
-
-fn timed(title: Str, count: Int, work: fn()) -> Duration {
-  start = Clock.monotonic()
-  work()
-  time = Clock.monotonic() - start
-  Console.print("{title}: {time.micros() * 1000 / count} ns each")
-  time
-}
+import ./helpers/timing { size_argument, timed }
 
 fn main() -> u8 {
-  size = match Env.args() {
-    [] => some(1_000_000)
-    [number] => number.to_int()
-    else => none
-  }
-
-  if size is some(count) and count >= 2 {
-    cut_and_mend_a_million()
-    fill_and_thin_out(count)
-    rank_lone_entries(count)
-    return 0
-  }
-
-  Log.line("the argument is the number of entries, which has to be at least 2")
-  2
+  size = size_argument(usual: 1_000_000, least: 2) else return 2
+  cut_and_mend_a_million()
+  fill_and_thin_out(size)
+  rank_lone_entries(size)
+  0
 }
 
 fn cut_and_mend_a_million() {
