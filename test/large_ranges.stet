@@ -3,6 +3,7 @@
 
 import runmap { Change, Entry, Run, RunMap }
 import /tests/numbers { Numbers, is_next, value_of }
+import ./helpers/race { Race }
 import ./helpers/timing { size_argument }
 
 fn is_near(a: Entry<Int, Int>, b: Entry<Int, Int>) -> Bool { b.key - a.key <= 10 }
@@ -33,7 +34,7 @@ fn drop_the_oldest_million() {
   }
 
   if trimmed.total_between(0, 2_000_000) != 979_975 { panic("the total is wrong") }
-  race(map, [1], 1_000_025)
+  race_for_the_same_runs("the oldest million", map, [1], width: 1_000_025)
 }
 
 // Removes short ranges from both ends of one run and from its middle, and none of them splits it.
@@ -42,29 +43,14 @@ fn nibble_a_long_run(take map: Numbers, size: Int) {
   for key in 0..size { _ = map.put(key, 1) }
   var starts = List<Int>()
   for at in 0..10_000 { starts += [8 * at, size / 3 + 10 * at, size - 8 * (at + 1)] }
-  race(map, starts, 8)
+  race_for_the_same_runs("one long run", map, starts, width: 8)
 }
 
-// Removes `width` keys from each start, as a range and one by one. The best of three tries counts,
-// since the machine may be busy.
-fn race(map: Numbers, starts: [Int], width: Int) {
-  var at_once = 1h, one_by_one = 1h
-  for _ in 0..3 {
-    var by_range = copy map, by_key = copy map
-    began = Clock.monotonic()
-    for first in starts { _ = by_range.remove_between(first, first + width - 1) }
-    between = Clock.monotonic()
-    for first in starts {
-      for key in first..first + width { _ = by_key.remove(key) }
-    }
-
-    at_once = min(at_once, between - began)
-    one_by_one = min(one_by_one, Clock.monotonic() - between)
-    if by_range.all_runs() != by_key.all_runs() { panic("the runs are wrong") }
-  }
-
-  Console.print("{starts.size} x {width} keys: {at_once} as ranges, and {one_by_one} one by one")
-  if at_once > one_by_one {
-    panic("removing a range should be no slower than removing its keys")
-  }
+fn race_for_the_same_runs(title: Str, map: Numbers, starts: [Int], width: Int) {
+  race = Race { starts, width, rivals: [:upward] }
+  var expected = copy map
+  race.remove(edit expected, :at_once)
+  race.run(title, map, left => {
+    if left.all_runs() != expected.all_runs() { panic("the runs are wrong") }
+  })
 }

@@ -3,10 +3,9 @@
 
 import runmap { Entry, RunMap }
 import /tests/numbers { is_next }
+import ./helpers/race { Race }
 
 type Place = start | middle | end
-
-type Way = at_once | upward | downward
 
 fn key_of<V>(entry: Entry<Int, V>) -> Int { entry.key }
 
@@ -32,58 +31,22 @@ fn race_all<V: Copy + Owned>(value: V, title: Str, size: Int, races: [(Int, Int)
 
     for key in 0..size { _ = map.put(key, value) }
     for (width, count) in races {
-      for place in Place.all {
-        times = race(map, place, width, count)
-        Console.print("{title}, {count} x {width} keys at the {place}: {times}")
-        if is_lost(times) {
-          panic("removing a range should be no slower than removing its keys")
-        }
-      }
+      for place in Place.all { race_at(place, title, map, width, count) }
     }
   }
 }
 
-// A short range of large values spends nearly all of its time moving the same entries that the
-// better loop moves. That's a tie, so a tenth is allowed for noise.
-fn is_lost(times: [Duration; 3]) -> Bool {
-  [at_once, upward, downward] = times
-  at_once > min(upward, downward) * 11 / 10
-}
-
-// Returns the best time of each way. It tries longer if the range is losing, since the machine may
-// be busy.
-fn race<V: Copy + Owned>(
-  map: RunMap<Int, V>,
-  place: Place,
-  width: Int,
-  count: Int,
-) -> [Duration; 3] {
+fn race_at<V: Copy + Owned>(place: Place, title: Str, map: RunMap<Int, V>, width: Int, count: Int) {
   starts = List.filled_by(count, at => match place {
     :start => at * width
     :middle => map.size() / 3 + at * (width + 7)
     :end => map.size() - (at + 1) * width
   })
 
-  var times = [1h; 3]
-  for round in 1..=30 {
-    for way in Way.all {
-      var trial = copy map
-      began = Clock.monotonic()
-      for first in starts { remove(edit trial, first, first + width - 1, way) }
-      times[Int(way)] = min(times[Int(way)], Clock.monotonic() - began)
-      if trial.size() != map.size() - count * width { panic("the wrong entries went") }
-    }
-
-    if round >= 3 and not is_lost(times) { break }
-  }
-
-  times
-}
-
-fn remove<V: Owned>(edit map: RunMap<Int, V>, first: Int, last: Int, way: Way) {
-  match way {
-    :at_once => _ = map.remove_between(first, last)
-    :upward => for key in first..=last { _ = map.remove(key) }
-    :downward => for key in reverse first..=last { _ = map.remove(key) }
-  }
+  // A short range of large values spends nearly all of its time moving the same entries that the
+  // better loop moves. That's a tie, so a tenth is allowed for noise.
+  race = Race { starts, width, margin_percent: 10, max_tries: 30 }
+  race.run("{title} at the {place}", map, left => {
+    if left.size() != map.size() - count * width { panic("the wrong entries went") }
+  })
 }
