@@ -1,34 +1,7 @@
-// In these tests, adjacent entries join if they have the same letter and their keys are close.
-fn is_alike(a: Entry<Int, Char>, b: Entry<Int, Char>) -> Bool {
-  a.value == b.value and b.key - a.key <= 2
-}
+// Examples of the calls. Those of removing a range are in tests/ranges.tests, and those of weights
+// are in tests/totals.tests.
 
-// Each letter is an entry whose key is its position, and a dot is a key that's left out. The runs
-// are numbered from the left, starting at 1.
-fn map_of(letters: Str) -> RunMap<Int, Char> {
-  var map = RunMap<Int, Char>.new(is_alike)
-  for key, letter in letters.char_list() {
-    if letter != '.' { _ = map.put(key, letter) }
-  }
-
-  map
-}
-
-fn summary(run: Run<Int>) -> Text { "{run.id} {run.first}-{run.last} x{run.size}" }
-
-fn described(report: [Change<Int>]) -> Text {
-  lines = report.map(change => match change {
-    :born(run) => "born {summary(run)}"
-    :extended(run) => "extended {summary(run)}"
-    :shrunk(run) => "shrunk {summary(run)}"
-    :split(kept, other) => "split {summary(kept)} and {summary(other)}"
-    :merged(run, gone) => "merged {summary(run)} with {gone}"
-    :ended(id) => "ended {id}"
-    :reweighed(run) => "reweighed {summary(run)}"
-  })
-
-  lines.join(", ")
-}
+import ./tests/letters { described, is_alike, map_of, summary }
 
 fn putting(letters: Str, key: Int, letter: Char) -> Text {
   var map = map_of(letters)
@@ -38,11 +11,6 @@ fn putting(letters: Str, key: Int, letter: Char) -> Text {
 fn removing(letters: Str, key: Int) -> Text {
   var map = map_of(letters)
   described(map.remove(key).changes)
-}
-
-fn removing_between(letters: Str, first: Int, last: Int) -> Text {
-  var map = map_of(letters)
-  described(map.remove_between(first, last).changes)
 }
 
 test putting {
@@ -81,28 +49,6 @@ test removing {
   "aa.aa", 1 => "split #1 3-4 x2 and #2 0-0 x1"
   "aba", 1   => "ended #2, merged #1 0-2 x2 with #3"
   "abaa", 1  => "ended #2, merged #3 0-3 x3 with #1"
-}
-
-// The entries on either side of the range become neighbors, so runs can split and merge.
-test removing_between {
-  "a.a", 1, 1      => ""
-  "aaaa", 1, 1     => "shrunk #1 0-3 x3"
-  "aaaaa", 1, 2    => "split #1 3-4 x2 and #2 0-0 x1"
-  "aaaaaa", 2, 3   => "split #1 0-1 x2 and #2 4-5 x2"
-  "abca", 1, 2     => "ended #2, ended #3"
-  "aba", 1, 1      => "ended #2, merged #1 0-2 x2 with #3"
-  "abaa", 1, 1     => "ended #2, merged #3 0-3 x3 with #1"
-  "aabbcc", 1, 4   => "shrunk #1 0-0 x1, ended #2, shrunk #3 5-5 x1"
-  "aabbcc", 2, 100 => "ended #2, ended #3"
-}
-
-fn has_same_letter(a: Entry<Int, Char>, b: Entry<Int, Char>) -> Bool { a.value == b.value }
-
-test "runs that a range merges are compared by the entries that they have left" {
-  var map = RunMap<Int, Char>.new(has_same_letter)
-  for key, letter in "aaaabcaaa".char_list() { _ = map.put(key, letter) }
-  (first, merge) = each((1, "#4 0-8 x3 with #1"), (2, "#1 0-8 x4 with #4"))
-  expect described(map.remove_between(first, 6).changes) == "ended #2, ended #3, merged {merge}"
 }
 
 test "an edit returns the value that it replaced or removed" {

@@ -1,7 +1,8 @@
 // Examples of removing a range. Unless a test says otherwise, two entries join when their keys are
 // consecutive, and an entry's weight is its value.
 
-import runmap { RangeReport, Run }
+import runmap { Entry, RangeReport, Run, RunMap }
+import ./letters { described }
 import ./numbers { Numbers, is_next, value_of }
 import ./weighted { three_runs }
 
@@ -55,4 +56,32 @@ test "in a map without weights, a shrunk run's total is its size" {
   rest = Run { id: runs[0].id, first: 1, last: 2, size: 2, total: 2 }
   expect map.remove_between(3, 9) == RangeReport { count: 3, changes: [:shrunk(rest)] }
   expect map.longest_run().map(run => (run.first, run.last)) == (10, 12)
+}
+
+// The maps from here on are of letters, as letters.tests describes.
+fn removing_between(text: Str, first: Int, last: Int) -> Text {
+  var map = letters.map_of(text)
+  described(map.remove_between(first, last).changes)
+}
+
+// The entries on either side of the range become neighbors, so runs can split and merge.
+test removing_between {
+  "a.a", 1, 1      => ""
+  "aaaa", 1, 1     => "shrunk #1 0-3 x3"
+  "aaaaa", 1, 2    => "split #1 3-4 x2 and #2 0-0 x1"
+  "aaaaaa", 2, 3   => "split #1 0-1 x2 and #2 4-5 x2"
+  "abca", 1, 2     => "ended #2, ended #3"
+  "aba", 1, 1      => "ended #2, merged #1 0-2 x2 with #3"
+  "abaa", 1, 1     => "ended #2, merged #3 0-3 x3 with #1"
+  "aabbcc", 1, 4   => "shrunk #1 0-0 x1, ended #2, shrunk #3 5-5 x1"
+  "aabbcc", 2, 100 => "ended #2, ended #3"
+}
+
+fn has_same_letter(a: Entry<Int, Char>, b: Entry<Int, Char>) -> Bool { a.value == b.value }
+
+test "runs that a range merges are compared by the entries that they have left" {
+  var map = RunMap<Int, Char>.new(has_same_letter)
+  for key, letter in "aaaabcaaa".char_list() { _ = map.put(key, letter) }
+  (first, merge) = each((1, "#4 0-8 x3 with #1"), (2, "#1 0-8 x4 with #4"))
+  expect described(map.remove_between(first, 6).changes) == "ended #2, ended #3, merged {merge}"
 }
