@@ -2,6 +2,7 @@
 // are in tests/totals.tests.
 
 import ./tests/letters { described, is_alike, map_of, summary }
+import ./tests/numbers { Numbers, has_same_value, value_of }
 
 fn putting(letters: Str, key: Int, letter: Char) -> Text {
   var map = map_of(letters)
@@ -95,6 +96,26 @@ test "a run's entries can be read in order" {
   map = map_of("aab.bc")
   expect map.entries_in(try map.run_around(3)).map((key, _) => key) == [2, 4]
   expect map.iter().map((_, letter) => "{letter}").join("") == "aabbc"
+}
+
+test "entries can be narrowed and read in reverse" {
+  var map = Numbers.new(has_same_value, value_of)
+  for at, value in [7, 7, 7, 9, 9] { _ = map.put(at + 1, value) }
+  expect map.entries_in(try map.first_run()).descending().map((key, _) => key) == [3, 2, 1]
+  expect map.iter().at_least(3).at_most(4).descending().map((key, _) => key) == [4, 3]
+}
+
+test "a run can reach from the least key to the greatest" {
+  (least, greatest) = (Int.min_value(), Int.max_value())
+  var map = Numbers.new(has_same_value, value_of)
+  for key in [least, 0, greatest] { _ = map.put(key, 4) }
+  whole = try map.run_around(17)
+  expect whole.size == 3
+
+  [:split(kept, other), :born(own)] = map.put(0, 1).changes else panic("the run should split")
+  expect [kept, own, other].map(run => (run.first, run.last))
+    == [(least, least), (0, 0), (greatest, greatest)]
+  expect kept.id == whole.id and other.id != whole.id
 }
 
 test "an out-of-date run gives the entries that now lie between its keys" {

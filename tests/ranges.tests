@@ -3,8 +3,8 @@
 
 import runmap { Entry, RangeReport, Run, RunMap }
 import ./letters { described }
-import ./numbers { Numbers, is_next, value_of }
-import ./weighted { three_runs }
+import ./numbers { Numbers, has_same_value, is_next, value_of }
+import ./weighted { map_of, three_runs }
 
 test "runs that lose every entry end, and one that loses some shrinks" {
   var map = three_runs()
@@ -58,6 +58,29 @@ test "in a map without weights, a shrunk run's total is its size" {
   expect map.longest_run().map(run => (run.first, run.last)) == (10, 12)
 }
 
+test "the part with more entries keeps the identity when a range splits a run" {
+  var map = map_of([(1, 100), (2, 100), (3, 1), (4, 1), (5, 1), (6, 1), (7, 1)])
+  whole = try map.first_run()
+  report = map.remove_between(3, 4)
+  kept = Run { id: whole.id, first: 5, last: 7, size: 3, total: 3 }
+  other = try map.heaviest_run()
+  expect report == RangeReport { count: 2, changes: [:split(kept, other)] }
+  expect other.id != whole.id and (other.first, other.last, other.total) == (1, 2, 200)
+}
+
+test "a run that's trimmed again and again keeps its identity until it ends" {
+  var map = map_of(List.filled_by(2000, at => (at + 1, at + 1)))
+  whole = try map.first_run()
+  trims = [(1, 5, 1995, 2_000_985), (6, 10, 1990, 2_000_945), (11, 1000, 1000, 1_500_500)]
+  for (first, last, size, total) in trims {
+    rest = Run { ..whole, first: last + 1, size, total }
+    expect map.remove_between(first, last).changes == [:shrunk(rest)]
+  }
+
+  expect map.remove_between(1001, 2000).changes == [:ended(whole.id)]
+  expect map.put(1, 1).changes is [:born(run)] and run.id != whole.id
+}
+
 // The maps from here on are of letters, as letters.tests describes.
 fn removing_between(text: Str, first: Int, last: Int) -> Text {
   var map = letters.map_of(text)
@@ -77,10 +100,8 @@ test removing_between {
   "aabbcc", 2, 100 => "ended #2, ended #3"
 }
 
-fn has_same_letter(a: Entry<Int, Char>, b: Entry<Int, Char>) -> Bool { a.value == b.value }
-
 test "runs that a range merges are compared by the entries that they have left" {
-  var map = RunMap<Int, Char>.new(has_same_letter)
+  var map = RunMap<Int, Char>.new(has_same_value)
   for key, letter in "aaaabcaaa".char_list() { _ = map.put(key, letter) }
   (first, merge) = each((1, "#4 0-8 x3 with #1"), (2, "#1 0-8 x4 with #4"))
   expect described(map.remove_between(first, 6).changes) == "ended #2, ended #3, merged {merge}"

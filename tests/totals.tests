@@ -2,7 +2,7 @@
 // their keys are consecutive, and an entry's weight is its value.
 
 import runmap { Entry, Run }
-import ./numbers { Numbers, is_next }
+import ./numbers { Numbers, has_same_value, is_next, value_of }
 import ./weighted { map_of, three_runs }
 
 fn summary(run: Run<Int>) -> Text { "{run.first}-{run.last}: {run.total}" }
@@ -49,6 +49,26 @@ test "the part with more entries keeps the identity in a split, though the other
   [:split(kept, other)] = map.remove(2).changes else panic("the run should have split")
   expect kept.id == whole.id and summary(kept) == "3-4: 2"
   expect other.id != whole.id and summary(other) == "1-1: 100" and map.heaviest_run() == other
+}
+
+test "an entry that changes sides takes its new weight to the other run" {
+  var map = Numbers.new(has_same_value, value_of)
+  for at, value in [3, 3, 8, 8] { _ = map.put(at + 1, value) }
+  runs = map.all_runs()
+  earlier = Run { id: runs[0].id, first: 1, last: 1, size: 1, total: 3 }
+  later = Run { id: runs[1].id, first: 2, last: 4, size: 3, total: 24 }
+  expect map.put(2, 8).changes == [:shrunk(earlier), :extended(later)]
+}
+
+test "a map and its copy each keep their own runs and totals" {
+  var original = map_of([(1, 4), (2, 5), (3, 6)])
+  id = (try original.first_run()).id
+  var duplicate = copy original
+  _ = original.remove(2)
+  _ = duplicate.put(4, 10)
+  expect original.all_runs().map(summary) == ["1-1: 4", "3-3: 6"] and original.first_run()?.id == id
+  expect original.total_between(1, 4) == 10
+  expect duplicate.all_runs() == [Run { id, first: 1, last: 4, size: 4, total: 25 }]
 }
 
 fn are_alike(a: Entry<Int, Int>, b: Entry<Int, Int>, limit: Int) -> Bool {
