@@ -1,6 +1,6 @@
 test "the larger part of a split keeps the identity, and the earlier part wins a tie" {
   (earlier_size, keeps_earlier) = each((1, false), (2, true), (3, true))
-  var runs = RunIndex<Int>.new()
+  var runs = RunIndex<Int>.new(has_weights: false)
   whole = runs.start(1, 4, 4, 100)
   earlier = Run { ..whole, last: earlier_size, size: earlier_size, total: each(1, 99) }
   later = Run {
@@ -20,7 +20,7 @@ test "the larger part of a split keeps the identity, and the earlier part wins a
 
 test "the larger run in a merge keeps its identity, and the earlier run wins a tie" {
   (earlier_size, keeps_earlier) = each((1, false), (2, true), (3, true))
-  var runs = RunIndex<Int>.new()
+  var runs = RunIndex<Int>.new(has_weights: false)
   later = runs.start(5, 6, 2, 50)
   earlier = runs.start(4 - earlier_size, 3, earlier_size, each(1, 99))
   (kept, gone) = if keeps_earlier { (earlier.id, later.id) } else { (later.id, earlier.id) }
@@ -32,7 +32,7 @@ test "the larger run in a merge keeps its identity, and the earlier run wins a t
 }
 
 test "a run keeps one identity from its birth to its end" {
-  var runs = RunIndex<Int>.new()
+  var runs = RunIndex<Int>.new(has_weights: false)
   one = Run { id: RunId { number: 1 }, first: 7, last: 7, size: 1, total: 5 }
   two = Run { ..one, first: 6, size: 2, total: 9 }
   lighter = Run { ..two, total: 8 }

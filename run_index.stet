@@ -20,11 +20,11 @@ pub data Run<K> { id: RunId, first: K, last: K, size: Size, total: i128 }
 internal type RunIndex<K: Key + Ordered + Copy + Owned> {
   pub readonly by_id: Map<RunId, Run<K>> = Map(),
   by_first: SortedMap<K, RunId> = SortedMap.new(),
-  by_rank: SortedMap<(Int, K), RunId> = SortedMap.new(),
+  by_size: SortedMap<(Int, K), RunId> = SortedMap.new(),
 
-  // Without weights a run's total is its size, so `by_rank` serves and `by_weight` is left empty.
+  // Without weights a run's total is its size, so `by_size` serves and `by_total` is left empty.
   pub readonly has_weights: Bool,
-  by_weight: SortedMap<(i128, K), RunId> = SortedMap.new(),
+  by_total: SortedMap<(i128, K), RunId> = SortedMap.new(),
   pub readonly next_number: Int = 1,
 }
 
@@ -33,11 +33,11 @@ internal spec fn RunIndex.is_valid(self) -> Bool {
   (every id, run in @by_id { run.id == id and id.number < @next_number })
     and are_apart(@by_id)
     and lists_by(@by_first, @by_id, first_key)
-    and lists_by(@by_rank, @by_id, rank)
-    and (if @has_weights { lists_by(@by_weight, @by_id, weight_rank) })
+    and lists_by(@by_size, @by_id, size_key)
+    and (if @has_weights { lists_by(@by_total, @by_id, total_key) })
 }
 
-internal fn RunIndex.new(has_weights: Bool = false) -> RunIndex<K> {
+internal fn RunIndex.new(has_weights: Bool) -> RunIndex<K> {
   claim result.is_valid() and result.by_id.is_empty() and result.has_weights == has_weights
 
   RunIndex { has_weights }
@@ -212,7 +212,7 @@ internal fn RunIndex.longest(self) -> Run<K>? {
     }
   }
 
-  @listed((try @by_rank.first()).value)
+  @listed((try @by_size.first()).value)
 }
 
 // Returns up to `count` runs, with the greatest totals first, and the earlier first in a tie.
@@ -221,10 +221,10 @@ internal fn RunIndex.heaviest(self, count: Int) -> List<Run<K>> {
   claim if @is_valid() { @is_ranking(result, count) }
 
   proof if @is_valid() {
-    if @has_weights { @weights_give_the_ranking() } else { @sizes_give_the_ranking() }
+    if @has_weights { @totals_give_the_ranking() } else { @sizes_give_the_ranking() }
   }
 
-  if @has_weights { @first_in(@by_weight, count) } else { @first_in(@by_rank, count) }
+  if @has_weights { @first_in(@by_total, count) } else { @first_in(@by_size, count) }
 }
 
 fn RunIndex.first_in<K: Key + Ordered + Copy + Owned, R: Key + Ordered + Copy + Owned>(
@@ -299,14 +299,14 @@ internal fn RunIndex.remove(edit self, gone: RunId) {
 
   run = @by_id.swap_remove(gone) else has_bug("only a run that's in the index is removed")
   _ = @by_first.remove(run.first)
-  _ = @by_rank.remove(rank(run))
-  if @has_weights { _ = @by_weight.remove(weight_rank(run)) }
+  _ = @by_size.remove(size_key(run))
+  if @has_weights { _ = @by_total.remove(total_key(run)) }
   proof if is_ready {
     @removal_keeps_runs_apart(old self)
     @removal_is_listed(old self, @by_first, old @by_first, run, first_key)
-    @removal_is_listed(old self, @by_rank, old @by_rank, run, rank)
+    @removal_is_listed(old self, @by_size, old @by_size, run, size_key)
     if @has_weights {
-      @removal_is_listed(old self, @by_weight, old @by_weight, run, weight_rank)
+      @removal_is_listed(old self, @by_total, old @by_total, run, total_key)
     }
   }
 }
@@ -324,14 +324,14 @@ fn RunIndex.add(edit self, run: Run<K>) {
 
   @by_id[run.id] = run
   _ = @by_first.put(run.first, run.id)
-  _ = @by_rank.put(rank(run), run.id)
-  if @has_weights { _ = @by_weight.put(weight_rank(run), run.id) }
+  _ = @by_size.put(size_key(run), run.id)
+  if @has_weights { _ = @by_total.put(total_key(run), run.id) }
   proof if is_ready {
     @addition_keeps_runs_apart(old self, run)
     @addition_is_listed(old self, @by_first, old @by_first, run, first_key)
-    @addition_is_listed(old self, @by_rank, old @by_rank, run, rank)
+    @addition_is_listed(old self, @by_size, old @by_size, run, size_key)
     if @has_weights {
-      @addition_is_listed(old self, @by_weight, old @by_weight, run, weight_rank)
+      @addition_is_listed(old self, @by_total, old @by_total, run, total_key)
     }
   }
 }
@@ -361,11 +361,11 @@ internal fn minus(total: i128, amount: i128) -> i128 {
 internal fn has_bug(assumption: Str) -> never { panic("runmap assumed that {assumption}") }
 
 // Sorts longer runs first, and earlier ones first among those of a size.
-fn rank<K: Copy>(run: Run<K>) -> (Int, K) { (-run.size, run.first) }
+fn size_key<K: Copy>(run: Run<K>) -> (Int, K) { (-run.size, run.first) }
 
 // Sorts heavier runs first, and earlier ones first among those of a total. Unlike `-total`, this
 // can't overflow.
-fn weight_rank<K: Copy>(run: Run<K>) -> (i128, K) { (-1 - run.total, run.first) }
+fn total_key<K: Copy>(run: Run<K>) -> (i128, K) { (-1 - run.total, run.first) }
 
 internal spec fn Run.covers<K: Ordered>(self, key: K) -> Bool { @first <= key <= @last }
 

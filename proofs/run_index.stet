@@ -164,22 +164,22 @@ proof fn RunIndex.position_divides_runs(self, at: Int) {
   }
 }
 
-proof fn RunIndex.weights_give_the_ranking(self) {
-  require @has_weights, lists_by(@by_weight, @by_id, weight_rank)
-  claim @by_weight.is_valid() and @is_ranked_by(@by_weight.entries())
+proof fn RunIndex.totals_give_the_ranking(self) {
+  require @has_weights, lists_by(@by_total, @by_id, total_key)
+  claim @by_total.is_valid() and @is_ranked_by(@by_total.entries())
 
-  unfold lists_by(@by_weight, @by_id, weight_rank)
-  @by_weight.size_counts_entries()
-  @by_weight.is_ascending_when_valid()
+  unfold lists_by(@by_total, @by_id, total_key)
+  @by_total.size_counts_entries()
+  @by_total.is_ascending_when_valid()
 }
 
 proof fn RunIndex.sizes_give_the_ranking(self) {
-  require not @has_weights, lists_by(@by_rank, @by_id, rank)
-  claim @by_rank.is_valid() and @is_ranked_by(@by_rank.entries())
+  require not @has_weights, lists_by(@by_size, @by_id, size_key)
+  claim @by_size.is_valid() and @is_ranked_by(@by_size.entries())
 
-  unfold lists_by(@by_rank, @by_id, rank)
-  @by_rank.size_counts_entries()
-  @by_rank.is_ascending_when_valid()
+  unfold lists_by(@by_size, @by_id, size_key)
+  @by_size.size_counts_entries()
+  @by_size.is_ascending_when_valid()
 }
 
 internal proof fn RunIndex.part_has_room(self, part: Run<K>) {
