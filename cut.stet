@@ -3,7 +3,7 @@
 part proofs/cut
 
 import ./changes { Change }
-import ./removal { Removal, are_in_order, comes_before, is_named }
+import ./range_removal { RangeRemoval, are_in_order, comes_before, is_named }
 import ./run_index { Run, RunId, RunIndex, has_bug, is_total }
 
 // A range whose entries are about to be removed. `earlier` and `later` are the runs of the entries
@@ -153,8 +153,8 @@ fn end_runs<K: Key + Ordered + Copy + Owned>(
 
     ending = changes.end(edit runs, run.id)
     proof if is_ready {
-      removal.joined_reports_are_in_order(old runs, report, [ending])
-      removal.joined_reports_name_all(report, [ending])
+      range_removal.joined_reports_are_in_order(old runs, report, [ending])
+      range_removal.joined_reports_name_all(report, [ending])
     }
 
     report.push(ending)
@@ -244,8 +244,8 @@ internal spec fn Cut.removal<K: Key + Ordered + Copy + Owned>(
   self,
   before: RunIndex<K>,
   after: RunIndex<K>,
-) -> Removal<K> {
-  Removal { first: @first, last: @last, before, after }
+) -> RangeRemoval<K> {
+  RangeRemoval { first: @first, last: @last, before, after }
 }
 
 internal spec fn Cut.is_inside_a_run<K: Ordered>(self) -> Bool {

@@ -5,7 +5,7 @@ part proofs/fresh_pass
 
 import sorted { Entry, SortedMap, count_below, count_up_to, index_of, is_ascending }
 import ./join_test { JoinTest }
-import ./removal { without_between }
+import ./range_removal { without_between }
 import ./run_index { Run, RunIndex }
 
 // A map's entries in order of key, with its test.

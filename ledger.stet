@@ -3,7 +3,7 @@
 part proofs/ledger
 
 import sorted { Entry, count_below, count_up_to, is_ascending }
-import ./removal { without_between }
+import ./range_removal { without_between }
 import ./run_index { RunIndex }
 
 // Each key with its weight, in order of key.

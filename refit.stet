@@ -12,11 +12,11 @@ import sorted { Entry, SortedMap, index_of }
 import ./changes { Change, is_fair, is_reported, reweighs_rightly }
 import ./cut as cuts { Cut }
 import ./fresh_pass { Row, row_of }
-import ./identity { Edit }
+import ./identity { KeyEdit }
 import ./join_test { JoinTest }
 import ./ledger as ledgers { Ledger }
 import ./regroup
-import ./removal { Removal, merges_fairly, without_between }
+import ./range_removal { RangeRemoval, merges_fairly, without_between }
 import ./run_index { Run, RunId, RunIndex, has_bug, is_total, minus, run_size }
 import ./sample { Sample, keys_per_pick }
 import ./scale { Scale }
@@ -49,7 +49,7 @@ internal fn for_put<K: Key + Ordered + Copy + Owned, V: Owned>(
       and edited.has_runs(runs)
       and is_reported(old runs, runs, result)
       and is_fair(old runs, runs, result, none)
-      and Edit {
+      and KeyEdit {
         key: entry.key,
         had_entry: entries.has(entry.key),
         has_entry: true,
@@ -89,7 +89,7 @@ internal fn for_put<K: Key + Ordered + Copy + Owned, V: Owned>(
 }
 
 // Updates the runs for a key that's about to be removed from the entries.
-internal fn for_removal<K: Key + Ordered + Copy + Owned, V: Owned>(
+internal fn for_key_removal<K: Key + Ordered + Copy + Owned, V: Owned>(
   edit runs: RunIndex<K>,
   entries: SortedMap<K, V>,
   weights: Weights<K>?,
@@ -113,7 +113,7 @@ internal fn for_removal<K: Key + Ordered + Copy + Owned, V: Owned>(
       and edited.has_runs(runs)
       and is_reported(old runs, runs, result)
       and is_fair(old runs, runs, result, key)
-      and Edit {
+      and KeyEdit {
         key,
         had_entry: entries.has(key),
         has_entry: false,
@@ -134,7 +134,7 @@ internal fn for_removal<K: Key + Ordered + Copy + Owned, V: Owned>(
   closes = earlier is some(a) and later is some(b) and join_test.passes(a, b)
   fit: Fit = if closes { :closed_gap } else { :gap }
 
-  proof if is_ready { fresh_pass.removal_is_an_edit(row, edited, key) }
+  proof if is_ready { fresh_pass.key_removal_is_an_edit(row, edited, key) }
 
   refit(
     edit runs,
@@ -197,7 +197,7 @@ fn refit<K: Key + Ordered + Copy + Owned, V: Owned>(
       and edited.has_runs(runs)
       and is_reported(old runs, runs, result)
       and is_fair(old runs, runs, result, if now.has_entry { none } else { key })
-      and Edit {
+      and KeyEdit {
         key,
         had_entry: entries.has(key),
         has_entry: now.has_entry,
@@ -231,7 +231,7 @@ fn refit<K: Key + Ordered + Copy + Owned, V: Owned>(
     report = regroup.resize(edit runs, run, was, now, i128(weight) - old_weight)
     proof if is_ready {
       resizing_keeps_runs(row, edited, key, run, old runs, runs)
-      Edit {
+      KeyEdit {
         key,
         had_entry: was.has_entry,
         has_entry: now.has_entry,
@@ -273,7 +273,7 @@ fn refit<K: Key + Ordered + Copy + Owned, V: Owned>(
   proof if is_ready {
     far_runs_are_left_alone(site, old runs, runs, now)
     regrouping_keeps_runs(row, edited, site, old runs, runs)
-    Edit {
+    KeyEdit {
       key,
       had_entry: was.has_entry,
       has_entry: now.has_entry,

@@ -32,7 +32,7 @@ internal fn for_range_removal<K: Key + Ordered + Copy + Owned, V: Owned>(
   claim if is_ready { runs.is_valid() and edited.has_runs(runs) }
   claim if is_ready { scale.ledger(edited.entries).has_totals(runs) }
   claim if is_ready {
-    Removal { first, last, before: old runs, after: runs }.is_told_by(result)
+    RangeRemoval { first, last, before: old runs, after: runs }.is_told_by(result)
   }
 
   claim if is_ready { merges_fairly(old runs, edited.entries, result) }
@@ -69,7 +69,7 @@ internal fn for_range_removal<K: Key + Ordered + Copy + Owned, V: Owned>(
         old runs,
         runs,
       )
-      Removal { first, last, before: old runs, after: runs }.shrinking_is_told(run, rest)
+      RangeRemoval { first, last, before: old runs, after: runs }.shrinking_is_told(run, rest)
     }
 
     return [change]

@@ -22,11 +22,13 @@ import sorted { SortedMap }
 
 import ./changes { is_fair, is_reported, reweighs_rightly }
 import ./fresh_pass
-import ./identity { Edit, renames_no_run }
+import ./identity { KeyEdit, renames_no_run }
 import ./join_test { JoinTest }
 import ./ledger { Ledger }
 import ./refit
-import ./removal { Removal, are_keys_from, count_between, merges_fairly, start_of, without_between }
+import ./range_removal {
+  RangeRemoval, are_keys_from, count_between, merges_fairly, start_of, without_between,
+}
 import ./run_index { RunIndex, has_bug }
 import ./sample { Sample }
 import ./scale { Scale }
@@ -343,14 +345,17 @@ pub fn RunMap.put(edit self, take key: K, take value: V) -> Report<K, V> {
   claim if (old self).is_valid() { is_reported(old @runs, @runs, result.changes) }
   claim if (old self).is_valid() { is_fair(old @runs, @runs, result.changes, none) }
   claim if (old self).is_valid() { reweighs_rightly(old @runs, result.changes) }
-  claim if (old self).is_valid() { edit_between(old self, self, old key).hands_on_identities() }
   claim if (old self).is_valid() {
-    edit_between(old self, self, old key).is_described_by(result.changes)
+    key_edit_between(old self, self, old key).hands_on_identities()
+  }
+
+  claim if (old self).is_valid() {
+    key_edit_between(old self, self, old key).is_described_by(result.changes)
   }
 
   claim if (old self).is_valid() { renames_no_run(old @runs, @runs) } by {
     (old self).runs_begin_at_entries(old key)
-    edit_between(old self, self, old key).same_ends_mean_same_identity()
+    key_edit_between(old self, self, old key).same_ends_mean_same_identity()
   }
 
   entry = Entry<K, V> { key, value }
@@ -404,24 +409,28 @@ pub fn RunMap.remove(edit self, key: K) -> Report<K, V> {
   claim if (old self).is_valid() { is_fair(old @runs, @runs, result.changes, key) }
   claim if (old self).is_valid() { reweighs_rightly(old @runs, result.changes) }
   claim if (old self).is_valid() {
-    edit_between(old self, self, key).is_described_by(result.changes)
+    key_edit_between(old self, self, key).is_described_by(result.changes)
   }
 
-  claim if (old self).is_valid() { edit_between(old self, self, key).hands_on_identities() } by {
-    if not (old self).has(key) { edit_between(old self, self, key).doing_nothing_is_right() }
+  claim if (old self).is_valid() {
+    key_edit_between(old self, self, key).hands_on_identities()
+  } by {
+    if not (old self).has(key) {
+      key_edit_between(old self, self, key).doing_nothing_is_right()
+    }
   }
 
   claim if (old self).is_valid() { renames_no_run(old @runs, @runs) } by {
     @runs_begin_at_entries(key)
-    edit_between(old self, self, key).same_ends_mean_same_identity()
+    key_edit_between(old self, self, key).same_ends_mean_same_identity()
   }
 
   if not @has(key) { return Report { previous: none, changes: [] } }
 
-  changes = refit.for_removal(edit @runs, @entries, @weights, @sample, @join_test, key, @scale)
+  changes = refit.for_key_removal(edit @runs, @entries, @weights, @sample, @join_test, key, @scale)
   @sample.remove(key)
   if edit @weights is some(weights) { weights.remove(key) }
-  proof if (old self).is_valid() { removal_keeps_weights(old self, key, @weights, @runs) }
+  proof if (old self).is_valid() { key_removal_keeps_weights(old self, key, @weights, @runs) }
   previous = @entries.remove(key)
   proof if (old self).is_valid() {
     // Our own types pass without this, but an importer's may not.
@@ -465,7 +474,7 @@ pub fn RunMap.remove_between(edit self, first: K, last: K) -> RangeReport<K> {
       identical(@get(key), if first <= key <= last { none } else { (old self).get(key) })
     }
   } by {
-    removal.other_keys_stay((old @entries).entries(), first, last)
+    range_removal.other_keys_stay((old @entries).entries(), first, last)
   }
 
   claim if (old self).is_valid() {
@@ -475,7 +484,7 @@ pub fn RunMap.remove_between(edit self, first: K, last: K) -> RangeReport<K> {
 
   claim if result.count == 0 { identical(self, old self) and result.changes.is_empty() }
   claim if (old self).is_valid() {
-    Removal { first, last, before: old @runs, after: @runs }.is_told_by(result.changes)
+    RangeRemoval { first, last, before: old @runs, after: @runs }.is_told_by(result.changes)
   }
 
   claim if (old self).is_valid() { merges_fairly(old @runs, @entries.entries(), result.changes) }
@@ -484,7 +493,7 @@ pub fn RunMap.remove_between(edit self, first: K, last: K) -> RangeReport<K> {
   proof if @is_valid() {
     @entries.is_ascending_when_valid()
     ledger.positions_follow_keys(@entries.entries(), first, last)
-    removal.count_goes_by_position(@entries.entries(), first, last)
+    range_removal.count_goes_by_position(@entries.entries(), first, last)
   }
 
   if keys.is_empty() { return RangeReport { count: 0, changes: [] } }
@@ -598,13 +607,13 @@ fn remove_entries<K: Key + Ordered + Copy + Owned, V: Owned>(
   if keys.size >= min_swept_keys + entries.size / entries_per_swept_key {
     last = keys[keys.size - 1]
     proof if is_ready {
-      removal.sweep_leaves_a_gap(all, start, start + keys.size - 1, first, last)
+      range_removal.sweep_leaves_a_gap(all, start, start + keys.size - 1, first, last)
     }
 
     entries.remove_range(first, last)
     proof if is_ready {
       entries.is_ascending_when_valid()
-      removal.gap_grows_upward(all, entries.entries(), start, start + keys.size - 1, last)
+      range_removal.gap_grows_upward(all, entries.entries(), start, start + keys.size - 1, last)
     }
 
     _ = entries.remove(last)
@@ -616,7 +625,7 @@ fn remove_entries<K: Key + Ordered + Copy + Owned, V: Owned>(
 
       proof if is_ready {
         entries.is_ascending_when_valid()
-        removal.gap_grows_upward(all, entries.entries(), start, start + at, key)
+        range_removal.gap_grows_upward(all, entries.entries(), start, start + at, key)
       }
 
       _ = entries.remove(key)
@@ -631,7 +640,13 @@ fn remove_entries<K: Key + Ordered + Copy + Owned, V: Owned>(
 
       proof if is_ready {
         entries.is_ascending_when_valid()
-        removal.gap_grows_downward(all, entries.entries(), start + at + 1, start + keys.size, key)
+        range_removal.gap_grows_downward(
+          all,
+          entries.entries(),
+          start + at + 1,
+          start + keys.size,
+          key,
+        )
       }
 
       _ = entries.remove(key)
@@ -688,10 +703,16 @@ spec fn RunMap.is_weighed(self) -> Bool {
 
 spec fn RunMap.row(self) -> fresh_pass.Row<K, V> { fresh_pass.row_of(@entries, @join_test) }
 
-spec fn edit_between<K: Key + Ordered + Copy + Owned, V: Owned>(
+spec fn key_edit_between<K: Key + Ordered + Copy + Owned, V: Owned>(
   was: RunMap<K, V>,
   now: RunMap<K, V>,
   key: K,
-) -> Edit<K> {
-  Edit { key, had_entry: was.has(key), has_entry: now.has(key), before: was.runs, after: now.runs }
+) -> KeyEdit<K> {
+  KeyEdit {
+    key,
+    had_entry: was.has(key),
+    has_entry: now.has(key),
+    before: was.runs,
+    after: now.runs,
+  }
 }

@@ -7,7 +7,7 @@ part proofs/weights
 
 import sorted { Entry, Iter, SortedMap, count_below, count_up_to }
 import ./ledger { Ledger, weight_of_all }
-import ./removal { are_keys_from, start_of }
+import ./range_removal { are_keys_from, start_of }
 import ./run_index { has_bug, is_total, minus, plus }
 
 // An edit that leaves a block outside these sizes joins it to the next, or cuts it in half. They
@@ -129,7 +129,7 @@ internal fn Weights.remove(edit self, key: K) {
   previous = @by_key.remove(key) else 0
   add_to_block(edit @blocks, key, -i128(previous))
   proof if (old self).is_valid() {
-    @ledger().removal_is_an_edit((old self).ledger(), key)
+    @ledger().key_removal_is_an_edit((old self).ledger(), key)
     @edit_keeps_totals(old self, key, 0)
   }
 
@@ -156,7 +156,7 @@ internal fn Weights.remove_all(edit self, keys: [K]) {
 
     proof if is_ready {
       @parts_are_valid()
-      removal.gap_grows_upward(all, @ledger().entries, start, start + at, key)
+      range_removal.gap_grows_upward(all, @ledger().entries, start, start + at, key)
     }
 
     @remove(key)

@@ -204,8 +204,8 @@ proof fn Cut.merging_is_told<K: Key + Ordered + Copy + Owned>(
     if change is :ended(id) { @inner_run_is_between(before, id) }
   }
 
-  removal.joined_reports_are_in_order(before, ended, [merge])
-  removal.joined_reports_name_all(ended, [merge])
+  range_removal.joined_reports_are_in_order(before, ended, [merge])
+  range_removal.joined_reports_name_all(ended, [merge])
   unfold told.is_told_by(report)
 }
 
@@ -235,8 +235,8 @@ proof fn Cut.trimming_is_told<K: Key + Ordered + Copy + Owned>(
   prove every change in leading { told.made(change) }
   prove every change in trailing { told.made(change) }
   @trimming_is_in_order(before, leading, ended, trailing)
-  removal.joined_reports_name_all(leading, ended)
-  removal.joined_reports_name_all(leading + ended, trailing)
+  range_removal.joined_reports_name_all(leading, ended)
+  range_removal.joined_reports_name_all(leading + ended, trailing)
   unfold told.is_told_by(report)
 }
 
@@ -261,8 +261,8 @@ proof fn Cut.trimming_is_in_order<K: Key + Ordered + Copy + Owned>(
     if change is :ended(id) { @inner_run_is_between(before, id) }
   }
 
-  removal.joined_reports_are_in_order(before, leading, ended)
-  removal.joined_reports_are_in_order(before, leading + ended, trailing)
+  range_removal.joined_reports_are_in_order(before, leading, ended)
+  range_removal.joined_reports_are_in_order(before, leading + ended, trailing)
 }
 
 proof fn Cut.endings_are_made<K: Key + Ordered + Copy + Owned>(

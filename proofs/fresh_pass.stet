@@ -49,7 +49,7 @@ internal proof fn put_is_an_edit<K: Key + Ordered + Copy + Owned, V: Owned>(
   key_divides_row(now, entry.key)
 }
 
-internal proof fn removal_is_an_edit<K: Key + Ordered + Copy + Owned, V: Owned>(
+internal proof fn key_removal_is_an_edit<K: Key + Ordered + Copy + Owned, V: Owned>(
   was: Row<K, V>,
   now: Row<K, V>,
   key: K,

@@ -3,12 +3,12 @@
 
 part of identity
 
-internal spec fn Edit.is_right(self, report: [Change<K>]) -> Bool {
+internal spec fn KeyEdit.is_right(self, report: [Change<K>]) -> Bool {
   @hands_on_identities() and @is_described_by(report)
 }
 
 // Whether the edit is the one that changes the site's fit to `fit`.
-internal spec fn Edit.is_made_at(self, site: Site<K>, fit: Fit) -> Bool {
+internal spec fn KeyEdit.is_made_at(self, site: Site<K>, fit: Fit) -> Bool {
   @key == site.key
     and @had_entry == site.fit.has_entry
     and @has_entry == fit.has_entry
@@ -55,7 +55,7 @@ spec fn is_named<K: Key + Ordered + Copy + Owned>(
 }
 
 // Whether each run is a near one that's rightly named, or else a far one that was there before.
-spec fn Edit.are_named(self, site: Site<K>, fit: Fit, ids: NearIds, runs: RunIndex<K>) -> Bool {
+spec fn KeyEdit.are_named(self, site: Site<K>, fit: Fit, ids: NearIds, runs: RunIndex<K>) -> Bool {
   every id, run in runs.by_id {
     if ids.has(id) {
       is_named(site, fit, ids, run)
@@ -66,7 +66,7 @@ spec fn Edit.are_named(self, site: Site<K>, fit: Fit, ids: NearIds, runs: RunInd
 }
 
 // What the rules ask about keys, in terms of the identities of the near runs.
-spec fn Edit.goes_by_ids(self, old_ids: NearIds, old_fit: Fit, ids: NearIds, fit: Fit) -> Bool {
+spec fn KeyEdit.goes_by_ids(self, old_ids: NearIds, old_fit: Fit, ids: NearIds, fit: Fit) -> Bool {
   (every _, was in @before.by_id {
     every _, now in @after.by_id {
       @carries_on(was, now)
@@ -94,7 +94,7 @@ spec fn are_in_order<K: Key + Ordered + Copy + Owned>(ids: NearIds, runs: RunInd
   }
 }
 
-proof fn Edit.named_runs_are_in_order(
+proof fn KeyEdit.named_runs_are_in_order(
   self,
   site: Site<K>,
   fit: Fit,
@@ -105,7 +105,7 @@ proof fn Edit.named_runs_are_in_order(
   claim are_in_order(ids, runs)
 }
 
-proof fn Edit.near_runs_share_members(
+proof fn KeyEdit.near_runs_share_members(
   self,
   site: Site<K>,
   fit: Fit,
@@ -120,12 +120,12 @@ proof fn Edit.near_runs_share_members(
     == members(site.ids(), site.fit, was.id).overlap(members(ids, fit, now.id))
 }
 
-proof fn Edit.far_run_shares_nothing(self, site: Site<K>, fit: Fit, near: Run<K>, far: Run<K>) {
+proof fn KeyEdit.far_run_shares_nothing(self, site: Site<K>, fit: Fit, near: Run<K>, far: Run<K>) {
   require site.is_in_order(), site.is_near_run(fit, near), site.is_far_run(far)
   claim not @carries_on(near, far) and not @carries_on(far, near)
 }
 
-proof fn Edit.far_runs_stay_apart(self, site: Site<K>, was: Run<K>, now: Run<K>) {
+proof fn KeyEdit.far_runs_stay_apart(self, site: Site<K>, was: Run<K>, now: Run<K>) {
   require @key == site.key,
     @before.is_valid(),
     site.is_in_order(),
@@ -148,14 +148,14 @@ proof fn near_ids_are_distinct<K: Key + Ordered + Copy + Owned>(
   }
 }
 
-spec fn Edit.regroups(self, site: Site<K>, fit: Fit) -> Bool {
+spec fn KeyEdit.regroups(self, site: Site<K>, fit: Fit) -> Bool {
   @is_made_at(site, fit)
     and site.describes(@before)
     and site.is_regrouped(@before, @after, fit)
     and not (site.fit.unites and fit.unites)
 }
 
-proof fn Edit.ids_say_it_all(self, site: Site<K>, fit: Fit) {
+proof fn KeyEdit.ids_say_it_all(self, site: Site<K>, fit: Fit) {
   require @regroups(site, fit)
 
   spec ids = site.ids_after(fit, @before.next_id())
@@ -190,7 +190,7 @@ proof fn Edit.ids_say_it_all(self, site: Site<K>, fit: Fit) {
   }
 }
 
-internal proof fn Edit.regrouping_is_right(self, site: Site<K>, fit: Fit, report: [Change<K>]) {
+internal proof fn KeyEdit.regrouping_is_right(self, site: Site<K>, fit: Fit, report: [Change<K>]) {
   require @regroups(site, fit), is_reported(@before, @after, report)
   require every change in report { site.calls_for(fit, @before.next_id(), change) }
   claim @is_right(report)
@@ -212,7 +212,7 @@ internal proof fn Edit.regrouping_is_right(self, site: Site<K>, fit: Fit, report
   }
 }
 
-proof fn Edit.heir_has_the_identity(self, site: Site<K>, fit: Fit, was: Run<K>, now: Run<K>) {
+proof fn KeyEdit.heir_has_the_identity(self, site: Site<K>, fit: Fit, was: Run<K>, now: Run<K>) {
   spec ids = site.ids_after(fit, @before.next_id())
 
   require @regroups(site, fit), @goes_by_ids(site.ids(), site.fit, ids, fit)
@@ -237,7 +237,7 @@ proof fn Edit.heir_has_the_identity(self, site: Site<K>, fit: Fit, was: Run<K>, 
   }
 }
 
-spec fn Edit.resizes(self, run: Run<K>) -> Bool {
+spec fn KeyEdit.resizes(self, run: Run<K>) -> Bool {
   @before.is_valid()
     and @after.is_valid()
     and @before.has(run)
@@ -249,7 +249,7 @@ spec fn Edit.resizes(self, run: Run<K>) -> Bool {
     and every id: RunId { id == run.id or @after.get(id) == @before.get(id) }
 }
 
-internal proof fn Edit.resizing_is_right(self, run: Run<K>, report: [Change<K>]) {
+internal proof fn KeyEdit.resizing_is_right(self, run: Run<K>, report: [Change<K>]) {
   require @resizes(run), is_reported(@before, @after, report)
   require every change in report {
     change.is_resizing(run.id, Int(@has_entry) - Int(@had_entry))
@@ -262,21 +262,21 @@ internal proof fn Edit.resizing_is_right(self, run: Run<K>, report: [Change<K>])
   }
 }
 
-internal proof fn Edit.same_ends_mean_same_identity(self) {
+internal proof fn KeyEdit.same_ends_mean_same_identity(self) {
   require @before.is_valid(), @after.is_valid(), @hands_on_identities()
   require @had_entry or every _, was in @before.by_id { was.first != @key }
   require @has_entry or every _, now in @after.by_id { now.first != @key }
   claim renames_no_run(@before, @after)
 }
 
-internal proof fn Edit.doing_nothing_is_right(self) {
+internal proof fn KeyEdit.doing_nothing_is_right(self) {
   require @before.is_valid()
   require identical(@before, @after), every _, run in @before.by_id { run.first != @key }
   claim @hands_on_identities()
 }
 
 // Whether each run in the change is as it stands after the edit.
-spec fn Edit.is_current(self, change: Change<K>) -> Bool {
+spec fn KeyEdit.is_current(self, change: Change<K>) -> Bool {
   match change {
     :born(run) | :extended(run) | :shrunk(run) | :merged(run, _) | :reweighed(run) =>
       @after.has(run)
@@ -285,18 +285,18 @@ spec fn Edit.is_current(self, change: Change<K>) -> Bool {
   }
 }
 
-proof fn Edit.reported_runs_are_current(self, report: [Change<K>]) {
+proof fn KeyEdit.reported_runs_are_current(self, report: [Change<K>]) {
   require @after.is_valid(), is_reported(@before, @after, report)
   claim every change in report { @is_current(change) }
 }
 
-proof fn Edit.fit_shows_an_end(self, site: Site<K>, fit: Fit, ids: NearIds, runs: RunIndex<K>) {
+proof fn KeyEdit.fit_shows_an_end(self, site: Site<K>, fit: Fit, ids: NearIds, runs: RunIndex<K>) {
   require runs.is_valid(), @key == site.key, site.is_in_order(), site.allows(fit)
   require site.has_runs(fit, ids, runs), @are_named(site, fit, ids, runs)
   claim @is_key_at_an_end(runs) == is_at_an_end(fit)
 }
 
-proof fn Edit.called_for_change_is_made(self, site: Site<K>, fit: Fit, change: Change<K>) {
+proof fn KeyEdit.called_for_change_is_made(self, site: Site<K>, fit: Fit, change: Change<K>) {
   spec ids = site.ids_after(fit, @before.next_id())
 
   require @regroups(site, fit), @goes_by_ids(site.ids(), site.fit, ids, fit)

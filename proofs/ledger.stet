@@ -73,7 +73,7 @@ internal proof fn Ledger.put_is_an_edit(self, was: Ledger<K>, key: K, weight: In
   @replacing_is_an_edit(was, key, Ledger { entries: [Entry { key, value: weight }] })
 }
 
-internal proof fn Ledger.removal_is_an_edit(self, was: Ledger<K>, key: K) {
+internal proof fn Ledger.key_removal_is_an_edit(self, was: Ledger<K>, key: K) {
   require is_ascending(was.entries), identical(@entries, sorted.without_key(was.entries, key))
   claim @is_edit_of(was, key, 0)
 

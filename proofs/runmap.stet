@@ -93,7 +93,7 @@ proof fn put_keeps_weights<K: Key + Ordered + Copy + Owned, V: Owned>(
   edited.put_is_an_edit(was.ledger(), entry.key, weight)
 }
 
-proof fn removal_keeps_weights<K: Key + Ordered + Copy + Owned, V: Owned>(
+proof fn key_removal_keeps_weights<K: Key + Ordered + Copy + Owned, V: Owned>(
   was: RunMap<K, V>,
   key: K,
   weights: Weights<K>?,
@@ -112,8 +112,8 @@ proof fn removal_keeps_weights<K: Key + Ordered + Copy + Owned, V: Owned>(
 
   claim are_weights_kept(edited, weights) and edited.has_totals(runs)
 
-  was.scale.ledger_follows_removal(was.entries.entries(), key)
-  edited.removal_is_an_edit(was.ledger(), key)
+  was.scale.ledger_follows_key_removal(was.entries.entries(), key)
+  edited.key_removal_is_an_edit(was.ledger(), key)
 }
 
 spec fn are_weights_kept<K: Key + Ordered + Copy + Owned>(

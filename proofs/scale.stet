@@ -19,7 +19,7 @@ internal proof fn Scale.ledger_follows_put<K: Key + Ordered + Copy + Owned, V: O
   @ledger(entries).has_same_positions(entries, entry.key)
 }
 
-internal proof fn Scale.ledger_follows_removal<K: Key + Ordered + Copy + Owned, V: Owned>(
+internal proof fn Scale.ledger_follows_key_removal<K: Key + Ordered + Copy + Owned, V: Owned>(
   self,
   entries: [Entry<K, V>],
   key: K,

@@ -1,7 +1,7 @@
 // Says what removing a range leaves, and what its report has to mean. It goes only by the entries
 // and the runs before and after the edit. It's for proofs, and isn't compiled.
 
-part proofs/removal
+part proofs/range_removal
 
 import sorted { Entry, count_below, count_up_to }
 import ./ledger
@@ -43,7 +43,7 @@ internal spec fn start_of<K: Key + Ordered + Copy + Owned, V: Owned>(
   if keys.first() is some(key) { count_below(entries, key) } else { 0 }
 }
 
-internal spec data Removal<K: Key + Ordered + Copy + Owned> {
+internal spec data RangeRemoval<K: Key + Ordered + Copy + Owned> {
   first: K,
   last: K,
   before: RunIndex<K>,
@@ -51,7 +51,7 @@ internal spec data Removal<K: Key + Ordered + Copy + Owned> {
 }
 
 // Whether the report has just the changes that happened, in order, and no identity has come back.
-internal spec fn Removal.is_told_by(self, report: [Change<K>]) -> Bool {
+internal spec fn RangeRemoval.is_told_by(self, report: [Change<K>]) -> Bool {
   opaque
   (every change in report { @made(change) })
     and (every id: RunId { @after.get(id) == @before.get(id) or is_named(report, id) })
@@ -61,7 +61,7 @@ internal spec fn Removal.is_told_by(self, report: [Change<K>]) -> Bool {
 }
 
 // Whether this change really happened. None is true of a run that's unchanged.
-internal spec fn Removal.made(self, change: Change<K>) -> Bool {
+internal spec fn RangeRemoval.made(self, change: Change<K>) -> Bool {
   opaque
   match change {
     :ended(gone) =>

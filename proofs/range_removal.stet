@@ -1,6 +1,6 @@
 // Lemmas about what removing a range leaves, and about its report.
 
-part of removal
+part of range_removal
 
 internal proof fn joined_reports_are_in_order<K: Key + Ordered + Copy + Owned>(
   before: RunIndex<K>,
@@ -24,7 +24,7 @@ internal proof fn joined_reports_name_all<K: Key + Ordered + Copy + Owned>(
   }
 }
 
-internal proof fn Removal.shrinking_is_told(self, run: Run<K>, rest: Run<K>) {
+internal proof fn RangeRemoval.shrinking_is_told(self, run: Run<K>, rest: Run<K>) {
   require @before.has(run),
     rest.id == run.id,
     rest.is_within(run.first, run.last),
