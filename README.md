@@ -117,13 +117,13 @@ These rules are proved for any test, and for any weights or none. The proofs use
 | tests/model.tests | The package against a plain list and a fresh pass, with weights and without, on generated edits, on every small one, on every range of a small map, and on runs of about 1,600 entries, which span several blocks |
 | tests/totals.tests | Examples of totals, rankings and `reweighed`, with weights up to the ends of `Int` |
 | tests/ranges.tests | Examples of removing a range. Those that split or merge runs are in runmap.tests |
-| weights.tests | Totals against a plain list, as the blocks of 6,000 weights are cut and joined |
+| weights.tests | Totals against a plain list, as the blocks of 6,000 weights are halved and joined |
 | tests/keys.tests | Streaks of dates and chats keyed by time and number, and generated edits with those keys |
 | test/large_reports.stet | Every report and identity, as a million entries are put and removed |
 | test/large_totals.stet | Totals and rankings at a million entries and a million runs, and that 10,000 rounds of splitting, ranking, merging and totaling take under 2 seconds |
 | test/large_ranges.stet | The report of removing a million entries from two million, and that this and ranges of 8 keys are no slower than removing them one by one |
 | slow/large_splits.stet | That breaking up a run of ten million takes under 5 seconds, and leaves the right runs. Build it and run it by hand on an idle machine |
-| test/short_cuts.stet | That cutting a part from either end of a run, by any edit, takes not much longer in a run that's 80 times as long |
+| test/short_splits.stet | That splitting a part from either end of a run, by any edit, takes not much longer in a run that's 80 times as long |
 | test/large_values.stet, test/range_races.stet | Ranges against one by one in both directions, with values of up to 512 floats. The races allow a tenth for noise |
 | test/claimed_types.sh | That a program whose keys or values have a claim has none of this package's to prove, whichever calls it makes |
 | test/calls.sh | Each call that the user's functions get, through a few edits and reads |

@@ -1,4 +1,4 @@
-// Works out what removing a range of keys does to the runs.
+// Works out what a cut does to the runs. In this package, a cut is the removal of a range of keys.
 
 part proofs/cut
 

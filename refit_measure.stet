@@ -44,11 +44,11 @@ fn part_of<K: Key + Ordered + Copy + Owned, V: Owned>(
     ledgers.positions_follow_keys(all, first, last)
   }
 
-  Run { ..without(run, entries, weights, rest_first, rest_last, scale), first, last }
+  Run { ..measure_without(run, entries, weights, rest_first, rest_last, scale), first, last }
 }
 
-// Takes the entries from one key to another off a run's size and total.
-fn without<K: Key + Ordered + Copy + Owned, V: Owned>(
+// Measures the entries from one key to another, and takes them off a run's size and total.
+fn measure_without<K: Key + Ordered + Copy + Owned, V: Owned>(
   run: Run<K>,
   entries: SortedMap<K, V>,
   weights: Weights<K>?,

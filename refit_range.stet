@@ -54,7 +54,7 @@ internal fn for_range_removal<K: Key + Ordered + Copy + Owned, V: Owned>(
       run_holds_the_range(row, runs, run, first, last)
     }
 
-    rest = without(run, entries, weights, first, last, scale)
+    rest = measure_without(run, entries, weights, first, last, scale)
     proof if is_ready { runs.part_has_room(rest) }
     change = changes.shrink(edit runs, rest)
     proof if is_ready {

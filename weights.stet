@@ -10,7 +10,7 @@ import ./ledger { Ledger, weight_of_all }
 import ./range_removal { are_keys_from, start_of }
 import ./run_index { has_bug, is_total, minus, plus }
 
-// An edit that leaves a block outside these sizes joins it to the next, or cuts it in half. They
+// An edit that leaves a block outside these sizes joins it to the next, or halves it. They
 // only affect speed.
 const min_block_size = 256
 const max_block_size = 1024
@@ -197,7 +197,7 @@ fn Weights.end_block_at(edit self, key: K) {
   total = @sum_after(block_before(@blocks, key)?.key, key)
   add_to_block(edit @blocks, key, minus(0, total))
   proof if (old self).is_valid() {
-    cutting_keeps_totals(@ledger(), (old @blocks).entries(), @blocks.entries(), Entry {
+    halving_keeps_totals(@ledger(), (old @blocks).entries(), @blocks.entries(), Entry {
       key,
       value: total,
     })

@@ -51,7 +51,7 @@ fn keys_in_some_order(edit rng: random.Rng) -> List<Int> {
   keys
 }
 
-test "totals agree with a plain list as blocks are cut and joined" (seed: u32) {
+test "totals agree with a plain list as blocks are halved and joined" (seed: u32) {
   set_time_limit(120s)
   var rng = random.new(seed), weights = Weights<Int>.new(), plain = List.filled(key_count, 0)
 

@@ -71,7 +71,7 @@ proof fn put_adds_to_block<K: Key + Ordered + Copy + Owned>(
   prove identical(sorted.with_entry(blocks, block), blocks[..at] + [block] + blocks[at + 1..])
 }
 
-proof fn cutting_keeps_totals<K: Key + Ordered + Copy + Owned>(
+proof fn halving_keeps_totals<K: Key + Ordered + Copy + Owned>(
   weights: Ledger<K>,
   was: [Entry<K, i128>],
   lightened: [Entry<K, i128>],

@@ -8,26 +8,26 @@ import ./helpers/timing { size_argument, timed }
 
 fn main() -> u8 {
   size = size_argument(usual: 1_000_000, least: 2) else return 2
-  cut_and_mend_a_million()
+  split_and_mend_a_million()
   fill_and_thin_out(size)
   rank_lone_entries(size)
   0
 }
 
-fn cut_and_mend_a_million() {
+fn split_and_mend_a_million() {
   var map = Numbers.new(is_next, value_of)
   _ = timed("put in order", 1_000_000, () => for key in 1..=1_000_000 { _ = map.put(key, 2) })
   time = timed(
     "split, rank, merge and total",
     10_000,
-    () => for _ in 0..10_000 { cut_and_mend(edit map) },
+    () => for _ in 0..10_000 { split_and_mend(edit map) },
   )
   if time >= 2s {
     panic("10,000 rounds should take less than 2 seconds, and took {time}")
   }
 }
 
-fn cut_and_mend(edit map: Numbers) {
+fn split_and_mend(edit map: Numbers) {
   _ = map.remove(500_000)
   if map.heaviest_run().map(run => (run.first, run.last, run.total))
       != (500_001, 1_000_000, 1_000_000) {

@@ -381,13 +381,13 @@ fn Trial.of_one_run(keys: [Int]) -> Trial {
 test "a run of several blocks splits and merges at their edges, and around a tie" {
   var trial = Trial.of_one_run(List.filled_by(long_size, key => key))
   key = each(1, 256, 512, long_size / 2, 1024, 1536, long_size - 2) + each(-1, 0, 1)
-  cuts: List<Ties?> = [
+  breaks: List<Ties?> = [
     none,
     Ties { follows: 0, leads: 0 },
     Ties { ..joins_both, follows: 0 },
     Ties { ..joins_both, leads: 0 },
   ]
-  for ties in [cuts[each(0..4)], some(joins_both)] {
+  for ties in [breaks[each(0..4)], some(joins_both)] {
     trial.set(key, ties)
     trial.check_queries(key - 1, key + 1)
   }

@@ -1,4 +1,4 @@
-// Checks that cutting a part from a run takes about as long, however long the rest of it is. It
+// Checks that splitting a part from a run takes about as long, however long the rest of it is. It
 // tries each edit that can split a run, at both ends, with parts of many sizes.
 
 import runmap { Change, Entry, RunMap }
@@ -29,14 +29,14 @@ fn compare(empty: Numbers) {
         // The best of several tries counts, since the machine may be busy.
         var in_short = 1h, in_long = 1h
         for _ in 0..15 {
-          in_short = min(in_short, time_cuts(edit short, kind, part_size, is_at_start))
-          in_long = min(in_long, time_cuts(edit long, kind, part_size, is_at_start))
+          in_short = min(in_short, time_splits(edit short, kind, part_size, is_at_start))
+          in_long = min(in_long, time_splits(edit long, kind, part_size, is_at_start))
         }
 
         end = if is_at_start { "start" } else { "end" }
         Console.print("{kind} {part_size} from the {end}: {in_short}, and {in_long} in a long run")
         if in_long > in_short * 5 {
-          panic("a run that's 80 times as long should be about as quick to cut")
+          panic("a run that's 80 times as long should be about as quick to split")
         }
       }
     }
@@ -44,12 +44,12 @@ fn compare(empty: Numbers) {
 }
 
 // Splits the run and mends it, many times.
-fn time_cuts(edit map: Numbers, kind: Edit, part_size: Int, is_at_start: Bool) -> Duration {
+fn time_splits(edit map: Numbers, kind: Edit, part_size: Int, is_at_start: Bool) -> Duration {
   key = 2 * if is_at_start { part_size } else { map.size() - 1 - part_size }
   runs = map.all_runs()
   start = Clock.monotonic()
   for _ in 0..200 {
-    if cut(edit map, kind, key) is not [:split(_, _), ..] { panic("the run should split") }
+    if split(edit map, kind, key) is not [:split(_, _), ..] { panic("the run should split") }
     if kind == :insertion { _ = map.remove(key + 1) } else { _ = map.put(key, 1) }
     if kind == :range { _ = map.put(key + 2, 1) }
   }
@@ -59,7 +59,7 @@ fn time_cuts(edit map: Numbers, kind: Edit, part_size: Int, is_at_start: Bool) -
   time
 }
 
-fn cut(edit map: Numbers, kind: Edit, key: Int) -> List<Change<Int>> {
+fn split(edit map: Numbers, kind: Edit, key: Int) -> List<Change<Int>> {
   match kind {
     :insertion => map.put(key + 1, 0).changes
     :replacement => map.put(key, 0).changes
