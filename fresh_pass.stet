@@ -5,8 +5,8 @@ part proofs/fresh_pass
 
 import sorted { Entry, SortedMap, count_below, count_up_to, index_of, is_ascending }
 import ./join_test { JoinTest }
-import ./range_removal { without_between }
 import ./run_index { Run, RunIndex }
+import ./sorted_entries { without_between }
 
 // A map's entries in order of key, with its test.
 internal spec data Row<K: Key + Ordered + Copy + Owned, V: Owned> {

@@ -3,8 +3,8 @@
 part proofs/ledger
 
 import sorted { Entry, count_below, count_up_to, is_ascending }
-import ./range_removal { without_between }
 import ./run_index { RunIndex }
+import ./sorted_entries { without_between }
 
 // Each key with its weight, in order of key.
 internal spec data Ledger<K: Key + Ordered + Copy + Owned> { entries: List<Entry<K, Int>> }

@@ -1,47 +1,12 @@
-// Says what removing a range leaves, and what its report has to mean. It goes only by the entries
-// and the runs before and after the edit. It's for proofs, and isn't compiled.
+// Says what the report of removing a range has to mean. It goes only by the entries and the runs
+// before and after the edit. It's for proofs, and isn't compiled.
 
 part proofs/range_removal
 
 import sorted { Entry, count_below, count_up_to }
-import ./ledger
 import ./changes { Change, wins }
 import ./run_index { Run, RunId, RunIndex }
-
-internal spec fn without_between<K: Key + Ordered + Copy + Owned, V: Owned>(
-  entries: [Entry<K, V>],
-  first: K,
-  last: K,
-) -> List<Entry<K, V>> {
-  start = count_below(entries, first)
-  entries[..start] + entries[max(start, count_up_to(entries, last))..]
-}
-
-internal spec fn count_between<K: Key + Ordered + Copy + Owned, V: Owned>(
-  entries: [Entry<K, V>],
-  first: K,
-  last: K,
-) -> Int {
-  entries.count(entry => first <= entry.key <= last)
-}
-
-// Whether these are the keys of the entries from position `start` on.
-internal spec fn are_keys_from<K: Key + Ordered + Copy + Owned, V: Owned>(
-  entries: [Entry<K, V>],
-  start: Int,
-  keys: [K],
-) -> Bool {
-  0 <= start <= entries.size - keys.size
-    and every at, key in keys { entries[start + at].key == key }
-}
-
-// The position of the first of these keys.
-internal spec fn start_of<K: Key + Ordered + Copy + Owned, V: Owned>(
-  entries: [Entry<K, V>],
-  keys: [K],
-) -> Int {
-  if keys.first() is some(key) { count_below(entries, key) } else { 0 }
-}
+import ./sorted_entries { count_between }
 
 internal spec data RangeRemoval<K: Key + Ordered + Copy + Owned> {
   first: K,

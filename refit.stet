@@ -14,13 +14,14 @@ import ./cut as cuts { Cut }
 import ./fresh_pass { Row, row_of }
 import ./identity { KeyEdit }
 import ./join_test { JoinTest }
-import ./ledger as ledgers { Ledger }
+import ./ledger { Ledger }
 import ./regroup
-import ./range_removal { RangeRemoval, merges_fairly, without_between }
+import ./range_removal { RangeRemoval, merges_fairly }
 import ./run_index { Run, RunId, RunIndex, has_bug, is_total, minus, run_size }
 import ./sample { Sample, keys_per_pick }
 import ./scale { Scale }
 import ./site { Fit, Site, entry_fit }
+import ./sorted_entries { size_between, without_between }
 import ./weights { Weights }
 
 // Updates the runs for an entry that's about to be put among the entries.
@@ -372,7 +373,7 @@ fn part_up_to<K: Key + Ordered + Copy + Owned, V: Owned>(
 
   proof if is_ready {
     fresh_pass.run_has_its_positions(row, run)
-    ledgers.position_of_entry(row.entries, row.start(key) - 1, last)
+    sorted_entries.position_of_entry(row.entries, row.start(key) - 1, last)
   }
 
   part_of(run, entries, weights, sample, run.first, last, key, run.last, scale)
@@ -425,7 +426,7 @@ fn part_from<K: Key + Ordered + Copy + Owned, V: Owned>(
 
   proof if is_ready {
     fresh_pass.run_has_its_positions(row, run)
-    ledgers.position_of_entry(row.entries, row.stop(key), first)
+    sorted_entries.position_of_entry(row.entries, row.stop(key), first)
   }
 
   part_of(run, entries, weights, sample, first, run.last, run.first, key, scale)

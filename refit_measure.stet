@@ -41,7 +41,7 @@ fn part_of<K: Key + Ordered + Copy + Owned, V: Owned>(
 
   proof if is_ready {
     entries.is_ascending_when_valid()
-    ledgers.positions_follow_keys(all, first, last)
+    sorted_entries.positions_follow_keys(all, first, last)
   }
 
   Run { ..measure_without(run, entries, weights, rest_first, rest_last, scale), first, last }
@@ -92,8 +92,8 @@ fn measure<K: Key + Ordered + Copy + Owned, V: Owned>(
 
   proof if is_ready {
     entries.is_ascending_when_valid()
-    ledgers.range_is_a_slice(all, sorted.count_below(all, first), last)
-    ledgers.positions_follow_keys(all, first, last)
+    sorted_entries.range_is_a_slice(all, sorted.count_below(all, first), last)
+    sorted_entries.positions_follow_keys(all, first, last)
   }
 
   proof if adds_up {
@@ -106,14 +106,6 @@ fn measure<K: Key + Ordered + Copy + Owned, V: Owned>(
 
   size = entries.iter().at_least(first).at_most(last).count()
   (size, weights?.total_between(first, last) else size)
-}
-
-spec fn size_between<K: Key + Ordered + Copy + Owned, V: Owned>(
-  entries: [Entry<K, V>],
-  first: K,
-  last: K,
-) -> Int {
-  sorted.count_up_to(entries, last) - sorted.count_below(entries, first)
 }
 
 // Whether the ledger has the weights of these entries, and the kept weights agree with it.

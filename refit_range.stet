@@ -149,7 +149,7 @@ fn part_before<K: Key + Ordered + Copy + Owned, V: Owned>(
 
   if run.last == neighbor { return run }
   proof if is_ready {
-    ledgers.position_of_entry(row.entries, row.start(first) - 1, neighbor)
+    sorted_entries.position_of_entry(row.entries, row.start(first) - 1, neighbor)
   }
 
   part_of(run, entries, weights, sample, run.first, neighbor, first, run.last, scale)
@@ -196,7 +196,7 @@ fn part_after<K: Key + Ordered + Copy + Owned, V: Owned>(
 
   if run.first == neighbor { return run }
   proof if is_ready {
-    ledgers.position_of_entry(row.entries, row.stop(last), neighbor)
+    sorted_entries.position_of_entry(row.entries, row.stop(last), neighbor)
   }
 
   part_of(run, entries, weights, sample, neighbor, run.last, run.first, last, scale)

@@ -4,7 +4,7 @@
 part proofs/run_index
 
 import sorted { SortedMap, count_below, count_up_to }
-import ./ledger
+import ./sorted_entries
 
 // Names a run for as long as it lives. A map never gives out the same one twice.
 pub data RunId { number: Int }

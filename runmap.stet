@@ -26,12 +26,11 @@ import ./identity { KeyEdit, renames_no_run }
 import ./join_test { JoinTest }
 import ./ledger { Ledger }
 import ./refit
-import ./range_removal {
-  RangeRemoval, are_keys_from, count_between, merges_fairly, start_of, without_between,
-}
+import ./range_removal { RangeRemoval, merges_fairly }
 import ./run_index { RunIndex, has_bug }
 import ./sample { Sample }
 import ./scale { Scale }
+import ./sorted_entries { are_keys_from, count_between, start_of, without_between }
 import ./weights { Weights }
 
 pub type Entry<K, V> = sorted.Entry<K, V>
@@ -336,7 +335,7 @@ pub fn RunMap.put(edit self, take key: K, take value: V) -> Report<K, V> {
   claim if (old self).is_valid() {
     @has(old key) and identical(@get(old key), some(old value))
   } by {
-    put_entry_is_found((old @entries).entries(), @entries.entries(), Entry {
+    sorted_entries.put_entry_is_found((old @entries).entries(), @entries.entries(), Entry {
       key: old key,
       value: old value,
     })
@@ -474,7 +473,7 @@ pub fn RunMap.remove_between(edit self, first: K, last: K) -> RangeReport<K> {
       identical(@get(key), if first <= key <= last { none } else { (old self).get(key) })
     }
   } by {
-    range_removal.other_keys_stay((old @entries).entries(), first, last)
+    sorted_entries.other_keys_stay((old @entries).entries(), first, last)
   }
 
   claim if (old self).is_valid() {
@@ -492,8 +491,8 @@ pub fn RunMap.remove_between(edit self, first: K, last: K) -> RangeReport<K> {
   keys = keys_between(@entries, first, last)
   proof if @is_valid() {
     @entries.is_ascending_when_valid()
-    ledger.positions_follow_keys(@entries.entries(), first, last)
-    range_removal.count_goes_by_position(@entries.entries(), first, last)
+    sorted_entries.positions_follow_keys(@entries.entries(), first, last)
+    sorted_entries.count_goes_by_position(@entries.entries(), first, last)
   }
 
   if keys.is_empty() { return RangeReport { count: 0, changes: [] } }
@@ -509,7 +508,7 @@ pub fn RunMap.remove_between(edit self, first: K, last: K) -> RangeReport<K> {
     @scale,
   )
   proof if (old self).is_valid() {
-    ledger.position_of_entry(@entries.entries(), @row().start(first), keys[0])
+    sorted_entries.position_of_entry(@entries.entries(), @row().start(first), keys[0])
     prove are_weights_kept(@ledger(), @weights)
     @ledger_loses_the_same_keys(keys)
   }
@@ -550,7 +549,7 @@ fn keys_between<K: Key + Ordered + Copy + Owned, V: Owned>(
   range = entries.iter().at_least(first).at_most(last)
   proof if entries.is_valid() {
     entries.is_ascending_when_valid()
-    ledger.range_is_a_slice(all, start, last)
+    sorted_entries.range_is_a_slice(all, start, last)
     prove range.is_valid() and not range.is_reversed()
     prove identical(range.entries(), all[start..max(start, sorted.count_up_to(all, last))])
   }
@@ -607,13 +606,13 @@ fn remove_entries<K: Key + Ordered + Copy + Owned, V: Owned>(
   if keys.size >= min_swept_keys + entries.size / entries_per_swept_key {
     last = keys[keys.size - 1]
     proof if is_ready {
-      range_removal.sweep_leaves_a_gap(all, start, start + keys.size - 1, first, last)
+      sorted_entries.sweep_leaves_a_gap(all, start, start + keys.size - 1, first, last)
     }
 
     entries.remove_range(first, last)
     proof if is_ready {
       entries.is_ascending_when_valid()
-      range_removal.gap_grows_upward(all, entries.entries(), start, start + keys.size - 1, last)
+      sorted_entries.gap_grows_upward(all, entries.entries(), start, start + keys.size - 1, last)
     }
 
     _ = entries.remove(last)
@@ -625,7 +624,7 @@ fn remove_entries<K: Key + Ordered + Copy + Owned, V: Owned>(
 
       proof if is_ready {
         entries.is_ascending_when_valid()
-        range_removal.gap_grows_upward(all, entries.entries(), start, start + at, key)
+        sorted_entries.gap_grows_upward(all, entries.entries(), start, start + at, key)
       }
 
       _ = entries.remove(key)
@@ -640,7 +639,7 @@ fn remove_entries<K: Key + Ordered + Copy + Owned, V: Owned>(
 
       proof if is_ready {
         entries.is_ascending_when_valid()
-        range_removal.gap_grows_downward(
+        sorted_entries.gap_grows_downward(
           all,
           entries.entries(),
           start + at + 1,

@@ -5,7 +5,7 @@ part proofs/scale
 
 import sorted { Entry }
 import ./ledger { Ledger }
-import ./range_removal { without_between }
+import ./sorted_entries { without_between }
 
 internal type Scale<K, V> { weight_of: (fn(Entry<K, V>) -> Int)? }
 

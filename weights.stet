@@ -7,8 +7,8 @@ part proofs/weights
 
 import sorted { Entry, Iter, SortedMap, count_below, count_up_to }
 import ./ledger { Ledger, weight_of_all }
-import ./range_removal { are_keys_from, start_of }
 import ./run_index { has_bug, is_total, minus, plus }
+import ./sorted_entries { are_keys_from, start_of }
 
 // An edit that leaves a block outside these sizes joins it to the next, or halves it. They
 // only affect speed.
@@ -54,7 +54,7 @@ internal fn Weights.total_between(self, first: K, last: K) -> i128 {
   proof if @is_valid() {
     @parts_are_valid()
     @ledger().sums_are_small()
-    ledger.range_is_a_slice(listed, begin, last)
+    sorted_entries.range_is_a_slice(listed, begin, last)
   }
 
   var blocks = @blocks.iter().at_least(first).at_most(last)
@@ -68,9 +68,9 @@ internal fn Weights.total_between(self, first: K, last: K) -> i128 {
   proof if @is_valid() {
     prove begin < stop and identical(start, listed[begin])
     prove identical(blocks.entries(), listed[begin + 1..stop])
-    prove first <= start.key by { ledger.key_divides(listed, first) }
-    prove listed[stop - 1].key <= last by { ledger.key_divides(listed, last) }
-    prove first <= last by { ledger.positions_follow_keys(listed, first, last) }
+    prove first <= start.key by { sorted_entries.key_divides(listed, first) }
+    prove listed[stop - 1].key <= last by { sorted_entries.key_divides(listed, last) }
+    prove first <= last by { sorted_entries.positions_follow_keys(listed, first, last) }
   }
 
   var total = @sum_from(first, start.key), end = start
@@ -156,7 +156,7 @@ internal fn Weights.remove_all(edit self, keys: [K]) {
 
     proof if is_ready {
       @parts_are_valid()
-      range_removal.gap_grows_upward(all, @ledger().entries, start, start + at, key)
+      sorted_entries.gap_grows_upward(all, @ledger().entries, start, start + at, key)
     }
 
     @remove(key)
@@ -191,7 +191,7 @@ fn Weights.end_block_at(edit self, key: K) {
 
   proof if @is_valid() {
     @ledger().sums_are_small()
-    ledger.key_divides(@blocks.entries(), key)
+    sorted_entries.key_divides(@blocks.entries(), key)
   }
 
   total = @sum_after(block_before(@blocks, key)?.key, key)

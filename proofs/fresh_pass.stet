@@ -21,17 +21,7 @@ internal proof fn key_divides_row<K: Key + Ordered + Copy + Owned, V: Owned>(
     (at < row.start(key)) == (entry.key < key) and (at < row.stop(key)) == (entry.key <= key)
   }
 
-  count_below_is_a_prefix(row.entries, key)
-}
-
-proof fn count_below_is_a_prefix<K: Key + Ordered + Copy + Owned, V: Owned>(
-  entries: [Entry<K, V>],
-  key: K,
-) {
-  claim every at in 0..count_below(entries, key) { entries[at].key < key }
-  claim count_below(entries, key) == entries.size or key <= entries[count_below(entries, key)].key
-
-  if entries.size > 0 { count_below_is_a_prefix(entries[1..], key) }
+  sorted_entries.count_below_is_a_prefix(row.entries, key)
 }
 
 internal proof fn put_is_an_edit<K: Key + Ordered + Copy + Owned, V: Owned>(

@@ -2,39 +2,12 @@
 
 part of ledger
 
-internal proof fn key_divides<K: Key + Ordered + Copy + Owned, V: Owned>(
-  entries: [Entry<K, V>],
-  key: K,
-) {
-  require is_ascending(entries)
-  claim count_below(entries, key) <= count_up_to(entries, key) <= count_below(entries, key) + 1
-  claim every at, entry in entries {
-    (at < count_below(entries, key)) == (entry.key < key)
-      and (at < count_up_to(entries, key)) == (entry.key <= key)
-  }
-}
-
-// Narrowing an iterator at both ends leaves a slice of its entries.
-internal proof fn range_is_a_slice<K: Key + Ordered + Copy + Owned, V: Owned>(
-  entries: [Entry<K, V>],
-  start: Int,
-  last: K,
-) {
-  require is_ascending(entries), 0 <= start <= entries.size
-  claim identical(
-    sorted.entries_up_to(entries[start..], last),
-    entries[start..max(start, count_up_to(entries, last))],
-  )
-
-  key_divides(entries, last)
-}
-
 internal proof fn Ledger.goes_by_position(self, key: K) {
   require is_ascending(@entries)
   claim @below(key) == weight_of_all(@entries[..count_below(@entries, key)])
   claim @up_to(key) == weight_of_all(@entries[..count_up_to(@entries, key)])
 
-  key_divides(@entries, key)
+  sorted_entries.key_divides(@entries, key)
 }
 
 internal proof fn Ledger.holds_the_weight(self, key: K) {
@@ -124,23 +97,10 @@ internal proof fn Ledger.adds_up_from(self, first: K, last: K) {
   claim range.size <= @entries.size
   claim weight_of_all(range) == if first <= last { @between(first, last) } else { 0 }
 
-  range_is_a_slice(@entries, count_below(@entries, first), last)
+  sorted_entries.range_is_a_slice(@entries, count_below(@entries, first), last)
   @goes_by_position(first)
   @goes_by_position(last)
-  positions_follow_keys(@entries, first, last)
-}
-
-internal proof fn positions_follow_keys<K: Key + Ordered + Copy + Owned, V: Owned>(
-  entries: [Entry<K, V>],
-  first: K,
-  last: K,
-) {
-  require is_ascending(entries)
-  claim if first <= last {
-    count_below(entries, first) <= count_up_to(entries, last)
-  } else {
-    count_up_to(entries, last) <= count_below(entries, first)
-  }
+  sorted_entries.positions_follow_keys(@entries, first, last)
 }
 
 internal proof fn Ledger.adds_up_after(self, key: K?, last: K) {
@@ -154,12 +114,12 @@ internal proof fn Ledger.adds_up_after(self, key: K?, last: K) {
     weight_of_all(range) == @up_to(last) - @up_to(after)
   }
 
-  range_is_a_slice(@entries, start, last)
+  sorted_entries.range_is_a_slice(@entries, start, last)
   @goes_by_position(last)
   if key is some(after) and after <= last {
     @goes_by_position(after)
-    key_divides(@entries, after)
-    key_divides(@entries, last)
+    sorted_entries.key_divides(@entries, after)
+    sorted_entries.key_divides(@entries, last)
   }
 }
 
@@ -173,8 +133,8 @@ internal proof fn Ledger.has_same_positions<K: Key + Ordered + Copy + Owned, V: 
   claim count_below(@entries, key) == count_below(entries, key)
   claim count_up_to(@entries, key) == count_up_to(entries, key)
 
-  key_divides(entries, key)
-  key_divides(@entries, key)
+  sorted_entries.key_divides(entries, key)
+  sorted_entries.key_divides(@entries, key)
 }
 
 // In a map without weights, a total is a count.
@@ -208,15 +168,6 @@ internal spec fn Ledger.weight_of_first(self, count: Int) -> Int {
   if 0 <= count <= @entries.size { weight_of_all(@entries[..count]) } else { 0 }
 }
 
-internal proof fn position_of_entry<K: Key + Ordered + Copy + Owned, V: Owned>(
-  entries: [Entry<K, V>],
-  at: Int,
-  key: K,
-) {
-  require is_ascending(entries), entries.get(at)?.key == key
-  claim count_below(entries, key) == at and count_up_to(entries, key) == at + 1
-}
-
 internal proof fn Ledger.range_removal_is_a_cut(self, was: Ledger<K>, first: K, last: K) {
   require is_ascending(was.entries), first <= last
   require identical(@entries, without_between(was.entries, first, last))
@@ -224,9 +175,9 @@ internal proof fn Ledger.range_removal_is_a_cut(self, was: Ledger<K>, first: K, 
 
   spec start = count_below(was.entries, first)
   spec stop = count_up_to(was.entries, last)
-  positions_follow_keys(was.entries, first, last)
-  key_divides(was.entries, first)
-  key_divides(was.entries, last)
+  sorted_entries.positions_follow_keys(was.entries, first, last)
+  sorted_entries.key_divides(was.entries, first)
+  sorted_entries.key_divides(was.entries, last)
   was.goes_by_position(first)
   was.goes_by_position(last)
   spec lost = Ledger { entries: was.entries[start..stop] }

@@ -286,16 +286,24 @@ proof fn cut_merges_fairly<K: Key + Ordered + Copy + Owned, V: Owned>(
 
   cut_sides_stay(row, edited, cut)
   if cut.closes and cut.earlier is some(part) and was.get(part.id) is some(run) {
-    prove range_removal.count_between(edited.entries, run.first, run.last) == part.size by {
-      ledgers.position_of_entry(edited.entries, edited.start(cut.first) - part.size, part.first)
+    prove sorted_entries.count_between(edited.entries, run.first, run.last) == part.size by {
+      sorted_entries.position_of_entry(
+        edited.entries,
+        edited.start(cut.first) - part.size,
+        part.first,
+      )
       fresh_pass.key_divides_row(edited, run.last)
-      range_removal.count_goes_by_position(edited.entries, run.first, run.last)
+      sorted_entries.count_goes_by_position(edited.entries, run.first, run.last)
     }
   }
 
   if cut.closes and cut.later is some(part) and was.get(part.id) is some(run) {
-    prove range_removal.count_between(edited.entries, run.first, run.last) == part.size by {
-      ledgers.position_of_entry(edited.entries, edited.stop(cut.last) + part.size - 1, part.last)
+    prove sorted_entries.count_between(edited.entries, run.first, run.last) == part.size by {
+      sorted_entries.position_of_entry(
+        edited.entries,
+        edited.stop(cut.last) + part.size - 1,
+        part.last,
+      )
       fresh_pass.key_divides_row(edited, run.first)
     }
   }

@@ -129,7 +129,7 @@ proof fn RunIndex.key_divides_runs(self, key: K) {
 
   unfold lists_by(@by_first, @by_id, first_key)
   @by_first.is_ascending_when_valid()
-  ledger.key_divides(listed, key)
+  sorted_entries.key_divides(listed, key)
 }
 
 proof fn RunIndex.position_divides_runs(self, at: Int) {
@@ -152,7 +152,7 @@ proof fn RunIndex.position_divides_runs(self, at: Int) {
   @by_first.is_ascending_when_valid()
   if @run_at(at) is some(run) {
     prove @has(run) and listed[at].key == run.first
-    ledger.position_of_entry(listed, at, run.first)
+    sorted_entries.position_of_entry(listed, at, run.first)
     @key_divides_runs(run.first)
     prove every _, other in @by_id {
       (if other.first < run.first { other.last < run.first })

@@ -32,8 +32,8 @@ proof fn RunMap.count_is_the_sum(self, first: K, last: K) {
     == if first <= last { @ledger().between(first, last) } else { 0 }
 
   @ledger().counts_entries(entries, first)
-  ledger.range_is_a_slice(entries, sorted.count_below(entries, first), last)
-  ledger.positions_follow_keys(entries, first, last)
+  sorted_entries.range_is_a_slice(entries, sorted.count_below(entries, first), last)
+  sorted_entries.positions_follow_keys(entries, first, last)
 }
 
 // Without weights the index ranks by size, which is then the total.
@@ -48,19 +48,6 @@ proof fn RunMap.index_ranks_by_total(self) {
       refit.count_is_the_total(@ledger(), @entries.entries(), run.first, run.last)
     }
   }
-}
-
-proof fn put_entry_is_found<K: Key + Ordered + Copy + Owned, V: Owned>(
-  was: [Entry<K, V>],
-  now: [Entry<K, V>],
-  entry: Entry<K, V>,
-) {
-  require sorted.is_ascending(now), identical(now, sorted.with_entry(was, entry))
-  claim identical(sorted.lookup(now, entry.key), some(entry.value))
-
-  spec at = sorted.count_below(was, entry.key)
-  prove at < now.size and identical(now[at], entry)
-  ledger.position_of_entry(now, at, entry.key)
 }
 
 proof fn put_keeps_weights<K: Key + Ordered + Copy + Owned, V: Owned>(

@@ -13,7 +13,7 @@ proof fn key_has_its_weight<K: Key + Ordered + Copy + Owned, V: Owned>(
   claim if index_of(entries, key) < 0 { ledger.between(key, key) == 0 }
   claim if index_of(entries, key) >= 0 and weights is none { ledger.between(key, key) == 1 }
 
-  ledgers.key_divides(entries, key)
+  sorted_entries.key_divides(entries, key)
 }
 
 proof fn run_has_its_total<K: Key + Ordered + Copy + Owned, V: Owned>(
@@ -47,9 +47,9 @@ proof fn nothing_weighs_between<K: Key + Ordered + Copy + Owned, V: Owned>(
   ledger.weight_before(entries, earlier)
   ledger.weight_before(entries, later)
   if entries.get(stop)?.key == later {
-    ledgers.position_of_entry(entries, stop, later)
+    sorted_entries.position_of_entry(entries, stop, later)
   } else {
-    ledgers.position_of_entry(entries, start - 1, earlier)
+    sorted_entries.position_of_entry(entries, start - 1, earlier)
   }
 }
 
@@ -65,8 +65,8 @@ internal proof fn count_is_the_total<K: Key + Ordered + Copy + Owned, V: Owned>(
 
   ledger.counts_entries(entries, first)
   ledger.counts_entries(entries, last)
-  ledgers.position_of_entry(entries, index_of(entries, first), first)
-  ledgers.position_of_entry(entries, index_of(entries, last), last)
+  sorted_entries.position_of_entry(entries, index_of(entries, first), first)
+  sorted_entries.position_of_entry(entries, index_of(entries, last), last)
 }
 
 proof fn resizing_keeps_totals<K: Key + Ordered + Copy + Owned>(

@@ -54,7 +54,7 @@ proof fn Weights.edit_keeps_totals(self, was: Weights<K>, key: K, weight: Int) {
 
   claim @is_valid()
 
-  ledger.key_divides(listed, key)
+  sorted_entries.key_divides(listed, key)
 }
 
 proof fn put_adds_to_block<K: Key + Ordered + Copy + Owned>(
@@ -67,7 +67,7 @@ proof fn put_adds_to_block<K: Key + Ordered + Copy + Owned>(
   require identical(block.key, blocks[at].key), block.value == blocks[at].value + amount
   claim is_added(blocks, sorted.with_entry(blocks, block), at, amount)
 
-  ledger.position_of_entry(blocks, at, block.key)
+  sorted_entries.position_of_entry(blocks, at, block.key)
   prove identical(sorted.with_entry(blocks, block), blocks[..at] + [block] + blocks[at + 1..])
 }
 
@@ -100,7 +100,7 @@ proof fn removal_leaves_others<K: Key + Ordered + Copy + Owned>(blocks: [Entry<K
   spec others = sorted.without_key(blocks, blocks[at].key)
   claim identical(others, blocks.without(at)) and count_below(others, blocks[at].key) == at
 
-  ledger.key_divides(blocks, blocks[at].key)
+  sorted_entries.key_divides(blocks, blocks[at].key)
   prove identical(others, blocks.without(at))
 }
 
