@@ -21,6 +21,7 @@ part proofs/runmap
 import sorted { SortedMap }
 
 import ./changes { is_fair, is_reported, reweighs_rightly }
+import ./entry_ranges { RangeRemover, keys_between }
 import ./fresh_pass
 import ./identity { KeyEdit, renames_no_run }
 import ./join_test { JoinTest }
@@ -52,9 +53,8 @@ pub type RunMap<K: Key + Ordered + Copy + Owned, V: Owned> {
   entries: SortedMap<K, V>,
   weights: Weights<K>?,  // This is none if the map has no weights, so that each entry weighs 1.
   sample: Sample<K>,
+  remover: RangeRemover,
   runs: RunIndex<K>,
-  // Whether a range has been removed from the start. It only affects speed.
-  was_trimmed: Bool = false,
 }
   claim every pub method {
     if (old self).is_valid() { @is_valid() }
@@ -87,6 +87,7 @@ pub fn RunMap.new(
     entries: SortedMap.new(),
     weights: if has_weights { Weights<K>.new() } else { none },
     sample: Sample.new(),
+    remover: RangeRemover.new(),
     runs: RunIndex.new(has_weights),
   }
 }
@@ -515,9 +516,7 @@ pub fn RunMap.remove_between(edit self, first: K, last: K) -> RangeReport<K> {
 
   @sample.remove_all(keys)
   if edit @weights is some(weights) { weights.remove_all(keys) }
-  is_trim = @entries.first()?.key == keys[0]
-  remove_entries(edit @entries, keys, is_trim and @was_trimmed)
-  if is_trim { @was_trimmed = true }
+  @remover.remove_all(edit @entries, keys)
   proof if (old self).is_valid() {
     prove identical(@entries.entries(), without_between((old @entries).entries(), first, last))
     fresh_pass.same_rows_have_same_runs(
@@ -532,125 +531,6 @@ pub fn RunMap.remove_between(edit self, first: K, last: K) -> RangeReport<K> {
   }
 
   RangeReport { count: keys.size, changes }
-}
-
-fn keys_between<K: Key + Ordered + Copy + Owned, V: Owned>(
-  entries: SortedMap<K, V>,
-  first: K,
-  last: K,
-) -> List<K> {
-  spec all = entries.entries()
-  spec start = sorted.count_below(all, first)
-  claim if entries.is_valid() {
-    result.size == max(sorted.count_up_to(all, last) - start, 0)
-      and are_keys_from(all, start, result)
-  }
-
-  range = entries.iter().at_least(first).at_most(last)
-  proof if entries.is_valid() {
-    entries.is_ascending_when_valid()
-    sorted_entries.range_is_a_slice(all, start, last)
-    prove range.is_valid() and not range.is_reversed()
-    prove identical(range.entries(), all[start..max(start, sorted.count_up_to(all, last))])
-  }
-
-  keys_in(range)
-}
-
-// This doesn't use `map`, whose invariant takes the prover a long search to find.
-fn keys_in<K: Key + Ordered + Copy + Owned, V: Owned>(range: sorted.Iter<K, V>) -> List<K> {
-  spec listed = range.entries()
-  spec is_ready = range.is_valid() and not range.is_reversed()
-  claim if is_ready {
-    result.size == listed.size and are_keys_from(listed, 0, result)
-  }
-
-  var keys = List<K>()
-  for entry in range {
-    invariant if is_ready {
-      are_keys_from(listed, 0, keys) and identical(_rest.entries(), listed[keys.size..])
-    }
-
-    keys.push(entry.key)
-  }
-
-  keys
-}
-
-// SortedMap.remove_range drops whole blocks, but sweeps through all of the map's to do it. That
-// pays for a range with this many keys, and one more for every so many entries in the map.
-const min_swept_keys = 8
-const entries_per_swept_key = 2048
-
-// A SortedMap that keeps losing its first entry cuts its first block small, so a map that's trimmed
-// again and again is quickest from first to last. That's only so for ranges of up to this many
-// keys.
-const max_upward_keys = 600
-
-// Removes adjacent entries, moving as few of the others as it can, since values may be large.
-fn remove_entries<K: Key + Ordered + Copy + Owned, V: Owned>(
-  edit entries: SortedMap<K, V>,
-  keys: [K],
-  is_repeated_trim: Bool,
-) {
-  spec all = (old entries).entries()
-  spec start = start_of(all, keys)
-  spec is_ready = (old entries).is_valid() and are_keys_from(all, start, keys)
-  claim if is_ready {
-    entries.is_valid() and identical(entries.entries(), all[..start] + all[start + keys.size..])
-  }
-
-  [first, ..] = keys else return
-  proof if is_ready { entries.is_ascending_when_valid() }
-
-  if keys.size >= min_swept_keys + entries.size / entries_per_swept_key {
-    last = keys[keys.size - 1]
-    proof if is_ready {
-      sorted_entries.sweep_leaves_a_gap(all, start, start + keys.size - 1, first, last)
-    }
-
-    entries.remove_range(first, last)
-    proof if is_ready {
-      entries.is_ascending_when_valid()
-      sorted_entries.gap_grows_upward(all, entries.entries(), start, start + keys.size - 1, last)
-    }
-
-    _ = entries.remove(last)
-  } else if is_repeated_trim and keys.size <= max_upward_keys {
-    for at, key in keys {
-      invariant if is_ready {
-        entries.is_valid() and identical(entries.entries(), all[..start] + all[start + at..])
-      }
-
-      proof if is_ready {
-        entries.is_ascending_when_valid()
-        sorted_entries.gap_grows_upward(all, entries.entries(), start, start + at, key)
-      }
-
-      _ = entries.remove(key)
-    }
-  } else {
-    // Each removal moves the later entries of its block, so those go first.
-    for at, key in reverse keys {
-      invariant if is_ready {
-        entries.is_valid()
-          and identical(entries.entries(), all[..start + at] + all[start + keys.size..])
-      }
-
-      proof if is_ready {
-        entries.is_ascending_when_valid()
-        sorted_entries.gap_grows_downward(
-          all,
-          entries.entries(),
-          start + at + 1,
-          start + keys.size,
-          key,
-        )
-      }
-
-      _ = entries.remove(key)
-    }
-  }
 }
 
 // Two adjacent entries are in the same run exactly when they pass the test. This says it without
