@@ -249,13 +249,13 @@ fn refit<K: Key + Ordered + Copy + Owned, V: Owned>(
   }
 
   earlier = if before is some(last) {
-    some(part_up_to(runs, entries, weights, sample, last, key, join_test, scale))
+    some(part_before(runs, entries, weights, sample, last, key, join_test, scale))
   } else {
     none
   }
 
   later = if after is some(first) {
-    some(part_from(runs, entries, weights, sample, first, key, join_test, scale))
+    some(part_after(runs, entries, weights, sample, first, key, join_test, scale))
   } else {
     none
   }
@@ -323,113 +323,6 @@ fn entry_after<K: Key + Ordered + Copy + Owned, V: Owned>(
 fn fit_in<K: Ordered>(around: Run<K>?, key: K, has_entry: Bool) -> Fit {
   run = around else return :gap
   if has_entry { entry_fit(run.first < key, key < run.last) } else { :closed_gap }
-}
-
-// Returns the run of the entry just before `key`, cut short at that entry.
-fn part_up_to<K: Key + Ordered + Copy + Owned, V: Owned>(
-  runs: RunIndex<K>,
-  entries: SortedMap<K, V>,
-  weights: Weights<K>?,
-  sample: Sample<K>,
-  last: K,
-  key: K,
-  join_test: JoinTest<K, V>,
-  scale: Scale<K, V>,
-) -> Run<K> {
-  spec row = row_of(entries, join_test)
-  spec is_ready =
-    is_indexed(row, entries, runs) and row.entries.get(row.start(key) - 1)?.key == last
-  spec ledger = scale.ledger(row.entries)
-  spec adds_up = is_ready and is_weighed(ledger, row.entries, weights, runs)
-  claim if adds_up { has_bug never called }
-  claim if adds_up {
-    result.last == last
-      and result.total == ledger.between(result.first, last)
-      and ledger.up_to(last) == ledger.below(key)
-  }
-
-  claim if is_ready {
-    is_earlier_part(row, key, result) and runs.get(result.id) is some(run) and run.covers(last)
-  }
-
-  proof if is_ready {
-    fresh_pass.key_divides_row(row, key)
-    fresh_pass.keys_follow_positions(row)
-  }
-
-  run = runs.around(last) else has_bug("every entry is in a run")
-  proof if adds_up {
-    run_has_its_total(ledger, row.entries, weights, runs, run)
-    key_has_its_weight(ledger, row.entries, weights, runs, key)
-    nothing_weighs_between(ledger, row.entries, last, key)
-    prove row.is_run(run)
-  }
-
-  if run.last == last { return run }
-  if run.last == key {
-    total = minus(run.total, weight_at(weights, key))
-    return Run { ..run, last, size: run_size(run.size - 1), total }
-  }
-
-  proof if is_ready {
-    fresh_pass.run_has_its_positions(row, run)
-    sorted_entries.position_of_entry(row.entries, row.start(key) - 1, last)
-  }
-
-  part_of(run, entries, weights, sample, run.first, last, key, run.last, scale)
-}
-
-// Returns the run of the entry just after `key`, cut short at that entry.
-fn part_from<K: Key + Ordered + Copy + Owned, V: Owned>(
-  runs: RunIndex<K>,
-  entries: SortedMap<K, V>,
-  weights: Weights<K>?,
-  sample: Sample<K>,
-  first: K,
-  key: K,
-  join_test: JoinTest<K, V>,
-  scale: Scale<K, V>,
-) -> Run<K> {
-  spec row = row_of(entries, join_test)
-  spec is_ready = is_indexed(row, entries, runs) and row.entries.get(row.stop(key))?.key == first
-  spec ledger = scale.ledger(row.entries)
-  spec adds_up = is_ready and is_weighed(ledger, row.entries, weights, runs)
-  claim if adds_up { has_bug never called }
-  claim if adds_up {
-    result.first == first
-      and result.total == ledger.between(first, result.last)
-      and ledger.below(first) == ledger.up_to(key)
-  }
-
-  claim if is_ready {
-    is_later_part(row, key, result) and runs.get(result.id) is some(run) and run.covers(first)
-  }
-
-  proof if is_ready {
-    fresh_pass.key_divides_row(row, key)
-    fresh_pass.keys_follow_positions(row)
-  }
-
-  run = runs.around(first) else has_bug("every entry is in a run")
-  proof if adds_up {
-    run_has_its_total(ledger, row.entries, weights, runs, run)
-    key_has_its_weight(ledger, row.entries, weights, runs, key)
-    nothing_weighs_between(ledger, row.entries, key, first)
-    prove row.is_run(run)
-  }
-
-  if run.first == first { return run }
-  if run.first == key {
-    total = minus(run.total, weight_at(weights, key))
-    return Run { ..run, first, size: run_size(run.size - 1), total }
-  }
-
-  proof if is_ready {
-    fresh_pass.run_has_its_positions(row, run)
-    sorted_entries.position_of_entry(row.entries, row.stop(key), first)
-  }
-
-  part_of(run, entries, weights, sample, first, run.last, run.first, key, scale)
 }
 
 // Returns the weight of an entry that's in the map.

@@ -1,9 +1,142 @@
-// Finds the size and total of part of a run.
+// Finds the part of a run that lies beside an edit, with its size and total.
 //
 // Measuring a range takes time for each block of its entries. A run's own size and total are known,
 // so it's enough to measure either the part or the rest, whichever is shorter.
 
 part of refit
+
+// Returns the part of a run that ends at `last`, which is the entry just before `key`. That's the
+// edited key, or the first of a range.
+fn part_before<K: Key + Ordered + Copy + Owned, V: Owned>(
+  runs: RunIndex<K>,
+  entries: SortedMap<K, V>,
+  weights: Weights<K>?,
+  sample: Sample<K>,
+  last: K,
+  key: K,
+  join_test: JoinTest<K, V>,
+  scale: Scale<K, V>,
+) -> Run<K> {
+  spec row = row_of(entries, join_test)
+  spec is_ready =
+    is_indexed(row, entries, runs) and row.entries.get(row.start(key) - 1)?.key == last
+  spec ledger = scale.ledger(row.entries)
+  spec adds_up = is_ready and is_weighed(ledger, row.entries, weights, runs)
+  claim if adds_up { has_bug never called }
+  claim if adds_up {
+    result.last == last
+      and result.total == ledger.between(result.first, last)
+      and ledger.up_to(last) == ledger.below(key)
+  }
+
+  claim if is_ready {
+    is_earlier_part(row, key, result) and runs.get(result.id) is some(run) and run.covers(last)
+  }
+
+  claim if is_ready { cuts.is_head(runs, result, key) }
+
+  proof if is_ready {
+    fresh_pass.key_divides_row(row, key)
+    fresh_pass.keys_follow_positions(row)
+  }
+
+  run = runs.around(last) else has_bug("every entry is in a run")
+  proof if adds_up {
+    run_has_its_total(ledger, row.entries, weights, runs, run)
+    key_has_its_weight(ledger, row.entries, weights, runs, key)
+    nothing_weighs_between(ledger, row.entries, last, key)
+    prove row.is_run(run)
+  }
+
+  if run.last == last { return run }
+  if run.last == key {
+    total = minus(run.total, weight_at(weights, key))
+    return Run { ..run, last, size: run_size(run.size - 1), total }
+  }
+
+  proof if is_ready {
+    fresh_pass.run_has_its_positions(row, run)
+    sorted_entries.position_of_entry(row.entries, row.start(key) - 1, last)
+  }
+
+  part_of(
+    run,
+    entries,
+    weights,
+    sample,
+    first: run.first,
+    last: last,
+    rest_first: key,
+    rest_last: run.last,
+    scale,
+  )
+}
+
+// Returns the part of a run that begins at `first`, which is the entry just after `key`. That's the
+// edited key, or the last of a range.
+fn part_after<K: Key + Ordered + Copy + Owned, V: Owned>(
+  runs: RunIndex<K>,
+  entries: SortedMap<K, V>,
+  weights: Weights<K>?,
+  sample: Sample<K>,
+  first: K,
+  key: K,
+  join_test: JoinTest<K, V>,
+  scale: Scale<K, V>,
+) -> Run<K> {
+  spec row = row_of(entries, join_test)
+  spec is_ready = is_indexed(row, entries, runs) and row.entries.get(row.stop(key))?.key == first
+  spec ledger = scale.ledger(row.entries)
+  spec adds_up = is_ready and is_weighed(ledger, row.entries, weights, runs)
+  claim if adds_up { has_bug never called }
+  claim if adds_up {
+    result.first == first
+      and result.total == ledger.between(first, result.last)
+      and ledger.below(first) == ledger.up_to(key)
+  }
+
+  claim if is_ready {
+    is_later_part(row, key, result) and runs.get(result.id) is some(run) and run.covers(first)
+  }
+
+  claim if is_ready { cuts.is_tail(runs, result, key) }
+
+  proof if is_ready {
+    fresh_pass.key_divides_row(row, key)
+    fresh_pass.keys_follow_positions(row)
+  }
+
+  run = runs.around(first) else has_bug("every entry is in a run")
+  proof if adds_up {
+    run_has_its_total(ledger, row.entries, weights, runs, run)
+    key_has_its_weight(ledger, row.entries, weights, runs, key)
+    nothing_weighs_between(ledger, row.entries, key, first)
+    prove row.is_run(run)
+  }
+
+  if run.first == first { return run }
+  if run.first == key {
+    total = minus(run.total, weight_at(weights, key))
+    return Run { ..run, first, size: run_size(run.size - 1), total }
+  }
+
+  proof if is_ready {
+    fresh_pass.run_has_its_positions(row, run)
+    sorted_entries.position_of_entry(row.entries, row.stop(key), first)
+  }
+
+  part_of(
+    run,
+    entries,
+    weights,
+    sample,
+    first: first,
+    last: run.last,
+    rest_first: run.first,
+    rest_last: key,
+    scale,
+  )
+}
 
 // Returns the part of a run from `first` to `last`. Its other entries are those from `rest_first`
 // to `rest_last`.

@@ -107,97 +107,3 @@ internal fn for_range_removal<K: Key + Ordered + Copy + Owned, V: Owned>(
 
   report
 }
-
-// Returns the run of the entry just before the range, cut short at that entry.
-fn part_before<K: Key + Ordered + Copy + Owned, V: Owned>(
-  runs: RunIndex<K>,
-  entries: SortedMap<K, V>,
-  weights: Weights<K>?,
-  sample: Sample<K>,
-  neighbor: K,
-  first: K,
-  join_test: JoinTest<K, V>,
-  scale: Scale<K, V>,
-) -> Run<K> {
-  spec row = row_of(entries, join_test)
-  spec ledger = scale.ledger(row.entries)
-  spec is_ready = is_indexed(row, entries, runs)
-    and is_weighed(ledger, row.entries, weights, runs)
-    and row.entries.get(row.start(first) - 1)?.key == neighbor
-  claim if is_ready { has_bug never called }
-  claim if is_ready {
-    is_earlier_part(row, first, result) and cuts.is_head(runs, result, first)
-  }
-
-  claim if is_ready {
-    result.total == ledger.below(first) - ledger.below(result.first)
-  }
-
-  claim if is_ready { ledger.up_to(result.last) == ledger.below(first) }
-
-  proof if is_ready {
-    fresh_pass.key_divides_row(row, first)
-    fresh_pass.keys_follow_positions(row)
-  }
-
-  run = runs.around(neighbor) else has_bug("every entry is in a run")
-  proof if is_ready {
-    run_has_its_total(ledger, row.entries, weights, runs, run)
-    nothing_weighs_between(ledger, row.entries, neighbor, first)
-    fresh_pass.run_has_its_positions(row, run)
-  }
-
-  if run.last == neighbor { return run }
-  proof if is_ready {
-    sorted_entries.position_of_entry(row.entries, row.start(first) - 1, neighbor)
-  }
-
-  part_of(run, entries, weights, sample, run.first, neighbor, first, run.last, scale)
-}
-
-// Returns the run of the entry just after the range, cut short at that entry.
-fn part_after<K: Key + Ordered + Copy + Owned, V: Owned>(
-  runs: RunIndex<K>,
-  entries: SortedMap<K, V>,
-  weights: Weights<K>?,
-  sample: Sample<K>,
-  neighbor: K,
-  last: K,
-  join_test: JoinTest<K, V>,
-  scale: Scale<K, V>,
-) -> Run<K> {
-  spec row = row_of(entries, join_test)
-  spec ledger = scale.ledger(row.entries)
-  spec is_ready = is_indexed(row, entries, runs)
-    and is_weighed(ledger, row.entries, weights, runs)
-    and row.entries.get(row.stop(last))?.key == neighbor
-  claim if is_ready { has_bug never called }
-  claim if is_ready {
-    is_later_part(row, last, result) and cuts.is_tail(runs, result, last)
-  }
-
-  claim if is_ready {
-    result.total == ledger.up_to(result.last) - ledger.up_to(last)
-  }
-
-  claim if is_ready { ledger.below(result.first) == ledger.up_to(last) }
-
-  proof if is_ready {
-    fresh_pass.key_divides_row(row, last)
-    fresh_pass.keys_follow_positions(row)
-  }
-
-  run = runs.around(neighbor) else has_bug("every entry is in a run")
-  proof if is_ready {
-    run_has_its_total(ledger, row.entries, weights, runs, run)
-    nothing_weighs_between(ledger, row.entries, last, neighbor)
-    fresh_pass.run_has_its_positions(row, run)
-  }
-
-  if run.first == neighbor { return run }
-  proof if is_ready {
-    sorted_entries.position_of_entry(row.entries, row.stop(last), neighbor)
-  }
-
-  part_of(run, entries, weights, sample, neighbor, run.last, run.first, last, scale)
-}
