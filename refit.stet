@@ -1,8 +1,5 @@
 // Finds what an edit touches in the entries and the runs, and has the runs regrouped to suit.
 //
-// `scale` is only passed for the claims, as `join_test` is to the helpers. The top of runmap.stet
-// says why they aren't proof-only values.
-//
 // Each function that calls the user's test has claims about those calls. Without them, the proof of
 // its caller has to go through its whole body again.
 
@@ -10,16 +7,16 @@ part refit_measure, refit_range, proofs/refit, proofs/refit_range, proofs/totals
 
 import sorted { Entry, SortedMap, index_of }
 import ./changes { Change, is_fair, is_reported, reweighs_rightly }
+import ./contents { Contents }
 import ./cut as cuts { Cut }
-import ./fresh_pass { Row, row_of }
+import ./fresh_pass { Row }
 import ./identity { KeyEdit }
 import ./join_test { JoinTest }
 import ./ledger { Ledger }
-import ./regroup
 import ./range_removal { RangeRemoval, merges_fairly }
+import ./regroup
 import ./run_index { Run, RunId, RunIndex, has_bug, is_total, minus, run_size }
-import ./sample { Sample, keys_per_pick }
-import ./scale { Scale }
+import ./sample { keys_per_pick }
 import ./site { Fit, Site, entry_fit }
 import ./sorted_entries { size_between, without_between }
 import ./weights { Weights }
@@ -27,19 +24,15 @@ import ./weights { Weights }
 // Updates the runs for an entry that's about to be put among the entries.
 internal fn for_put<K: Key + Ordered + Copy + Owned, V: Owned>(
   edit runs: RunIndex<K>,
-  entries: SortedMap<K, V>,
-  weights: Weights<K>?,
-  sample: Sample<K>,
-  join_test: JoinTest<K, V>,
+  contents: Contents<K, V>,
   entry: Entry<K, V>,
   weight: Int,
-  scale: Scale<K, V>,
 ) -> List<Change<K>> {
-  spec row = row_of(entries, join_test)
+  spec row = contents.row()
   spec edited = Row { ..row, entries: sorted.with_entry(row.entries, entry) }
-  spec is_ready = entries.is_valid() and (old runs).is_valid() and row.has_runs(old runs)
-  spec ledger = scale.ledger(row.entries)
-  spec adds_up = is_ready and is_weighed(ledger, row.entries, weights, old runs)
+  spec is_ready = contents.entries.is_valid() and (old runs).is_valid() and row.has_runs(old runs)
+  spec ledger = contents.ledger()
+  spec adds_up = is_ready and is_weighed(ledger, row.entries, contents.weights, old runs)
   claim if adds_up { has_bug never called }
   claim if adds_up {
     ledger.has_totals_after(entry.key, weight, runs) and reweighs_rightly(old runs, result)
@@ -52,7 +45,7 @@ internal fn for_put<K: Key + Ordered + Copy + Owned, V: Owned>(
       and is_fair(old runs, runs, result, none)
       and KeyEdit {
         key: entry.key,
-        had_entry: entries.has(entry.key),
+        had_entry: contents.entries.has(entry.key),
         has_entry: true,
         before: old runs,
         after: runs,
@@ -61,49 +54,32 @@ internal fn for_put<K: Key + Ordered + Copy + Owned, V: Owned>(
 
   claim JoinTest.passes.calls.size <= 2
   claim before JoinTest<K, V>.passes(_, one, other) {
-    if entries.is_valid() { row.become_neighbors_by_put(entry, one, other) }
+    if contents.entries.is_valid() { row.become_neighbors_by_put(entry, one, other) }
   }
 
-  earlier = entry_before(entries, entry.key)
-  later = entry_after(entries, entry.key)
+  earlier = entry_before(contents.entries, entry.key)
+  later = entry_after(contents.entries, entry.key)
   fit = entry_fit(
-    earlier is some(neighbor) and join_test.passes(neighbor, entry),
-    later is some(neighbor) and join_test.passes(entry, neighbor),
+    earlier is some(neighbor) and contents.join_test.passes(neighbor, entry),
+    later is some(neighbor) and contents.join_test.passes(entry, neighbor),
   )
 
   proof if is_ready { fresh_pass.put_is_an_edit(row, edited, entry) }
 
-  refit(
-    edit runs,
-    entries,
-    weights,
-    sample,
-    join_test,
-    entry.key,
-    entry,
-    earlier?.key,
-    later?.key,
-    fit,
-    weight,
-    scale,
-  )
+  refit(edit runs, contents, entry.key, entry, earlier?.key, later?.key, fit, weight)
 }
 
 // Updates the runs for a key that's about to be removed from the entries.
 internal fn for_key_removal<K: Key + Ordered + Copy + Owned, V: Owned>(
   edit runs: RunIndex<K>,
-  entries: SortedMap<K, V>,
-  weights: Weights<K>?,
-  sample: Sample<K>,
-  join_test: JoinTest<K, V>,
+  contents: Contents<K, V>,
   key: K,
-  scale: Scale<K, V>,
 ) -> List<Change<K>> {
-  spec row = row_of(entries, join_test)
+  spec row = contents.row()
   spec edited = Row { ..row, entries: sorted.without_key(row.entries, key) }
-  spec is_ready = entries.is_valid() and (old runs).is_valid() and row.has_runs(old runs)
-  spec ledger = scale.ledger(row.entries)
-  spec adds_up = is_ready and is_weighed(ledger, row.entries, weights, old runs)
+  spec is_ready = contents.entries.is_valid() and (old runs).is_valid() and row.has_runs(old runs)
+  spec ledger = contents.ledger()
+  spec adds_up = is_ready and is_weighed(ledger, row.entries, contents.weights, old runs)
   claim if adds_up { has_bug never called }
   claim if adds_up {
     ledger.has_totals_after(key, 0, runs) and reweighs_rightly(old runs, result)
@@ -116,7 +92,7 @@ internal fn for_key_removal<K: Key + Ordered + Copy + Owned, V: Owned>(
       and is_fair(old runs, runs, result, key)
       and KeyEdit {
         key,
-        had_entry: entries.has(key),
+        had_entry: contents.entries.has(key),
         has_entry: false,
         before: old runs,
         after: runs,
@@ -125,51 +101,34 @@ internal fn for_key_removal<K: Key + Ordered + Copy + Owned, V: Owned>(
 
   claim JoinTest.passes.calls.size <= 1
   claim before JoinTest<K, V>.passes(_, one, other) {
-    if entries.is_valid() {
+    if contents.entries.is_valid() {
       identical(row.entry_before(key), some(one)) and identical(row.entry_after(key), some(other))
     }
   }
 
-  earlier = entry_before(entries, key)
-  later = entry_after(entries, key)
-  closes = earlier is some(a) and later is some(b) and join_test.passes(a, b)
+  earlier = entry_before(contents.entries, key)
+  later = entry_after(contents.entries, key)
+  closes = earlier is some(a) and later is some(b) and contents.join_test.passes(a, b)
   fit: Fit = if closes { :closed_gap } else { :gap }
 
   proof if is_ready { fresh_pass.key_removal_is_an_edit(row, edited, key) }
 
-  refit(
-    edit runs,
-    entries,
-    weights,
-    sample,
-    join_test,
-    key,
-    none,
-    earlier?.key,
-    later?.key,
-    fit,
-    0,
-    scale,
-  )
+  refit(edit runs, contents, key, none, earlier?.key, later?.key, fit, 0)
 }
 
 // Updates the runs for an edit that's about to be made to the entry at `key`, whose neighbors have
 // the keys `before` and `after`. `entry` is the one that's put there, or none for a removal.
 fn refit<K: Key + Ordered + Copy + Owned, V: Owned>(
   edit runs: RunIndex<K>,
-  entries: SortedMap<K, V>,
-  weights: Weights<K>?,
-  sample: Sample<K>,
-  join_test: JoinTest<K, V>,
+  contents: Contents<K, V>,
   key: K,
   entry: read Entry<K, V>?,
   before: K?,
   after: K?,
   now: Fit,
   weight: Int,
-  scale: Scale<K, V>,
 ) -> List<Change<K>> {
-  spec row = row_of(entries, join_test)
+  spec row = contents.row()
   spec edited = Row {
     ..row,
     entries: if entry is some(put) {
@@ -179,14 +138,14 @@ fn refit<K: Key + Ordered + Copy + Owned, V: Owned>(
     },
   }
 
-  spec is_ready = is_indexed(row, entries, old runs)
+  spec is_ready = contents.has_runs(old runs)
     and edited.is_edit_of(row, key)
     and before == row.entries.get(row.start(key) - 1)?.key
     and after == row.entries.get(row.stop(key))?.key
     and now == fit_at(edited, key)
-  spec ledger = scale.ledger(row.entries)
+  spec ledger = contents.ledger()
   spec adds_up = is_ready
-    and is_weighed(ledger, row.entries, weights, old runs)
+    and is_weighed(ledger, row.entries, contents.weights, old runs)
     and (now.has_entry or weight == 0)
   claim if adds_up { has_bug never called }
   claim if adds_up {
@@ -200,31 +159,34 @@ fn refit<K: Key + Ordered + Copy + Owned, V: Owned>(
       and is_fair(old runs, runs, result, if now.has_entry { none } else { key })
       and KeyEdit {
         key,
-        had_entry: entries.has(key),
+        had_entry: contents.entries.has(key),
         has_entry: now.has_entry,
         before: old runs,
         after: runs,
       }.is_right(result)
   }
 
-  proof if is_ready { entries.size_counts_entries() }
+  proof if is_ready { contents.entries.size_counts_entries() }
   around = runs.around(key)
-  was = fit_in(around, key, entries.has(key))
+  was = fit_in(around, key, contents.entries.has(key))
   proof if is_ready {
     run_shows_fit(row, runs, key, around)
     prove was == fit_at(row, key)
   }
 
-  old_weight = if was.has_entry { weight_at(weights, key) } else { 0 }
+  old_weight = if was.has_entry { weight_at(contents.weights, key) } else { 0 }
   proof if adds_up {
-    key_has_its_weight(ledger, row.entries, weights, runs, key)
+    key_has_its_weight(ledger, row.entries, contents.weights, runs, key)
     prove old_weight == ledger.between(key, key)
   }
 
   // This comes first because it doesn't need the sizes of the run's parts, which have to be
   // counted.
   if around is some(run) and was.unites and now.unites {
-    proof if adds_up { run_has_its_total(ledger, row.entries, weights, runs, run) }
+    proof if adds_up {
+      run_has_its_total(ledger, row.entries, contents.weights, runs, run)
+    }
+
     proof if is_ready {
       prove runs.has(run) and row.is_run(run) and run.has_real_size()
     }
@@ -248,18 +210,8 @@ fn refit<K: Key + Ordered + Copy + Owned, V: Owned>(
     return report
   }
 
-  earlier = if before is some(last) {
-    some(part_before(runs, entries, weights, sample, last, key, join_test, scale))
-  } else {
-    none
-  }
-
-  later = if after is some(first) {
-    some(part_after(runs, entries, weights, sample, first, key, join_test, scale))
-  } else {
-    none
-  }
-
+  earlier = if before is some(last) { some(part_before(runs, contents, last, key)) } else { none }
+  later = if after is some(first) { some(part_after(runs, contents, first, key)) } else { none }
   site = Site { key, fit: was, earlier, later, own_id: around?.id, old_weight, weight }
   proof if is_ready {
     site_describes_runs(row, runs, site)
@@ -331,18 +283,6 @@ fn weight_at<K: Key + Ordered + Copy + Owned>(weights: Weights<K>?, key: K) -> I
   claim if weights is none { result == 1 }
 
   weights?.at(key) else 1
-}
-
-spec fn is_indexed<K: Key + Ordered + Copy + Owned, V: Owned>(
-  row: Row<K, V>,
-  entries: SortedMap<K, V>,
-  runs: RunIndex<K>,
-) -> Bool {
-  entries.is_valid()
-    and identical(row.entries, entries.entries())
-    and row.is_ordered()
-    and runs.is_valid()
-    and row.has_runs(runs)
 }
 
 // Whether the ledger has the weights of these entries, and the kept weights and totals agree with

@@ -9,19 +9,14 @@ part of refit
 // edited key, or the first of a range.
 fn part_before<K: Key + Ordered + Copy + Owned, V: Owned>(
   runs: RunIndex<K>,
-  entries: SortedMap<K, V>,
-  weights: Weights<K>?,
-  sample: Sample<K>,
+  contents: Contents<K, V>,
   last: K,
   key: K,
-  join_test: JoinTest<K, V>,
-  scale: Scale<K, V>,
 ) -> Run<K> {
-  spec row = row_of(entries, join_test)
-  spec is_ready =
-    is_indexed(row, entries, runs) and row.entries.get(row.start(key) - 1)?.key == last
-  spec ledger = scale.ledger(row.entries)
-  spec adds_up = is_ready and is_weighed(ledger, row.entries, weights, runs)
+  spec row = contents.row()
+  spec is_ready = contents.has_runs(runs) and row.entries.get(row.start(key) - 1)?.key == last
+  spec ledger = contents.ledger()
+  spec adds_up = is_ready and is_weighed(ledger, row.entries, contents.weights, runs)
   claim if adds_up { has_bug never called }
   claim if adds_up {
     result.last == last
@@ -42,15 +37,15 @@ fn part_before<K: Key + Ordered + Copy + Owned, V: Owned>(
 
   run = runs.around(last) else has_bug("every entry is in a run")
   proof if adds_up {
-    run_has_its_total(ledger, row.entries, weights, runs, run)
-    key_has_its_weight(ledger, row.entries, weights, runs, key)
+    run_has_its_total(ledger, row.entries, contents.weights, runs, run)
+    key_has_its_weight(ledger, row.entries, contents.weights, runs, key)
     nothing_weighs_between(ledger, row.entries, last, key)
     prove row.is_run(run)
   }
 
   if run.last == last { return run }
   if run.last == key {
-    total = minus(run.total, weight_at(weights, key))
+    total = minus(run.total, weight_at(contents.weights, key))
     return Run { ..run, last, size: run_size(run.size - 1), total }
   }
 
@@ -59,35 +54,21 @@ fn part_before<K: Key + Ordered + Copy + Owned, V: Owned>(
     sorted_entries.position_of_entry(row.entries, row.start(key) - 1, last)
   }
 
-  part_of(
-    run,
-    entries,
-    weights,
-    sample,
-    first: run.first,
-    last: last,
-    rest_first: key,
-    rest_last: run.last,
-    scale,
-  )
+  part_of(run, contents, first: run.first, last: last, rest_first: key, rest_last: run.last)
 }
 
 // Returns the part of a run that begins at `first`, which is the entry just after `key`. That's the
 // edited key, or the last of a range.
 fn part_after<K: Key + Ordered + Copy + Owned, V: Owned>(
   runs: RunIndex<K>,
-  entries: SortedMap<K, V>,
-  weights: Weights<K>?,
-  sample: Sample<K>,
+  contents: Contents<K, V>,
   first: K,
   key: K,
-  join_test: JoinTest<K, V>,
-  scale: Scale<K, V>,
 ) -> Run<K> {
-  spec row = row_of(entries, join_test)
-  spec is_ready = is_indexed(row, entries, runs) and row.entries.get(row.stop(key))?.key == first
-  spec ledger = scale.ledger(row.entries)
-  spec adds_up = is_ready and is_weighed(ledger, row.entries, weights, runs)
+  spec row = contents.row()
+  spec is_ready = contents.has_runs(runs) and row.entries.get(row.stop(key))?.key == first
+  spec ledger = contents.ledger()
+  spec adds_up = is_ready and is_weighed(ledger, row.entries, contents.weights, runs)
   claim if adds_up { has_bug never called }
   claim if adds_up {
     result.first == first
@@ -108,15 +89,15 @@ fn part_after<K: Key + Ordered + Copy + Owned, V: Owned>(
 
   run = runs.around(first) else has_bug("every entry is in a run")
   proof if adds_up {
-    run_has_its_total(ledger, row.entries, weights, runs, run)
-    key_has_its_weight(ledger, row.entries, weights, runs, key)
+    run_has_its_total(ledger, row.entries, contents.weights, runs, run)
+    key_has_its_weight(ledger, row.entries, contents.weights, runs, key)
     nothing_weighs_between(ledger, row.entries, key, first)
     prove row.is_run(run)
   }
 
   if run.first == first { return run }
   if run.first == key {
-    total = minus(run.total, weight_at(weights, key))
+    total = minus(run.total, weight_at(contents.weights, key))
     return Run { ..run, first, size: run_size(run.size - 1), total }
   }
 
@@ -125,40 +106,27 @@ fn part_after<K: Key + Ordered + Copy + Owned, V: Owned>(
     sorted_entries.position_of_entry(row.entries, row.stop(key), first)
   }
 
-  part_of(
-    run,
-    entries,
-    weights,
-    sample,
-    first: first,
-    last: run.last,
-    rest_first: run.first,
-    rest_last: key,
-    scale,
-  )
+  part_of(run, contents, first: first, last: run.last, rest_first: run.first, rest_last: key)
 }
 
 // Returns the part of a run from `first` to `last`. Its other entries are those from `rest_first`
 // to `rest_last`.
 fn part_of<K: Key + Ordered + Copy + Owned, V: Owned>(
   run: Run<K>,
-  entries: SortedMap<K, V>,
-  weights: Weights<K>?,
-  sample: Sample<K>,
+  contents: Contents<K, V>,
   first: K,
   last: K,
   rest_first: K,
   rest_last: K,
-  scale: Scale<K, V>,
 ) -> Run<K> {
-  spec all = entries.entries()
-  spec ledger = scale.ledger(all)
-  spec is_ready = entries.is_valid()
+  spec all = contents.entries.entries()
+  spec ledger = contents.ledger()
+  spec is_ready = contents.entries.is_valid()
     and first <= last
     and rest_first <= rest_last
     and run.size == size_between(all, first, last) + size_between(all, rest_first, rest_last)
   spec adds_up = is_ready
-    and has_weights(ledger, all, weights)
+    and has_weights(ledger, all, contents.weights)
     and is_total(run.total)
     and run.total == ledger.between(first, last) + ledger.between(rest_first, rest_last)
   claim if adds_up { has_bug never called }
@@ -167,33 +135,32 @@ fn part_of<K: Key + Ordered + Copy + Owned, V: Owned>(
   claim if adds_up { result.total == ledger.between(first, last) }
 
   if run.size > keys_per_pick
-      and sample.count_between(first, last) < sample.count_between(rest_first, rest_last) {
-    (size, total) = measure(entries, weights, first, last, scale)
+      and contents.sample.count_between(first, last)
+        < contents.sample.count_between(rest_first, rest_last) {
+    (size, total) = measure(contents, first, last)
     return Run { id: run.id, first, last, size, total }
   }
 
   proof if is_ready {
-    entries.is_ascending_when_valid()
+    contents.entries.is_ascending_when_valid()
     sorted_entries.positions_follow_keys(all, first, last)
   }
 
-  Run { ..measure_without(run, entries, weights, rest_first, rest_last, scale), first, last }
+  Run { ..measure_without(run, contents, rest_first, rest_last), first, last }
 }
 
 // Measures the entries from one key to another, and takes them off a run's size and total.
 fn measure_without<K: Key + Ordered + Copy + Owned, V: Owned>(
   run: Run<K>,
-  entries: SortedMap<K, V>,
-  weights: Weights<K>?,
+  contents: Contents<K, V>,
   first: K,
   last: K,
-  scale: Scale<K, V>,
 ) -> Run<K> {
-  spec all = entries.entries()
-  spec ledger = scale.ledger(all)
+  spec all = contents.entries.entries()
+  spec ledger = contents.ledger()
   spec lost = size_between(all, first, last)
-  spec is_ready = entries.is_valid() and first <= last and lost <= run.size
-  spec adds_up = is_ready and has_weights(ledger, all, weights) and is_total(run.total)
+  spec is_ready = contents.entries.is_valid() and first <= last and lost <= run.size
+  spec adds_up = is_ready and has_weights(ledger, all, contents.weights) and is_total(run.total)
   claim if adds_up { has_bug never called }
   claim result.id == run.id
     and identical(result.first, run.first)
@@ -201,22 +168,20 @@ fn measure_without<K: Key + Ordered + Copy + Owned, V: Owned>(
   claim if is_ready { result.size == run.size - lost }
   claim if adds_up { result.total == run.total - ledger.between(first, last) }
 
-  (size, total) = measure(entries, weights, first, last, scale)
+  (size, total) = measure(contents, first, last)
   Run { ..run, size: run_size(run.size - size), total: minus(run.total, total) }
 }
 
 // Returns the number of entries from one key to another, and their total.
 fn measure<K: Key + Ordered + Copy + Owned, V: Owned>(
-  entries: SortedMap<K, V>,
-  weights: Weights<K>?,
+  contents: Contents<K, V>,
   first: K,
   last: K,
-  scale: Scale<K, V>,
 ) -> (Size, i128) {
-  spec all = entries.entries()
-  spec ledger = scale.ledger(all)
-  spec is_ready = entries.is_valid() and first <= last
-  spec adds_up = is_ready and has_weights(ledger, all, weights)
+  spec all = contents.entries.entries()
+  spec ledger = contents.ledger()
+  spec is_ready = contents.entries.is_valid() and first <= last
+  spec adds_up = is_ready and has_weights(ledger, all, contents.weights)
   claim if adds_up { has_bug never called }
   claim if is_ready { result.0 == size_between(all, first, last) }
   claim if adds_up {
@@ -224,21 +189,21 @@ fn measure<K: Key + Ordered + Copy + Owned, V: Owned>(
   }
 
   proof if is_ready {
-    entries.is_ascending_when_valid()
+    contents.entries.is_ascending_when_valid()
     sorted_entries.range_is_a_slice(all, sorted.count_below(all, first), last)
     sorted_entries.positions_follow_keys(all, first, last)
   }
 
   proof if adds_up {
     ledger.sums_are_small()
-    if weights is none {
+    if contents.weights is none {
       ledger.counts_entries(all, first)
       ledger.counts_entries(all, last)
     }
   }
 
-  size = entries.iter().at_least(first).at_most(last).count()
-  (size, weights?.total_between(first, last) else size)
+  size = contents.entries.iter().at_least(first).at_most(last).count()
+  (size, contents.weights?.total_between(first, last) else size)
 }
 
 // Whether the ledger has the weights of these entries, and the kept weights agree with it.

@@ -21,13 +21,14 @@ part proofs/runmap
 import sorted { SortedMap }
 
 import ./changes { is_fair, is_reported, reweighs_rightly }
+import ./contents { Contents }
 import ./entry_ranges { RangeRemover, keys_between }
 import ./fresh_pass
 import ./identity { KeyEdit, renames_no_run }
 import ./join_test { JoinTest }
 import ./ledger { Ledger }
-import ./refit
 import ./range_removal { RangeRemoval, merges_fairly }
+import ./refit
 import ./run_index { RunIndex, has_bug }
 import ./sample { Sample }
 import ./scale { Scale }
@@ -48,13 +49,9 @@ pub data Report<K, V> { previous: V?, changes: List<Change<K>> }
 pub data RangeReport<K> { count: Size, changes: List<Change<K>> }
 
 pub type RunMap<K: Key + Ordered + Copy + Owned, V: Owned> {
-  join_test: JoinTest<K, V>,
-  scale: Scale<K, V>,
-  entries: SortedMap<K, V>,
-  weights: Weights<K>?,  // This is none if the map has no weights, so that each entry weighs 1.
-  sample: Sample<K>,
-  remover: RangeRemover,
+  contents: Contents<K, V>,
   runs: RunIndex<K>,
+  remover: RangeRemover,
 }
   claim every pub method {
     if (old self).is_valid() { @is_valid() }
@@ -63,7 +60,7 @@ pub type RunMap<K: Key + Ordered + Copy + Owned, V: Owned> {
 // Whether the runs and their totals are those of a fresh pass over the entries. That's true of a
 // new map, and every edit keeps it true, so the claims below that ask for it hold of every map.
 pub spec fn RunMap.is_valid(self) -> Bool {
-  @entries.is_valid() and @runs.is_valid() and @row().has_runs(@runs) and @is_weighed()
+  @contents.entries.is_valid() and @runs.is_valid() and @row().has_runs(@runs) and @is_weighed()
 }
 
 // Returns an empty map. `joins` says whether two adjacent entries belong to the same run, and is
@@ -77,26 +74,26 @@ pub fn RunMap.new(
   take weight_of: (fn(Entry<K, V>) -> Int)? = none,
 ) -> RunMap<K, V> {
   claim result.is_valid() and result.size() == 0
-  claim identical(result.join_test.function(), old joins)
-  claim identical(result.scale.function(), old weight_of)
+  claim identical(result.contents.join_test.function(), old joins)
+  claim identical(result.contents.scale.function(), old weight_of)
 
   has_weights = weight_of is not none
-  RunMap {
+  contents = Contents<K, V> {
     join_test: JoinTest.new(joins),
     scale: Scale.new(weight_of),
     entries: SortedMap.new(),
     weights: if has_weights { Weights<K>.new() } else { none },
     sample: Sample.new(),
-    remover: RangeRemover.new(),
-    runs: RunIndex.new(has_weights),
   }
+
+  RunMap { contents, runs: RunIndex.new(has_weights), remover: RangeRemover.new() }
 }
 
 // Returns the number of entries.
 pub fn RunMap.size(self) -> Size {
   claim if @is_valid() { result == @row().entries.size }
 
-  @entries.size
+  @contents.entries.size
 }
 
 pub fn RunMap.run_count(self) -> Size {
@@ -111,14 +108,14 @@ pub fn RunMap.has(self, key: K) -> Bool {
     result == any entry in @row().entries { entry.key == key }
   }
 
-  @entries.has(key)
+  @contents.entries.has(key)
 }
 
 // The value can only be read, since changing it could change the runs. To change it, use `put`.
 pub fn RunMap.get(self, key: K) -> read V? {
   claim if @is_valid() { identical(result, sorted.lookup(@row().entries, key)) }
 
-  @entries.get(key)
+  @contents.entries.get(key)
 }
 
 // Returns an iterator over the entries in order of key, which can be narrowed or reversed as a
@@ -128,7 +125,7 @@ pub fn RunMap.iter(self) -> sorted.Iter<K, V> {
     result.is_valid() and identical(result.remaining(), @row().entries)
   }
 
-  @entries.iter()
+  @contents.entries.iter()
 }
 
 // Returns an iterator over the entries from a run's first key to its last. If the run is out of
@@ -154,7 +151,7 @@ pub fn RunMap.entries_in(self, run: Run<K>) -> sorted.Iter<K, V> {
     )
   }
 
-  @entries.iter().at_least(run.first).at_most(run.last)
+  @contents.entries.iter().at_least(run.first).at_most(run.last)
 }
 
 // Returns the sum of the weights of the entries from one key to another, including both. Neither
@@ -164,9 +161,9 @@ pub fn RunMap.total_between(self, first: K, last: K) -> i128 {
   claim if @is_valid() { result == @sum_of_weights(first, last) }
 
   proof if @is_valid() { @ledger_has_the_sum(first, last) }
-  if @weights is some(weights) { return weights.total_between(first, last) }
+  if @contents.weights is some(weights) { return weights.total_between(first, last) }
   proof if @is_valid() { @count_is_the_sum(first, last) }
-  @entries.iter().at_least(first).at_most(last).count()
+  @contents.entries.iter().at_least(first).at_most(last).count()
 }
 
 // Returns the run with this identity, or none if it has ended or been merged into another.
@@ -323,12 +320,16 @@ pub fn RunMap.put(edit self, take key: K, take value: V) -> Report<K, V> {
     }
   }
 
-  claim identical(@join_test, old @join_test) and identical(@scale, old @scale)
+  claim identical(@contents.join_test, old @contents.join_test)
+    and identical(@contents.scale, old @contents.scale)
   claim if (old self).is_valid() { identical(result.previous, (old self).get(old key)) }
   claim if (old self).is_valid() {
     identical(
-      @entries.entries(),
-      sorted.with_entry((old @entries).entries(), Entry { key: old key, value: old value }),
+      @contents.entries.entries(),
+      sorted.with_entry((old @contents.entries).entries(), Entry {
+        key: old key,
+        value: old value,
+      }),
     )
   }
 
@@ -336,10 +337,11 @@ pub fn RunMap.put(edit self, take key: K, take value: V) -> Report<K, V> {
   claim if (old self).is_valid() {
     @has(old key) and identical(@get(old key), some(old value))
   } by {
-    sorted_entries.put_entry_is_found((old @entries).entries(), @entries.entries(), Entry {
-      key: old key,
-      value: old value,
-    })
+    sorted_entries.put_entry_is_found(
+      (old @contents.entries).entries(),
+      @contents.entries.entries(),
+      Entry { key: old key, value: old value },
+    )
   }
 
   claim if (old self).is_valid() { is_reported(old @runs, @runs, result.changes) }
@@ -359,24 +361,26 @@ pub fn RunMap.put(edit self, take key: K, take value: V) -> Report<K, V> {
   }
 
   entry = Entry<K, V> { key, value }
-  weight = @scale.weigh(entry)
-  changes =
-    refit.for_put(edit @runs, @entries, @weights, @sample, @join_test, entry, weight, @scale)
-  @sample.offer(entry.key, @entries)
-  if edit @weights is some(weights) { weights.put(entry.key, weight) }
-  proof if (old self).is_valid() { put_keeps_weights(old self, entry, weight, @weights, @runs) }
-  previous = @entries.put(take entry.key, take entry.value)
+  weight = @contents.scale.weigh(entry)
+  changes = refit.for_put(edit @runs, @contents, entry, weight)
+  @contents.sample.offer(entry.key, @contents.entries)
+  if edit @contents.weights is some(weights) { weights.put(entry.key, weight) }
+  proof if (old self).is_valid() {
+    put_keeps_weights(old self, entry, weight, @contents.weights, @runs)
+  }
+
+  previous = @contents.entries.put(take entry.key, take entry.value)
   proof if (old self).is_valid() {
     // Our own types pass without this, but an importer's may not.
     fresh_pass.same_rows_have_same_runs(
       fresh_pass.Row {
-        entries: sorted.with_entry((old @entries).entries(), Entry {
+        entries: sorted.with_entry((old @contents.entries).entries(), Entry {
           key: old key,
           value: old value,
         }),
-        join_test: @join_test,
+        join_test: @contents.join_test,
       },
-      fresh_pass.row_of(@entries, @join_test),
+      @contents.row(),
       @runs,
     )
   }
@@ -397,10 +401,14 @@ pub fn RunMap.remove(edit self, key: K) -> Report<K, V> {
     }
   }
 
-  claim identical(@join_test, old @join_test) and identical(@scale, old @scale)
+  claim identical(@contents.join_test, old @contents.join_test)
+    and identical(@contents.scale, old @contents.scale)
   claim if (old self).is_valid() { identical(result.previous, (old self).get(key)) }
   claim if (old self).is_valid() {
-    identical(@entries.entries(), sorted.without_key((old @entries).entries(), key))
+    identical(
+      @contents.entries.entries(),
+      sorted.without_key((old @contents.entries).entries(), key),
+    )
   }
 
   // This follows from the last claim, but would take an importer a long search.
@@ -427,19 +435,22 @@ pub fn RunMap.remove(edit self, key: K) -> Report<K, V> {
 
   if not @has(key) { return Report { previous: none, changes: [] } }
 
-  changes = refit.for_key_removal(edit @runs, @entries, @weights, @sample, @join_test, key, @scale)
-  @sample.remove(key)
-  if edit @weights is some(weights) { weights.remove(key) }
-  proof if (old self).is_valid() { key_removal_keeps_weights(old self, key, @weights, @runs) }
-  previous = @entries.remove(key)
+  changes = refit.for_key_removal(edit @runs, @contents, key)
+  @contents.sample.remove(key)
+  if edit @contents.weights is some(weights) { weights.remove(key) }
+  proof if (old self).is_valid() {
+    key_removal_keeps_weights(old self, key, @contents.weights, @runs)
+  }
+
+  previous = @contents.entries.remove(key)
   proof if (old self).is_valid() {
     // Our own types pass without this, but an importer's may not.
     fresh_pass.same_rows_have_same_runs(
       fresh_pass.Row {
-        entries: sorted.without_key((old @entries).entries(), key),
-        join_test: @join_test,
+        entries: sorted.without_key((old @contents.entries).entries(), key),
+        join_test: @contents.join_test,
       },
-      fresh_pass.row_of(@entries, @join_test),
+      @contents.row(),
       @runs,
     )
   }
@@ -457,15 +468,19 @@ pub fn RunMap.remove_between(edit self, first: K, last: K) -> RangeReport<K> {
   claim JoinTest.passes.calls.size <= 1
   claim before JoinTest<K, V>.passes(_, earlier, later) {
     if (old self).is_valid() {
-      count_between((old @entries).entries(), first, last) > 0
+      count_between((old @contents.entries).entries(), first, last) > 0
         and identical((old self).row().entry_before(first), some(earlier))
         and identical((old self).row().entry_after(last), some(later))
     }
   }
 
-  claim identical(@join_test, old @join_test) and identical(@scale, old @scale)
+  claim identical(@contents.join_test, old @contents.join_test)
+    and identical(@contents.scale, old @contents.scale)
   claim if (old self).is_valid() {
-    identical(@entries.entries(), without_between((old @entries).entries(), first, last))
+    identical(
+      @contents.entries.entries(),
+      without_between((old @contents.entries).entries(), first, last),
+    )
   }
 
   // This says the same by key, so it would catch a mistake in `without_between`.
@@ -474,11 +489,11 @@ pub fn RunMap.remove_between(edit self, first: K, last: K) -> RangeReport<K> {
       identical(@get(key), if first <= key <= last { none } else { (old self).get(key) })
     }
   } by {
-    sorted_entries.other_keys_stay((old @entries).entries(), first, last)
+    sorted_entries.other_keys_stay((old @contents.entries).entries(), first, last)
   }
 
   claim if (old self).is_valid() {
-    result.count == count_between((old @entries).entries(), first, last)
+    result.count == count_between((old @contents.entries).entries(), first, last)
       and result.count == (old self).size() - @size()
   }
 
@@ -487,44 +502,40 @@ pub fn RunMap.remove_between(edit self, first: K, last: K) -> RangeReport<K> {
     RangeRemoval { first, last, before: old @runs, after: @runs }.is_told_by(result.changes)
   }
 
-  claim if (old self).is_valid() { merges_fairly(old @runs, @entries.entries(), result.changes) }
+  claim if (old self).is_valid() {
+    merges_fairly(old @runs, @contents.entries.entries(), result.changes)
+  }
 
-  keys = keys_between(@entries, first, last)
+  keys = keys_between(@contents.entries, first, last)
   proof if @is_valid() {
-    @entries.is_ascending_when_valid()
-    sorted_entries.positions_follow_keys(@entries.entries(), first, last)
-    sorted_entries.count_goes_by_position(@entries.entries(), first, last)
+    @contents.entries.is_ascending_when_valid()
+    sorted_entries.positions_follow_keys(@contents.entries.entries(), first, last)
+    sorted_entries.count_goes_by_position(@contents.entries.entries(), first, last)
   }
 
   if keys.is_empty() { return RangeReport { count: 0, changes: [] } }
 
-  changes = refit.for_range_removal(
-    edit @runs,
-    @entries,
-    @weights,
-    @sample,
-    @join_test,
-    first,
-    last,
-    @scale,
-  )
+  changes = refit.for_range_removal(edit @runs, @contents, first, last)
   proof if (old self).is_valid() {
-    sorted_entries.position_of_entry(@entries.entries(), @row().start(first), keys[0])
-    prove are_weights_kept(@ledger(), @weights)
+    sorted_entries.position_of_entry(@contents.entries.entries(), @row().start(first), keys[0])
+    prove are_weights_kept(@ledger(), @contents.weights)
     @ledger_loses_the_same_keys(keys)
   }
 
-  @sample.remove_all(keys)
-  if edit @weights is some(weights) { weights.remove_all(keys) }
-  @remover.remove_all(edit @entries, keys)
+  @contents.sample.remove_all(keys)
+  if edit @contents.weights is some(weights) { weights.remove_all(keys) }
+  @remover.remove_all(edit @contents.entries, keys)
   proof if (old self).is_valid() {
-    prove identical(@entries.entries(), without_between((old @entries).entries(), first, last))
+    prove identical(
+      @contents.entries.entries(),
+      without_between((old @contents.entries).entries(), first, last),
+    )
     fresh_pass.same_rows_have_same_runs(
       fresh_pass.Row {
-        entries: without_between((old @entries).entries(), first, last),
-        join_test: @join_test,
+        entries: without_between((old @contents.entries).entries(), first, last),
+        join_test: @contents.join_test,
       },
-      fresh_pass.row_of(@entries, @join_test),
+      @contents.row(),
       @runs,
     )
     @ledger_suits_entries()
@@ -536,11 +547,11 @@ pub fn RunMap.remove_between(edit self, first: K, last: K) -> RangeReport<K> {
 // Two adjacent entries are in the same run exactly when they pass the test. This says it without
 // the definitions in fresh_pass.stet, so it would catch a mistake in those.
 pub proof fn RunMap.neighbors_share_a_run_if_they_join(self, at: Int) {
-  spec entries = @entries.entries()
+  spec entries = @contents.entries.entries()
 
   require @is_valid(), 0 < at < entries.size
 
-  claim if @join_test.passes(entries[at - 1], entries[at]) returns joins
+  claim if @contents.join_test.passes(entries[at - 1], entries[at]) returns joins
       and @run_around(entries[at - 1].key) returns earlier
       and @run_around(entries[at].key) returns later {
     joins == (earlier == later)
@@ -563,24 +574,25 @@ pub proof fn RunMap.run_has_its_total(self, id: RunId) {
 
 // What the user's function says that the entries from one key to another weigh.
 spec fn RunMap.sum_of_weights(self, first: K, last: K) -> Int {
-  @entries.entries().sum(entry => if first <= entry.key <= last { @scale.weight(entry) } else { 0 })
+  @contents.entries.entries()
+    .sum(entry => if first <= entry.key <= last { @contents.scale.weight(entry) } else { 0 })
 }
 
 spec fn is_ranked_above<K: Ordered>(a: Run<K>, b: Run<K>) -> Bool {
   a.total > b.total or (a.total == b.total and a.first < b.first)
 }
 
-spec fn RunMap.ledger(self) -> Ledger<K> { @scale.ledger(@entries.entries()) }
+spec fn RunMap.ledger(self) -> Ledger<K> { @contents.ledger() }
 
 // This is opaque to keep it out of importers' proofs, which it slows down.
 spec fn RunMap.is_weighed(self) -> Bool {
   opaque
-  refit.is_weighed(@ledger(), @entries.entries(), @weights, @runs)
-    and (@weights is not none) == @runs.has_weights
-    and (@scale.function() is not none) == @runs.has_weights
+  refit.is_weighed(@ledger(), @contents.entries.entries(), @contents.weights, @runs)
+    and (@contents.weights is not none) == @runs.has_weights
+    and (@contents.scale.function() is not none) == @runs.has_weights
 }
 
-spec fn RunMap.row(self) -> fresh_pass.Row<K, V> { fresh_pass.row_of(@entries, @join_test) }
+spec fn RunMap.row(self) -> fresh_pass.Row<K, V> { @contents.row() }
 
 spec fn key_edit_between<K: Key + Ordered + Copy + Owned, V: Owned>(
   was: RunMap<K, V>,

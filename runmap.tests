@@ -140,7 +140,7 @@ fn is_alike_if_allowed(a: Entry<Int, Char>, b: Entry<Int, Char>, allowed: [(Int,
 }
 
 fn allow_only(edit map: RunMap<Int, Char>, pairs: [(Int, Int)]) {
-  map.join_test = JoinTest.new(is_alike_if_allowed(_, _, pairs))
+  map.contents.join_test = JoinTest.new(is_alike_if_allowed(_, _, pairs))
 }
 
 test "an edit only tests the pairs of neighbors that it makes" {

@@ -24,9 +24,9 @@ proof fn RunMap.ledger_has_the_sum(self, first: K, last: K) {
 }
 
 proof fn RunMap.count_is_the_sum(self, first: K, last: K) {
-  spec entries = @entries.entries()
+  spec entries = @contents.entries.entries()
 
-  require @is_valid(), @weights is none
+  require @is_valid(), @contents.weights is none
 
   claim sorted.entries_up_to(sorted.entries_from(entries, first), last).size
     == if first <= last { @ledger().between(first, last) } else { 0 }
@@ -43,9 +43,9 @@ proof fn RunMap.index_ranks_by_total(self) {
     every _, b in @runs.by_id { @runs.ranks_above(a, b) == is_ranked_above(a, b) }
   }
 
-  if @weights is none {
+  if @contents.weights is none {
     prove every _, run in @runs.by_id { run.total == run.size } by {
-      refit.count_is_the_total(@ledger(), @entries.entries(), run.first, run.last)
+      refit.count_is_the_total(@ledger(), @contents.entries.entries(), run.first, run.last)
     }
   }
 }
@@ -57,15 +57,15 @@ proof fn put_keeps_weights<K: Key + Ordered + Copy + Owned, V: Owned>(
   weights: Weights<K>?,
   runs: RunIndex<K>,
 ) {
-  spec entries = sorted.with_entry(was.entries.entries(), entry)
-  spec edited = was.scale.ledger(entries)
+  spec entries = sorted.with_entry(was.contents.entries.entries(), entry)
+  spec edited = was.contents.scale.ledger(entries)
 
-  require was.entries.is_valid(),
+  require was.contents.entries.is_valid(),
     was.is_weighed(),
     runs.is_valid(),
-    weight == was.scale.weight(entry)
+    weight == was.contents.scale.weight(entry)
   require was.ledger().has_totals_after(entry.key, weight, runs)
-  require (weights is none) == (was.weights is none)
+  require (weights is none) == (was.contents.weights is none)
   require if weights is some(kept) {
     kept.is_valid()
       and identical(kept.ledger().entries, sorted.with_entry(was.ledger().entries, Entry {
@@ -76,7 +76,7 @@ proof fn put_keeps_weights<K: Key + Ordered + Copy + Owned, V: Owned>(
 
   claim are_weights_kept(edited, weights) and edited.has_totals(runs)
 
-  was.scale.ledger_follows_put(was.entries.entries(), entry)
+  was.contents.scale.ledger_follows_put(was.contents.entries.entries(), entry)
   edited.put_is_an_edit(was.ledger(), entry.key, weight)
 }
 
@@ -86,12 +86,12 @@ proof fn key_removal_keeps_weights<K: Key + Ordered + Copy + Owned, V: Owned>(
   weights: Weights<K>?,
   runs: RunIndex<K>,
 ) {
-  spec entries = sorted.without_key(was.entries.entries(), key)
-  spec edited = was.scale.ledger(entries)
+  spec entries = sorted.without_key(was.contents.entries.entries(), key)
+  spec edited = was.contents.scale.ledger(entries)
 
-  require was.entries.is_valid(), was.is_weighed(), runs.is_valid()
+  require was.contents.entries.is_valid(), was.is_weighed(), runs.is_valid()
   require was.ledger().has_totals_after(key, 0, runs)
-  require (weights is none) == (was.weights is none)
+  require (weights is none) == (was.contents.weights is none)
   require if weights is some(kept) {
     kept.is_valid()
       and identical(kept.ledger().entries, sorted.without_key(was.ledger().entries, key))
@@ -99,7 +99,7 @@ proof fn key_removal_keeps_weights<K: Key + Ordered + Copy + Owned, V: Owned>(
 
   claim are_weights_kept(edited, weights) and edited.has_totals(runs)
 
-  was.scale.ledger_follows_key_removal(was.entries.entries(), key)
+  was.contents.scale.ledger_follows_key_removal(was.contents.entries.entries(), key)
   edited.key_removal_is_an_edit(was.ledger(), key)
 }
 
@@ -111,7 +111,7 @@ spec fn are_weights_kept<K: Key + Ordered + Copy + Owned>(
 }
 
 proof fn RunMap.ledger_loses_the_same_keys(self, keys: [K]) {
-  spec all = @entries.entries()
+  spec all = @contents.entries.entries()
   spec weighed = @ledger().entries
   spec start = start_of(all, keys)
 
@@ -119,7 +119,7 @@ proof fn RunMap.ledger_loses_the_same_keys(self, keys: [K]) {
 
   claim start_of(weighed, keys) == start and are_keys_from(weighed, start, keys)
   claim identical(
-    @scale.ledger(all[..start] + all[start + keys.size..]).entries,
+    @contents.scale.ledger(all[..start] + all[start + keys.size..]).entries,
     weighed[..start] + weighed[start + keys.size..],
   )
 
@@ -128,7 +128,7 @@ proof fn RunMap.ledger_loses_the_same_keys(self, keys: [K]) {
 
 // What holds of the ledger of any entries.
 proof fn RunMap.ledger_suits_entries(self) {
-  require @entries.is_valid()
-  claim @ledger().is_valid() and @ledger().has_keys_of(@entries.entries())
-  claim if @scale.function() is none { @ledger().has_only_ones() }
+  require @contents.entries.is_valid()
+  claim @ledger().is_valid() and @ledger().has_keys_of(@contents.entries.entries())
+  claim if @contents.scale.function() is none { @ledger().has_only_ones() }
 }
