@@ -32,7 +32,7 @@ internal fn for_put<K: Key + Ordered + Copy + Owned, V: Owned>(
   spec edited = Row { ..row, entries: sorted.with_entry(row.entries, entry) }
   spec is_ready = contents.entries.is_valid() and (old runs).is_valid() and row.has_runs(old runs)
   spec ledger = contents.ledger()
-  spec adds_up = is_ready and is_weighed(ledger, row.entries, contents.weights, old runs)
+  spec adds_up = is_ready and contents.has_totals(old runs)
   claim if adds_up { has_bug never called }
   claim if adds_up {
     ledger.has_totals_after(entry.key, weight, runs) and reweighs_rightly(old runs, result)
@@ -79,7 +79,7 @@ internal fn for_key_removal<K: Key + Ordered + Copy + Owned, V: Owned>(
   spec edited = Row { ..row, entries: sorted.without_key(row.entries, key) }
   spec is_ready = contents.entries.is_valid() and (old runs).is_valid() and row.has_runs(old runs)
   spec ledger = contents.ledger()
-  spec adds_up = is_ready and is_weighed(ledger, row.entries, contents.weights, old runs)
+  spec adds_up = is_ready and contents.has_totals(old runs)
   claim if adds_up { has_bug never called }
   claim if adds_up {
     ledger.has_totals_after(key, 0, runs) and reweighs_rightly(old runs, result)
@@ -144,9 +144,7 @@ fn refit<K: Key + Ordered + Copy + Owned, V: Owned>(
     and after == row.entries.get(row.stop(key))?.key
     and now == fit_at(edited, key)
   spec ledger = contents.ledger()
-  spec adds_up = is_ready
-    and is_weighed(ledger, row.entries, contents.weights, old runs)
-    and (now.has_entry or weight == 0)
+  spec adds_up = is_ready and contents.has_totals(old runs) and (now.has_entry or weight == 0)
   claim if adds_up { has_bug never called }
   claim if adds_up {
     ledger.has_totals_after(key, weight, runs) and reweighs_rightly(old runs, result)
@@ -176,16 +174,14 @@ fn refit<K: Key + Ordered + Copy + Owned, V: Owned>(
 
   old_weight = if was.has_entry { weight_at(contents.weights, key) } else { 0 }
   proof if adds_up {
-    key_has_its_weight(ledger, row.entries, contents.weights, runs, key)
+    key_has_its_weight(contents, key)
     prove old_weight == ledger.between(key, key)
   }
 
   // This comes first because it doesn't need the sizes of the run's parts, which have to be
   // counted.
   if around is some(run) and was.unites and now.unites {
-    proof if adds_up {
-      run_has_its_total(ledger, row.entries, contents.weights, runs, run)
-    }
+    proof if adds_up { run_has_its_total(ledger, runs, run) }
 
     proof if is_ready {
       prove runs.has(run) and row.is_run(run) and run.has_real_size()
@@ -283,24 +279,6 @@ fn weight_at<K: Key + Ordered + Copy + Owned>(weights: Weights<K>?, key: K) -> I
   claim if weights is none { result == 1 }
 
   weights?.at(key) else 1
-}
-
-// Whether the ledger has the weights of these entries, and the kept weights and totals agree with
-// it.
-internal spec fn is_weighed<K: Key + Ordered + Copy + Owned, V: Owned>(
-  ledger: Ledger<K>,
-  entries: [Entry<K, V>],
-  weights: Weights<K>?,
-  runs: RunIndex<K>,
-) -> Bool {
-  ledger.is_valid()
-    and ledger.has_keys_of(entries)
-    and ledger.has_totals(runs)
-    and if weights is some(kept) {
-      kept.is_valid() and identical(kept.ledger(), ledger)
-    } else {
-      ledger.has_only_ones()
-    }
 }
 
 // How a fresh pass would find that the key fits between its neighbors.

@@ -16,7 +16,7 @@ fn part_before<K: Key + Ordered + Copy + Owned, V: Owned>(
   spec row = contents.row()
   spec is_ready = contents.has_runs(runs) and row.entries.get(row.start(key) - 1)?.key == last
   spec ledger = contents.ledger()
-  spec adds_up = is_ready and is_weighed(ledger, row.entries, contents.weights, runs)
+  spec adds_up = is_ready and contents.has_totals(runs)
   claim if adds_up { has_bug never called }
   claim if adds_up {
     result.last == last
@@ -37,8 +37,8 @@ fn part_before<K: Key + Ordered + Copy + Owned, V: Owned>(
 
   run = runs.around(last) else has_bug("every entry is in a run")
   proof if adds_up {
-    run_has_its_total(ledger, row.entries, contents.weights, runs, run)
-    key_has_its_weight(ledger, row.entries, contents.weights, runs, key)
+    run_has_its_total(ledger, runs, run)
+    key_has_its_weight(contents, key)
     nothing_weighs_between(ledger, row.entries, last, key)
     prove row.is_run(run)
   }
@@ -68,7 +68,7 @@ fn part_after<K: Key + Ordered + Copy + Owned, V: Owned>(
   spec row = contents.row()
   spec is_ready = contents.has_runs(runs) and row.entries.get(row.stop(key))?.key == first
   spec ledger = contents.ledger()
-  spec adds_up = is_ready and is_weighed(ledger, row.entries, contents.weights, runs)
+  spec adds_up = is_ready and contents.has_totals(runs)
   claim if adds_up { has_bug never called }
   claim if adds_up {
     result.first == first
@@ -89,8 +89,8 @@ fn part_after<K: Key + Ordered + Copy + Owned, V: Owned>(
 
   run = runs.around(first) else has_bug("every entry is in a run")
   proof if adds_up {
-    run_has_its_total(ledger, row.entries, contents.weights, runs, run)
-    key_has_its_weight(ledger, row.entries, contents.weights, runs, key)
+    run_has_its_total(ledger, runs, run)
+    key_has_its_weight(contents, key)
     nothing_weighs_between(ledger, row.entries, key, first)
     prove row.is_run(run)
   }
@@ -126,7 +126,7 @@ fn part_of<K: Key + Ordered + Copy + Owned, V: Owned>(
     and rest_first <= rest_last
     and run.size == size_between(all, first, last) + size_between(all, rest_first, rest_last)
   spec adds_up = is_ready
-    and has_weights(ledger, all, contents.weights)
+    and contents.is_weighed()
     and is_total(run.total)
     and run.total == ledger.between(first, last) + ledger.between(rest_first, rest_last)
   claim if adds_up { has_bug never called }
@@ -160,7 +160,7 @@ fn measure_without<K: Key + Ordered + Copy + Owned, V: Owned>(
   spec ledger = contents.ledger()
   spec lost = size_between(all, first, last)
   spec is_ready = contents.entries.is_valid() and first <= last and lost <= run.size
-  spec adds_up = is_ready and has_weights(ledger, all, contents.weights) and is_total(run.total)
+  spec adds_up = is_ready and contents.is_weighed() and is_total(run.total)
   claim if adds_up { has_bug never called }
   claim result.id == run.id
     and identical(result.first, run.first)
@@ -181,7 +181,7 @@ fn measure<K: Key + Ordered + Copy + Owned, V: Owned>(
   spec all = contents.entries.entries()
   spec ledger = contents.ledger()
   spec is_ready = contents.entries.is_valid() and first <= last
-  spec adds_up = is_ready and has_weights(ledger, all, contents.weights)
+  spec adds_up = is_ready and contents.is_weighed()
   claim if adds_up { has_bug never called }
   claim if is_ready { result.0 == size_between(all, first, last) }
   claim if adds_up {
@@ -204,19 +204,4 @@ fn measure<K: Key + Ordered + Copy + Owned, V: Owned>(
 
   size = contents.entries.iter().at_least(first).at_most(last).count()
   (size, contents.weights?.total_between(first, last) else size)
-}
-
-// Whether the ledger has the weights of these entries, and the kept weights agree with it.
-spec fn has_weights<K: Key + Ordered + Copy + Owned, V: Owned>(
-  ledger: Ledger<K>,
-  entries: [Entry<K, V>],
-  weights: Weights<K>?,
-) -> Bool {
-  ledger.is_valid()
-    and ledger.has_keys_of(entries)
-    and if weights is some(kept) {
-      kept.is_valid() and identical(kept.ledger(), ledger)
-    } else {
-      ledger.has_only_ones()
-    }
 }

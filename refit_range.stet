@@ -13,7 +13,7 @@ internal fn for_range_removal<K: Key + Ordered + Copy + Owned, V: Owned>(
   spec edited = Row { ..row, entries: without_between(row.entries, first, last) }
   spec ledger = contents.ledger()
   spec is_ready = contents.has_runs(old runs)
-    and is_weighed(ledger, row.entries, contents.weights, old runs)
+    and contents.has_totals(old runs)
     and first <= last
     and row.start(first) < row.stop(last)
   claim if is_ready { has_bug never called }
@@ -46,7 +46,7 @@ internal fn for_range_removal<K: Key + Ordered + Copy + Owned, V: Owned>(
 
   if closes and runs.around(first) is some(run) and run.first < first and last < run.last {
     proof if is_ready {
-      run_has_its_total(ledger, row.entries, contents.weights, runs, run)
+      run_has_its_total(ledger, runs, run)
       run_holds_the_range(row, runs, run, first, last)
     }
 

@@ -33,7 +33,7 @@ import ./run_index { RunIndex, has_bug }
 import ./sample { Sample }
 import ./scale { Scale }
 import ./sorted_entries { are_keys_from, count_between, start_of, without_between }
-import ./weights { Weights }
+import ./weights { Weights, are_weights_kept }
 
 pub type Entry<K, V> = sorted.Entry<K, V>
 pub type Run<K> = run_index.Run<K>
@@ -587,7 +587,7 @@ spec fn RunMap.ledger(self) -> Ledger<K> { @contents.ledger() }
 // This is opaque to keep it out of importers' proofs, which it slows down.
 spec fn RunMap.is_weighed(self) -> Bool {
   opaque
-  refit.is_weighed(@ledger(), @contents.entries.entries(), @contents.weights, @runs)
+  @contents.has_totals(@runs)
     and (@contents.weights is not none) == @runs.has_weights
     and (@contents.scale.function() is not none) == @runs.has_weights
 }

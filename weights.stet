@@ -28,6 +28,18 @@ internal spec fn Weights.is_valid(self) -> Bool {
   @by_key.is_valid() and @blocks.is_valid() and has_right_totals(@blocks.entries(), @ledger())
 }
 
+// Whether the weights that a map keeps agree with the ledger. If it keeps none, each has to be 1.
+internal spec fn are_weights_kept<K: Key + Ordered + Copy + Owned>(
+  ledger: Ledger<K>,
+  weights: Weights<K>?,
+) -> Bool {
+  if weights is some(kept) {
+    kept.is_valid() and identical(kept.ledger(), ledger)
+  } else {
+    ledger.has_only_ones()
+  }
+}
+
 internal fn Weights.new() -> Weights<K> {
   claim result.is_valid() and result.ledger().entries.is_empty()
 

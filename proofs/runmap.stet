@@ -103,13 +103,6 @@ proof fn key_removal_keeps_weights<K: Key + Ordered + Copy + Owned, V: Owned>(
   edited.key_removal_is_an_edit(was.ledger(), key)
 }
 
-spec fn are_weights_kept<K: Key + Ordered + Copy + Owned>(
-  now: Ledger<K>,
-  weights: Weights<K>?,
-) -> Bool {
-  if weights is some(kept) { kept.is_valid() and identical(kept.ledger(), now) }
-}
-
 proof fn RunMap.ledger_loses_the_same_keys(self, keys: [K]) {
   spec all = @contents.entries.entries()
   spec weighed = @ledger().entries

@@ -3,27 +3,28 @@
 part of refit
 
 proof fn key_has_its_weight<K: Key + Ordered + Copy + Owned, V: Owned>(
-  ledger: Ledger<K>,
-  entries: [Entry<K, V>],
-  weights: Weights<K>?,
-  runs: RunIndex<K>,
+  contents: Contents<K, V>,
   key: K,
 ) {
-  require sorted.is_ascending(entries), is_weighed(ledger, entries, weights, runs)
+  spec entries = contents.entries.entries()
+  spec ledger = contents.ledger()
+
+  require sorted.is_ascending(entries), contents.is_weighed()
+
   claim if index_of(entries, key) < 0 { ledger.between(key, key) == 0 }
-  claim if index_of(entries, key) >= 0 and weights is none { ledger.between(key, key) == 1 }
+  claim if index_of(entries, key) >= 0 and contents.weights is none {
+    ledger.between(key, key) == 1
+  }
 
   sorted_entries.key_divides(entries, key)
 }
 
-proof fn run_has_its_total<K: Key + Ordered + Copy + Owned, V: Owned>(
+proof fn run_has_its_total<K: Key + Ordered + Copy + Owned>(
   ledger: Ledger<K>,
-  entries: [Entry<K, V>],
-  weights: Weights<K>?,
   runs: RunIndex<K>,
   run: Run<K>,
 ) {
-  require is_weighed(ledger, entries, weights, runs), runs.has(run)
+  require ledger.is_valid(), ledger.has_totals(runs), runs.has(run)
   claim run.total == ledger.between(run.first, run.last) and is_total(run.total)
 
   ledger.sums_are_small()
