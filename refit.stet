@@ -43,13 +43,7 @@ internal fn for_put<K: Key + Ordered + Copy + Owned, V: Owned>(
       and edited.has_runs(runs)
       and is_reported(old runs, runs, result)
       and is_fair(old runs, runs, result, none)
-      and KeyEdit {
-        key: entry.key,
-        had_entry: contents.entries.has(entry.key),
-        has_entry: true,
-        before: old runs,
-        after: runs,
-      }.is_right(result)
+      and key_edit(contents, entry.key, true, old runs, runs).is_right(result)
   }
 
   claim JoinTest.passes.calls.size <= 2
@@ -90,13 +84,7 @@ internal fn for_key_removal<K: Key + Ordered + Copy + Owned, V: Owned>(
       and edited.has_runs(runs)
       and is_reported(old runs, runs, result)
       and is_fair(old runs, runs, result, key)
-      and KeyEdit {
-        key,
-        had_entry: contents.entries.has(key),
-        has_entry: false,
-        before: old runs,
-        after: runs,
-      }.is_right(result)
+      and key_edit(contents, key, false, old runs, runs).is_right(result)
   }
 
   claim JoinTest.passes.calls.size <= 1
@@ -155,13 +143,7 @@ fn refit<K: Key + Ordered + Copy + Owned, V: Owned>(
       and edited.has_runs(runs)
       and is_reported(old runs, runs, result)
       and is_fair(old runs, runs, result, if now.has_entry { none } else { key })
-      and KeyEdit {
-        key,
-        had_entry: contents.entries.has(key),
-        has_entry: now.has_entry,
-        before: old runs,
-        after: runs,
-      }.is_right(result)
+      and key_edit(contents, key, now.has_entry, old runs, runs).is_right(result)
   }
 
   proof if is_ready { contents.entries.size_counts_entries() }
@@ -190,13 +172,7 @@ fn refit<K: Key + Ordered + Copy + Owned, V: Owned>(
     report = regroup.resize(edit runs, run, was, now, i128(weight) - old_weight)
     proof if is_ready {
       resizing_keeps_runs(row, edited, key, run, old runs, runs)
-      KeyEdit {
-        key,
-        had_entry: was.has_entry,
-        has_entry: now.has_entry,
-        before: old runs,
-        after: runs,
-      }.resizing_is_right(run, report)
+      key_edit(contents, key, now.has_entry, old runs, runs).resizing_is_right(run, report)
     }
 
     proof if adds_up {
@@ -222,13 +198,7 @@ fn refit<K: Key + Ordered + Copy + Owned, V: Owned>(
   proof if is_ready {
     far_runs_are_left_alone(site, old runs, runs, now)
     regrouping_keeps_runs(row, edited, site, old runs, runs)
-    KeyEdit {
-      key,
-      had_entry: was.has_entry,
-      has_entry: now.has_entry,
-      before: old runs,
-      after: runs,
-    }.regrouping_is_right(site, now, report)
+    key_edit(contents, key, now.has_entry, old runs, runs).regrouping_is_right(site, now, report)
   }
 
   report
@@ -279,6 +249,18 @@ fn weight_at<K: Key + Ordered + Copy + Owned>(weights: Weights<K>?, key: K) -> I
   claim if weights is none { result == 1 }
 
   weights?.at(key) else 1
+}
+
+// The edit that takes the runs from `before` to `after`. `has_entry` says whether it leaves an
+// entry at the key.
+spec fn key_edit<K: Key + Ordered + Copy + Owned, V: Owned>(
+  contents: Contents<K, V>,
+  key: K,
+  has_entry: Bool,
+  before: RunIndex<K>,
+  after: RunIndex<K>,
+) -> KeyEdit<K> {
+  KeyEdit { key, had_entry: contents.entries.has(key), has_entry, before, after }
 }
 
 // How a fresh pass would find that the key fits between its neighbors.
