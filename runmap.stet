@@ -307,16 +307,14 @@ pub fn RunMap.heaviest_runs(self, count: Int) -> List<Run<K>> {
 // Adds an entry, or replaces the value of the one that has this key. It weighs the entry, and tests
 // it against each of its neighbors.
 pub fn RunMap.put(edit self, take key: K, take value: V) -> Report<K, V> {
+  spec added = Entry<K, V> { key: old key, value: old value }
   claim Scale.weigh.calls.size == 1
-  claim before Scale<K, V>.weigh(_, weighed) {
-    identical(weighed, Entry { key: old key, value: old value })
-  }
+  claim before Scale<K, V>.weigh(_, weighed) { identical(weighed, added) }
 
   claim JoinTest.passes.calls.size <= 2
   claim before JoinTest<K, V>.passes(_, earlier, later) {
     if (old self).is_valid() {
-      (old self).row()
-        .become_neighbors_by_put(Entry { key: old key, value: old value }, earlier, later)
+      (old self).row().become_neighbors_by_put(added, earlier, later)
     }
   }
 
@@ -324,24 +322,14 @@ pub fn RunMap.put(edit self, take key: K, take value: V) -> Report<K, V> {
     and identical(@contents.scale, old @contents.scale)
   claim if (old self).is_valid() { identical(result.previous, (old self).get(old key)) }
   claim if (old self).is_valid() {
-    identical(
-      @contents.entries.entries(),
-      sorted.with_entry((old @contents.entries).entries(), Entry {
-        key: old key,
-        value: old value,
-      }),
-    )
+    identical(@entries(), sorted.with_entry((old self).entries(), added))
   }
 
   // This follows from the last claim, but would take an importer a long search.
   claim if (old self).is_valid() {
     @has(old key) and identical(@get(old key), some(old value))
   } by {
-    sorted_entries.put_entry_is_found(
-      (old @contents.entries).entries(),
-      @contents.entries.entries(),
-      Entry { key: old key, value: old value },
-    )
+    sorted_entries.put_entry_is_found((old self).entries(), @entries(), added)
   }
 
   claim if (old self).is_valid() { is_reported(old @runs, @runs, result.changes) }
@@ -371,21 +359,9 @@ pub fn RunMap.put(edit self, take key: K, take value: V) -> Report<K, V> {
 
   previous = @contents.entries.put(take entry.key, take entry.value)
   proof if (old self).is_valid() {
-    // Our own types pass without this, but an importer's may not.
-    fresh_pass.same_rows_have_same_runs(
-      fresh_pass.Row {
-        entries: sorted.with_entry((old @contents.entries).entries(), Entry {
-          key: old key,
-          value: old value,
-        }),
-        join_test: @contents.join_test,
-      },
-      @contents.row(),
-      @runs,
-    )
+    @suits_edited_entries(sorted.with_entry((old self).entries(), added))
   }
 
-  proof if (old self).is_valid() { @ledger_suits_entries() }
   Report { previous, changes }
 }
 
@@ -405,10 +381,7 @@ pub fn RunMap.remove(edit self, key: K) -> Report<K, V> {
     and identical(@contents.scale, old @contents.scale)
   claim if (old self).is_valid() { identical(result.previous, (old self).get(key)) }
   claim if (old self).is_valid() {
-    identical(
-      @contents.entries.entries(),
-      sorted.without_key((old @contents.entries).entries(), key),
-    )
+    identical(@entries(), sorted.without_key((old self).entries(), key))
   }
 
   // This follows from the last claim, but would take an importer a long search.
@@ -444,18 +417,9 @@ pub fn RunMap.remove(edit self, key: K) -> Report<K, V> {
 
   previous = @contents.entries.remove(key)
   proof if (old self).is_valid() {
-    // Our own types pass without this, but an importer's may not.
-    fresh_pass.same_rows_have_same_runs(
-      fresh_pass.Row {
-        entries: sorted.without_key((old @contents.entries).entries(), key),
-        join_test: @contents.join_test,
-      },
-      @contents.row(),
-      @runs,
-    )
+    @suits_edited_entries(sorted.without_key((old self).entries(), key))
   }
 
-  proof if (old self).is_valid() { @ledger_suits_entries() }
   Report { previous, changes }
 }
 
@@ -468,7 +432,7 @@ pub fn RunMap.remove_between(edit self, first: K, last: K) -> RangeReport<K> {
   claim JoinTest.passes.calls.size <= 1
   claim before JoinTest<K, V>.passes(_, earlier, later) {
     if (old self).is_valid() {
-      count_between((old @contents.entries).entries(), first, last) > 0
+      count_between((old self).entries(), first, last) > 0
         and identical((old self).row().entry_before(first), some(earlier))
         and identical((old self).row().entry_after(last), some(later))
     }
@@ -477,10 +441,7 @@ pub fn RunMap.remove_between(edit self, first: K, last: K) -> RangeReport<K> {
   claim identical(@contents.join_test, old @contents.join_test)
     and identical(@contents.scale, old @contents.scale)
   claim if (old self).is_valid() {
-    identical(
-      @contents.entries.entries(),
-      without_between((old @contents.entries).entries(), first, last),
-    )
+    identical(@entries(), without_between((old self).entries(), first, last))
   }
 
   // This says the same by key, so it would catch a mistake in `without_between`.
@@ -489,11 +450,11 @@ pub fn RunMap.remove_between(edit self, first: K, last: K) -> RangeReport<K> {
       identical(@get(key), if first <= key <= last { none } else { (old self).get(key) })
     }
   } by {
-    sorted_entries.other_keys_stay((old @contents.entries).entries(), first, last)
+    sorted_entries.other_keys_stay((old self).entries(), first, last)
   }
 
   claim if (old self).is_valid() {
-    result.count == count_between((old @contents.entries).entries(), first, last)
+    result.count == count_between((old self).entries(), first, last)
       and result.count == (old self).size() - @size()
   }
 
@@ -502,22 +463,20 @@ pub fn RunMap.remove_between(edit self, first: K, last: K) -> RangeReport<K> {
     RangeRemoval { first, last, before: old @runs, after: @runs }.is_told_by(result.changes)
   }
 
-  claim if (old self).is_valid() {
-    merges_fairly(old @runs, @contents.entries.entries(), result.changes)
-  }
+  claim if (old self).is_valid() { merges_fairly(old @runs, @entries(), result.changes) }
 
   keys = keys_between(@contents.entries, first, last)
   proof if @is_valid() {
     @contents.entries.is_ascending_when_valid()
-    sorted_entries.positions_follow_keys(@contents.entries.entries(), first, last)
-    sorted_entries.count_goes_by_position(@contents.entries.entries(), first, last)
+    sorted_entries.positions_follow_keys(@entries(), first, last)
+    sorted_entries.count_goes_by_position(@entries(), first, last)
   }
 
   if keys.is_empty() { return RangeReport { count: 0, changes: [] } }
 
   changes = refit.for_range_removal(edit @runs, @contents, first, last)
   proof if (old self).is_valid() {
-    sorted_entries.position_of_entry(@contents.entries.entries(), @row().start(first), keys[0])
+    sorted_entries.position_of_entry(@entries(), @row().start(first), keys[0])
     prove are_weights_kept(@ledger(), @contents.weights)
     @ledger_loses_the_same_keys(keys)
   }
@@ -526,19 +485,7 @@ pub fn RunMap.remove_between(edit self, first: K, last: K) -> RangeReport<K> {
   if edit @contents.weights is some(weights) { weights.remove_all(keys) }
   @remover.remove_all(edit @contents.entries, keys)
   proof if (old self).is_valid() {
-    prove identical(
-      @contents.entries.entries(),
-      without_between((old @contents.entries).entries(), first, last),
-    )
-    fresh_pass.same_rows_have_same_runs(
-      fresh_pass.Row {
-        entries: without_between((old @contents.entries).entries(), first, last),
-        join_test: @contents.join_test,
-      },
-      @contents.row(),
-      @runs,
-    )
-    @ledger_suits_entries()
+    @suits_edited_entries(without_between((old self).entries(), first, last))
   }
 
   RangeReport { count: keys.size, changes }
@@ -547,7 +494,7 @@ pub fn RunMap.remove_between(edit self, first: K, last: K) -> RangeReport<K> {
 // Two adjacent entries are in the same run exactly when they pass the test. This says it without
 // the definitions in fresh_pass.stet, so it would catch a mistake in those.
 pub proof fn RunMap.neighbors_share_a_run_if_they_join(self, at: Int) {
-  spec entries = @contents.entries.entries()
+  spec entries = @entries()
 
   require @is_valid(), 0 < at < entries.size
 
@@ -574,13 +521,15 @@ pub proof fn RunMap.run_has_its_total(self, id: RunId) {
 
 // What the user's function says that the entries from one key to another weigh.
 spec fn RunMap.sum_of_weights(self, first: K, last: K) -> Int {
-  @contents.entries.entries()
+  @entries()
     .sum(entry => if first <= entry.key <= last { @contents.scale.weight(entry) } else { 0 })
 }
 
 spec fn is_ranked_above<K: Ordered>(a: Run<K>, b: Run<K>) -> Bool {
   a.total > b.total or (a.total == b.total and a.first < b.first)
 }
+
+spec fn RunMap.entries(self) -> List<Entry<K, V>> { @contents.entries.entries() }
 
 spec fn RunMap.ledger(self) -> Ledger<K> { @contents.ledger() }
 

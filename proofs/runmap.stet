@@ -24,7 +24,7 @@ proof fn RunMap.ledger_has_the_sum(self, first: K, last: K) {
 }
 
 proof fn RunMap.count_is_the_sum(self, first: K, last: K) {
-  spec entries = @contents.entries.entries()
+  spec entries = @entries()
 
   require @is_valid(), @contents.weights is none
 
@@ -45,7 +45,7 @@ proof fn RunMap.index_ranks_by_total(self) {
 
   if @contents.weights is none {
     prove every _, run in @runs.by_id { run.total == run.size } by {
-      refit.count_is_the_total(@ledger(), @contents.entries.entries(), run.first, run.last)
+      refit.count_is_the_total(@ledger(), @entries(), run.first, run.last)
     }
   }
 }
@@ -57,7 +57,7 @@ proof fn put_keeps_weights<K: Key + Ordered + Copy + Owned, V: Owned>(
   weights: Weights<K>?,
   runs: RunIndex<K>,
 ) {
-  spec entries = sorted.with_entry(was.contents.entries.entries(), entry)
+  spec entries = sorted.with_entry(was.entries(), entry)
   spec edited = was.contents.scale.ledger(entries)
 
   require was.contents.entries.is_valid(),
@@ -76,7 +76,7 @@ proof fn put_keeps_weights<K: Key + Ordered + Copy + Owned, V: Owned>(
 
   claim are_weights_kept(edited, weights) and edited.has_totals(runs)
 
-  was.contents.scale.ledger_follows_put(was.contents.entries.entries(), entry)
+  was.contents.scale.ledger_follows_put(was.entries(), entry)
   edited.put_is_an_edit(was.ledger(), entry.key, weight)
 }
 
@@ -86,7 +86,7 @@ proof fn key_removal_keeps_weights<K: Key + Ordered + Copy + Owned, V: Owned>(
   weights: Weights<K>?,
   runs: RunIndex<K>,
 ) {
-  spec entries = sorted.without_key(was.contents.entries.entries(), key)
+  spec entries = sorted.without_key(was.entries(), key)
   spec edited = was.contents.scale.ledger(entries)
 
   require was.contents.entries.is_valid(), was.is_weighed(), runs.is_valid()
@@ -99,12 +99,12 @@ proof fn key_removal_keeps_weights<K: Key + Ordered + Copy + Owned, V: Owned>(
 
   claim are_weights_kept(edited, weights) and edited.has_totals(runs)
 
-  was.contents.scale.ledger_follows_key_removal(was.contents.entries.entries(), key)
+  was.contents.scale.ledger_follows_key_removal(was.entries(), key)
   edited.key_removal_is_an_edit(was.ledger(), key)
 }
 
 proof fn RunMap.ledger_loses_the_same_keys(self, keys: [K]) {
-  spec all = @contents.entries.entries()
+  spec all = @entries()
   spec weighed = @ledger().entries
   spec start = start_of(all, keys)
 
@@ -119,9 +119,16 @@ proof fn RunMap.ledger_loses_the_same_keys(self, keys: [K]) {
   @ledger().has_same_positions(all, keys[0])
 }
 
-// What holds of the ledger of any entries.
-proof fn RunMap.ledger_suits_entries(self) {
-  require @contents.entries.is_valid()
-  claim @ledger().is_valid() and @ledger().has_keys_of(@contents.entries.entries())
+// The last step of each edit. The runs were updated first, for the `edited` entries that the map
+// was about to have, and now it has them. Our own types pass without the part about runs, but an
+// importer's may not.
+proof fn RunMap.suits_edited_entries(self, edited: [Entry<K, V>]) {
+  spec entries = @entries()
+  spec planned = fresh_pass.Row { entries: edited, join_test: @contents.join_test }
+
+  require @contents.entries.is_valid(), identical(entries, edited), planned.has_runs(@runs)
+
+  claim @row().has_runs(@runs) by { fresh_pass.same_rows_have_same_runs(planned, @row(), @runs) }
+  claim @ledger().is_valid() and @ledger().has_keys_of(entries)
   claim if @contents.scale.function() is none { @ledger().has_only_ones() }
 }
