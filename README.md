@@ -1,7 +1,8 @@
 # runmap
-An ordered map that groups neighboring entries into runs, such as chat messages from one sender, streaks of active days or stretches of faulty readings. You give it a test that says whether two adjacent entries join. Each run keeps its identity as entries come and go, and each edit reports what it did to the runs. If you give entries weights, it keeps each run's total, and ranks the runs by those.
+This package is an ordered map that groups neighboring entries into runs, such as chat messages from one sender, streaks of active days or stretches of faulty readings. You give it a test that says whether two adjacent entries join. Each run keeps its identity as entries come and go, and each edit reports what it did to the runs, so you can update a screen or a summary without going through all the entries again. If you give entries weights, the map also keeps each run's total, and can tell you the heaviest runs.
 
-Add it to a Stet project with `stet add DIR local/runmap`, where DIR is this folder.
+## Getting started
+Add the package to a Stet project with `stet add DIR local/runmap`, where DIR is this folder. Then put this program in src/main.stet, and start it with `stet run`. It finds streaks of days on which someone went walking.
 
 ```stet
 import local/runmap { Entry, RunMap }
@@ -15,21 +16,27 @@ fn main() {
   var days = RunMap<Int, Int>.new(is_next_day, steps_on)
   for day in [1, 3, 4, 9] { _ = days.put(day, 8000) }
 
-  // Day 2 bridges two streaks. This prints "#2 took in #1, and has 4 days".
+  // Day 2 bridges two streaks, and the longer one keeps its identity.
   for change in days.put(2, 6500).changes {
     if change is :merged(run, gone) {
       Console.print("{run.id} took in {gone}, and has {run.size} days")
     }
   }
 
-  // This prints "the longest is from day 1 to day 4".
   if days.longest_run() is some(run) {
     Console.print("the longest is from day {run.first} to day {run.last}")
   }
 
-  // This prints "the best streak has 30500 steps".
   if days.heaviest_run() is some(run) { Console.print("the best streak has {run.total} steps") }
 }
+```
+
+It prints this:
+
+```text
+#2 took in #1, and has 4 days
+the longest is from day 1 to day 4
+the best streak has 30500 steps
 ```
 
 The test is a named function, which can have settings, as in `is_within(_, _, 5m)`. It gets the earlier entry first, and needn't be symmetric or transitive. A key can be anything that has `<` and can be a Map's key. Putting a key again replaces its entry, so if two events can share a time, add a number to the key. demo/main.stet is a longer example, which keeps a chat's bubbles up to date.
@@ -41,7 +48,7 @@ The second function is optional, and can have settings too. It returns an entry'
 |-|-|
 | `put(key, value)` | Adds or replaces an entry, and returns a `Report`. |
 | `remove(key)` | Removes an entry if it's there, and returns a `Report`. |
-| `remove_between(first, last)` | Removes the entries from one key to another, including both, and returns a `RangeReport`. Neither key has to be in the map. Nothing is removed if `first` is after `last`. |
+| `remove_between(first, last)` | Removes the entries from one key to another, including both, in one edit, and returns a `RangeReport`. Neither key has to be in the map. If the range has no entries, as when `first` is after `last`, nothing is changed, tested or reported. |
 | `get(key)`, `has(key)`, `size()`, `iter()` | Read the entries. A value can only be changed by `put`, which retests it. |
 | `run_around(key)` | Returns the run that has this key, or that has entries on both sides of it. |
 | `run_before(key)`, `run_after(key)` | Return the nearest run that's wholly before or after a key. To step, pass a run's `first` or `last`. |
@@ -57,6 +64,7 @@ A `Run` has an `id`, its `first` and `last` keys, a `size` and the `total` of it
 
 **Take care if you keep copies for undo.** A copy keeps the identities that there were when it was made. One that either map gives out later may find an unrelated run in the other. So when you go back to a copy, forget the identities that you got since you made it.
 
+## What an edit reports
 A `Report` has the `previous` value of the key, and up to two `changes`:
 
 | Change | What happened |
@@ -77,11 +85,29 @@ A `RangeReport` has the `count` of entries that went, and any number of `changes
 - If they were in two runs and do join, those have `merged`, even if they lost nothing. They're compared by the entries that they have left, and the merge comes after the runs that ended between them.
 
 ## Speed
-An edit makes a few searches and updates of sorted maps, and never visits all of a run's entries. A split also counts its smaller part, a block of up to 512 entries at a time. To guess which part that is, the map keeps a random sample of about one key in 512. With a million entries (test/large_map.stet), a put in order took about 0.1 µs, splitting a run of a million in the middle and merging it again about 4 µs, and an edit at random about 3 µs. Removing every tenth key from a run of ten million (slow/large_splits.stet) took about 1.3 s, or 2.2 s with weights.
+Most calls make a few searches of sorted maps, so their time grows only with the logarithm of the map's size.
 
-A map with weights also keeps a copy of each key with its weight, the total of each block of up to 1,024 entries, and an index of the runs by total. A split or a `total_between` adds up the blocks in its range and the entries at its ends, so its time grows slowly with the range. With a million entries (test/large_totals.stet), a put in order took about 0.4 µs, an edit at random 7 to 15 µs, and a total between two keys about 5 µs. Splitting a run of a million, asking for the heaviest, merging it and asking for a total took about 20 µs in all. The 10 heaviest of a million runs took 0.2 µs.
+| Call | What it costs |
+|-|-|
+| `get`, `has`, and each call that returns one run | It makes a search or two. |
+| `put`, `remove` | It makes a few searches and updates, and never visits all of a run's entries. |
+| Any edit that splits a run | It also counts the smaller part, in blocks of up to 512 entries. So splitting off a short part is quick, however long the rest is. |
+| `remove_between` | It takes time for each entry that goes, and holds a copy of their keys meanwhile. A short range is quick however large the map is. |
+| `total_between` | It goes through the range in blocks, so its time grows slowly with the range. |
+| `all_runs`, `heaviest_runs`, `iter`, `entries_in` | It takes time for each run or entry that you get. |
 
-`remove_between` takes time for each entry that it removes, and holds a copy of their keys meanwhile. With two million entries (test/large_ranges.stet), removing the oldest million took about 0.2 s, against 0.5 s one by one, and a range of 8 keys took 1 to 3 µs. With 128 floats in each value (test/large_values.stet), removing 98,000 entries took 2.4 ms, against 44 ms from last to first. A short range of such large values is only about as fast as the better of the two loops, since it moves the same entries. A range that splits a run also counts its smaller part, as any split does. A range of up to three entries may take a little longer than removing its keys.
+To remove more than three adjacent entries, use `remove_between`. It's no slower than a loop of `remove`, and is usually much faster, though a short range of large values may only tie. For up to three entries, the loop may be a little faster.
+
+Weights make an edit about two or three times as slow. They also take memory, since the map keeps a second copy of each key with its weight, and another index of the runs.
+
+These rough figures are for a map of a million entries, whose keys are whole numbers.
+
+| Job | Without weights | With weights |
+|-|-|-|
+| Putting an entry after all the others | 0.15 µs | 0.3 µs |
+| Putting or removing an entry at random | 3 µs | 8 µs |
+| Splitting a run of a million in the middle, and merging it again | 4 µs | 12 µs |
+| Removing a range of 8 entries | 1 µs | 3 µs |
 
 ## What's proved
 These rules are proved for any test, and for any weights or none. The proofs use values of `Text` with keys of `Int`, `Text`, `Date` and `(Moment, Int)`, and values of `Int` with keys of `Date`, `(Date, Int)` and a record of a `Text` and an `Int`. Other types run the same code, but are only tested.
@@ -104,34 +130,34 @@ These rules are proved for any test, and for any weights or none. The proofs use
 ## Where the proofs stop
 - They assume that your test and your function for weights always return an answer, and don't panic or loop forever.
 - They rely on the claims of Stet's own maps, and don't cover running out of memory.
-- For `iter` and `entries_in`, they show that the iterator holds the right entries. Stepping through it is only tested.
 - `stet add` prints that the package has 3 calls of `panic` and a loop that may not terminate. Two of those panics are the limits above. The third is proved never to be reached, and the loop is proved to end.
 
 ## What's only tested
-- A small part of how often your functions are called. Each is called from a one-line helper (`JoinTest.passes` or `Scale.weigh`), and the proofs count the calls of that helper. That it calls your function just once is only tested.
-- That a map without weights gives the same runs, identities and changes as it did before there were weights.
-- Speed, and what only affects speed: the sizes of the blocks of weights, and the sample of keys.
+- Each of your functions is called from a one-line helper (`JoinTest.passes` or `Scale.weigh`), and the proofs count the calls of that helper. That it calls your function just once is only tested.
+- The proofs show that the iterators from `iter` and `entries_in` hold the right entries. Stepping through them is only tested.
+- Everything about speed is only tested, and so is which programs can import the package and be released.
 
-| Test | What it checks |
-|-|-|
-| tests/model.tests | The package against a plain list and a fresh pass, with weights and without, on generated edits, on every small one, on every range of a small map, and on runs of about 1,600 entries, which span several blocks |
-| tests/totals.tests | Examples of totals, rankings and `reweighed`, with weights up to the ends of `Int` |
-| tests/ranges.tests | Examples of removing a range. Those that split or merge runs are in runmap.tests |
-| weights.tests | Totals against a plain list, as the blocks of 6,000 weights are halved and joined |
-| tests/keys.tests | Streaks of dates and chats keyed by time and number, and generated edits with those keys |
-| test/large_reports.stet | Every report and identity, as a million entries are put and removed |
-| test/large_totals.stet | Totals and rankings at a million entries and a million runs, and that 10,000 rounds of splitting, ranking, merging and totaling take under 2 seconds |
-| test/large_ranges.stet | The report of removing a million entries from two million, and that this and ranges of 8 keys are no slower than removing them one by one |
-| slow/large_splits.stet | That breaking up a run of ten million takes under 5 seconds, and leaves the right runs. Build it and run it by hand on an idle machine |
-| test/short_splits.stet | That splitting a part from either end of a run, by any edit, takes not much longer in a run that's 80 times as long |
-| test/large_values.stet, test/range_races.stet | Ranges against one by one in both directions, with values of up to 512 floats. The races allow a tenth for noise |
-| test/claimed_types.sh | That a program whose keys or values have a claim has none of this package's to prove, whichever calls it makes |
-| test/calls.sh | Each call that the user's functions get, through a few edits and reads |
-| test/importer.sh | That a program with claims of its own has none of this package's to prove, and can be released, with keys that are dates, numbers, tuples, records, lists and arrays |
-| slow/other_importers.sh | That 14 new programs that rely on the claims of `remove_between`, or of `put` and `heaviest_run` too, are each released at the first try. Run it by hand after changing any code, claim or proof |
-| slow/every_claim.sh | The same for programs that rely on a claim of every method, with ten pairs of types of key and value. Run it by hand too |
+The tests also compare the package with a plain list and a fresh pass, on generated edits and on every small one, and check its answers on maps of millions of entries.
 
 ## If your claims rely on these
 Most of the package's claims begin with `if map.is_valid()`. That's proved of a new map, and after every edit of a valid one. So a function of yours that's given a map has to ask for it, as in `claim if (old map).is_valid() { map.get(key) == value }`.
 
-Stet then proves the package again for your types, which takes a minute or two the first time. It needs nothing but `stet add` if your keys are numbers, texts or dates, pairs of a `Moment` or a `Date` and an `Int`, or ordered records of a `Text` and an `Int`. The two scripts above try each of those kinds. It fails for `List<Int>` keys, and may for others that hold a list or an array, or that aren't of those kinds. A program whose claims don't rely on the package's has nothing more to prove, whatever its keys and values are, even if their types have claims.
+Stet then proves the package again for your types, which takes a minute or two the first time. It needs nothing but `stet add` if your keys are numbers, texts or dates, pairs of a `Moment` or a `Date` and an `Int`, or ordered records of a `Text` and an `Int`. It fails for `List<Int>` keys, and may for others that hold a list or an array, or that aren't of those kinds. A program whose claims don't rely on the package's has nothing more to prove, whatever its keys and values are, even if their types have claims.
+
+## Working on the package
+The calls and their claims are in runmap.stet. Read the limits at the top of that file before you change anything. An edit has refit.stet find the runs beside it, and then regroup.stet (for one key) or cut.stet (for a range) decides what happens to them. Each file begins by saying what it's for, and the lemmas are in proofs/.
+
+A change has to pass `stet prove --thorough` and `stet test --thorough --scripts`, which run these tests among others.
+
+| Tests | What they check |
+|-|-|
+| tests/model.tests, tests/keys.tests | They compare the package with a plain model, with weights and without, and with keys that are numbers, dates and pairs. |
+| runmap.tests, tests/totals.tests, tests/ranges.tests | They give examples of the calls, of weights and of removing a range. |
+| test/large_map.stet, test/large_reports.stet, test/large_totals.stet | They time the calls on a million entries, and check the reports, totals and rankings. |
+| test/large_ranges.stet, test/large_values.stet, test/range_races.stet | They check that a range is no slower than removing its keys one by one. |
+| test/short_splits.stet | It checks that splitting off a part takes not much longer in a run that's 80 times as long. |
+| test/calls.sh | It lists each call that the user's functions get. |
+| test/importer.sh, test/claimed_types.sh | They check that a program whose claims don't rely on the package's has none of those to prove. |
+| test/readme.sh | It runs the example above, and compares what it prints. |
+
+The checks in slow/ have to be run by hand. After any change to the code, a claim or a proof, run slow/other_importers.sh and slow/every_claim.sh, which release programs that rely on the claims with each kind of key. After a change that could affect speed, build slow/large_splits.stet and run it on an idle machine.
