@@ -515,8 +515,10 @@ pub proof fn RunMap.run_has_its_total(self, id: RunId) {
 
   claim if @run(id) is some(run) { run.total == @sum_of_weights(run.first, run.last) }
 
-  unfold @ledger().has_totals(@runs)
-  if @run(id) is some(run) { @ledger_has_the_sum(run.first, run.last) }
+  if @run(id) is some(run) {
+    @ledger_has_the_total(run)
+    @ledger_has_the_sum(run.first, run.last)
+  }
 }
 
 // What the user's function says that the entries from one key to another weigh.

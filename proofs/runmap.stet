@@ -23,6 +23,15 @@ proof fn RunMap.ledger_has_the_sum(self, first: K, last: K) {
     == if first <= last { @ledger().between(first, last) } else { 0 }
 }
 
+proof fn RunMap.ledger_has_the_total(self, run: Run<K>) {
+  require @is_weighed(), @runs.is_valid(), @runs.has(run)
+  claim run.first <= run.last by { @runs.runs_lie_apart(run, run) }
+  claim run.total == @ledger().between(run.first, run.last) by {
+    unfold @is_weighed()
+    unfold @ledger().has_totals(@runs)
+  }
+}
+
 proof fn RunMap.count_is_the_sum(self, first: K, last: K) {
   spec entries = @entries()
 
