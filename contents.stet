@@ -1,5 +1,5 @@
-// Holds all of a map but its runs, so that the code that updates those can be given the rest as
-// one value.
+// Holds what a map's runs are worked out from, so that the code that updates them can be given it
+// as one value.
 
 import sorted { SortedMap }
 import ./fresh_pass { Row, row_of }

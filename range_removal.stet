@@ -3,7 +3,7 @@
 
 part proofs/range_removal
 
-import sorted { Entry, count_below, count_up_to }
+import sorted { Entry }
 import ./changes { Change, wins }
 import ./run_index { Run, RunId, RunIndex }
 import ./sorted_entries { count_between }

@@ -1,7 +1,6 @@
 // Times the breaking up of one long run, and checks the runs that are left. Its limits are in
 // seconds, so build it and run it by hand, with nothing else running.
 
-import runmap { Entry, RunMap }
 import /tests/numbers { Numbers, is_next, value_of }
 
 const size = 10_000_000

@@ -2,7 +2,7 @@
 // of entries, which is a million if it's left out.
 
 import random
-import runmap { Entry, RunMap }
+import runmap { RunMap }
 import /tests/numbers { is_next }
 import ./helpers/timing { size_argument, timed }
 

@@ -1,7 +1,7 @@
 // Times the removal of ranges from large maps, and checks the reports. Its argument is the number
 // of entries in the long run, which is two million if it's left out.
 
-import runmap { Change, Entry, Run, RunMap }
+import runmap { Change, Entry, Run }
 import /tests/numbers { Numbers, is_next, value_of }
 import ./helpers/race { Race }
 import ./helpers/timing { size_argument }

@@ -2,7 +2,7 @@
 // has each day's run. large_map.stet times the same kinds of edit.
 
 import random
-import runmap { Change, Entry, Run, RunId, RunMap }
+import runmap { Change, Run, RunId, RunMap }
 import /tests/numbers { is_next }
 
 // This is odd so that removing the middle day is a tie.

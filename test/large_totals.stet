@@ -2,7 +2,6 @@
 // argument is the number of entries, which is a million if it's left out.
 
 import random
-import runmap { Entry, RunMap }
 import /tests/numbers { Numbers, is_next, value_of }
 import ./helpers/timing { size_argument, timed }
 

@@ -1,6 +1,6 @@
 // Times the removal of a long range from a map whose values are large, and checks its report.
 
-import runmap { Change, Entry, RunMap }
+import runmap { Change, RunMap }
 import /tests/numbers { is_next }
 import ./helpers/race { Race }
 

@@ -1,7 +1,7 @@
 // Checks that splitting a part from a run takes about as long, however long the rest of it is. It
 // tries each edit that can split a run, at both ends, with parts of many sizes.
 
-import runmap { Change, Entry, RunMap }
+import runmap { Change, Entry }
 import /tests/numbers { Numbers, value_of }
 
 type Edit = insertion | replacement | removal | range

@@ -1,7 +1,7 @@
 // Examples of removing a range. Unless a test says otherwise, two entries join when their keys are
 // consecutive, and an entry's weight is its value.
 
-import runmap { Entry, RangeReport, Run, RunMap }
+import runmap { RangeReport, Run, RunMap }
 import ./letters { described }
 import ./numbers { Numbers, has_same_value, is_next, value_of }
 import ./weighted { map_of, three_runs }
