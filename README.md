@@ -98,16 +98,17 @@ Most calls make a few searches of sorted maps, so their time grows only with the
 
 To remove more than three adjacent entries, use `remove_between`. It's no slower than a loop of `remove`, and is usually much faster, though a short range of large values may only tie. For up to three entries, the loop may be a little faster.
 
-Weights make an edit about two or three times as slow. They also take memory, since the map keeps a second copy of each key with its weight, and another index of the runs.
+Weights make most edits about twice as slow, and the removal of a long range up to ten times as slow. They also take memory, since the map keeps a second copy of each key with its weight, and another index of the runs.
 
 These rough figures are for a map of a million entries, whose keys are whole numbers.
 
 | Job | Without weights | With weights |
 |-|-|-|
-| Putting an entry after all the others | 0.15 µs | 0.3 µs |
-| Putting or removing an entry at random | 3 µs | 8 µs |
-| Splitting a run of a million in the middle, and merging it again | 4 µs | 12 µs |
-| Removing a range of 8 entries | 1 µs | 3 µs |
+| Putting an entry after all the others | 0.2 µs | 0.3 µs |
+| Putting or removing an entry at random | 4 µs | 7 µs |
+| Splitting a run of a million in the middle, and merging it again | 5 µs | 9 µs |
+| Removing the first half of a run of a million, as one range | 10 ms | 80 ms |
+| Finding the total between two keys | 2 µs | 3 µs |
 
 ## What's proved
 These rules are proved for any test, and for any weights or none. The proofs use values of `Text` with keys of `Int`, `Text`, `Date` and `(Moment, Int)`, and values of `Int` with keys of `Date`, `(Date, Int)` and a record of a `Text` and an `Int`. Other types run the same code, but are only tested.
